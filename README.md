@@ -1,3 +1,3 @@
 # flipdot
 
-Plays black-and-white frames on a simulated wall of flip dots. So far it reads the frames, as PBM.
+Plays black-and-white frames on a simulated wall of flip dots. So far it reads the wall and the frames.
