@@ -1,0 +1,171 @@
+// Runs all of a wall's panels from one supply, while their discs turn.
+//
+// The panels fire in volleys. Each gives at most one pulse to a volley, and a volley is over before
+// the next begins, so the wall's current is just that of one volley.
+import ./bitmap { Bitmap, Span }
+import ./matrix { Lines, Row }
+import ./wall { Wall, Wiring }
+
+// A part of a panel whose lines fit in a word each way. Most panels are just one tile.
+pub data Tile { panel: Size, x: Size, y: Size, width: Span, height: Span, first_row: Size }
+
+// Bit 0 of the lines is the tile's top row, or its left column.
+pub data Pulse { start: Duration, tile: Tile, lines: Lines }
+
+type PanelState {
+  wiring: Wiring,
+  first_tile: Size,
+  end_tile: Size,
+  current_tile: Size,       // Where the search for a pulse resumes.
+  unsent: Size = 0,         // How many of its dots still need a pulse.
+  is_queued: Bool = false,  // False if it's finished, or can only wait for discs to come to rest.
+}
+
+// The panel with the most left to do gets power first, since a frame has to wait for its slowest.
+type Request { unsent: Size, panel: Size }
+
+inline fn is_before(a: Request, b: Request) -> Bool {
+  a.unsent > b.unsent or (a.unsent == b.unsent and a.panel < b.panel)
+}
+
+pub type Driver {
+  pub readonly now: Duration = 0s,
+  pub readonly still_from: Duration = 0s,  // When every disc that was pulsed will be at rest.
+  pub readonly unsent: Size = 0,           // How many dots still need a pulse.
+  pulse: Duration,
+  turn: Duration,
+  most_dots: Size,  // How many coils the supply can feed at once.
+  tiles: List<Tile>,
+  rows: List<Row>,
+  panels: List<PanelState>,
+  queue: Heap<Request> = Heap(),
+  turning: Deque<Pulse> = Deque(),  // Oldest first, which is the order that they come to rest in.
+}
+
+// The wall starts at rest, showing `picture`.
+pub fn Driver.new(wall: Wall, picture: Bitmap) -> Driver {
+  var tiles = List<Tile>(), rows = List<Row>(), panels = List<PanelState>()
+  for index, panel in wall.panels {
+    first_tile = tiles.size
+    (right, bottom) = (panel.x + panel.width, panel.y + panel.height)
+    for y in panel.y..bottom by 64 {
+      for x in panel.x..right by 64 {
+        (width, height) = (min(right - x, 64), min(bottom - y, 64))
+        tiles.push(Tile { panel: index, x, y, width, height, first_row: rows.size })
+        for row in y..y + height {
+          dots = picture.dots_at(x, row, width)
+          rows.push(Row { target: dots, sent: dots })
+        }
+      }
+    }
+
+    panels.push(PanelState {
+      wiring: panel.wiring,
+      first_tile,
+      end_tile: tiles.size,
+      current_tile: first_tile,
+    })
+  }
+
+  Driver {
+    pulse: wall.pulse,
+    turn: wall.turn,
+    most_dots: wall.limit / wall.coil,
+    tiles,
+    rows,
+    panels,
+  }
+}
+
+// Makes `frame` the picture to work toward. Whatever was unsent of the last one is dropped.
+pub fn Driver.aim(edit self, frame: Bitmap) {
+  @queue.clear()
+  @unsent = 0
+  for index, edit panel in @panels {
+    var unsent = 0
+    for tile in @tiles[panel.first_tile..panel.end_tile] {
+      for down, edit row in @rows[tile.first_row..tile.first_row + tile.height] {
+        row.target = frame.dots_at(tile.x, tile.y + down, tile.width)
+        unsent += row.changes().count_ones()
+      }
+    }
+
+    panel.unsent = unsent
+    panel.current_tile = panel.first_tile
+    panel.is_queued = unsent > 0
+    if panel.is_queued { @queue.push(Request { unsent, panel: index }, is_before) }
+    @unsent += unsent
+  }
+}
+
+// Fires as many pulses as the supply can feed, puts them in `volley`, and waits for them to end.
+// If every unsent dot is still turning, the volley is empty and no time passes.
+pub fn Driver.fire(edit self, edit volley: List<Pulse>) {
+  volley.clear()
+  var spare = @most_dots
+  while spare > 0 and @queue.pop(is_before) is some(request) {
+    @panels[request.panel].is_queued = false
+    pulse = @next_pulse(request.panel, spare) else continue
+    @send(pulse)
+    spare -= pulse.lines.dot_count()
+    volley.push(pulse)
+  }
+
+  if volley.is_empty() { return }
+
+  // These go back only now, so that no panel fires twice at once.
+  for pulse in volley { @enqueue(pulse.tile.panel) }
+  @still_from = @now + @turn
+  @wait_until(@now + @pulse)
+}
+
+// Returns when the next disc comes to rest, if any is turning.
+pub fn Driver.next_rest(self) -> Duration? { (try @turning.first()).start + @turn }
+
+// A time that has passed means no wait.
+pub fn Driver.wait_until(edit self, time: Duration) {
+  @now = max(@now, time)
+  while @turning.first() is some(pulse) and pulse.start + @turn <= @now {
+    matrix.each_one(pulse.lines.rows, down => {
+      @rows[pulse.tile.first_row + down].turning &= ~pulse.lines.columns
+    })
+
+    @enqueue(pulse.tile.panel)
+    @turning.pop_front()
+  }
+}
+
+fn Driver.enqueue(edit self, index: Size) {
+  edit panel = @panels[index]
+  if panel.is_queued or panel.unsent == 0 { return }
+  panel.is_queued = true
+  @queue.push(Request { unsent: panel.unsent, panel: index }, is_before)
+}
+
+fn Driver.next_pulse(edit self, index: Size, spare: Int) -> Pulse? {
+  edit panel = @panels[index]
+  for _ in panel.first_tile..panel.end_tile {
+    tile = @tiles[panel.current_tile]
+    rows = @rows[tile.first_row..tile.first_row + tile.height]
+    if matrix.choose(rows, panel.wiring, spare) is some(lines) {
+      return Pulse { start: @now, tile, lines }
+    }
+
+    panel.current_tile += 1
+    if panel.current_tile == panel.end_tile { panel.current_tile = panel.first_tile }
+  }
+
+  none
+}
+
+fn Driver.send(edit self, pulse: Pulse) {
+  matrix.each_one(pulse.lines.rows, down => {
+    edit row = @rows[pulse.tile.first_row + down]
+    row.sent ^= pulse.lines.columns
+    row.turning |= pulse.lines.columns
+  })
+
+  @panels[pulse.tile.panel].unsent -= pulse.lines.dot_count()
+  @unsent -= pulse.lines.dot_count()
+  @turning.push_back(pulse)
+}

@@ -1,0 +1,126 @@
+// A plain wall, a dot at a time, that takes the planner's pulses and expects each to be legal. It
+// also makes the walls and pictures that tests play.
+import random { Rng }
+import ./bitmap { Bitmap }
+import ./driver { Pulse }
+import ./wall { Panel, Wall, Wiring }
+
+pub data Disc { is_bright: Bool, still_from: Duration = 0s }
+
+type Load { until: Duration, panel: Size, dots: Int }
+
+pub type Referee {
+  wall: Wall,
+  pub readonly discs: List<List<Disc>>,
+  loads: List<Load> = [],
+  latest: Duration = 0s,
+}
+
+pub fn is_bright(picture: Bitmap, x: Int, y: Int) -> Bool { picture.dots_at(x, y, 1) == 1 }
+
+pub fn is_on(panel: Panel, x: Int, y: Int) -> Bool {
+  panel.x <= x < panel.x + panel.width and panel.y <= y < panel.y + panel.height
+}
+
+// Returns every crossing of a pulse's rows and columns, as (x, y).
+pub fn crossings(pulse: Pulse) -> List<(Int, Int)> {
+  var dots = List<(Int, Int)>()
+  for down in 0..pulse.lines.rows.bit_width() {
+    for across in 0..pulse.lines.columns.bit_width() {
+      if (pulse.lines.rows >> down) & (pulse.lines.columns >> across) & 1 == 1 {
+        dots.push((pulse.tile.x + across, pulse.tile.y + down))
+      }
+    }
+  }
+
+  dots
+}
+
+pub fn Referee.new(wall: Wall, start: Bitmap) -> Referee {
+  discs = List.filled_by(wall.height, y => List.filled_by(wall.width, x => Disc {
+    is_bright: is_bright(start, x, y),
+  }))
+
+  Referee { wall, discs }
+}
+
+// Takes a pulse that's meant for `frame`.
+pub fn Referee.receive(edit self, pulse: Pulse, frame: Bitmap) {
+  expect pulse.start >= @latest
+  @latest = pulse.start
+
+  panel = @wall.panels[pulse.tile.panel]
+  dots = crossings(pulse)
+  for (x, y) in dots {
+    expect is_on(panel, x, y)
+    edit disc = @discs[y][x]
+    expect disc.is_bright != is_bright(frame, x, y)
+    expect (pulse.lines.face is :bright) == is_bright(frame, x, y)
+    expect disc.still_from <= pulse.start
+    disc = Disc { is_bright: pulse.lines.face is :bright, still_from: pulse.start + @wall.turn }
+  }
+
+  expect 1 <= dots.size <= panel.wiring.dots
+  expect Set.of(dots.map(dot => dot.0)).size <= panel.wiring.columns
+  expect Set.of(dots.map(dot => dot.1)).size <= panel.wiring.rows
+
+  @loads.retain(load => load.until > pulse.start)
+  expect @loads.all(load => load.panel != pulse.tile.panel)
+  @loads.push(Load { until: pulse.start + @wall.pulse, panel: pulse.tile.panel, dots: dots.size })
+  expect @current() <= @wall.limit
+}
+
+// Returns the current at the start of the latest pulse.
+pub fn Referee.current(self) -> Int { @loads.sum(load => load.dots) * @wall.coil }
+
+// Returns when the wall comes to rest showing `frame`, or none if it isn't going to.
+pub fn Referee.shows_from(self, frame: Bitmap) -> Duration? {
+  var time = 0s
+  for panel in @wall.panels {
+    for y in panel.y..panel.y + panel.height {
+      for x in panel.x..panel.x + panel.width {
+        if @discs[y][x].is_bright != is_bright(frame, x, y) { return none }
+        time = max(time, @discs[y][x].still_from)
+      }
+    }
+  }
+
+  time
+}
+
+// The panels are unequal, with gaps. Now and then one is wider or taller than a word.
+pub fn random_wall(edit rng: Rng) -> Wall {
+  var panels = List<Panel>(), right = 0, bottom = 0
+  for _ in 0..1 + rng.below(4) {
+    (width, height) = match rng.below(12) {
+      0 => (62 + rng.below(6), 1 + rng.below(2))
+      1 => (1 + rng.below(2), 62 + rng.below(6))
+      else => (1 + rng.below(6), 1 + rng.below(5))
+    }
+
+    wiring = Wiring { dots: 1 + rng.below(12), rows: 1 + rng.below(6), columns: 1 + rng.below(6) }
+    panel = Panel { x: right + rng.below(2), y: rng.below(3), width, height, wiring }
+    right = panel.x + width
+    bottom = max(bottom, panel.y + height)
+    panels.push(panel)
+  }
+
+  coil = 1 + rng.below(300)
+  limit = coil + rng.below(20 * coil)
+  pulse = (1 + rng.below(9)) * 700us
+  turn = (1 + rng.below(20)) * 3ms
+  Wall { width: right, height: bottom, panels, limit, coil, pulse, turn }
+}
+
+// It may be blank, full or anything between.
+pub fn random_picture(edit rng: Rng, wall: Wall) -> Bitmap {
+  var picture = Bitmap.dark(wall.width, wall.height)
+  density = rng.below(5)
+  for y in 0..wall.height {
+    for x in 0..wall.width {
+      if rng.below(4) < density { picture.light(x, y, 1) }
+    }
+  }
+
+  picture
+}
