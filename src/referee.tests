@@ -3,6 +3,8 @@
 import random { Rng }
 import ./bitmap { Bitmap }
 import ./driver { Pulse }
+import ./show { Frame, Show }
+import ./units { Interval }
 import ./wall { Panel, Wall, Wiring }
 
 pub data Disc { is_bright: Bool, still_from: Duration = 0s }
@@ -123,4 +125,42 @@ pub fn random_picture(edit rng: Rng, wall: Wall) -> Bitmap {
   }
 
   picture
+}
+
+// Some frames repeat the one before, and the rate ranges from easy to hopeless.
+pub fn random_show(seed: u64) -> Show {
+  var rng = random.new(seed), frames = List<Frame>()
+  wall = random_wall(edit rng)
+  start = random_picture(edit rng, wall)
+  for _ in 0..1 + rng.below(8) {
+    picture = if frames.last() is some(last) and rng.below(4) == 0 {
+      last.picture
+    } else {
+      random_picture(edit rng, wall)
+    }
+
+    frames.push(Frame { picture, is_marked: rng.below(4) == 0 })
+  }
+
+  rate = (5_000 + rng.below(5_000)) << rng.below(6)
+  Show { wall, start, frames, rate, hold: 20ms + rng.below(3) * 35ms }
+}
+
+// A show of 10 frames a second on one row of dots, drawn as in "#... ##..! ....", where # is bright
+// and ! marks a frame. The wall starts dark, and pulses one dot at a time. A hold lasts 50ms.
+pub fn row_show(drawing: Str, pulse: Interval, turn: Interval) -> Show {
+  frames = drawing.words().map(word => {
+    dots = word.trim_suffix("!")
+    var picture = Bitmap.dark(dots.size, 1)
+    for x, dot in dots.bytes {
+      picture.light(x, 0, if dot == '#' { 1 } else { 0 })
+    }
+
+    Frame { picture, is_marked: word.ends_with("!") }
+  })
+
+  width = frames[0].picture.width
+  panel = Panel { x: 0, y: 0, width, height: 1, wiring: Wiring { dots: 1, rows: 1, columns: 1 } }
+  wall = Wall { width, height: 1, panels: [panel], limit: 1, coil: 1, pulse, turn }
+  Show { wall, start: Bitmap.dark(width, 1), frames, rate: 10_000, hold: 50ms }
 }

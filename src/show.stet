@@ -1,0 +1,111 @@
+// Decides which frame the wall works on, and when.
+//
+// A frame's pulses start when it's due, and the next frame's may follow while its discs still turn.
+// A wall that has fallen behind finishes the frame that it has begun, and then jumps to the newest
+// one that's due, but never past a marked one.
+import ./bitmap { Bitmap }
+import ./driver { Driver, Pulse }
+import ./wall { Wall }
+
+// Frames in 1,000 seconds, so that a rate such as 29.97 is exact.
+pub type Rate = Int where 1 <= it <= 1_000_000_000
+
+pub data Frame { picture: Bitmap, is_marked: Bool = false }
+
+pub data Show {
+  wall: Wall,
+  start: Bitmap,  // What the wall holds beforehand.
+  frames: List<Frame>,
+  rate: Rate,
+  hold: Duration,  // How long a marked frame, or the last, has to stay at rest.
+}
+
+// `sent` holds the time from which the frame needed no more current.
+pub type Outcome = sent(Duration) | skipped
+
+pub data Summary {
+  outcomes: List<Outcome> = [],  // One for each frame.
+  length: Duration = 0s,
+  pulse_count: Size = 0,
+  flip_count: Size = 0,
+  peak_dots: Size = 0,  // The most that were pulsed at once.
+}
+
+pub fn Show.due(self, index: Size) -> Duration { (index * 1_000_000_000 / @rate) * 1us }
+
+// Calls `visit` with each volley of pulses in turn, and the index of the frame that it's for. A
+// show always plays the same way, so each output plays it again and nothing has to keep the pulses.
+pub fn Show.play<E>(self, visit: fn(Size, [Pulse]) fails E) -> Summary {
+  var driver = Driver(@wall, @start), summary = Summary {}
+  var next_mark = find_mark(@frames, 0), held_until = 0s
+  while summary.outcomes.size < @frames.size {
+    driver.wait_until(@due(summary.outcomes.size))
+    while summary.outcomes.size < next_mark and @is_overtaken(summary.outcomes.size, driver.now) {
+      summary.outcomes.push(:skipped)
+    }
+
+    index = summary.outcomes.size
+    is_marked = index == next_mark
+    if is_marked { next_mark = find_mark(@frames, index + 1) }
+    driver.aim(@frames[index].picture)
+
+    // A frame that changes nothing doesn't have to wait for the hold to end.
+    if driver.unsent > 0 {
+      if not is_marked and @is_overtaken(index, held_until) {
+        summary.outcomes.push(:skipped)
+        continue
+      }
+
+      driver.wait_until(held_until)
+    }
+
+    // An ordinary frame gives way as soon as a marked one is due.
+    cutoff = if is_marked or next_mark == @frames.size { none } else { some(@due(next_mark)) }
+    outcome = send_frame(edit driver, cutoff, volley => {
+      summary.count(volley)
+      visit(index, volley)
+    })
+
+    summary.outcomes.push(outcome)
+    if is_marked { held_until = @end_of_hold(driver) }
+  }
+
+  summary.length = max(@due(@frames.size), @end_of_hold(driver))
+  summary
+}
+
+// Returns the index of the first marked frame from `from` on, or the number of frames.
+fn find_mark(frames: [Frame], from: Size) -> Size {
+  from + (frames[from..].find_where(frame => frame.is_marked) else frames.size - from)
+}
+
+// Returns true if a newer frame is due by `time`.
+fn Show.is_overtaken(self, index: Size, time: Duration) -> Bool {
+  index + 1 < @frames.size and @due(index + 1) <= time
+}
+
+fn Show.end_of_hold(self, driver: Driver) -> Duration { max(driver.now, driver.still_from) + @hold }
+
+// Fires until the driver has sent all of its frame, or until the cutoff.
+fn send_frame<E>(edit driver: Driver, cutoff: Duration?, visit: fn([Pulse]) fails E) -> Outcome {
+  var volley = List<Pulse>()
+  while driver.unsent > 0 {
+    if cutoff is some(time) and time <= driver.now { return :skipped }
+    driver.fire(edit volley)
+    if volley.is_empty() {
+      rest = driver.next_rest() else panic("only a turning disc can hold up an unsent dot")
+      driver.wait_until(min(rest, cutoff else rest))
+    } else {
+      visit(volley)
+    }
+  }
+
+  :sent(driver.now)
+}
+
+fn Summary.count(edit self, volley: [Pulse]) {
+  dots = volley.sum(pulse => pulse.lines.dot_count())
+  @pulse_count += volley.size
+  @flip_count += dots
+  @peak_dots = max(@peak_dots, dots)
+}
