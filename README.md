@@ -1,3 +1,3 @@
 # flipdot
 
-Plays black-and-white frames on a simulated wall of flip dots. So far it reads the wall and the frames.
+Plays black-and-white frames on a simulated wall of flip dots. So far it reports the late frames.

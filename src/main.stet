@@ -3,21 +3,45 @@ import cli
 import io
 import system
 import ./bitmap { Bitmap }
+import ./marks
 import ./pbm
+import ./report
+import ./show { Frame, Rate, Show }
+import ./units
 import ./wall { Wall }
 
 // Plays black-and-white frames on a wall of flip dots.
 data Options {
-  wall: cli.File,      // the panels, their wiring and the power limit
+  wall: cli.File,  // the panels, their wiring and the power limit
   frames: FrameFiles,  // PBM files with one or more frames each, or - for standard input
+  fps: Fps = Fps { rate: 10_000 },  // frames a second
+  mark: List<Text>,  // frames that have to appear complete, such as 1,12,30-35
+  hold: Hold = 100ms,  // how long a marked frame, or the last, stays at rest
+  from: cli.File?,  // a PBM file whose last picture the wall holds at first
 }
 
-Options is cli.Cli { wall as "WALL", frames as "FRAMES" }
+Options is cli.Cli {
+  wall as "WALL", frames as "FRAMES", fps as "--fps N", mark as "--mark LIST"
+}
 
 type FrameFiles = List<cli.FileOrDash> where it.size > 0
 
+type Hold = Duration where 20ms <= it <= 1h, "has to be from 20ms to 1h"
+
+type Fps { rate: Rate }
+
+Fps is Shown {
+  fn text(self) -> Text { units.decimal_text(@rate, 3) }
+}
+
+Fps is FromText {
+  misfit = "has to be from 0.001 to 1000000, with at most three decimal places"
+
+  fn read(text: Str) -> Fps? { Fps { rate: try Rate.of(try units.parse_decimal(text, 3)) } }
+}
+
 // Each case holds the message for the user.
-type Failure = bad_input(Text)
+type Failure = bad_input(Text) | write_failed(Text)
 
 fn read_pictures(name: Str, path: Path?) -> List<Bitmap> {
   file = io.reader_or_stdin(path).read_all() catch e { fail Failure.bad_input(e.unquoted()) }
@@ -27,15 +51,15 @@ fn read_pictures(name: Str, path: Path?) -> List<Bitmap> {
 }
 
 // Returns at least one frame. They're all of one size.
-fn read_frames(files: FrameFiles) -> List<Bitmap> {
-  var frames = List<Bitmap>()
+fn read_frames(files: FrameFiles) -> List<Frame> {
+  var frames = List<Frame>()
   for file in files {
     for index, picture in take read_pictures(file.text(), file.path()) {
       if frames.first() is some(first) {
-        check_size(picture, "{file.text()}: picture {index + 1}", first)
+        check_size(picture, "{file.text()}: picture {index + 1}", first.picture)
       }
 
-      frames.push(picture)
+      frames.push(Frame { picture })
     }
   }
 
@@ -57,18 +81,47 @@ fn read_wall(file: cli.File, frame: Bitmap) -> Wall {
   }
 }
 
+fn read_start(from: cli.File?, frame: Bitmap) -> Bitmap {
+  file = from else return Bitmap.dark(frame.width, frame.height)
+  pictures = read_pictures(file.text(), file.path())
+  check_size(pictures[pictures.size - 1], "{file.text()}: picture {pictures.size}", frame)
+  pictures[pictures.size - 1]
+}
+
+fn read_show(options: Options) -> Show {
+  var frames = read_frames(options.frames)
+  for list in options.mark {
+    marks.apply(list, edit frames) catch e {
+      fail Failure.bad_input(match e {
+        :malformed => "--mark has to be a list of frames, such as 1,12,30-35"
+        :no_such_frame(number) =>
+          "--mark names frame {number}, but they run from 1 to {frames.size}"
+      })
+    }
+  }
+
+  wall = read_wall(options.wall, frames[0].picture)
+  start = read_start(options.from, frames[0].picture)
+  Show { wall, start, frames, rate: options.fps.rate, hold: options.hold }
+}
+
 fn run(options: Options) {
-  frames = read_frames(options.frames)
-  wall = read_wall(options.wall, frames[0])
-  panels = wall.panels.size.with_noun("panel", "panels")
-  Console.print("{frames.size.with_noun("frame", "frames")} on {panels}")
+  show = read_show(options)
+  summary = show.play((_, _) => {})
+  io.with_stdout(add => add(report.text(show, summary))) catch e {
+    fail Failure.write_failed(e.unquoted())
+  }
 }
 
 fn main() -> u8 {
   options = cli.read<Options>("flipdot") catch e { return cli.report(e) }
   run(options) catch failure {
-    :bad_input(message) = failure
-    return io.report(2, "flipdot: {system.unquoted_line(message)}")
+    (code, message) = match failure {
+      :bad_input(message) => (u8(2), message)
+      :write_failed(message) => (u8(3), message)
+    }
+
+    return io.report(code, "flipdot: {system.unquoted_line(message)}")
   }
 
   0

@@ -4,11 +4,12 @@ import server/scenarios { CommandResult, run_command, write_file }
 // The supply is enough for only one of the wall's two dots at a time.
 const wall_text = "limit 300mA\ncoil 250mA\npulse 10ms\nturn 40ms\npanel 1x1 repeat 2x1 dots 1\n"
 
+// blink.pbm has a dark frame and then a bright one.
 fn with_tool(scene: fn()) {
   scenarios.run(
     main,
     autostart: false,
-    files: [("wall", wall_text), ("blink.pbm", "P1 2 1 00 P1 2 1 11")],
+    files: [("wall", wall_text), ("blink.pbm", "P1 2 1 11 P1 2 1 00")],
     scene,
   )
 }
@@ -19,8 +20,10 @@ fn refusal(message: Str) -> CommandResult {
 
 test "frames come from files and from standard input" with scenarios {
   with_tool(() => {
-    expect run_command("wall blink.pbm -", input: "P1 2 1 01")
-      == CommandResult { stdout: "3 frames on 2 panels\n" }
+    expect run_command("wall blink.pbm -", input: "P1 2 1 01") == CommandResult {
+      stdout: "3 frames on 2 panels in 340ms: 3 on time, 0 late, 0 skipped\n"
+        + "3 flips in 3 pulses, drawing at most 0.25A of 0.3A\n",
+    }
   })
 }
 
@@ -40,5 +43,38 @@ test "a mistake in the wall is refused, with its line if it has one" with scenar
     expect run_command("typo blink.pbm") == refusal("typo: line 2: unknown word 'coils'")
     expect run_command("wall -", input: "P1 3 1 000")
       == refusal("wall: the panels span 2x1, less than the frames")
+  })
+}
+
+test "at a rate that's too high, a frame is skipped unless it's marked" with scenarios {
+  with_tool(() => {
+    expect run_command("wall blink.pbm blink.pbm --fps 200").stdout.lines()[2..]
+      == ["frame 2: 15ms late", "frame 3: skipped", "frame 4: 5ms late"]
+    expect run_command("wall blink.pbm blink.pbm --fps 200 --mark 3 --mark 1 --hold 1s").stdout
+        .lines()[2..]
+      == ["frame 2: skipped", "frame 4: 1.01s late"]
+  })
+}
+
+test "a wall that already holds the picture flips nothing" with scenarios {
+  with_tool(() => {
+    expect run_command("wall - --from blink.pbm", input: "P1 2 1 00").stdout.contains("\n0 flips")
+    expect run_command("wall blink.pbm --from blink.pbm").stdout.contains("\n4 flips")
+    write_file("small.pbm", "P1 1 1 0")
+    expect run_command("wall blink.pbm --from small.pbm")
+      == refusal("small.pbm: picture 1 is 1x1, but the first frame is 2x1")
+  })
+}
+
+test "a bad option is refused" with scenarios {
+  with_tool(() => {
+    expect run_command("wall blink.pbm --mark 3")
+      == refusal("--mark names frame 3, but they run from 1 to 2")
+    expect run_command("wall blink.pbm --mark x")
+      == refusal("--mark has to be a list of frames, such as 1,12,30-35")
+    for option in ["--fps 0", "--fps 1.0001", "--hold 19ms", "--hold 61m"] {
+      result = run_command("wall blink.pbm {option}")
+      expect result.exit_code == 2 and result.stderr.contains("has to be from")
+    }
   })
 }
