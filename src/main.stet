@@ -5,6 +5,7 @@ import system
 import ./bitmap { Bitmap }
 import ./marks
 import ./pbm
+import ./pulse_list
 import ./report
 import ./show { Frame, Rate, Show }
 import ./units
@@ -18,6 +19,7 @@ data Options {
   mark: List<Text>,  // frames that have to appear complete, such as 1,12,30-35
   hold: Hold = 100ms,  // how long a marked frame, or the last, stays at rest
   from: cli.File?,  // a PBM file whose last picture the wall holds at first
+  pulses: cli.File?,  // where to list every pulse, as CSV
 }
 
 Options is cli.Cli {
@@ -105,12 +107,38 @@ fn read_show(options: Options) -> Show {
   Show { wall, start, frames, rate: options.fps.rate, hold: options.hold }
 }
 
+// Refuses an output that would replace an input.
+fn check_outputs(options: Options) {
+  var files = options.frames.filter_map(frames => frames.file())
+  files.push(options.wall)
+  if options.from is some(from) { files.push(from) }
+  for output in [options.pulses] {
+    file = output else continue
+    for other in files {
+      is_same = io.is_within(file.path(), other.path()) catch e {
+        fail Failure.write_failed(e.unquoted())
+      }
+
+      if is_same {
+        fail Failure.bad_input("writing {file.text()} would replace {other.text()}")
+      }
+    }
+
+    files.push(file)
+  }
+}
+
+// A file is replaced whole, or not at all.
+fn save(path: Path?, fill: fn(fn([u8]) fails io.Error) fails io.Error) {
+  io.save_or_print(path, fill) catch e { fail Failure.write_failed(e.unquoted()) }
+}
+
 fn run(options: Options) {
   show = read_show(options)
+  check_outputs(options)
   summary = show.play((_, _) => {})
-  io.with_stdout(add => add(report.text(show, summary))) catch e {
-    fail Failure.write_failed(e.unquoted())
-  }
+  if options.pulses is some(file) { save(file.path(), add => pulse_list.write(show, add)) }
+  save(none, add => add(report.text(show, summary)))
 }
 
 fn main() -> u8 {

@@ -1,5 +1,5 @@
 // These tests run the real main on a simulated machine.
-import server/scenarios { CommandResult, run_command, write_file }
+import server/scenarios { CommandResult, read_file, run_command, write_file }
 
 // The supply is enough for only one of the wall's two dots at a time.
 const wall_text = "limit 300mA\ncoil 250mA\npulse 10ms\nturn 40ms\npanel 1x1 repeat 2x1 dots 1\n"
@@ -76,5 +76,23 @@ test "a bad option is refused" with scenarios {
       result = run_command("wall blink.pbm {option}")
       expect result.exit_code == 2 and result.stderr.contains("has to be from")
     }
+  })
+}
+
+test "the pulses can be listed" with scenarios {
+  with_tool(() => {
+    expect run_command("wall blink.pbm --pulses out.csv").exit_code == 0
+    expect read_file("out.csv")
+      == "start_us,frame,panel,face,rows,columns\n100000,2,1,bright,0,0\n110000,2,2,bright,0,0\n"
+    expect run_command("wall blink.pbm --pulses lost/out.csv").exit_code == 3
+  })
+}
+
+test "an output never replaces an input" with scenarios {
+  with_tool(() => {
+    expect run_command("wall blink.pbm --pulses ./wall")
+      == refusal("writing ./wall would replace wall")
+    expect run_command("wall blink.pbm --pulses blink.pbm").exit_code == 2
+    expect read_file("wall") == wall_text
   })
 }
