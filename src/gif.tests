@@ -27,7 +27,10 @@ test "a later image covers only its own area, apart from its clear pixels" {
   ]
 }
 
-test "runs of any color and length read back" (runs: List<(Color, u8)>) {
+// A row can't be over 65,535 pixels long.
+type Runs = List<(Color, u8)> where it.size <= 256
+
+test "runs of any color and length read back" (runs: Runs) {
   var row: List<Color> = [clear]
   for (color, length) in runs { row.grow_by(length, color) }
   expect_round_trip([row, row.reversed(), row])

@@ -2,6 +2,7 @@
 import cli
 import io
 import system
+import ./animation
 import ./bitmap { Bitmap }
 import ./marks
 import ./pbm
@@ -19,16 +20,20 @@ data Options {
   mark: List<Text>,  // frames that have to appear complete, such as 1,12,30-35
   hold: Hold = 100ms,  // how long a marked frame, or the last, stays at rest
   from: cli.File?,  // a PBM file whose last picture the wall holds at first
+  gif: cli.File?,  // where to write the animation
+  dot: DotSize?,  // how wide a dot is in the animation (enough for about 1,000 pixels by default)
   pulses: cli.File?,  // where to list every pulse, as CSV
 }
 
 Options is cli.Cli {
-  wall as "WALL", frames as "FRAMES", fps as "--fps N", mark as "--mark LIST"
+  wall as "WALL", frames as "FRAMES", fps as "--fps N", mark as "--mark LIST", dot as "--dot PIXELS"
 }
 
 type FrameFiles = List<cli.FileOrDash> where it.size > 0
 
-type Hold = Duration where 20ms <= it <= 1h, "has to be from 20ms to 1h"
+type Hold = Duration where animation.picture_time <= it <= 1h, "has to be from 20ms to 1h"
+
+type DotSize = Int where 1 <= it <= 256
 
 type Fps { rate: Rate }
 
@@ -112,7 +117,7 @@ fn check_outputs(options: Options) {
   var files = options.frames.filter_map(frames => frames.file())
   files.push(options.wall)
   if options.from is some(from) { files.push(from) }
-  for output in [options.pulses] {
+  for output in [options.gif, options.pulses] {
     file = output else continue
     for other in files {
       is_same = io.is_within(file.path(), other.path()) catch e {
@@ -136,7 +141,18 @@ fn save(path: Path?, fill: fn(fn([u8]) fails io.Error) fails io.Error) {
 fn run(options: Options) {
   show = read_show(options)
   check_outputs(options)
+  dot_size = options.dot else animation.default_dot_size(show.wall)
+  if options.gif is not none and not animation.fits(show.wall, dot_size) {
+    fail Failure.bad_input(
+      "the animation would be over 65,535 pixels wide or high, which a GIF can't be"
+    )
+  }
+
   summary = show.play((_, _) => {})
+  if options.gif is some(file) {
+    save(file.path(), add => animation.write(show, dot_size, add))
+  }
+
   if options.pulses is some(file) { save(file.path(), add => pulse_list.write(show, add)) }
   save(none, add => add(report.text(show, summary)))
 }

@@ -1,5 +1,6 @@
 // These tests run the real main on a simulated machine.
-import server/scenarios { CommandResult, read_file, run_command, write_file }
+import server/scenarios { CommandResult, read_file, read_file_bytes, run_command, write_file }
+import ./gif_reader
 
 // The supply is enough for only one of the wall's two dots at a time.
 const wall_text = "limit 300mA\ncoil 250mA\npulse 10ms\nturn 40ms\npanel 1x1 repeat 2x1 dots 1\n"
@@ -93,6 +94,29 @@ test "an output never replaces an input" with scenarios {
     expect run_command("wall blink.pbm --pulses ./wall")
       == refusal("writing ./wall would replace wall")
     expect run_command("wall blink.pbm --pulses blink.pbm").exit_code == 2
+    expect run_command("wall blink.pbm --gif out --pulses out")
+      == refusal("writing out would replace out")
     expect read_file("wall") == wall_text
+  })
+}
+
+test "the animation is written at the size that's asked for" with scenarios {
+  with_tool(() => {
+    for (option, size) in [("", 16), ("--dot 3", 3)] {
+      expect run_command("wall blink.pbm --gif out.gif {option}").exit_code == 0
+      pictures = gif_reader.read(read_file_bytes("out.gif") else panic("there's no GIF"))
+      expect pictures[0].rows.size == size and pictures[0].rows[0].size == 2 * size
+      expect pictures.sum(picture => picture.centiseconds) == 26
+    }
+  })
+}
+
+test "a wall that's too wide for a GIF can still be planned" with scenarios {
+  with_tool(() => {
+    write_file("wide", wall_text.replace("2x1", "256x1"))
+    write_file("wide.pbm", "P1 256 1 " + "1".repeat(256))
+    expect run_command("wide wide.pbm --dot 256").exit_code == 0
+    expect run_command("wide wide.pbm --dot 256 --gif out.gif")
+      == refusal("the animation would be over 65,535 pixels wide or high, which a GIF can't be")
   })
 }

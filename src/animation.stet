@@ -1,0 +1,166 @@
+// Films a show as a GIF. After the first picture, each holds only the discs that have moved.
+import parallel
+import ./disc { Pose, bright_pose, dark_pose }
+import ./driver { Pulse }
+import ./gif { Color }
+import ./matrix
+import ./show { Show }
+import ./wall { Wall }
+
+// Browsers slow down a GIF that's any quicker. A hold is at least this long, so that a picture is
+// always taken during it.
+pub const picture_time = 20ms
+const picture_centiseconds: u16 = 2
+
+const batch_size = 16  // This many pictures are compressed side by side.
+
+// A dot in a patch is a Pose, or one of these.
+type Cell = u8 where it < 16
+const no_disc: Cell = 14
+const unchanged: Cell = 15
+
+// A rectangle of the wall, in dots, and how long it's shown for.
+type Patch { x: Size, y: Size, width: Size, height: Size, cells: List<Cell>, centiseconds: u16 = 0 }
+
+type Camera {
+  turn: Duration,
+  dot_size: Size,
+  sprites: List<Color>,  // A square of pixels for each kind of Cell.
+  next_time: Duration = picture_time,
+  moving: Deque<Pulse> = Deque(),  // The pulses whose discs haven't yet been filmed at rest.
+  patches: List<Patch>,            // Those not yet written. The last may still get longer.
+}
+
+pub fn default_dot_size(wall: Wall) -> Size { (1024 / max(wall.width, wall.height)).clamp(1, 16) }
+
+// Returns false if the picture would be larger than a GIF can be.
+pub fn fits(wall: Wall, dot_size: Size) -> Bool {
+  max(wall.width, wall.height) <= 65_535 / dot_size
+}
+
+pub fn write<E>(show: Show, dot_size: Size, add: fn([u8]) fails E) {
+  require dot_size > 0, fits(show.wall, dot_size)
+
+  add(gif.header(u16(show.wall.width * dot_size), u16(show.wall.height * dot_size), disc.palette))
+  var camera = Camera {
+    turn: show.wall.turn,
+    dot_size,
+    sprites: sprites(dot_size),
+    patches: [opening(show)],
+  }
+
+  summary = show.play((_, volley) => {
+    while camera.next_time <= volley[0].start { camera.take_picture(add) }
+    for pulse in volley { camera.moving.push_back(pulse) }
+  })
+
+  while camera.next_time < summary.length { camera.take_picture(add) }
+  camera.flush(add)
+  add(gif.trailer)
+}
+
+fn sprites(dot_size: Size) -> List<Color> {
+  var pixels = List<Color>()
+  for pose in dark_pose..=bright_pose { pixels.append(disc.sprite(u8(pose), dot_size)) }
+  pixels.grow_by(dot_size * dot_size, disc.backing)
+  pixels.grow_by(dot_size * dot_size, gif.clear)
+  pixels
+}
+
+fn opening(show: Show) -> Patch {
+  (width, height) = (show.wall.width, show.wall.height)
+  var cells = List.filled(width * height, no_disc)
+  for panel in show.wall.panels {
+    for y in panel.y..panel.y + panel.height {
+      for x in panel.x..panel.x + panel.width {
+        cells[y * width + x] = if show.start.dots_at(x, y, 1) == 1 {
+          bright_pose
+        } else {
+          dark_pose
+        }
+      }
+    }
+  }
+
+  Patch { x: 0, y: 0, width, height, cells, centiseconds: picture_centiseconds }
+}
+
+fn Camera.take_picture<E>(edit self, add: fn([u8]) fails E) {
+  var patch = @movement()
+  if patch is none and @patches[@patches.size - 1].centiseconds > 65_535 - picture_centiseconds {
+    patch = Patch { x: 0, y: 0, width: 1, height: 1, cells: [unchanged] }
+  }
+
+  if take patch is some(new) {
+    if @patches.size == batch_size { @flush(add) }
+    @patches.push(new)
+  }
+
+  @patches[@patches.size - 1].centiseconds += picture_centiseconds
+  while @moving.first() is some(pulse) and pulse.start + @turn <= @next_time { @moving.pop_front() }
+  @next_time += picture_time
+}
+
+// Returns the discs whose pose has changed since the last picture, if there are any.
+fn Camera.movement(self) -> Patch? {
+  var left = Int.max_value(), top = Int.max_value(), right = 0, bottom = 0
+  @each_move((pulse, _) => {
+    left = min(left, pulse.tile.x + pulse.lines.columns.trailing_zeros())
+    top = min(top, pulse.tile.y + pulse.lines.rows.trailing_zeros())
+    right = max(right, pulse.tile.x + pulse.lines.columns.bit_width())
+    bottom = max(bottom, pulse.tile.y + pulse.lines.rows.bit_width())
+  })
+
+  if right == 0 { return none }
+  (width, height) = (right - left, bottom - top)
+  var cells = List.filled(width * height, unchanged)
+  @each_move((pulse, pose) => matrix.each_one(pulse.lines.rows, down => {
+    row_start = (pulse.tile.y + down - top) * width + pulse.tile.x - left
+    matrix.each_one(pulse.lines.columns, across => { cells[row_start + across] = pose })
+  }))
+
+  Patch { x: left, y: top, width, height, cells }
+}
+
+// The oldest pulse comes first, so a disc that has been pulsed again ends in its newer pose.
+inline fn Camera.each_move(self, visit: fn(Pulse, Pose)) {
+  for pulse in @moving {
+    elapsed = @next_time - pulse.start
+    steps = steps_turned(elapsed, @turn)
+    if steps == steps_turned(elapsed - picture_time, @turn) { continue }
+    visit(pulse, u8(if pulse.lines.face is :bright { steps } else { bright_pose - steps }))
+  }
+}
+
+// A disc is in a resting pose only if it really is at rest.
+inline fn steps_turned(elapsed: Duration, turn: Duration) -> Int {
+  if elapsed <= 0s { return 0 }
+  if elapsed >= turn { return bright_pose }
+  1 + elapsed * (bright_pose - 1) / turn
+}
+
+fn Camera.flush<E>(edit self, add: fn([u8]) fails E) {
+  images = parallel.map(@patches, patch => patch.image(@sprites, @dot_size))
+  for i, patch in @patches {
+    add(gif.control(patch.centiseconds))
+    add(images[i])
+  }
+
+  @patches.clear()
+}
+
+fn Patch.image(self, sprites: [Color], size: Size) -> List<u8> {
+  area = gif.Area {
+    x: u16(@x * size),
+    y: u16(@y * size),
+    width: u16(@width * size),
+    height: u16(@height * size),
+  }
+
+  gif.image(area, (y, edit row) => {
+    for x, cell in @cells.chunk(y / size, @width) {
+      from = (Int(cell) * size + y % size) * size
+      row[x * size..(x + 1) * size].copy_from(sprites[from..from + size])
+    }
+  })
+}

@@ -1,0 +1,83 @@
+import ./gif_reader { Picture }
+import ./referee { is_bright, is_on, random_show, row_show }
+
+fn filmed(show: Show, dot_size: Size) -> List<Picture> {
+  var file = List<u8>()
+  write(show, dot_size, bytes => file.extend(bytes))
+  gif_reader.read(file)
+}
+
+// Draws the wall from nothing, a pixel at a time, given the pose of the disc at each (x, y).
+fn drawn(
+  wall: Wall,
+  size: Size,
+  looks: [List<Color>],
+  pose_at: fn(Int, Int) -> Int,
+) -> List<List<u8>> {
+  List.filled_by(wall.height * size, y => List.filled_by(wall.width * size, x => {
+    if not wall.panels.any(panel => is_on(panel, x / size, y / size)) { return u8(disc.backing) }
+    u8(looks[pose_at(x / size, y / size)][y % size * size + x % size])
+  }))
+}
+
+fn looks_at(size: Size) -> List<List<Color>> {
+  List.filled_by(14, pose => disc.sprite(u8(pose), size))
+}
+
+test "every picture shows each disc where its latest pulse has turned it" (
+  seed: u64,
+  is_large: Bool,
+) {
+  show = random_show(seed)
+  size = if is_large and show.wall.width * show.wall.height < 200 { 3 } else { 1 }
+  looks = looks_at(size)
+  var pulses = Deque<Pulse>(), latest = Map<(Int, Int), Pulse>(), time = 0s
+  summary = show.play((_, volley) => for pulse in volley { pulses.push_back(pulse) })
+  for picture in filmed(show, size) {
+    expect picture.centiseconds > 0 and picture.centiseconds % 2 == 0
+    for _ in 0..picture.centiseconds / 2 {
+      while pulses.first() is some(pulse) and pulse.start < time {
+        for dot in referee.crossings(pulse) { latest[dot] = pulse }
+        pulses.pop_front()
+      }
+
+      expect picture.rows == drawn(show.wall, size, looks, (x, y) => {
+        pulse = latest.get((x, y)) else return if is_bright(show.start, x, y) { 13 } else { 0 }
+        steps = min(1 + (time - pulse.start) * 12 / show.wall.turn, 13)
+        if pulse.lines.face is :bright { steps } else { 13 - steps }
+      })
+
+      time += 20ms
+    }
+  }
+
+  expect time == summary.length.round_up(20ms)
+}
+
+test "the marked frames are in the GIF in order, and it ends on the last" (seed: u64) {
+  show = Show { ..random_show(seed), hold: picture_time }
+  pictures = filmed(show, 1)
+  looks = looks_at(1)
+  var at = 0
+  for index, frame in show.frames {
+    complete =
+      drawn(show.wall, 1, looks, (x, y) => if is_bright(frame.picture, x, y) { 13 } else { 0 })
+    if frame.is_marked {
+      at += pictures[at..].find_where(picture => picture.rows == complete)
+        else panic("frame {index} is missing")
+    }
+
+    if index == show.frames.size - 1 { expect pictures[pictures.size - 1].rows == complete }
+  }
+}
+
+test "a pause that's too long for one picture takes two" {
+  pictures = filmed(Show { ..row_show("#", 1ms, 20ms), rate: 1 }, 1)
+  expect pictures.map(picture => picture.centiseconds) == [2, 65_534, 34_464]
+  expect pictures[1].rows == [[disc.bright_face]] and pictures[2].rows == pictures[1].rows
+}
+
+test "a GIF can be up to 65,535 pixels each way" {
+  wall = row_show("###", 1ms, 1ms).wall
+  expect fits(wall, 21_845) and not fits(wall, 21_846)
+}
