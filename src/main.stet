@@ -4,6 +4,7 @@ import io
 import system
 import ./animation
 import ./bitmap { Bitmap }
+import ./clatter
 import ./marks
 import ./pbm
 import ./pulse_list
@@ -22,6 +23,7 @@ data Options {
   from: cli.File?,  // a PBM file whose last picture the wall holds at first
   gif: cli.File?,  // where to write the animation
   dot: DotSize?,  // how wide a dot is in the animation (enough for about 1,000 pixels by default)
+  wav: cli.File?,  // where to write the sound
   pulses: cli.File?,  // where to list every pulse, as CSV
 }
 
@@ -117,7 +119,7 @@ fn check_outputs(options: Options) {
   var files = options.frames.filter_map(frames => frames.file())
   files.push(options.wall)
   if options.from is some(from) { files.push(from) }
-  for output in [options.gif, options.pulses] {
+  for output in [options.gif, options.wav, options.pulses] {
     file = output else continue
     for other in files {
       is_same = io.is_within(file.path(), other.path()) catch e {
@@ -149,10 +151,15 @@ fn run(options: Options) {
   }
 
   summary = show.play((_, _) => {})
+  if options.wav is not none and not clatter.fits(summary) {
+    fail Failure.bad_input("the show lasts {summary.length}, which is too long for a WAV file")
+  }
+
   if options.gif is some(file) {
     save(file.path(), add => animation.write(show, dot_size, add))
   }
 
+  if options.wav is some(file) { save(file.path(), add => clatter.write(show, summary, add)) }
   if options.pulses is some(file) { save(file.path(), add => pulse_list.write(show, add)) }
   save(none, add => add(report.text(show, summary)))
 }

@@ -120,3 +120,13 @@ test "a wall that's too wide for a GIF can still be planned" with scenarios {
       == refusal("the animation would be over 65,535 pixels wide or high, which a GIF can't be")
   })
 }
+
+test "the sound is written, unless the show is too long for a WAV file" with scenarios {
+  with_tool(() => {
+    expect run_command("wall blink.pbm --wav out.wav").exit_code == 0
+    expect read_file_bytes("out.wav")?.size == 44 + 4 * 11_025
+    expect run_command("wall {"blink.pbm ".repeat(13)}--fps 0.001 --wav long.wav")
+      == refusal("the show lasts 26000s, which is too long for a WAV file")
+    expect read_file_bytes("long.wav") is none
+  })
+}
