@@ -106,7 +106,7 @@ fn Recorder.new(wall: Wall, summary: Summary) -> Recorder {
   // Clicks add up as noise does, by the square root of how many sound at once. Scaling for the
   // busiest moment makes large and small walls about as loud as each other.
   overlapping = min(summary.peak_dots * (1 + most_early / wall.pulse), summary.flip_count)
-  gain = 0.45 / F64(overlapping + 1).sqrt()
+  gain = 0.9 / F64(overlapping + 1).sqrt()
   sides = List.filled_by(wall.width, x => {
     angle = (0.1 + 0.8 * (F64(x) + 0.5) / F64(wall.width)) * tau / 4.0
     (F32(gain * angle.cos()), F32(gain * angle.sin()))
