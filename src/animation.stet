@@ -157,10 +157,25 @@ fn Patch.image(self, sprites: [Color], size: Size) -> List<u8> {
     height: u16(@height * size),
   }
 
-  gif.image(area, (y, edit row) => {
-    for x, cell in @cells.chunk(y / size, @width) {
-      from = (Int(cell) * size + y % size) * size
-      row[x * size..(x + 1) * size].copy_from(sprites[from..from + size])
-    }
-  })
+  gif.image(
+    area,
+    (y, edit row) => paint_row(@cells.chunk(y / size, @width), sprites, size, y % size, edit row),
+  )
+}
+
+// Copies one line of each cell's sprite.
+simd fn paint_row(cells: [Cell], sprites: [Color], size: Size, line: Size, edit row: [Color]) {
+  require row.size == cells.size * size
+
+  if size == 1 {
+    var colors = [gif.clear; 16]
+    colors.copy_from(sprites)
+    for x, cell in cells { row[x] = colors[cell] }
+    return
+  }
+
+  for x, cell in cells {
+    from = (Int(cell) * size + line) * size
+    row[x * size..(x + 1) * size].copy_from(sprites[from..from + size])
+  }
 }

@@ -61,8 +61,12 @@ type Compressor {
   // Item 16 * code + color is the code for that string with one more pixel, or 0 if there's none
   // yet. With so few colors this fits in the cache, and needs no hashing.
   longer: List<Code>,
+  // Item n is the code for n + 1 clear pixels. Most of a picture is clear, and this lets a run be
+  // passed over without a lookup for each pixel.
+  clear_runs: List<Code> = [clear],
   next_code: Size = first_free_code,
   matched: Code? = none,  // The pixels that have been added but not yet written.
+  matched_run: Size = 0,  // How many those are if they're all clear, or else 0.
   bits: BitWriter = BitWriter {},
 }
 
@@ -72,31 +76,49 @@ fn Compressor.new() -> Compressor {
   compressor
 }
 
-fn Compressor.add(edit self, pixels: [Color]) {
+simd fn Compressor.add(edit self, pixels: [Color]) {
   require pixels.size > 0
 
-  var code: Code = @matched else pixels[0]
-  for color in pixels[Int(@matched is none)..] {
+  var at = 0, code: Code = @matched else pixels[0], run = @matched_run
+  if @matched is none { (at, run) = (1, Int(pixels[0] == clear)) }
+  while at < pixels.size {
+    if run > 0 {
+      ahead = pixels[at..].first_items(@clear_runs.size - run)
+      skipped = ahead.find_where(color => color != clear) else ahead.size
+      (at, run) = (at + skipped, run + skipped)
+      code = @clear_runs[run - 1]
+      if at == pixels.size { break }
+    }
+
+    color = pixels[at]
+    at += 1
     slot = 16 * Int(code) + color
     if @longer[slot] != 0 {
-      code = @longer[slot]
+      (code, run) = (@longer[slot], 0)
       continue
     }
 
     @write(code)
-    if @next_code < code_limit {
-      @longer[slot] = u16(@next_code)
-      @next_code += 1
-    } else {
-      @write(reset_code)
-      @longer.fill(0)
-      @next_code = first_free_code
-    }
-
-    code = color
+    @learn(slot, run > 0 and color == clear)
+    (code, run) = (color, Int(color == clear))
   }
 
   @matched = code
+  @matched_run = run
+}
+
+// Gives a code to a new string, or starts afresh if there are none left.
+inline fn Compressor.learn(edit self, slot: Size, is_clear_run: Bool) {
+  if @next_code < code_limit {
+    @longer[slot] = u16(@next_code)
+    if is_clear_run { @clear_runs.push(u16(@next_code)) }
+    @next_code += 1
+  } else {
+    @write(reset_code)
+    @longer.fill(0)
+    @clear_runs.truncate(1)
+    @next_code = first_free_code
+  }
 }
 
 fn Compressor.finish(take self) -> List<u8> {
