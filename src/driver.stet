@@ -4,6 +4,7 @@
 // the next begins, so the wall's current is just that of one volley.
 import ./bitmap { Bitmap, Span }
 import ./matrix { Lines, Row }
+import ./queue { Queue }
 import ./wall { Wall, Wiring }
 
 // A part of a panel whose lines fit in a word each way. Most panels are just one tile.
@@ -14,6 +15,7 @@ pub data Pulse { start: Duration, tile: Tile, lines: Lines }
 
 type PanelState {
   wiring: Wiring,
+  slowness: Size,  // How many times as many dots the strongest panel can pulse.
   first_tile: Size,
   end_tile: Size,
   current_tile: Size,       // Where the search for a pulse resumes.
@@ -21,12 +23,7 @@ type PanelState {
   is_queued: Bool = false,  // False if it's finished, or can only wait for discs to come to rest.
 }
 
-// The panel with the most left to do gets power first, since a frame has to wait for its slowest.
-type Request { unsent: Size, panel: Size }
-
-inline fn is_before(a: Request, b: Request) -> Bool {
-  a.unsent > b.unsent or (a.unsent == b.unsent and a.panel < b.panel)
-}
+inline fn PanelState.work(self) -> Size { @unsent * @slowness }
 
 pub type Driver {
   pub readonly now: Duration = 0s,
@@ -38,13 +35,14 @@ pub type Driver {
   tiles: List<Tile>,
   rows: List<Row>,
   panels: List<PanelState>,
-  queue: Heap<Request> = Heap(),
+  queue: Queue = Queue(),
   turning: Deque<Pulse> = Deque(),  // Oldest first, which is the order that they come to rest in.
 }
 
 // The wall starts at rest, showing `picture`.
 pub fn Driver.new(wall: Wall, picture: Bitmap) -> Driver {
   var tiles = List<Tile>(), rows = List<Row>(), panels = List<PanelState>()
+  strongest = wall.panels.map(panel => panel.wiring.dots).max() else panic("a wall has panels")
   for index, panel in wall.panels {
     first_tile = tiles.size
     (right, bottom) = (panel.x + panel.width, panel.y + panel.height)
@@ -61,6 +59,7 @@ pub fn Driver.new(wall: Wall, picture: Bitmap) -> Driver {
 
     panels.push(PanelState {
       wiring: panel.wiring,
+      slowness: strongest / panel.wiring.dots,
       first_tile,
       end_tile: tiles.size,
       current_tile: first_tile,
@@ -79,9 +78,9 @@ pub fn Driver.new(wall: Wall, picture: Bitmap) -> Driver {
 
 // Makes `frame` the picture to work toward. Whatever was unsent of the last one is dropped.
 pub fn Driver.aim(edit self, frame: Bitmap) {
-  @queue.clear()
+  var most_work = 0
   @unsent = 0
-  for index, edit panel in @panels {
+  for edit panel in @panels {
     var unsent = 0
     for tile in @tiles[panel.first_tile..panel.end_tile] {
       for down, edit row in @rows[tile.first_row..tile.first_row + tile.height] {
@@ -92,10 +91,13 @@ pub fn Driver.aim(edit self, frame: Bitmap) {
 
     panel.unsent = unsent
     panel.current_tile = panel.first_tile
-    panel.is_queued = unsent > 0
-    if panel.is_queued { @queue.push(Request { unsent, panel: index }, is_before) }
+    panel.is_queued = false
+    most_work = max(most_work, panel.work())
     @unsent += unsent
   }
+
+  @queue.reset(most_work)
+  for index in 0..@panels.size { @enqueue(index) }
 }
 
 // Fires as many pulses as the supply can feed, puts them in `volley`, and waits for them to end.
@@ -103,9 +105,9 @@ pub fn Driver.aim(edit self, frame: Bitmap) {
 pub fn Driver.fire(edit self, edit volley: List<Pulse>) {
   volley.clear()
   var spare = @most_dots
-  while spare > 0 and @queue.pop(is_before) is some(request) {
-    @panels[request.panel].is_queued = false
-    pulse = @next_pulse(request.panel, spare) else continue
+  while spare > 0 and @queue.pop() is some(panel) {
+    @panels[panel].is_queued = false
+    pulse = @next_pulse(panel, spare) else continue
     @send(pulse)
     spare -= pulse.lines.dot_count()
     volley.push(pulse)
@@ -139,7 +141,7 @@ fn Driver.enqueue(edit self, index: Size) {
   edit panel = @panels[index]
   if panel.is_queued or panel.unsent == 0 { return }
   panel.is_queued = true
-  @queue.push(Request { unsent: panel.unsent, panel: index }, is_before)
+  @queue.push(index, panel.work())
 }
 
 fn Driver.next_pulse(edit self, index: Size, spare: Int) -> Pulse? {

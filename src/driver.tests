@@ -34,6 +34,14 @@ test "the busiest panel goes first, so that it isn't left to finish alone" {
   expect driver.unsent == 0
 }
 
+test "a weak panel goes before a strong one that has more dots but fewer pulses to go" {
+  var driver =
+    Driver(wall_of("panel 8x1 dots 4\npanel 3x1 at 8,0 dots 1", 4, 11, 1), one_row(11, 0))
+  driver.aim(one_row(11, 0x7ff))
+  for _ in 0..3 { expect driver.fired().has((1, 1)) }
+  expect driver.unsent == 0
+}
+
 test "a disc has to come to rest before it goes back, but its neighbor needn't wait" {
   var driver = Driver(wall_of("panel 2x1 dots 2", 2, 2, 1), one_row(2, 0))
   driver.aim(one_row(2, 0b01))
