@@ -12,24 +12,27 @@ import ./wall { Wall }
 pub const picture_time = 20ms
 const picture_centiseconds: u16 = 2
 
-const batch_size = 16  // This many pictures are compressed side by side.
+const batch_size = 16  // This many pictures are drawn side by side.
 
 // A dot in a patch is a Pose, or one of these.
 type Cell = u8 where it < 16
 const no_disc: Cell = 14
 const unchanged: Cell = 15
 
-// A rectangle of the wall, in dots, and how long it's shown for.
-type Patch { x: Size, y: Size, width: Size, height: Size, cells: List<Cell>, centiseconds: u16 = 0 }
+// A rectangle of the wall, in dots.
+type Patch { x: Size, y: Size, width: Size, height: Size, cells: List<Cell> }
 
 type Camera {
   turn: Duration,
   dot_size: Size,
   sprites: List<Color>,  // A square of pixels for each kind of Cell.
   next_time: Duration = picture_time,
-  moving: Deque<Pulse> = Deque(),  // The pulses whose discs haven't yet been filmed at rest.
-  patches: List<Patch>,            // Those not yet written. The last may still get longer.
+  moving: List<Pulse> = [],  // The pulses whose discs haven't yet been filmed at rest, in order.
+  latest: Image,
 }
+
+// An image isn't written until the next one says how long it's shown for.
+type Image { bytes: List<u8>, centiseconds: u16 = picture_centiseconds }
 
 pub fn default_dot_size(wall: Wall) -> Size { (1024 / max(wall.width, wall.height)).clamp(1, 16) }
 
@@ -42,24 +45,32 @@ pub fn write<E>(show: Show, dot_size: Size, add: fn([u8]) fails E) {
   require dot_size > 0, fits(show.wall, dot_size)
 
   add(gif.header(u16(show.wall.width * dot_size), u16(show.wall.height * dot_size), disc.palette))
-  var camera = Camera {
-    turn: show.wall.turn,
-    dot_size,
-    sprites: sprites(dot_size),
-    patches: [opening(show)],
-  }
-
+  var camera = Camera(show, dot_size)
   summary = show.play((_, volley) => {
-    while camera.next_time <= volley[0].start { camera.take_picture(add) }
-    for pulse in volley { camera.moving.push_back(pulse) }
+    // A picture can be taken once every pulse before it is known.
+    while camera.next_time + (batch_size - 1) * picture_time <= volley[0].start {
+      camera.take_pictures(batch_size, add)
+    }
+
+    camera.moving.extend(volley)
   })
 
-  while camera.next_time < summary.length { camera.take_picture(add) }
-  camera.flush(add)
+  while camera.next_time < summary.length {
+    remaining = (summary.length - camera.next_time).round_up(picture_time) / picture_time
+    camera.take_pictures(min(remaining, batch_size), add)
+  }
+
+  camera.latest.write(add)
   add(gif.trailer)
 }
 
-fn sprites(dot_size: Size) -> List<Color> {
+fn Camera.new(show: Show, dot_size: Size) -> Camera {
+  sprites = draw_sprites(dot_size)
+  latest = Image { bytes: opening(show).image(sprites, dot_size) }
+  Camera { turn: show.wall.turn, dot_size, sprites, latest }
+}
+
+fn draw_sprites(dot_size: Size) -> List<Color> {
   var pixels = List<Color>()
   for pose in dark_pose..=bright_pose { pixels.append(disc.sprite(u8(pose), dot_size)) }
   pixels.grow_by(dot_size * dot_size, disc.backing)
@@ -82,29 +93,42 @@ fn opening(show: Show) -> Patch {
     }
   }
 
-  Patch { x: 0, y: 0, width, height, cells, centiseconds: picture_centiseconds }
+  Patch { x: 0, y: 0, width, height, cells }
 }
 
-fn Camera.take_picture<E>(edit self, add: fn([u8]) fails E) {
-  var patch = @movement()
-  if patch is none and @patches[@patches.size - 1].centiseconds > 65_535 - picture_centiseconds {
-    patch = Patch { x: 0, y: 0, width: 1, height: 1, cells: [unchanged] }
+fn Camera.take_pictures<E>(edit self, count: Size, add: fn([u8]) fails E) {
+  images = parallel.filled_by(count, i => {
+    @movement(@next_time + i * picture_time).map(patch => patch.image(@sprites, @dot_size))
+  })
+
+  for image in take images {
+    if image is none and @latest.centiseconds <= 65_535 - picture_centiseconds {
+      @latest.centiseconds += picture_centiseconds
+      continue
+    }
+
+    @latest.write(add)
+    nothing = Patch { x: 0, y: 0, width: 1, height: 1, cells: [unchanged] }
+    @latest = Image { bytes: image else nothing.image(@sprites, @dot_size) }
   }
 
-  if take patch is some(new) {
-    if @patches.size == batch_size { @flush(add) }
-    @patches.push(new)
-  }
-
-  @patches[@patches.size - 1].centiseconds += picture_centiseconds
-  while @moving.first() is some(pulse) and pulse.start + @turn <= @next_time { @moving.pop_front() }
-  @next_time += picture_time
+  @next_time += count * picture_time
+  @moving.remove_range(0, @count_at_rest(@next_time - picture_time))
 }
 
-// Returns the discs whose pose has changed since the last picture, if there are any.
-fn Camera.movement(self) -> Patch? {
+fn Image.write<E>(self, add: fn([u8]) fails E) {
+  add(gif.control(@centiseconds))
+  add(@bytes)
+}
+
+fn Camera.count_at_rest(self, time: Duration) -> Size {
+  @moving.partition_point(pulse => pulse.start + @turn <= time)
+}
+
+// Returns the discs whose pose has changed since the picture before, if there are any.
+fn Camera.movement(self, time: Duration) -> Patch? {
   var left = Int.max_value(), top = Int.max_value(), right = 0, bottom = 0
-  @each_move((pulse, _) => {
+  @each_move(time, (pulse, _) => {
     left = min(left, pulse.tile.x + pulse.lines.columns.trailing_zeros())
     top = min(top, pulse.tile.y + pulse.lines.rows.trailing_zeros())
     right = max(right, pulse.tile.x + pulse.lines.columns.bit_width())
@@ -114,7 +138,7 @@ fn Camera.movement(self) -> Patch? {
   if right == 0 { return none }
   (width, height) = (right - left, bottom - top)
   var cells = List.filled(width * height, unchanged)
-  @each_move((pulse, pose) => matrix.each_one(pulse.lines.rows, down => {
+  @each_move(time, (pulse, pose) => matrix.each_one(pulse.lines.rows, down => {
     row_start = (pulse.tile.y + down - top) * width + pulse.tile.x - left
     matrix.each_one(pulse.lines.columns, across => { cells[row_start + across] = pose })
   }))
@@ -123,9 +147,10 @@ fn Camera.movement(self) -> Patch? {
 }
 
 // The oldest pulse comes first, so a disc that has been pulsed again ends in its newer pose.
-inline fn Camera.each_move(self, visit: fn(Pulse, Pose)) {
-  for pulse in @moving {
-    elapsed = @next_time - pulse.start
+inline fn Camera.each_move(self, time: Duration, visit: fn(Pulse, Pose)) {
+  for pulse in @moving[@count_at_rest(time - picture_time)..] {
+    if pulse.start >= time { break }
+    elapsed = time - pulse.start
     steps = steps_turned(elapsed, @turn)
     if steps == steps_turned(elapsed - picture_time, @turn) { continue }
     visit(pulse, u8(if pulse.lines.face is :bright { steps } else { bright_pose - steps }))
@@ -137,16 +162,6 @@ inline fn steps_turned(elapsed: Duration, turn: Duration) -> Int {
   if elapsed <= 0s { return 0 }
   if elapsed >= turn { return bright_pose }
   1 + elapsed * (bright_pose - 1) / turn
-}
-
-fn Camera.flush<E>(edit self, add: fn([u8]) fails E) {
-  images = parallel.map(@patches, patch => patch.image(@sprites, @dot_size))
-  for i, patch in @patches {
-    add(gif.control(patch.centiseconds))
-    add(images[i])
-  }
-
-  @patches.clear()
 }
 
 fn Patch.image(self, sprites: [Color], size: Size) -> List<u8> {
