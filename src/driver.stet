@@ -5,6 +5,7 @@
 import ./bitmap { Bitmap, Span }
 import ./matrix { Lines, Row }
 import ./queue { Queue }
+import ./units { Microamps }
 import ./wall { Wall, Wiring }
 
 // A part of a panel whose lines fit in a word each way. Most panels are just one tile.
@@ -31,16 +32,20 @@ pub type Driver {
   pub readonly unsent: Size = 0,           // How many dots still need a pulse.
   pulse: Duration,
   turn: Duration,
-  most_dots: Size,  // How many coils the supply can feed at once.
+  limit: Microamps,
+  coil: Microamps,
   tiles: List<Tile>,
   rows: List<Row>,
   panels: List<PanelState>,
   queue: Queue = Queue(),
   turning: Deque<Pulse> = Deque(),  // Oldest first, which is the order that they come to rest in.
 }
+  claim every method { @limit == old @limit and @coil == old @coil }
 
 // The wall starts at rest, showing `picture`.
 pub fn Driver.new(wall: Wall, picture: Bitmap) -> Driver {
+  claim result.limit == wall.limit and result.coil == wall.coil
+
   var tiles = List<Tile>(), rows = List<Row>(), panels = List<PanelState>()
   strongest = wall.panels.map(panel => panel.wiring.dots).max() else panic("a wall has panels")
   for index, panel in wall.panels {
@@ -69,7 +74,8 @@ pub fn Driver.new(wall: Wall, picture: Bitmap) -> Driver {
   Driver {
     pulse: wall.pulse,
     turn: wall.turn,
-    most_dots: wall.limit / wall.coil,
+    limit: wall.limit,
+    coil: wall.coil,
     tiles,
     rows,
     panels,
@@ -103,9 +109,13 @@ pub fn Driver.aim(edit self, frame: Bitmap) {
 // Fires as many pulses as the supply can feed, puts them in `volley`, and waits for them to end.
 // If every unsent dot is still turning, the volley is empty and no time passes.
 pub fn Driver.fire(edit self, edit volley: List<Pulse>) {
+  claim volley.sum(pulse => pulse.lines.dot_count()) * @coil <= @limit
+
   volley.clear()
-  var spare = @most_dots
+  var spare = @limit / @coil
   while spare > 0 and @queue.pop() is some(panel) {
+    invariant spare >= 0 and volley.sum(pulse => pulse.lines.dot_count()) + spare == @limit / @coil
+
     @panels[panel].is_queued = false
     pulse = @next_pulse(panel, spare) else continue
     @send(pulse)
@@ -145,6 +155,9 @@ fn Driver.enqueue(edit self, index: Size) {
 }
 
 fn Driver.next_pulse(edit self, index: Size, spare: Int) -> Pulse? {
+  claim if result is some(pulse) { @is_harmless(pulse) and pulse.lines.dot_count() <= spare }
+  claim if result is some(pulse) { matrix.is_within(pulse.lines, @panels[index].wiring) }
+
   edit panel = @panels[index]
   for _ in panel.first_tile..panel.end_tile {
     tile = @tiles[panel.current_tile]
@@ -161,6 +174,8 @@ fn Driver.next_pulse(edit self, index: Size, spare: Int) -> Pulse? {
 }
 
 fn Driver.send(edit self, pulse: Pulse) {
+  proved require @is_harmless(pulse)
+
   matrix.each_one(pulse.lines.rows, down => {
     edit row = @rows[pulse.tile.first_row + down]
     row.sent ^= pulse.lines.columns
@@ -170,4 +185,9 @@ fn Driver.send(edit self, pulse: Pulse) {
   @panels[pulse.tile.panel].unsent -= pulse.lines.dot_count()
   @unsent -= pulse.lines.dot_count()
   @turning.push_back(pulse)
+}
+
+spec fn Driver.is_harmless(self, pulse: Pulse) -> Bool {
+  end = pulse.tile.first_row + pulse.tile.height
+  end <= @rows.size and matrix.is_harmless(pulse.lines, @rows[pulse.tile.first_row..end])
 }

@@ -23,6 +23,8 @@ pub inline fn Row.changes(self) -> u64 { @target ^ @sent }
 
 // Returns the dots that can be pulsed to `face` now.
 pub inline fn Row.ready(self, face: Face) -> u64 {
+  claim every x in 0..64 { has(result, x) == is_waiting(self, x, face) } by bits
+
   @changes() & ~@turning & if face is :bright { @target } else { ~@target }
 }
 
@@ -34,15 +36,29 @@ pub inline fn Row.ready(self, face: Face) -> u64 {
 // way, a picture never takes more pulses than it would a row at a time.
 pub inline fn choose(rows: [Row], wiring: Wiring, spare: Int) -> Lines? {
   require rows.size <= 64, spare >= 1
+  claim if result is some(lines) { is_harmless(lines, rows) }
+  claim if result is some(lines) { is_within(lines, wiring) and 1 <= lines.dot_count() <= spare }
+  claim if result is none {
+    every row in rows { row.ready(:dark) | row.ready(:bright) == 0 }
+  }
 
   first = try rows.find_where(row => row.changes() & ~row.turning != 0)
   face: Face = if rows[first].ready(:bright) != 0 { :bright } else { :dark }
+  prove rows[first].ready(face) != 0
+  prove rows[first].ready(face).count_ones() >= 1
   most_dots = min(wiring.dots, spare)
   columns = lowest_ones(rows[first].ready(face), min(wiring.columns, most_dots))
   width = columns.count_ones()
+  prove width >= 1
 
   var chosen = u64(1) << first, height = 1
   for index in first + 1..rows.size {
+    invariant chosen.count_ones() == height and 1 <= height <= wiring.rows
+    invariant height * width <= most_dots
+    invariant every y in 0..64 {
+      if has(chosen, y) { y < index and columns & ~rows[y].ready(face) == 0 }
+    }
+
     if height == wiring.rows or (height + 1) * width > most_dots { break }
     if columns & ~rows[index].ready(face) == 0 {
       chosen |= u64(1) << index
@@ -55,9 +71,18 @@ pub inline fn choose(rows: [Row], wiring: Wiring, spare: Int) -> Lines? {
 
 // Keeps the lowest `count` bits that are set.
 inline fn lowest_ones(bits: u64, count: Int) -> u64 {
+  require count >= 1
+  claim result & ~bits == 0
+  claim result.count_ones() == min(bits.count_ones(), count)
+
   if bits.count_ones() <= count { return bits }
   var rest = bits
-  for _ in 0..count { rest &= rest -% 1 }
+  for done in 0..count {
+    invariant rest & ~bits == 0 and rest.count_ones() == bits.count_ones() - done
+
+    rest &= rest - 1
+  }
+
   bits ^ rest
 }
 
@@ -69,3 +94,31 @@ pub inline fn each_one(bits: u64, visit: fn(Int)) {
     rest &= rest - 1
   }
 }
+
+// The rules, a dot at a time. The claims above say that the words agree with them.
+
+// Every crossing of the lines is a dot that's waiting for their face.
+pub spec fn is_harmless(lines: Lines, rows: [Row]) -> Bool {
+  every y in 0..64 {
+    if has(lines.rows, y) {
+      y < rows.size and every x in 0..64 {
+        if has(lines.columns, x) { is_waiting(rows[y], x, lines.face) }
+      }
+    }
+  }
+}
+
+// The dot is wrong, it's at rest, and `face` would make it right.
+spec fn is_waiting(row: Row, x: Int, face: Face) -> Bool {
+  has(row.sent, x) != has(row.target, x)
+    and not has(row.turning, x)
+    and has(row.target, x) == (face is :bright)
+}
+
+pub spec fn is_within(lines: Lines, wiring: Wiring) -> Bool {
+  lines.rows.count_ones() <= wiring.rows
+    and lines.columns.count_ones() <= wiring.columns
+    and lines.rows.count_ones() * lines.columns.count_ones() <= wiring.dots
+}
+
+spec fn has(bits: u64, at: Int) -> Bool { 0 <= at < 64 and (bits >> at) & 1 == 1 }

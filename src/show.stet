@@ -36,9 +36,23 @@ pub fn Show.due(self, index: Size) -> Duration { (index * 1_000_000_000 / @rate)
 // Calls `visit` with each volley of pulses in turn, and the index of the frame that it's for. A
 // show always plays the same way, so each output plays it again and nothing has to keep the pulses.
 pub fn Show.play<E>(self, visit: fn(Size, [Pulse]) fails E) -> Summary {
+  claim if succeeds { result.outcomes.size == @frames.size }
+  claim if succeeds {
+    every i, outcome in result.outcomes {
+      if outcome is :skipped { @may_skip(i) }
+    }
+  }
+
   var driver = Driver(@wall, @start), summary = Summary {}
   var next_mark = find_mark(@frames, 0), held_until = 0s
   while summary.outcomes.size < @frames.size {
+    invariant summary.outcomes.size <= next_mark <= @frames.size
+    invariant every i in summary.outcomes.size..next_mark { not @frames[i].is_marked }
+    invariant next_mark == @frames.size or @frames[next_mark].is_marked
+    invariant every i, outcome in summary.outcomes {
+      if outcome is :skipped { @may_skip(i) }
+    }
+
     driver.wait_until(@due(summary.outcomes.size))
     while summary.outcomes.size < next_mark and @is_overtaken(summary.outcomes.size, driver.now) {
       summary.outcomes.push(:skipped)
@@ -74,6 +88,10 @@ pub fn Show.play<E>(self, visit: fn(Size, [Pulse]) fails E) -> Summary {
   summary
 }
 
+spec fn Show.may_skip(self, index: Int) -> Bool {
+  0 <= index < @frames.size - 1 and not @frames[index].is_marked
+}
+
 // Returns the index of the first marked frame from `from` on, or the number of frames.
 fn find_mark(frames: [Frame], from: Size) -> Size {
   from + (frames[from..].find_where(frame => frame.is_marked) else frames.size - from)
@@ -88,6 +106,9 @@ fn Show.end_of_hold(self, driver: Driver) -> Duration { max(driver.now, driver.s
 
 // Fires until the driver has sent all of its frame, or until the cutoff.
 fn send_frame<E>(edit driver: Driver, cutoff: Duration?, visit: fn([Pulse]) fails E) -> Outcome {
+  claim if succeeds and result is :sent(_) { driver.unsent == 0 }
+  claim if succeeds and cutoff is none { result is :sent(_) }
+
   var volley = List<Pulse>()
   while driver.unsent > 0 {
     if cutoff is some(time) and time <= driver.now { return :skipped }
