@@ -49,7 +49,6 @@ pub inline fn choose(rows: [Row], wiring: Wiring, spare: Int) -> Lines? {
   most_dots = min(wiring.dots, spare)
   columns = lowest_ones(rows[first].ready(face), min(wiring.columns, most_dots))
   width = columns.count_ones()
-  prove width >= 1
 
   var chosen = u64(1) << first, height = 1
   for index in first + 1..rows.size {

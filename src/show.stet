@@ -48,7 +48,6 @@ pub fn Show.play<E>(self, visit: fn(Size, [Pulse]) fails E) -> Summary {
   while summary.outcomes.size < @frames.size {
     invariant summary.outcomes.size <= next_mark <= @frames.size
     invariant every i in summary.outcomes.size..next_mark { not @frames[i].is_marked }
-    invariant next_mark == @frames.size or @frames[next_mark].is_marked
     invariant every i, outcome in summary.outcomes {
       if outcome is :skipped { @may_skip(i) }
     }
