@@ -6,7 +6,7 @@ import ./bitmap { Bitmap, Span }
 import ./matrix { Lines, Row }
 import ./queue { Queue }
 import ./units { Microamps }
-import ./wall { Wall, Wiring }
+import ./wall { Panel, Wall, Wiring }
 
 // A part of a panel whose lines fit in a word each way. Most panels are just one tile.
 pub data Tile { panel: Size, x: Size, y: Size, width: Span, height: Span, first_row: Size }
@@ -47,7 +47,7 @@ pub fn Driver.new(wall: Wall, picture: Bitmap) -> Driver {
   claim result.limit == wall.limit and result.coil == wall.coil
 
   var tiles = List<Tile>(), rows = List<Row>(), panels = List<PanelState>()
-  strongest = wall.panels.map(panel => panel.wiring.dots).max() else panic("a wall has panels")
+  strongest = wall.panels.map(largest_pulse).max() else panic("a wall has panels")
   for index, panel in wall.panels {
     first_tile = tiles.size
     (right, bottom) = (panel.x + panel.width, panel.y + panel.height)
@@ -64,7 +64,7 @@ pub fn Driver.new(wall: Wall, picture: Bitmap) -> Driver {
 
     panels.push(PanelState {
       wiring: panel.wiring,
-      slowness: strongest / panel.wiring.dots,
+      slowness: strongest / largest_pulse(panel),
       first_tile,
       end_tile: tiles.size,
       current_tile: first_tile,
@@ -80,6 +80,12 @@ pub fn Driver.new(wall: Wall, picture: Bitmap) -> Driver {
     rows,
     panels,
   }
+}
+
+fn largest_pulse(panel: Panel) -> Size {
+  rows = min(min(panel.wiring.rows, panel.height), 64)
+  columns = min(min(panel.wiring.columns, panel.width), 64)
+  min(panel.wiring.dots, rows * columns)
 }
 
 // Makes `frame` the picture to work toward. Whatever was unsent of the last one is dropped.

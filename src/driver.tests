@@ -42,6 +42,12 @@ test "a weak panel goes before a strong one that has more dots but fewer pulses 
   expect driver.unsent == 0
 }
 
+test "a panel's strength counts only as far as it can be used" {
+  panels = "panel 8x1 dots 1\npanel 3x1 at 8,0 dots 1000000000"
+  driver = Driver(wall_of(panels, 4, 11, 1), one_row(11, 0))
+  expect driver.panels.map(panel => panel.slowness) == [3, 1]
+}
+
 test "a disc has to come to rest before it goes back, but its neighbor needn't wait" {
   var driver = Driver(wall_of("panel 2x1 dots 2", 2, 2, 1), one_row(2, 0))
   driver.aim(one_row(2, 0b01))

@@ -14,9 +14,9 @@ test "lines are numbered within their panel, past its first word too" {
   write(Show { wall, start: dark, frames, rate: 10_000, hold: 20ms }, bytes => out.extend(bytes))
   expect out.utf8_lossy().lines() == [
     "start_us,frame,panel,face,rows,columns",
-    "0,1,2,bright,0 2,66 68",
     "0,1,1,bright,0,1",
-    "100000,2,2,dark,0 2,66 68",
+    "0,1,2,bright,0 2,66 68",
     "100000,2,1,dark,0,1",
+    "100000,2,2,dark,0 2,66 68",
   ]
 }
