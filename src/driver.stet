@@ -9,7 +9,15 @@ import ./units { Microamps }
 import ./wall { Panel, Wall, Wiring }
 
 // A part of a panel whose lines fit in a word each way. Most panels are just one tile.
-pub data Tile { panel: Size, x: Size, y: Size, width: Span, height: Span, first_row: Size }
+pub data Tile {
+  index: Size,
+  panel: Size,
+  x: Size,
+  y: Size,
+  width: Span,
+  height: Span,
+  first_row: Size,
+}
 
 // Bit 0 of the lines is the tile's top row, or its left column.
 pub data Pulse { start: Duration, tile: Tile, lines: Lines }
@@ -35,6 +43,7 @@ pub type Driver {
   limit: Microamps,
   coil: Microamps,
   tiles: List<Tile>,
+  is_idle: List<Bool>,  // For each tile, whether it's known to have no dot that's ready.
   rows: List<Row>,
   panels: List<PanelState>,
   queue: Queue = Queue(),
@@ -54,7 +63,16 @@ pub fn Driver.new(wall: Wall, picture: Bitmap) -> Driver {
     for y in panel.y..bottom by 64 {
       for x in panel.x..right by 64 {
         (width, height) = (min(right - x, 64), min(bottom - y, 64))
-        tiles.push(Tile { panel: index, x, y, width, height, first_row: rows.size })
+        tiles.push(Tile {
+          index: tiles.size,
+          panel: index,
+          x,
+          y,
+          width,
+          height,
+          first_row: rows.size,
+        })
+
         for row in y..y + height {
           dots = picture.dots_at(x, row, width)
           rows.push(Row { target: dots, sent: dots })
@@ -76,6 +94,7 @@ pub fn Driver.new(wall: Wall, picture: Bitmap) -> Driver {
     turn: wall.turn,
     limit: wall.limit,
     coil: wall.coil,
+    is_idle: List.filled(tiles.size, false),
     tiles,
     rows,
     panels,
@@ -108,6 +127,7 @@ pub fn Driver.aim(edit self, frame: Bitmap) {
     @unsent += unsent
   }
 
+  @is_idle.fill(false)
   @queue.reset(most_work)
   for index in 0..@panels.size { @enqueue(index) }
 }
@@ -148,6 +168,7 @@ pub fn Driver.wait_until(edit self, time: Duration) {
       @rows[pulse.tile.first_row + down].turning &= ~pulse.lines.columns
     })
 
+    @is_idle[pulse.tile.index] = false
     @enqueue(pulse.tile.panel)
     @turning.pop_front()
   }
@@ -166,10 +187,14 @@ fn Driver.next_pulse(edit self, index: Size, spare: Int) -> Pulse? {
 
   edit panel = @panels[index]
   for _ in panel.first_tile..panel.end_tile {
-    tile = @tiles[panel.current_tile]
-    rows = @rows[tile.first_row..tile.first_row + tile.height]
-    if matrix.choose(rows, panel.wiring, spare) is some(lines) {
-      return Pulse { start: @now, tile, lines }
+    if not @is_idle[panel.current_tile] {
+      tile = @tiles[panel.current_tile]
+      rows = @rows[tile.first_row..tile.first_row + tile.height]
+      if matrix.choose(rows, panel.wiring, spare) is some(lines) {
+        return Pulse { start: @now, tile, lines }
+      }
+
+      @is_idle[panel.current_tile] = true
     }
 
     panel.current_tile += 1
