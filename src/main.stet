@@ -114,7 +114,7 @@ fn read_show(options: Options) -> Show {
   Show { wall, start, frames, rate: options.fps.rate, hold: options.hold }
 }
 
-// Refuses an output that would replace an input.
+// Refuses an output that would replace an input, or another output.
 fn check_outputs(options: Options) {
   var files = options.frames.filter_map(frames => frames.file())
   files.push(options.wall)
@@ -122,7 +122,7 @@ fn check_outputs(options: Options) {
   for output in [options.gif, options.wav, options.pulses] {
     file = output else continue
     for other in files {
-      is_same = io.is_within(file.path(), other.path()) catch e {
+      is_same = is_same_place(file.path(), other.path()) catch e {
         fail Failure.write_failed(e.unquoted())
       }
 
@@ -133,6 +133,11 @@ fn check_outputs(options: Options) {
 
     files.push(file)
   }
+}
+
+// Names are only compared if there's no file yet, since that of a pipe can't be resolved.
+fn is_same_place(a: Path, b: Path) -> Bool {
+  if io.exists(a) or io.exists(b) { io.is_same_file(a, b) } else { io.is_within(a, b) }
 }
 
 // A file is replaced whole, or not at all.
