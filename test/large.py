@@ -1,0 +1,25 @@
+#!/usr/bin/env python3
+"""Plays noise, the hardest picture to group, on a wall of two million dots."""
+import os
+import random
+import subprocess
+
+WIDTH, HEIGHT, FRAMES = 1904, 1088, 6
+random.seed(1)
+frames = [random.randbytes(WIDTH // 8 * HEIGHT) for _ in range(FRAMES)]
+with open("noise.pbm", "wb") as file:
+    for frame in frames:
+        file.write(b"P4 %d %d\n" % (WIDTH, HEIGHT) + frame)
+
+# Every frame is marked, so the flips have to be exactly the dots that differ from frame to frame.
+pictures = [(1 << WIDTH * HEIGHT) - 1] + [int.from_bytes(frame, "big") for frame in frames]
+changes = sum(bin(before ^ after).count("1") for before, after in zip(pictures, pictures[1:]))
+
+for panels in ["28x16 repeat 68x68 dots 8", "1904x1088 dots 64"]:
+    with open("wall", "w") as file:
+        file.write(f"limit 4000A\ncoil 250mA\npulse 10us\nturn 70ms\npanel {panels}\n")
+    options = f"wall noise.pbm --mark 1-{FRAMES} --gif out.gif --wav out.wav".split()
+    report = subprocess.check_output([os.environ["PROGRAM"], *options], text=True, timeout=120)
+    totals, power = report.splitlines()[:2]
+    assert totals.endswith(" 0 skipped") and power.startswith(f"{changes:,} flips"), report
+    assert float(power.split()[-3].rstrip("A")) <= 4000, report
