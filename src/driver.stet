@@ -135,12 +135,12 @@ pub fn Driver.aim(edit self, frame: Bitmap) {
 // Fires as many pulses as the supply can feed, puts them in `volley`, and waits for them to end.
 // If every unsent dot is still turning, the volley is empty and no time passes.
 pub fn Driver.fire(edit self, edit volley: List<Pulse>) {
-  claim volley.sum(pulse => pulse.lines.dot_count()) * @coil <= @limit
+  claim volley.sum(coils_on) * @coil <= @limit
 
   volley.clear()
   var spare = @limit / @coil
   while spare > 0 and @queue.pop() is some(panel) {
-    invariant spare >= 0 and volley.sum(pulse => pulse.lines.dot_count()) + spare == @limit / @coil
+    invariant spare >= 0 and volley.sum(coils_on) + spare == @limit / @coil
 
     @panels[panel].is_queued = false
     pulse = @next_pulse(panel, spare) else continue
@@ -221,4 +221,8 @@ fn Driver.send(edit self, pulse: Pulse) {
 spec fn Driver.is_harmless(self, pulse: Pulse) -> Bool {
   end = pulse.tile.first_row + pulse.tile.height
   end <= @rows.size and matrix.is_harmless(pulse.lines, @rows[pulse.tile.first_row..end])
+}
+
+spec fn coils_on(pulse: Pulse) -> Int {
+  pulse.lines.rows.count_ones() * pulse.lines.columns.count_ones()
 }
