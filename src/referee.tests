@@ -90,7 +90,8 @@ pub fn Referee.shows_from(self, frame: Bitmap) -> Duration? {
   time
 }
 
-// The panels are unequal, with gaps. Now and then one is wider or taller than a word.
+// The panels are unequal, with gaps. Now and then one is wider or taller than a word, or the discs
+// are so slow that they keep a pose from one picture to the next.
 pub fn random_wall(edit rng: Rng) -> Wall {
   var panels = List<Panel>(), right = 0, bottom = 0
   for _ in 0..1 + rng.below(4) {
@@ -110,7 +111,7 @@ pub fn random_wall(edit rng: Rng) -> Wall {
   coil = 1 + rng.below(300)
   limit = coil + rng.below(20 * coil)
   pulse = (1 + rng.below(9)) * 700us
-  turn = (1 + rng.below(20)) * 3ms
+  turn = (1 + rng.below(20)) * if rng.below(5) == 0 { 25ms } else { 3ms }
   Wall { width: right, height: bottom, panels, limit, coil, pulse, turn }
 }
 

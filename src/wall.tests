@@ -62,15 +62,20 @@ fn complaint(text: Str) -> Text {
 }
 
 test complaint {
-  "volts 24"                => "unknown word 'volts'"
-  "panel 1x1 wires 3"       => "unknown word 'wires'"
-  "limit 1A\nlimit 2A"      => "'limit' is given twice"
-  "panel 1x1 dots 1 dots 1" => "'dots' is given twice"
-  "panel 1x1"               => "'dots' is missing"
-  "panel 1x1 dots 1"        => "'limit' is missing"
-  supply                    => "'panel' is missing"
-  "coil 1 A"                => "expected a current from 1uA to 1000000A, such as 250mA"
-  "turn 0ms"                => "expected a time from 1us to 3600s, such as 1.5ms"
+  "limit 1A"                           => "'coil' is missing"
+  "limit 1A\ncoil 1A"                  => "'pulse' is missing"
+  "limit 1A\ncoil 1A\npulse 1s"        => "'turn' is missing"
+  "panel 1x1 repeat 1x2 dots 1"        => "this panel reaches outside the frames"
+  "panel 1x1 dots 1\npanel 1x1 dots 1" => "this panel overlaps another"
+  "volts 24"                           => "unknown word 'volts'"
+  "panel 1x1 wires 3"                  => "unknown word 'wires'"
+  "limit 1A\nlimit 2A"                 => "'limit' is given twice"
+  "panel 1x1 dots 1 dots 1"            => "'dots' is given twice"
+  "panel 1x1"                          => "'dots' is missing"
+  "panel 1x1 dots 1"                   => "'limit' is missing"
+  supply                               => "'panel' is missing"
+  "coil 1 A"                           => "expected a current from 1uA to 1000000A, such as 250mA"
+  "turn 0ms"                           => "expected a time from 1us to 3600s, such as 1.5ms"
 }
 
 test "a supply that can't pulse one coil is refused" {
