@@ -6,6 +6,8 @@
   current. "Disturb no other dots" is read strictly here, so it may not.
 - **When is a frame late?** Every disc takes the same time to turn, so that delay isn't counted. A
   frame is late if its last pulse ends after the next frame is due.
+- **What can a panel do only a few of at once?** Pulse dots, since a disc draws no current once its
+  pulse is over. To limit how many are turning, give the wall a `pulse` as long as its `turn`.
 - **For how long does a marked frame have to appear?** For `--hold`, with every disc at rest.
 
 ## Rules that must always hold
@@ -16,3 +18,22 @@
 4. Every marked frame appears complete, in order, and stays long enough to be in the animation.
 5. The wall ends on the last frame, and every frame that was late or skipped is reported.
 6. The animation and the sound show what the pulses did, at the time that they did it.
+
+## Other rules that a user would notice
+
+- When power is short, the panels with the most left to do get it first, and those that are close
+  take turns. The last to be served gets a smaller pulse, from what's left.
+- A pulse stays within one block of 64 by 64 dots of a larger panel.
+- Grouping doesn't always find the fewest pulses.
+- A frame that changes nothing doesn't wait for a hold to end. An ordinary frame that would disturb
+  a hold is skipped if the next is due by the time that it ends.
+- The show lasts until the last frame's time is up and its hold is over. The GIF rounds that up to
+  20ms, and loops.
+- A frame's dots that fall in a gap between panels are ignored.
+- In the list of pulses, panels are numbered from 1 in the order of the wall's file, and a `repeat`
+  goes across and then down. Rows and columns are numbered from 0 within their panel.
+- A dot is drawn 1 to 16 pixels wide by default, as large as fits in 1,024 pixels.
+- The sound is scaled to the show's busiest moment, so loudness can't be compared between shows.
+- Before anything is written, a show is refused if its GIF would be over 65,535 pixels either way,
+  its WAV over 4 GB, or an output would replace an input or another output.
+- The same inputs always give the same outputs.

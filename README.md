@@ -1,3 +1,78 @@
 # flipdot
 
-Plays black-and-white frames on a simulated wall of flip dots. So far it reports the late frames.
+Plays black-and-white frames on a simulated wall of flip dots. It groups each frame's changes into
+row and column pulses, and runs all the panels within one power limit. It writes what you'd see as a
+GIF and what you'd hear as a WAV, and prints the frames that were late.
+
+    stet build
+    python3 demo/frames.py | tmp/main demo/wall.txt - --fps 12 --mark 10,75 --gif tmp/demo.gif --wav tmp/demo.wav
+
+The demo's ripples ask for more than its supply can give:
+
+    100 frames on 12 panels in 8.352666s: 87 on time, 12 late, 1 skipped
+    49,484 flips in 9,405 pulses, drawing at most 6A of 6A
+    frame 63: 1.666ms late
+    ...
+    frame 74: skipped
+    frame 75 (marked): 25.666ms late
+
+## The command
+
+`tmp/main [options] WALL FRAMES...`
+
+Frames are PBM pictures (P1 or P4), any number to a file, and `-` is standard input. White is a
+disc's bright face. They're numbered from 1, and have to be the size of the wall.
+
+| Option | Meaning |
+|-|-|
+| `--fps N` | Frames a second, such as 29.97. The default is 10. |
+| `--mark 1,12,30-35` | Frames that have to appear complete. The last frame always does. |
+| `--hold TIME` | How long those stay with every disc at rest, from 20ms to 1h. The default is 100ms. |
+| `--from PATH` | The wall starts with the last picture of this PBM file, and not dark. |
+| `--gif PATH` | Writes the animation, at 50 pictures a second. |
+| `--dot PIXELS` | How wide a dot is in the GIF, up to 256. |
+| `--wav PATH` | Writes the clatter, in stereo. |
+| `--pulses PATH` | Lists every pulse as CSV: its time, frame, panel, face, rows and columns. |
+
+It exits with 0 even if frames were late, with 2 for bad input, and with 3 if it can't write.
+
+## The wall
+
+    limit 6A      # the most that the whole wall may draw
+    coil 250mA    # what one dot draws during a pulse
+    pulse 1ms     # how long a pulse lasts
+    turn 70ms     # from the start of a pulse until the disc is at rest
+    panel 28x16 repeat 4x2 dots 8
+    panel 112x16 at 0,32 dots 16 rows 2 columns 8
+
+A `panel` line gives a width and height. `at` is its top left corner, and `repeat` lays out copies
+across and down. A panel fires one pulse at a time, which reaches every crossing of the rows and
+columns that it switches on. `dots`, and optionally `rows` and `columns`, say how many of each its
+driver can take. Panels can't overlap, but may leave gaps.
+
+## When the wall falls behind
+
+A frame's pulses start when it's due, and it's late if they end after the next is due. The next
+frame goes ahead while discs still turn, except on those discs. A wall that's behind finishes the
+frame that it has begun, and then jumps to the newest that's due, but never past a marked one. An
+ordinary frame is dropped half done if a marked one falls due, and counts as skipped.
+
+On a wall of two million dots and 4,624 panels, a minute of moving shapes takes 1.2 s to plan, and
+4 s with its GIF, on four cores. Ten seconds of pure noise take 2 s and 7 s.
+
+## What's proved
+
+- A pulse crosses only dots that are wrong, at rest and meant to get its face, going by the
+  planner's record of the wall. Keeping that record is only tested: loading each frame, noting each
+  flip, and noting when a disc comes to rest.
+- The pulses that are fired together draw no more than the limit, and each fits its panel's wiring.
+  It's only tested that they end before the next begin, and that a panel fires one at a time.
+- A marked frame, or the last, is never skipped. It's only tested that it then comes to rest
+  complete, is held, and is in the GIF.
+
+## What's only tested
+
+A plain wall that works a dot at a time referees random shows, pulse by pulse. Every picture of
+their GIFs is decoded and compared with a plain drawing, and their sound is checked for clicks at
+the landings and silence between. Reading the inputs, the report and the list of pulses are tested by
+examples, and scripts run the demo and a wall of two million dots.
