@@ -1,37 +1,46 @@
-// A black-and-white picture, with 64 dots to a word.
+// A black-and-white picture, with a bit for each dot.
 
 // How many dots of one row are taken together. They have to fit in a word.
 pub type Span = Int where 1 <= it <= 64
 
-// Each row starts a new word. Its dot x is bit x % 64 of its word x / 64, and is 1 if it's bright.
+// Each row starts a new byte. Its dot x is bit x % 8 of its byte x / 8, and is 1 if it's bright.
 // The bits past the end of a row mean nothing.
-pub type Bitmap { pub readonly width: Size, pub readonly height: Size, words: List<u64> }
+pub type Bitmap { pub readonly width: Size, pub readonly height: Size, bytes: List<u8> }
+
+const padding = 8  // Spare bytes at the end, so that a word can be loaded at any dot.
 
 pub fn Bitmap.dark(width: Size, height: Size) -> Bitmap {
-  Bitmap { width, height, words: List.filled(width.ceil_div(64) * height, u64(0)) }
+  Bitmap { width, height, bytes: List.filled(width.ceil_div(8) * height + padding, u8(0)) }
 }
 
 // Returns the `count` dots that start at (x, y), with the leftmost in bit 0.
 pub inline fn Bitmap.dots_at(self, x: Size, y: Size, count: Span) -> u64 {
   require x + count <= @width, y < @height
 
-  at = @word_index(x, y)
-  offset = x % 64
-  next = if offset + count > 64 { @words[at + 1] } else { 0 }
-  join(@words[at], next, offset) & low_bits(count)
+  at = y * @stride() + x / 8
+  join(@bytes.load_le64(at), @bytes[at + 8], x % 8) & low_bits(count)
 }
 
 // Makes the dots bright that have a 1 in `dots`, whose bit 0 stands for (x, y).
 pub inline fn Bitmap.light(edit self, x: Size, y: Size, dots: u64) {
-  require x + dots.bit_width() <= @width, y < @height
+  require x < @width, x + dots.bit_width() <= @width, y < @height
 
-  at = @word_index(x, y)
-  offset = x % 64
-  @words[at] |= dots <<% offset
-  if offset > 0 and dots >> (64 - offset) != 0 { @words[at + 1] |= dots >> (64 - offset) }
+  at = y * @stride() + x / 8
+  offset = x % 8
+  @bytes.store_le64(at, @bytes.load_le64(at) | (dots <<% offset))
+  @bytes[at + 8] |= u8((dots >> 1) >> (63 - offset))
 }
 
-inline fn Bitmap.word_index(self, x: Size, y: Size) -> Int { y * ((@width + 63) / 64) + x / 64 }
+// Replaces every dot. The raster's rows are as long as ours, but as in a raw PBM file, each byte
+// has its leftmost dot in its top bit, and a 1 is dark.
+pub simd fn Bitmap.set_raster(edit self, raster: [u8]) {
+  require raster.size + padding == @bytes.size
+
+  edit bytes = @bytes[..raster.size]
+  for i, byte in raster { bytes[i] = ~byte.reverse_bits() }
+}
+
+inline fn Bitmap.stride(self) -> Size { (@width + 7) / 8 }
 
 // Returns the 64 bits that start at `offset` in `first` and run on into `second`.
 inline fn join(first: u64, second: u64, offset: Int) -> u64 {

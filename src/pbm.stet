@@ -1,6 +1,6 @@
 // Reads frames in Netpbm's PBM format, either plain (P1) or raw (P4). A file may hold any number of
 // pictures, one after another. In PBM a 1 is black, which is a disc's dark face.
-import ./bitmap { Bitmap, low_bits }
+import ./bitmap { Bitmap }
 
 pub table Problem | message: Str {
   not_pbm         | "it isn't a PBM picture, which starts with P1 or P4"
@@ -46,8 +46,11 @@ fn Reader.picture(edit self) -> Bitmap {
   row_bytes = if is_raw { width.ceil_div(8) } else { width }
   if height > @rest.size / row_bytes { fail Problem.cut_short }
   var picture = Bitmap.dark(width, height)
-  for y in 0..height {
-    if is_raw { @raw_row(edit picture, y) } else { @plain_row(edit picture, y) }
+  if is_raw {
+    picture.set_raster(@rest[..row_bytes * height])
+    @rest = @rest[row_bytes * height..]
+  } else {
+    for y in 0..height { @plain_row(edit picture, y) }
   }
 
   picture
@@ -63,24 +66,20 @@ fn Reader.side(edit self) -> Size {
   Size.of(number) else fail Problem.cut_short
 }
 
-// A raw row has its leftmost dot in the top bit of its first byte.
-fn Reader.raw_row(edit self, edit picture: Bitmap, y: Size) {
+fn Reader.plain_row(edit self, edit picture: Bitmap, y: Size) {
   for x in 0..picture.width by 64 {
-    black = @rest[x / 8..].load_le64_padded().swap_bytes().reverse_bits()
-    picture.light(x, y, ~black & low_bits(min(picture.width - x, 64)))
+    var dots = u64(0)
+    for bit in 0..min(picture.width - x, 64) { dots |= u64(@plain_dot() == '0') << bit }
+    picture.light(x, y, dots)
   }
-
-  @rest = @rest[picture.width.ceil_div(8)..]
 }
 
-fn Reader.plain_row(edit self, edit picture: Bitmap, y: Size) {
-  for x in 0..picture.width {
-    @skip_blanks()
-    dot = @rest.first() else fail Problem.cut_short
-    if dot is not '0' | '1' { fail Problem.bad_dot }
-    picture.light(x, y, if dot == '0' { 1 } else { 0 })
-    @rest = @rest[1..]
-  }
+inline fn Reader.plain_dot(edit self) -> u8 {
+  if @rest.first() is not some('0'..='1') { @skip_blanks() }
+  dot = @rest.first() else fail Problem.cut_short
+  if dot is not '0'..='1' { fail Problem.bad_dot }
+  @rest = @rest[1..]
+  dot
 }
 
 fn Reader.skip_blanks(edit self) {
