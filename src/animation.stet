@@ -1,10 +1,11 @@
 // Films a show as a GIF. After the first picture, each holds only the discs that have moved.
 import parallel
 import ./disc { Pose, bright_pose, dark_pose }
-import ./driver { Pulse }
 import ./gif { Color }
 import ./matrix
 import ./show { Show }
+import ./tile { Tile, tiles_of }
+import ./volley { Pulse, Volleys }
 import ./wall { Wall }
 
 // Browsers slow down a GIF that's any quicker. A hold is at least this long, so that a picture is
@@ -27,7 +28,8 @@ type Camera {
   dot_size: Size,
   sprites: List<Color>,  // A square of pixels for each kind of Cell.
   next_time: Duration = picture_time,
-  moving: List<Pulse> = [],  // The pulses whose discs haven't yet been filmed at rest, in order.
+  tiles: List<Tile>,
+  moving: Volleys = Volleys(),  // Those whose discs haven't yet been filmed at rest, in order.
   latest: Image,
 }
 
@@ -46,13 +48,13 @@ pub fn write<E>(show: Show, dot_size: Size, add: fn([u8]) fails E) {
 
   add(gif.header(u16(show.wall.width * dot_size), u16(show.wall.height * dot_size), disc.palette))
   var camera = Camera(show, dot_size)
-  summary = show.play((_, volley) => {
+  summary = show.play((_, start, volley) => {
     // A picture can be taken once every pulse before it is known.
-    while camera.next_time + (batch_size - 1) * picture_time <= volley[0].start {
+    while camera.next_time + (batch_size - 1) * picture_time <= start {
       camera.take_pictures(batch_size, add)
     }
 
-    camera.moving.extend(volley)
+    camera.moving.push(start, volley)
   })
 
   while camera.next_time < summary.length {
@@ -67,7 +69,7 @@ pub fn write<E>(show: Show, dot_size: Size, add: fn([u8]) fails E) {
 fn Camera.new(show: Show, dot_size: Size) -> Camera {
   sprites = draw_sprites(dot_size)
   latest = Image { bytes: opening(show).image(sprites, dot_size) }
-  Camera { turn: show.wall.turn, dot_size, sprites, latest }
+  Camera { turn: show.wall.turn, dot_size, sprites, tiles: tiles_of(show.wall), latest }
 }
 
 fn draw_sprites(dot_size: Size) -> List<Color> {
@@ -113,7 +115,7 @@ fn Camera.take_pictures<E>(edit self, count: Size, add: fn([u8]) fails E) {
   }
 
   @next_time += count * picture_time
-  @moving.remove_range(0, @count_at_rest(@next_time - picture_time))
+  @moving.remove_first(@count_at_rest(@next_time - picture_time))
 }
 
 fn Image.write<E>(self, add: fn([u8]) fails E) {
@@ -122,38 +124,44 @@ fn Image.write<E>(self, add: fn([u8]) fails E) {
 }
 
 fn Camera.count_at_rest(self, time: Duration) -> Size {
-  @moving.partition_point(pulse => pulse.start + @turn <= time)
+  @moving.starts.partition_point(start => start + @turn <= time)
 }
 
 // Returns the discs whose pose has changed since the picture before, if there are any.
 fn Camera.movement(self, time: Duration) -> Patch? {
   var left = Int.max_value(), top = Int.max_value(), right = 0, bottom = 0
-  @each_move(time, (pulse, _) => {
-    left = min(left, pulse.tile.x + pulse.lines.columns.trailing_zeros())
-    top = min(top, pulse.tile.y + pulse.lines.rows.trailing_zeros())
-    right = max(right, pulse.tile.x + pulse.lines.columns.bit_width())
-    bottom = max(bottom, pulse.tile.y + pulse.lines.rows.bit_width())
+  @each_move(time, (pulse, tile, _) => {
+    left = min(left, tile.x + pulse.columns.trailing_zeros())
+    top = min(top, tile.y + pulse.rows.trailing_zeros())
+    right = max(right, tile.x + pulse.columns.bit_width())
+    bottom = max(bottom, tile.y + pulse.rows.bit_width())
   })
 
   if right == 0 { return none }
   (width, height) = (right - left, bottom - top)
   var cells = List.filled(width * height, unchanged)
-  @each_move(time, (pulse, pose) => matrix.each_one(pulse.lines.rows, down => {
-    row_start = (pulse.tile.y + down - top) * width + pulse.tile.x - left
-    matrix.each_one(pulse.lines.columns, across => { cells[row_start + across] = pose })
+  @each_move(time, (pulse, tile, pose) => matrix.each_one(pulse.rows, down => {
+    row_start = (tile.y + down - top) * width + tile.x - left
+    matrix.each_one(pulse.columns, across => { cells[row_start + across] = pose })
   }))
 
   Patch { x: left, y: top, width, height, cells }
 }
 
 // The oldest pulse comes first, so a disc that has been pulsed again ends in its newer pose.
-inline fn Camera.each_move(self, time: Duration, visit: fn(Pulse, Pose)) {
-  for pulse in @moving[@count_at_rest(time - picture_time)..] {
-    if pulse.start >= time { break }
-    elapsed = time - pulse.start
+inline fn Camera.each_move(self, time: Duration, visit: fn(Pulse, Tile, Pose)) {
+  for index in @count_at_rest(time - picture_time)..@moving.count() {
+    elapsed = time - @moving.starts[index]
+    if elapsed <= 0s { break }
     steps = steps_turned(elapsed, @turn)
     if steps == steps_turned(elapsed - picture_time, @turn) { continue }
-    visit(pulse, u8(if pulse.lines.face is :bright { steps } else { bright_pose - steps }))
+    for pulse in @moving.pulses_of(index) {
+      visit(
+        pulse,
+        @tiles[pulse.tile],
+        u8(if pulse.face is :bright { steps } else { bright_pose - steps }),
+      )
+    }
   }
 }
 

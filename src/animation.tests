@@ -1,5 +1,5 @@
 import ./gif_reader { Picture }
-import ./referee { is_bright, is_on, random_show, row_show }
+import ./referee { Fired, is_bright, is_on, random_show, row_show }
 
 fn filmed(show: Show, dot_size: Size) -> List<Picture> {
   var file = List<u8>()
@@ -31,8 +31,12 @@ test "every picture shows each disc where its latest pulse has turned it" (
   show = random_show(seed)
   size = if is_large and show.wall.width * show.wall.height < 200 { 3 } else { 1 }
   looks = looks_at(size)
-  var pulses = Deque<Pulse>(), latest = Map<(Int, Int), Pulse>(), time = 0s
-  summary = show.play((_, volley) => for pulse in volley { pulses.push_back(pulse) })
+  var pulses = Deque<Fired>(), latest = Map<(Int, Int), Fired>(), time = 0s
+  (volleys, summary) = referee.played(show)
+  for (_, volley) in volleys {
+    for pulse in volley { pulses.push_back(pulse) }
+  }
+
   for picture in filmed(show, size) {
     expect picture.centiseconds > 0 and picture.centiseconds % 2 == 0
     for _ in 0..picture.centiseconds / 2 {

@@ -3,10 +3,11 @@
 // A click is a tap on a few of the wall's resonances, which then ring down together. So it takes a
 // few additions, and the rest of the work doesn't grow with the number of discs.
 import math { tau }
-import ./driver { Pulse }
 import ./matrix
 import ./show { Show, Summary }
 import ./units { million }
+import ./tile { Tile, tiles_of }
+import ./volley { Pulse }
 import ./wall { Wall }
 
 const sample_rate = 44_100
@@ -73,11 +74,12 @@ pub fn write<E>(show: Show, summary: Summary, add: fn([u8]) fails E) {
 
   sample_count = sample_at(summary.length)
   add(header(sample_count))
+  tiles = tiles_of(show.wall)
   var recorder = Recorder(show.wall, summary)
-  _ = show.play((_, volley) => {
-    landing = sample_at(volley[0].start + recorder.turn)
+  _ = show.play((_, start, volley) => {
+    landing = sample_at(start + recorder.turn)
     recorder.record_until(landing - recorder.spread, add)
-    for pulse in volley { recorder.tap(pulse, landing) }
+    for pulse in volley { recorder.tap(pulse, tiles[pulse.tile], landing) }
   })
 
   recorder.record_until(sample_count, add)
@@ -116,10 +118,10 @@ fn Recorder.new(wall: Wall, summary: Summary) -> Recorder {
   Recorder { turn: wall.turn, spread, sides, taps: List.filled(ring_size, [F32(0); 16]) }
 }
 
-fn Recorder.tap(edit self, pulse: Pulse, landing: Size) {
-  matrix.each_one(pulse.lines.rows, down => matrix.each_one(pulse.lines.columns, across => {
-    x = pulse.tile.x + across
-    voice = voice_of(x, pulse.tile.y + down, pulse.lines.face)
+fn Recorder.tap(edit self, pulse: Pulse, tile: Tile, landing: Size) {
+  matrix.each_one(pulse.rows, down => matrix.each_one(pulse.columns, across => {
+    x = tile.x + across
+    voice = voice_of(x, tile.y + down, pulse.face)
     early = Int(voice & 0xffff) * (@spread + 1) / 0x10000
     force = (0.6 + F32((voice >> 16) & 0xff) / 640.0)
       * if voice & (1 << 24) == 0 { 1.0 } else { -1.0 }

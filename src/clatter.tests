@@ -2,7 +2,7 @@ import ./referee { random_show, row_show }
 
 fn recorded(show: Show) -> List<u8> {
   var file = List<u8>()
-  write(show, show.play((_, _) => {}), bytes => file.extend(bytes))
+  write(show, show.play((_, _, _) => {}), bytes => file.extend(bytes))
   file
 }
 
@@ -51,7 +51,7 @@ test "a click comes from its side of the wall" {
 test "there's sound at every landing, none long after one, and no clipping" (seed: u64) {
   show = random_show(seed)
   var landings = List<Duration>()
-  summary = show.play((_, volley) => landings.push(volley[0].start + show.wall.turn))
+  summary = show.play((_, start, _) => landings.push(start + show.wall.turn))
   file = recorded(show)
   expect file.size == 44 + 4 * (summary.length.micros() * 441 / 10_000)
   expect Int(file.load_le32(40)) == file.size - 44

@@ -5,22 +5,10 @@
 import ./bitmap { Bitmap, Span }
 import ./matrix { Lines, Row }
 import ./queue { Queue }
+import ./tile { Tile, tiles_of }
+import ./volley { Pulse, Volleys }
 import ./units { Microamps }
 import ./wall { Panel, Wall, Wiring }
-
-// A part of a panel whose lines fit in a word each way. Most panels are just one tile.
-pub data Tile {
-  index: Size,
-  panel: Size,
-  x: Size,
-  y: Size,
-  width: Span,
-  height: Span,
-  first_row: Size,
-}
-
-// Bit 0 of the lines is the tile's top row, or its left column.
-pub data Pulse { start: Duration, tile: Tile, lines: Lines }
 
 type PanelState {
   wiring: Wiring,
@@ -43,11 +31,13 @@ pub type Driver {
   limit: Microamps,
   coil: Microamps,
   tiles: List<Tile>,
-  is_idle: List<Bool>,  // For each tile, whether it's known to have no dot that's ready.
+  first_rows: List<Size>,  // Where each tile starts in `rows`.
+  is_idle: List<Bool>,     // For each tile, whether it's known to have no dot that's ready.
   rows: List<Row>,
   panels: List<PanelState>,
   queue: Queue = Queue(),
-  turning: Deque<Pulse> = Deque(),  // Oldest first, which is the order that they come to rest in.
+  recent: Volleys = Volleys(),
+  rested: Size = 0,  // How many of those have come to rest.
 }
   claim every method { @limit == old @limit and @coil == old @coil }
 
@@ -55,28 +45,16 @@ pub type Driver {
 pub fn Driver.new(wall: Wall, picture: Bitmap) -> Driver {
   claim result.limit == wall.limit and result.coil == wall.coil
 
-  var tiles = List<Tile>(), rows = List<Row>(), panels = List<PanelState>()
+  tiles = tiles_of(wall)
+  var first_rows = List<Size>(), rows = List<Row>(), panels = List<PanelState>()
   strongest = wall.panels.map(largest_pulse).max() else panic("a wall has panels")
   for index, panel in wall.panels {
-    first_tile = tiles.size
-    (right, bottom) = (panel.x + panel.width, panel.y + panel.height)
-    for y in panel.y..bottom by 64 {
-      for x in panel.x..right by 64 {
-        (width, height) = (min(right - x, 64), min(bottom - y, 64))
-        tiles.push(Tile {
-          index: tiles.size,
-          panel: index,
-          x,
-          y,
-          width,
-          height,
-          first_row: rows.size,
-        })
-
-        for row in y..y + height {
-          dots = picture.dots_at(x, row, width)
-          rows.push(Row { target: dots, sent: dots })
-        }
+    first_tile = first_rows.size
+    while tiles.get(first_rows.size) is some(tile) and tile.panel == index {
+      first_rows.push(rows.size)
+      for y in tile.y..tile.y + tile.height {
+        dots = picture.dots_at(tile.x, y, tile.width)
+        rows.push(Row { target: dots, sent: dots })
       }
     }
 
@@ -84,7 +62,7 @@ pub fn Driver.new(wall: Wall, picture: Bitmap) -> Driver {
       wiring: panel.wiring,
       slowness: strongest / largest_pulse(panel),
       first_tile,
-      end_tile: tiles.size,
+      end_tile: first_rows.size,
       current_tile: first_tile,
     })
   }
@@ -96,6 +74,7 @@ pub fn Driver.new(wall: Wall, picture: Bitmap) -> Driver {
     coil: wall.coil,
     is_idle: List.filled(tiles.size, false),
     tiles,
+    first_rows,
     rows,
     panels,
   }
@@ -113,8 +92,9 @@ pub fn Driver.aim(edit self, frame: Bitmap) {
   @unsent = 0
   for edit panel in @panels {
     var unsent = 0
-    for tile in @tiles[panel.first_tile..panel.end_tile] {
-      for down, edit row in @rows[tile.first_row..tile.first_row + tile.height] {
+    for index in panel.first_tile..panel.end_tile {
+      tile = @tiles[index]
+      for down, edit row in @rows[@first_rows[index]..@first_rows[index] + tile.height] {
         row.target = frame.dots_at(tile.x, tile.y + down, tile.width)
         unsent += row.changes().count_ones()
       }
@@ -145,33 +125,41 @@ pub fn Driver.fire(edit self, edit volley: List<Pulse>) {
     @panels[panel].is_queued = false
     pulse = @next_pulse(panel, spare) else continue
     @send(pulse)
-    spare -= pulse.lines.dot_count()
+    spare -= pulse.lines().dot_count()
     volley.push(pulse)
   }
 
   if volley.is_empty() { return }
 
   // These go back only now, so that no panel fires twice at once.
-  for pulse in volley { @enqueue(pulse.tile.panel) }
+  for pulse in volley { @enqueue(@tiles[pulse.tile].panel) }
+  @recent.push(@now, volley)
   @still_from = @now + @turn
   @wait_until(@now + @pulse)
 }
 
 // Returns when the next disc comes to rest, if any is turning.
-pub fn Driver.next_rest(self) -> Duration? { (try @turning.first()).start + @turn }
+pub fn Driver.next_rest(self) -> Duration? { (try @recent.starts.get(@rested)) + @turn }
 
 // A time that has passed means no wait.
 pub fn Driver.wait_until(edit self, time: Duration) {
   @now = max(@now, time)
-  while @turning.first() is some(pulse) and pulse.start + @turn <= @now {
-    matrix.each_one(pulse.lines.rows, down => {
-      @rows[pulse.tile.first_row + down].turning &= ~pulse.lines.columns
-    })
+  while @next_rest() is some(rest) and rest <= @now {
+    for index in 0..@recent.pulses_of(@rested).size {
+      pulse = @recent.pulses_of(@rested)[index]
+      matrix.each_one(pulse.rows, down => {
+        @rows[@first_rows[pulse.tile] + down].turning &= ~pulse.columns
+      })
 
-    @is_idle[pulse.tile.index] = false
-    @enqueue(pulse.tile.panel)
-    @turning.pop_front()
+      @is_idle[pulse.tile] = false
+      @enqueue(@tiles[pulse.tile].panel)
+    }
+
+    @rested += 1
   }
+
+  // Removing volleys moves those that are left, so it waits until they're few.
+  if 4 * @rested > 3 * @recent.count() { @recent.remove_first(replace(edit @rested, 0)) }
 }
 
 fn Driver.enqueue(edit self, index: Size) {
@@ -182,16 +170,16 @@ fn Driver.enqueue(edit self, index: Size) {
 }
 
 fn Driver.next_pulse(edit self, index: Size, spare: Int) -> Pulse? {
-  claim if result is some(pulse) { @is_harmless(pulse) and pulse.lines.dot_count() <= spare }
-  claim if result is some(pulse) { matrix.is_within(pulse.lines, @panels[index].wiring) }
+  claim if result is some(pulse) { @is_harmless(pulse) and pulse.lines().dot_count() <= spare }
+  claim if result is some(pulse) { matrix.is_within(pulse.lines(), @panels[index].wiring) }
 
   edit panel = @panels[index]
   for _ in panel.first_tile..panel.end_tile {
     if not @is_idle[panel.current_tile] {
       tile = @tiles[panel.current_tile]
-      rows = @rows[tile.first_row..tile.first_row + tile.height]
+      rows = @rows[@first_rows[panel.current_tile]..][..tile.height]
       if matrix.choose(rows, panel.wiring, spare) is some(lines) {
-        return Pulse { start: @now, tile, lines }
+        return Pulse(u32(panel.current_tile), lines)
       }
 
       @is_idle[panel.current_tile] = true
@@ -207,22 +195,19 @@ fn Driver.next_pulse(edit self, index: Size, spare: Int) -> Pulse? {
 fn Driver.send(edit self, pulse: Pulse) {
   proved require @is_harmless(pulse)
 
-  matrix.each_one(pulse.lines.rows, down => {
-    edit row = @rows[pulse.tile.first_row + down]
-    row.sent ^= pulse.lines.columns
-    row.turning |= pulse.lines.columns
+  matrix.each_one(pulse.rows, down => {
+    edit row = @rows[@first_rows[pulse.tile] + down]
+    row.sent ^= pulse.columns
+    row.turning |= pulse.columns
   })
 
-  @panels[pulse.tile.panel].unsent -= pulse.lines.dot_count()
-  @unsent -= pulse.lines.dot_count()
-  @turning.push_back(pulse)
+  @panels[@tiles[pulse.tile].panel].unsent -= pulse.lines().dot_count()
+  @unsent -= pulse.lines().dot_count()
 }
 
 spec fn Driver.is_harmless(self, pulse: Pulse) -> Bool {
-  end = pulse.tile.first_row + pulse.tile.height
-  end <= @rows.size and matrix.is_harmless(pulse.lines, @rows[pulse.tile.first_row..end])
+  end = @first_rows[pulse.tile] + @tiles[pulse.tile].height
+  end <= @rows.size and matrix.is_harmless(pulse.lines(), @rows[@first_rows[pulse.tile]..end])
 }
 
-spec fn coils_on(pulse: Pulse) -> Int {
-  pulse.lines.rows.count_ones() * pulse.lines.columns.count_ones()
-}
+spec fn coils_on(pulse: Pulse) -> Int { pulse.rows.count_ones() * pulse.columns.count_ones() }

@@ -16,7 +16,7 @@ fn one_row(width: Size, dots: u64) -> Bitmap {
 fn Driver.fired(edit self) -> List<(Int, Int)> {
   var volley = List<Pulse>()
   @fire(edit volley)
-  volley.map(pulse => (pulse.tile.panel, pulse.lines.dot_count()))
+  volley.map(pulse => (@tiles[pulse.tile].panel, pulse.lines().dot_count()))
 }
 
 test "panels fire together, and the last gets what's left of the supply" {
@@ -93,8 +93,9 @@ test "every pulse is legal, and the picture is reached, even if the aim keeps ch
     driver.aim(frame)
     gives_up_at = if round < 4 { driver.now + rng.below(80) * 1ms } else { 1h }
     while driver.unsent > 0 and driver.now < gives_up_at {
+      now = driver.now
       driver.fire(edit volley)
-      for pulse in volley { judge.receive(pulse, frame) }
+      for pulse in referee.fired(wall, now, volley) { judge.receive(pulse, frame) }
       if volley.is_empty() {
         driver.wait_until(driver.next_rest() else panic("it's stuck"))
       }

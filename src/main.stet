@@ -155,7 +155,7 @@ fn run(options: Options) {
     )
   }
 
-  summary = show.play((_, _) => {})
+  summary = show.play((_, _, _) => {})
   if options.wav is not none and not clatter.fits(summary) {
     fail Failure.bad_input("the show lasts {summary.length}, which is too long for a WAV file")
   }

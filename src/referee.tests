@@ -2,10 +2,28 @@
 // also makes the walls and pictures that tests play.
 import random { Rng }
 import ./bitmap { Bitmap }
-import ./driver { Pulse }
-import ./show { Frame, Show }
+import ./matrix { Lines }
+import ./show { Frame, Show, Summary }
 import ./units { Interval }
+import ./tile { Tile, tiles_of }
+import ./volley { Pulse }
 import ./wall { Panel, Wall, Wiring }
+
+// A pulse, with when and where it was fired.
+pub data Fired { start: Duration, tile: Tile, lines: Lines }
+
+pub fn fired(wall: Wall, start: Duration, volley: [Pulse]) -> List<Fired> {
+  tiles = tiles_of(wall)
+  volley.map(pulse => Fired { start, tile: tiles[pulse.tile], lines: pulse.lines() })
+}
+
+// Returns each volley of a show with the index of its frame, and the show's summary.
+pub fn played(show: Show) -> (List<(Int, List<Fired>)>, Summary) {
+  var volleys = List<(Int, List<Fired>)>()
+  summary =
+    show.play((index, start, volley) => volleys.push((index, fired(show.wall, start, volley))))
+  (volleys, summary)
+}
 
 pub data Disc { is_bright: Bool, still_from: Duration = 0s }
 
@@ -25,7 +43,7 @@ pub fn is_on(panel: Panel, x: Int, y: Int) -> Bool {
 }
 
 // Returns every crossing of a pulse's rows and columns, as (x, y).
-pub fn crossings(pulse: Pulse) -> List<(Int, Int)> {
+pub fn crossings(pulse: Fired) -> List<(Int, Int)> {
   var dots = List<(Int, Int)>()
   for down in 0..pulse.lines.rows.bit_width() {
     for across in 0..pulse.lines.columns.bit_width() {
@@ -47,7 +65,7 @@ pub fn Referee.new(wall: Wall, start: Bitmap) -> Referee {
 }
 
 // Takes a pulse that's meant for `frame`.
-pub fn Referee.receive(edit self, pulse: Pulse, frame: Bitmap) {
+pub fn Referee.receive(edit self, pulse: Fired, frame: Bitmap) {
   expect pulse.start >= @latest
   @latest = pulse.start
 

@@ -1,7 +1,7 @@
 import ./referee { row_show }
 
 fn report_of(show: Show) -> Text {
-  text(show, show.play((_, _) => {}))
+  text(show, show.play((_, _, _) => {}))
 }
 
 test "late frames are listed one by one, and skipped ones in runs" {

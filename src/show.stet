@@ -4,7 +4,8 @@
 // A wall that has fallen behind finishes the frame that it has begun, and then jumps to the newest
 // one that's due, but never past a marked one.
 import ./bitmap { Bitmap }
-import ./driver { Driver, Pulse }
+import ./driver { Driver }
+import ./volley { Pulse }
 import ./wall { Wall }
 
 // Frames in 1,000 seconds, so that a rate such as 29.97 is exact.
@@ -33,9 +34,9 @@ pub data Summary {
 
 pub fn Show.due(self, index: Size) -> Duration { (index * 1_000_000_000 / @rate) * 1us }
 
-// Calls `visit` with each volley of pulses in turn, and the index of the frame that it's for. A
+// Calls `visit` for each volley in turn, with the index of its frame, its start and its pulses. A
 // show always plays the same way, so each output plays it again and nothing has to keep the pulses.
-pub fn Show.play<E>(self, visit: fn(Size, [Pulse]) fails E) -> Summary {
+pub fn Show.play<E>(self, visit: fn(Size, Duration, [Pulse]) fails E) -> Summary {
   claim if succeeds { result.outcomes.size == @frames.size }
   claim if succeeds {
     every i, outcome in result.outcomes {
@@ -74,9 +75,9 @@ pub fn Show.play<E>(self, visit: fn(Size, [Pulse]) fails E) -> Summary {
 
     // An ordinary frame gives way as soon as a marked one is due.
     cutoff = if is_marked or next_mark == @frames.size { none } else { some(@due(next_mark)) }
-    outcome = send_frame(edit driver, cutoff, volley => {
+    outcome = send_frame(edit driver, cutoff, (start, volley) => {
       summary.count(volley)
-      visit(index, volley)
+      visit(index, start, volley)
     })
 
     summary.outcomes.push(outcome)
@@ -104,19 +105,24 @@ fn Show.is_overtaken(self, index: Size, time: Duration) -> Bool {
 fn Show.end_of_hold(self, driver: Driver) -> Duration { max(driver.now, driver.still_from) + @hold }
 
 // Fires until the driver has sent all of its frame, or until the cutoff.
-fn send_frame<E>(edit driver: Driver, cutoff: Duration?, visit: fn([Pulse]) fails E) -> Outcome {
+fn send_frame<E>(
+  edit driver: Driver,
+  cutoff: Duration?,
+  visit: fn(Duration, [Pulse]) fails E,
+) -> Outcome {
   claim if succeeds and result is :sent(_) { driver.unsent == 0 }
   claim if succeeds and cutoff is none { result is :sent(_) }
 
   var volley = List<Pulse>()
   while driver.unsent > 0 {
     if cutoff is some(time) and time <= driver.now { return :skipped }
+    start = driver.now
     driver.fire(edit volley)
     if volley.is_empty() {
       rest = driver.next_rest() else panic("only a turning disc can hold up an unsent dot")
       driver.wait_until(min(rest, cutoff else rest))
     } else {
-      visit(volley)
+      visit(start, volley)
     }
   }
 
@@ -124,7 +130,7 @@ fn send_frame<E>(edit driver: Driver, cutoff: Duration?, visit: fn([Pulse]) fail
 }
 
 fn Summary.count(edit self, volley: [Pulse]) {
-  dots = volley.sum(pulse => pulse.lines.dot_count())
+  dots = volley.sum(pulse => pulse.lines().dot_count())
   @pulse_count += volley.size
   @flip_count += dots
   @peak_dots = max(@peak_dots, dots)

@@ -1,11 +1,11 @@
 import ./referee { Referee, random_show, row_show }
 
 fn outcomes(show: Show) -> List<Outcome> {
-  show.play((_, _) => {}).outcomes
+  show.play((_, _, _) => {}).outcomes
 }
 
 test "a quick wall starts each frame when it's due" {
-  summary = row_show("#... ###. ###. ....", 1ms, 10ms).play((_, _) => {})
+  summary = row_show("#... ###. ###. ....", 1ms, 10ms).play((_, _, _) => {})
   expect summary == Summary {
     outcomes: [:sent(1ms), :sent(102ms), :sent(200ms), :sent(303ms)],
     length: 400ms,
@@ -37,7 +37,7 @@ test "an ordinary frame gives way to a marked one" {
 test "marked frames all appear, however late, and each comes to rest and is held" {
   show = row_show("####! ....! ####!", 80ms, 100ms)
   expect outcomes(show) == [:sent(320ms), :sent(710ms), :sent(1100ms)]
-  expect show.play((_, _) => {}).length == 1170ms
+  expect show.play((_, _, _) => {}).length == 1170ms
 }
 
 test "a hold delays only the frames that would disturb it" {
@@ -52,8 +52,7 @@ test "a fractional rate doesn't drift" {
 
 test "any show keeps the rules" (seed: u64) {
   show = random_show(seed)
-  var volleys = List<(Int, List<Pulse>)>()
-  summary = show.play((index, volley) => volleys.push((index, volley.list())))
+  (volleys, summary) = referee.played(show)
   expect volleys.is_sorted_by(volley => volley.0)
   expect summary.outcomes.size == show.frames.size
 
