@@ -1,5 +1,6 @@
 import random
-import ./referee { Referee, random_picture, random_wall }
+import ./plain_driver { PlainDriver }
+import ./referee { Referee, random_large_wall, random_picture, random_wall }
 
 // Each coil draws 1A for 1ms, and each disc turns for 50ms.
 fn wall_of(panels: Str, amps: Int, width: Size, height: Size) -> Wall {
@@ -105,4 +106,26 @@ test "every pulse is legal, and the picture is reached, even if the aim keeps ch
   }
 
   expect driver.unsent == 0
+}
+
+test "it fires the very pulses that the plain driver does" (seed: u64, is_large: Bool) {
+  var rng = random.new(seed), volley = List<Pulse>()
+  wall = if is_large { random_large_wall(edit rng) } else { random_wall(edit rng) }
+  start = random_picture(edit rng, wall)
+  var driver = Driver(wall, start), plain = PlainDriver(wall, start)
+  for _ in 0..4 {
+    frame = random_picture(edit rng, wall)
+    driver.aim(frame)
+    plain.aim(frame)
+    for _ in 0..rng.below(150) {
+      driver.fire(edit volley)
+      expect volley == plain.fire()
+      expect driver.now == plain.now and driver.unsent == plain.unsent()
+      if volley.is_empty() {
+        time = driver.now + rng.below(9) * 1ms
+        driver.wait_until(time)
+        plain.wait_until(time)
+      }
+    }
+  }
 }

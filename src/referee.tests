@@ -133,6 +133,28 @@ pub fn random_wall(edit rng: Rng) -> Wall {
   Wall { width: right, height: bottom, panels, limit, coil, pulse, turn }
 }
 
+// Its panels have sides at the edges of blocks and tiles, and wiring from weak to unlimited.
+pub fn random_large_wall(edit rng: Rng) -> Wall {
+  (widths, heights) = ([3, 28, 32, 33, 64, 99], [1, 7, 16, 17, 49, 66])
+  var panels = List<Panel>(), right = 0, bottom = 0
+  for _ in 0..1 + rng.below(3) {
+    (width, height) = (widths[rng.below(6)], heights[rng.below(6)])
+    wiring = Wiring {
+      dots: 8 << rng.below(10),
+      rows: 1 + rng.below(70),
+      columns: 1 + rng.below(70),
+    }
+
+    panel = Panel { x: right + rng.below(2), y: rng.below(3), width, height, wiring }
+    right = panel.x + width
+    bottom = max(bottom, panel.y + height)
+    panels.push(panel)
+  }
+
+  (limit, turn) = (21 << rng.below(9), (1 + rng.below(20)) * 3ms)
+  Wall { width: right, height: bottom, panels, limit, coil: 1, pulse: 700us, turn }
+}
+
 // It may be blank, full or anything between.
 pub fn random_picture(edit rng: Rng, wall: Wall) -> Bitmap {
   var picture = Bitmap.dark(wall.width, wall.height)
