@@ -21,6 +21,19 @@ pub inline fn Bitmap.dots_at(self, x: Size, y: Size, count: Span) -> u64 {
   join(@bytes.load_le64(at), @bytes[at + 8], x % 8) & low_bits(count)
 }
 
+// Fills `rows` with the `count` dots that start at column x, from row y down.
+pub inline fn Bitmap.copy_rows(self, x: Size, y: Size, count: Span, edit rows: [u32]) {
+  require count <= 32, x + count <= @width, y + rows.size <= @height
+
+  (stride, offset, mask) = (@stride(), x % 8, low_bits(count))
+  bytes = @bytes[..]
+  var at = y * stride + x / 8
+  for edit row in rows {
+    row = u32.wrap((bytes.load_le64(at) >> offset) & mask)
+    at += stride
+  }
+}
+
 // Makes the dots bright that have a 1 in `dots`, whose bit 0 stands for (x, y).
 pub inline fn Bitmap.light(edit self, x: Size, y: Size, dots: u64) {
   require x < @width, x + dots.bit_width() <= @width, y < @height

@@ -2,21 +2,40 @@
 //
 // The panels fire in volleys. Each gives at most one pulse to a volley, and a volley is over before
 // the next begins, so the wall's current is just that of one volley.
-import ./bitmap { Bitmap, Span }
-import ./matrix { Lines, Row }
+import cpu/simd512
+import ./bitmap { Bitmap }
+import ./matrix { Block, Shape, block_height, block_width }
 import ./queue { Queue }
 import ./tile { Tile, tiles_of }
 import ./volley { Pulse, Volleys }
 import ./units { Microamps }
 import ./wall { Panel, Wall, Wiring }
 
+// Where a tile's matrix is in the driver's blocks.
+type Grid {
+  panel: u32,
+  first_block: u32,
+  shape: Shape,
+  is_one_block: Bool,
+  is_idle: Bool = false,  // True if it's known to have no dot that's ready.
+}
+
+// Most panels have this shape. Passing it as a constant leaves no loops in the matrix's code.
+const one_block = Shape { across: 1, down: 1 }
+
+inline fn Grid.size(self) -> Size { @shape.across * @shape.down }
+
+// The dots of the wall that a block stands for.
+type Place { panel: Size, x: Size, y: Size, width: u8, height: u8 }
+
 type PanelState {
   wiring: Wiring,
-  slowness: Size,  // How many times as many dots the strongest panel can pulse.
-  first_tile: Size,
-  end_tile: Size,
-  current_tile: Size,       // Where the search for a pulse resumes.
-  unsent: Size = 0,         // How many of its dots still need a pulse.
+  slowness: Size,    // How many times as many dots the strongest panel can pulse.
+  unsent: Size = 0,  // How many of its dots still need a pulse.
+  first_tile: u32,
+  end_tile: u32,
+  current_tile: u32,        // Where the search for a pulse resumes.
+  only_block: u32?,         // None if it has several.
   is_queued: Bool = false,  // False if it's finished, or can only wait for discs to come to rest.
 }
 
@@ -30,10 +49,9 @@ pub type Driver {
   turn: Duration,
   limit: Microamps,
   coil: Microamps,
-  tiles: List<Tile>,
-  first_rows: List<Size>,  // Where each tile starts in `rows`.
-  is_idle: List<Bool>,     // For each tile, whether it's known to have no dot that's ready.
-  rows: List<Row>,
+  blocks: List<Block>,
+  places: List<Place>,  // One for each block.
+  grids: List<Grid>,    // One for each tile.
   panels: List<PanelState>,
   queue: Queue = Queue(),
   recent: Volleys = Volleys(),
@@ -46,37 +64,63 @@ pub fn Driver.new(wall: Wall, picture: Bitmap) -> Driver {
   claim result.limit == wall.limit and result.coil == wall.coil
 
   tiles = tiles_of(wall)
-  var first_rows = List<Size>(), rows = List<Row>(), panels = List<PanelState>()
+  var places = List<Place>(), grids = List<Grid>(), panels = List<PanelState>()
   strongest = wall.panels.map(largest_pulse).max() else panic("a wall has panels")
   for index, panel in wall.panels {
-    first_tile = first_rows.size
-    while tiles.get(first_rows.size) is some(tile) and tile.panel == index {
-      first_rows.push(rows.size)
-      for y in tile.y..tile.y + tile.height {
-        dots = picture.dots_at(tile.x, y, tile.width)
-        rows.push(Row { target: dots, sent: dots })
-      }
+    (first_tile, first_block) = (u32(grids.size), u32(places.size))
+    while tiles.get(grids.size) is some(tile) and tile.panel == index {
+      grids.push(lay_out(tile, edit places))
     }
 
     panels.push(PanelState {
       wiring: panel.wiring,
       slowness: strongest / largest_pulse(panel),
       first_tile,
-      end_tile: first_rows.size,
+      end_tile: u32(grids.size),
       current_tile: first_tile,
+      only_block: if places.size == first_block + 1 { first_block } else { none },
     })
   }
 
+  var blocks = List.filled(places.size, Block {})
+  load_targets(edit blocks, places, picture)
+  for edit block in blocks { block.sent = block.target }
   Driver {
     pulse: wall.pulse,
     turn: wall.turn,
     limit: wall.limit,
     coil: wall.coil,
-    is_idle: List.filled(tiles.size, false),
-    tiles,
-    first_rows,
-    rows,
+    blocks,
+    places,
+    grids,
     panels,
+  }
+}
+
+// Adds the places of a tile's blocks.
+fn lay_out(tile: Tile, edit places: List<Place>) -> Grid {
+  first_block = u32(places.size)
+  for y in 0..tile.height by block_height {
+    for x in 0..tile.width by block_width {
+      (width, height) =
+        (u8(min(tile.width - x, block_width)), u8(min(tile.height - y, block_height)))
+      places.push(Place { panel: tile.panel, x: tile.x + x, y: tile.y + y, width, height })
+    }
+  }
+
+  shape = Shape {
+    across: tile.width.ceil_div(block_width),
+    down: tile.height.ceil_div(block_height),
+  }
+
+  Grid { panel: u32(tile.panel), first_block, shape, is_one_block: shape == one_block }
+}
+
+simd fn load_targets(edit blocks: [Block], places: [Place], frame: Bitmap) {
+  require blocks.size == places.size
+
+  for index, place in places {
+    frame.copy_rows(place.x, place.y, place.width, edit blocks[index].target[..place.height])
   }
 }
 
@@ -87,44 +131,36 @@ fn largest_pulse(panel: Panel) -> Size {
 }
 
 // Makes `frame` the picture to work toward. Whatever was unsent of the last one is dropped.
-pub fn Driver.aim(edit self, frame: Bitmap) {
-  var most_work = 0
-  @unsent = 0
+pub simd fn Driver.aim(edit self, frame: Bitmap) {
+  simd512.enable()
+  load_targets(edit @blocks, @places, frame)
+  for edit grid in @grids { grid.is_idle = false }
   for edit panel in @panels {
-    var unsent = 0
-    for index in panel.first_tile..panel.end_tile {
-      tile = @tiles[index]
-      for down, edit row in @rows[@first_rows[index]..@first_rows[index] + tile.height] {
-        row.target = frame.dots_at(tile.x, tile.y + down, tile.width)
-        unsent += row.changes().count_ones()
-      }
-    }
-
-    panel.unsent = unsent
-    panel.current_tile = panel.first_tile
-    panel.is_queued = false
-    most_work = max(most_work, panel.work())
-    @unsent += unsent
+    (panel.unsent, panel.current_tile, panel.is_queued) = (0, panel.first_tile, false)
   }
 
-  @is_idle.fill(false)
+  for index, block in @blocks { @panels[@places[index].panel].unsent += block.change_count() }
+  var most_work = 0
+  for panel in @panels { most_work = max(most_work, panel.work()) }
+  @unsent = @panels.sum(panel => panel.unsent)
   @queue.reset(most_work)
-  for index in 0..@panels.size { @enqueue(index) }
+  for index in 0..@panels.size { @enqueue(u32(index)) }
 }
 
 // Fires as many pulses as the supply can feed, puts them in `volley`, and waits for them to end.
 // If every unsent dot is still turning, the volley is empty and no time passes.
-pub fn Driver.fire(edit self, edit volley: List<Pulse>) {
-  claim volley.sum(coils_on) * @coil <= @limit
+pub simd fn Driver.fire(edit self, edit volley: List<Pulse>) {
+  tested claim volley.sum(coils_on) * @coil <= @limit
 
+  simd512.enable()
   volley.clear()
   var spare = @limit / @coil
   while spare > 0 and @queue.pop() is some(panel) {
     invariant spare >= 0 and volley.sum(coils_on) + spare == @limit / @coil
 
     @panels[panel].is_queued = false
-    pulse = @next_pulse(panel, spare) else continue
-    @send(pulse)
+    pulse = @pulse_panel(panel, spare) else continue
+    @panels[panel].unsent -= pulse.lines().dot_count()
     spare -= pulse.lines().dot_count()
     volley.push(pulse)
   }
@@ -132,7 +168,8 @@ pub fn Driver.fire(edit self, edit volley: List<Pulse>) {
   if volley.is_empty() { return }
 
   // These go back only now, so that no panel fires twice at once.
-  for pulse in volley { @enqueue(@tiles[pulse.tile].panel) }
+  for pulse in volley { @enqueue(@grids[pulse.tile].panel) }
+  @unsent -= @limit / @coil - spare
   @recent.push(@now, volley)
   @still_from = @now + @turn
   @wait_until(@now + @pulse)
@@ -142,17 +179,21 @@ pub fn Driver.fire(edit self, edit volley: List<Pulse>) {
 pub fn Driver.next_rest(self) -> Duration? { (try @recent.starts.get(@rested)) + @turn }
 
 // A time that has passed means no wait.
-pub fn Driver.wait_until(edit self, time: Duration) {
+pub simd fn Driver.wait_until(edit self, time: Duration) {
+  simd512.enable()
   @now = max(@now, time)
   while @next_rest() is some(rest) and rest <= @now {
     for index in 0..@recent.pulses_of(@rested).size {
       pulse = @recent.pulses_of(@rested)[index]
-      matrix.each_one(pulse.rows, down => {
-        @rows[@first_rows[pulse.tile] + down].turning &= ~pulse.columns
-      })
+      edit grid = @grids[pulse.tile]
+      if grid.is_one_block {
+        matrix.settle(edit @blocks.chunk(grid.first_block, 1), one_block, pulse.lines())
+      } else {
+        matrix.settle(edit @blocks[grid.first_block..][..grid.size()], grid.shape, pulse.lines())
+      }
 
-      @is_idle[pulse.tile] = false
-      @enqueue(@tiles[pulse.tile].panel)
+      grid.is_idle = false
+      @enqueue(grid.panel)
     }
 
     @rested += 1
@@ -162,27 +203,43 @@ pub fn Driver.wait_until(edit self, time: Duration) {
   if 4 * @rested > 3 * @recent.count() { @recent.remove_first(replace(edit @rested, 0)) }
 }
 
-fn Driver.enqueue(edit self, index: Size) {
+inline fn Driver.enqueue(edit self, index: u32) {
   edit panel = @panels[index]
   if panel.is_queued or panel.unsent == 0 { return }
   panel.is_queued = true
   @queue.push(index, panel.work())
 }
 
-fn Driver.next_pulse(edit self, index: Size, spare: Int) -> Pulse? {
-  claim if result is some(pulse) { @is_harmless(pulse) and pulse.lines().dot_count() <= spare }
-  claim if result is some(pulse) { matrix.is_within(pulse.lines(), @panels[index].wiring) }
+// Sends a panel's next pulse, if it has a dot that's ready.
+inline fn Driver.pulse_panel(edit self, index: Size, spare: Int) -> Pulse? {
+  tested claim if result is some(pulse) { pulse.lines().dot_count() <= spare }
+  tested claim if result is some(pulse) { matrix.is_within(pulse.lines(), @panels[index].wiring) }
 
   edit panel = @panels[index]
+  block =
+    panel.only_block else return pulse_large_panel(edit panel, edit @grids, edit @blocks, spare)
+  Pulse(
+    panel.first_tile,
+    try pulse_matrix(edit @blocks.chunk(block, 1), one_block, panel.wiring, spare),
+  )
+}
+
+simd fn pulse_large_panel(
+  edit panel: PanelState,
+  edit grids: [Grid],
+  edit blocks: [Block],
+  spare: Int,
+) -> Pulse? {
+  simd512.enable()
   for _ in panel.first_tile..panel.end_tile {
-    if not @is_idle[panel.current_tile] {
-      tile = @tiles[panel.current_tile]
-      rows = @rows[@first_rows[panel.current_tile]..][..tile.height]
-      if matrix.choose(rows, panel.wiring, spare) is some(lines) {
-        return Pulse(u32(panel.current_tile), lines)
+    edit grid = grids[panel.current_tile]
+    if not grid.is_idle {
+      edit own = blocks[grid.first_block..][..grid.size()]
+      if pulse_matrix(edit own, grid.shape, panel.wiring, spare) is some(lines) {
+        return Pulse(panel.current_tile, lines)
       }
 
-      @is_idle[panel.current_tile] = true
+      grid.is_idle = true
     }
 
     panel.current_tile += 1
@@ -192,22 +249,17 @@ fn Driver.next_pulse(edit self, index: Size, spare: Int) -> Pulse? {
   none
 }
 
-fn Driver.send(edit self, pulse: Pulse) {
-  proved require @is_harmless(pulse)
+inline fn pulse_matrix(
+  edit blocks: [Block],
+  shape: Shape,
+  wiring: Wiring,
+  spare: Int,
+) -> matrix.Lines? {
+  tested claim if result is some(lines) { matrix.is_harmless(lines, old blocks, shape) }
 
-  matrix.each_one(pulse.rows, down => {
-    edit row = @rows[@first_rows[pulse.tile] + down]
-    row.sent ^= pulse.columns
-    row.turning |= pulse.columns
-  })
-
-  @panels[@tiles[pulse.tile].panel].unsent -= pulse.lines().dot_count()
-  @unsent -= pulse.lines().dot_count()
-}
-
-spec fn Driver.is_harmless(self, pulse: Pulse) -> Bool {
-  end = @first_rows[pulse.tile] + @tiles[pulse.tile].height
-  end <= @rows.size and matrix.is_harmless(pulse.lines(), @rows[@first_rows[pulse.tile]..end])
+  lines = try matrix.choose(blocks, shape, wiring, spare)
+  matrix.send(edit blocks, shape, lines)
+  lines
 }
 
 spec fn coils_on(pulse: Pulse) -> Int { pulse.rows.count_ones() * pulse.columns.count_ones() }

@@ -3,30 +3,40 @@
 // A driver can't reach one dot by itself. It switches on some rows and some columns, and current
 // flows through the coil at every crossing, in the direction for one face. So a pulse is only
 // harmless if every one of its crossings is a dot that's waiting for that face.
+//
+// A matrix is kept as blocks of 32 columns and 16 rows, across and then down. A block's rows fill
+// one vector, so they're all tested or changed at once, with no branch on what they hold.
+import masks { Lane16, bitmask_x16 }
 import ./wall { Wiring }
 
 pub type Face = dark | bright
 
-// One row of dots, with a bit for each. In `target` and `sent`, a 1 is the bright face.
-pub data Row {
-  target: u64 = 0,   // What the frame asks for.
-  sent: u64 = 0,     // What each disc shows, or is turning to show.
-  turning: u64 = 0,  // The discs that haven't come to rest.
+pub const block_width = 32
+pub const block_height = 16
+
+// Each row has a bit for each dot. In `target` and `sent`, a 1 is the bright face.
+pub data Block {
+  target: [u32; block_height] = [0; block_height],   // What the frame asks for.
+  sent: [u32; block_height] = [0; block_height],     // What each disc shows, or is turning to show.
+  turning: [u32; block_height] = [0; block_height],  // The discs that haven't come to rest.
 }
+
+// How many blocks a matrix has each way. A row of blocks is a band.
+pub data Shape { across: Int where 1 <= it <= 2, down: Int where 1 <= it <= 4 }
 
 // The lines that one pulse switches on, with a bit for each.
 pub data Lines { rows: u64, columns: u64, face: Face }
 
 pub inline fn Lines.dot_count(self) -> Int { @rows.count_ones() * @columns.count_ones() }
 
-pub inline fn Row.changes(self) -> u64 { @target ^ @sent }
-
-// Returns the dots that can be pulsed to `face` now.
-pub inline fn Row.ready(self, face: Face) -> u64 {
-  claim every x in 0..64 { has(result, x) == is_waiting(self, x, face) } by bits
-
-  @changes() & ~@turning & if face is :bright { @target } else { ~@target }
+pub inline fn Block.change_count(self) -> Size {
+  var count = u32(0)
+  for y in 0..block_height { count += u32((@target[y] ^ @sent[y]).count_ones()) }
+  count
 }
+
+// Returns the dots of a row that can be pulsed now.
+inline fn Block.ready(self, y: Lane16) -> u32 { (@target[y] ^ @sent[y]) & ~@turning[y] }
 
 // Returns a pulse of at most `spare` dots, or none if no dot is ready.
 //
@@ -34,38 +44,106 @@ pub inline fn Row.ready(self, face: Face) -> u64 {
 // work, and adds the later rows that are waiting for all the same columns. Dropping columns to gain
 // rows would make some pulses larger, but leaves scraps that often cost more than that saves. This
 // way, a picture never takes more pulses than it would a row at a time.
-pub inline fn choose(rows: [Row], wiring: Wiring, spare: Int) -> Lines? {
-  require rows.size <= 64, spare >= 1
-  claim if result is some(lines) { is_harmless(lines, rows) }
-  claim if result is some(lines) { is_within(lines, wiring) and 1 <= lines.dot_count() <= spare }
-  claim if result is none {
-    every row in rows { row.ready(:dark) | row.ready(:bright) == 0 }
+pub inline fn choose(blocks: [Block], shape: Shape, wiring: Wiring, spare: Int) -> Lines? {
+  require blocks.size == shape.across * shape.down, spare >= 1
+  tested claim if result is some(lines) { is_harmless(lines, blocks, shape) }
+  tested claim if result is some(lines) {
+    is_within(lines, wiring) and 1 <= lines.dot_count() <= spare
   }
 
-  first = try rows.find_where(row => row.changes() & ~row.turning != 0)
-  face: Face = if rows[first].ready(:bright) != 0 { :bright } else { :dark }
-  prove rows[first].ready(face) != 0
-  prove rows[first].ready(face).count_ones() >= 1
+  tested claim if result is none {
+    every block in blocks {
+      every y in 0..16 { block.ready(y) == 0 }
+    }
+  }
+
+  (top, y) = try first_ready_row(blocks, shape)
+  (face, ready) = next_face(blocks.chunk(top, shape.across), y)
   most_dots = min(wiring.dots, spare)
-  columns = lowest_ones(rows[first].ready(face), min(wiring.columns, most_dots))
-  width = columns.count_ones()
+  columns = lowest_ones(ready, min(wiring.columns, most_dots))
 
-  var chosen = u64(1) << first, height = 1
-  for index in first + 1..rows.size {
-    invariant chosen.count_ones() == height and 1 <= height <= wiring.rows
-    invariant height * width <= most_dots
-    invariant every y in 0..64 {
-      if has(chosen, y) { y < index and columns & ~rows[y].ready(face) == 0 }
-    }
-
-    if height == wiring.rows or (height + 1) * width > most_dots { break }
-    if columns & ~rows[index].ready(face) == 0 {
-      chosen |= u64(1) << index
-      height += 1
-    }
+  var rows = u64(0), room = min(wiring.rows, most_dots / columns.count_ones())
+  for band in top..shape.down {
+    chosen = first_rows(waiting_rows(blocks.chunk(band, shape.across), columns, face), room)
+    rows |= u64(chosen) << (block_height * band)
+    room -= chosen.count_ones()
   }
 
-  Lines { rows: chosen, columns, face }
+  Lines { rows, columns, face }
+}
+
+// Notes that a pulse's discs have begun to turn.
+pub inline fn send(edit blocks: [Block], shape: Shape, lines: Lines) {
+  each_crossing(edit blocks, shape, lines, (edit block, y, dots) => {
+    block.sent[y] ^= dots
+    block.turning[y] |= dots
+  })
+}
+
+// Notes that they have come to rest.
+pub inline fn settle(edit blocks: [Block], shape: Shape, lines: Lines) {
+  each_crossing(edit blocks, shape, lines, (edit block, y, dots) => { block.turning[y] &= ~dots })
+}
+
+// Calls `visit` for each row of each block, with the dots there that the lines cross.
+inline fn each_crossing(
+  edit blocks: [Block],
+  shape: Shape,
+  lines: Lines,
+  visit: fn(edit Block, Lane16, u32),
+) {
+  require blocks.size == shape.across * shape.down
+
+  for band in 0..shape.down {
+    for side in 0..shape.across {
+      rows = u16.wrap(lines.rows >> (block_height * band))
+      columns = u32.wrap(lines.columns >> (block_width * side))
+      edit block = blocks[band * shape.across + side]
+      for y in 0..block_height {
+        visit(edit block, y, if rows & (u16(1) << y) != 0 { columns } else { 0 })
+      }
+    }
+  }
+}
+
+// Returns the band of the first row that has a dot ready, and its place in that band.
+inline fn first_ready_row(blocks: [Block], shape: Shape) -> (Size, Lane16)? {
+  for band in 0..shape.down {
+    var rows = u16(0)
+    for block in blocks.chunk(band, shape.across) { rows |= bitmask_x16(y => block.ready(y) != 0) }
+    if rows != 0 { return (band, rows.trailing_zeros()) }
+  }
+
+  none
+}
+
+// Returns the face to pulse a row of a band to, and the dots there that are waiting for it.
+inline fn next_face(band: [Block], y: Lane16) -> (Face, u64) {
+  var ready = u64(0), to_bright = u64(0)
+  for side, block in band {
+    ready |= u64(block.ready(y)) << (block_width * side)
+    to_bright |= u64(block.ready(y) & block.target[y]) << (block_width * side)
+  }
+
+  if to_bright != 0 { (:bright, to_bright) } else { (:dark, ready) }
+}
+
+// Returns the rows of a band in which all of the columns are waiting for `face`.
+inline fn waiting_rows(band: [Block], columns: u64, face: Face) -> u16 {
+  other_face = u32(face is :bright) -% 1
+  var rows = u16.max_value()
+  for side, block in band {
+    wanted = u32.wrap(columns >> (block_width * side))
+    rows &= bitmask_x16(y => wanted & ~(block.ready(y) & (block.target[y] ^ other_face)) == 0)
+  }
+
+  rows
+}
+
+// Keeps the first `count` of a band's rows.
+inline fn first_rows(rows: u16, count: Size) -> u16 {
+  most = u16(min(count, block_height))
+  rows & bitmask_x16(y => u16((rows & (u16.max_value() >> (15 - y))).count_ones()) <= most)
 }
 
 // Keeps the lowest `count` bits that are set.
@@ -97,21 +175,23 @@ pub inline fn each_one(bits: u64, visit: fn(Int)) {
 // The rules, a dot at a time. The claims above say that the words agree with them.
 
 // Every crossing of the lines is a dot that's waiting for their face.
-pub spec fn is_harmless(lines: Lines, rows: [Row]) -> Bool {
-  every y in 0..64 {
-    if has(lines.rows, y) {
-      y < rows.size and every x in 0..64 {
-        if has(lines.columns, x) { is_waiting(rows[y], x, lines.face) }
+pub spec fn is_harmless(lines: Lines, blocks: [Block], shape: Shape) -> Bool {
+  blocks.size == shape.across * shape.down and every y in 0..64 {
+    every x in 0..64 {
+      if has(lines.rows, y) and has(lines.columns, x) {
+        y / 16 < shape.down
+          and x / 32 < shape.across
+          and is_waiting(blocks[y / 16 * shape.across + x / 32], x % 32, y % 16, lines.face)
       }
     }
   }
 }
 
 // The dot is wrong, it's at rest, and `face` would make it right.
-spec fn is_waiting(row: Row, x: Int, face: Face) -> Bool {
-  has(row.sent, x) != has(row.target, x)
-    and not has(row.turning, x)
-    and has(row.target, x) == (face is :bright)
+spec fn is_waiting(block: Block, x: Int, y: Lane16, face: Face) -> Bool {
+  has(block.sent[y], x) != has(block.target[y], x)
+    and not has(block.turning[y], x)
+    and has(block.target[y], x) == (face is :bright)
 }
 
 pub spec fn is_within(lines: Lines, wiring: Wiring) -> Bool {

@@ -1,9 +1,29 @@
+import random
+import ./plain_driver { Row }
+
+// Chooses from a matrix that's just large enough for the rows.
+fn choose_from(rows: [Row], wiring: Wiring, spare: Int) -> Lines? {
+  is_wide = rows.any(row => (row.target | row.sent) >> 32 != 0)
+  shape = Shape { across: if is_wide { 2 } else { 1 }, down: max(rows.size.ceil_div(16), 1) }
+  var blocks = List.filled(shape.across * shape.down, Block {})
+  for y, row in rows {
+    for side in 0..shape.across {
+      edit block = blocks[y / 16 * shape.across + side]
+      block.target[y % 16] = u32.wrap(row.target >> (32 * side))
+      block.sent[y % 16] = u32.wrap(row.sent >> (32 * side))
+      block.turning[y % 16] = u32.wrap(row.turning >> (32 * side))
+    }
+  }
+
+  choose(blocks, shape, wiring, spare)
+}
+
 const strong = Wiring { dots: 4096, rows: 64, columns: 64 }
 
 // Returns the pulses that it takes to reach the targets, if every disc turned at once.
 fn pulses_for(take start: List<Row>, wiring: Wiring) -> List<Lines> {
   var rows = start, pulses = List<Lines>()
-  while choose(rows, wiring, 4096) is some(lines) {
+  while choose_from(rows, wiring, 4096) is some(lines) {
     each_one(lines.rows, index => { rows[index].sent ^= lines.columns })
     pulses.push(lines)
   }
@@ -44,8 +64,8 @@ test "each of the wiring's limits splits a block" {
 
 test "a turning disc is left out, and keeps its row from sharing a pulse" {
   rows = [Row { target: 0b11 }, Row { target: 0b11, turning: 0b10 }, Row { target: 0b11 }]
-  expect choose(rows, strong, 99) == Lines { rows: 0b101, columns: 0b11, face: :bright }
-  expect choose([Row { target: 1, turning: 1 }], strong, 99) is none
+  expect choose_from(rows, strong, 99) == Lines { rows: 0b101, columns: 0b11, face: :bright }
+  expect choose_from([Row { target: 1, turning: 1 }], strong, 99) is none
 }
 
 type Few = Int where 1 <= it <= 12
@@ -58,7 +78,7 @@ test "a pulse crosses only waiting dots, within every limit" (
 ) {
   rows = words.map(((target, sent, turning)) => Row { target, sent, turning })
   wiring = Wiring { dots: limits.0, rows: limits.1, columns: limits.2 }
-  lines = choose(rows, wiring, spare) else {
+  lines = choose_from(rows, wiring, spare) else {
     expect rows.all(row => row.target | row.turning == row.sent | row.turning)
     return
   }
@@ -86,4 +106,22 @@ test "grouping never takes more pulses than a row at a time" (words: SmallRows, 
   })
 
   expect pulses_for(rows, Wiring { ..strong, dots }).size <= row_by_row
+}
+
+test "it chooses what the plain version does, on a matrix of any size" (seed: u64) {
+  var rng = random.new(seed)
+  pattern = u64(rng.below(1 << 32)) << rng.below(33)
+  rows = List.filled_by(1 + rng.below(64), _ => {
+    odd_dot = u64(1) << rng.below(pattern.bit_width().clamp(1, 64))
+    match rng.below(6) {
+      0 => Row { target: pattern }
+      1 => Row { target: pattern, turning: odd_dot }
+      2 => Row { sent: pattern | odd_dot }
+      else => Row { target: pattern, sent: pattern }
+    }
+  })
+
+  wiring = Wiring { dots: 1 + rng.below(600), rows: 1 + rng.below(20), columns: 1 + rng.below(30) }
+  spare = 1 + rng.below(600)
+  expect choose_from(rows, wiring, spare) == plain_driver.choose(rows, wiring, spare)
 }
