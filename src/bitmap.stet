@@ -21,16 +21,30 @@ pub inline fn Bitmap.dots_at(self, x: Size, y: Size, count: Span) -> u64 {
   join(@bytes.load_le64(at), @bytes[at + 8], x % 8) & low_bits(count)
 }
 
-// Fills `rows` with the `count` dots that start at column x, from row y down.
-pub inline fn Bitmap.copy_rows(self, x: Size, y: Size, count: Span, edit rows: [u32]) {
-  require count <= 32, x + count <= @width, y + rows.size <= @height
+// Copies a rectangle's dots, with a row in each item. The items past its height are left dark.
+pub inline fn Bitmap.copy_rows(
+  self,
+  x: Size,
+  y: Size,
+  width: Span,
+  height: Span,
+  edit rows: [u32; 16],
+) {
+  require width <= 32, height <= 16, x + width <= @width, y + height <= @height
 
-  (stride, offset, mask) = (@stride(), x % 8, low_bits(count))
-  bytes = @bytes[..]
-  var at = y * stride + x / 8
-  for edit row in rows {
-    row = u32.wrap((bytes.load_le64(at) >> offset) & mask)
-    at += stride
+  (stride, offset, mask) = (@stride(), x % 8, low_bits(width))
+  bytes = @bytes[y * stride + x / 8..]
+
+  // A loop of a fixed length is unrolled, and needs just one test of its bounds.
+  if height == 16 and 15 * stride + 8 <= bytes.size {
+    for down in 0..16 {
+      rows[down] = u32.wrap((bytes.load_le64(down * stride) >> offset) & mask)
+    }
+  } else {
+    rows = [0; 16]
+    for down in 0..height {
+      rows[down] = u32.wrap((bytes.load_le64(down * stride) >> offset) & mask)
+    }
   }
 }
 

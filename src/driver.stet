@@ -3,25 +3,24 @@
 // The panels fire in volleys. Each gives at most one pulse to a volley, and a volley is over before
 // the next begins, so the wall's current is just that of one volley.
 import cpu/simd512
+import ./batch { Batch, PackedWiring }
 import ./bitmap { Bitmap }
-import ./matrix { Block, Shape, block_height, block_width }
+import ./matrix { Block, Shape, block_height, block_width, one_block }
 import ./queue { Queue }
 import ./tile { Tile, tiles_of }
 import ./volley { Pulse, Volleys }
 import ./units { Microamps }
 import ./wall { Panel, Wall, Wiring }
 
+const smallest_batch = 8  // Fewer panels than this are quicker one at a time.
+
 // Where a tile's matrix is in the driver's blocks.
 type Grid {
   panel: u32,
   first_block: u32,
   shape: Shape,
-  is_one_block: Bool,
   is_idle: Bool = false,  // True if it's known to have no dot that's ready.
 }
-
-// Most panels have this shape. Passing it as a constant leaves no loops in the matrix's code.
-const one_block = Shape { across: 1, down: 1 }
 
 inline fn Grid.size(self) -> Size { @shape.across * @shape.down }
 
@@ -30,16 +29,27 @@ type Place { panel: Size, x: Size, y: Size, width: u8, height: u8 }
 
 type PanelState {
   wiring: Wiring,
-  slowness: Size,    // How many times as many dots the strongest panel can pulse.
-  unsent: Size = 0,  // How many of its dots still need a pulse.
   first_tile: u32,
   end_tile: u32,
-  current_tile: u32,        // Where the search for a pulse resumes.
-  only_block: u32?,         // None if it has several.
+  current_tile: u32,  // Where the search for a pulse resumes.
+  only_block: u32?,   // None if it has several.
+}
+
+// What a panel has left to do. Every pulse touches this, so it's kept small.
+type Backlog {
+  unsent: Int = 0,          // How many of its dots still need a pulse.
+  slowness: u32,            // How many times as many dots the strongest panel can pulse.
   is_queued: Bool = false,  // False if it's finished, or can only wait for discs to come to rest.
 }
 
-inline fn PanelState.work(self) -> Size { @unsent * @slowness }
+inline fn Backlog.work(self) -> Int { @unsent * @slowness }
+
+// Returns true if the panel has more to do, and so has to go back in the queue.
+inline fn Backlog.lessen(edit self, dots: Int) -> Bool {
+  @unsent -= dots
+  @is_queued = @unsent > 0
+  @is_queued
+}
 
 pub type Driver {
   pub readonly now: Duration = 0s,
@@ -53,7 +63,12 @@ pub type Driver {
   places: List<Place>,  // One for each block.
   grids: List<Grid>,    // One for each tile.
   panels: List<PanelState>,
-  queue: Queue = Queue(),
+  backlogs: List<Backlog>,              // One for each panel.
+  strongest: Size,                      // The most dots that any panel can pulse.
+  packed_wirings: List<PackedWiring>?,  // One for each panel, if each is a single block.
+  batch: Batch = Batch(),
+  picked: List<u32>,  // Scratch space for a list of panels.
+  queue: Queue,
   recent: Volleys = Volleys(),
   rested: Size = 0,  // How many of those have come to rest.
 }
@@ -74,7 +89,6 @@ pub fn Driver.new(wall: Wall, picture: Bitmap) -> Driver {
 
     panels.push(PanelState {
       wiring: panel.wiring,
-      slowness: strongest / largest_pulse(panel),
       first_tile,
       end_tile: u32(grids.size),
       current_tile: first_tile,
@@ -85,6 +99,12 @@ pub fn Driver.new(wall: Wall, picture: Bitmap) -> Driver {
   var blocks = List.filled(places.size, Block {})
   load_targets(edit blocks, places, picture)
   for edit block in blocks { block.sent = block.target }
+  packed_wirings = if blocks.size == panels.size {
+    some(panels.map(panel => batch.pack(panel.wiring)))
+  } else {
+    none
+  }
+
   Driver {
     pulse: wall.pulse,
     turn: wall.turn,
@@ -93,6 +113,11 @@ pub fn Driver.new(wall: Wall, picture: Bitmap) -> Driver {
     blocks,
     places,
     grids,
+    backlogs: wall.panels.map(panel => Backlog { slowness: u32(strongest / largest_pulse(panel)) }),
+    strongest,
+    packed_wirings,
+    picked: List.filled(panels.size, u32(0)),
+    queue: Queue(panels.size),
     panels,
   }
 }
@@ -113,14 +138,14 @@ fn lay_out(tile: Tile, edit places: List<Place>) -> Grid {
     down: tile.height.ceil_div(block_height),
   }
 
-  Grid { panel: u32(tile.panel), first_block, shape, is_one_block: shape == one_block }
+  Grid { panel: u32(tile.panel), first_block, shape }
 }
 
 simd fn load_targets(edit blocks: [Block], places: [Place], frame: Bitmap) {
   require blocks.size == places.size
 
   for index, place in places {
-    frame.copy_rows(place.x, place.y, place.width, edit blocks[index].target[..place.height])
+    frame.copy_rows(place.x, place.y, place.width, place.height, edit blocks[index].target)
   }
 }
 
@@ -135,16 +160,17 @@ pub simd fn Driver.aim(edit self, frame: Bitmap) {
   simd512.enable()
   load_targets(edit @blocks, @places, frame)
   for edit grid in @grids { grid.is_idle = false }
-  for edit panel in @panels {
-    (panel.unsent, panel.current_tile, panel.is_queued) = (0, panel.first_tile, false)
+  for edit panel in @panels { panel.current_tile = panel.first_tile }
+  for edit backlog in @backlogs { (backlog.unsent, backlog.is_queued) = (0, false) }
+  for index, block in @blocks {
+    @backlogs[@places[index].panel].unsent += block.change_count()
   }
 
-  for index, block in @blocks { @panels[@places[index].panel].unsent += block.change_count() }
   var most_work = 0
-  for panel in @panels { most_work = max(most_work, panel.work()) }
-  @unsent = @panels.sum(panel => panel.unsent)
+  for backlog in @backlogs { most_work = max(most_work, backlog.work()) }
+  @unsent = @backlogs.sum(backlog => backlog.unsent)
   @queue.reset(most_work)
-  for index in 0..@panels.size { @enqueue(u32(index)) }
+  enqueue(edit @queue, edit @backlogs, edit @picked, @panels.size, index => u32(index))
 }
 
 // Fires as many pulses as the supply can feed, puts them in `volley`, and waits for them to end.
@@ -155,20 +181,39 @@ pub simd fn Driver.fire(edit self, edit volley: List<Pulse>) {
   simd512.enable()
   volley.clear()
   var spare = @limit / @coil
-  while spare > 0 and @queue.pop() is some(panel) {
-    invariant spare >= 0 and volley.sum(coils_on) + spare == @limit / @coil
+  var unfinished = 0
+  edit backlogs = @backlogs[..]
+  edit picked = @picked[..]
+  while spare > 0 and not @queue.is_empty() {
+    // However large their pulses turn out to be, there's power for this many panels.
+    sure = min(spare / @strongest, batch.capacity)
+    if sure >= smallest_batch and @packed_wirings is some(wirings) {
+      edit blocks = @blocks[..]
+      edit batch_of_panels = @batch
+      count = @queue.pop_each(sure, (turn, panel) => {
+        backlogs[panel].is_queued = false
+        batch_of_panels.add(turn, panel, blocks[panel])
+      })
 
-    @panels[panel].is_queued = false
-    pulse = @pulse_panel(panel, spare) else continue
-    @panels[panel].unsent -= pulse.lines().dot_count()
-    spare -= pulse.lines().dot_count()
-    volley.push(pulse)
+      batch_of_panels.fire(count, edit blocks, wirings, edit volley, (panel, dots) => {
+        spare -= dots
+        picked[unfinished] = panel
+        unfinished += Int(backlogs[panel].lessen(dots))
+      })
+    } else if @queue.pop() is some(panel) {
+      backlogs[panel].is_queued = false
+      pulse = pulse_panel(edit @panels[panel], edit @grids, edit @blocks, spare) else continue
+      volley.push(pulse)
+      spare -= pulse.lines().dot_count()
+      picked[unfinished] = panel
+      unfinished += Int(backlogs[panel].lessen(pulse.lines().dot_count()))
+    }
   }
 
   if volley.is_empty() { return }
 
   // These go back only now, so that no panel fires twice at once.
-  for pulse in volley { @enqueue(@grids[pulse.tile].panel) }
+  @queue.push_all(picked[..unfinished], panel => backlogs[panel].work())
   @unsent -= @limit / @coil - spare
   @recent.push(@now, volley)
   @still_from = @now + @turn
@@ -179,23 +224,10 @@ pub simd fn Driver.fire(edit self, edit volley: List<Pulse>) {
 pub fn Driver.next_rest(self) -> Duration? { (try @recent.starts.get(@rested)) + @turn }
 
 // A time that has passed means no wait.
-pub simd fn Driver.wait_until(edit self, time: Duration) {
-  simd512.enable()
+pub fn Driver.wait_until(edit self, time: Duration) {
   @now = max(@now, time)
   while @next_rest() is some(rest) and rest <= @now {
-    for index in 0..@recent.pulses_of(@rested).size {
-      pulse = @recent.pulses_of(@rested)[index]
-      edit grid = @grids[pulse.tile]
-      if grid.is_one_block {
-        matrix.settle(edit @blocks.chunk(grid.first_block, 1), one_block, pulse.lines())
-      } else {
-        matrix.settle(edit @blocks[grid.first_block..][..grid.size()], grid.shape, pulse.lines())
-      }
-
-      grid.is_idle = false
-      @enqueue(grid.panel)
-    }
-
+    @settle(@rested)
     @rested += 1
   }
 
@@ -203,24 +235,74 @@ pub simd fn Driver.wait_until(edit self, time: Duration) {
   if 4 * @rested > 3 * @recent.count() { @recent.remove_first(replace(edit @rested, 0)) }
 }
 
-inline fn Driver.enqueue(edit self, index: u32) {
-  edit panel = @panels[index]
-  if panel.is_queued or panel.unsent == 0 { return }
-  panel.is_queued = true
-  @queue.push(index, panel.work())
+// Notes that the discs of a recent volley have come to rest, which may give their panels work.
+simd fn Driver.settle(edit self, volley: Size) {
+  simd512.enable()
+  pulses = @recent.pulses_of(volley)
+  edit blocks = @blocks[..]
+  if @packed_wirings is not none {
+    enqueue(edit @queue, edit @backlogs, edit @picked, pulses.size, index => {
+      pulse = pulses[index]
+      matrix.flip(edit blocks[pulse.tile].turning, u16.wrap(pulse.rows), u32.wrap(pulse.columns))
+      pulse.tile
+    })
+
+    return
+  }
+
+  edit grids = @grids[..]
+  enqueue(edit @queue, edit @backlogs, edit @picked, pulses.size, index => {
+    edit grid = grids[pulses[index].tile]
+    edit own = blocks[grid.first_block..][..grid.size()]
+    matrix.each_block(edit own, grid.shape, pulses[index].lines(), (edit block, rows, columns) => {
+      matrix.flip(edit block.turning, rows, columns)
+    })
+
+    grid.is_idle = false
+    grid.panel
+  })
+}
+
+// Queues each panel that `pick` returns, unless it's finished or queued already. `pick` is called
+// with the numbers up to `count`, and mustn't return a panel twice.
+inline fn enqueue(
+  edit queue: Queue,
+  edit backlogs: [Backlog],
+  edit picked: [u32],
+  count: Size,
+  pick: fn(Size) -> u32,
+) {
+  require count <= picked.size
+
+  var kept = 0
+  for index in 0..count {
+    invariant 0 <= kept <= index
+
+    panel = pick(index)
+    picked[kept] = panel
+    kept += Int((backlogs[panel].unsent > 0) & (not backlogs[panel].is_queued))
+  }
+
+  queue.push_all(picked[..kept], panel => {
+    backlogs[panel].is_queued = true
+    backlogs[panel].work()
+  })
 }
 
 // Sends a panel's next pulse, if it has a dot that's ready.
-inline fn Driver.pulse_panel(edit self, index: Size, spare: Int) -> Pulse? {
+inline fn pulse_panel(
+  edit panel: PanelState,
+  edit grids: [Grid],
+  edit blocks: [Block],
+  spare: Int,
+) -> Pulse? {
   tested claim if result is some(pulse) { pulse.lines().dot_count() <= spare }
-  tested claim if result is some(pulse) { matrix.is_within(pulse.lines(), @panels[index].wiring) }
+  tested claim if result is some(pulse) { matrix.is_within(pulse.lines(), panel.wiring) }
 
-  edit panel = @panels[index]
-  block =
-    panel.only_block else return pulse_large_panel(edit panel, edit @grids, edit @blocks, spare)
+  block = panel.only_block else return pulse_large_panel(edit panel, edit grids, edit blocks, spare)
   Pulse(
     panel.first_tile,
-    try pulse_matrix(edit @blocks.chunk(block, 1), one_block, panel.wiring, spare),
+    try pulse_matrix(edit blocks.chunk(block, 1), one_block, panel.wiring, spare),
   )
 }
 
@@ -258,7 +340,11 @@ inline fn pulse_matrix(
   tested claim if result is some(lines) { matrix.is_harmless(lines, old blocks, shape) }
 
   lines = try matrix.choose(blocks, shape, wiring, spare)
-  matrix.send(edit blocks, shape, lines)
+  matrix.each_block(edit blocks, shape, lines, (edit block, rows, columns) => {
+    matrix.flip(edit block.sent, rows, columns)
+    matrix.flip(edit block.turning, rows, columns)
+  })
+
   lines
 }
 

@@ -1,6 +1,6 @@
 import random
 import ./plain_driver { PlainDriver }
-import ./referee { Referee, random_large_wall, random_picture, random_wall }
+import ./referee { Referee, random_batched_wall, random_large_wall, random_picture, random_wall }
 
 // Each coil draws 1A for 1ms, and each disc turns for 50ms.
 fn wall_of(panels: Str, amps: Int, width: Size, height: Size) -> Wall {
@@ -46,7 +46,7 @@ test "a weak panel goes before a strong one that has more dots but fewer pulses 
 test "a panel's strength counts only as far as it can be used" {
   panels = "panel 8x1 dots 1\npanel 3x1 at 8,0 dots 1000000000"
   driver = Driver(wall_of(panels, 4, 11, 1), one_row(11, 0))
-  expect driver.panels.map(panel => panel.slowness) == [3, 1]
+  expect driver.backlogs.map(backlog => backlog.slowness) == [3, 1]
 }
 
 test "a disc has to come to rest before it goes back, but its neighbor needn't wait" {
@@ -108,9 +108,16 @@ test "every pulse is legal, and the picture is reached, even if the aim keeps ch
   expect driver.unsent == 0
 }
 
-test "it fires the very pulses that the plain driver does" (seed: u64, is_large: Bool) {
+type WallKind = small | large | batched
+
+test "it fires the very pulses that the plain driver does" (seed: u64, kind: WallKind) {
   var rng = random.new(seed), volley = List<Pulse>()
-  wall = if is_large { random_large_wall(edit rng) } else { random_wall(edit rng) }
+  wall = match kind {
+    :small => random_wall(edit rng)
+    :large => random_large_wall(edit rng)
+    :batched => random_batched_wall(edit rng)
+  }
+
   start = random_picture(edit rng, wall)
   var driver = Driver(wall, start), plain = PlainDriver(wall, start)
   for _ in 0..4 {

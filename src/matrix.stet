@@ -24,6 +24,9 @@ pub data Block {
 // How many blocks a matrix has each way. A row of blocks is a band.
 pub data Shape { across: Int where 1 <= it <= 2, down: Int where 1 <= it <= 4 }
 
+// Most panels have this shape. Passing it as a constant leaves no loops in the code below.
+pub const one_block = Shape { across: 1, down: 1 }
+
 // The lines that one pulse switches on, with a bit for each.
 pub data Lines { rows: u64, columns: u64, face: Face }
 
@@ -36,7 +39,22 @@ pub inline fn Block.change_count(self) -> Size {
 }
 
 // Returns the dots of a row that can be pulsed now.
-inline fn Block.ready(self, y: Lane16) -> u32 { (@target[y] ^ @sent[y]) & ~@turning[y] }
+pub inline fn Block.ready(self, y: Lane16) -> u32 { (@target[y] ^ @sent[y]) & ~@turning[y] }
+
+pub inline fn Block.ready_rows(self) -> u16 { bitmask_x16(y => @ready(y) != 0) }
+
+// Returns the rows in which all of the columns are waiting for one face. `other_face` is a whole
+// row of the opposite one.
+pub inline fn Block.waiting_rows(self, columns: u32, other_face: u32) -> u16 {
+  bitmask_x16(y => columns & ~(@ready(y) & (@target[y] ^ other_face)) == 0)
+}
+
+// Flips the bits at the crossings, in one of a block's arrays.
+pub inline fn flip(edit dots: [u32; block_height], rows: u16, columns: u32) {
+  for y in 0..block_height {
+    dots[y] ^= if rows & (u16(1) << y) != 0 { columns } else { 0 }
+  }
+}
 
 // Returns a pulse of at most `spare` dots, or none if no dot is ready.
 //
@@ -72,36 +90,23 @@ pub inline fn choose(blocks: [Block], shape: Shape, wiring: Wiring, spare: Int) 
   Lines { rows, columns, face }
 }
 
-// Notes that a pulse's discs have begun to turn.
-pub inline fn send(edit blocks: [Block], shape: Shape, lines: Lines) {
-  each_crossing(edit blocks, shape, lines, (edit block, y, dots) => {
-    block.sent[y] ^= dots
-    block.turning[y] |= dots
-  })
-}
-
-// Notes that they have come to rest.
-pub inline fn settle(edit blocks: [Block], shape: Shape, lines: Lines) {
-  each_crossing(edit blocks, shape, lines, (edit block, y, dots) => { block.turning[y] &= ~dots })
-}
-
-// Calls `visit` for each row of each block, with the dots there that the lines cross.
-inline fn each_crossing(
+// Calls `visit` for each block, with its part of the lines' rows and columns.
+pub inline fn each_block(
   edit blocks: [Block],
   shape: Shape,
   lines: Lines,
-  visit: fn(edit Block, Lane16, u32),
+  visit: fn(edit Block, u16, u32),
 ) {
   require blocks.size == shape.across * shape.down
 
   for band in 0..shape.down {
+    rows = u16.wrap(lines.rows >> (block_height * band))
     for side in 0..shape.across {
-      rows = u16.wrap(lines.rows >> (block_height * band))
-      columns = u32.wrap(lines.columns >> (block_width * side))
-      edit block = blocks[band * shape.across + side]
-      for y in 0..block_height {
-        visit(edit block, y, if rows & (u16(1) << y) != 0 { columns } else { 0 })
-      }
+      visit(
+        edit blocks[band * shape.across + side],
+        rows,
+        u32.wrap(lines.columns >> (block_width * side)),
+      )
     }
   }
 }
@@ -110,7 +115,7 @@ inline fn each_crossing(
 inline fn first_ready_row(blocks: [Block], shape: Shape) -> (Size, Lane16)? {
   for band in 0..shape.down {
     var rows = u16(0)
-    for block in blocks.chunk(band, shape.across) { rows |= bitmask_x16(y => block.ready(y) != 0) }
+    for block in blocks.chunk(band, shape.across) { rows |= block.ready_rows() }
     if rows != 0 { return (band, rows.trailing_zeros()) }
   }
 
@@ -130,11 +135,10 @@ inline fn next_face(band: [Block], y: Lane16) -> (Face, u64) {
 
 // Returns the rows of a band in which all of the columns are waiting for `face`.
 inline fn waiting_rows(band: [Block], columns: u64, face: Face) -> u16 {
-  other_face = u32(face is :bright) -% 1
+  other_face = if face is :bright { 0 } else { u32.max_value() }
   var rows = u16.max_value()
   for side, block in band {
-    wanted = u32.wrap(columns >> (block_width * side))
-    rows &= bitmask_x16(y => wanted & ~(block.ready(y) & (block.target[y] ^ other_face)) == 0)
+    rows &= block.waiting_rows(u32.wrap(columns >> (block_width * side)), other_face)
   }
 
   rows

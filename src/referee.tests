@@ -155,6 +155,29 @@ pub fn random_large_wall(edit rng: Rng) -> Wall {
   Wall { width: right, height: bottom, panels, limit, coil: 1, pulse: 700us, turn }
 }
 
+// Its panels are each one block, and it has power for enough of them at once to make a batch.
+pub fn random_batched_wall(edit rng: Rng) -> Wall {
+  var panels = List<Panel>(), right = 0, bottom = 0
+  strongest = 1 << rng.below(10)
+  for _ in 0..8 + rng.below(16) {
+    is_full = rng.below(12) == 0
+    (width, height) = if is_full { (32, 16) } else { (1 + rng.below(6), 1 + rng.below(5)) }
+    most_lines = if is_full { 40 } else { 6 }
+    wiring = Wiring {
+      dots: 1 + rng.below(strongest),
+      rows: 1 + rng.below(most_lines),
+      columns: 1 + rng.below(most_lines),
+    }
+
+    panels.push(Panel { x: right, y: 0, width, height, wiring })
+    right += width
+    bottom = max(bottom, height)
+  }
+
+  (limit, turn) = (8 * strongest + rng.below(4 * strongest), (1 + rng.below(20)) * 3ms)
+  Wall { width: right, height: bottom, panels, limit, coil: 1, pulse: 700us, turn }
+}
+
 // It may be blank, full or anything between.
 pub fn random_picture(edit rng: Rng, wall: Wall) -> Bitmap {
   var picture = Bitmap.dark(wall.width, wall.height)

@@ -75,8 +75,8 @@ pub fn Show.play<E>(self, visit: fn(Size, Duration, [Pulse]) fails E) -> Summary
 
     // An ordinary frame gives way as soon as a marked one is due.
     cutoff = if is_marked or next_mark == @frames.size { none } else { some(@due(next_mark)) }
-    outcome = send_frame(edit driver, cutoff, (start, volley) => {
-      summary.count(volley)
+    outcome = send_frame(edit driver, cutoff, (start, volley, dots) => {
+      summary.count(volley.size, dots)
       visit(index, start, volley)
     })
 
@@ -108,7 +108,7 @@ fn Show.end_of_hold(self, driver: Driver) -> Duration { max(driver.now, driver.s
 fn send_frame<E>(
   edit driver: Driver,
   cutoff: Duration?,
-  visit: fn(Duration, [Pulse]) fails E,
+  visit: fn(Duration, [Pulse], Size) fails E,
 ) -> Outcome {
   claim if succeeds and result is :sent(_) { driver.unsent == 0 }
   claim if succeeds and cutoff is none { result is :sent(_) }
@@ -116,22 +116,21 @@ fn send_frame<E>(
   var volley = List<Pulse>()
   while driver.unsent > 0 {
     if cutoff is some(time) and time <= driver.now { return :skipped }
-    start = driver.now
+    (start, unsent) = (driver.now, driver.unsent)
     driver.fire(edit volley)
     if volley.is_empty() {
       rest = driver.next_rest() else panic("only a turning disc can hold up an unsent dot")
       driver.wait_until(min(rest, cutoff else rest))
     } else {
-      visit(start, volley)
+      visit(start, volley, unsent - driver.unsent)
     }
   }
 
   :sent(driver.now)
 }
 
-fn Summary.count(edit self, volley: [Pulse]) {
-  dots = volley.sum(pulse => pulse.lines().dot_count())
-  @pulse_count += volley.size
+fn Summary.count(edit self, pulses: Size, dots: Size) {
+  @pulse_count += pulses
   @flip_count += dots
   @peak_dots = max(@peak_dots, dots)
 }
