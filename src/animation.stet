@@ -1,5 +1,6 @@
 // Films a show as a GIF. After the first picture, each holds only the discs that have moved.
 import parallel
+import ./bitmap { Bitmap }
 import ./disc { Pose, bright_pose, dark_pose }
 import ./gif { Color }
 import ./matrix
@@ -43,12 +44,17 @@ pub fn fits(wall: Wall, dot_size: Size) -> Bool {
   max(wall.width, wall.height) <= 65_535 / dot_size
 }
 
-pub fn write<E>(show: Show, dot_size: Size, add: fn([u8]) fails E) {
+pub fn write<E>(
+  show: Show,
+  dot_size: Size,
+  load: fn(Size, edit Bitmap) fails E,
+  add: fn([u8]) fails E,
+) {
   require dot_size > 0, fits(show.wall, dot_size)
 
   add(gif.header(u16(show.wall.width * dot_size), u16(show.wall.height * dot_size), disc.palette))
   var camera = Camera(show, dot_size)
-  summary = show.play((_, start, volley) => {
+  summary = show.play(load, (_, start, volley) => {
     // A picture can be taken once every pulse before it is known.
     while camera.next_time + (batch_size - 1) * picture_time <= start {
       camera.take_pictures(batch_size, add)

@@ -1,9 +1,14 @@
 import ./gif_reader { Picture }
-import ./referee { Fired, is_bright, is_on, random_show, row_show }
+import ./referee { Fired, Staged, is_bright, is_on, random_show, row_show }
 
-fn filmed(show: Show, dot_size: Size) -> List<Picture> {
+fn filmed(staged: Staged, dot_size: Size) -> List<Picture> {
   var file = List<u8>()
-  write(show, dot_size, bytes => file.extend(bytes))
+  write(
+    staged.show,
+    dot_size,
+    (index, edit picture) => staged.load(index, edit picture),
+    bytes => file.extend(bytes),
+  )
   gif_reader.read(file)
 }
 
@@ -28,16 +33,17 @@ test "every picture shows each disc where its latest pulse has turned it" (
   seed: u64,
   is_large: Bool,
 ) {
-  show = random_show(seed)
+  staged = random_show(seed)
+  show = staged.show
   size = if is_large and show.wall.width * show.wall.height < 200 { 3 } else { 1 }
   looks = looks_at(size)
   var pulses = Deque<Fired>(), latest = Map<(Int, Int), Fired>(), time = 0s
-  (volleys, summary) = referee.played(show)
+  (volleys, summary) = staged.play()
   for (_, volley) in volleys {
     for pulse in volley { pulses.push_back(pulse) }
   }
 
-  for picture in filmed(show, size) {
+  for picture in filmed(staged, size) {
     expect picture.centiseconds > 0 and picture.centiseconds % 2 == 0
     for _ in 0..picture.centiseconds / 2 {
       while pulses.first() is some(pulse) and pulse.start < time {
@@ -59,29 +65,32 @@ test "every picture shows each disc where its latest pulse has turned it" (
 }
 
 test "the marked frames are in the GIF in order, and it ends on the last" (seed: u64) {
-  show = Show { ..random_show(seed), hold: picture_time }
-  pictures = filmed(show, 1)
+  var staged = random_show(seed)
+  staged.show.hold = picture_time
+  show = staged.show
+  pictures = filmed(staged, 1)
   looks = looks_at(1)
   var at = 0
-  for index, frame in show.frames {
-    complete =
-      drawn(show.wall, 1, looks, (x, y) => if is_bright(frame.picture, x, y) { 13 } else { 0 })
-    if frame.is_marked {
+  for index, frame in staged.frames {
+    complete = drawn(show.wall, 1, looks, (x, y) => if is_bright(frame, x, y) { 13 } else { 0 })
+    if show.is_marked[index] {
       at += pictures[at..].find_where(picture => picture.rows == complete)
         else panic("frame {index} is missing")
     }
 
-    if index == show.frames.size - 1 { expect pictures[pictures.size - 1].rows == complete }
+    if index == staged.frames.size - 1 { expect pictures[pictures.size - 1].rows == complete }
   }
 }
 
 test "a pause that's too long for one picture takes two" {
-  pictures = filmed(Show { ..row_show("#", 1ms, 20ms), rate: 1 }, 1)
+  var staged = row_show("#", 1ms, 20ms)
+  staged.show.rate = 1
+  pictures = filmed(staged, 1)
   expect pictures.map(picture => picture.centiseconds) == [2, 65_534, 34_464]
   expect pictures[1].rows == [[disc.bright_face]] and pictures[2].rows == pictures[1].rows
 }
 
 test "a GIF can be up to 65,535 pixels each way" {
-  wall = row_show("###", 1ms, 1ms).wall
+  wall = row_show("###", 1ms, 1ms).show.wall
   expect fits(wall, 21_845) and not fits(wall, 21_846)
 }

@@ -1,4 +1,5 @@
 // A black-and-white picture, with a bit for each dot.
+import cpu/simd512
 
 // How many dots of one row are taken together. They have to fit in a word.
 pub type Span = Int where 1 <= it <= 64
@@ -58,13 +59,17 @@ pub inline fn Bitmap.light(edit self, x: Size, y: Size, dots: u64) {
   @bytes[at + 8] |= u8((dots >> 1) >> (63 - offset))
 }
 
-// Replaces every dot. The raster's rows are as long as ours, but as in a raw PBM file, each byte
-// has its leftmost dot in its top bit, and a 1 is dark.
-pub simd fn Bitmap.set_raster(edit self, raster: [u8]) {
-  require raster.size + padding == @bytes.size
+// Replaces every dot, from the raster that `fill` writes. Its rows are as long as ours, but as in a
+// raw PBM file, each byte has its leftmost dot in its top bit, and a 1 is dark.
+pub fn Bitmap.load_raster<E>(edit self, fill: fn(edit [u8]) fails E) {
+  edit raster = @bytes[..@bytes.size - padding]
+  fill(edit raster)
+  convert_raster(edit raster)
+}
 
-  edit bytes = @bytes[..raster.size]
-  for i, byte in raster { bytes[i] = ~byte.reverse_bits() }
+simd fn convert_raster(edit raster: [u8]) {
+  simd512.enable()
+  for edit byte in raster { byte = ~byte.reverse_bits() }
 }
 
 inline fn Bitmap.stride(self) -> Size { (@width + 7) / 8 }

@@ -3,6 +3,7 @@
 // A click is a tap on a few of the wall's resonances, which then ring down together. So it takes a
 // few additions, and the rest of the work doesn't grow with the number of discs.
 import math { tau }
+import ./bitmap { Bitmap }
 import ./matrix
 import ./show { Show, Summary }
 import ./units { million }
@@ -69,14 +70,19 @@ pub fn fits(summary: Summary) -> Bool {
 }
 
 // `summary` comes from playing the show.
-pub fn write<E>(show: Show, summary: Summary, add: fn([u8]) fails E) {
+pub fn write<E>(
+  show: Show,
+  summary: Summary,
+  load: fn(Size, edit Bitmap) fails E,
+  add: fn([u8]) fails E,
+) {
   require fits(summary)
 
   sample_count = sample_at(summary.length)
   add(header(sample_count))
   tiles = tiles_of(show.wall)
   var recorder = Recorder(show.wall, summary)
-  _ = show.play((_, start, volley) => {
+  _ = show.play(load, (_, start, volley) => {
     landing = sample_at(start + recorder.turn)
     recorder.record_until(landing - recorder.spread, add)
     for pulse in volley { recorder.tap(pulse, tiles[pulse.tile], landing) }

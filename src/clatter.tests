@@ -1,8 +1,13 @@
-import ./referee { random_show, row_show }
+import ./referee { Staged, random_show, row_show }
 
-fn recorded(show: Show) -> List<u8> {
+fn recorded(staged: Staged) -> List<u8> {
   var file = List<u8>()
-  write(show, show.play((_, _, _) => {}), bytes => file.extend(bytes))
+  write(
+    staged.show,
+    staged.summary(),
+    (index, edit picture) => staged.load(index, edit picture),
+    bytes => file.extend(bytes),
+  )
   file
 }
 
@@ -49,10 +54,10 @@ test "a click comes from its side of the wall" {
 }
 
 test "there's sound at every landing, none long after one, and no clipping" (seed: u64) {
-  show = random_show(seed)
-  var landings = List<Duration>()
-  summary = show.play((_, start, _) => landings.push(start + show.wall.turn))
-  file = recorded(show)
+  staged = random_show(seed)
+  (volleys, summary) = staged.play()
+  landings = volleys.map(volley => volley.1[0].start + staged.show.wall.turn)
+  file = recorded(staged)
   expect file.size == 44 + 4 * (summary.length.micros() * 441 / 10_000)
   expect Int(file.load_le32(40)) == file.size - 44
 

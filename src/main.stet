@@ -8,8 +8,9 @@ import ./clatter
 import ./marks
 import ./pbm
 import ./pulse_list
+import ./reel { Reel, Source }
 import ./report
-import ./show { Frame, Rate, Show }
+import ./show { Rate, Show }
 import ./units
 import ./wall { Wall }
 
@@ -52,66 +53,74 @@ Fps is FromText {
 // Each case holds the message for the user.
 type Failure = bad_input(Text) | write_failed(Text)
 
-fn read_pictures(name: Str, path: Path?) -> List<Bitmap> {
-  file = io.reader_or_stdin(path).read_all() catch e { fail Failure.bad_input(e.unquoted()) }
-  pbm.decode(file) catch e {
-    fail Failure.bad_input("{name}: picture {e.picture}: {e.problem.message}")
+fn open_source(name: Str, path: Path?) -> Source {
+  Source.open(path) catch failure {
+    fail Failure.bad_input(match failure {
+      io.Error(e) => e.unquoted()
+      pbm.Error(e) => "{name}: picture {e.picture}: {e.problem.message}"
+    })
   }
 }
 
-// Returns at least one frame. They're all of one size.
-fn read_frames(files: FrameFiles) -> List<Frame> {
-  var frames = List<Frame>()
+fn load(edit frames: Reel, index: Size, edit picture: Bitmap) {
+  frames.load(index, edit picture) catch e { fail Failure.bad_input(e.unquoted()) }
+}
+
+// Returns at least one frame, and the width and height that they all have.
+fn open_frames(files: FrameFiles) -> (Reel, (Size, Size)) {
+  var frames = Reel(), size: (Size, Size) = (0, 0)
   for file in files {
-    for index, picture in take read_pictures(file.text(), file.path()) {
-      if frames.first() is some(first) {
-        check_size(picture, "{file.text()}: picture {index + 1}", first.picture)
-      }
-
-      frames.push(Frame { picture })
-    }
+    source = open_source(file.text(), file.path())
+    if frames.count == 0 { size = source.size_of(0) }
+    for index in 0..source.count() { check_size(source, file.text(), index, size) }
+    frames.add(source)
   }
 
-  frames
+  (frames, size)
 }
 
-fn check_size(picture: Bitmap, name: Str, first: Bitmap) {
-  if picture.width != first.width or picture.height != first.height {
-    sizes = "{picture.width}x{picture.height}, but the first frame is {first.width}x{first.height}"
-    fail Failure.bad_input("{name} is {sizes}")
+fn check_size(source: Source, name: Str, index: Size, first: (Size, Size)) {
+  size = source.size_of(index)
+  if size != first {
+    sizes = "{size.0}x{size.1}, but the first frame is {first.0}x{first.1}"
+    fail Failure.bad_input("{name}: picture {index + 1} is {sizes}")
   }
 }
 
-fn read_wall(file: cli.File, frame: Bitmap) -> Wall {
+fn read_wall(file: cli.File, width: Size, height: Size) -> Wall {
   text = io.read_text(file.path()) catch e { fail Failure.bad_input(e.unquoted()) }
-  Wall.parse(text, frame.width, frame.height) catch e {
+  Wall.parse(text, width, height) catch e {
     place = if e.line is some(line) { "{file.text()}: line {line}" } else { "{file.text()}" }
     fail Failure.bad_input("{place}: {e.problem.message()}")
   }
 }
 
-fn read_start(from: cli.File?, frame: Bitmap) -> Bitmap {
-  file = from else return Bitmap.dark(frame.width, frame.height)
-  pictures = read_pictures(file.text(), file.path())
-  check_size(pictures[pictures.size - 1], "{file.text()}: picture {pictures.size}", frame)
-  pictures[pictures.size - 1]
+fn read_start(from: cli.File?, width: Size, height: Size) -> Bitmap {
+  var picture = Bitmap.dark(width, height), pictures = Reel()
+  file = from else return picture
+  source = open_source(file.text(), file.path())
+  check_size(source, file.text(), source.count() - 1, (width, height))
+  pictures.add(source)
+  load(edit pictures, pictures.count - 1, edit picture)
+  picture
 }
 
-fn read_show(options: Options) -> Show {
-  var frames = read_frames(options.frames)
+fn read_show(options: Options) -> (Show, Reel) {
+  (frames, (width, height)) = open_frames(options.frames)
+  var is_marked = List.filled(frames.count, false)
   for list in options.mark {
-    marks.apply(list, edit frames) catch e {
+    marks.apply(list, edit is_marked) catch e {
       fail Failure.bad_input(match e {
         :malformed => "--mark has to be a list of frames, such as 1,12,30-35"
         :no_such_frame(number) =>
-          "--mark names frame {number}, but they run from 1 to {frames.size}"
+          "--mark names frame {number}, but they run from 1 to {frames.count}"
       })
     }
   }
 
-  wall = read_wall(options.wall, frames[0].picture)
-  start = read_start(options.from, frames[0].picture)
-  Show { wall, start, frames, rate: options.fps.rate, hold: options.hold }
+  wall = read_wall(options.wall, width, height)
+  start = read_start(options.from, width, height)
+  (Show { wall, start, is_marked, rate: options.fps.rate, hold: options.hold }, frames)
 }
 
 // Refuses an output that would replace an input, or another output.
@@ -141,12 +150,13 @@ fn is_same_place(a: Path, b: Path) -> Bool {
 }
 
 // A file is replaced whole, or not at all.
-fn save(path: Path?, fill: fn(fn([u8]) fails io.Error) fails io.Error) {
-  io.save_or_print(path, fill) catch e { fail Failure.write_failed(e.unquoted()) }
+fn save(path: Path?, fill: fn(fn([u8]) fails io.Error) fails io.Error | Failure) {
+  io.save_or_print(path, fill) catch io.Error(e) { fail Failure.write_failed(e.unquoted()) }
 }
 
 fn run(options: Options) {
-  show = read_show(options)
+  (show, reel_of_frames) = read_show(options)
+  var frames = reel_of_frames
   check_outputs(options)
   dot_size = options.dot else animation.default_dot_size(show.wall)
   if options.gif is not none and not animation.fits(show.wall, dot_size) {
@@ -155,17 +165,47 @@ fn run(options: Options) {
     )
   }
 
-  summary = show.play((_, _, _) => {})
+  summary =
+    show.play((index, edit picture) => load(edit frames, index, edit picture), (_, _, _) => {})
   if options.wav is not none and not clatter.fits(summary) {
     fail Failure.bad_input("the show lasts {summary.length}, which is too long for a WAV file")
   }
 
   if options.gif is some(file) {
-    save(file.path(), add => animation.write(show, dot_size, add))
+    save(
+      file.path(),
+      add => animation.write(
+        show,
+        dot_size,
+        (index, edit picture) => load(edit frames, index, edit picture),
+        add,
+      ),
+    )
   }
 
-  if options.wav is some(file) { save(file.path(), add => clatter.write(show, summary, add)) }
-  if options.pulses is some(file) { save(file.path(), add => pulse_list.write(show, add)) }
+  if options.wav is some(file) {
+    save(
+      file.path(),
+      add => clatter.write(
+        show,
+        summary,
+        (index, edit picture) => load(edit frames, index, edit picture),
+        add,
+      ),
+    )
+  }
+
+  if options.pulses is some(file) {
+    save(
+      file.path(),
+      add => pulse_list.write(
+        show,
+        (index, edit picture) => load(edit frames, index, edit picture),
+        add,
+      ),
+    )
+  }
+
   save(none, add => add(report.text(show, summary)))
 }
 

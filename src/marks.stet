@@ -1,15 +1,14 @@
 // Reads the artist's list of marked frames, such as 1,12,30-35. Frames are numbered from 1.
-import ./show { Frame }
 
 pub type Error = malformed | no_such_frame(Int)
 
-pub fn apply(list: Str, edit frames: [Frame]) {
+pub fn apply(list: Str, edit is_marked: [Bool]) {
   for range in list.split(',') {
     (from, to) = range.cut('-')
-    first = frame_number(from, frames.size)
-    last = frame_number(to else from, frames.size)
+    first = frame_number(from, is_marked.size)
+    last = frame_number(to else from, is_marked.size)
     if last < first { fail Error.malformed }
-    for edit frame in frames[first - 1..last] { frame.is_marked = true }
+    is_marked[first - 1..last].fill(true)
   }
 }
 

@@ -1,10 +1,8 @@
-import ./bitmap { Bitmap }
-
 // Draws six frames, with ! for each marked one.
 fn marked(list: Str) -> Text {
-  var frames = List.filled(6, Frame { picture: Bitmap.dark(1, 1) })
+  var frames = List.filled(6, false)
   apply(list, edit frames)
-  frames.map(frame => if frame.is_marked { "!" } else { "." }).join("")
+  frames.map(is_marked => if is_marked { "!" } else { "." }).join("")
 }
 
 test marked {

@@ -18,18 +18,50 @@ const digits = ascii_set("0123456789")
 
 type Reader { rest: [u8] }
 
-// Returns at least one picture.
-pub fn decode(file: [u8]) -> List<Bitmap> {
-  var reader = Reader { rest: file }, pictures = List<Bitmap>()
+// `size` is how many bytes the header takes.
+pub data Header { is_raw: Bool, width: Size, height: Size, size: Size }
+
+// Returns the fewest bytes that the dots can take.
+pub fn Header.raster_size(self) -> i128 {
+  i128(if @is_raw { @width.ceil_div(8) } else { @width }) * @height
+}
+
+// Adds the pictures in the next part of a file, and returns how many bytes they took. What's left
+// has to begin the next part. A whole file has at least one picture.
+pub fn decode_part(part: [u8], is_last: Bool, edit pictures: List<Bitmap>) -> Size {
+  var reader = Reader { rest: part }
   loop {
-    picture = reader.picture() catch problem { fail Error { picture: pictures.size + 1, problem } }
+    used = part.size - reader.rest.size
+    if not pictures.is_empty() {
+      reader.skip_blanks()
+      if reader.rest.is_empty() { return used }
+    }
+
+    picture = reader.picture() catch problem {
+      if is_last { fail Error { picture: pictures.size + 1, problem } }
+      return used
+    }
+
     pictures.push(picture)
-    reader.skip_blanks()
-    if reader.rest.is_empty() { return pictures }
   }
 }
 
-fn Reader.picture(edit self) -> Bitmap {
+// Returns the header that `bytes` start with, if it's whole, right and for a raw picture.
+pub fn raw_header(bytes: [u8]) -> Header? {
+  var reader = Reader { rest: bytes }
+  header = reader.header() catch _ { return none }
+  if header.is_raw { header } else { none }
+}
+
+// Returns how many bytes of blanks and comments `bytes` start with.
+pub fn gap_size(bytes: [u8]) -> Size {
+  var reader = Reader { rest: bytes }
+  reader.skip_blanks()
+  bytes.size - reader.rest.size
+}
+
+fn Reader.header(edit self) -> Header {
+  available = @rest.size
   is_raw = @rest.starts_with("P4")
   if not is_raw and not @rest.starts_with("P1") { fail Problem.not_pbm }
   @rest = @rest[2..]
@@ -41,16 +73,20 @@ fn Reader.picture(edit self) -> Bitmap {
   separator = @rest.first() else fail Problem.cut_short
   if not blanks.has(separator) { fail Problem.bad_size }
   @rest = @rest[1..]
+  Header { is_raw, width, height, size: available - @rest.size }
+}
+
+fn Reader.picture(edit self) -> Bitmap {
+  header = @header()
 
   // The header's size isn't given any memory until the file is known to be long enough for it.
-  row_bytes = if is_raw { width.ceil_div(8) } else { width }
-  if height > @rest.size / row_bytes { fail Problem.cut_short }
-  var picture = Bitmap.dark(width, height)
-  if is_raw {
-    picture.set_raster(@rest[..row_bytes * height])
-    @rest = @rest[row_bytes * height..]
+  if header.raster_size() > @rest.size { fail Problem.cut_short }
+  var picture = Bitmap.dark(header.width, header.height)
+  if header.is_raw {
+    picture.load_raster((edit raster) => raster.copy_from(@rest[..raster.size]))
+    @rest = @rest[Int(header.raster_size())..]
   } else {
-    for y in 0..height { @plain_row(edit picture, y) }
+    for y in 0..header.height { @plain_row(edit picture, y) }
   }
 
   picture

@@ -1,3 +1,9 @@
+fn decode(file: [u8]) -> List<Bitmap> {
+  var pictures = List<Bitmap>()
+  _ = decode_part(file, true, edit pictures)
+  pictures
+}
+
 // Draws each picture as text, with # for a bright dot and / between rows.
 fn drawn(file: [u8]) -> List<Text> {
   decode(file).map(picture => {
@@ -53,4 +59,12 @@ test "a damaged file is refused, with the number of the picture" {
 
 test "a huge size in a header takes no memory" {
   expect decode("P4 4000000000000 4000000000000\nabc") fails Error { problem: :cut_short, .. }
+}
+
+test "a file may be cut into parts anywhere" {
+  file = "P1 # a title\n12 1\n0110 0110 1111 # P1\nP4 8 2\n# P1 1 1 0\n".bytes
+  var pictures = List<Bitmap>()
+  used = decode_part(file[..each(0..=file.size)], false, edit pictures)
+  _ = decode_part(file[used..], true, edit pictures)
+  expect pictures.size == 3 and pictures == decode(file)
 }

@@ -1,14 +1,15 @@
 // Lists a show's pulses as CSV, for whoever wants to drive a real wall with them.
+import ./bitmap { Bitmap }
 import ./matrix
 import ./show { Show }
 import ./tile { tiles_of }
 
 // Frames and panels are numbered from 1. A panel's rows and columns are numbered from 0.
-pub fn write<E>(show: Show, add: fn([u8]) fails E) {
+pub fn write<E>(show: Show, load: fn(Size, edit Bitmap) fails E, add: fn([u8]) fails E) {
   add("start_us,frame,panel,face,rows,columns\n")
   tiles = tiles_of(show.wall)
   var text = ""
-  _ = show.play((frame, start, volley) => {
+  _ = show.play(load, (frame, start, volley) => {
     text.clear()
     for pulse in volley {
       (tile, lines) = (tiles[pulse.tile], pulse.lines())

@@ -1,5 +1,3 @@
-import ./bitmap { Bitmap }
-import ./show { Frame }
 import ./wall { Wall }
 
 test "lines are numbered within their panel, past its first word too" {
@@ -10,8 +8,8 @@ test "lines are numbered within their panel, past its first word too" {
   lit.light(68, 1, 0b101)
   lit.light(68, 3, 0b101)
   lit.light(0, 0, 0b10)
-  frames: List<Frame> = [Frame { picture: lit }, Frame { picture: dark }]
-  write(Show { wall, start: dark, frames, rate: 10_000, hold: 20ms }, bytes => out.extend(bytes))
+  show = Show { wall, start: dark, is_marked: [false, false], rate: 10_000, hold: 20ms }
+  write(show, (index, edit picture) => { picture = [lit, dark][index] }, bytes => out.extend(bytes))
   expect out.utf8_lossy().lines() == [
     "start_us,frame,panel,face,rows,columns",
     "0,1,1,bright,0,1",

@@ -3,7 +3,7 @@
 import random { Rng }
 import ./bitmap { Bitmap }
 import ./matrix { Lines }
-import ./show { Frame, Show, Summary }
+import ./show { Player, Show, Summary }
 import ./units { Interval }
 import ./tile { Tile, tiles_of }
 import ./volley { Pulse }
@@ -17,13 +17,22 @@ pub fn fired(wall: Wall, start: Duration, volley: [Pulse]) -> List<Fired> {
   volley.map(pulse => Fired { start, tile: tiles[pulse.tile], lines: pulse.lines() })
 }
 
-// Returns each volley of a show with the index of its frame, and the show's summary.
-pub fn played(show: Show) -> (List<(Int, List<Fired>)>, Summary) {
-  var volleys = List<(Int, List<Fired>)>()
-  summary =
-    show.play((index, start, volley) => volleys.push((index, fired(show.wall, start, volley))))
-  (volleys, summary)
+// A show, with its frames.
+pub data Staged { show: Show, frames: List<Bitmap> }
+
+pub fn Staged.load(self, index: Size, edit picture: Bitmap) { picture = copy @frames[index] }
+
+// Returns each volley with the index of its frame, and the show's summary.
+pub fn Staged.play(self) -> (List<(Int, List<Fired>)>, Summary) {
+  var player = Player(@show), volleys = List<(Int, List<Fired>)>()
+  while player.advance((index, edit picture) => @load(index, edit picture)) {
+    volleys.push((player.frame(), fired(@show.wall, player.start, player.volley)))
+  }
+
+  (volleys, player.summary)
 }
+
+pub fn Staged.summary(self) -> Summary { @play().1 }
 
 pub data Disc { is_bright: Bool, still_from: Duration = 0s }
 
@@ -192,27 +201,28 @@ pub fn random_picture(edit rng: Rng, wall: Wall) -> Bitmap {
 }
 
 // Some frames repeat the one before, and the rate ranges from easy to hopeless.
-pub fn random_show(seed: u64) -> Show {
-  var rng = random.new(seed), frames = List<Frame>()
+pub fn random_show(seed: u64) -> Staged {
+  var rng = random.new(seed), frames = List<Bitmap>(), is_marked = List<Bool>()
   wall = random_wall(edit rng)
   start = random_picture(edit rng, wall)
   for _ in 0..1 + rng.below(8) {
     picture = if frames.last() is some(last) and rng.below(4) == 0 {
-      last.picture
+      last
     } else {
       random_picture(edit rng, wall)
     }
 
-    frames.push(Frame { picture, is_marked: rng.below(4) == 0 })
+    frames.push(picture)
+    is_marked.push(rng.below(4) == 0)
   }
 
   rate = (5_000 + rng.below(5_000)) << rng.below(6)
-  Show { wall, start, frames, rate, hold: 20ms + rng.below(3) * 35ms }
+  Staged { show: Show { wall, start, is_marked, rate, hold: 20ms + rng.below(3) * 35ms }, frames }
 }
 
 // A show of 10 frames a second on one row of dots, drawn as in "#... ##..! ....", where # is bright
 // and ! marks a frame. The wall starts dark, and pulses one dot at a time. A hold lasts 50ms.
-pub fn row_show(drawing: Str, pulse: Interval, turn: Interval) -> Show {
+pub fn row_show(drawing: Str, pulse: Interval, turn: Interval) -> Staged {
   frames = drawing.words().map(word => {
     dots = word.trim_suffix("!")
     var picture = Bitmap.dark(dots.size, 1)
@@ -220,11 +230,13 @@ pub fn row_show(drawing: Str, pulse: Interval, turn: Interval) -> Show {
       picture.light(x, 0, if dot == '#' { 1 } else { 0 })
     }
 
-    Frame { picture, is_marked: word.ends_with("!") }
+    picture
   })
 
-  width = frames[0].picture.width
+  width = frames[0].width
   panel = Panel { x: 0, y: 0, width, height: 1, wiring: Wiring { dots: 1, rows: 1, columns: 1 } }
   wall = Wall { width, height: 1, panels: [panel], limit: 1, coil: 1, pulse, turn }
-  Show { wall, start: Bitmap.dark(width, 1), frames, rate: 10_000, hold: 50ms }
+  is_marked = drawing.words().map(word => word.ends_with("!"))
+  show = Show { wall, start: Bitmap.dark(width, 1), is_marked, rate: 10_000, hold: 50ms }
+  Staged { show, frames }
 }

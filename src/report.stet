@@ -14,14 +14,14 @@ fn verdict(outcome: Outcome, deadline: Duration) -> Verdict {
 
 // Frames are numbered from 1.
 pub fn text(show: Show, summary: Summary) -> Text {
-  verdicts = List.filled_by(show.frames.size, i => verdict(summary.outcomes[i], show.due(i + 1)))
+  verdicts = List.filled_by(show.frame_count(), i => verdict(summary.outcomes[i], show.due(i + 1)))
   var out = totals(show, summary, verdicts), first = 0
   while first < verdicts.size {
     var end = first + 1
     match verdicts[first] {
       :on_time => {}
       :late(delay) => {
-        note = if show.frames[first].is_marked { " (marked)" } else { "" }
+        note = if show.is_marked[first] { " (marked)" } else { "" }
         out.add("frame {end}{note}: {delay} late\n")
       }
       :skipped => {

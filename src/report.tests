@@ -1,8 +1,6 @@
-import ./referee { row_show }
+import ./referee { Staged, row_show }
 
-fn report_of(show: Show) -> Text {
-  text(show, show.play((_, _, _) => {}))
-}
+fn report_of(staged: Staged) -> Text { text(staged.show, staged.summary()) }
 
 test "late frames are listed one by one, and skipped ones in runs" {
   expect report_of(row_show("#### .... .... .... ###. #... #..#! #..# #..#", 90ms, 10ms)) == """

@@ -11,12 +11,11 @@ import ./wall { Wall }
 // Frames in 1,000 seconds, so that a rate such as 29.97 is exact.
 pub type Rate = Int where 1 <= it <= 1_000_000_000
 
-pub data Frame { picture: Bitmap, is_marked: Bool = false }
-
+// The frames themselves are loaded as they're played.
 pub data Show {
   wall: Wall,
-  start: Bitmap,  // What the wall holds beforehand.
-  frames: List<Frame>,
+  start: Bitmap,          // What the wall holds beforehand.
+  is_marked: List<Bool>,  // One for each frame.
   rate: Rate,
   hold: Duration,  // How long a marked frame, or the last, has to stay at rest.
 }
@@ -32,101 +31,136 @@ pub data Summary {
   peak_dots: Size = 0,  // The most that were pulsed at once.
 }
 
+pub fn Show.frame_count(self) -> Size { @is_marked.size }
+
 pub fn Show.due(self, index: Size) -> Duration { (index * 1_000_000_000 / @rate) * 1us }
 
-// Calls `visit` for each volley in turn, with the index of its frame, its start and its pulses. A
-// show always plays the same way, so each output plays it again and nothing has to keep the pulses.
-pub fn Show.play<E>(self, visit: fn(Size, Duration, [Pulse]) fails E) -> Summary {
-  claim if succeeds { result.outcomes.size == @frames.size }
-  claim if succeeds {
-    every i, outcome in result.outcomes {
-      if outcome is :skipped { @may_skip(i) }
-    }
-  }
-
-  var driver = Driver(@wall, @start), summary = Summary {}
-  var next_mark = find_mark(@frames, 0), held_until = 0s
-  while summary.outcomes.size < @frames.size {
-    invariant summary.outcomes.size <= next_mark <= @frames.size
-    invariant every i in summary.outcomes.size..next_mark { not @frames[i].is_marked }
-    invariant every i, outcome in summary.outcomes {
-      if outcome is :skipped { @may_skip(i) }
-    }
-
-    driver.wait_until(@due(summary.outcomes.size))
-    while summary.outcomes.size < next_mark and @is_overtaken(summary.outcomes.size, driver.now) {
-      summary.outcomes.push(:skipped)
-    }
-
-    index = summary.outcomes.size
-    is_marked = index == next_mark
-    if is_marked { next_mark = find_mark(@frames, index + 1) }
-    driver.aim(@frames[index].picture)
-
-    // A frame that changes nothing doesn't have to wait for the hold to end.
-    if driver.unsent > 0 {
-      if not is_marked and @is_overtaken(index, held_until) {
-        summary.outcomes.push(:skipped)
-        continue
-      }
-
-      driver.wait_until(held_until)
-    }
-
-    // An ordinary frame gives way as soon as a marked one is due.
-    cutoff = if is_marked or next_mark == @frames.size { none } else { some(@due(next_mark)) }
-    outcome = send_frame(edit driver, cutoff, (start, volley, dots) => {
-      summary.count(volley.size, dots)
-      visit(index, start, volley)
-    })
-
-    summary.outcomes.push(outcome)
-    if is_marked { held_until = @end_of_hold(driver) }
-  }
-
-  summary.length = max(@due(@frames.size), @end_of_hold(driver))
-  summary
+// Calls `visit` for each volley in turn, with the index of its frame, its start and its pulses.
+pub fn Show.play<E>(
+  self,
+  load: fn(Size, edit Bitmap) fails E,
+  visit: fn(Size, Duration, [Pulse]) fails E,
+) -> Summary {
+  var player = Player(self)
+  while player.advance(load) { visit(player.frame(), player.start, player.volley) }
+  player.summary
 }
 
+// An ordinary frame gives way at its cutoff, which is when a marked one is due.
+type Sending { cutoff: Duration? }
+
+// Plays a show a volley at a time. A show always plays the same way, so nothing keeps its pulses.
+pub type Player {
+  pub readonly show: Show,
+  pub readonly summary: Summary = Summary {},  // So far. It gets its length when the show is over.
+  pub readonly start: Duration = 0s,           // When the latest volley was fired.
+  pub readonly volley: List<Pulse> = [],
+  driver: Driver,
+  picture: Bitmap,
+  sending: Sending? = none,
+  next_mark: Size,
+  held_until: Duration = 0s,
+}
+  tested claim @frame() <= @next_mark <= @show.frame_count()
+  tested claim every i in @frame()..@next_mark { not @show.is_marked[i] }
+  tested claim if @sending is some(sending) and sending.cutoff is not none {
+    @show.may_skip(@frame())
+  }
+  tested claim every i, outcome in @summary.outcomes {
+    if outcome is :skipped { @show.may_skip(i) }
+  }
+
+pub fn Player.new(show: Show) -> Player {
+  driver = Driver(show.wall, show.start)
+  Player { show, driver, picture: show.start, next_mark: show.find_mark(0) }
+}
+
+// Returns the index of the frame that's being sent, or is next.
+pub fn Player.frame(self) -> Size { @summary.outcomes.size }
+
+// Fires the next volley, or returns false if the show is over. `load` is given the index of a
+// frame, and replaces a picture with it.
+pub fn Player.advance<E>(edit self, load: fn(Size, edit Bitmap) fails E) -> Bool {
+  tested claim if succeeds and not result { @summary.outcomes.size == @show.frame_count() }
+
+  while @frame() < @show.frame_count() {
+    sending = @sending else {
+      @begin_frame(load)
+      continue
+    }
+
+    if @driver.unsent == 0 {
+      if @show.is_marked[@frame()] { @held_until = @end_of_hold() }
+      @end_frame(:sent(@driver.now))
+    } else if sending.cutoff is some(time) and time <= @driver.now {
+      @end_frame(:skipped)
+    } else if @fire() {
+      return true
+    } else {
+      rest = @driver.next_rest() else panic("only a turning disc can hold up an unsent dot")
+      @driver.wait_until(min(rest, sending.cutoff else rest))
+    }
+  }
+
+  @summary.length = max(@show.due(@show.frame_count()), @end_of_hold())
+  false
+}
+
+// Waits for the next frame, skips any that it has to, and aims the driver.
+fn Player.begin_frame<E>(edit self, load: fn(Size, edit Bitmap) fails E) {
+  @driver.wait_until(@show.due(@frame()))
+  while @frame() < @next_mark and @show.is_overtaken(@frame(), @driver.now) { @end_frame(:skipped) }
+  is_marked = @frame() == @next_mark
+  load(@frame(), edit @picture)
+  @driver.aim(@picture)
+
+  // A frame that changes nothing doesn't have to wait for the hold to end.
+  if @driver.unsent > 0 {
+    if not is_marked and @show.is_overtaken(@frame(), @held_until) {
+      @end_frame(:skipped)
+      return
+    }
+
+    @driver.wait_until(@held_until)
+  }
+
+  has_cutoff = not is_marked and @next_mark < @show.frame_count()
+  @sending = Sending { cutoff: if has_cutoff { @show.due(@next_mark) } else { none } }
+}
+
+fn Player.end_frame(edit self, outcome: Outcome) {
+  proved require @frame() < @show.frame_count()
+  proved require if outcome is :skipped { @show.may_skip(@frame()) } else { @driver.unsent == 0 }
+
+  if @frame() == @next_mark { @next_mark = @show.find_mark(@next_mark + 1) }
+  @summary.outcomes.push(outcome)
+  @sending = none
+}
+
+// Returns false if every unsent dot is still turning.
+fn Player.fire(edit self) -> Bool {
+  (start, unsent) = (@driver.now, @driver.unsent)
+  @driver.fire(edit @volley)
+  if @volley.is_empty() { return false }
+  @start = start
+  @summary.count(@volley.size, unsent - @driver.unsent)
+  true
+}
+
+fn Player.end_of_hold(self) -> Duration { max(@driver.now, @driver.still_from) + @show.hold }
+
 spec fn Show.may_skip(self, index: Int) -> Bool {
-  0 <= index < @frames.size - 1 and not @frames[index].is_marked
+  0 <= index < @frame_count() - 1 and not @is_marked[index]
 }
 
 // Returns the index of the first marked frame from `from` on, or the number of frames.
-fn find_mark(frames: [Frame], from: Size) -> Size {
-  from + (frames[from..].find_where(frame => frame.is_marked) else frames.size - from)
+fn Show.find_mark(self, from: Size) -> Size {
+  from + (@is_marked[from..].find(true) else @frame_count() - from)
 }
 
 // Returns true if a newer frame is due by `time`.
 fn Show.is_overtaken(self, index: Size, time: Duration) -> Bool {
-  index + 1 < @frames.size and @due(index + 1) <= time
-}
-
-fn Show.end_of_hold(self, driver: Driver) -> Duration { max(driver.now, driver.still_from) + @hold }
-
-// Fires until the driver has sent all of its frame, or until the cutoff.
-fn send_frame<E>(
-  edit driver: Driver,
-  cutoff: Duration?,
-  visit: fn(Duration, [Pulse], Size) fails E,
-) -> Outcome {
-  claim if succeeds and result is :sent(_) { driver.unsent == 0 }
-  claim if succeeds and cutoff is none { result is :sent(_) }
-
-  var volley = List<Pulse>()
-  while driver.unsent > 0 {
-    if cutoff is some(time) and time <= driver.now { return :skipped }
-    (start, unsent) = (driver.now, driver.unsent)
-    driver.fire(edit volley)
-    if volley.is_empty() {
-      rest = driver.next_rest() else panic("only a turning disc can hold up an unsent dot")
-      driver.wait_until(min(rest, cutoff else rest))
-    } else {
-      visit(start, volley, unsent - driver.unsent)
-    }
-  }
-
-  :sent(driver.now)
+  index + 1 < @frame_count() and @due(index + 1) <= time
 }
 
 fn Summary.count(edit self, pulses: Size, dots: Size) {

@@ -1,11 +1,9 @@
-import ./referee { Referee, random_show, row_show }
+import ./referee { Referee, Staged, random_show, row_show }
 
-fn outcomes(show: Show) -> List<Outcome> {
-  show.play((_, _, _) => {}).outcomes
-}
+fn outcomes(show: Staged) -> List<Outcome> { show.summary().outcomes }
 
 test "a quick wall starts each frame when it's due" {
-  summary = row_show("#... ###. ###. ....", 1ms, 10ms).play((_, _, _) => {})
+  summary = row_show("#... ###. ###. ....", 1ms, 10ms).summary()
   expect summary == Summary {
     outcomes: [:sent(1ms), :sent(102ms), :sent(200ms), :sent(303ms)],
     length: 400ms,
@@ -37,7 +35,7 @@ test "an ordinary frame gives way to a marked one" {
 test "marked frames all appear, however late, and each comes to rest and is held" {
   show = row_show("####! ....! ####!", 80ms, 100ms)
   expect outcomes(show) == [:sent(320ms), :sent(710ms), :sent(1100ms)]
-  expect show.play((_, _, _) => {}).length == 1170ms
+  expect show.summary().length == 1170ms
 }
 
 test "a hold delays only the frames that would disturb it" {
@@ -46,23 +44,24 @@ test "a hold delays only the frames that would disturb it" {
 }
 
 test "a fractional rate doesn't drift" {
-  show = Show { ..row_show("#", 1ms, 1ms), rate: 29_970 }
+  show = Show { ..row_show("#", 1ms, 1ms).show, rate: 29_970 }
   expect show.due(1) == 33_366us and show.due(2_997_000) == 100_000s
 }
 
 test "any show keeps the rules" (seed: u64) {
-  show = random_show(seed)
-  (volleys, summary) = referee.played(show)
+  staged = random_show(seed)
+  show = staged.show
+  (volleys, summary) = staged.play()
   expect volleys.is_sorted_by(volley => volley.0)
-  expect summary.outcomes.size == show.frames.size
+  expect summary.outcomes.size == staged.frames.size
 
   var judge = Referee(show.wall, show.start), flips = 0, pulses = 0, peak = 0
   var busy_until = 0s, held_until = 0s
-  for index, frame in show.frames {
+  for index, frame in staged.frames {
     for (_, volley) in volleys.filter(volley => volley.0 == index) {
       for pulse in volley {
         expect pulse.start >= show.due(index) and pulse.start >= held_until
-        judge.receive(pulse, frame.picture)
+        judge.receive(pulse, frame)
         busy_until = pulse.start + show.wall.pulse
         flips += referee.crossings(pulse).size
         pulses += 1
@@ -70,25 +69,26 @@ test "any show keeps the rules" (seed: u64) {
       }
     }
 
-    has_to_appear = frame.is_marked or index == show.frames.size - 1
+    has_to_appear = show.is_marked[index] or index == staged.frames.size - 1
     :sent(time) = summary.outcomes[index] else {
       expect not has_to_appear
       continue
     }
 
-    complete = judge.shows_from(frame.picture) else panic("a frame that was sent is incomplete")
+    complete = judge.shows_from(frame) else panic("a frame that was sent is incomplete")
     expect time == max(busy_until, show.due(index))
     if has_to_appear { held_until = max(complete, time) + show.hold }
   }
 
-  expect summary.length == max(held_until, show.due(show.frames.size))
+  expect summary.length == max(held_until, show.due(staged.frames.size))
   expect summary.flip_count == flips and summary.pulse_count == pulses
   expect summary.peak_dots * show.wall.coil == peak
 }
 
 test "a show with time to spare skips nothing" (seed: u64) {
-  show = Show { ..random_show(seed), rate: 100 }
-  for index, outcome in outcomes(show) {
-    expect outcome is :sent(time) and time < show.due(index + 1)
+  var staged = random_show(seed)
+  staged.show.rate = 100
+  for index, outcome in outcomes(staged) {
+    expect outcome is :sent(time) and time < staged.show.due(index + 1)
   }
 }
