@@ -1,35 +1,154 @@
 // Lists a show's pulses as CSV, for whoever wants to drive a real wall with them.
+//
+// A line is put together from pieces of text that were made beforehand. Each is copied as one
+// vector, whatever its length, and the next piece overwrites the excess.
+import hint
 import ./bitmap { Bitmap }
 import ./matrix
 import ./show { Show }
 import ./tile { tiles_of }
+import ./volley { Pulse }
+import ./wall { Wall }
 
 // Frames and panels are numbered from 1. A panel's rows and columns are numbered from 0.
-pub fn write<E>(show: Show, load: fn(Size, edit Bitmap) fails E, add: fn([u8]) fails E) {
-  add("start_us,frame,panel,face,rows,columns\n")
-  tiles = tiles_of(show.wall)
-  var text = ""
-  _ = show.play(load, (frame, start, volley) => {
-    text.clear()
-    for pulse in volley {
-      (tile, lines) = (tiles[pulse.tile], pulse.lines())
-      panel = show.wall.panels[tile.panel]
-      text.add("{start.micros()},{frame + 1},{tile.panel + 1},{lines.face.name}")
-      add_field(edit text, lines.rows, tile.y - panel.y)
-      add_field(edit text, lines.columns, tile.x - panel.x)
-      text.push('\n')
-    }
+pub const header = "start_us,frame,panel,face,rows,columns\n"
 
-    add(text)
-  })
+// Up to 31 bytes of text. The last byte says how many.
+type Piece = [u8; 32]
+
+fn piece_of(text: Str) -> Piece {
+  require text.size < 32
+
+  var piece = [u8(0); 32]
+  piece[..text.size].copy_from(text)
+  piece[31] = u8(text.size)
+  piece
 }
 
-// Adds the numbers of the lines that are on, with spaces between them.
-fn add_field(edit text: Text, lines: u64, first: Int) {
-  var separator: Ascii = ','
-  matrix.each_one(lines, line => {
-    text.push(separator)
-    text.add_int(first + line)
-    separator = ' '
+// Item [i][b] names the lines that are on if byte i of a word is b, with a space before each.
+const line_numbers: [[Piece; 256]; 8] = number_every_byte()
+
+fn number_every_byte() -> [[Piece; 256]; 8] {
+  var pieces = [[[u8(0); 32]; 256]; 8]
+  for i in 0..8 {
+    for byte in 0..256 {
+      var text = ""
+      matrix.each_one(u64(byte), bit => text.add(" {8 * i + bit}"))
+      pieces[i][byte] = piece_of(text)
+    }
+  }
+
+  pieces
+}
+
+// A line has at most 131 numbers of 20 bytes, a face, and the excess of its last piece.
+const line_room = 3072
+
+// `labels` have the panel and each face, and `top` and `left` are where the tile is in its panel.
+type TileText { labels: [Piece; 2], top: Size, left: Size }
+
+pub type Lister { tiles: List<TileText> }
+
+pub fn Lister.new(wall: Wall) -> Lister {
+  tiles = tiles_of(wall).map(tile => TileText {
+    labels: [piece_of("{tile.panel + 1},dark"), piece_of("{tile.panel + 1},bright")],
+    top: tile.y - wall.panels[tile.panel].y,
+    left: tile.x - wall.panels[tile.panel].x,
+  })
+
+  Lister { tiles }
+}
+
+// Lines of CSV. Past `size` there's room for more.
+pub type Page { bytes: List<u8>, size: Size = 0 }
+
+// It grows if it has to.
+pub fn Page.new(line_count: Size) -> Page {
+  Page { bytes: List.filled(40 * line_count + line_room, u8(0)) }
+}
+
+pub fn Page.into_bytes(take self) -> List<u8> {
+  var bytes = take @bytes
+  bytes.truncate(@size)
+  bytes
+}
+
+pub simd fn Lister.add_volley(
+  self,
+  frame: Size,
+  start: Duration,
+  pulses: [Pulse],
+  edit page: Page,
+) {
+  opening = "{start.micros()},{frame + 1},"
+  (first, second) = (piece_of(opening.first_bytes(31)), piece_of(opening[min(opening.size, 31)..]))
+  var at: Int = page.size
+  for pulse in pulses {
+    if at + line_room > page.bytes.size { page.bytes.grow_by(4 * line_room, 0) }
+    edit line = page.bytes[at..at + line_room]
+    tile = @tiles[pulse.tile]
+    var end = put(edit line, 0, first)
+    if opening.size > 31 { end = put(edit line, end, second) }
+    rows_at = put(edit line, end, tile.labels[Int(pulse.face)])
+    columns_at = put_lines(edit line, rows_at, pulse.rows, tile.top, 2)
+    end = put_lines(edit line, columns_at, pulse.columns, tile.left, 4)
+    (line[rows_at], line[columns_at], line[end]) = (',', ',', '\n')
+    at += end + 1
+  }
+
+  page.size = at
+}
+
+// Returns where the piece ends.
+inline fn put(edit line: [u8], at: Int, piece: Piece) -> Int {
+  line[at..at + 32].copy_from(piece)
+  at + piece[31]
+}
+
+// Puts the numbers of the lines that are on, with a space before each, and returns where they end.
+// Most panels' lines are all in the low `usual_bytes`, so those are done without asking.
+inline fn put_lines(edit line: [u8], at: Int, lines: u64, first: Size, usual_bytes: Int) -> Int {
+  if u64(first) | (lines >> (8 * usual_bytes)) != 0 {
+    return put_any_lines(edit line, at, lines, first)
+  }
+
+  var end = at
+  for i in 0..usual_bytes {
+    end = put(edit line, end, line_numbers[i][u8.wrap(lines >> (8 * i))])
+  }
+
+  end
+}
+
+fn put_any_lines(edit line: [u8], at: Int, lines: u64, first: Size) -> Int {
+  hint.no_inline()
+  var end = at
+  if first == 0 {
+    for i, byte in lines.le_bytes() { end = put(edit line, end, line_numbers[i][byte]) }
+    return end
+  }
+
+  matrix.each_one(lines, bit => {
+    var number = u64(first + bit)
+    digit_count = number.ilog10() + 1
+    line[end] = ' '
+    for place in reverse 1..=digit_count {
+      line[end + place] = '0' + u8(number % 10)
+      number /= 10
+    }
+
+    end += 1 + digit_count
+  })
+
+  end
+}
+
+pub fn write<E>(show: Show, load: fn(Size, edit Bitmap) fails E, add: fn([u8]) fails E) {
+  add(header)
+  lister = Lister(show.wall)
+  _ = show.play(load, (frame, start, volley) => {
+    var page = Page(volley.size)
+    lister.add_volley(frame, start, volley, edit page)
+    add(page.into_bytes())
   })
 }

@@ -18,3 +18,35 @@ test "lines are numbered within their panel, past its first word too" {
     "100000,2,2,dark,0 2,66 68",
   ]
 }
+
+fn plain_field(lines: u64, first: Int) -> Text {
+  var numbers = List<Text>()
+  for line in 0..64 {
+    if (lines >> line) & 1 == 1 { numbers.push("{first + line}") }
+  }
+
+  numbers.join(" ")
+}
+
+type SomeLines = u64 where it != 0
+
+test "any pulses are listed as they would be plainly" (
+  drawn: List<(SomeLines, SomeLines, u8, matrix.Face)>,
+  frame: Size,
+  micros: Size,
+) {
+  supply = "limit 1A\ncoil 1A\npulse 1ms\nturn 1ms\n"
+  wall = Wall.parse(supply + "panel 1x1 repeat 12x1 dots 1\npanel 1000x65 at 0,1 dots 1", 1000, 66)
+  tiles = tiles_of(wall)
+  var pulses = List<Pulse>(), expected = "", page = Page(0)
+  for (rows, columns, number, face) in drawn {
+    index = Int(number) % tiles.size
+    pulses.push(Pulse { rows, columns, tile: u32(index), face })
+    (tile, panel) = (tiles[index], wall.panels[tiles[index].panel])
+    expected.add("{micros},{frame + 1},{tile.panel + 1},{face.name},")
+    expected.add("{plain_field(rows, tile.y - panel.y)},{plain_field(columns, tile.x - panel.x)}\n")
+  }
+
+  Lister(wall).add_volley(frame, micros * 1us, pulses, edit page)
+  expect page.into_bytes() == expected.bytes
+}
