@@ -2,8 +2,12 @@
 //
 // A click is a tap on a few of the wall's resonances, which then ring down together. So it takes a
 // few additions, and the rest of the work doesn't grow with the number of discs.
+import hint
+import masks
 import math { tau }
+import cpu/simd512
 import ./bitmap { Bitmap }
+import ./clip { Clip, Cuts, Cutter }
 import ./matrix
 import ./show { Show, Summary }
 import ./units { million }
@@ -33,9 +37,19 @@ type Lanes = [F32; 16]
 // No two discs are quite alike, or a pulse would sound like one loud click. Each lands early by an
 // amount of its own, up to this or an eighth of its turn.
 const most_early = 4ms
-const ring_size = 256  // This has to be more samples than that.
 
-const block_size = 1 << 16  // Bytes are passed on once there are this many.
+// A clip has to look back to every volley that can land in it, and its taps should fit in the
+// cache.
+pub const cuts = Cuts {
+  lookback: most_early + 1ms,
+  step: 1us,
+  longest: 120ms,
+  enough_pulses: 1 << 18,
+}
+
+// A resonance that has died is stopped, since arithmetic on the tiniest floats is very slow. That's
+// checked where each volley's taps can begin, and after this many samples with no check.
+const check_interval = 256
 
 // Each resonance is a filter, whose next value is pull * level + drag * previous + strength * tap.
 const pull: Lanes = per_lane((angle, fade, _) => 2.0 * fade * angle.cos())
@@ -53,15 +67,38 @@ fn per_lane(f: fn(F64, F64, F64) -> F64) -> Lanes {
   lanes
 }
 
-type Recorder {
+// A disc taps one of the first two resonances, one of the next three and one of the last three.
+// Each of those 18 choices has a 1 in their lanes.
+const chords: [Lanes; 18] = every_chord()
+
+fn every_chord() -> [Lanes; 18] {
+  var all = [[F32(0); 16]; 18]
+  for number, edit chord in all {
+    for mode in [number / 9, 2 + number / 3 % 3, 5 + number % 3] {
+      (chord[mode], chord[8 + mode]) = (1.0, 1.0)
+    }
+  }
+
+  all
+}
+
+// Turns a clip's pulses into taps.
+pub type Microphone {
   turn: Duration,
-  spread: Size,             // The most samples that a disc lands early by.
+  spread: u8,               // The most samples that a disc lands early by.
   sides: List<(F32, F32)>,  // How loud each column of the wall is on the left and the right.
-  taps: List<Lanes>,        // Those to come, at their sample's number modulo ring_size.
+  tiles: List<Tile>,
+}
+
+// The taps of a run of samples. `lanes` has `margin` more before them, which are incomplete.
+pub type Taps { first: Size, margin: Size, lanes: List<Lanes>, checks: List<Size> }
+
+// Rings the resonances, from one clip's taps after another.
+pub type Recorder {
   level: Lanes = [0.0; 16],
   previous: Lanes = [0.0; 16],
   next_sample: Size = 0,
-  bytes: List<u8> = [],
+  next_check: Size = check_interval,
 }
 
 // Returns false if the show is longer than a WAV file can be, which is some 6 hours 45 minutes.
@@ -78,23 +115,17 @@ pub fn write<E>(
 ) {
   require fits(summary)
 
-  sample_count = sample_at(summary.length)
-  add(header(sample_count))
-  tiles = tiles_of(show.wall)
-  var recorder = Recorder(show.wall, summary)
-  _ = show.play(load, (_, start, volley) => {
-    landing = sample_at(start + recorder.turn)
-    recorder.record_until(landing - recorder.spread, add)
-    for pulse in volley { recorder.tap(pulse, tiles[pulse.tile], landing) }
-  })
-
-  recorder.record_until(sample_count, add)
-  add(recorder.bytes)
+  add(header(summary.length))
+  microphone = Microphone(show.wall, summary)
+  var cutter = Cutter(show, cuts), recorder = Recorder()
+  while cutter.next(load) is some(clip) { recorder.record(microphone.taps(clip), add) }
+  recorder.finish(summary.length, add)
 }
 
 fn sample_at(time: Duration) -> Size { Int(i128(time.micros()) * sample_rate / million) }
 
-fn header(sample_count: Size) -> List<u8> {
+pub fn header(length: Duration) -> List<u8> {
+  sample_count = sample_at(length)
   var out = copy "RIFF".bytes
   out.put_le32(u32(header_size - 8 + 4 * sample_count))
   out.extend("WAVEfmt ")
@@ -110,7 +141,7 @@ fn header(sample_count: Size) -> List<u8> {
   out
 }
 
-fn Recorder.new(wall: Wall, summary: Summary) -> Recorder {
+pub fn Microphone.new(wall: Wall, summary: Summary) -> Microphone {
   // Clicks add up as noise does, by the square root of how many sound at once. Scaling for the
   // busiest moment makes large and small walls about as loud as each other.
   overlapping = min(summary.peak_dots * (1 + most_early / wall.pulse), summary.flip_count)
@@ -120,74 +151,205 @@ fn Recorder.new(wall: Wall, summary: Summary) -> Recorder {
     (F32(gain * angle.cos()), F32(gain * angle.sin()))
   })
 
-  spread = sample_at(min(most_early, wall.turn / 8))
-  Recorder { turn: wall.turn, spread, sides, taps: List.filled(ring_size, [F32(0); 16]) }
+  spread = u8(sample_at(min(most_early, wall.turn / 8)))
+  Microphone { turn: wall.turn, spread, sides, tiles: tiles_of(wall) }
 }
 
-fn Recorder.tap(edit self, pulse: Pulse, tile: Tile, landing: Size) {
-  matrix.each_one(pulse.rows, down => matrix.each_one(pulse.columns, across => {
-    x = tile.x + across
-    voice = voice_of(x, tile.y + down, pulse.face)
-    early = Int(voice & 0xffff) * (@spread + 1) / 0x10000
-    force = (0.6 + F32((voice >> 16) & 0xff) / 640.0)
-      * if voice & (1 << 24) == 0 { 1.0 } else { -1.0 }
-    board = Int((voice >> 25) & 1)
-    body = 2 + Int((voice >> 32) & 0xff) * 3 / 256
-    rim = 5 + Int((voice >> 40) & 0xff) * 3 / 256
+// Returns the first sample that a volley which starts at `start` can tap.
+fn Microphone.earliest(self, start: Duration) -> Size { sample_at(start + @turn) - @spread }
 
-    (left, right) = @sides[x]
-    edit taps = @taps[(landing - early) % ring_size]
-    for mode in [board, body, rim] {
-      taps[mode] += force * left
-      taps[8 + mode] += force * right
-    }
-  }))
+// Returns the samples that are complete once this clip's volleys have been fired.
+pub fn Microphone.taps(self, clip: Clip) -> Taps {
+  limit = clip.length.map(sample_at) else Int.max_value()
+  (first, end) = (min(@earliest(clip.from), limit), min(@earliest(clip.to), limit))
+  var lanes = List.filled(end - first + 2 * Int(@spread) + 1, [F32(0); 16]), checks = List<Size>()
+  var landings = Landings {}
+  for index, start in clip.volleys.starts {
+    earliest = @earliest(start)
+    if index >= clip.first_new() { checks.push(earliest) }
+    at = Size.of(earliest + @spread - first) else continue
+    @tap(clip.volleys.pulses_of(index), edit landings, edit lanes[at..=at + @spread])
+  }
+
+  lanes.truncate(end - first + @spread)
+  Taps { first, margin: @spread, lanes, checks }
 }
 
-// Returns bits that look random, but are the same whenever this disc lands on this face.
-inline fn voice_of(x: Size, y: Size, face: matrix.Face) -> u64 {
-  factor = u64(0x9e37_79b9_7f4a_7c15)
-  key = (u64(x) *% factor +% u64(2 * y + Int(face) + 1)) *% factor
-  (key *% factor) ^ key.mul_high(factor)
+// Discs that are about to land. Each step is done for all of them before the next, so that the
+// arithmetic can use vectors. The lists have room past `full` for one more row of a pulse.
+type Landings {
+  discs: [Disc; room] = [0; room],
+  voices: [u64; room] = [0; room],
+  columns: [u32; room] = [0; room],
+  samples: [u32; room] = [0; room],
+  chords: [u32; room] = [0; room],
+  forces: [F32; room] = [0.0; room],
 }
 
-fn Recorder.record_until<E>(edit self, end: Size, add: fn([u8]) fails E) {
-  while @next_sample < end {
-    @ring(min(end - @next_sample, ring_size))
-    if @bytes.size >= block_size {
-      add(@bytes)
-      @bytes.clear()
+const full = 448
+const room = full + 64
+
+// Its column is in the low half. The high half has twice its row, plus 1 for dark or 2 for bright.
+type Disc = u64
+
+// A disc that isn't early lands in the last of the `samples`.
+simd fn Microphone.tap(self, pulses: [Pulse], edit landings: Landings, edit samples: [Lanes]) {
+  var count = 0
+  for pulse in pulses {
+    tile = @tiles[pulse.tile]
+    corner = (u64(2 * tile.y + Int(pulse.face) + 1) << 32) | u32(tile.x)
+    width = pulse.columns.count_ones()
+    matrix.each_one(pulse.rows, down => {
+      list_discs(
+        corner + (u64(2 * down) << 32),
+        pulse.columns,
+        edit landings.discs[count..count + 64],
+      )
+      count += width
+      if count > full { landings.land(replace(edit count, 0), @sides, edit samples) }
+    })
+  }
+
+  landings.land(count, @sides, edit samples)
+}
+
+// Always writes at least eight, since how many there are is hard to predict. The excess means
+// nothing.
+inline fn list_discs(row: Disc, columns: u64, edit discs: [Disc]) {
+  require discs.size == 64, row < u64.max_value() - 64
+
+  var rest = columns
+  for i in 0..8 {
+    discs[i] = row + u64(rest.trailing_zeros())
+    rest = masks.clear_first_set_bit(rest)
+  }
+
+  for i in 8..columns.count_ones() {
+    discs[i] = row + u64(rest.trailing_zeros())
+    rest = masks.clear_first_set_bit(rest)
+  }
+}
+
+simd fn Landings.land(edit self, count: Size, sides: [(F32, F32)], edit samples: [Lanes]) {
+  require count <= room, 1 <= samples.size <= 256
+
+  hint.no_inline()
+  simd512.enable()
+  spread = u32(samples.size - 1)
+  for i in 0..count.round_up(16) { @voices[i] = voice_of(@discs[i]) }
+  for i in 0..count.round_up(16) {
+    voice = @voices[i]
+    (low, high) = (u32.wrap(voice), u32(voice >> 32))
+    (board, body, rim) = ((low >> 25) & 1, (high & 0xff) * 3 / 256, ((high >> 8) & 0xff) * 3 / 256)
+    @columns[i] = u32.wrap(@discs[i])
+    @samples[i] = spread - (low & 0xffff) * (spread + 1) / 0x10000
+    @chords[i] = 9 * board + 3 * body + rim
+    force = 0.6 + F32(i32((low >> 16) & 0xff)) / 640.0
+    @forces[i] = if low & (1 << 24) == 0 { force } else { -force }
+  }
+
+  for i in 0..count {
+    (left, right) = sides[@columns[i]]
+    (force, chord) = (@forces[i], chords[@chords[i]])
+    edit taps = samples[@samples[i]]
+    for k in 0..16 {
+      taps[k] += force * (if k < 8 { left } else { right }) * chord[k]
     }
   }
 }
 
-simd fn Recorder.ring(edit self, count: Size) {
-  var level = @level, previous = @previous
-  for sample in @next_sample..@next_sample + count {
-    edit taps = @taps[sample % ring_size]
+// Returns bits that look random, but are the same whenever this disc lands on this face.
+inline fn voice_of(disc: Disc) -> u64 {
+  factor = u64(0x9e37_79b9_7f4a_7c15)
+  key = ((disc & 0xffff_ffff) *% factor +% (disc >> 32)) *% factor
+  (key *% factor) ^ high_product(key, factor)
+}
+
+// This is a.mul_high(b), from products of 32 bits, which vectors have.
+inline fn high_product(a: u64, b: u64) -> u64 {
+  half = u64(0xffff_ffff)
+  first = (a >> 32) * (b & half) + (((a & half) * (b & half)) >> 32)
+  second = (a & half) * (b >> 32) + (first & half)
+  (a >> 32) * (b >> 32) + (first >> 32) + (second >> 32)
+}
+
+pub fn Recorder.new() -> Recorder { Recorder {} }
+
+pub fn Recorder.record<E>(edit self, taps: Taps, add: fn([u8]) fails E) {
+  @fade_until(taps.first, add)
+  lanes = taps.lanes[taps.margin..]
+  var mix = List.filled(2 * lanes.size, F32(0))
+  for check in taps.checks {
+    (from, to) = (@next_sample - taps.first, check - taps.first)
+    @ring(lanes[from..to], edit mix[2 * from..2 * to])
+    @stop_the_dead()
+  }
+
+  from = @next_sample - taps.first
+  @ring(lanes[from..], edit mix[2 * from..])
+  add(encode(mix))
+}
+
+// Records what's left of a show that lasts for `length`.
+pub fn Recorder.finish<E>(edit self, length: Duration, add: fn([u8]) fails E) {
+  @fade_until(sample_at(length), add)
+}
+
+fn Recorder.fade_until<E>(edit self, end: Size, add: fn([u8]) fails E) {
+  while @next_sample < end {
+    count = min(end - @next_sample, 1024)
+    var mix = List.filled(2 * count, F32(0))
+    @ring(List.filled(count, [F32(0); 16]), edit mix)
+    add(encode(mix))
+  }
+}
+
+// Puts a level for the left and one for the right in `mix`, for each sample of `taps`.
+fn Recorder.ring(edit self, taps: [Lanes], edit mix: [F32]) {
+  var done = 0
+  while done < taps.size {
+    end = min(taps.size, done + @next_check - @next_sample)
+    filter(edit @level, edit @previous, taps[done..end], edit mix[2 * done..2 * end])
+    @next_sample += end - done
+    if @next_sample == @next_check { @stop_the_dead() }
+    done = end
+  }
+}
+
+simd fn filter(edit latest: Lanes, edit before: Lanes, taps: [Lanes], edit mix: [F32]) {
+  require mix.size == 2 * taps.size
+
+  var level = latest, previous = before
+  for sample, tap in taps {
     for k in 0..16 {
       (level[k], previous[k]) =
-        (pull[k] * level[k] + drag[k] * previous[k] + strength[k] * taps[k], level[k])
-      taps[k] = 0.0
+        (pull[k] * level[k] + drag[k] * previous[k] + strength[k] * tap[k], level[k])
     }
 
-    var left = F32(0), right = F32(0)
-    for k in 0..8 {
+    var left = level[0], right = level[8]
+    for k in 1..8 {
       left += level[k]
       right += level[8 + k]
     }
 
-    @bytes.put_le16(quantize(left))
-    @bytes.put_le16(quantize(right))
+    (mix[2 * sample], mix[2 * sample + 1]) = (left, right)
   }
 
-  // A resonance that has died is stopped, since arithmetic on the tiniest floats is very slow.
+  (latest, before) = (level, previous)
+}
+
+fn Recorder.stop_the_dead(edit self) {
   for k in 0..16 {
-    if level[k].abs() + previous[k].abs() < 1e-12 { (level[k], previous[k]) = (0.0, 0.0) }
+    if @level[k].abs() + @previous[k].abs() < 1e-12 { (@level[k], @previous[k]) = (0.0, 0.0) }
   }
 
-  (@level, @previous) = (level, previous)
-  @next_sample += count
+  @next_check = @next_sample + check_interval
+}
+
+simd fn encode(mix: [F32]) -> List<u8> {
+  var bytes = List.filled(2 * mix.size, u8(0))
+  for index, level in mix { bytes.store_le16(2 * index, quantize(level)) }
+  bytes
 }
 
 // A rare loud peak is rounded off, and not clipped.

@@ -74,3 +74,56 @@ test "there's sound at every landing, none long after one, and no clipping" (see
 test "a WAV file's size has to fit in 32 bits" {
   expect fits(Summary { length: 24_347s }) and not fits(Summary { length: 24_348s })
 }
+
+// The sound as it's most simply made: every tap of the show, and then every sample.
+fn plain_sound(staged: Staged) -> List<u8> {
+  (volleys, summary) = staged.play()
+  microphone = Microphone(staged.show.wall, summary)
+  spread = Int(microphone.spread)
+  var taps = Map<Int, Lanes>(), checks = Set<Int>()
+  for (_, volley) in volleys {
+    landing = sample_at(volley[0].start + microphone.turn)
+    checks.add(landing - spread)
+    for pulse in volley {
+      for (x, y) in referee.crossings(pulse) {
+        voice = voice_of(u64(x + ((2 * y + Int(pulse.lines.face) + 1) << 32)))
+        early = Int(voice & 0xffff) * (spread + 1) / 0x10000
+        force = (0.6 + F32((voice >> 16) & 0xff) / 640.0)
+          * if voice & (1 << 24) == 0 { 1.0 } else { -1.0 }
+        board = Int((voice >> 25) & 1)
+        body = 2 + Int((voice >> 32) & 0xff) * 3 / 256
+        rim = 5 + Int((voice >> 40) & 0xff) * 3 / 256
+        edit lanes = taps.get_or_insert(landing - early, [0.0; 16])
+        for mode in [board, body, rim] {
+          lanes[mode] += force * microphone.sides[x].0
+          lanes[8 + mode] += force * microphone.sides[x].1
+        }
+      }
+    }
+  }
+
+  var level = [F32(0); 16], previous = [F32(0); 16], checked = 0, out = header(summary.length)
+  for sample in 0..sample_at(summary.length) {
+    if checks.has(sample) or sample == checked + 256 { checked = sample }
+    tap = taps.get(sample) else [0.0; 16]
+    var sides = [F32(0); 2]
+    for k in 0..16 {
+      if sample == checked and level[k].abs() + previous[k].abs() < 1e-12 {
+        (level[k], previous[k]) = (0.0, 0.0)
+      }
+
+      (level[k], previous[k]) =
+        (pull[k] * level[k] + drag[k] * previous[k] + strength[k] * tap[k], level[k])
+      sides[k / 8] += level[k]
+    }
+
+    for side in sides { out.put_le16(quantize(side)) }
+  }
+
+  out
+}
+
+test "the sound is the plain version's, to the bit" (seed: u64) {
+  staged = random_show(seed)
+  expect recorded(staged) == plain_sound(staged)
+}

@@ -2,6 +2,7 @@
 // also makes the walls and pictures that tests play.
 import random { Rng }
 import ./bitmap { Bitmap }
+import ./clip { Clip, Cuts, Cutter }
 import ./matrix { Lines }
 import ./show { Player, Show, Summary }
 import ./units { Interval }
@@ -33,6 +34,15 @@ pub fn Staged.play(self) -> (List<(Int, List<Fired>)>, Summary) {
 }
 
 pub fn Staged.summary(self) -> Summary { @play().1 }
+
+pub fn Staged.clips(self, cuts: Cuts) -> List<Clip> {
+  var cutter = Cutter(@show, cuts), clips = List<Clip>()
+  while cutter.next((index, edit picture) => @load(index, edit picture)) is some(clip) {
+    clips.push(clip)
+  }
+
+  clips
+}
 
 pub data Disc { is_bright: Bool, still_from: Duration = 0s }
 

@@ -32,6 +32,13 @@ pub fn Volleys.push(edit self, start: Duration, pulses: [Pulse]) {
   @bounds.push(@pulses.size)
 }
 
+// Returns a copy of those that start at `time` or later.
+pub fn Volleys.since(self, time: Duration) -> Volleys {
+  first = @starts.partition_point(start => start < time)
+  bounds: List<Size> = @bounds[first..].map(bound => bound - @bounds[first])
+  Volleys { starts: @starts[first..], pulses: @pulses[@bounds[first]..], bounds }
+}
+
 pub fn Volleys.remove_first(edit self, count: Size) {
   removed = @bounds[count]
   @starts.remove_range(0, count)
