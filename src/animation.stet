@@ -14,7 +14,7 @@ import ./wall { Wall }
 pub const picture_time = 20ms
 const picture_centiseconds: u16 = 2
 
-const batch_size = 16  // This many pictures are drawn side by side.
+const batch_size = 96  // This many pictures are drawn side by side.
 
 // A dot in a patch is a Pose, or one of these.
 type Cell = u8 where it < 16
@@ -105,9 +105,16 @@ fn opening(show: Show) -> Patch {
 }
 
 fn Camera.take_pictures<E>(edit self, count: Size, add: fn([u8]) fails E) {
-  images = parallel.filled_by(count, i => {
-    @movement(@next_time + i * picture_time).map(patch => patch.image(@sprites, @dot_size))
-  })
+  images = parallel
+    .filled_by(count.ceil_div(12), part => {
+      gif.images(
+        min(12, count - 12 * part),
+        i => @movement(@next_time + (12 * part + i) * picture_time)
+          .map(patch => (patch.area(@dot_size), patch)),
+        (patch, y, edit row) => patch.paint(@sprites, @dot_size, y, edit row),
+      )
+    })
+    .flatten()
 
   for image in take images {
     if image is none and @latest.centiseconds <= 65_535 - picture_centiseconds {
@@ -178,18 +185,26 @@ inline fn steps_turned(elapsed: Duration, turn: Duration) -> Int {
   1 + elapsed * (bright_pose - 1) / turn
 }
 
-fn Patch.image(self, sprites: [Color], size: Size) -> List<u8> {
-  area = gif.Area {
+fn Patch.area(self, size: Size) -> gif.Area {
+  gif.Area {
     x: u16(@x * size),
     y: u16(@y * size),
     width: u16(@width * size),
     height: u16(@height * size),
   }
+}
 
-  gif.image(
-    area,
-    (y, edit row) => paint_row(@cells.chunk(y / size, @width), sprites, size, y % size, edit row),
+fn Patch.paint(self, sprites: [Color], size: Size, y: Size, edit row: [Color]) {
+  paint_row(@cells.chunk(y / size, @width), sprites, size, y % size, edit row)
+}
+
+fn Patch.image(self, sprites: [Color], size: Size) -> List<u8> {
+  images = gif.images(
+    1,
+    _ => some((@area(size), 0)),
+    (_, y, edit row) => @paint(sprites, size, y, edit row),
   )
+  images[0] else panic("no image was left out")
 }
 
 // Copies one line of each cell's sprite.

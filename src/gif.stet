@@ -1,10 +1,11 @@
-// Writes a looping GIF of 16 colors, a piece at a time: `header`, then `control` and `image` for
+// Writes a looping GIF of 16 colors, a piece at a time: `header`, then `control` and an image for
 // each picture, and then `trailer`. Each picture is drawn over those before it.
+import ./lzw { BitWriter, Stream }
 
-pub type Color = u8 where it < 16
+pub type Color = lzw.Color
 
 // A pixel of this color leaves what was there before.
-pub const clear: Color = 15
+pub const clear: Color = lzw.clear
 
 pub data Area { x: u16, y: u16, width: u16, height: u16 }
 
@@ -28,129 +29,83 @@ pub fn control(centiseconds: u16) -> [u8; 8] {
   [0x21, 0xf9, 4, 0b101, low, high, clear, 0]  // The image stays, and has a clear color.
 }
 
-// `paint` is given the number of each row of the area in turn, and fills it in.
-pub fn image(area: Area, paint: fn(Size, edit [Color])) -> List<u8> {
-  var compressor = Compressor.new(), row = List.filled(area.width, clear)
-  for y in 0..Int(area.height) {
-    paint(y, edit row)
-    compressor.add(row)
+const band_size = 8192  // About this many pixels are painted at a time.
+
+// An image that a stream is working on.
+type Job<P> { index: Size, area: Area, picture: P, next_row: Size = 0 }
+
+// Returns `count` images. `open` is given the index of each in turn, and returns its area and
+// whatever `paint` needs, or none to leave it out. `paint` fills in a row of that area.
+pub fn images<P: Owned>(
+  count: Size,
+  open: fn(Size) -> (Area, P)?,
+  paint: fn(P, Size, edit [Color]),
+) -> List<List<u8>?> {
+  var results = List<List<u8>?>(), jobs = List<Job<P>?>()
+  for _ in 0..3 { jobs.push(next_job(count, edit results, open)) }
+  if jobs[0] is none { return results }
+
+  var streams = lzw.new_streams(), outs = List.filled(3, BitWriter())
+  for lane in 0..3 { streams.value[lane].begin_image(edit outs[lane]) }
+  while jobs.any(job => job is not none) {
+    lane = lzw.compress(edit streams.value, edit outs)
+    edit stream = streams.value[lane]
+    if edit jobs[lane] is some(job) {
+      if job.load_band(edit stream, paint) { continue }
+      stream.end_image(edit outs[lane])
+      results[job.index] = image_of(job.area, outs[lane].written())
+      outs[lane].clear()
+      stream.begin_image(edit outs[lane])
+      jobs[lane] = next_job(count, edit results, open)
+    } else {
+      stream.idle()
+    }
   }
 
-  var out: List<u8> = [0x2c]
+  results
+}
+
+// Each image that's opened or left out gets an empty place in `results`.
+fn next_job<P: Owned>(
+  count: Size,
+  edit results: List<List<u8>?>,
+  open: fn(Size) -> (Area, P)?,
+) -> Job<P>? {
+  for index in results.size..count {
+    results.push(none)
+    (area, picture) = open(index) else continue
+    return Job { index, area, picture }
+  }
+
+  none
+}
+
+// Returns false if the image has no more rows.
+fn Job.load_band<P>(edit self, edit stream: Stream, paint: fn(P, Size, edit [Color])) -> Bool {
+  width = Int(@area.width)
+  rows = min(max(band_size / width, 1), @area.height - @next_row)
+  if rows == 0 { return false }
+  stream.load(rows * width, (edit band) => {
+    for row in 0..rows {
+      paint(@picture, @next_row + row, edit band.chunk(row, width))
+    }
+  })
+
+  @next_row += rows
+  true
+}
+
+fn image_of(area: Area, compressed: [u8]) -> List<u8> {
+  var out = List<u8>()
+  out.reserve_exact(12 + compressed.size + compressed.size.ceil_div(255))
+  out.push(0x2c)
   for number in [area.x, area.y, area.width, area.height] { out.put_le16(number) }
-  out.extend([0, color_bits])
-  for block in compressor.finish().chunks(255) {
+  out.extend([0, lzw.color_bits])
+  for block in compressed.chunks(255) {
     out.push(u8(block.size))
     out.extend(block)
   }
 
   out.push(0)
   out
-}
-
-// The rest is LZW. Each code stands for a string of pixels, and the first 16 for one pixel each.
-const color_bits = 4
-const reset_code = 16
-const end_code = 17
-const first_free_code = 18
-const code_limit = 4096
-
-type Code = u16 where it < code_limit
-
-type Compressor {
-  // Item 16 * code + color is the code for that string with one more pixel, or 0 if there's none
-  // yet. With so few colors this fits in the cache, and needs no hashing.
-  longer: List<Code>,
-  // Item n is the code for n + 1 clear pixels. Most of a picture is clear, and this lets a run be
-  // passed over without a lookup for each pixel.
-  clear_runs: List<Code> = [clear],
-  next_code: Size = first_free_code,
-  matched: Code? = none,  // The pixels that have been added but not yet written.
-  matched_run: Size = 0,  // How many those are if they're all clear, or else 0.
-  bits: BitWriter = BitWriter {},
-}
-
-fn Compressor.new() -> Compressor {
-  var compressor = Compressor { longer: List.filled(16 * code_limit, Code(0)) }
-  compressor.write(reset_code)
-  compressor
-}
-
-simd fn Compressor.add(edit self, pixels: [Color]) {
-  require pixels.size > 0
-
-  var at = 0, code: Code = @matched else pixels[0], run = @matched_run
-  if @matched is none { (at, run) = (1, Int(pixels[0] == clear)) }
-  while at < pixels.size {
-    if run > 0 {
-      ahead = pixels[at..].first_items(@clear_runs.size - run)
-      skipped = ahead.find_where(color => color != clear) else ahead.size
-      (at, run) = (at + skipped, run + skipped)
-      code = @clear_runs[run - 1]
-      if at == pixels.size { break }
-    }
-
-    color = pixels[at]
-    at += 1
-    slot = 16 * Int(code) + color
-    if @longer[slot] != 0 {
-      (code, run) = (@longer[slot], 0)
-      continue
-    }
-
-    @write(code)
-    @learn(slot, run > 0 and color == clear)
-    (code, run) = (color, Int(color == clear))
-  }
-
-  @matched = code
-  @matched_run = run
-}
-
-// Gives a code to a new string, or starts afresh if there are none left.
-inline fn Compressor.learn(edit self, slot: Size, is_clear_run: Bool) {
-  if @next_code < code_limit {
-    @longer[slot] = u16(@next_code)
-    if is_clear_run { @clear_runs.push(u16(@next_code)) }
-    @next_code += 1
-  } else {
-    @write(reset_code)
-    @longer.fill(0)
-    @clear_runs.truncate(1)
-    @next_code = first_free_code
-  }
-}
-
-fn Compressor.finish(take self) -> List<u8> {
-  if @matched is some(code) {
-    @write(code)
-    @next_code = min(@next_code + 1, code_limit)  // The reader makes a code here, as for any other.
-  }
-
-  @write(end_code)
-  @bits.finish()
-}
-
-// A code is written with enough bits for the newest one that has been made.
-inline fn Compressor.write(edit self, code: Code) {
-  @bits.add(code, u64(@next_code - 1).bit_width())
-}
-
-// Packs numbers into bytes, lowest bit first.
-type BitWriter { bytes: List<u8> = [], pending: u64 = 0, pending_size: Size = 0 }
-
-inline fn BitWriter.add(edit self, value: u16, size: Int) {
-  @pending |= u64(value) << @pending_size
-  @pending_size += size
-  if @pending_size >= 32 {
-    @bytes.put_le32(u32.wrap(@pending))
-    @pending >>= 32
-    @pending_size -= 32
-  }
-}
-
-fn BitWriter.finish(take self) -> List<u8> {
-  var bytes = take @bytes
-  bytes.extend(@pending.le_bytes()[..@pending_size.ceil_div(8)])
-  bytes
 }
