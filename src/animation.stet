@@ -1,12 +1,13 @@
 // Films a show as a GIF. After the first picture, each holds only the discs that have moved.
-import parallel
+import cpu/simd512
 import ./bitmap { Bitmap }
+import ./clip { Clip, Cuts, Cutter }
 import ./disc { Pose, bright_pose, dark_pose }
-import ./gif { Color }
+import ./gif { Area, Color }
 import ./matrix
 import ./show { Show }
 import ./tile { Tile, tiles_of }
-import ./volley { Pulse, Volleys }
+import ./volley { Pulse }
 import ./wall { Wall }
 
 // Browsers slow down a GIF that's any quicker. A hold is at least this long, so that a picture is
@@ -14,28 +15,44 @@ import ./wall { Wall }
 pub const picture_time = 20ms
 const picture_centiseconds: u16 = 2
 
-const batch_size = 96  // This many pictures are drawn side by side.
-
 // A dot in a patch is a Pose, or one of these.
 type Cell = u8 where it < 16
 const no_disc: Cell = 14
 const unchanged: Cell = 15
 
 // A rectangle of the wall, in dots.
-type Patch { x: Size, y: Size, width: Size, height: Size, cells: List<Cell> }
-
-type Camera {
-  turn: Duration,
-  dot_size: Size,
-  sprites: List<Color>,  // A square of pixels for each kind of Cell.
-  next_time: Duration = picture_time,
-  tiles: List<Tile>,
-  moving: Volleys = Volleys(),  // Those whose discs haven't yet been filmed at rest, in order.
-  latest: Image,
+type Bounds {
+  left: Int = Int.max_value(),
+  top: Int = Int.max_value(),
+  right: Int = 0,
+  bottom: Int = 0,
 }
 
-// An image isn't written until the next one says how long it's shown for.
-type Image { bytes: List<u8>, centiseconds: u16 = picture_centiseconds }
+// Its cells are followed by enough more for a stroke to be drawn at the last.
+type Patch { x: Size, y: Size, width: Size, height: Size, cells: List<Cell> }
+
+const stroke_width = 32
+
+// The discs that a pulse turns in one row, from (x, y) on. They're drawn as one vector.
+type Stroke { x: u16, y: u16, discs: u32, face: matrix.Face }
+
+// A volley has the strokes from `first` to `end` of a list.
+type Drawing { start: Duration, first: Size, end: Size, bounds: Bounds }
+
+// Takes a clip's pictures.
+pub type Camera {
+  turn: Duration,
+  dot_size: Size,
+  sprites: List<Color>,  // A square of pixels for each kind of Cell, and then one vector more.
+  by_pixel: List<[Color; 16]>,  // For each pixel of a small square, its color in each kind of Cell.
+  tiles: List<Tile>,
+}
+
+// A picture's image, or none if nothing has moved since the one before.
+pub type Picture = List<u8>?
+
+// Joins the pictures up. An image isn't written until the next one says how long it's shown for.
+pub type Splicer { latest: List<u8>, centiseconds: u16 = picture_centiseconds }
 
 pub fn default_dot_size(wall: Wall) -> Size { (1024 / max(wall.width, wall.height)).clamp(1, 16) }
 
@@ -52,37 +69,69 @@ pub fn write<E>(
 ) {
   require dot_size > 0, fits(show.wall, dot_size)
 
-  add(gif.header(u16(show.wall.width * dot_size), u16(show.wall.height * dot_size), disc.palette))
-  var camera = Camera(show, dot_size)
-  summary = show.play(load, (_, start, volley) => {
-    // A picture can be taken once every pulse before it is known.
-    while camera.next_time + (batch_size - 1) * picture_time <= start {
-      camera.take_pictures(batch_size, add)
+  camera = Camera(show.wall, dot_size)
+  var cutter = Cutter(show, cuts(show.wall)), splicer = Splicer.begin(show, camera, add)
+  while cutter.next(load) is some(clip) { splicer.splice(camera.film(clip), camera, add) }
+  splicer.finish(add)
+}
+
+// Pictures are compressed three at a time, and each shows what has moved since the one before.
+pub fn cuts(wall: Wall) -> Cuts {
+  step = 3 * picture_time
+  Cuts { lookback: picture_time + wall.turn, step, longest: 4 * step, enough_pulses: 1 << 18 }
+}
+
+pub fn Splicer.begin<E>(show: Show, camera: Camera, add: fn([u8]) fails E) -> Splicer {
+  size = camera.dot_size
+  add(gif.header(u16(show.wall.width * size), u16(show.wall.height * size), disc.palette))
+  Splicer { latest: camera.image_of(opening(show)) }
+}
+
+pub fn Splicer.splice<E>(
+  edit self,
+  take pictures: List<Picture>,
+  camera: Camera,
+  add: fn([u8]) fails E,
+) {
+  for picture in take pictures {
+    if picture is none and @centiseconds <= 65_535 - picture_centiseconds {
+      @centiseconds += picture_centiseconds
+      continue
     }
 
-    camera.moving.push(start, volley)
-  })
-
-  while camera.next_time < summary.length {
-    remaining = (summary.length - camera.next_time).round_up(picture_time) / picture_time
-    camera.take_pictures(min(remaining, batch_size), add)
+    @write_latest(add)
+    nothing = Patch { x: 0, y: 0, width: 1, height: 1, cells: [unchanged] }
+    self = Splicer { latest: picture else camera.image_of(nothing) }
   }
+}
 
-  camera.latest.write(add)
+pub fn Splicer.finish<E>(self, add: fn([u8]) fails E) {
+  @write_latest(add)
   add(gif.trailer)
 }
 
-fn Camera.new(show: Show, dot_size: Size) -> Camera {
+fn Splicer.write_latest<E>(self, add: fn([u8]) fails E) {
+  add(gif.control(@centiseconds))
+  add(@latest)
+}
+
+pub fn Camera.new(wall: Wall, dot_size: Size) -> Camera {
+  require dot_size > 0, fits(wall, dot_size)
+
   sprites = draw_sprites(dot_size)
-  latest = Image { bytes: opening(show).image(sprites, dot_size) }
-  Camera { turn: show.wall.turn, dot_size, sprites, tiles: tiles_of(show.wall), latest }
+  var by_pixel = List.filled(min(dot_size * dot_size, 4), [gif.clear; 16])
+  for pixel, edit colors in by_pixel {
+    for cell in 0..16 { colors[cell] = sprites[cell * dot_size * dot_size + pixel] }
+  }
+
+  Camera { turn: wall.turn, dot_size, sprites, by_pixel, tiles: tiles_of(wall) }
 }
 
 fn draw_sprites(dot_size: Size) -> List<Color> {
   var pixels = List<Color>()
   for pose in dark_pose..=bright_pose { pixels.append(disc.sprite(u8(pose), dot_size)) }
   pixels.grow_by(dot_size * dot_size, disc.backing)
-  pixels.grow_by(dot_size * dot_size, gif.clear)
+  pixels.grow_by(dot_size * dot_size + 16, gif.clear)
   pixels
 }
 
@@ -104,77 +153,108 @@ fn opening(show: Show) -> Patch {
   Patch { x: 0, y: 0, width, height, cells }
 }
 
-fn Camera.take_pictures<E>(edit self, count: Size, add: fn([u8]) fails E) {
-  images = parallel
-    .filled_by(count.ceil_div(12), part => {
-      gif.images(
-        min(12, count - 12 * part),
-        i => @movement(@next_time + (12 * part + i) * picture_time)
-          .map(patch => (patch.area(@dot_size), patch)),
-        (patch, y, edit row) => patch.paint(@sprites, @dot_size, y, edit row),
-      )
+// The picture at time 0 is left out, since that's the opening.
+pub fn Camera.film(self, clip: Clip) -> List<Picture> {
+  first = max(clip.from.round_up(picture_time), picture_time)
+  var strokes = List<Stroke>()
+  strokes.reserve(2 * clip.volleys.pulses.size)
+  drawings = List.filled_by(clip.volleys.count(), index => {
+    @draw(clip.volleys.starts[index], clip.volleys.pulses_of(index), edit strokes)
+  })
+
+  gif.images(
+    (clip.to.round_up(picture_time) - first) / picture_time,
+    index => {
+      patch = try @movement(drawings, strokes, first + index * picture_time)
+      (@area(patch), patch)
+    },
+    (patch, y, edit row) => @paint(patch, y, edit row),
+  )
+}
+
+// Adds a volley's strokes, which then serve every picture that it's in.
+simd fn Camera.draw(self, start: Duration, pulses: [Pulse], edit strokes: List<Stroke>) -> Drawing {
+  first = strokes.size
+  var bounds = Bounds {}
+  for pulse in pulses {
+    tile = @tiles[pulse.tile]
+    bounds = bounds.joined(Bounds {
+      left: tile.x + pulse.columns.trailing_zeros(),
+      top: tile.y + pulse.rows.trailing_zeros(),
+      right: tile.x + pulse.columns.bit_width(),
+      bottom: tile.y + pulse.rows.bit_width(),
     })
-    .flatten()
 
-  for image in take images {
-    if image is none and @latest.centiseconds <= 65_535 - picture_centiseconds {
-      @latest.centiseconds += picture_centiseconds
-      continue
+    var x = tile.x + pulse.columns.trailing_zeros()
+    var discs = pulse.columns >> pulse.columns.trailing_zeros()
+    while discs != 0 {
+      matrix.each_one(pulse.rows, down => {
+        strokes.push(Stroke {
+          x: u16(x),
+          y: u16(tile.y + down),
+          discs: u32.wrap(discs),
+          face: pulse.face,
+        })
+      })
+
+      (x, discs) = (x + stroke_width, discs >> stroke_width)
     }
-
-    @latest.write(add)
-    nothing = Patch { x: 0, y: 0, width: 1, height: 1, cells: [unchanged] }
-    @latest = Image { bytes: image else nothing.image(@sprites, @dot_size) }
   }
 
-  @next_time += count * picture_time
-  @moving.remove_first(@count_at_rest(@next_time - picture_time))
+  Drawing { start, first, end: strokes.size, bounds }
 }
 
-fn Image.write<E>(self, add: fn([u8]) fails E) {
-  add(gif.control(@centiseconds))
-  add(@bytes)
-}
-
-fn Camera.count_at_rest(self, time: Duration) -> Size {
-  @moving.starts.partition_point(start => start + @turn <= time)
+inline fn Bounds.joined(self, other: Bounds) -> Bounds {
+  Bounds {
+    left: min(@left, other.left),
+    top: min(@top, other.top),
+    right: max(@right, other.right),
+    bottom: max(@bottom, other.bottom),
+  }
 }
 
 // Returns the discs whose pose has changed since the picture before, if there are any.
-fn Camera.movement(self, time: Duration) -> Patch? {
-  var left = Int.max_value(), top = Int.max_value(), right = 0, bottom = 0
-  @each_move(time, (pulse, tile, _) => {
-    left = min(left, tile.x + pulse.columns.trailing_zeros())
-    top = min(top, tile.y + pulse.rows.trailing_zeros())
-    right = max(right, tile.x + pulse.columns.bit_width())
-    bottom = max(bottom, tile.y + pulse.rows.bit_width())
-  })
+fn Camera.movement(self, drawings: [Drawing], strokes: [Stroke], time: Duration) -> Patch? {
+  var bounds = Bounds {}
+  @each_move(drawings, time, (drawing, _) => { bounds = bounds.joined(drawing.bounds) })
+  if bounds.right == 0 { return none }
 
-  if right == 0 { return none }
-  (width, height) = (right - left, bottom - top)
-  var cells = List.filled(width * height, unchanged)
-  @each_move(time, (pulse, tile, pose) => matrix.each_one(pulse.rows, down => {
-    row_start = (tile.y + down - top) * width + tile.x - left
-    matrix.each_one(pulse.columns, across => { cells[row_start + across] = pose })
-  }))
-
-  Patch { x: left, y: top, width, height, cells }
+  (width, height) = (bounds.right - bounds.left, bounds.bottom - bounds.top)
+  cells = List.filled(width * height + stroke_width, unchanged)
+  var patch = Patch { x: bounds.left, y: bounds.top, width, height, cells }
+  @each_move(
+    drawings,
+    time,
+    (drawing, steps) => patch.pose(strokes[drawing.first..drawing.end], steps),
+  )
+  patch
 }
 
-// The oldest pulse comes first, so a disc that has been pulsed again ends in its newer pose.
-inline fn Camera.each_move(self, time: Duration, visit: fn(Pulse, Tile, Pose)) {
-  for index in @count_at_rest(time - picture_time)..@moving.count() {
-    elapsed = time - @moving.starts[index]
+// Shows the strokes' discs that many steps into their turn.
+simd fn Patch.pose(edit self, strokes: [Stroke], steps: Pose) {
+  simd512.enable()
+  width = Int(u16(@width))
+  corner = Int(u16(@y)) * width + @x
+  poses: [Pose; 2] = [bright_pose - steps, steps]
+  edit all = @cells[..]
+  for stroke in strokes {
+    at = Int(stroke.y) * width + stroke.x - corner
+    pose = poses[Int(stroke.face)]
+    edit cells = all[at..at + stroke_width]
+    for k in 0..stroke_width {
+      cells[k] = if stroke.discs & (u32(1) << k) != 0 { pose } else { cells[k] }
+    }
+  }
+}
+
+// The oldest volley comes first, so a disc that has been pulsed again ends in its newer pose.
+inline fn Camera.each_move(self, drawings: [Drawing], time: Duration, visit: fn(Drawing, Pose)) {
+  at_rest = drawings.partition_point(drawing => drawing.start + @turn <= time - picture_time)
+  for drawing in drawings[at_rest..] {
+    elapsed = time - drawing.start
     if elapsed <= 0s { break }
     steps = steps_turned(elapsed, @turn)
-    if steps == steps_turned(elapsed - picture_time, @turn) { continue }
-    for pulse in @moving.pulses_of(index) {
-      visit(
-        pulse,
-        @tiles[pulse.tile],
-        u8(if pulse.face is :bright { steps } else { bright_pose - steps }),
-      )
-    }
+    if steps != steps_turned(elapsed - picture_time, @turn) { visit(drawing, u8(steps)) }
   }
 }
 
@@ -185,41 +265,58 @@ inline fn steps_turned(elapsed: Duration, turn: Duration) -> Int {
   1 + elapsed * (bright_pose - 1) / turn
 }
 
-fn Patch.area(self, size: Size) -> gif.Area {
-  gif.Area {
-    x: u16(@x * size),
-    y: u16(@y * size),
-    width: u16(@width * size),
-    height: u16(@height * size),
-  }
-}
-
-fn Patch.paint(self, sprites: [Color], size: Size, y: Size, edit row: [Color]) {
-  paint_row(@cells.chunk(y / size, @width), sprites, size, y % size, edit row)
-}
-
-fn Patch.image(self, sprites: [Color], size: Size) -> List<u8> {
-  images = gif.images(
-    1,
-    _ => some((@area(size), 0)),
-    (_, y, edit row) => @paint(sprites, size, y, edit row),
-  )
+fn Camera.image_of(self, patch: Patch) -> List<u8> {
+  images =
+    gif.images(1, _ => some((@area(patch), ())), (_, y, edit row) => @paint(patch, y, edit row))
   images[0] else panic("no image was left out")
 }
 
-// Copies one line of each cell's sprite.
-simd fn paint_row(cells: [Cell], sprites: [Color], size: Size, line: Size, edit row: [Color]) {
-  require row.size == cells.size * size
-
-  if size == 1 {
-    var colors = [gif.clear; 16]
-    colors.copy_from(sprites)
-    for x, cell in cells { row[x] = colors[cell] }
-    return
+fn Camera.area(self, patch: Patch) -> Area {
+  Area {
+    x: u16(patch.x * @dot_size),
+    y: u16(patch.y * @dot_size),
+    width: u16(patch.width * @dot_size),
+    height: u16(patch.height * @dot_size),
   }
+}
 
-  for x, cell in cells {
-    from = (Int(cell) * size + line) * size
-    row[x * size..(x + 1) * size].copy_from(sprites[from..from + size])
+// Copies one line of the sprite of each cell in a row.
+simd fn Camera.paint(self, patch: Patch, y: Size, edit row: [Color]) {
+  require row.size == patch.width * @dot_size
+
+  size = @dot_size
+  (cells, line) = (patch.cells.chunk(y / size, patch.width), y % size)
+  if size == 1 and cells.size >= 32 {
+    colors = @by_pixel[0]
+    each_vector(cells.size, x => {
+      edit pixels = row[x..x + 32]
+      for k, cell in cells[x..x + 32] { pixels[k] = colors[cell] }
+    })
+  } else if size == 2 and cells.size >= 32 {
+    (left, right) = (@by_pixel[2 * line], @by_pixel[2 * line + 1])
+    each_vector(cells.size, x => {
+      edit pixels = row[2 * x..2 * x + 64]
+      for k, cell in cells[x..x + 32] {
+        (pixels[2 * k], pixels[2 * k + 1]) = (left[cell], right[cell])
+      }
+    })
+  } else {
+    for x, cell in cells {
+      (from, to) = ((Int(cell) * size + line) * size, x * size)
+
+      // A whole vector is quicker to copy than less, and the next cell covers the excess.
+      if size <= 16 and to + 16 <= row.size {
+        row[to..to + 16].copy_from(@sprites[from..from + 16])
+      } else {
+        row[to..to + size].copy_from(@sprites[from..from + size])
+      }
+    }
   }
+}
+
+// Calls `visit` with where each 32 cells of a row start. The last may overlap those before.
+inline fn each_vector(count: Size, visit: fn(Size)) {
+  require count >= 32
+
+  for x in 0..count by 32 { visit(min(x, count - 32)) }
 }

@@ -29,13 +29,15 @@ fn looks_at(size: Size) -> List<List<Color>> {
   List.filled_by(14, pose => disc.sprite(u8(pose), size))
 }
 
+type DotSize = Int where 1 <= it <= 3
+
 test "every picture shows each disc where its latest pulse has turned it" (
   seed: u64,
-  is_large: Bool,
+  wanted: DotSize,
 ) {
   staged = random_show(seed)
   show = staged.show
-  size = if is_large and show.wall.width * show.wall.height < 200 { 3 } else { 1 }
+  size = if show.wall.width * show.wall.height * wanted < 800 { wanted } else { 1 }
   looks = looks_at(size)
   var pulses = Deque<Fired>(), latest = Map<(Int, Int), Fired>(), time = 0s
   (volleys, summary) = staged.play()
@@ -93,4 +95,24 @@ test "a pause that's too long for one picture takes two" {
 test "a GIF can be up to 65,535 pixels each way" {
   wall = row_show("###", 1ms, 1ms).show.wall
   expect fits(wall, 21_845) and not fits(wall, 21_846)
+}
+
+test "a row of any length is painted with its cells' sprites, at any size" {
+  (size, width) = (each(1, 2, 3, 17), each(1, 31, 32, 77))
+  camera = Camera(row_show("#", 1ms, 1ms).show.wall, size)
+  patch = Patch {
+    x: 0,
+    y: 0,
+    width,
+    height: 1,
+    cells: List.filled_by(width, x => Cell(x * 7 % 15)),
+  }
+
+  var row = List.filled(width * size, gif.clear)
+  for y in 0..size {
+    camera.paint(patch, y, edit row)
+    for x, color in row {
+      expect color == camera.sprites[(Int(patch.cells[x / size]) * size + y) * size + x % size]
+    }
+  }
 }
