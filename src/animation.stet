@@ -1,7 +1,6 @@
 // Films a show as a GIF. After the first picture, each holds only the discs that have moved.
 import cpu/simd512
-import ./bitmap { Bitmap }
-import ./clip { Clip, Cuts, Cutter }
+import ./clip { Clip, Cuts }
 import ./disc { Pose, bright_pose, dark_pose }
 import ./gif { Area, Color }
 import ./matrix
@@ -59,20 +58,6 @@ pub fn default_dot_size(wall: Wall) -> Size { (1024 / max(wall.width, wall.heigh
 // Returns false if the picture would be larger than a GIF can be.
 pub fn fits(wall: Wall, dot_size: Size) -> Bool {
   max(wall.width, wall.height) <= 65_535 / dot_size
-}
-
-pub fn write<E>(
-  show: Show,
-  dot_size: Size,
-  load: fn(Size, edit Bitmap) fails E,
-  add: fn([u8]) fails E,
-) {
-  require dot_size > 0, fits(show.wall, dot_size)
-
-  camera = Camera(show.wall, dot_size)
-  var cutter = Cutter(show, cuts(show.wall)), splicer = Splicer.begin(show, camera, add)
-  while cutter.next(load) is some(clip) { splicer.splice(camera.film(clip), camera, add) }
-  splicer.finish(add)
 }
 
 // Pictures are compressed three at a time, and each shows what has moved since the one before.

@@ -1,15 +1,8 @@
-import ./gif_reader { Picture }
+import ./gif_reader
 import ./referee { Fired, Staged, is_bright, is_on, random_show, row_show }
 
-fn filmed(staged: Staged, dot_size: Size) -> List<Picture> {
-  var file = List<u8>()
-  write(
-    staged.show,
-    dot_size,
-    (index, edit picture) => staged.load(index, edit picture),
-    bytes => file.extend(bytes),
-  )
-  gif_reader.read(file)
+fn filmed(staged: Staged, dot_size: Size) -> List<gif_reader.Picture> {
+  gif_reader.read(staged.file([:gif], dot_size))
 }
 
 // Draws the wall from nothing, a pixel at a time, given the pose of the disc at each (x, y).

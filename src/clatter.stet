@@ -6,10 +6,9 @@ import hint
 import masks
 import math { tau }
 import cpu/simd512
-import ./bitmap { Bitmap }
-import ./clip { Clip, Cuts, Cutter }
+import ./clip { Clip, Cuts }
 import ./matrix
-import ./show { Show, Summary }
+import ./show { Summary }
 import ./units { million }
 import ./tile { Tile, tiles_of }
 import ./volley { Pulse }
@@ -102,24 +101,19 @@ pub type Recorder {
 }
 
 // Returns false if the show is longer than a WAV file can be, which is some 6 hours 45 minutes.
-pub fn fits(summary: Summary) -> Bool {
-  4 * sample_at(summary.length) <= Int(u32.max_value()) - header_size
+pub fn fits(length: Duration) -> Bool {
+  4 * sample_at(length) <= Int(u32.max_value()) - header_size
 }
 
-// `summary` comes from playing the show.
-pub fn write<E>(
-  show: Show,
-  summary: Summary,
-  load: fn(Size, edit Bitmap) fails E,
-  add: fn([u8]) fails E,
-) {
-  require fits(summary)
+// Returns true if the rest of a show can't change how its sound is scaled, since it has already
+// drawn all the power that there is.
+pub fn is_loudness_known(wall: Wall, so_far: Summary) -> Bool {
+  so_far.peak_dots == wall.limit / wall.coil and overlapping(wall, so_far) < so_far.flip_count
+}
 
-  add(header(summary.length))
-  microphone = Microphone(show.wall, summary)
-  var cutter = Cutter(show, cuts), recorder = Recorder()
-  while cutter.next(load) is some(clip) { recorder.record(microphone.taps(clip), add) }
-  recorder.finish(summary.length, add)
+// Returns the most clicks that sound at once.
+fn overlapping(wall: Wall, summary: Summary) -> Int {
+  min(summary.peak_dots * (1 + most_early / wall.pulse), summary.flip_count)
 }
 
 fn sample_at(time: Duration) -> Size { Int(i128(time.micros()) * sample_rate / million) }
@@ -144,8 +138,7 @@ pub fn header(length: Duration) -> List<u8> {
 pub fn Microphone.new(wall: Wall, summary: Summary) -> Microphone {
   // Clicks add up as noise does, by the square root of how many sound at once. Scaling for the
   // busiest moment makes large and small walls about as loud as each other.
-  overlapping = min(summary.peak_dots * (1 + most_early / wall.pulse), summary.flip_count)
-  gain = 0.9 / F64(overlapping + 1).sqrt()
+  gain = 0.9 / F64(overlapping(wall, summary) + 1).sqrt()
   sides = List.filled_by(wall.width, x => {
     angle = (0.1 + 0.8 * (F64(x) + 0.5) / F64(wall.width)) * tau / 4.0
     (F32(gain * angle.cos()), F32(gain * angle.sin()))

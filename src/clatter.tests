@@ -1,15 +1,7 @@
 import ./referee { Staged, random_show, row_show }
+import ./show { Player }
 
-fn recorded(staged: Staged) -> List<u8> {
-  var file = List<u8>()
-  write(
-    staged.show,
-    staged.summary(),
-    (index, edit picture) => staged.load(index, edit picture),
-    bytes => file.extend(bytes),
-  )
-  file
-}
+fn recorded(staged: Staged) -> List<u8> { staged.file([:wav]) }
 
 // Returns the size of each sample, on the left and the right.
 fn loudness(file: [u8]) -> List<(Int, Int)> {
@@ -71,9 +63,7 @@ test "there's sound at every landing, none long after one, and no clipping" (see
   }
 }
 
-test "a WAV file's size has to fit in 32 bits" {
-  expect fits(Summary { length: 24_347s }) and not fits(Summary { length: 24_348s })
-}
+test "a WAV file's size has to fit in 32 bits" { expect fits(24_347s) and not fits(24_348s) }
 
 // The sound as it's most simply made: every tap of the show, and then every sample.
 fn plain_sound(staged: Staged) -> List<u8> {
@@ -126,4 +116,15 @@ fn plain_sound(staged: Staged) -> List<u8> {
 test "the sound is the plain version's, to the bit" (seed: u64) {
   staged = random_show(seed)
   expect recorded(staged) == plain_sound(staged)
+}
+
+test "once the loudness is known, the rest of the show doesn't change it" (seed: u64) {
+  staged = random_show(seed)
+  (wall, whole) = (staged.show.wall, staged.summary())
+  var player = Player(staged.show)
+  while player.advance((index, edit picture) => staged.load(index, edit picture)) {
+    if is_loudness_known(wall, player.summary) {
+      expect overlapping(wall, player.summary) == overlapping(wall, whole)
+    }
+  }
 }

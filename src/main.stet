@@ -1,4 +1,4 @@
-// The flipdot command. Only this module touches files.
+// The flipdot command.
 import cli
 import io
 import system
@@ -7,7 +7,7 @@ import ./bitmap { Bitmap }
 import ./clatter
 import ./marks
 import ./pbm
-import ./pulse_list
+import ./production { Production, Target, UnreadableFrame }
 import ./reel { Reel, Source }
 import ./report
 import ./show { Rate, Show }
@@ -62,10 +62,6 @@ fn open_source(name: Str, path: Path?) -> Source {
   }
 }
 
-fn load(edit frames: Reel, index: Size, edit picture: Bitmap) {
-  frames.load(index, edit picture) catch e { fail Failure.bad_input(e.unquoted()) }
-}
-
 // Returns at least one frame, and the width and height that they all have.
 fn open_frames(files: FrameFiles) -> (Reel, (Size, Size)) {
   var frames = Reel(), size: (Size, Size) = (0, 0)
@@ -96,12 +92,15 @@ fn read_wall(file: cli.File, width: Size, height: Size) -> Wall {
 }
 
 fn read_start(from: cli.File?, width: Size, height: Size) -> Bitmap {
-  var picture = Bitmap.dark(width, height), pictures = Reel()
+  var picture = Bitmap.dark(width, height), pictures = Reel(), cursor = reel.Cursor()
   file = from else return picture
   source = open_source(file.text(), file.path())
   check_size(source, file.text(), source.count() - 1, (width, height))
   pictures.add(source)
-  load(edit pictures, pictures.count - 1, edit picture)
+  pictures.load(edit cursor, pictures.count - 1, edit picture) catch e {
+    fail Failure.bad_input(e.unquoted())
+  }
+
   picture
 }
 
@@ -149,14 +148,8 @@ fn is_same_place(a: Path, b: Path) -> Bool {
   if io.exists(a) or io.exists(b) { io.is_same_file(a, b) } else { io.is_within(a, b) }
 }
 
-// A file is replaced whole, or not at all.
-fn save(path: Path?, fill: fn(fn([u8]) fails io.Error) fails io.Error | Failure) {
-  io.save_or_print(path, fill) catch io.Error(e) { fail Failure.write_failed(e.unquoted()) }
-}
-
 fn run(options: Options) {
-  (show, reel_of_frames) = read_show(options)
-  var frames = reel_of_frames
+  (show, frames) = read_show(options)
   check_outputs(options)
   dot_size = options.dot else animation.default_dot_size(show.wall)
   if options.gif is not none and not animation.fits(show.wall, dot_size) {
@@ -165,48 +158,30 @@ fn run(options: Options) {
     )
   }
 
-  summary =
-    show.play((index, edit picture) => load(edit frames, index, edit picture), (_, _, _) => {})
-  if options.wav is not none and not clatter.fits(summary) {
-    fail Failure.bad_input("the show lasts {summary.length}, which is too long for a WAV file")
+  produce(options, show, frames, dot_size) catch failure {
+    fail match failure {
+      Failure(refusal) => refusal
+      UnreadableFrame(frame) => Failure.bad_input(frame.error.unquoted())
+      io.Error(e) => Failure.write_failed(e.unquoted())
+    }
+  }
+}
+
+fn produce(options: Options, show: Show, take frames: Reel, dot_size: Size) {
+  var production = Production(show, frames, dot_size), targets = List<Target>()
+  if options.wav is not none and not clatter.fits(show.longest()) {
+    length = production.whole_summary().length
+    if not clatter.fits(length) {
+      fail Failure.bad_input("the show lasts {length}, which is too long for a WAV file")
+    }
   }
 
-  if options.gif is some(file) {
-    save(
-      file.path(),
-      add => animation.write(
-        show,
-        dot_size,
-        (index, edit picture) => load(edit frames, index, edit picture),
-        add,
-      ),
-    )
-  }
-
-  if options.wav is some(file) {
-    save(
-      file.path(),
-      add => clatter.write(
-        show,
-        summary,
-        (index, edit picture) => load(edit frames, index, edit picture),
-        add,
-      ),
-    )
-  }
-
-  if options.pulses is some(file) {
-    save(
-      file.path(),
-      add => pulse_list.write(
-        show,
-        (index, edit picture) => load(edit frames, index, edit picture),
-        add,
-      ),
-    )
-  }
-
-  save(none, add => add(report.text(show, summary)))
+  if options.gif is some(file) { targets.push(Target { output: :gif, path: file.path() }) }
+  if options.wav is some(file) { targets.push(Target { output: :wav, path: file.path() }) }
+  if options.pulses is some(file) { targets.push(Target { output: :pulses, path: file.path() }) }
+  production.write(targets)
+  text = report.text(show, production.whole_summary())
+  io.with_stdout(add => add(text))
 }
 
 fn main() -> u8 {

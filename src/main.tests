@@ -130,3 +130,23 @@ test "the sound is written, unless the show is too long for a WAV file" with sce
     expect read_file_bytes("long.wav") is none
   })
 }
+
+test "outputs that are made together are the same as those made alone" with scenarios {
+  with_tool(() => {
+    show = "wall {"blink.pbm ".repeat(3)}"
+    together = run_command("{show}--gif all.gif --wav all.wav --pulses all.pulses")
+    for kind in ["gif", "wav", "pulses"] {
+      expect run_command("{show}--{kind} alone") == together and together.exit_code == 0
+      expect read_file_bytes("alone") == read_file_bytes("all.{kind}")
+    }
+  })
+}
+
+test "the outputs before one that can't be written are saved, and those after aren't"
+    with scenarios {
+  with_tool(() => {
+    expect run_command("wall blink.pbm --gif out.gif --wav lost/out.wav --pulses out.csv")
+      == CommandResult { exit_code: 3, stderr: "flipdot: lost/out.wav: no such file or folder\n" }
+    expect read_file_bytes("out.gif") is not none and read_file_bytes("out.csv") is none
+  })
+}

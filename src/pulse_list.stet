@@ -3,15 +3,17 @@
 // A line is put together from pieces of text that were made beforehand. Each is copied as one
 // vector, whatever its length, and the next piece overwrites the excess.
 import hint
-import ./bitmap { Bitmap }
+import ./clip { Clip, Cuts }
 import ./matrix
-import ./show { Show }
 import ./tile { tiles_of }
 import ./volley { Pulse }
 import ./wall { Wall }
 
 // Frames and panels are numbered from 1. A panel's rows and columns are numbered from 0.
 pub const header = "start_us,frame,panel,face,rows,columns\n"
+
+// A clip's lines should fit in the cache.
+pub const cuts = Cuts { lookback: 0s, step: 1us, longest: 1h, enough_pulses: 8192 }
 
 // Up to 31 bytes of text. The last byte says how many.
 type Piece = [u8; 32]
@@ -43,6 +45,7 @@ fn number_every_byte() -> [[Piece; 256]; 8] {
 
 // A line has at most 131 numbers of 20 bytes, a face, and the excess of its last piece.
 const line_room = 3072
+const usual_line = 44
 
 // `labels` have the panel and each face, and `top` and `left` are where the tile is in its panel.
 type TileText { labels: [Piece; 2], top: Size, left: Size }
@@ -60,26 +63,20 @@ pub fn Lister.new(wall: Wall) -> Lister {
 }
 
 // Lines of CSV. Past `size` there's room for more.
-pub type Page { bytes: List<u8>, size: Size = 0 }
+type Page { bytes: List<u8>, size: Size = 0 }
 
-// It grows if it has to.
-pub fn Page.new(line_count: Size) -> Page {
-  Page { bytes: List.filled(40 * line_count + line_room, u8(0)) }
+pub fn Lister.lines(self, clip: Clip) -> List<u8> {
+  var page = Page { bytes: List.filled(usual_line * clip.volleys.pulses.size + line_room, u8(0)) }
+  for number, frame in clip.frames {
+    index = clip.first_new() + number
+    @add_volley(frame, clip.volleys.starts[index], clip.volleys.pulses_of(index), edit page)
+  }
+
+  page.bytes.truncate(page.size)
+  take page.bytes
 }
 
-pub fn Page.into_bytes(take self) -> List<u8> {
-  var bytes = take @bytes
-  bytes.truncate(@size)
-  bytes
-}
-
-pub simd fn Lister.add_volley(
-  self,
-  frame: Size,
-  start: Duration,
-  pulses: [Pulse],
-  edit page: Page,
-) {
+simd fn Lister.add_volley(self, frame: Size, start: Duration, pulses: [Pulse], edit page: Page) {
   opening = "{start.micros()},{frame + 1},"
   (first, second) = (piece_of(opening.first_bytes(31)), piece_of(opening[min(opening.size, 31)..]))
   var at: Int = page.size
@@ -141,14 +138,4 @@ fn put_any_lines(edit line: [u8], at: Int, lines: u64, first: Size) -> Int {
   })
 
   end
-}
-
-pub fn write<E>(show: Show, load: fn(Size, edit Bitmap) fails E, add: fn([u8]) fails E) {
-  add(header)
-  lister = Lister(show.wall)
-  _ = show.play(load, (frame, start, volley) => {
-    var page = Page(volley.size)
-    lister.add_volley(frame, start, volley, edit page)
-    add(page.into_bytes())
-  })
 }

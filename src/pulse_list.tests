@@ -1,15 +1,18 @@
+import ./bitmap { Bitmap }
+import ./referee { Staged }
+import ./show { Show }
 import ./wall { Wall }
 
 test "lines are numbered within their panel, past its first word too" {
   supply = "limit 9A\ncoil 1A\npulse 1.5ms\nturn 40ms\n"
   wall = Wall.parse(supply + "panel 2x1 dots 9\npanel 70x3 at 2,1 dots 9", 72, 4)
   dark = Bitmap.dark(72, 4)
-  var lit = Bitmap.dark(72, 4), out = List<u8>()
+  var lit = Bitmap.dark(72, 4)
   lit.light(68, 1, 0b101)
   lit.light(68, 3, 0b101)
   lit.light(0, 0, 0b10)
   show = Show { wall, start: dark, is_marked: [false, false], rate: 10_000, hold: 20ms }
-  write(show, (index, edit picture) => { picture = [lit, dark][index] }, bytes => out.extend(bytes))
+  out = Staged { show, frames: [lit, dark] }.file([:pulses])
   expect out.utf8_lossy().lines() == [
     "start_us,frame,panel,face,rows,columns",
     "0,1,1,bright,0,1",
@@ -38,7 +41,7 @@ test "any pulses are listed as they would be plainly" (
   supply = "limit 1A\ncoil 1A\npulse 1ms\nturn 1ms\n"
   wall = Wall.parse(supply + "panel 1x1 repeat 12x1 dots 1\npanel 1000x65 at 0,1 dots 1", 1000, 66)
   tiles = tiles_of(wall)
-  var pulses = List<Pulse>(), expected = "", page = Page(0)
+  var pulses = List<Pulse>(), expected = "", page = Page { bytes: [] }
   for (rows, columns, number, face) in drawn {
     index = Int(number) % tiles.size
     pulses.push(Pulse { rows, columns, tile: u32(index), face })
@@ -48,5 +51,5 @@ test "any pulses are listed as they would be plainly" (
   }
 
   Lister(wall).add_volley(frame, micros * 1us, pulses, edit page)
-  expect page.into_bytes() == expected.bytes
+  expect page.bytes[..page.size] == expected.bytes
 }

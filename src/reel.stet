@@ -8,9 +8,12 @@ import ./pbm
 pub type Source = held(List<Bitmap>) | stored(Stored)
 
 // A file of raw pictures that are all one size.
-pub type Stored {
-  path: Path?,     // None for standard input, which stays open.
-  file: io.File?,  // A show may have more files than can be open at once.
+pub type Stored { origin: Origin, layout: Layout }
+
+// A file is closed until it's needed, since a show may have more than can be open at once.
+type Origin = path(Path) | stdin(io.File)
+
+type Layout {
   stat: io.Stat,
   width: Size,
   height: Size,
@@ -23,9 +26,8 @@ const longest_header = 256   // A file with a longer one is held.
 // Checks all of an input, which is standard input if there's no path. It has at least one picture.
 pub fn Source.open(path: Path?) -> Source {
   file = regular_file(path) else return :held(read_pictures(io.reader_or_stdin(path)))
-  var stored = find_rasters(file) else return :held(read_pictures(file.into_reader()))
-  if path is none { stored.file = file } else { stored.path = path }
-  :stored(stored)
+  layout = find_rasters(file) else return :held(read_pictures(file.into_reader()))
+  :stored(Stored { origin: if path is some(name) { :path(name) } else { :stdin(file) }, layout })
 }
 
 fn regular_file(path: Path?) -> io.File? {
@@ -34,7 +36,7 @@ fn regular_file(path: Path?) -> io.File? {
 }
 
 // Returns none unless the whole file is fit to be Stored. Decoding it then finds any mistake.
-fn find_rasters(file: io.File) -> Stored? {
+fn find_rasters(file: io.File) -> Layout? {
   stat = file.stat()
   var window = [u8(0); longest_header]
   var filled = file.read_at(0, edit window)
@@ -54,7 +56,7 @@ fn find_rasters(file: io.File) -> Stored? {
     rasters.push(end + gap + header.size)
   }
 
-  Stored { path: none, file: none, stat, width: first.width, height: first.height, rasters }
+  Layout { stat, width: first.width, height: first.height, rasters }
 }
 
 // Decodes the input as it comes, so that only its pictures are kept.
@@ -75,7 +77,7 @@ fn read_pictures(take reader: io.Reader) -> List<Bitmap> {
 pub fn Source.count(self) -> Size {
   match self {
     :held(pictures) => pictures.size
-    :stored(stored) => stored.rasters.size
+    :stored(stored) => stored.layout.rasters.size
   }
 }
 
@@ -83,7 +85,7 @@ pub fn Source.count(self) -> Size {
 pub fn Source.size_of(self, index: Size) -> (Size, Size) {
   match self {
     :held(pictures) => (pictures[index].width, pictures[index].height)
-    :stored(stored) => (stored.width, stored.height)
+    :stored(stored) => (stored.layout.width, stored.layout.height)
   }
 }
 
@@ -92,7 +94,6 @@ pub type Reel {
   pub readonly count: Size = 0,
   sources: List<Source> = [],
   firsts: List<Size> = [],  // The number of each source's first picture.
-  current: Size = 0,        // The source that was read last.
 }
 
 pub fn Reel.new() -> Reel { Reel {} }
@@ -103,31 +104,44 @@ pub fn Reel.add(edit self, take source: Source) {
   @sources.push(source)
 }
 
+// The source that one playing of a reel read last, and its file if that had to be opened.
+pub type Cursor { source: Size = 0, file: io.File? = none }
+
+pub fn Cursor.new() -> Cursor { Cursor {} }
+
 // Replaces `picture` with one of the same size. If a file has changed since it was checked, this
 // fails by the time that it has loaded the last picture.
-pub fn Reel.load(edit self, index: Size, edit picture: Bitmap) {
+pub fn Reel.load(self, edit cursor: Cursor, index: Size, edit picture: Bitmap) {
   source = @firsts.partition_point(first => first <= index) - 1
-  if source != @current { @put_away() }
-  @current = source
-  match edit @sources[source] {
-    :held(pictures) => picture = copy pictures[index - @firsts[source]]
-    :stored(stored) => stored.load(index - @firsts[source], edit picture)
+  if source != cursor.source {
+    @check_unchanged(cursor)
+    cursor = Cursor { source }
   }
 
-  if index == @count - 1 { @put_away() }
-}
-
-fn Reel.put_away(edit self) {
-  if edit @sources[@current] is :stored(stored) and stored.file is some(file) {
-    if file.stat() != stored.stat { fail file.error(:changed) }
-    if stored.path is not none { stored.file = none }
+  number = index - @firsts[source]
+  match @sources[source] {
+    :held(pictures) => picture = copy pictures[number]
+    :stored(stored) => {
+      if stored.origin is :path(path) and cursor.file is none { cursor.file = io.open(path) }
+      stored.with_file(cursor, file => picture.load_raster((edit raster) => {
+        if file.read_at(stored.layout.rasters[number], edit raster) < raster.size {
+          fail file.error(:changed)
+        }
+      }))
+    }
   }
+
+  if index == @count - 1 { @check_unchanged(cursor) }
 }
 
-fn Stored.load(edit self, index: Size, edit picture: Bitmap) {
-  if @file is none and @path is some(path) { @file = io.open(path) }
-  file = @file else panic("standard input stays open")
-  picture.load_raster((edit raster) => {
-    if file.read_at(@rasters[index], edit raster) < raster.size { fail file.error(:changed) }
+fn Reel.check_unchanged(self, cursor: Cursor) {
+  :stored(stored) = @sources[cursor.source] else return
+  stored.with_file(cursor, file => {
+    if file.stat() != stored.layout.stat { fail file.error(:changed) }
   })
+}
+
+// Calls `use` if the file is open.
+fn Stored.with_file(self, cursor: Cursor, use: fn(io.File) fails io.Error) {
+  if @origin is :stdin(file) { use(file) } else if cursor.file is some(file) { use(file) }
 }

@@ -20,9 +20,9 @@ fn source_of(name: Str, bytes: [u8]) -> Source {
   Source.open("./{name}")
 }
 
-fn Reel.picture(edit self, index: Size) -> Bitmap {
+fn Reel.picture(self, edit cursor: Cursor, index: Size) -> Bitmap {
   var picture = Bitmap.dark(67, 60)
-  @load(index, edit picture)
+  @load(edit cursor, index, edit picture)
   picture
 }
 
@@ -30,13 +30,15 @@ test "stored and held pictures are loaded in any order" {
   raw = concat([noise(1), " \n# between\n", noise(2, "P4\n# a title\n67 60 "), noise(3), "\n"])
   mixed = concat([noise(4), "P1 67 60 ", "01".repeat(67 * 30)])
   wordy = concat([noise(5), noise(6, "P4 #{"!".repeat(longest_header)}\n67 60\n")])
-  var reel = Reel()
+  var reel = Reel(), cursor = Cursor()
   for index, bytes in [raw, mixed, wordy, raw] { reel.add(source_of("{index}.pbm", bytes)) }
   expect reel.sources.map(source => source is :stored(_)) == [true, false, false, true]
 
   pictures = decode(concat([raw, mixed, wordy, raw]))
   expect reel.count == pictures.size
-  for index in [0, 2, 3, 4, 6, 8, 9, 1, 7, 5, 9] { expect reel.picture(index) == pictures[index] }
+  for index in [0, 2, 3, 4, 6, 8, 9, 1, 7, 5, 9] {
+    expect reel.picture(edit cursor, index) == pictures[index]
+  }
 }
 
 test "a mistake anywhere in a file is found when it's opened" {
@@ -56,8 +58,8 @@ test "a long input is decoded a part at a time" {
 }
 
 test "a file that changes while it's played is refused" {
-  var reel = Reel()
+  var reel = Reel(), cursor = Cursor()
   reel.add(source_of("a", concat([noise(1), noise(2)])))
   io.save("a", noise(3).repeat(each(1, 3)))
-  expect reel.picture(1) fails io.Error { reason: :changed, .. }
+  expect reel.picture(edit cursor, 1) fails io.Error { reason: :changed, .. }
 }

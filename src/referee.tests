@@ -6,6 +6,7 @@ import ./clip { Clip, Cuts, Cutter }
 import ./matrix { Lines }
 import ./show { Player, Show, Summary }
 import ./units { Interval }
+import ./studio { Output, Studio }
 import ./tile { Tile, tiles_of }
 import ./volley { Pulse }
 import ./wall { Panel, Wall, Wiring }
@@ -42,6 +43,21 @@ pub fn Staged.clips(self, cuts: Cuts) -> List<Clip> {
   }
 
   clips
+}
+
+// Returns the first of the outputs, from a playing that makes them all.
+pub fn Staged.file(self, outputs: [Output], dot_size: Size = 1) -> List<u8> {
+  summary = @summary()
+  studio = Studio(@show, outputs, dot_size, summary)
+  var files = List.filled(3, List<u8>())
+  var editor =
+    studio.begin(@show, summary.length, (output, bytes) => files[Int(output)].extend(bytes))
+  for clip in @clips(studio.cuts) {
+    editor.add(studio.render(clip), studio, (output, bytes) => files[Int(output)].extend(bytes))
+  }
+
+  editor.finish(summary.length, (output, bytes) => files[Int(output)].extend(bytes))
+  files[Int(outputs[0])]
 }
 
 pub data Disc { is_bright: Bool, still_from: Duration = 0s }

@@ -35,15 +35,15 @@ pub fn Show.frame_count(self) -> Size { @is_marked.size }
 
 pub fn Show.due(self, index: Size) -> Duration { (index * 1_000_000_000 / @rate) * 1us }
 
-// Calls `visit` for each volley in turn, with the index of its frame, its start and its pulses.
-pub fn Show.play<E>(
-  self,
-  load: fn(Size, edit Bitmap) fails E,
-  visit: fn(Size, Duration, [Pulse]) fails E,
-) -> Summary {
-  var player = Player(self)
-  while player.advance(load) { visit(player.frame(), player.start, player.volley) }
-  player.summary
+// Returns a time that the show can't outlast, without playing it.
+pub fn Show.longest(self) -> Duration {
+  // A volley either draws all the power, or takes a dot from every panel that has one ready.
+  areas = @wall.panels.map(panel => panel.width * panel.height)
+  volleys = areas.sum() / (@wall.limit / @wall.coil) + (areas.max() else panic("a wall has panels"))
+
+  // Once every frame is due, there's at most the one that's begun, the marked ones and the last.
+  frames_left = @is_marked.count(is_marked => is_marked) + 2
+  @due(@frame_count()) + frames_left * ((volleys + 1) * @wall.pulse + 2 * @wall.turn + @hold)
 }
 
 // An ordinary frame gives way at its cutoff, which is when a marked one is due.

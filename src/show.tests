@@ -81,6 +81,7 @@ test "any show keeps the rules" (seed: u64) {
   }
 
   expect summary.length == max(held_until, show.due(staged.frames.size))
+  expect summary.length <= show.longest()
   expect summary.flip_count == flips and summary.pulse_count == pulses
   expect summary.peak_dots * show.wall.coil == peak
 }

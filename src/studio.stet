@@ -1,0 +1,85 @@
+// Makes any of a show's outputs from one playing of it. Its clips can be rendered in any order, and
+// an Editor then takes them in turn.
+import ./animation { Camera, Picture, Splicer }
+import ./clatter { Microphone, Recorder, Taps }
+import ./clip { Clip, Cuts }
+import ./pulse_list { Lister }
+import ./show { Show, Summary }
+
+pub type Output = gif | wav | pulses
+
+pub type Studio {
+  pub readonly cuts: Cuts,
+  camera: Camera?,
+  microphone: Microphone?,
+  lister: Lister?,
+}
+
+// One clip's part of each output.
+pub type Take { pictures: List<Picture>, taps: Taps?, lines: List<u8>? }
+
+pub type Editor { splicer: Splicer?, recorder: Recorder? }
+
+// For a WAV, `rehearsal` comes from playing the show at least until clatter.is_loudness_known.
+pub fn Studio.new(show: Show, outputs: [Output], dot_size: Size, rehearsal: Summary) -> Studio {
+  (has_gif, has_wav) = (outputs.has(:gif), outputs.has(:wav))
+  Studio {
+    // The earlier of these look further back, so they suit the later ones too.
+    cuts: if has_gif {
+      animation.cuts(show.wall)
+    } else if has_wav {
+      clatter.cuts
+    } else {
+      pulse_list.cuts
+    },
+    camera: if has_gif { Camera(show.wall, dot_size) } else { none },
+    microphone: if has_wav { Microphone(show.wall, rehearsal) } else { none },
+    lister: if outputs.has(:pulses) { Lister(show.wall) } else { none },
+  }
+}
+
+// `length` goes in the WAV's header.
+pub fn Studio.begin<E>(
+  self,
+  show: Show,
+  length: Duration,
+  add: fn(Output, [u8]) fails E,
+) -> Editor {
+  if @microphone is not none { add(:wav, clatter.header(length)) }
+  if @lister is not none { add(:pulses, pulse_list.header) }
+  Editor {
+    splicer: @camera.map(camera => Splicer.begin(show, camera, bytes => add(:gif, bytes))),
+    recorder: @microphone.map(_ => Recorder()),
+  }
+}
+
+pub fn Studio.render(self, clip: Clip) -> Take {
+  Take {
+    pictures: @camera.map(camera => camera.film(clip)) else [],
+    taps: @microphone.map(microphone => microphone.taps(clip)),
+    lines: @lister.map(lister => lister.lines(clip)),
+  }
+}
+
+pub fn Editor.add<E>(
+  edit self,
+  take rendered: Take,
+  studio: Studio,
+  add: fn(Output, [u8]) fails E,
+) {
+  Take { pictures, taps, lines } = take rendered
+  if edit @splicer is some(splicer) and studio.camera is some(camera) {
+    splicer.splice(pictures, camera, bytes => add(:gif, bytes))
+  }
+
+  if edit @recorder is some(recorder) and taps is some(heard) {
+    recorder.record(heard, bytes => add(:wav, bytes))
+  }
+
+  if lines is some(bytes) { add(:pulses, bytes) }
+}
+
+pub fn Editor.finish<E>(edit self, length: Duration, add: fn(Output, [u8]) fails E) {
+  if @splicer is some(splicer) { splicer.finish(bytes => add(:gif, bytes)) }
+  if edit @recorder is some(recorder) { recorder.finish(length, bytes => add(:wav, bytes)) }
+}
