@@ -13,7 +13,6 @@ pub type Color = u8 where it < 16
 
 // Most of an image is this color.
 pub const clear: Color = 15
-const eight_clear: u64 = 0x0f0f_0f0f_0f0f_0f0f
 
 pub const color_bits = 4
 const reset_code = 16
@@ -36,8 +35,10 @@ pub type Stream {
   // Item n is the string that ended when code n was made. These are what's written.
   ended: [Code; code_limit + 32] = [0; code_limit + 32],
   // Item n is the code for n + 1 clear pixels, and `run_index` goes from such a code back to n.
+  // They're only listed as a long run comes to them.
   clear_runs: [Code; code_limit] = [0; code_limit],
   run_index: [u16; code_limit + 32] = [0; code_limit + 32],
+  clear_bits: [u8; (most_pixels + 1) / 8] = [0; (most_pixels + 1) / 8],  // One for each pixel.
   // Where the band's long runs are noticed and where they end, in turn, in groups of 8 pixels.
   edges: [u16; most_pixels / 16] = [0; most_pixels / 16],
   run_count: Size = 1,
@@ -152,14 +153,18 @@ const lead_in = 8
 simd fn Stream.find_runs(edit self) {
   simd512.enable()
   @pixels[@size..Int(@size) + scan_size].fill(0)
+  scans = Int(@size) / scan_size + 1
+  for word in 0..8 * scans {
+    @clear_bits.store_le64(8 * word, bitmask_x64(k => @pixels[64 * word + k] == clear))
+  }
+
   var before = u64(0), was_long = u64(0), count = 0
-  for from in 0..=Int(@size) by scan_size {
-    pixels = @pixels[from..from + scan_size]
-    groups = bitmask_x64(k => group_at(pixels, 8 * k) == eight_clear)
+  for scan in 0..scans {
+    groups = bitmask_x64(k => @clear_bits[64 * scan + k] == 0xff)
     var long = groups
     for back in 1..long_run { long &= (groups <<% back) | (before >> (64 - back)) }
     each_one(long ^ ((long <<% 1) | was_long), group => {
-      @edges[count] = u16(from / 8 + group)
+      @edges[count] = u16(64 * scan + group)
       count += 1
     })
 
@@ -167,14 +172,6 @@ simd fn Stream.find_runs(edit self) {
   }
 
   (@next_edge, @edge_count) = (0, count)
-}
-
-inline fn group_at(pixels: [Color], at: Int) -> u64 {
-  require 0 <= at <= pixels.size - 8
-
-  var group = u64(0)
-  for i in 0..8 { group |= u64(pixels[at + i]) << (8 * i) }
-  group
 }
 
 inline fn Stream.find_stop(edit self) {
@@ -187,38 +184,41 @@ inline fn Stream.find_stop(edit self) {
 
 // Makes the codes that reading a run a pixel at a time would, but takes a step for each code.
 inline fn Stream.pass_run(edit self, edit out: BitWriter) {
-  last_group = 8 * Int(@edges[@next_edge + 1])
-  end = last_group + (group_at(@pixels, last_group) ^ eight_clear).trailing_zeros() / 8
-  var left = end - @at
-  while left > 0 {
-    @list_new_runs()
-    index: Int = @run_index[@matched]
-    if index < @run_count and @clear_runs[index] == @matched {
+  last_group = Int(@edges[@next_edge + 1])
+  end = 8 * last_group + (~@clear_bits[last_group]).trailing_zeros()
+  var left = end - @at, matched = @matched
+  loop {
+    index: Int = @run_index[matched]
+    is_run = (index < @run_count) & (@clear_runs[index] == matched)
+    if is_run {
       skipped = min(left, @run_count - 1 - index)
-      (@matched, left) = (@clear_runs[index + skipped], left - skipped)
+      (matched, left) = (@clear_runs[index + skipped], left - skipped)
     }
 
-    var matched: Int = @matched, next_code: Int = @next_code
-    while left > 0 and next_code == @next_code {
-      @step(clear, edit matched, edit next_code)
-      left -= 1
+    if left == 0 { break }
+    left -= 1
+    slot = code_limit * Int(clear) + matched
+    has_ended = @longer[slot] == clear
+    if has_ended { @longer[slot] = u16(@next_code) }
+    if is_run { @list_run(@longer[slot]) }
+    if not has_ended {
+      matched = @longer[slot]
+      continue
     }
 
-    @note(end, matched, next_code)
+    (@ended[@next_code], matched) = (matched, clear)
+    @next_code += 1
     if @next_code > code_limit { @start_afresh(edit out) }
   }
 
+  (@at, @matched) = (u16(end), matched)
   @next_edge += 2
   @find_stop()
 }
 
-inline fn Stream.list_new_runs(edit self) {
-  loop {
-    code = @longer[code_limit * Int(clear) + @clear_runs[@run_count - 1]]
-    if code == clear { return }
-    (@clear_runs[@run_count], @run_index[code]) = (code, u16(@run_count))
-    @run_count += 1
-  }
+inline fn Stream.list_run(edit self, code: Code) {
+  (@clear_runs[@run_count], @run_index[code]) = (code, u16(@run_count))
+  @run_count += 1
 }
 
 fn Stream.start_afresh(edit self, edit out: BitWriter) {
@@ -238,13 +238,17 @@ simd fn Stream.forget_codes(edit self) {
 }
 
 // A code is written with enough bits for the newest one that had been made.
-fn Stream.write_codes(self, end: Size, edit out: BitWriter) {
-  var from = first_free_code
-  for width in 5..=12 {
-    to = min((1 << width) + 1, end)
-    out.add(@ended[from..to], width)
-    from = to
-  }
+simd fn Stream.write_codes(self, end: Size, edit out: BitWriter) {
+  for width in 5..=10 { out.add(@codes_of_width(width, end), width) }
+
+  // Most codes have these two widths, which are quicker as constants.
+  out.add(@codes_of_width(11, end), 11)
+  out.add(@codes_of_width(12, end), 12)
+}
+
+inline fn Stream.codes_of_width(self, width: Int, end: Size) -> [Code] {
+  from = max((1 << (width - 1)) + 1, first_free_code)
+  @ended[min(from, end)..min((1 << width) + 1, end)]
 }
 
 // Packs numbers into bytes, lowest bit first.
@@ -256,7 +260,7 @@ pub fn BitWriter.written(self) -> [u8] { @bytes[..@bit_count.ceil_div(8)] }
 
 pub fn BitWriter.clear(edit self) { @bit_count = 0 }
 
-simd fn BitWriter.add(edit self, codes: [Code], width: Int) {
+inline fn BitWriter.add(edit self, codes: [Code], width: Int) {
   require 1 <= width <= 12
 
   @bytes.grow_to((@bit_count + codes.size * width) / 8 + 8, 0)
