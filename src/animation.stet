@@ -6,7 +6,7 @@ import ./gif { Area, Color }
 import ./matrix
 import ./show { Show }
 import ./tile { Tile, tiles_of }
-import ./volley { Pulse }
+import ./volley { Volley }
 import ./wall { Wall }
 
 // Browsers slow down a GIF that's any quicker. A hold is at least this long, so that a picture is
@@ -27,16 +27,22 @@ type Bounds {
   bottom: Int = 0,
 }
 
-// Its cells are followed by enough more for a stroke to be drawn at the last.
+// There's a margin before and after its cells, since a stroke may reach past either end.
 type Patch { x: Size, y: Size, width: Size, height: Size, cells: List<Cell> }
 
 const stroke_width = 32
+const margin = stroke_width
 
-// The discs that a pulse turns in one row, from (x, y) on. They're drawn as one vector.
-type Stroke { x: u16, y: u16, discs: u32, face: matrix.Face }
+// The discs that a pulse turns in one row, which are drawn as one vector. The low half has a bit
+// for each column from x on, and the high half has 16 bits of x and then of y.
+type Stroke = u64
 
-// A volley has the strokes from `first` to `end` of a list.
-type Drawing { start: Duration, first: Size, end: Size, bounds: Bounds }
+inline fn stroke_x(stroke: Stroke) -> Int { Int((stroke >> 32) & 0xffff) }
+
+inline fn stroke_y(stroke: Stroke) -> Int { Int(stroke >> 48) }
+
+// A volley's strokes, which serve every picture that it's in. Those to the dark face come first.
+type Drawing { start: Duration, strokes: List<Stroke>, dark_count: Size, bounds: Bounds }
 
 // Takes a clip's pictures.
 pub type Camera {
@@ -85,7 +91,7 @@ pub fn Splicer.splice<E>(
     }
 
     @write_latest(add)
-    nothing = Patch { x: 0, y: 0, width: 1, height: 1, cells: [unchanged] }
+    nothing = Patch(Bounds { left: 0, top: 0, right: 1, bottom: 1 }, unchanged)
     self = Splicer { latest: picture else camera.image_of(nothing) }
   }
 }
@@ -120,73 +126,89 @@ fn draw_sprites(dot_size: Size) -> List<Color> {
   pixels
 }
 
+fn Patch.new(bounds: Bounds, cell: Cell) -> Patch {
+  (width, height) = (bounds.right - bounds.left, bounds.bottom - bounds.top)
+  Patch {
+    x: bounds.left,
+    y: bounds.top,
+    width,
+    height,
+    cells: List.filled(width * height + 2 * margin, cell),
+  }
+}
+
+inline fn Patch.row(self, y: Size) -> edit [Cell] { @cells[margin..].chunk(y, @width) }
+
 fn opening(show: Show) -> Patch {
-  (width, height) = (show.wall.width, show.wall.height)
-  var cells = List.filled(width * height, no_disc)
+  var patch =
+    Patch(Bounds { left: 0, top: 0, right: show.wall.width, bottom: show.wall.height }, no_disc)
   for panel in show.wall.panels {
     for y in panel.y..panel.y + panel.height {
+      edit cells = patch.row(y)
       for x in panel.x..panel.x + panel.width {
-        cells[y * width + x] = if show.start.dots_at(x, y, 1) == 1 {
-          bright_pose
-        } else {
-          dark_pose
-        }
+        cells[x] = if show.start.dots_at(x, y, 1) == 1 { bright_pose } else { dark_pose }
       }
     }
   }
 
-  Patch { x: 0, y: 0, width, height, cells }
+  patch
 }
 
 // The picture at time 0 is left out, since that's the opening.
 pub fn Camera.film(self, clip: Clip) -> List<Picture> {
   first = max(clip.from.round_up(picture_time), picture_time)
-  var strokes = List<Stroke>()
-  strokes.reserve(2 * clip.volleys.pulses.size)
-  drawings = List.filled_by(clip.volleys.count(), index => {
-    @draw(clip.volleys.starts[index], clip.volleys.pulses_of(index), edit strokes)
-  })
-
+  drawings = clip.volleys.map(volley => @draw(volley))
   gif.images(
     (clip.to.round_up(picture_time) - first) / picture_time,
     index => {
-      patch = try @movement(drawings, strokes, first + index * picture_time)
+      patch = try @movement(drawings, first + index * picture_time)
       (@area(patch), patch)
     },
     (patch, y, edit row) => @paint(patch, y, edit row),
   )
 }
 
-// Adds a volley's strokes, which then serve every picture that it's in.
-simd fn Camera.draw(self, start: Duration, pulses: [Pulse], edit strokes: List<Stroke>) -> Drawing {
-  first = strokes.size
-  var bounds = Bounds {}
-  for pulse in pulses {
+simd fn Camera.draw(self, volley: Volley) -> Drawing {
+  count = volley.pulses.sum(pulse => {
+    halves = Int(u32.wrap(pulse.columns) != 0) + Int(pulse.columns >> stroke_width != 0)
+    halves * pulse.rows.count_ones()
+  })
+
+  // The list is filled from both ends.
+  var strokes = List.filled(count, Stroke(0)), dark_count = 0, bright_from = count
+  for pulse in volley.pulses {
     tile = @tiles[pulse.tile]
-    bounds = bounds.joined(Bounds {
-      left: tile.x + pulse.columns.trailing_zeros(),
-      top: tile.y + pulse.rows.trailing_zeros(),
-      right: tile.x + pulse.columns.bit_width(),
-      bottom: tile.y + pulse.rows.bit_width(),
-    })
-
-    var x = tile.x + pulse.columns.trailing_zeros()
-    var discs = pulse.columns >> pulse.columns.trailing_zeros()
+    (height, is_bright) = (pulse.rows.count_ones(), Int(pulse.face is :bright))
+    var corner = (u64(u16(tile.y)) << 48) | (u64(u16(tile.x)) << 32), discs = pulse.columns
     while discs != 0 {
-      matrix.each_one(pulse.rows, down => {
-        strokes.push(Stroke {
-          x: u16(x),
-          y: u16(tile.y + down),
-          discs: u32.wrap(discs),
-          face: pulse.face,
+      if u32.wrap(discs) != 0 {
+        bright_from -= height * is_bright
+        var at = dark_count + (bright_from - dark_count) * is_bright
+        dark_count += height * (1 - is_bright)
+        matrix.each_one(pulse.rows, down => {
+          strokes[at] = (corner + (u64(down) << 48)) | u32.wrap(discs)
+          at += 1
         })
-      })
+      }
 
-      (x, discs) = (x + stroke_width, discs >> stroke_width)
+      (corner, discs) = (corner + (stroke_width << 32), discs >> stroke_width)
     }
   }
 
-  Drawing { start, first, end: strokes.size, bounds }
+  Drawing { start: volley.start, bounds: bounds_of(strokes), strokes, dark_count }
+}
+
+simd fn bounds_of(strokes: [Stroke]) -> Bounds {
+  simd512.enable()
+  var left = Int.max_value(), top = Int.max_value(), right = 0, bottom = 0
+  for stroke in strokes {
+    left = min(left, stroke_x(stroke) + stroke.trailing_zeros())
+    top = min(top, stroke_y(stroke))
+    right = max(right, stroke_x(stroke) + (stroke & 0xffff_ffff).bit_width())
+    bottom = max(bottom, stroke_y(stroke) + 1)
+  }
+
+  Bounds { left, top, right, bottom }
 }
 
 inline fn Bounds.joined(self, other: Bounds) -> Bounds {
@@ -199,35 +221,29 @@ inline fn Bounds.joined(self, other: Bounds) -> Bounds {
 }
 
 // Returns the discs whose pose has changed since the picture before, if there are any.
-fn Camera.movement(self, drawings: [Drawing], strokes: [Stroke], time: Duration) -> Patch? {
+fn Camera.movement(self, drawings: [Drawing], time: Duration) -> Patch? {
   var bounds = Bounds {}
   @each_move(drawings, time, (drawing, _) => { bounds = bounds.joined(drawing.bounds) })
   if bounds.right == 0 { return none }
+  var patch = Patch(bounds, unchanged)
+  @each_move(drawings, time, (drawing, steps) => {
+    patch.pose(drawing.strokes[..drawing.dark_count], bright_pose - steps)
+    patch.pose(drawing.strokes[drawing.dark_count..], steps)
+  })
 
-  (width, height) = (bounds.right - bounds.left, bounds.bottom - bounds.top)
-  cells = List.filled(width * height + stroke_width, unchanged)
-  var patch = Patch { x: bounds.left, y: bounds.top, width, height, cells }
-  @each_move(
-    drawings,
-    time,
-    (drawing, steps) => patch.pose(strokes[drawing.first..drawing.end], steps),
-  )
   patch
 }
 
-// Shows the strokes' discs that many steps into their turn.
-simd fn Patch.pose(edit self, strokes: [Stroke], steps: Pose) {
+simd fn Patch.pose(edit self, strokes: [Stroke], pose: Pose) {
   simd512.enable()
   width = Int(u16(@width))
-  corner = Int(u16(@y)) * width + @x
-  poses: [Pose; 2] = [bright_pose - steps, steps]
+  corner = Int(u16(@y)) * width + @x - margin
   edit all = @cells[..]
   for stroke in strokes {
-    at = Int(stroke.y) * width + stroke.x - corner
-    pose = poses[Int(stroke.face)]
+    at = stroke_y(stroke) * width + stroke_x(stroke) - corner
     edit cells = all[at..at + stroke_width]
     for k in 0..stroke_width {
-      cells[k] = if stroke.discs & (u32(1) << k) != 0 { pose } else { cells[k] }
+      cells[k] = if u32.wrap(stroke) & (u32(1) << k) != 0 { pose } else { cells[k] }
     }
   }
 }
@@ -270,7 +286,7 @@ simd fn Camera.paint(self, patch: Patch, y: Size, edit row: [Color]) {
   require row.size == patch.width * @dot_size
 
   size = @dot_size
-  (cells, line) = (patch.cells.chunk(y / size, patch.width), y % size)
+  (cells, line) = (patch.row(y / size), y % size)
   if size == 1 and cells.size >= 32 {
     colors = @by_pixel[0]
     each_vector(cells.size, x => {

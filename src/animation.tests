@@ -93,19 +93,13 @@ test "a GIF can be up to 65,535 pixels each way" {
 test "a row of any length is painted with its cells' sprites, at any size" {
   (size, width) = (each(1, 2, 3, 17), each(1, 31, 32, 77))
   camera = Camera(row_show("#", 1ms, 1ms).show.wall, size)
-  patch = Patch {
-    x: 0,
-    y: 0,
-    width,
-    height: 1,
-    cells: List.filled_by(width, x => Cell(x * 7 % 15)),
-  }
-
+  var patch = Patch(Bounds { left: 0, top: 0, right: width, bottom: 1 }, unchanged)
+  for x, edit cell in patch.row(0) { cell = Cell(x * 7 % 15) }
   var row = List.filled(width * size, gif.clear)
   for y in 0..size {
     camera.paint(patch, y, edit row)
     for x, color in row {
-      expect color == camera.sprites[(Int(patch.cells[x / size]) * size + y) * size + x % size]
+      expect color == camera.sprites[(Int(patch.row(0)[x / size]) * size + y) * size + x % size]
     }
   }
 }

@@ -42,7 +42,7 @@ const most_early = 4ms
 pub const cuts = Cuts {
   lookback: most_early + 1ms,
   step: 1us,
-  longest: 120ms,
+  longest: 240ms,
   enough_pulses: 1 << 18,
 }
 
@@ -155,16 +155,15 @@ fn Microphone.earliest(self, start: Duration) -> Size { sample_at(start + @turn)
 pub fn Microphone.taps(self, clip: Clip) -> Taps {
   limit = clip.length.map(sample_at) else Int.max_value()
   (first, end) = (min(@earliest(clip.from), limit), min(@earliest(clip.to), limit))
-  var lanes = List.filled(end - first + 2 * Int(@spread) + 1, [F32(0); 16]), checks = List<Size>()
+  var lanes = List.filled(end - first + 2 * Int(@spread) + 1, [F32(0); 16])
   var landings = Landings {}
-  for index, start in clip.volleys.starts {
-    earliest = @earliest(start)
-    if index >= clip.first_new() { checks.push(earliest) }
-    at = Size.of(earliest + @spread - first) else continue
-    @tap(clip.volleys.pulses_of(index), edit landings, edit lanes[at..=at + @spread])
+  for volley in clip.volleys {
+    at = Size.of(@earliest(volley.start) + @spread - first) else continue
+    @tap(volley.pulses, edit landings, edit lanes[at..=at + @spread])
   }
 
   lanes.truncate(end - first + @spread)
+  checks: List<Size> = clip.new_volleys().map(volley => @earliest(volley.start))
   Taps { first, margin: @spread, lanes, checks }
 }
 

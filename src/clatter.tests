@@ -122,7 +122,7 @@ test "once the loudness is known, the rest of the show doesn't change it" (seed:
   staged = random_show(seed)
   (wall, whole) = (staged.show.wall, staged.summary())
   var player = Player(staged.show)
-  while player.advance((index, edit picture) => staged.load(index, edit picture)) {
+  while player.advance((index, edit picture) => staged.load(index, edit picture)) is not none {
     if is_loudness_known(wall, player.summary) {
       expect overlapping(wall, player.summary) == overlapping(wall, whole)
     }

@@ -25,9 +25,9 @@ test "clips follow each other, and each has the volleys of its time" (
 
     seen = volleys.filter(volley => time - cuts.lookback <= volley.1[0].start < clip.to)
     expect clip.frames == seen.filter(volley => volley.1[0].start >= time).map(volley => volley.0)
-    expect clip.volleys.count() == seen.size
-    for index, start in clip.volleys.starts {
-      expect referee.fired(staged.show.wall, start, clip.volleys.pulses_of(index)) == seen[index].1
+    expect clip.volleys.size == seen.size
+    for index, volley in clip.volleys {
+      expect referee.fired(staged.show.wall, volley.start, volley.pulses) == seen[index].1
     }
 
     time = clip.to

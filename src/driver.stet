@@ -8,7 +8,7 @@ import ./bitmap { Bitmap }
 import ./matrix { Block, Shape, block_height, block_width, one_block }
 import ./queue { Queue }
 import ./tile { Tile, tiles_of }
-import ./volley { Pulse, Volleys }
+import ./volley { Firing, Pulse, Volley }
 import ./units { Microamps }
 import ./wall { Panel, Wall, Wiring }
 
@@ -69,8 +69,7 @@ pub type Driver {
   batch: Batch = Batch(),
   picked: List<u32>,  // Scratch space for a list of panels.
   queue: Queue,
-  recent: Volleys = Volleys(),
-  rested: Size = 0,  // How many of those have come to rest.
+  turning: Deque<Volley> = Deque(),  // Oldest first, which is the order that they come to rest in.
 }
   claim every method { @limit == old @limit and @coil == old @coil }
 
@@ -174,8 +173,8 @@ pub simd fn Driver.aim(edit self, frame: Bitmap) {
 }
 
 // Fires as many pulses as the supply can feed, puts them in `volley`, and waits for them to end.
-// If every unsent dot is still turning, the volley is empty and no time passes.
-pub simd fn Driver.fire(edit self, edit volley: List<Pulse>) {
+// If every unsent dot is still turning, the volley is empty, no time passes and the result is none.
+pub simd fn Driver.fire(edit self, edit volley: List<Pulse>) -> ignorable Volley? {
   tested claim volley.sum(coils_on) * @coil <= @limit
 
   simd512.enable()
@@ -210,35 +209,32 @@ pub simd fn Driver.fire(edit self, edit volley: List<Pulse>) {
     }
   }
 
-  if volley.is_empty() { return }
+  if volley.is_empty() { return none }
 
   // These go back only now, so that no panel fires twice at once.
   @queue.push_all(picked[..unfinished], panel => backlogs[panel].work())
   @unsent -= @limit / @coil - spare
-  @recent.push(@now, volley)
+  fired = Frozen.of(Firing { start: @now, pulses: volley })
+  @turning.push_back(fired)
   @still_from = @now + @turn
   @wait_until(@now + @pulse)
+  fired
 }
 
 // Returns when the next disc comes to rest, if any is turning.
-pub fn Driver.next_rest(self) -> Duration? { (try @recent.starts.get(@rested)) + @turn }
+pub fn Driver.next_rest(self) -> Duration? { (try @turning.first()).start + @turn }
 
 // A time that has passed means no wait.
 pub fn Driver.wait_until(edit self, time: Duration) {
   @now = max(@now, time)
-  while @next_rest() is some(rest) and rest <= @now {
-    @settle(@rested)
-    @rested += 1
+  while @next_rest() is some(rest) and rest <= @now and @turning.pop_front() is some(volley) {
+    @settle(volley.pulses)
   }
-
-  // Removing volleys moves those that are left, so it waits until they're few.
-  if 4 * @rested > 3 * @recent.count() { @recent.remove_first(replace(edit @rested, 0)) }
 }
 
-// Notes that the discs of a recent volley have come to rest, which may give their panels work.
-simd fn Driver.settle(edit self, volley: Size) {
+// Notes that the discs of a volley have come to rest, which may give their panels work.
+simd fn Driver.settle(edit self, pulses: [Pulse]) {
   simd512.enable()
-  pulses = @recent.pulses_of(volley)
   edit blocks = @blocks[..]
   if @packed_wirings is not none {
     enqueue(edit @queue, edit @backlogs, edit @picked, pulses.size, index => {

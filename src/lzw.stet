@@ -135,8 +135,9 @@ inline fn Stream.step(edit self, color: Color, edit matched: Int, edit next_code
   @ended[next_code] = u16(matched)
   matched = @longer[slot]
   has_ended = u64(matched) < 16
-  @longer[slot] = u16(if has_ended { next_code } else { matched })
+  entry = if has_ended { next_code } else { matched }
   next_code += Int(has_ended)
+  @longer[slot] = u16(entry)
 }
 
 inline fn Stream.note(edit self, at: Int, matched: Int, next_code: Int) {

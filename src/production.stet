@@ -31,7 +31,8 @@ pub fn Production.whole_summary(edit self) -> Summary { @rehearse_until(_ => fal
 fn Production.rehearse_until(edit self, is_enough: fn(Summary) -> Bool) -> Summary {
   if @summary is some(summary) { return summary }
   var player = Player(@show), cursor = Cursor()
-  while player.advance((index, edit picture) => load(@frames, edit cursor, index, edit picture)) {
+  while player.advance((index, edit picture) => load(@frames, edit cursor, index, edit picture))
+      is not none {
     if is_enough(player.summary) { return player.summary }
   }
 

@@ -13,7 +13,7 @@ import ./wall { Wall }
 pub const header = "start_us,frame,panel,face,rows,columns\n"
 
 // A clip's lines should fit in the cache.
-pub const cuts = Cuts { lookback: 0s, step: 1us, longest: 1h, enough_pulses: 8192 }
+pub const cuts = Cuts { lookback: 0s, step: 1us, longest: 1h, enough_pulses: 16_384 }
 
 // Up to 31 bytes of text. The last byte says how many.
 type Piece = [u8; 32]
@@ -66,10 +66,10 @@ pub fn Lister.new(wall: Wall) -> Lister {
 type Page { bytes: List<u8>, size: Size = 0 }
 
 pub fn Lister.lines(self, clip: Clip) -> List<u8> {
-  var page = Page { bytes: List.filled(usual_line * clip.volleys.pulses.size + line_room, u8(0)) }
-  for number, frame in clip.frames {
-    index = clip.first_new() + number
-    @add_volley(frame, clip.volleys.starts[index], clip.volleys.pulses_of(index), edit page)
+  count = clip.new_volleys().sum(volley => volley.pulses.size)
+  var page = Page { bytes: List.filled(usual_line * count + line_room, u8(0)) }
+  for index, volley in clip.new_volleys() {
+    @add_volley(clip.frames[index], volley.start, volley.pulses, edit page)
   }
 
   page.bytes.truncate(page.size)

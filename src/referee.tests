@@ -27,8 +27,8 @@ pub fn Staged.load(self, index: Size, edit picture: Bitmap) { picture = copy @fr
 // Returns each volley with the index of its frame, and the show's summary.
 pub fn Staged.play(self) -> (List<(Int, List<Fired>)>, Summary) {
   var player = Player(@show), volleys = List<(Int, List<Fired>)>()
-  while player.advance((index, edit picture) => @load(index, edit picture)) {
-    volleys.push((player.frame(), fired(@show.wall, player.start, player.volley)))
+  while player.advance((index, edit picture) => @load(index, edit picture)) is some(volley) {
+    volleys.push((player.frame(), fired(@show.wall, volley.start, volley.pulses)))
   }
 
   (volleys, player.summary)

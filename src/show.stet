@@ -5,7 +5,7 @@
 // one that's due, but never past a marked one.
 import ./bitmap { Bitmap }
 import ./driver { Driver }
-import ./volley { Pulse }
+import ./volley { Pulse, Volley }
 import ./wall { Wall }
 
 // Frames in 1,000 seconds, so that a rate such as 29.97 is exact.
@@ -53,8 +53,7 @@ type Sending { cutoff: Duration? }
 pub type Player {
   pub readonly show: Show,
   pub readonly summary: Summary = Summary {},  // So far. It gets its length when the show is over.
-  pub readonly start: Duration = 0s,           // When the latest volley was fired.
-  pub readonly volley: List<Pulse> = [],
+  pulses: List<Pulse> = [],                    // Scratch space for the driver.
   driver: Driver,
   picture: Bitmap,
   sending: Sending? = none,
@@ -78,10 +77,10 @@ pub fn Player.new(show: Show) -> Player {
 // Returns the index of the frame that's being sent, or is next.
 pub fn Player.frame(self) -> Size { @summary.outcomes.size }
 
-// Fires the next volley, or returns false if the show is over. `load` is given the index of a
+// Fires the next volley, or returns none if the show is over. `load` is given the index of a
 // frame, and replaces a picture with it.
-pub fn Player.advance<E>(edit self, load: fn(Size, edit Bitmap) fails E) -> Bool {
-  tested claim if succeeds and not result { @summary.outcomes.size == @show.frame_count() }
+pub fn Player.advance<E>(edit self, load: fn(Size, edit Bitmap) fails E) -> Volley? {
+  tested claim if succeeds and result is none { @summary.outcomes.size == @show.frame_count() }
 
   while @frame() < @show.frame_count() {
     sending = @sending else {
@@ -94,8 +93,8 @@ pub fn Player.advance<E>(edit self, load: fn(Size, edit Bitmap) fails E) -> Bool
       @end_frame(:sent(@driver.now))
     } else if sending.cutoff is some(time) and time <= @driver.now {
       @end_frame(:skipped)
-    } else if @fire() {
-      return true
+    } else if @fire() is some(volley) {
+      return volley
     } else {
       rest = @driver.next_rest() else panic("only a turning disc can hold up an unsent dot")
       @driver.wait_until(min(rest, sending.cutoff else rest))
@@ -103,7 +102,7 @@ pub fn Player.advance<E>(edit self, load: fn(Size, edit Bitmap) fails E) -> Bool
   }
 
   @summary.length = max(@show.due(@show.frame_count()), @end_of_hold())
-  false
+  none
 }
 
 // Waits for the next frame, skips any that it has to, and aims the driver.
@@ -137,14 +136,12 @@ fn Player.end_frame(edit self, outcome: Outcome) {
   @sending = none
 }
 
-// Returns false if every unsent dot is still turning.
-fn Player.fire(edit self) -> Bool {
-  (start, unsent) = (@driver.now, @driver.unsent)
-  @driver.fire(edit @volley)
-  if @volley.is_empty() { return false }
-  @start = start
-  @summary.count(@volley.size, unsent - @driver.unsent)
-  true
+// Returns none if every unsent dot is still turning.
+fn Player.fire(edit self) -> Volley? {
+  unsent = @driver.unsent
+  volley = try @driver.fire(edit @pulses)
+  @summary.count(volley.pulses.size, unsent - @driver.unsent)
+  volley
 }
 
 fn Player.end_of_hold(self) -> Duration { max(@driver.now, @driver.still_from) + @show.hold }
