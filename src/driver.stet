@@ -185,7 +185,7 @@ pub simd fn Driver.fire(edit self, edit volley: List<Pulse>) -> ignorable Volley
   edit picked = @picked[..]
   while spare > 0 and not @queue.is_empty() {
     // However large their pulses turn out to be, there's power for this many panels.
-    sure = min(spare / @strongest, batch.capacity)
+    sure = min(min(spare / @strongest, @queue.size), batch.capacity)
     if sure >= smallest_batch and @packed_wirings is some(wirings) {
       edit blocks = @blocks[..]
       edit batch_of_panels = @batch

@@ -12,7 +12,7 @@ pub type Queue {
   next: List<u32>,
   tails: [u32; level_count] = heads,
   occupied: u64 = 0,
-  size: Size = 0,
+  pub readonly size: Size = 0,
   shift: Int where 0 <= it < 64 = 0,
 }
 

@@ -23,3 +23,18 @@ for panels in ["28x16 repeat 68x68 dots 8", "1904x1088 dots 64"]:
     totals, power = report.splitlines()[:2]
     assert totals.endswith(" 0 skipped") and power.startswith(f"{changes:,} flips"), report
     assert float(power.split()[-3].rstrip("A")) <= 4000, report
+
+# Frames are left in a file but held from a pipe, and a stream is written unlike a file. Neither
+# that nor the number of cores may change a byte.
+with open("wall", "w") as file:
+    file.write("limit 4000A\ncoil 250mA\npulse 1ms\nturn 70ms\npanel 28x16 repeat 68x68 dots 8\n")
+play = [os.environ["PROGRAM"], "wall", "-", "--fps", "5"]
+with open("noise.pbm", "rb") as file:
+    outputs = "--gif out.gif --wav out.wav --pulses out.pulses".split()
+    report = subprocess.check_output([*play, *outputs], stdin=file, timeout=120)
+
+noise = open("noise.pbm", "rb").read()
+for kind in ["gif", "wav", "pulses"]:
+    command, one_core = [*play, f"--{kind}", "/dev/stdout"], {**os.environ, "STET_CORES": "1"}
+    streamed = subprocess.check_output(command, input=noise, env=one_core, timeout=120)
+    assert streamed == open(f"out.{kind}", "rb").read() + report, kind
