@@ -4,7 +4,7 @@
 // Choosing one pulse is a long chain of steps that each wait for the last. Here a step is done for
 // every panel before the next begins, which lets them overlap, and the arithmetic use vectors.
 import ./matrix { Block, Face, block_height, block_width }
-import ./volley { Pulse }
+import ./volley { Pulse, coils_on }
 import ./wall { Wiring }
 
 pub const capacity = 256
@@ -13,6 +13,10 @@ pub const capacity = 256
 pub type PackedWiring = u32
 
 pub fn pack(wiring: Wiring) -> PackedWiring {
+  claim result >> 16 <= wiring.dots
+    and (result >> 8) & 0xff <= wiring.rows
+    and result & 0xff <= wiring.columns
+
   dots = u32(min(wiring.dots, block_width * block_height))
   rows = u32(min(wiring.rows, block_height))
   columns = u32(min(min(wiring.columns, wiring.dots), block_width))
@@ -40,6 +44,7 @@ pub inline fn Batch.add(edit self, index: Size, panel: u32, block: Block) {
 
 // Of the first `added` panels, each that has a dot ready adds its pulse to `volley`, and is passed
 // to `sent` with its number of dots. `blocks` and `wirings` have an item for each of the wall's.
+// Returns the number of dots in all.
 pub inline fn Batch.fire(
   edit self,
   added: Size,
@@ -47,23 +52,38 @@ pub inline fn Batch.fire(
   wirings: [PackedWiring],
   edit volley: List<Pulse>,
   sent: fn(u32, Int),
-) {
+) -> Int {
+  claim volley.sum(coils_on) == (old volley).sum(coils_on) + result
+  claim volley.size >= (old volley).size
+  claim every i in (old volley).size..volley.size { is_legal(volley[i], old blocks, wirings) }
+
   count = @find_first_rows(added, blocks, wirings)
   @trim_columns(count)
   @find_waiting_rows(count, blocks)
+  spec waiting = @rows
   @trim_rows(count)
-  volley.grow_by(count, Pulse { rows: 0, columns: 0, tile: 0, face: :dark })
-  edit pulses = volley.last_items(count)
+  var total = 0
   for i in 0..count {
+    invariant volley.sum(coils_on) == (old volley).sum(coils_on) + total
+    invariant volley.size == (old volley).size + i
+    invariant every j in (old volley).size..volley.size { is_legal(volley[j], old blocks, wirings) }
+
     face: Face = if @other_faces[i] == 0 { :bright } else { :dark }
-    (panel, rows, columns) = (@panels[i], u16.wrap(@rows[i]), @columns[i])
-    pulses[i] = Pulse { rows, columns, tile: panel, face }
+    (panel, rows, columns) = (@panels[i], u16(@rows[i]), @columns[i])
+    proof fewer_rows_are_harmless((old blocks).chunk(panel, 1), waiting[i], rows, columns, face)
+    pulse = Pulse { rows, columns, tile: panel, face }
+    prove pulse.rows.count_ones() == @rows[i].count_ones()
+      and pulse.columns.count_ones() == columns.count_ones()
+    prove is_legal(pulse, old blocks, wirings)
+    volley.push(pulse)
+    total += @dot_counts[i]
     edit block = blocks[panel]
     matrix.flip(edit block.sent, rows, columns)
     matrix.flip(edit block.turning, rows, columns)
   }
 
   for i in 0..count { sent(@panels[i], @dot_counts[i]) }
+  total
 }
 
 // Leaves each first row's ready dots in `columns`, and its target in `other_faces`.
@@ -74,10 +94,17 @@ inline fn Batch.find_first_rows(
   wirings: [PackedWiring],
 ) -> Size {
   require added <= capacity, wirings.size == blocks.size
+  claim result <= added
+  claim every j in 0..result {
+    @panels[j] < blocks.size and @wirings[j] == wirings[@panels[j]]
+  }
 
   var count = 0
   for index in 0..added {
     invariant 0 <= count <= index
+    invariant every j in 0..count {
+      @panels[j] < blocks.size and @wirings[j] == wirings[@panels[j]]
+    }
 
     // A panel with nothing ready gets its last row, and is then overwritten.
     (panel, rows) = (@added[index], @ready_rows[index])
@@ -92,8 +119,17 @@ inline fn Batch.find_first_rows(
 
 inline fn Batch.trim_columns(edit self, count: Size) {
   require count <= capacity
+  claim every j in 0..count {
+    @columns[j].count_ones() <= @wirings[j] & 0xff
+      and (@other_faces[j] == 0 or @other_faces[j] == u32.max_value())
+  }
 
   for i in 0..count.round_up(16) {
+    invariant every j in 0..i {
+      @columns[j].count_ones() <= @wirings[j] & 0xff
+        and (@other_faces[j] == 0 or @other_faces[j] == u32.max_value())
+    }
+
     to_bright = @columns[i] & @other_faces[i]
     @other_faces[i] = if to_bright != 0 { 0 } else { u32.max_value() }
     @columns[i] =
@@ -103,24 +139,58 @@ inline fn Batch.trim_columns(edit self, count: Size) {
 
 inline fn Batch.find_waiting_rows(edit self, count: Size, blocks: [Block]) {
   require count <= capacity
+  claim every j in 0..count {
+    @panels[j] < blocks.size
+      and rows_wait(blocks[@panels[j]], @rows[j], @columns[j], @other_faces[j])
+  }
 
   for i in 0..count {
+    invariant every j in 0..i {
+      @panels[j] < blocks.size
+        and rows_wait(blocks[@panels[j]], @rows[j], @columns[j], @other_faces[j])
+    }
+
     @rows[i] = blocks[@panels[i]].waiting_rows(@columns[i], @other_faces[i])
   }
 }
 
 inline fn Batch.trim_rows(edit self, count: Size) {
   require count <= capacity
+  claim every j in 0..count {
+    @rows[j] & ~(old @rows)[j] == 0
+      and @rows[j].count_ones() <= (@wirings[j] >> 8) & 0xff
+      and @dot_counts[j] == @rows[j].count_ones() * @columns[j].count_ones()
+      and @dot_counts[j] <= @wirings[j] >> 16
+  }
 
   for i in 0..count.round_up(16) {
+    invariant every j in 0..i {
+      @rows[j] & ~(old @rows)[j] == 0
+        and @rows[j].count_ones() <= (@wirings[j] >> 8) & 0xff
+        and @dot_counts[j] == @rows[j].count_ones() * @columns[j].count_ones()
+        and @dot_counts[j] <= @wirings[j] >> 16
+    }
+
+    invariant every j in i..capacity { @rows[j] == (old @rows)[j] }
+
     (dots, most) = (@wirings[i] >> 16, (@wirings[i] >> 8) & 0xff)
     width = u32(@columns[i].count_ones())
-    @rows[i] = longest_start(@rows[i], height => (height <= most) & (height * width <= dots))
+    @rows[i] = first_rows(@rows[i], most, width, dots)
     @dot_counts[i] = width * u32(@rows[i].count_ones())
   }
 }
 
+inline fn first_rows(rows: u32, most: u32, width: u32, dots: u32) -> u32 {
+  require width <= 32
+  claim result & ~rows == 0
+  claim result.count_ones() <= most and result.count_ones() * width <= dots
+
+  longest_start(rows, height => (height <= most) & (height * width <= dots))
+}
+
 inline fn lowest_ones(bits: u32, most: u32) -> u32 {
+  claim result.count_ones() <= most
+
   if u32(bits.count_ones()) <= most { bits } else { longest_start(bits, count => count <= most) }
 }
 
@@ -133,4 +203,38 @@ inline fn longest_start(bits: u32, fits: fn(u32) -> Bool) -> u32 {
   }
 
   bits & mask
+}
+
+// The pulse is harmless, and within its panel's wiring.
+spec fn is_legal(pulse: Pulse, blocks: [Block], wirings: [PackedWiring]) -> Bool {
+  pulse.tile < blocks.size
+    and pulse.tile < wirings.size
+    and matrix.is_harmless(pulse.lines(), blocks.chunk(pulse.tile, 1), matrix.one_block)
+    and pulse.columns.count_ones() <= wirings[pulse.tile] & 0xff
+    and pulse.rows.count_ones() <= (wirings[pulse.tile] >> 8) & 0xff
+    and coils_on(pulse) <= wirings[pulse.tile] >> 16
+}
+
+spec fn rows_wait(block: Block, rows: u32, columns: u32, other_face: u32) -> Bool {
+  every y in 0..16 {
+    if matrix.has(rows, y) { block.all_wait(columns, y, other_face) }
+  }
+}
+
+proof fn fewer_rows_are_harmless(
+  blocks: [Block],
+  waiting: u32,
+  rows: u16,
+  columns: u32,
+  face: Face,
+) {
+  require blocks.size == 1, u32(rows) & ~waiting == 0
+  require rows_wait(blocks[0], waiting, columns, face.opposite_row())
+  claim matrix.is_harmless(matrix.Lines { rows, columns, face }, blocks, matrix.one_block)
+
+  prove every y in 0..64 {
+    if matrix.has(rows, y) { y < 16 and matrix.has(waiting, y) }
+  } by bits
+
+  matrix.rows_are_harmless(matrix.Lines { rows, columns, face }, blocks, matrix.one_block)
 }

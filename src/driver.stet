@@ -8,7 +8,7 @@ import ./bitmap { Bitmap }
 import ./matrix { Block, Shape, block_height, block_width, one_block }
 import ./queue { Queue }
 import ./tile { Tile, tiles_of }
-import ./volley { Firing, Pulse, Volley }
+import ./volley { Firing, Pulse, Volley, coils_on }
 import ./units { Microamps }
 import ./wall { Panel, Wall, Wiring }
 
@@ -175,15 +175,18 @@ pub simd fn Driver.aim(edit self, frame: Bitmap) {
 // Fires as many pulses as the supply can feed, puts them in `volley`, and waits for them to end.
 // If every unsent dot is still turning, the volley is empty, no time passes and the result is none.
 pub simd fn Driver.fire(edit self, edit volley: List<Pulse>) -> ignorable Volley? {
-  tested claim volley.sum(coils_on) * @coil <= @limit
+  claim volley.sum(coils_on) * @coil <= @limit
+  claim if result is some(fired) { fired.pulses == volley }
 
   simd512.enable()
   volley.clear()
-  var spare = @limit / @coil
+  var spare: Size = @limit / @coil
   var unfinished = 0
   edit backlogs = @backlogs[..]
   edit picked = @picked[..]
   while spare > 0 and not @queue.is_empty() {
+    invariant volley.sum(coils_on) + spare == @limit / @coil
+
     // However large their pulses turn out to be, there's power for this many panels.
     sure = min(min(spare / @strongest, @queue.size), batch.capacity)
     if sure >= smallest_batch and @packed_wirings is some(wirings) {
@@ -194,8 +197,7 @@ pub simd fn Driver.fire(edit self, edit volley: List<Pulse>) -> ignorable Volley
         batch_of_panels.add(turn, panel, blocks[panel])
       })
 
-      batch_of_panels.fire(count, edit blocks, wirings, edit volley, (panel, dots) => {
-        spare -= dots
+      spare -= batch_of_panels.fire(count, edit blocks, wirings, edit volley, (panel, dots) => {
         picked[unfinished] = panel
         unfinished += Int(backlogs[panel].lessen(dots))
       })
@@ -292,8 +294,8 @@ inline fn pulse_panel(
   edit blocks: [Block],
   spare: Int,
 ) -> Pulse? {
-  tested claim if result is some(pulse) { pulse.lines().dot_count() <= spare }
-  tested claim if result is some(pulse) { matrix.is_within(pulse.lines(), panel.wiring) }
+  claim if result is some(pulse) { pulse.lines().dot_count() <= spare }
+  claim if result is some(pulse) { matrix.is_within(pulse.lines(), panel.wiring) }
 
   block = panel.only_block else return pulse_large_panel(edit panel, edit grids, edit blocks, spare)
   Pulse(
@@ -333,7 +335,7 @@ inline fn pulse_matrix(
   wiring: Wiring,
   spare: Int,
 ) -> matrix.Lines? {
-  tested claim if result is some(lines) { matrix.is_harmless(lines, old blocks, shape) }
+  claim if result is some(lines) { matrix.is_harmless(lines, old blocks, shape) }
 
   lines = try matrix.choose(blocks, shape, wiring, spare)
   matrix.each_block(edit blocks, shape, lines, (edit block, rows, columns) => {
@@ -343,5 +345,3 @@ inline fn pulse_matrix(
 
   lines
 }
-
-spec fn coils_on(pulse: Pulse) -> Int { pulse.rows.count_ones() * pulse.columns.count_ones() }

@@ -11,6 +11,11 @@ import ./wall { Wiring }
 
 pub type Face = dark | bright
 
+// Returns a whole row of the other face.
+pub inline fn Face.opposite_row(self) -> u32 {
+  if self is :bright { 0 } else { u32.max_value() }
+}
+
 pub const block_width = 32
 pub const block_height = 16
 
@@ -41,11 +46,17 @@ pub inline fn Block.change_count(self) -> Size {
 // Returns the dots of a row that can be pulsed now.
 pub inline fn Block.ready(self, y: Lane16) -> u32 { (@target[y] ^ @sent[y]) & ~@turning[y] }
 
-pub inline fn Block.ready_rows(self) -> u16 { bitmask_x16(y => @ready(y) != 0) }
+pub inline fn Block.ready_rows(self) -> u16 {
+  claim every y in 0..16 { has(result, y) == (@ready(y) != 0) }
+
+  bitmask_x16(y => @ready(y) != 0)
+}
 
 // Returns the rows in which all of the columns are waiting for one face. `other_face` is a whole
 // row of the opposite one.
 pub inline fn Block.waiting_rows(self, columns: u32, other_face: u32) -> u16 {
+  claim every y in 0..16 { has(result, y) == @all_wait(columns, y, other_face) }
+
   bitmask_x16(y => columns & ~(@ready(y) & (@target[y] ^ other_face)) == 0)
 }
 
@@ -64,12 +75,10 @@ pub inline fn flip(edit dots: [u32; block_height], rows: u16, columns: u32) {
 // way, a picture never takes more pulses than it would a row at a time.
 pub inline fn choose(blocks: [Block], shape: Shape, wiring: Wiring, spare: Int) -> Lines? {
   require blocks.size == shape.across * shape.down, spare >= 1
-  tested claim if result is some(lines) { is_harmless(lines, blocks, shape) }
-  tested claim if result is some(lines) {
-    is_within(lines, wiring) and 1 <= lines.dot_count() <= spare
-  }
+  claim if result is some(lines) { is_harmless(lines, blocks, shape) }
+  claim if result is some(lines) { is_within(lines, wiring) and 1 <= lines.dot_count() <= spare }
 
-  tested claim if result is none {
+  claim if result is none {
     every block in blocks {
       every y in 0..16 { block.ready(y) == 0 }
     }
@@ -78,16 +87,47 @@ pub inline fn choose(blocks: [Block], shape: Shape, wiring: Wiring, spare: Int) 
   (top, y) = try first_ready_row(blocks, shape)
   (face, ready) = next_face(blocks.chunk(top, shape.across), y)
   most_dots = min(wiring.dots, spare)
+  prove ready.count_ones() >= 1
   columns = lowest_ones(ready, min(wiring.columns, most_dots))
 
-  var rows = u64(0), room = min(wiring.rows, most_dots / columns.count_ones())
+  proof fewer_still_wait(blocks.chunk(top, shape.across), ready, columns, y, face)
+
+  most_rows = min(wiring.rows, most_dots / columns.count_ones())
+  var rows = u64(0), room = most_rows
   for band in top..shape.down {
-    chosen = first_rows(waiting_rows(blocks.chunk(band, shape.across), columns, face), room)
-    rows |= u64(chosen) << (block_height * band)
+    invariant room >= 0 and rows.count_ones() + room == most_rows
+    invariant band == top or rows.count_ones() >= 1
+    invariant band == 4 or rows >> (16 * band) == 0
+    invariant every row in 0..64 {
+      if has(rows, row) {
+        row < 16 * band
+          and band_waits(blocks.chunk(row / 16, shape.across), columns, row % 16, face)
+      }
+    }
+
+    waiting = waiting_rows(blocks.chunk(band, shape.across), columns, face)
+    prove if band == top { has(waiting, y) }
+    prove if has(waiting, y) { waiting.count_ones() >= 1 } by bits
+    chosen = first_rows(waiting, room)
+    rows = with_band(rows, band, chosen)
     room -= chosen.count_ones()
   }
 
+  proof rows_are_harmless(Lines { rows, columns, face }, blocks, shape)
   Lines { rows, columns, face }
+}
+
+// Adds a band's rows to those of the bands above it.
+inline fn with_band(above: u64, band: Size, rows: u16) -> u64 {
+  require band < 4
+  proved require above >> (16 * band) == 0
+  claim result.count_ones() == above.count_ones() + rows.count_ones() by { cases band }
+  claim band == 3 or result >> (16 * band + 16) == 0 by { cases band }
+  claim every y in 0..64 {
+    has(result, y) == (has(above, y) or y / 16 == band and has(rows, y % 16))
+  } by bits
+
+  above | (u64(rows) << (block_height * band))
 }
 
 // Calls `visit` for each block, with its part of the lines' rows and columns.
@@ -113,9 +153,24 @@ pub inline fn each_block(
 
 // Returns the band of the first row that has a dot ready, and its place in that band.
 inline fn first_ready_row(blocks: [Block], shape: Shape) -> (Size, Lane16)? {
+  require blocks.size == shape.across * shape.down
+  claim if result is none {
+    every block in blocks {
+      every y in 0..16 { block.ready(y) == 0 }
+    }
+  }
+
+  claim if result is some((band, y)) {
+    band < shape.down and any block in blocks.chunk(band, shape.across) { block.ready(y) != 0 }
+  }
+
   for band in 0..shape.down {
-    var rows = u16(0)
-    for block in blocks.chunk(band, shape.across) { rows |= block.ready_rows() }
+    invariant every i in 0..band * shape.across {
+      every y in 0..16 { blocks[i].ready(y) == 0 }
+    }
+
+    var rows = blocks[band * shape.across].ready_rows()
+    if shape.across == 2 { rows |= blocks[2 * band + 1].ready_rows() }
     if rows != 0 { return (band, rows.trailing_zeros()) }
   }
 
@@ -124,10 +179,14 @@ inline fn first_ready_row(blocks: [Block], shape: Shape) -> (Size, Lane16)? {
 
 // Returns the face to pulse a row of a band to, and the dots there that are waiting for it.
 inline fn next_face(band: [Block], y: Lane16) -> (Face, u64) {
-  var ready = u64(0), to_bright = u64(0)
-  for side, block in band {
-    ready |= u64(block.ready(y)) << (block_width * side)
-    to_bright |= u64(block.ready(y) & block.target[y]) << (block_width * side)
+  require 1 <= band.size <= 2
+  claim band_waits(band, result.1, y, result.0)
+  claim if any block in band { block.ready(y) != 0 } { result.1 != 0 }
+
+  var ready = u64(band[0].ready(y)), to_bright = u64(band[0].ready(y) & band[0].target[y])
+  if band.size == 2 {
+    ready |= u64(band[1].ready(y)) << block_width
+    to_bright |= u64(band[1].ready(y) & band[1].target[y]) << block_width
   }
 
   if to_bright != 0 { (:bright, to_bright) } else { (:dark, ready) }
@@ -135,17 +194,24 @@ inline fn next_face(band: [Block], y: Lane16) -> (Face, u64) {
 
 // Returns the rows of a band in which all of the columns are waiting for `face`.
 inline fn waiting_rows(band: [Block], columns: u64, face: Face) -> u16 {
-  other_face = if face is :bright { 0 } else { u32.max_value() }
-  var rows = u16.max_value()
-  for side, block in band {
-    rows &= block.waiting_rows(u32.wrap(columns >> (block_width * side)), other_face)
+  require 1 <= band.size <= 2
+  claim if band.size == 2 or columns >> 32 == 0 {
+    every y in 0..16 { has(result, y) == band_waits(band, columns, y, face) }
   }
 
-  rows
+  rows = band[0].waiting_rows(u32.wrap(columns), face.opposite_row())
+  if band.size == 1 { return rows }
+  rows & band[1].waiting_rows(u32(columns >> block_width), face.opposite_row())
 }
 
 // Keeps the first `count` of a band's rows.
 inline fn first_rows(rows: u16, count: Size) -> u16 {
+  claim every y in 0..16 {
+    if has(result, y) { has(rows, y) }
+  } by bits
+
+  claim result.count_ones() == min(rows.count_ones(), count) by bits
+
   most = u16(min(count, block_height))
   rows & bitmask_x16(y => u16((rows & (u16.max_value() >> (15 - y))).count_ones()) <= most)
 }
@@ -204,4 +270,96 @@ pub spec fn is_within(lines: Lines, wiring: Wiring) -> Bool {
     and lines.rows.count_ones() * lines.columns.count_ones() <= wiring.dots
 }
 
-spec fn has(bits: u64, at: Int) -> Bool { 0 <= at < 64 and (bits >> at) & 1 == 1 }
+pub spec fn has(bits: u64, at: Int) -> Bool { 0 <= at < 64 and (bits >> at) & 1 == 1 }
+
+// The code asks whether several columns are waiting at once. The rest ties that to the rules.
+pub spec fn Block.all_wait(self, columns: u32, y: Lane16, other_face: u32) -> Bool {
+  columns & ~(@ready(y) & (@target[y] ^ other_face)) == 0
+}
+
+spec fn band_waits(band: [Block], columns: u64, y: Lane16, face: Face) -> Bool {
+  band.size >= 1
+    and band[0].all_wait(u32.wrap(columns), y, face.opposite_row())
+    and if band.size == 1 {
+      columns >> 32 == 0
+    } else {
+      band[1].all_wait(u32(columns >> 32), y, face.opposite_row())
+    }
+}
+
+proof fn each_dot_waits(block: Block, columns: u32, y: Lane16, face: Face) {
+  require block.all_wait(columns, y, face.opposite_row())
+  claim every x in 0..32 {
+    if has(columns, x) { is_waiting(block, x, y, face) }
+  } by bits
+}
+
+proof fn fewer_still_wait(band: [Block], all: u64, fewer: u64, y: Lane16, face: Face) {
+  require band_waits(band, all, y, face), fewer & ~all == 0
+  claim band_waits(band, fewer, y, face)
+
+  prove u32.wrap(fewer) & ~u32.wrap(all) == 0 and u32(fewer >> 32) & ~u32(all >> 32) == 0 by bits
+  prove if all >> 32 == 0 { fewer >> 32 == 0 } by bits
+
+  subsets_nest(
+    u32.wrap(fewer),
+    u32.wrap(all),
+    band[0].ready(y) & (band[0].target[y] ^ face.opposite_row()),
+  )
+  if band.size > 1 {
+    subsets_nest(
+      u32(fewer >> 32),
+      u32(all >> 32),
+      band[1].ready(y) & (band[1].target[y] ^ face.opposite_row()),
+    )
+  }
+}
+
+proof fn subsets_nest(inner: u32, middle: u32, outer: u32) {
+  require inner & ~middle == 0, middle & ~outer == 0
+  claim inner & ~outer == 0 by bits
+}
+
+proof fn row_is_harmless(blocks: [Block], shape: Shape, columns: u64, y: Int, face: Face) {
+  require blocks.size == shape.across * shape.down, 0 <= y < 16 * shape.down
+  require band_waits(blocks.chunk(y / 16, shape.across), columns, y % 16, face)
+  claim every x in 0..64 {
+    if has(columns, x) {
+      x / 32 < shape.across
+        and is_waiting(blocks[y / 16 * shape.across + x / 32], x % 32, y % 16, face)
+    }
+  }
+
+  prove every x in 0..32 { has(columns, x) == has(u32.wrap(columns), x) } by bits
+  prove every x in 32..64 { has(columns, x) == has(u32(columns >> 32), x - 32) } by bits
+
+  each_dot_waits(blocks[y / 16 * shape.across], u32.wrap(columns), y % 16, face)
+  if shape.across == 2 {
+    each_dot_waits(blocks[y / 16 * 2 + 1], u32(columns >> 32), y % 16, face)
+  }
+}
+
+pub proof fn rows_are_harmless(lines: Lines, blocks: [Block], shape: Shape) {
+  require blocks.size == shape.across * shape.down
+  require every y in 0..64 {
+    if has(lines.rows, y) {
+      y < 16 * shape.down
+        and band_waits(blocks.chunk(y / 16, shape.across), lines.columns, y % 16, lines.face)
+    }
+  }
+
+  claim is_harmless(lines, blocks, shape)
+
+  prove every y in 0..64 {
+    if has(lines.rows, y) {
+      every x in 0..64 {
+        if has(lines.columns, x) {
+          x / 32 < shape.across
+            and is_waiting(blocks[y / 16 * shape.across + x / 32], x % 32, y % 16, lines.face)
+        }
+      }
+    }
+  } by {
+    row_is_harmless(blocks, shape, lines.columns, y, lines.face)
+  }
+}

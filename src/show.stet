@@ -60,12 +60,10 @@ pub type Player {
   next_mark: Size,
   held_until: Duration = 0s,
 }
-  tested claim @frame() <= @next_mark <= @show.frame_count()
-  tested claim every i in @frame()..@next_mark { not @show.is_marked[i] }
-  tested claim if @sending is some(sending) and sending.cutoff is not none {
-    @show.may_skip(@frame())
-  }
-  tested claim every i, outcome in @summary.outcomes {
+  claim @frame() <= @next_mark <= @show.frame_count()
+  claim every i in @frame()..@next_mark { not @show.is_marked[i] }
+  claim if @sending is some(sending) and sending.cutoff is not none { @show.may_skip(@frame()) }
+  claim every i, outcome in @summary.outcomes {
     if outcome is :skipped { @show.may_skip(i) }
   }
 
@@ -80,7 +78,7 @@ pub fn Player.frame(self) -> Size { @summary.outcomes.size }
 // Fires the next volley, or returns none if the show is over. `load` is given the index of a
 // frame, and replaces a picture with it.
 pub fn Player.advance<E>(edit self, load: fn(Size, edit Bitmap) fails E) -> Volley? {
-  tested claim if succeeds and result is none { @summary.outcomes.size == @show.frame_count() }
+  claim if succeeds and result is none { @summary.outcomes.size == @show.frame_count() }
 
   while @frame() < @show.frame_count() {
     sending = @sending else {

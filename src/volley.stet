@@ -11,6 +11,8 @@ pub inline fn Pulse.new(tile: u32, lines: Lines) -> Pulse {
 
 pub inline fn Pulse.lines(self) -> Lines { Lines { rows: @rows, columns: @columns, face: @face } }
 
+pub spec fn coils_on(pulse: Pulse) -> Int { pulse.rows.count_ones() * pulse.columns.count_ones() }
+
 // The driver and the clips that have a volley share one copy of it.
 pub type Volley = Frozen<Firing>
 
