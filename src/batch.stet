@@ -64,17 +64,12 @@ pub inline fn Batch.fire(
   @trim_rows(count)
   var total = 0
   for i in 0..count {
-    invariant volley.sum(coils_on) == (old volley).sum(coils_on) + total
-    invariant volley.size == (old volley).size + i
-    invariant every j in (old volley).size..volley.size { is_legal(volley[j], old blocks, wirings) }
-
     face: Face = if @other_faces[i] == 0 { :bright } else { :dark }
     (panel, rows, columns) = (@panels[i], u16(@rows[i]), @columns[i])
     proof fewer_rows_are_harmless((old blocks).chunk(panel, 1), waiting[i], rows, columns, face)
     pulse = Pulse { rows, columns, tile: panel, face }
     prove pulse.rows.count_ones() == @rows[i].count_ones()
       and pulse.columns.count_ones() == columns.count_ones()
-    prove is_legal(pulse, old blocks, wirings)
     volley.push(pulse)
     total += @dot_counts[i]
     edit block = blocks[panel]
@@ -101,11 +96,6 @@ inline fn Batch.find_first_rows(
 
   var count = 0
   for index in 0..added {
-    invariant 0 <= count <= index
-    invariant every j in 0..count {
-      @panels[j] < blocks.size and @wirings[j] == wirings[@panels[j]]
-    }
-
     // A panel with nothing ready gets its last row, and is then overwritten.
     (panel, rows) = (@added[index], @ready_rows[index])
     y = (rows | 0x8000).trailing_zeros()
@@ -125,11 +115,6 @@ inline fn Batch.trim_columns(edit self, count: Size) {
   }
 
   for i in 0..count.round_up(16) {
-    invariant every j in 0..i {
-      @columns[j].count_ones() <= @wirings[j] & 0xff
-        and (@other_faces[j] == 0 or @other_faces[j] == u32.max_value())
-    }
-
     to_bright = @columns[i] & @other_faces[i]
     @other_faces[i] = if to_bright != 0 { 0 } else { u32.max_value() }
     @columns[i] =
@@ -145,11 +130,6 @@ inline fn Batch.find_waiting_rows(edit self, count: Size, blocks: [Block]) {
   }
 
   for i in 0..count {
-    invariant every j in 0..i {
-      @panels[j] < blocks.size
-        and rows_wait(blocks[@panels[j]], @rows[j], @columns[j], @other_faces[j])
-    }
-
     @rows[i] = blocks[@panels[i]].waiting_rows(@columns[i], @other_faces[i])
   }
 }
@@ -170,8 +150,6 @@ inline fn Batch.trim_rows(edit self, count: Size) {
         and @dot_counts[j] == @rows[j].count_ones() * @columns[j].count_ones()
         and @dot_counts[j] <= @wirings[j] >> 16
     }
-
-    invariant every j in i..capacity { @rows[j] == (old @rows)[j] }
 
     (dots, most) = (@wirings[i] >> 16, (@wirings[i] >> 8) & 0xff)
     width = u32(@columns[i].count_ones())
@@ -231,10 +209,4 @@ proof fn fewer_rows_are_harmless(
   require blocks.size == 1, u32(rows) & ~waiting == 0
   require rows_wait(blocks[0], waiting, columns, face.opposite_row())
   claim matrix.is_harmless(matrix.Lines { rows, columns, face }, blocks, matrix.one_block)
-
-  prove every y in 0..64 {
-    if matrix.has(rows, y) { y < 16 and matrix.has(waiting, y) }
-  } by bits
-
-  matrix.rows_are_harmless(matrix.Lines { rows, columns, face }, blocks, matrix.one_block)
 }

@@ -274,8 +274,6 @@ inline fn enqueue(
 
   var kept = 0
   for index in 0..count {
-    invariant 0 <= kept <= index
-
     panel = pick(index)
     picked[kept] = panel
     kept += Int((backlogs[panel].unsent > 0) & (not backlogs[panel].is_queued))

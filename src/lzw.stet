@@ -115,6 +115,7 @@ inline fn run_in_step(edit streams: Streams, count: Int) {
   var matched1: Int = streams[1].matched, next1: Int = streams[1].next_code
   var matched2: Int = streams[2].matched, next2: Int = streams[2].next_code
   for i in 0..count {
+    // Each pixel makes at most one code, so these keep every index in range with no test.
     invariant first_free_code <= next0 <= code_limit + 1 - (count - i)
     invariant first_free_code <= next1 <= code_limit + 1 - (count - i)
     invariant first_free_code <= next2 <= code_limit + 1 - (count - i)

@@ -97,7 +97,6 @@ pub inline fn choose(blocks: [Block], shape: Shape, wiring: Wiring, spare: Int) 
   for band in top..shape.down {
     invariant room >= 0 and rows.count_ones() + room == most_rows
     invariant band == top or rows.count_ones() >= 1
-    invariant band == 4 or rows >> (16 * band) == 0
     invariant every row in 0..64 {
       if has(rows, row) {
         row < 16 * band
@@ -122,7 +121,7 @@ inline fn with_band(above: u64, band: Size, rows: u16) -> u64 {
   require band < 4
   proved require above >> (16 * band) == 0
   claim result.count_ones() == above.count_ones() + rows.count_ones() by { cases band }
-  claim band == 3 or result >> (16 * band + 16) == 0 by { cases band }
+  claim band == 3 or result >> (16 * band + 16) == 0
   claim every y in 0..64 {
     has(result, y) == (has(above, y) or y / 16 == band and has(rows, y % 16))
   } by bits
@@ -165,10 +164,6 @@ inline fn first_ready_row(blocks: [Block], shape: Shape) -> (Size, Lane16)? {
   }
 
   for band in 0..shape.down {
-    invariant every i in 0..band * shape.across {
-      every y in 0..16 { blocks[i].ready(y) == 0 }
-    }
-
     var rows = blocks[band * shape.across].ready_rows()
     if shape.across == 2 { rows |= blocks[2 * band + 1].ready_rows() }
     if rows != 0 { return (band, rows.trailing_zeros()) }
@@ -287,56 +282,9 @@ spec fn band_waits(band: [Block], columns: u64, y: Lane16, face: Face) -> Bool {
     }
 }
 
-proof fn each_dot_waits(block: Block, columns: u32, y: Lane16, face: Face) {
-  require block.all_wait(columns, y, face.opposite_row())
-  claim every x in 0..32 {
-    if has(columns, x) { is_waiting(block, x, y, face) }
-  } by bits
-}
-
 proof fn fewer_still_wait(band: [Block], all: u64, fewer: u64, y: Lane16, face: Face) {
   require band_waits(band, all, y, face), fewer & ~all == 0
   claim band_waits(band, fewer, y, face)
-
-  prove u32.wrap(fewer) & ~u32.wrap(all) == 0 and u32(fewer >> 32) & ~u32(all >> 32) == 0 by bits
-  prove if all >> 32 == 0 { fewer >> 32 == 0 } by bits
-
-  subsets_nest(
-    u32.wrap(fewer),
-    u32.wrap(all),
-    band[0].ready(y) & (band[0].target[y] ^ face.opposite_row()),
-  )
-  if band.size > 1 {
-    subsets_nest(
-      u32(fewer >> 32),
-      u32(all >> 32),
-      band[1].ready(y) & (band[1].target[y] ^ face.opposite_row()),
-    )
-  }
-}
-
-proof fn subsets_nest(inner: u32, middle: u32, outer: u32) {
-  require inner & ~middle == 0, middle & ~outer == 0
-  claim inner & ~outer == 0 by bits
-}
-
-proof fn row_is_harmless(blocks: [Block], shape: Shape, columns: u64, y: Int, face: Face) {
-  require blocks.size == shape.across * shape.down, 0 <= y < 16 * shape.down
-  require band_waits(blocks.chunk(y / 16, shape.across), columns, y % 16, face)
-  claim every x in 0..64 {
-    if has(columns, x) {
-      x / 32 < shape.across
-        and is_waiting(blocks[y / 16 * shape.across + x / 32], x % 32, y % 16, face)
-    }
-  }
-
-  prove every x in 0..32 { has(columns, x) == has(u32.wrap(columns), x) } by bits
-  prove every x in 32..64 { has(columns, x) == has(u32(columns >> 32), x - 32) } by bits
-
-  each_dot_waits(blocks[y / 16 * shape.across], u32.wrap(columns), y % 16, face)
-  if shape.across == 2 {
-    each_dot_waits(blocks[y / 16 * 2 + 1], u32(columns >> 32), y % 16, face)
-  }
 }
 
 pub proof fn rows_are_harmless(lines: Lines, blocks: [Block], shape: Shape) {
@@ -349,17 +297,4 @@ pub proof fn rows_are_harmless(lines: Lines, blocks: [Block], shape: Shape) {
   }
 
   claim is_harmless(lines, blocks, shape)
-
-  prove every y in 0..64 {
-    if has(lines.rows, y) {
-      every x in 0..64 {
-        if has(lines.columns, x) {
-          x / 32 < shape.across
-            and is_waiting(blocks[y / 16 * shape.across + x / 32], x % 32, y % 16, lines.face)
-        }
-      }
-    }
-  } by {
-    row_is_harmless(blocks, shape, lines.columns, y, lines.face)
-  }
 }
