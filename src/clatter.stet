@@ -2,7 +2,6 @@
 //
 // A click is a tap on a few of the wall's resonances, which then ring down together. So it takes a
 // few additions, and the rest of the work doesn't grow with the number of discs.
-import hint
 import masks
 import math { tau }
 import cpu/simd512
@@ -225,7 +224,6 @@ inline fn list_discs(row: Disc, columns: u64, edit discs: [Disc]) {
 simd fn Landings.land(edit self, count: Size, sides: [(F32, F32)], edit samples: [Lanes]) {
   require count <= room, 1 <= samples.size <= 256
 
-  hint.no_inline()
   simd512.enable()
   spread = u32(samples.size - 1)
   for i in 0..count.round_up(16) { @voices[i] = voice_of(@discs[i]) }

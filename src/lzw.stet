@@ -4,7 +4,6 @@
 // A pixel's lookup has to wait for the last one's, and whether it ends a string can't be predicted.
 // So three images are compressed in step, by a loop with no branch. It stops only for one of them
 // to pass over a long run of clear pixels, to start its codes afresh or to get more pixels.
-import hint
 import masks { bitmask_x64 }
 import cpu/simd512
 import ./matrix { each_one }
@@ -224,7 +223,6 @@ inline fn Stream.list_run(edit self, code: Code) {
 }
 
 fn Stream.start_afresh(edit self, edit out: BitWriter) {
-  hint.no_inline()
   @write_codes(@next_code, edit out)
   out.add([reset_code], 12)
   @forget_codes()

@@ -2,7 +2,6 @@
 //
 // A line is put together from pieces of text that were made beforehand. Each is copied as one
 // vector, whatever its length, and the next piece overwrites the excess.
-import hint
 import ./clip { Clip, Cuts }
 import ./matrix
 import ./tile { tiles_of }
@@ -118,7 +117,6 @@ inline fn put_lines(edit line: [u8], at: Int, lines: u64, first: Size, usual_byt
 }
 
 fn put_any_lines(edit line: [u8], at: Int, lines: u64, first: Size) -> Int {
-  hint.no_inline()
   var end = at
   if first == 0 {
     for i, byte in lines.le_bytes() { end = put(edit line, end, line_numbers[i][byte]) }
