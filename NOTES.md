@@ -36,4 +36,7 @@
 - The sound is scaled to the show's busiest moment, so loudness can't be compared between shows.
 - Before anything is written, a show is refused if its GIF would be over 65,535 pixels either way,
   its WAV over 4 GB, or an output would replace an input or another output.
-- The same inputs always give the same outputs.
+- If an output can't be written, those before it are still saved, in the order GIF, WAV, pulses.
+- Files of raw frames are checked first, and read again as they're played. If one changes in
+  between, the run stops as for bad input, and saves no file that it hadn't finished.
+- The same inputs always give the same outputs, on any number of cores.

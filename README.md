@@ -57,16 +57,29 @@ frame goes ahead while discs still turn, except on those discs. A wall that's be
 frame that it has begun, and then jumps to the newest that's due, but never past a marked one. An
 ordinary frame is dropped half done if a marked one falls due, and counts as skipped.
 
-On a wall of two million dots and 4,624 panels, a minute of moving shapes takes 1.2 s to plan, and
-4 s with its GIF, on four cores. Ten seconds of pure noise take 2 s and 7 s.
+## Speed
+
+`bench/run.sh tmp/main` plays five minutes of lettering, shapes, dithered video and wipes on 448x256
+dots, which takes 16.5 million pulses. On four cores with AVX-512:
+
+| Output | Time | Memory |
+|-|-|-|
+| The report alone | 0.26 s | 4 MB |
+| With the GIF and the WAV (441 MB) | 1.3 s | 35 MB |
+| With the pulses (622 MB) | 0.45 s | 20 MB |
+
+Planning is quickest if no panel is over 32 dots wide or 16 high. Raw frames are read from their
+files as they're played. Plain or tiny ones, and those from a pipe, are held at a bit for each dot.
 
 ## What's proved
 
 - A pulse crosses only dots that are wrong, at rest and meant to get its face, going by the
-  planner's record of the wall. Keeping that record is only tested: loading each frame, noting each
-  flip, and noting when a disc comes to rest.
-- The pulses that are fired together draw no more than the limit, and each fits its panel's wiring.
-  It's only tested that they end before the next begin, and that a panel fires one at a time.
+  planner's record of the wall. Keeping that record is only tested: which part of it is which
+  panel's, loading each frame, noting each flip, and noting when a disc comes to rest.
+- Each pulse fits the wiring that the planner has on record for its panel.
+- The pulses that are fired together draw no more than the limit. Where many panels' pulses are
+  chosen at once, that's because their total is checked on every call. It's only tested that they
+  end before the next begin, and that a panel fires one at a time.
 - A marked frame, or the last, is never skipped. It's only tested that it then comes to rest
   complete, is held, and is in the GIF.
 
@@ -74,5 +87,6 @@ On a wall of two million dots and 4,624 panels, a minute of moving shapes takes 
 
 A plain wall that works a dot at a time referees random shows, pulse by pulse. Every picture of
 their GIFs is decoded and compared with a plain drawing, and their sound is checked for clicks at
-the landings and silence between. Reading the inputs, the report and the list of pulses are tested by
+the landings and silence between. The planner, the GIF's compression, the sound and the lines of CSV
+each have to agree exactly with a plain version. Reading the inputs and the report are tested by
 examples, and scripts run the demo and a wall of two million dots.
