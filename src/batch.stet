@@ -5,22 +5,37 @@
 // every panel before the next begins, which lets them overlap, and the arithmetic use vectors.
 import ./matrix { Block, Face, block_height, block_width }
 import ./volley { Pulse, coils_on }
-import ./wall { Wiring }
+import ./wall { Panel, Wiring }
 
 pub const capacity = 256
 
 // A block's wiring in one lane: its dots in the top half, and then a byte of rows and of columns.
-pub type PackedWiring = u32
+type PackedWiring = u32
 
-pub fn pack(wiring: Wiring) -> PackedWiring {
-  claim result >> 16 <= wiring.dots
-    and (result >> 8) & 0xff <= wiring.rows
-    and result & 0xff <= wiring.columns
+// The wiring of each of a wall's panels.
+pub type Wirings { packed: List<PackedWiring>, pub readonly panels: ProofOnly<List<Panel>> }
+  claim @packed.size == @panels.size
+    and every i, panel in @panels { is_safe_for(@packed[i], panel) }
 
-  dots = u32(min(wiring.dots, block_width * block_height))
-  rows = u32(min(wiring.rows, block_height))
-  columns = u32(min(min(wiring.columns, wiring.dots), block_width))
+pub fn Wirings.new(panels: [Panel]) -> Wirings {
+  claim result.panels == panels
+
+  Wirings { packed: panels.map(pack), panels: proof_only(panels) }
+}
+
+fn pack(panel: Panel) -> PackedWiring {
+  claim is_safe_for(result, panel)
+
+  dots = u32(min(panel.largest_pulse(), block_width * block_height))
+  rows = u32(min(panel.wiring.rows, block_height))
+  columns = u32(min(min(panel.wiring.columns, dots), block_width))
   (dots << 16) | (rows << 8) | columns
+}
+
+spec fn is_safe_for(packed: PackedWiring, panel: Panel) -> Bool {
+  packed >> 16 <= panel.largest_pulse()
+    and (packed >> 8) & 0xff <= panel.wiring.rows
+    and packed & 0xff <= panel.wiring.columns
 }
 
 // Scratch space. The first two arrays have an item for each panel that was added, and the rest for
@@ -49,21 +64,27 @@ pub inline fn Batch.fire(
   edit self,
   added: Size,
   edit blocks: [Block],
-  wirings: [PackedWiring],
+  wirings: Wirings,
   edit volley: List<Pulse>,
   sent: fn(u32, Int),
 ) -> Int {
   claim volley.sum(coils_on) == (old volley).sum(coils_on) + result
-  claim volley.size >= (old volley).size
+  claim (old volley).size <= volley.size <= (old volley).size + added
+  claim every most: Size {
+    if wirings.panels.all(panel => panel.largest_pulse() <= most) { result <= added * most }
+  }
+
   claim every i in (old volley).size..volley.size { is_legal(volley[i], old blocks, wirings) }
 
-  count = @find_first_rows(added, blocks, wirings)
+  count = @find_first_rows(added, blocks, wirings.packed)
   @trim_columns(count)
   @find_waiting_rows(count, blocks)
   spec waiting = @rows
   @trim_rows(count)
   var total = 0
   for i in 0..count {
+    invariant total == @dot_counts[..i].sum(dots => Int(dots))
+
     face: Face = if @other_faces[i] == 0 { :bright } else { :dark }
     (panel, rows, columns) = (@panels[i], u16(@rows[i]), @columns[i])
     proof fewer_rows_are_harmless((old blocks).chunk(panel, 1), waiting[i], rows, columns, face)
@@ -75,6 +96,12 @@ pub inline fn Batch.fire(
     edit block = blocks[panel]
     matrix.flip(edit block.sent, rows, columns)
     matrix.flip(edit block.turning, rows, columns)
+  }
+
+  prove every most: Size {
+    if wirings.panels.all(panel => panel.largest_pulse() <= most) { total <= count * most }
+  } by {
+    sum_bounds(@dot_counts[..count], dots => Int(dots), 0, most)
   }
 
   for i in 0..count { sent(@panels[i], @dot_counts[i]) }
@@ -184,13 +211,11 @@ inline fn longest_start(bits: u32, fits: fn(u32) -> Bool) -> u32 {
 }
 
 // The pulse is harmless, and within its panel's wiring.
-spec fn is_legal(pulse: Pulse, blocks: [Block], wirings: [PackedWiring]) -> Bool {
+spec fn is_legal(pulse: Pulse, blocks: [Block], wirings: Wirings) -> Bool {
   pulse.tile < blocks.size
-    and pulse.tile < wirings.size
+    and pulse.tile < wirings.panels.size
     and matrix.is_harmless(pulse.lines(), blocks.chunk(pulse.tile, 1), matrix.one_block)
-    and pulse.columns.count_ones() <= wirings[pulse.tile] & 0xff
-    and pulse.rows.count_ones() <= (wirings[pulse.tile] >> 8) & 0xff
-    and coils_on(pulse) <= wirings[pulse.tile] >> 16
+    and matrix.is_within(pulse.lines(), wirings.panels[pulse.tile].wiring)
 }
 
 spec fn rows_wait(block: Block, rows: u32, columns: u32, other_face: u32) -> Bool {

@@ -3,14 +3,14 @@
 // The panels fire in volleys. Each gives at most one pulse to a volley, and a volley is over before
 // the next begins, so the wall's current is just that of one volley.
 import cpu/simd512
-import ./batch { Batch, PackedWiring }
+import ./batch { Batch, Wirings }
 import ./bitmap { Bitmap }
 import ./matrix { Block, Shape, block_height, block_width, one_block }
 import ./queue { Queue }
 import ./tile { Tile, tiles_of }
 import ./volley { Firing, Pulse, Volley, coils_on }
 import ./units { Microamps }
-import ./wall { Panel, Wall, Wiring }
+import ./wall { Wall, Wiring }
 
 const smallest_batch = 8  // Fewer panels than this are quicker one at a time.
 
@@ -63,14 +63,17 @@ pub type Driver {
   places: List<Place>,  // One for each block.
   grids: List<Grid>,    // One for each tile.
   panels: List<PanelState>,
-  backlogs: List<Backlog>,              // One for each panel.
-  strongest: Size,                      // The most dots that any panel can pulse.
-  packed_wirings: List<PackedWiring>?,  // One for each panel, if each is a single block.
+  backlogs: List<Backlog>,   // One for each panel.
+  strongest: Size,           // The most dots that any panel can pulse.
+  packed_wirings: Wirings?,  // None unless each panel is a single block.
   batch: Batch = Batch(),
   picked: List<u32>,  // Scratch space for a list of panels.
   queue: Queue,
   turning: Deque<Volley> = Deque(),  // Oldest first, which is the order that they come to rest in.
 }
+  claim if @packed_wirings is some(wirings) {
+    every panel in wirings.panels { panel.largest_pulse() <= @strongest }
+  }
   claim every method { @limit == old @limit and @coil == old @coil }
 
 // The wall starts at rest, showing `picture`.
@@ -79,7 +82,7 @@ pub fn Driver.new(wall: Wall, picture: Bitmap) -> Driver {
 
   tiles = tiles_of(wall)
   var places = List<Place>(), grids = List<Grid>(), panels = List<PanelState>()
-  strongest = wall.panels.map(largest_pulse).max() else panic("a wall has panels")
+  strongest = wall.panels.map(panel => panel.largest_pulse()).max() else panic("a wall has panels")
   for index, panel in wall.panels {
     (first_tile, first_block) = (u32(grids.size), u32(places.size))
     while tiles.get(grids.size) is some(tile) and tile.panel == index {
@@ -98,11 +101,7 @@ pub fn Driver.new(wall: Wall, picture: Bitmap) -> Driver {
   var blocks = List.filled(places.size, Block {})
   load_targets(edit blocks, places, picture)
   for edit block in blocks { block.sent = block.target }
-  packed_wirings = if blocks.size == panels.size {
-    some(panels.map(panel => batch.pack(panel.wiring)))
-  } else {
-    none
-  }
+  packed_wirings = if blocks.size == panels.size { some(Wirings(wall.panels)) } else { none }
 
   Driver {
     pulse: wall.pulse,
@@ -112,7 +111,9 @@ pub fn Driver.new(wall: Wall, picture: Bitmap) -> Driver {
     blocks,
     places,
     grids,
-    backlogs: wall.panels.map(panel => Backlog { slowness: u32(strongest / largest_pulse(panel)) }),
+    backlogs: wall.panels.map(panel => Backlog {
+      slowness: u32(strongest / panel.largest_pulse()),
+    }),
     strongest,
     packed_wirings,
     picked: List.filled(panels.size, u32(0)),
@@ -148,12 +149,6 @@ simd fn load_targets(edit blocks: [Block], places: [Place], frame: Bitmap) {
   }
 }
 
-fn largest_pulse(panel: Panel) -> Size {
-  rows = min(min(panel.wiring.rows, panel.height), 64)
-  columns = min(min(panel.wiring.columns, panel.width), 64)
-  min(panel.wiring.dots, rows * columns)
-}
-
 // Makes `frame` the picture to work toward. Whatever was unsent of the last one is dropped.
 pub simd fn Driver.aim(edit self, frame: Bitmap) {
   simd512.enable()
@@ -180,12 +175,14 @@ pub simd fn Driver.fire(edit self, edit volley: List<Pulse>) -> ignorable Volley
 
   simd512.enable()
   volley.clear()
-  var spare: Size = @limit / @coil
+
+  // As a Size, this would be guarded, and the claim on the limit could rest on that guard.
+  var spare: Int = @limit / @coil
   var unfinished = 0
   edit backlogs = @backlogs[..]
   edit picked = @picked[..]
   while spare > 0 and not @queue.is_empty() {
-    invariant volley.sum(coils_on) + spare == @limit / @coil
+    invariant spare >= 0 and volley.sum(coils_on) + spare == @limit / @coil
 
     // However large their pulses turn out to be, there's power for this many panels.
     sure = min(min(spare / @strongest, @queue.size), batch.capacity)

@@ -9,6 +9,13 @@ pub data Wiring { dots: Count, rows: Count, columns: Count }
 
 pub data Panel { x: Size, y: Size, width: Count, height: Count, wiring: Wiring }
 
+// Returns the most dots that one pulse can reach, which is never more than 64 each way.
+pub fn Panel.largest_pulse(self) -> Count {
+  rows = min(min(@wiring.rows, @height), 64)
+  columns = min(min(@wiring.columns, @width), 64)
+  min(@wiring.dots, rows * columns)
+}
+
 // No two panels overlap. There may be gaps between them, which have no discs.
 pub data Wall {
   width: Size,
