@@ -69,7 +69,7 @@ pub inline fn Batch.fire(
   sent: fn(u32, Int),
 ) -> Int {
   claim volley.sum(coils_on) == (old volley).sum(coils_on) + result
-  claim (old volley).size <= volley.size <= (old volley).size + added
+  claim (old volley).is_prefix_of(volley)
   claim every most: Size {
     if wirings.panels.all(panel => panel.largest_pulse() <= most) { result <= added * most }
   }

@@ -5,27 +5,16 @@
 import cpu/simd512
 import ./batch { Batch, Wirings }
 import ./bitmap { Bitmap }
-import ./matrix { Block, Shape, block_height, block_width, one_block }
+import ./layout { Layout, Place }
+import ./matrix { Block, Shape, one_block }
 import ./queue { Queue }
-import ./tile { Tile, tiles_of }
+import ./rules
+import ./tile { tiles_of }
 import ./volley { Firing, Pulse, Volley, coils_on }
 import ./units { Microamps }
 import ./wall { Wall, Wiring }
 
 const smallest_batch = 8  // Fewer panels than this are quicker one at a time.
-
-// Where a tile's matrix is in the driver's blocks.
-type Grid {
-  panel: u32,
-  first_block: u32,
-  shape: Shape,
-  is_idle: Bool = false,  // True if it's known to have no dot that's ready.
-}
-
-inline fn Grid.size(self) -> Size { @shape.across * @shape.down }
-
-// The dots of the wall that a block stands for.
-type Place { panel: Size, x: Size, y: Size, width: u8, height: u8 }
 
 type PanelState {
   wiring: Wiring,
@@ -33,6 +22,29 @@ type PanelState {
   end_tile: u32,
   current_tile: u32,  // Where the search for a pulse resumes.
   only_block: u32?,   // None if it has several.
+}
+
+// It has the wiring and the tiles of the panel with this index.
+spec fn PanelState.is_for(self, index: Int, wall: Wall, layout: Layout) -> Bool {
+  0 <= index < wall.panels.size
+    and @wiring == wall.panels[index].wiring
+    and @is_valid(layout)
+    and every tile in @first_tile..@end_tile { layout.grids[tile].panel == index }
+}
+
+spec fn PanelState.can_fire(self, pulse: Pulse) -> Bool {
+  @first_tile <= pulse.tile < @end_tile and matrix.is_within(pulse.lines(), @wiring)
+}
+
+spec fn PanelState.is_valid(self, layout: Layout) -> Bool {
+  @first_tile <= @current_tile
+    and (@current_tile < @end_tile or @first_tile == @end_tile)
+    and @end_tile <= layout.grids.size
+    and if @only_block is some(block) {
+      @first_tile < @end_tile
+        and layout.grids[@first_tile].first_block == block
+        and layout.grids[@first_tile].shape == one_block
+    }
 }
 
 // What a panel has left to do. Every pulse touches this, so it's kept small.
@@ -59,9 +71,10 @@ pub type Driver {
   turn: Duration,
   limit: Microamps,
   coil: Microamps,
+  pub readonly wall: ProofOnly<Wall>,
+  pub readonly layout: Layout,
   blocks: List<Block>,
-  places: List<Place>,  // One for each block.
-  grids: List<Grid>,    // One for each tile.
+  is_idle: List<Bool>,  // For each tile, true if it's known to have no dot that's ready.
   panels: List<PanelState>,
   backlogs: List<Backlog>,   // One for each panel.
   strongest: Size,           // The most dots that any panel can pulse.
@@ -71,46 +84,35 @@ pub type Driver {
   queue: Queue,
   turning: Deque<Volley> = Deque(),  // Oldest first, which is the order that they come to rest in.
 }
+  claim @limit == @wall.limit and @coil == @wall.coil
+  claim @blocks.size == @layout.places.size
+  claim every panel in @wall.panels { panel.largest_pulse() <= @strongest }
+  claim every index, panel in @panels { panel.is_for(index, @wall, @layout) }
   claim if @packed_wirings is some(wirings) {
-    every panel in wirings.panels { panel.largest_pulse() <= @strongest }
+    wirings.panels == @wall.panels and @layout.has_block_panels()
   }
-  claim every method { @limit == old @limit and @coil == old @coil }
+  claim every method { @wall == old @wall and @layout == old @layout }
 
 // The wall starts at rest, showing `picture`.
 pub fn Driver.new(wall: Wall, picture: Bitmap) -> Driver {
-  claim result.limit == wall.limit and result.coil == wall.coil
+  claim result.wall == wall and result.layout.tiles == tiles_of(wall)
 
-  tiles = tiles_of(wall)
-  var places = List<Place>(), grids = List<Grid>(), panels = List<PanelState>()
+  layout = Layout(tiles_of(wall))
+  panels = panel_states(wall, layout)
   strongest = wall.panels.map(panel => panel.largest_pulse()).max() else panic("a wall has panels")
-  for index, panel in wall.panels {
-    (first_tile, first_block) = (u32(grids.size), u32(places.size))
-    while tiles.get(grids.size) is some(tile) and tile.panel == index {
-      grids.push(lay_out(tile, edit places))
-    }
-
-    panels.push(PanelState {
-      wiring: panel.wiring,
-      first_tile,
-      end_tile: u32(grids.size),
-      current_tile: first_tile,
-      only_block: if places.size == first_block + 1 { first_block } else { none },
-    })
-  }
-
-  var blocks = List.filled(places.size, Block {})
-  load_targets(edit blocks, places, picture)
+  var blocks = List.filled(layout.places.size, Block {})
+  load_targets(edit blocks, layout.places, picture)
   for edit block in blocks { block.sent = block.target }
-  packed_wirings = if blocks.size == panels.size { some(Wirings(wall.panels)) } else { none }
-
+  packed_wirings = if layout.has_block_panels() { some(Wirings(wall.panels)) } else { none }
   Driver {
     pulse: wall.pulse,
     turn: wall.turn,
     limit: wall.limit,
     coil: wall.coil,
+    wall: proof_only(wall),
+    is_idle: List.filled(layout.grids.size, false),
+    layout,
     blocks,
-    places,
-    grids,
     backlogs: wall.panels.map(panel => Backlog {
       slowness: u32(strongest / panel.largest_pulse()),
     }),
@@ -122,23 +124,33 @@ pub fn Driver.new(wall: Wall, picture: Bitmap) -> Driver {
   }
 }
 
-// Adds the places of a tile's blocks.
-fn lay_out(tile: Tile, edit places: List<Place>) -> Grid {
-  first_block = u32(places.size)
-  for y in 0..tile.height by block_height {
-    for x in 0..tile.width by block_width {
-      (width, height) =
-        (u8(min(tile.width - x, block_width)), u8(min(tile.height - y, block_height)))
-      places.push(Place { panel: tile.panel, x: tile.x + x, y: tile.y + y, width, height })
+fn panel_states(wall: Wall, layout: Layout) -> List<PanelState> {
+  claim every index, state in result { state.is_for(index, wall, layout) }
+
+  var states = List<PanelState>(), end_tile = u32(0)
+  for index, panel in wall.panels {
+    invariant states.size == index and end_tile <= layout.grids.size
+    invariant every i, state in states { state.is_for(i, wall, layout) }
+
+    (first_tile, first) = (end_tile, layout.grids[end_tile])
+    while layout.grids.get(end_tile) is some(grid) and grid.panel == index {
+      invariant first_tile <= end_tile <= layout.grids.size
+      invariant every tile in first_tile..end_tile { layout.grids[tile].panel == index }
+
+      end_tile += 1
     }
+
+    is_one_block = end_tile == first_tile + 1 and first.shape == one_block
+    states.push(PanelState {
+      wiring: panel.wiring,
+      first_tile,
+      end_tile,
+      current_tile: first_tile,
+      only_block: if is_one_block { first.first_block } else { none },
+    })
   }
 
-  shape = Shape {
-    across: tile.width.ceil_div(block_width),
-    down: tile.height.ceil_div(block_height),
-  }
-
-  Grid { panel: u32(tile.panel), first_block, shape }
+  states
 }
 
 simd fn load_targets(edit blocks: [Block], places: [Place], frame: Bitmap) {
@@ -152,12 +164,12 @@ simd fn load_targets(edit blocks: [Block], places: [Place], frame: Bitmap) {
 // Makes `frame` the picture to work toward. Whatever was unsent of the last one is dropped.
 pub simd fn Driver.aim(edit self, frame: Bitmap) {
   simd512.enable()
-  load_targets(edit @blocks, @places, frame)
-  for edit grid in @grids { grid.is_idle = false }
+  load_targets(edit @blocks, @layout.places, frame)
+  @is_idle.fill(false)
   for edit panel in @panels { panel.current_tile = panel.first_tile }
   for edit backlog in @backlogs { (backlog.unsent, backlog.is_queued) = (0, false) }
   for index, block in @blocks {
-    @backlogs[@places[index].panel].unsent += block.change_count()
+    @backlogs[@layout.places[index].panel].unsent += block.change_count()
   }
 
   var most_work = 0
@@ -170,7 +182,8 @@ pub simd fn Driver.aim(edit self, frame: Bitmap) {
 // Fires as many pulses as the supply can feed, puts them in `volley`, and waits for them to end.
 // If every unsent dot is still turning, the volley is empty, no time passes and the result is none.
 pub simd fn Driver.fire(edit self, edit volley: List<Pulse>) -> ignorable Volley? {
-  claim volley.sum(coils_on) * @coil <= @limit
+  claim rules.fits_supply(volley, @wall)
+  claim every pulse in volley { rules.fits_wiring(pulse, @wall, @layout.tiles) }
   claim if result is some(fired) { fired.pulses == volley }
 
   simd512.enable()
@@ -183,6 +196,9 @@ pub simd fn Driver.fire(edit self, edit volley: List<Pulse>) -> ignorable Volley
   edit picked = @picked[..]
   while spare > 0 and not @queue.is_empty() {
     invariant spare >= 0 and volley.sum(coils_on) + spare == @limit / @coil
+    invariant @blocks.size == @layout.places.size
+    invariant every pulse in volley { rules.fits_wiring(pulse, @wall, @layout.tiles) }
+    invariant every index, panel in @panels { panel.is_for(index, @wall, @layout) }
 
     // However large their pulses turn out to be, there's power for this many panels.
     sure = min(min(spare / @strongest, @queue.size), batch.capacity)
@@ -194,13 +210,19 @@ pub simd fn Driver.fire(edit self, edit volley: List<Pulse>) -> ignorable Volley
         batch_of_panels.add(turn, panel, blocks[panel])
       })
 
+      spec before = volley
       spare -= batch_of_panels.fire(count, edit blocks, wirings, edit volley, (panel, dots) => {
         picked[unfinished] = panel
         unfinished += Int(backlogs[panel].lessen(dots))
       })
+
+      prove every i in 0..before.size { volley[i] == before[i] }
+      prove every i in before.size..volley.size { volley[i].tile < @layout.grids.size }
+      prove every i in 0..volley.size { rules.fits_wiring(volley[i], @wall, @layout.tiles) }
     } else if @queue.pop() is some(panel) {
       backlogs[panel].is_queued = false
-      pulse = pulse_panel(edit @panels[panel], edit @grids, edit @blocks, spare) else continue
+      pulse =
+        pulse_panel(edit @panels[panel], edit @is_idle, edit @blocks, @layout, spare) else continue
       volley.push(pulse)
       spare -= pulse.lines().dot_count()
       picked[unfinished] = panel
@@ -245,15 +267,15 @@ simd fn Driver.settle(edit self, pulses: [Pulse]) {
     return
   }
 
-  edit grids = @grids[..]
+  edit is_idle = @is_idle[..]
   enqueue(edit @queue, edit @backlogs, edit @picked, pulses.size, index => {
-    edit grid = grids[pulses[index].tile]
+    grid = @layout.grids[pulses[index].tile]
     edit own = blocks[grid.first_block..][..grid.size()]
     matrix.each_block(edit own, grid.shape, pulses[index].lines(), (edit block, rows, columns) => {
       matrix.flip(edit block.turning, rows, columns)
     })
 
-    grid.is_idle = false
+    is_idle[pulses[index].tile] = false
     grid.panel
   })
 }
@@ -285,14 +307,18 @@ inline fn enqueue(
 // Sends a panel's next pulse, if it has a dot that's ready.
 inline fn pulse_panel(
   edit panel: PanelState,
-  edit grids: [Grid],
+  edit is_idle: [Bool],
   edit blocks: [Block],
+  layout: Layout,
   spare: Int,
 ) -> Pulse? {
-  claim if result is some(pulse) { pulse.lines().dot_count() <= spare }
-  claim if result is some(pulse) { matrix.is_within(pulse.lines(), panel.wiring) }
+  proved require panel.is_valid(layout)
+  claim panel.is_valid(layout)
+    and panel == PanelState { ..old panel, current_tile: panel.current_tile }
+  claim if result is some(pulse) { panel.can_fire(pulse) and coils_on(pulse) <= spare }
 
-  block = panel.only_block else return pulse_large_panel(edit panel, edit grids, edit blocks, spare)
+  block = panel.only_block
+    else return pulse_large_panel(edit panel, edit is_idle, edit blocks, layout, spare)
   Pulse(
     panel.first_tile,
     try pulse_matrix(edit blocks.chunk(block, 1), one_block, panel.wiring, spare),
@@ -301,20 +327,28 @@ inline fn pulse_panel(
 
 simd fn pulse_large_panel(
   edit panel: PanelState,
-  edit grids: [Grid],
+  edit is_idle: [Bool],
   edit blocks: [Block],
+  layout: Layout,
   spare: Int,
 ) -> Pulse? {
+  proved require panel.is_valid(layout)
+  claim panel.is_valid(layout)
+    and panel == PanelState { ..old panel, current_tile: panel.current_tile }
+  claim if result is some(pulse) { panel.can_fire(pulse) and coils_on(pulse) <= spare }
+
   simd512.enable()
   for _ in panel.first_tile..panel.end_tile {
-    edit grid = grids[panel.current_tile]
-    if not grid.is_idle {
+    invariant panel.is_valid(layout)
+
+    if not is_idle[panel.current_tile] {
+      grid = layout.grids[panel.current_tile]
       edit own = blocks[grid.first_block..][..grid.size()]
       if pulse_matrix(edit own, grid.shape, panel.wiring, spare) is some(lines) {
         return Pulse(panel.current_tile, lines)
       }
 
-      grid.is_idle = true
+      is_idle[panel.current_tile] = true
     }
 
     panel.current_tile += 1

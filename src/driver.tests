@@ -17,7 +17,7 @@ fn one_row(width: Size, dots: u64) -> Bitmap {
 fn Driver.fired(edit self) -> List<(Int, Int)> {
   var volley = List<Pulse>()
   @fire(edit volley)
-  volley.map(pulse => (Int(@grids[pulse.tile].panel), pulse.lines().dot_count()))
+  volley.map(pulse => (Int(@layout.grids[pulse.tile].panel), pulse.lines().dot_count()))
 }
 
 test "panels fire together, and the last gets what's left of the supply" {

@@ -1,0 +1,52 @@
+// Says which of the planner's blocks stand for which dots of the wall.
+import ./matrix { Shape, block_height, block_width, one_block }
+import ./tile { Tile }
+
+// Where a tile's matrix is among the blocks.
+pub data Grid { panel: u32, first_block: u32, shape: Shape }
+
+pub inline fn Grid.size(self) -> Size { @shape.across * @shape.down }
+
+// The dots of the wall that a block stands for.
+pub data Place { panel: Size, x: Size, y: Size, width: u8, height: u8 }
+
+pub type Layout {
+  pub readonly tiles: ProofOnly<List<Tile>>,
+  pub readonly grids: List<Grid>,    // One for each tile.
+  pub readonly places: List<Place>,  // One for each block.
+}
+  claim @grids.size == @tiles.size and every i, grid in @grids { grid.panel == @tiles[i].panel }
+
+pub fn Layout.new(tiles: [Tile]) -> Layout {
+  claim result.tiles == tiles
+
+  var grids = List<Grid>(), places = List<Place>()
+  for tile in tiles { grids.push(lay_out(tile, edit places)) }
+  Layout { tiles: proof_only(tiles), grids, places }
+}
+
+// Adds the places of a tile's blocks.
+fn lay_out(tile: Tile, edit places: List<Place>) -> Grid {
+  first_block = u32(places.size)
+  for y in 0..tile.height by block_height {
+    for x in 0..tile.width by block_width {
+      (width, height) =
+        (u8(min(tile.width - x, block_width)), u8(min(tile.height - y, block_height)))
+      places.push(Place { panel: tile.panel, x: tile.x + x, y: tile.y + y, width, height })
+    }
+  }
+
+  shape = Shape {
+    across: tile.width.ceil_div(block_width),
+    down: tile.height.ceil_div(block_height),
+  }
+
+  Grid { panel: u32(tile.panel), first_block, shape }
+}
+
+// Returns true if each panel is a single block, so that it, its tile and its block have one number.
+pub fn Layout.has_block_panels(self) -> Bool {
+  @places.size == @grids.size and every i, grid in @grids {
+    grid.panel == i and grid.first_block == i and grid.shape == one_block
+  }
+}
