@@ -4,6 +4,7 @@
 // Choosing one pulse is a long chain of steps that each wait for the last. Here a step is done for
 // every panel before the next begins, which lets them overlap, and the arithmetic use vectors.
 import ./matrix { Block, Face, block_height, block_width }
+import ./queue { are_distinct, is_drawn_from }
 import ./volley { Pulse, coils_on }
 import ./wall { Panel, Wiring }
 
@@ -38,45 +39,47 @@ spec fn is_safe_for(packed: PackedWiring, panel: Panel) -> Bool {
     and packed & 0xff <= panel.wiring.columns
 }
 
-// Scratch space. The first two arrays have an item for each panel that was added, and the rest for
-// each of those that has a dot ready.
+// Scratch space. The first array has an item for each panel that was offered, and the rest for each
+// of those that has a dot ready.
 pub type Batch {
-  added: [u32; capacity] = [0; capacity],
   ready_rows: [u32; capacity] = [0; capacity],
-  panels: [u32; capacity] = [0; capacity],
+  pub readonly panels: [u32; capacity] = [0; capacity],
   wirings: [PackedWiring; capacity] = [0; capacity],
   other_faces: [u32; capacity] = [0; capacity],  // All ones for a pulse to the dark face, or 0.
   columns: [u32; capacity] = [0; capacity],
   rows: [u32; capacity] = [0; capacity],
-  dot_counts: [u32; capacity] = [0; capacity],
+  pub readonly dot_counts: [u32; capacity] = [0; capacity],
 }
 
 pub fn Batch.new() -> Batch { Batch {} }
 
-pub inline fn Batch.add(edit self, index: Size, panel: u32, block: Block) {
-  (@added[index], @ready_rows[index]) = (panel, block.ready_rows())
-}
-
-// Of the first `added` panels, each that has a dot ready adds its pulse to `volley`, and is passed
-// to `sent` with its number of dots. `blocks` and `wirings` have an item for each of the wall's.
-// Returns the number of dots in all.
+// Each of the offered panels that has a dot ready adds its pulse to `volley`. `blocks` has an item
+// for each of the wall's panels. Returns the number of pulses, and of dots in all.
 pub inline fn Batch.fire(
   edit self,
-  added: Size,
+  offered: [u32],
   edit blocks: [Block],
   wirings: Wirings,
   edit volley: List<Pulse>,
-  sent: fn(u32, Int),
-) -> Int {
-  claim volley.sum(coils_on) == (old volley).sum(coils_on) + result
+) -> (Size, Int) {
+  proved require are_distinct(offered)
+  claim result.0 <= capacity and is_drawn_from(@panels[..result.0], offered)
+  claim volley.size == (old volley).size + result.0
+  claim every i in (old volley).size..volley.size {
+    volley[i].tile == @panels[i - (old volley).size]
+  }
+
+  claim volley.sum(coils_on) == (old volley).sum(coils_on) + result.1
   claim (old volley).is_prefix_of(volley)
   claim every most: Size {
-    if wirings.panels.all(panel => panel.largest_pulse() <= most) { result <= added * most }
+    if wirings.panels.all(panel => panel.largest_pulse() <= most) {
+      result.1 <= offered.size * most
+    }
   }
 
   claim every i in (old volley).size..volley.size { is_legal(volley[i], old blocks, wirings) }
 
-  count = @find_first_rows(added, blocks, wirings.packed)
+  count = @find_first_rows(offered, blocks, wirings.packed)
   @trim_columns(count)
   @find_waiting_rows(count, blocks)
   spec waiting = @rows
@@ -104,27 +107,30 @@ pub inline fn Batch.fire(
     sum_bounds(@dot_counts[..count], dots => Int(dots), 0, most)
   }
 
-  for i in 0..count { sent(@panels[i], @dot_counts[i]) }
-  total
+  (count, total)
 }
 
 // Leaves each first row's ready dots in `columns`, and its target in `other_faces`.
 inline fn Batch.find_first_rows(
   edit self,
-  added: Size,
+  offered: [u32],
   blocks: [Block],
   wirings: [PackedWiring],
 ) -> Size {
-  require added <= capacity, wirings.size == blocks.size
-  claim result <= added
+  require offered.size <= capacity, wirings.size == blocks.size
+  proved require are_distinct(offered)
+  claim result <= offered.size and is_drawn_from(@panels[..result], offered)
   claim every j in 0..result {
     @panels[j] < blocks.size and @wirings[j] == wirings[@panels[j]]
   }
 
+  for index, panel in offered { @ready_rows[index] = blocks[panel].ready_rows() }
   var count = 0
-  for index in 0..added {
+  for index, panel in offered {
+    invariant 0 <= count <= index and is_drawn_from(@panels[..count], offered[..index])
+
     // A panel with nothing ready gets its last row, and is then overwritten.
-    (panel, rows) = (@added[index], @ready_rows[index])
+    rows = @ready_rows[index]
     y = (rows | 0x8000).trailing_zeros()
     (@columns[count], @other_faces[count]) = (blocks[panel].ready(y), blocks[panel].target[y])
     (@panels[count], @wirings[count]) = (panel, wirings[panel])

@@ -7,9 +7,9 @@ import ./batch { Batch, Wirings }
 import ./bitmap { Bitmap }
 import ./layout { Layout, Place }
 import ./matrix { Block, Shape, one_block }
-import ./queue { Queue }
+import ./queue { Queue, are_distinct }
 import ./rules
-import ./tile { tiles_of }
+import ./tile { Tile, tiles_of }
 import ./volley { Firing, Pulse, Volley, coils_on }
 import ./units { Microamps }
 import ./wall { Wall, Wiring }
@@ -49,9 +49,8 @@ spec fn PanelState.is_valid(self, layout: Layout) -> Bool {
 
 // What a panel has left to do. Every pulse touches this, so it's kept small.
 type Backlog {
-  unsent: Int = 0,          // How many of its dots still need a pulse.
-  slowness: u32,            // How many times as many dots the strongest panel can pulse.
-  is_queued: Bool = false,  // False if it's finished, or can only wait for discs to come to rest.
+  unsent: Int = 0,  // How many of its dots still need a pulse.
+  slowness: u32,    // How many times as many dots the strongest panel can pulse.
 }
 
 inline fn Backlog.work(self) -> Int { @unsent * @slowness }
@@ -59,8 +58,7 @@ inline fn Backlog.work(self) -> Int { @unsent * @slowness }
 // Returns true if the panel has more to do, and so has to go back in the queue.
 inline fn Backlog.lessen(edit self, dots: Int) -> Bool {
   @unsent -= dots
-  @is_queued = @unsent > 0
-  @is_queued
+  @unsent > 0
 }
 
 pub type Driver {
@@ -80,7 +78,8 @@ pub type Driver {
   strongest: Size,           // The most dots that any panel can pulse.
   packed_wirings: Wirings?,  // None unless each panel is a single block.
   batch: Batch = Batch(),
-  picked: List<u32>,  // Scratch space for a list of panels.
+  picked: List<u32>,                                     // Scratch space for a list of panels.
+  offered: [u32; batch.capacity] = [0; batch.capacity],  // The same, for those of a batch.
   queue: Queue,
   turning: Deque<Volley> = Deque(),  // Oldest first, which is the order that they come to rest in.
 }
@@ -91,6 +90,7 @@ pub type Driver {
   claim if @packed_wirings is some(wirings) {
     wirings.panels == @wall.panels and @layout.has_block_panels()
   }
+  claim every volley in @turning { rules.is_one_per_panel(volley.pulses, @layout.tiles) }
   claim every method { @wall == old @wall and @layout == old @layout }
 
 // The wall starts at rest, showing `picture`.
@@ -167,7 +167,7 @@ pub simd fn Driver.aim(edit self, frame: Bitmap) {
   load_targets(edit @blocks, @layout.places, frame)
   @is_idle.fill(false)
   for edit panel in @panels { panel.current_tile = panel.first_tile }
-  for edit backlog in @backlogs { (backlog.unsent, backlog.is_queued) = (0, false) }
+  for edit backlog in @backlogs { backlog.unsent = 0 }
   for index, block in @blocks {
     @backlogs[@layout.places[index].panel].unsent += block.change_count()
   }
@@ -176,7 +176,7 @@ pub simd fn Driver.aim(edit self, frame: Bitmap) {
   for backlog in @backlogs { most_work = max(most_work, backlog.work()) }
   @unsent = @backlogs.sum(backlog => backlog.unsent)
   @queue.reset(most_work)
-  enqueue(edit @queue, edit @backlogs, edit @picked, @panels.size, index => u32(index))
+  enqueue(edit @queue, @backlogs, edit @picked, @panels.size, index => u32(index))
 }
 
 // Fires as many pulses as the supply can feed, puts them in `volley`, and waits for them to end.
@@ -184,6 +184,7 @@ pub simd fn Driver.aim(edit self, frame: Bitmap) {
 pub simd fn Driver.fire(edit self, edit volley: List<Pulse>) -> ignorable Volley? {
   claim rules.fits_supply(volley, @wall)
   claim every pulse in volley { rules.fits_wiring(pulse, @wall, @layout.tiles) }
+  claim rules.is_one_per_panel(volley, @layout.tiles)
   claim if result is some(fired) { fired.pulses == volley }
 
   simd512.enable()
@@ -196,6 +197,8 @@ pub simd fn Driver.fire(edit self, edit volley: List<Pulse>) -> ignorable Volley
   edit picked = @picked[..]
   while spare > 0 and not @queue.is_empty() {
     invariant spare >= 0 and volley.sum(coils_on) + spare == @limit / @coil
+    invariant have_had_turns(volley, @layout.tiles, @queue)
+    invariant 0 <= unfinished <= picked.size and can_join(picked[..unfinished], @queue)
     invariant @blocks.size == @layout.places.size
     invariant every pulse in volley { rules.fits_wiring(pulse, @wall, @layout.tiles) }
     invariant every index, panel in @panels { panel.is_for(index, @wall, @layout) }
@@ -203,24 +206,29 @@ pub simd fn Driver.fire(edit self, edit volley: List<Pulse>) -> ignorable Volley
     // However large their pulses turn out to be, there's power for this many panels.
     sure = min(min(spare / @strongest, @queue.size), batch.capacity)
     if sure >= smallest_batch and @packed_wirings is some(wirings) {
-      edit blocks = @blocks[..]
-      edit batch_of_panels = @batch
-      count = @queue.pop_each(sure, (turn, panel) => {
-        backlogs[panel].is_queued = false
-        batch_of_panels.add(turn, panel, blocks[panel])
-      })
-
+      spec queue_before = @queue
+      @queue.pop_into(edit @offered[..sure])
       spec before = volley
-      spare -= batch_of_panels.fire(count, edit blocks, wirings, edit volley, (panel, dots) => {
-        picked[unfinished] = panel
-        unfinished += Int(backlogs[panel].lessen(dots))
-      })
+      (count, dots) = @batch.fire(@offered[..sure], edit @blocks, wirings, edit volley)
+      spare -= dots
+      prove every i in 0..count {
+        queue_before.holds(@batch.panels[i]) and not @queue.holds(@batch.panels[i])
+      }
+
+      for i in 0..count {
+        invariant 0 <= unfinished <= picked.size and can_join(picked[..unfinished], @queue)
+        invariant every j in i..count {
+          every k in 0..unfinished { picked[k] != @batch.panels[j] }
+        }
+
+        picked[unfinished] = @batch.panels[i]
+        unfinished += Int(backlogs[@batch.panels[i]].lessen(@batch.dot_counts[i]))
+      }
 
       prove every i in 0..before.size { volley[i] == before[i] }
       prove every i in before.size..volley.size { volley[i].tile < @layout.grids.size }
       prove every i in 0..volley.size { rules.fits_wiring(volley[i], @wall, @layout.tiles) }
     } else if @queue.pop() is some(panel) {
-      backlogs[panel].is_queued = false
       pulse =
         pulse_panel(edit @panels[panel], edit @is_idle, edit @blocks, @layout, spare) else continue
       volley.push(pulse)
@@ -255,53 +263,77 @@ pub fn Driver.wait_until(edit self, time: Duration) {
 
 // Notes that the discs of a volley have come to rest, which may give their panels work.
 simd fn Driver.settle(edit self, pulses: [Pulse]) {
+  proved require rules.is_one_per_panel(pulses, @layout.tiles)
+
   simd512.enable()
   edit blocks = @blocks[..]
   if @packed_wirings is not none {
-    enqueue(edit @queue, edit @backlogs, edit @picked, pulses.size, index => {
-      pulse = pulses[index]
+    for pulse in pulses {
       matrix.flip(edit blocks[pulse.tile].turning, u16.wrap(pulse.rows), u32.wrap(pulse.columns))
-      pulse.tile
-    })
+    }
 
+    enqueue(edit @queue, @backlogs, edit @picked, pulses.size, index => pulses[index].tile)
     return
   }
 
-  edit is_idle = @is_idle[..]
-  enqueue(edit @queue, edit @backlogs, edit @picked, pulses.size, index => {
-    grid = @layout.grids[pulses[index].tile]
+  grids = @layout.grids[..]
+  for pulse in pulses {
+    grid = grids[pulse.tile]
     edit own = blocks[grid.first_block..][..grid.size()]
-    matrix.each_block(edit own, grid.shape, pulses[index].lines(), (edit block, rows, columns) => {
+    matrix.each_block(edit own, grid.shape, pulse.lines(), (edit block, rows, columns) => {
       matrix.flip(edit block.turning, rows, columns)
     })
 
-    is_idle[pulses[index].tile] = false
-    grid.panel
-  })
+    @is_idle[pulse.tile] = false
+  }
+
+  enqueue(
+    edit @queue,
+    @backlogs,
+    edit @picked,
+    pulses.size,
+    index => grids[pulses[index].tile].panel,
+  )
 }
 
 // Queues each panel that `pick` returns, unless it's finished or queued already. `pick` is called
-// with the numbers up to `count`, and mustn't return a panel twice.
+// with the numbers up to `count`.
 inline fn enqueue(
   edit queue: Queue,
-  edit backlogs: [Backlog],
+  backlogs: [Backlog],
   edit picked: [u32],
   count: Size,
   pick: fn(Size) -> u32,
 ) {
   require count <= picked.size
-
-  var kept = 0
-  for index in 0..count {
-    panel = pick(index)
-    picked[kept] = panel
-    kept += Int((backlogs[panel].unsent > 0) & (not backlogs[panel].is_queued))
+  proved require every j in 0..count {
+    every i in 0..j { pick(i) != pick(j) }
   }
 
-  queue.push_all(picked[..kept], panel => {
-    backlogs[panel].is_queued = true
-    backlogs[panel].work()
-  })
+  is_waiting = queue.is_waiting[..]
+  var kept = 0
+  for index in 0..count {
+    invariant 0 <= kept <= index and can_join(picked[..kept], queue)
+    invariant every later in index..count {
+      every k in 0..kept { picked[k] != pick(later) }
+    }
+
+    panel = pick(index)
+    picked[kept] = panel
+    kept += Int((backlogs[panel].unsent > 0) & (not is_waiting[panel]))
+  }
+
+  queue.push_all(picked[..kept], panel => backlogs[panel].work())
+}
+
+spec fn can_join(panels: [u32], queue: Queue) -> Bool {
+  are_distinct(panels) and every panel in panels { not queue.holds(panel) }
+}
+
+// No panel has two pulses in the volley, and none that has one is in the queue.
+spec fn have_had_turns(volley: [Pulse], tiles: [Tile], queue: Queue) -> Bool {
+  rules.is_one_per_panel(volley, tiles)
+    and every pulse in volley { not queue.holds(tiles[pulse.tile].panel) }
 }
 
 // Sends a panel's next pulse, if it has a dot that's ready.

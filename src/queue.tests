@@ -1,6 +1,6 @@
 type Work = Int where 0 <= it < 64
 type Few = Int where 0 <= it <= 4
-type Step = push(Work) | pop | pop_each(Few) | reset
+type Step = push(Work) | pop | pop_into(Few) | reset
 
 test "with little work, it agrees with a plain list" (steps: List<Step>) {
   var queue = Queue(steps.size), model = List<(Int, Int)>()
@@ -14,10 +14,10 @@ test "with little work, it agrees with a plain list" (steps: List<Step>) {
         model.sort_by(entry => -entry.1)
         expect queue.pop() == if model.is_empty() { none } else { some(u32(model.remove(0).0)) }
       }
-      :pop_each(room) => {
-        var popped = List<u32>()
-        count = queue.pop_each(room, (turn, first) => popped.insert(turn, first))
-        expect count == popped.size and count == min(room, model.size)
+      :pop_into(room) => {
+        expect queue.size == model.size
+        var popped = List.filled(min(room, model.size), u32(0))
+        queue.pop_into(edit popped)
         model.sort_by(entry => -entry.1)
         for first in popped { expect first == model.remove(0).0 }
       }
@@ -25,6 +25,10 @@ test "with little work, it agrees with a plain list" (steps: List<Step>) {
         queue.reset(63)
         model.clear()
       }
+    }
+
+    for other, is_waiting in queue.is_waiting {
+      expect is_waiting == model.any(entry => entry.0 == other)
     }
   }
 }

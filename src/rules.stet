@@ -14,3 +14,10 @@ pub spec fn fits_wiring(pulse: Pulse, wall: Wall, tiles: [Tile]) -> Bool {
     and tiles[pulse.tile].panel < wall.panels.size
     and matrix.is_within(pulse.lines(), wall.panels[tiles[pulse.tile].panel].wiring)
 }
+
+// No panel has two pulses in the volley.
+pub spec fn is_one_per_panel(volley: [Pulse], tiles: [Tile]) -> Bool {
+  (every pulse in volley { pulse.tile < tiles.size }) and every j in 0..volley.size {
+    every i in 0..j { tiles[volley[i].tile].panel != tiles[volley[j].tile].panel }
+  }
+}
