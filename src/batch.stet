@@ -3,8 +3,10 @@
 //
 // Choosing one pulse is a long chain of steps that each wait for the last. Here a step is done for
 // every panel before the next begins, which lets them overlap, and the arithmetic use vectors.
-import ./matrix { Block, Face, block_height, block_width }
+import ./layout { Layout }
+import ./matrix { Block, Face, block_height, block_width, one_block }
 import ./queue { are_distinct, is_drawn_from }
+import ./record
 import ./volley { Pulse, coils_on }
 import ./wall { Panel, Wiring }
 
@@ -53,61 +55,95 @@ pub type Batch {
 
 pub fn Batch.new() -> Batch { Batch {} }
 
-// Each of the offered panels that has a dot ready adds its pulse to `volley`. `blocks` has an item
-// for each of the wall's panels. Returns the number of pulses, and of dots in all.
-pub inline fn Batch.fire(
-  edit self,
-  offered: [u32],
-  edit blocks: [Block],
-  wirings: Wirings,
-  edit volley: List<Pulse>,
-) -> (Size, Int) {
+// Chooses a pulse for each of the offered panels that has a dot ready, and returns how many it
+// chose. `blocks` has an item for each of the wall's panels.
+pub inline fn Batch.choose(edit self, offered: [u32], blocks: [Block], wirings: Wirings) -> Size {
   proved require are_distinct(offered)
-  claim result.0 <= capacity and is_drawn_from(@panels[..result.0], offered)
-  claim volley.size == (old volley).size + result.0
-  claim every i in (old volley).size..volley.size {
-    volley[i].tile == @panels[i - (old volley).size]
+  claim result <= min(offered.size, capacity) and is_drawn_from(@panels[..result], offered)
+  claim every i in 0..result {
+    is_legal(@pulse(i), blocks, wirings) and @dot_counts[i] == coils_on(@pulse(i))
   }
-
-  claim volley.sum(coils_on) == (old volley).sum(coils_on) + result.1
-  claim (old volley).is_prefix_of(volley)
-  claim every most: Size {
-    if wirings.panels.all(panel => panel.largest_pulse() <= most) {
-      result.1 <= offered.size * most
-    }
-  }
-
-  claim every i in (old volley).size..volley.size { is_legal(volley[i], old blocks, wirings) }
 
   count = @find_first_rows(offered, blocks, wirings.packed)
   @trim_columns(count)
   @find_waiting_rows(count, blocks)
   spec waiting = @rows
   @trim_rows(count)
+  prove every i in 0..count {
+    is_legal(@pulse(i), blocks, wirings) and @dot_counts[i] == coils_on(@pulse(i))
+  } by {
+    pulse = @pulse(i)
+    prove @rows[i] <= 0xffff
+    fewer_rows_are_harmless(
+      blocks.chunk(pulse.tile, 1),
+      waiting[i],
+      u16(@rows[i]),
+      @columns[i],
+      pulse.face,
+    )
+    prove pulse.rows.count_ones() == @rows[i].count_ones()
+      and pulse.columns.count_ones() == @columns[i].count_ones()
+  }
+
+  count
+}
+
+pub inline fn Batch.pulse(self, index: Size) -> Pulse {
+  require index < capacity
+
+  face: Face = if @other_faces[index] == 0 { :bright } else { :dark }
+  Pulse { rows: @rows[index], columns: @columns[index], tile: @panels[index], face }
+}
+
+// Sends the `count` pulses that were chosen, adds them to `volley`, and returns their total of
+// dots.
+pub inline fn Batch.send(
+  self,
+  count: Size,
+  edit blocks: [Block],
+  edit volley: List<Pulse>,
+  layout: ProofOnly<Layout>,
+  start: ProofOnly<List<Block>>,
+) -> Int {
+  require count <= capacity
+  proved require blocks.size == layout.places.size, layout.has_block_panels()
+  proved require are_distinct(@panels[..count]), record.are_sent(volley, start, blocks, layout)
+  proved require every i in 0..count {
+    is_harmless(@pulse(i), blocks) and @dot_counts[i] == coils_on(@pulse(i))
+  }
+
+  claim record.are_sent(volley, start, blocks, layout)
+  claim @is_added(count, old volley, volley)
+  claim volley.sum(coils_on) == (old volley).sum(coils_on) + result
+  claim result == @dot_counts[..count].sum(dots => Int(dots))
+
   var total = 0
   for i in 0..count {
     invariant total == @dot_counts[..i].sum(dots => Int(dots))
+    invariant volley.sum(coils_on) == (old volley).sum(coils_on) + total
+    invariant @is_added(i, old volley, volley)
+    invariant record.are_sent(volley, start, blocks, layout)
+    invariant every j in i..count {
+      @panels[j] < blocks.size and blocks[@panels[j]] == (old blocks)[@panels[j]]
+    }
 
-    face: Face = if @other_faces[i] == 0 { :bright } else { :dark }
-    (panel, rows, columns) = (@panels[i], u16(@rows[i]), @columns[i])
-    proof fewer_rows_are_harmless((old blocks).chunk(panel, 1), waiting[i], rows, columns, face)
-    pulse = Pulse { rows, columns, tile: panel, face }
-    prove pulse.rows.count_ones() == @rows[i].count_ones()
-      and pulse.columns.count_ones() == columns.count_ones()
+    pulse = @pulse(i)
+    spec between = blocks
+    prove record.matrix_of(pulse.tile, blocks, layout) == (old blocks).chunk(pulse.tile, 1)
+    record.send(edit blocks, pulse.tile, one_block, pulse, layout)
+    proof record.one_more_is_sent(volley, pulse, start, between, blocks, layout)
     volley.push(pulse)
     total += @dot_counts[i]
-    edit block = blocks[panel]
-    matrix.flip(edit block.sent, rows, columns)
-    matrix.flip(edit block.turning, rows, columns)
   }
 
-  prove every most: Size {
-    if wirings.panels.all(panel => panel.largest_pulse() <= most) { total <= count * most }
-  } by {
-    sum_bounds(@dot_counts[..count], dots => Int(dots), 0, most)
-  }
+  total
+}
 
-  (count, total)
+// The batch's first `count` pulses have been added to the volley.
+pub spec fn Batch.is_added(self, count: Int, before: [Pulse], after: [Pulse]) -> Bool {
+  0 <= count <= capacity and after.size == before.size + count and every i, pulse in after {
+    pulse == if i < before.size { before[i] } else { @pulse(i - before.size) }
+  }
 }
 
 // Leaves each first row's ready dots in `columns`, and its target in `other_faces`.
@@ -217,15 +253,20 @@ inline fn longest_start(bits: u32, fits: fn(u32) -> Bool) -> u32 {
 }
 
 // The pulse is harmless, and within its panel's wiring.
-spec fn is_legal(pulse: Pulse, blocks: [Block], wirings: Wirings) -> Bool {
-  pulse.tile < blocks.size
+pub spec fn is_legal(pulse: Pulse, blocks: [Block], wirings: Wirings) -> Bool {
+  is_harmless(pulse, blocks)
     and pulse.tile < wirings.panels.size
-    and matrix.is_harmless(pulse.lines(), blocks.chunk(pulse.tile, 1), matrix.one_block)
     and matrix.is_within(pulse.lines(), wirings.panels[pulse.tile].wiring)
+    and coils_on(pulse) <= wirings.panels[pulse.tile].largest_pulse()
+}
+
+spec fn is_harmless(pulse: Pulse, blocks: [Block]) -> Bool {
+  pulse.tile < blocks.size
+    and matrix.is_harmless(pulse.lines(), blocks.chunk(pulse.tile, 1), one_block)
 }
 
 spec fn rows_wait(block: Block, rows: u32, columns: u32, other_face: u32) -> Bool {
-  every y in 0..16 {
+  rows <= 0xffff and every y in 0..16 {
     if matrix.has(rows, y) { block.all_wait(columns, y, other_face) }
   }
 }
@@ -239,5 +280,5 @@ proof fn fewer_rows_are_harmless(
 ) {
   require blocks.size == 1, u32(rows) & ~waiting == 0
   require rows_wait(blocks[0], waiting, columns, face.opposite_row())
-  claim matrix.is_harmless(matrix.Lines { rows, columns, face }, blocks, matrix.one_block)
+  claim matrix.is_harmless(matrix.Lines { rows, columns, face }, blocks, one_block)
 }

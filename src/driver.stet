@@ -8,6 +8,7 @@ import ./bitmap { Bitmap }
 import ./layout { Layout, Place }
 import ./matrix { Block, Shape, one_block }
 import ./queue { Queue, are_distinct }
+import ./record
 import ./rules
 import ./tile { Tile, tiles_of }
 import ./volley { Firing, Pulse, Volley, coils_on }
@@ -185,6 +186,7 @@ pub simd fn Driver.fire(edit self, edit volley: List<Pulse>) -> ignorable Volley
   claim rules.fits_supply(volley, @wall)
   claim every pulse in volley { rules.fits_wiring(pulse, @wall, @layout.tiles) }
   claim rules.is_one_per_panel(volley, @layout.tiles)
+  claim record.are_harmless(volley, old @blocks, @layout)
   claim if result is some(fired) { fired.pulses == volley }
 
   simd512.enable()
@@ -195,10 +197,12 @@ pub simd fn Driver.fire(edit self, edit volley: List<Pulse>) -> ignorable Volley
   var unfinished = 0
   edit backlogs = @backlogs[..]
   edit picked = @picked[..]
+  proof record.none_is_sent(@blocks, @layout)
   while spare > 0 and not @queue.is_empty() {
     invariant spare >= 0 and volley.sum(coils_on) + spare == @limit / @coil
     invariant have_had_turns(volley, @layout.tiles, @queue)
     invariant 0 <= unfinished <= picked.size and can_join(picked[..unfinished], @queue)
+    invariant record.are_sent(volley, old @blocks, @blocks, @layout)
     invariant @blocks.size == @layout.places.size
     invariant every pulse in volley { rules.fits_wiring(pulse, @wall, @layout.tiles) }
     invariant every index, panel in @panels { panel.is_for(index, @wall, @layout) }
@@ -209,8 +213,15 @@ pub simd fn Driver.fire(edit self, edit volley: List<Pulse>) -> ignorable Volley
       spec queue_before = @queue
       @queue.pop_into(edit @offered[..sure])
       spec before = volley
-      (count, dots) = @batch.fire(@offered[..sure], edit @blocks, wirings, edit volley)
-      spare -= dots
+      count = @batch.choose(@offered[..sure], @blocks, wirings)
+      proof sum_bounds(@batch.dot_counts[..count], dots => Int(dots), 0, @strongest)
+      spare -= @batch.send(
+        count,
+        edit @blocks,
+        edit volley,
+        proof_only(@layout),
+        proof_only(old @blocks),
+      )
       prove every i in 0..count {
         queue_before.holds(@batch.panels[i]) and not @queue.holds(@batch.panels[i])
       }
@@ -229,8 +240,10 @@ pub simd fn Driver.fire(edit self, edit volley: List<Pulse>) -> ignorable Volley
       prove every i in before.size..volley.size { volley[i].tile < @layout.grids.size }
       prove every i in 0..volley.size { rules.fits_wiring(volley[i], @wall, @layout.tiles) }
     } else if @queue.pop() is some(panel) {
+      spec between = @blocks
       pulse =
         pulse_panel(edit @panels[panel], edit @is_idle, edit @blocks, @layout, spare) else continue
+      proof record.one_more_is_sent(volley, pulse, old @blocks, between, @blocks, @layout)
       volley.push(pulse)
       spare -= pulse.lines().dot_count()
       picked[unfinished] = panel
@@ -269,7 +282,7 @@ simd fn Driver.settle(edit self, pulses: [Pulse]) {
   edit blocks = @blocks[..]
   if @packed_wirings is not none {
     for pulse in pulses {
-      matrix.flip(edit blocks[pulse.tile].turning, u16.wrap(pulse.rows), u32.wrap(pulse.columns))
+      matrix.rest(edit blocks.chunk(pulse.tile, 1), one_block, pulse.lines())
     }
 
     enqueue(edit @queue, @backlogs, edit @picked, pulses.size, index => pulses[index].tile)
@@ -279,11 +292,7 @@ simd fn Driver.settle(edit self, pulses: [Pulse]) {
   grids = @layout.grids[..]
   for pulse in pulses {
     grid = grids[pulse.tile]
-    edit own = blocks[grid.first_block..][..grid.size()]
-    matrix.each_block(edit own, grid.shape, pulse.lines(), (edit block, rows, columns) => {
-      matrix.flip(edit block.turning, rows, columns)
-    })
-
+    matrix.rest(edit blocks[grid.first_block..][..grid.size()], grid.shape, pulse.lines())
     @is_idle[pulse.tile] = false
   }
 
@@ -344,16 +353,27 @@ inline fn pulse_panel(
   layout: Layout,
   spare: Int,
 ) -> Pulse? {
-  proved require panel.is_valid(layout)
+  proved require panel.is_valid(layout), blocks.size == layout.places.size
+  claim if result is some(pulse) {
+    record.are_sent([pulse], old blocks, blocks, layout)
+  } else {
+    blocks == old blocks
+  }
+
   claim panel.is_valid(layout)
     and panel == PanelState { ..old panel, current_tile: panel.current_tile }
   claim if result is some(pulse) { panel.can_fire(pulse) and coils_on(pulse) <= spare }
 
   block = panel.only_block
     else return pulse_large_panel(edit panel, edit is_idle, edit blocks, layout, spare)
-  Pulse(
+  pulse_tile(
     panel.first_tile,
-    try pulse_matrix(edit blocks.chunk(block, 1), one_block, panel.wiring, spare),
+    edit blocks,
+    block,
+    one_block,
+    panel.wiring,
+    spare,
+    proof_only(layout),
   )
 }
 
@@ -364,22 +384,33 @@ simd fn pulse_large_panel(
   layout: Layout,
   spare: Int,
 ) -> Pulse? {
-  proved require panel.is_valid(layout)
+  proved require panel.is_valid(layout), blocks.size == layout.places.size
+  claim if result is some(pulse) {
+    record.are_sent([pulse], old blocks, blocks, layout)
+  } else {
+    blocks == old blocks
+  }
+
   claim panel.is_valid(layout)
     and panel == PanelState { ..old panel, current_tile: panel.current_tile }
   claim if result is some(pulse) { panel.can_fire(pulse) and coils_on(pulse) <= spare }
 
   simd512.enable()
   for _ in panel.first_tile..panel.end_tile {
-    invariant panel.is_valid(layout)
+    invariant panel.is_valid(layout) and blocks == old blocks
 
     if not is_idle[panel.current_tile] {
       grid = layout.grids[panel.current_tile]
-      edit own = blocks[grid.first_block..][..grid.size()]
-      if pulse_matrix(edit own, grid.shape, panel.wiring, spare) is some(lines) {
-        return Pulse(panel.current_tile, lines)
-      }
-
+      pulse = pulse_tile(
+        panel.current_tile,
+        edit blocks,
+        grid.first_block,
+        grid.shape,
+        panel.wiring,
+        spare,
+        proof_only(layout),
+      )
+      if pulse is not none { return pulse }
       is_idle[panel.current_tile] = true
     }
 
@@ -390,19 +421,29 @@ simd fn pulse_large_panel(
   none
 }
 
-inline fn pulse_matrix(
+inline fn pulse_tile(
+  tile: u32,
   edit blocks: [Block],
+  first: u32,
   shape: Shape,
   wiring: Wiring,
   spare: Int,
-) -> matrix.Lines? {
-  claim if result is some(lines) { matrix.is_harmless(lines, old blocks, shape) }
+  layout: ProofOnly<Layout>,
+) -> Pulse? {
+  proved require blocks.size == layout.places.size, layout.puts(tile, first, shape)
+  claim if result is some(pulse) {
+    record.are_sent([pulse], old blocks, blocks, layout)
+  } else {
+    blocks == old blocks
+  }
 
-  lines = try matrix.choose(blocks, shape, wiring, spare)
-  matrix.each_block(edit blocks, shape, lines, (edit block, rows, columns) => {
-    matrix.flip(edit block.sent, rows, columns)
-    matrix.flip(edit block.turning, rows, columns)
-  })
+  claim if result is some(pulse) {
+    pulse.tile == tile and matrix.is_within(pulse.lines(), wiring) and coils_on(pulse) <= spare
+  }
 
-  lines
+  own = blocks[first..][..shape.across * shape.down]
+  prove own == record.matrix_of(tile, blocks, layout)
+  pulse = Pulse(tile, try matrix.choose(own, shape, wiring, spare))
+  record.send(edit blocks, first, shape, pulse, layout)
+  pulse
 }

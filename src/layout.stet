@@ -7,6 +7,8 @@ pub data Grid { panel: u32, first_block: u32, shape: Shape }
 
 pub inline fn Grid.size(self) -> Size { @shape.across * @shape.down }
 
+pub spec fn Grid.end_block(self) -> Int { @first_block + @size() }
+
 // The dots of the wall that a block stands for.
 pub data Place { panel: Size, x: Size, y: Size, width: u8, height: u8 }
 
@@ -16,29 +18,46 @@ pub type Layout {
   pub readonly places: List<Place>,  // One for each block.
 }
   claim @grids.size == @tiles.size and every i, grid in @grids { grid.panel == @tiles[i].panel }
+  claim are_in_order(@grids, @places.size)
+
+// No two tiles share a block.
+spec fn are_in_order(grids: [Grid], block_count: Int) -> Bool {
+  every j, grid in grids {
+    grid.end_block() <= block_count and every i in 0..j { grids[i].end_block() <= grid.first_block }
+  }
+}
+
+pub spec fn Layout.puts(self, tile: Int, first_block: Int, shape: Shape) -> Bool {
+  @grids.get(tile) is some(grid) and grid.first_block == first_block and grid.shape == shape
+}
 
 pub fn Layout.new(tiles: [Tile]) -> Layout {
   claim result.tiles == tiles
 
   var grids = List<Grid>(), places = List<Place>()
-  for tile in tiles { grids.push(lay_out(tile, edit places)) }
+  for index, tile in tiles {
+    invariant grids.size == index and are_in_order(grids, places.size)
+
+    grids.push(lay_out(tile, edit places))
+  }
+
   Layout { tiles: proof_only(tiles), grids, places }
 }
 
 // Adds the places of a tile's blocks.
 fn lay_out(tile: Tile, edit places: List<Place>) -> Grid {
-  first_block = u32(places.size)
-  for y in 0..tile.height by block_height {
-    for x in 0..tile.width by block_width {
-      (width, height) =
-        (u8(min(tile.width - x, block_width)), u8(min(tile.height - y, block_height)))
-      places.push(Place { panel: tile.panel, x: tile.x + x, y: tile.y + y, width, height })
-    }
-  }
+  claim result.first_block == (old places).size and result.end_block() == places.size
 
+  first_block = u32(places.size)
   shape = Shape {
     across: tile.width.ceil_div(block_width),
     down: tile.height.ceil_div(block_height),
+  }
+
+  for block in 0..shape.across * shape.down {
+    (x, y) = (block % shape.across * block_width, block / shape.across * block_height)
+    (width, height) = (u8(min(tile.width - x, block_width)), u8(min(tile.height - y, block_height)))
+    places.push(Place { panel: tile.panel, x: tile.x + x, y: tile.y + y, width, height })
   }
 
   Grid { panel: u32(tile.panel), first_block, shape }

@@ -9,6 +9,8 @@
 import masks { Lane16, bitmask_x16 }
 import ./wall { Wiring }
 
+part proofs/matrix
+
 pub type Face = dark | bright
 
 // Returns a whole row of the other face.
@@ -61,10 +63,25 @@ pub inline fn Block.waiting_rows(self, columns: u32, other_face: u32) -> u16 {
 }
 
 // Flips the bits at the crossings, in one of a block's arrays.
-pub inline fn flip(edit dots: [u32; block_height], rows: u16, columns: u32) {
+inline fn flip(edit dots: [u32; block_height], rows: u16, columns: u32) {
+  claim is_flipped(old dots, dots, rows, columns)
+
   for y in 0..block_height {
     dots[y] ^= if rows & (u16(1) << y) != 0 { columns } else { 0 }
   }
+}
+
+inline fn Block.send(edit self, rows: u16, columns: u32) {
+  claim @follows(old self, rows, columns, :pulse)
+
+  flip(edit @sent, rows, columns)
+  flip(edit @turning, rows, columns)
+}
+
+inline fn Block.rest(edit self, rows: u16, columns: u32) {
+  claim @follows(old self, rows, columns, :rest)
+
+  flip(edit @turning, rows, columns)
 }
 
 // Returns a pulse of at most `spare` dots, or none if no dot is ready.
@@ -129,25 +146,57 @@ inline fn with_band(above: u64, band: Size, rows: u16) -> u64 {
   above | (u64(rows) << (block_height * band))
 }
 
-// Calls `visit` for each block, with its part of the lines' rows and columns.
-pub inline fn each_block(
-  edit blocks: [Block],
-  shape: Shape,
-  lines: Lines,
-  visit: fn(edit Block, u16, u32),
-) {
+// Notes that the discs at the lines' crossings have been pulsed.
+pub inline fn send(edit blocks: [Block], shape: Shape, lines: Lines) {
   require blocks.size == shape.across * shape.down
+  proved require is_harmless(lines, blocks, shape)
+  claim is_noted(:pulse, lines, old blocks, blocks, shape)
 
-  for band in 0..shape.down {
-    rows = u16.wrap(lines.rows >> (block_height * band))
-    for side in 0..shape.across {
-      visit(
-        edit blocks[band * shape.across + side],
-        rows,
-        u32.wrap(lines.columns >> (block_width * side)),
+  for index in 0..blocks.size {
+    invariant every i in index..blocks.size { blocks[i] == (old blocks)[i] }
+    invariant every i in 0..index {
+      blocks[i].follows(
+        (old blocks)[i],
+        lines.rows_in(shape, i),
+        lines.columns_in(shape, i),
+        :pulse,
       )
     }
+
+    blocks[index].send(lines.rows_in(shape, index), lines.columns_in(shape, index))
   }
+
+  proof blocks_make_the_matrix(:pulse, lines, old blocks, blocks, shape)
+}
+
+// Notes that they have come to rest.
+pub inline fn rest(edit blocks: [Block], shape: Shape, lines: Lines) {
+  require blocks.size == shape.across * shape.down
+  claim if lines.are_inside(shape) { is_noted(:rest, lines, old blocks, blocks, shape) }
+
+  for index in 0..blocks.size {
+    invariant every i in index..blocks.size { blocks[i] == (old blocks)[i] }
+    invariant every i in 0..index {
+      blocks[i].follows((old blocks)[i], lines.rows_in(shape, i), lines.columns_in(shape, i), :rest)
+    }
+
+    blocks[index].rest(lines.rows_in(shape, index), lines.columns_in(shape, index))
+  }
+
+  proof blocks_make_the_matrix(:rest, lines, old blocks, blocks, shape)
+}
+
+// These two return the part of the lines that runs through one of a matrix's blocks.
+inline fn Lines.rows_in(self, shape: Shape, block: Size) -> u16 {
+  require block < shape.across * shape.down
+
+  band = if shape.across == 2 { block / 2 } else { block }
+  u16.wrap(@rows >> (block_height * band))
+}
+
+inline fn Lines.columns_in(self, shape: Shape, block: Size) -> u32 {
+  side = if shape.across == 2 { block % 2 } else { 0 }
+  u32.wrap(@columns >> (block_width * side))
 }
 
 // Returns the band of the first row that has a dot ready, and its place in that band.
@@ -239,24 +288,88 @@ pub inline fn each_one(bits: u64, visit: fn(Int)) {
 
 // The rules, a dot at a time. The claims above say that the words agree with them.
 
+// One dot's bit from each of a block's arrays.
+pub spec data DotState { target: Bool = false, sent: Bool = false, turning: Bool = false }
+
+// The dot is wrong, it's at rest, and `face` would make it right.
+pub spec fn DotState.waits_for(self, face: Face) -> Bool {
+  @sent != @target and not @turning and @target == (face is :bright)
+}
+
+pub spec type Event = pulse | rest
+
+pub spec fn DotState.after(self, event: Event) -> DotState {
+  DotState { target: @target, sent: @sent != (event is :pulse), turning: not @turning }
+}
+
+pub spec fn Block.state(self, x: Int, y: Lane16) -> DotState {
+  DotState { target: has(@target[y], x), sent: has(@sent[y], x), turning: has(@turning[y], x) }
+}
+
+// A dot outside the matrix is dark, and never waits for anything.
+pub spec fn state_at(blocks: [Block], shape: Shape, x: Int, y: Int) -> DotState {
+  is_inside = 0 <= x < 32 * shape.across and 0 <= y < 16 * shape.down
+  if is_inside and blocks.get(shape.block_at(x, y)) is some(block) {
+    block.state(x % 32, y % 16)
+  } else {
+    DotState {}
+  }
+}
+
+pub spec fn Shape.block_at(self, x: Int, y: Int) -> Int {
+  if @across == 2 { y / 16 * 2 + x / 32 } else { y / 16 }
+}
+
 // Every crossing of the lines is a dot that's waiting for their face.
 pub spec fn is_harmless(lines: Lines, blocks: [Block], shape: Shape) -> Bool {
   blocks.size == shape.across * shape.down and every y in 0..64 {
     every x in 0..64 {
       if has(lines.rows, y) and has(lines.columns, x) {
-        y / 16 < shape.down
-          and x / 32 < shape.across
-          and is_waiting(blocks[y / 16 * shape.across + x / 32], x % 32, y % 16, lines.face)
+        state_at(blocks, shape, x, y).waits_for(lines.face)
       }
     }
   }
 }
 
-// The dot is wrong, it's at rest, and `face` would make it right.
-spec fn is_waiting(block: Block, x: Int, y: Lane16, face: Face) -> Bool {
-  has(block.sent[y], x) != has(block.target[y], x)
-    and not has(block.turning[y], x)
-    and has(block.target[y], x) == (face is :bright)
+pub spec fn Lines.are_inside(self, shape: Shape) -> Bool {
+  every y in 0..64 {
+    every x in 0..64 {
+      if has(@rows, y) and has(@columns, x) { x < 32 * shape.across and y < 16 * shape.down }
+    }
+  }
+}
+
+// The event has happened at every crossing of the lines, and nowhere else.
+pub spec fn is_noted(
+  event: Event,
+  lines: Lines,
+  before: [Block],
+  after: [Block],
+  shape: Shape,
+) -> Bool {
+  every y in 0..64 {
+    every x in 0..64 {
+      was = state_at(before, shape, x, y)
+      state_at(after, shape, x, y)
+        == if has(lines.rows, y) and has(lines.columns, x) { was.after(event) } else { was }
+    }
+  }
+}
+
+// The same, for one block.
+spec fn Block.follows(self, before: Block, rows: u16, columns: u32, event: Event) -> Bool {
+  every y in 0..16 {
+    every x in 0..32 {
+      was = before.state(x, y)
+      @state(x, y) == if has(rows, y) and has(columns, x) { was.after(event) } else { was }
+    }
+  }
+}
+
+spec fn is_flipped(before: [u32; 16], after: [u32; 16], rows: u16, columns: u32) -> Bool {
+  every y in 0..16 {
+    after[y] == if has(rows, y) { before[y] ^ columns } else { before[y] }
+  }
 }
 
 pub spec fn is_within(lines: Lines, wiring: Wiring) -> Bool {
@@ -280,11 +393,6 @@ spec fn band_waits(band: [Block], columns: u64, y: Lane16, face: Face) -> Bool {
     } else {
       band[1].all_wait(u32(columns >> 32), y, face.opposite_row())
     }
-}
-
-proof fn fewer_still_wait(band: [Block], all: u64, fewer: u64, y: Lane16, face: Face) {
-  require band_waits(band, all, y, face), fewer & ~all == 0
-  claim band_waits(band, fewer, y, face)
 }
 
 pub proof fn rows_are_harmless(lines: Lines, blocks: [Block], shape: Shape) {

@@ -4,6 +4,9 @@ import ./wall { Wall }
 
 pub data Tile { panel: Size, x: Size, y: Size, width: Span, height: Span }
 
+// A dot, by the index of its tile and its column and row there.
+pub spec data Dot { tile: Int, x: Int, y: Int }
+
 // Returns each panel's tiles in turn, across and then down.
 pub fn tiles_of(wall: Wall) -> List<Tile> {
   var tiles = List<Tile>()

@@ -1,0 +1,83 @@
+// Lemmas that carry a change to one tile's matrix over to the whole record, and add changes up.
+part of record
+
+// The event is noted in the pulse's own matrix, and the other blocks are as they were.
+spec fn is_noted_in_tile(
+  event: Event,
+  pulse: Pulse,
+  before: [Block],
+  after: [Block],
+  layout: Layout,
+) -> Bool {
+  grid = layout.grids.get(pulse.tile) else return false
+  (was, now) = (matrix_of(pulse.tile, before, layout), matrix_of(pulse.tile, after, layout))
+  before.size == layout.places.size
+    and after.size == before.size
+    and matrix.is_noted(event, pulse.lines(), was, now, grid.shape)
+    and every i in 0..after.size {
+      grid.first_block <= i < grid.end_block() or after[i] == before[i]
+    }
+}
+
+proof fn one_is_noted(event: Event, pulse: Pulse, before: [Block], after: [Block], layout: Layout) {
+  require is_noted_in_tile(event, pulse, before, after, layout)
+  claim is_noted(event, [pulse], before, after, layout)
+
+  prove every dot: Dot {
+    was = state_of(dot, before, layout)
+    state_of(dot, after, layout) == if pulse.crosses(dot) { was.after(event) } else { was }
+  } by {
+    unfold state_of(dot, before, layout)
+    unfold state_of(dot, after, layout)
+    prove if dot.tile != pulse.tile {
+      matrix_of(dot.tile, before, layout) == matrix_of(dot.tile, after, layout)
+    }
+  }
+}
+
+proof fn one_is_sent(pulse: Pulse, before: [Block], after: [Block], layout: Layout) {
+  require is_noted_in_tile(:pulse, pulse, before, after, layout)
+  require matrix.is_harmless(
+    pulse.lines(),
+    matrix_of(pulse.tile, before, layout),
+    layout.grids[pulse.tile].shape,
+  )
+  claim are_sent([pulse], before, after, layout)
+
+  one_is_noted(:pulse, pulse, before, after, layout)
+  prove every dot: Dot {
+    if pulse.crosses(dot) { state_of(dot, before, layout).waits_for(pulse.face) }
+  } by {
+    unfold state_of(dot, before, layout)
+  }
+
+  unfold are_sent([pulse], before, after, layout)
+}
+
+pub proof fn none_is_sent(blocks: [Block], layout: Layout) {
+  claim are_sent([], blocks, blocks, layout)
+}
+
+// The earlier pulses left their dots turning, so the next can't cross any of those.
+pub proof fn one_more_is_sent(
+  earlier: [Pulse],
+  next: Pulse,
+  before: [Block],
+  between: [Block],
+  after: [Block],
+  layout: Layout,
+) {
+  require are_sent(earlier, before, between, layout), are_sent([next], between, after, layout)
+  claim are_sent(earlier + [next], before, after, layout)
+
+  unfold are_sent(earlier, before, between, layout)
+  unfold are_sent([next], between, after, layout)
+  unfold are_sent(earlier + [next], before, after, layout)
+  prove every dot: Dot {
+    if next.crosses(dot) { not reaches(earlier, dot) }
+  }
+
+  prove every dot: Dot {
+    reaches(earlier + [next], dot) == (reaches(earlier, dot) or next.crosses(dot))
+  }
+}
