@@ -6,7 +6,7 @@ import cpu/simd512
 import ./batch { Batch, Wirings }
 import ./bitmap { Bitmap }
 import ./layout { Layout, Place }
-import ./matrix { Block, Shape, one_block }
+import ./matrix { Block, Shape, one_block, wrong_dots }
 import ./queue { Queue, are_distinct }
 import ./record
 import ./rules
@@ -86,6 +86,7 @@ pub type Driver {
 }
   claim @limit == @wall.limit and @coil == @wall.coil
   claim @blocks.size == @layout.places.size
+  claim @unsent == wrong_dots(@blocks)
   claim every panel in @wall.panels { panel.largest_pulse() <= @strongest }
   claim every index, panel in @panels { panel.is_for(index, @wall, @layout) }
   claim if @packed_wirings is some(wirings) {
@@ -170,6 +171,8 @@ pub simd fn Driver.aim(edit self, frame: Bitmap) {
   for edit panel in @panels { panel.current_tile = panel.first_tile }
   for edit backlog in @backlogs { backlog.unsent = 0 }
   for index, block in @blocks {
+    invariant @backlogs.sum(backlog => backlog.unsent) == wrong_dots(@blocks[..index])
+
     @backlogs[@layout.places[index].panel].unsent += block.change_count()
   }
 

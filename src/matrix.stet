@@ -40,8 +40,15 @@ pub data Lines { rows: u64, columns: u64, face: Face }
 pub inline fn Lines.dot_count(self) -> Int { @rows.count_ones() * @columns.count_ones() }
 
 pub inline fn Block.change_count(self) -> Size {
+  claim result == @wrong_dots()
+
   var count = u32(0)
-  for y in 0..block_height { count += u32((@target[y] ^ @sent[y]).count_ones()) }
+  for y in 0..block_height {
+    invariant count == @wrong_above(y)
+
+    count += u32((@target[y] ^ @sent[y]).count_ones())
+  }
+
   count
 }
 
@@ -72,10 +79,13 @@ inline fn flip(edit dots: [u32; block_height], rows: u16, columns: u32) {
 }
 
 inline fn Block.send(edit self, rows: u16, columns: u32) {
+  proved require @is_wrong_at(rows, columns)
   claim @follows(old self, rows, columns, :pulse)
+  claim @wrong_dots() == (old self).wrong_dots() - rows.count_ones() * columns.count_ones()
 
   flip(edit @sent, rows, columns)
   flip(edit @turning, rows, columns)
+  proof flips_are_counted(old self, self, rows, columns, block_height)
 }
 
 inline fn Block.rest(edit self, rows: u16, columns: u32) {
@@ -151,8 +161,11 @@ pub inline fn send(edit blocks: [Block], shape: Shape, lines: Lines) {
   require blocks.size == shape.across * shape.down
   proved require is_harmless(lines, blocks, shape)
   claim is_noted(:pulse, lines, old blocks, blocks, shape)
+  claim wrong_dots(blocks) == wrong_dots(old blocks) - lines.dot_count()
 
+  proof parts_add_up(lines, shape)
   for index in 0..blocks.size {
+    invariant wrong_dots(blocks) == wrong_dots(old blocks) - lines.dots_before(shape, index)
     invariant every i in index..blocks.size { blocks[i] == (old blocks)[i] }
     invariant every i in 0..index {
       blocks[i].follows(
@@ -163,6 +176,7 @@ pub inline fn send(edit blocks: [Block], shape: Shape, lines: Lines) {
       )
     }
 
+    proof part_is_wrong(lines, old blocks, shape, index)
     blocks[index].send(lines.rows_in(shape, index), lines.columns_in(shape, index))
   }
 
@@ -369,6 +383,23 @@ spec fn Block.follows(self, before: Block, rows: u16, columns: u32, event: Event
 spec fn is_flipped(before: [u32; 16], after: [u32; 16], rows: u16, columns: u32) -> Bool {
   every y in 0..16 {
     after[y] == if has(rows, y) { before[y] ^ columns } else { before[y] }
+  }
+}
+
+// How many dots were last sent to another face than their target's.
+pub spec fn wrong_dots(blocks: [Block]) -> Int { blocks.sum(block => block.wrong_dots()) }
+
+pub spec fn Block.wrong_dots(self) -> Int { @wrong_above(block_height) }
+
+spec fn Block.wrong_above(self, y: Int) -> Int {
+  require 0 <= y <= block_height
+  claim result >= 0
+  claim (result == 0) == every row in 0..y { @target[row] == @sent[row] }
+
+  if y == 0 {
+    0
+  } else {
+    @wrong_above(y - 1) + (@target[y - 1] ^ @sent[y - 1]).count_ones()
   }
 }
 

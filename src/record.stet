@@ -1,9 +1,9 @@
 // The planner's record of the whole wall, which is a list of blocks and their layout. Every change
 // to it is made here, with a claim about what that does to each dot.
 import ./layout { Layout }
-import ./matrix { Block, DotState, Event, Shape }
+import ./matrix { Block, DotState, Event, Shape, wrong_dots }
 import ./tile { Dot }
-import ./volley { Pulse, reaches }
+import ./volley { Pulse, coils_on, reaches }
 
 part proofs/record
 
@@ -21,6 +21,7 @@ pub inline fn send(
   claim are_sent([pulse], old blocks, blocks, layout)
 
   matrix.send(edit blocks[first..][..shape.across * shape.down], shape, pulse.lines())
+  proof only_part_is_recounted(old blocks, blocks, first, first + shape.across * shape.down)
   proof one_is_sent(pulse, old blocks, blocks, layout)
 }
 
@@ -64,5 +65,13 @@ pub spec fn are_harmless(pulses: [Pulse], blocks: [Block], layout: Layout) -> Bo
 // The pulses were harmless, and are all that has changed the record.
 pub spec fn are_sent(pulses: [Pulse], before: [Block], after: [Block], layout: Layout) -> Bool {
   opaque
-  are_harmless(pulses, before, layout) and is_noted(:pulse, pulses, before, after, layout)
+  are_harmless(pulses, before, layout)
+    and is_noted(:pulse, pulses, before, after, layout)
+    and wrong_dots(after) == wrong_dots(before) - pulses.sum(coils_on)
+}
+
+pub spec fn is_complete(blocks: [Block], layout: Layout) -> Bool {
+  every dot: Dot {
+    state_of(dot, blocks, layout).sent == state_of(dot, blocks, layout).target
+  }
 }

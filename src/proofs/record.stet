@@ -42,6 +42,7 @@ proof fn one_is_sent(pulse: Pulse, before: [Block], after: [Block], layout: Layo
     matrix_of(pulse.tile, before, layout),
     layout.grids[pulse.tile].shape,
   )
+  require wrong_dots(after) == wrong_dots(before) - coils_on(pulse)
   claim are_sent([pulse], before, after, layout)
 
   one_is_noted(:pulse, pulse, before, after, layout)
@@ -79,5 +80,27 @@ pub proof fn one_more_is_sent(
 
   prove every dot: Dot {
     reaches(earlier + [next], dot) == (reaches(earlier, dot) or next.crosses(dot))
+  }
+}
+
+proof fn only_part_is_recounted(before: [Block], after: [Block], from: Int, to: Int) {
+  require 0 <= from <= to <= before.size, after.size == before.size
+  require every i in 0..after.size { from <= i < to or after[i] == before[i] }
+  claim wrong_dots(after) - wrong_dots(before)
+    == wrong_dots(after[from..to]) - wrong_dots(before[from..to])
+
+  prove after[..from] == before[..from] and after[to..] == before[to..]
+}
+
+pub proof fn none_wrong_is_complete(blocks: [Block], layout: Layout) {
+  claim if wrong_dots(blocks) == 0 { is_complete(blocks, layout) }
+
+  if wrong_dots(blocks) == 0 {
+    prove every i in 0..blocks.size { blocks[i].wrong_dots() == 0 }
+    prove every dot: Dot {
+      state_of(dot, blocks, layout).sent == state_of(dot, blocks, layout).target
+    } by {
+      unfold state_of(dot, blocks, layout)
+    }
   }
 }
