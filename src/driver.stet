@@ -5,15 +5,17 @@
 import cpu/simd512
 import ./batch { Batch, Wirings }
 import ./bitmap { Bitmap }
-import ./layout { Layout, Place }
+import ./layout { Layout }
 import ./matrix { Block, Shape, one_block, wrong_dots }
 import ./queue { Queue, are_distinct }
-import ./record
+import ./record { state_of }
 import ./rules
-import ./tile { Tile, tiles_of }
-import ./volley { Firing, Pulse, Volley, coils_on }
+import ./tile { Dot, Tile, tiles_of }
+import ./volley { Firing, Pulse, Volley, coils_on, reaches }
 import ./units { Microamps }
 import ./wall { Wall, Wiring }
+
+part proofs/driver
 
 const smallest_batch = 8  // Fewer panels than this are quicker one at a time.
 
@@ -23,29 +25,6 @@ type PanelState {
   end_tile: u32,
   current_tile: u32,  // Where the search for a pulse resumes.
   only_block: u32?,   // None if it has several.
-}
-
-// It has the wiring and the tiles of the panel with this index.
-spec fn PanelState.is_for(self, index: Int, wall: Wall, layout: Layout) -> Bool {
-  0 <= index < wall.panels.size
-    and @wiring == wall.panels[index].wiring
-    and @is_valid(layout)
-    and every tile in @first_tile..@end_tile { layout.grids[tile].panel == index }
-}
-
-spec fn PanelState.can_fire(self, pulse: Pulse) -> Bool {
-  @first_tile <= pulse.tile < @end_tile and matrix.is_within(pulse.lines(), @wiring)
-}
-
-spec fn PanelState.is_valid(self, layout: Layout) -> Bool {
-  @first_tile <= @current_tile
-    and (@current_tile < @end_tile or @first_tile == @end_tile)
-    and @end_tile <= layout.grids.size
-    and if @only_block is some(block) {
-      @first_tile < @end_tile
-        and layout.grids[@first_tile].first_block == block
-        and layout.grids[@first_tile].shape == one_block
-    }
 }
 
 // What a panel has left to do. Every pulse touches this, so it's kept small.
@@ -83,8 +62,16 @@ pub type Driver {
   offered: [u32; batch.capacity] = [0; batch.capacity],  // The same, for those of a batch.
   queue: Queue,
   turning: Deque<Volley> = Deque(),  // Oldest first, which is the order that they come to rest in.
+  pub readonly history: ProofOnly<List<Volley>> = proof_only([]),  // All that it has fired.
 }
+  claim rules.is_safe(@history, @wall, @layout.tiles)
+  claim every volley in @history {
+    volley.start + @wall.pulse <= @now and volley.start + @wall.turn <= @still_from
+  }
+  claim are_all_turning(@turning.items(), @history, @wall.turn, @now)
+  claim are_flagged(@turning.items(), @blocks, @layout)
   claim @limit == @wall.limit and @coil == @wall.coil
+  claim @pulse == @wall.pulse and @turn == @wall.turn
   claim @blocks.size == @layout.places.size
   claim @unsent == wrong_dots(@blocks)
   claim every panel in @wall.panels { panel.largest_pulse() <= @strongest }
@@ -102,9 +89,7 @@ pub fn Driver.new(wall: Wall, picture: Bitmap) -> Driver {
   layout = Layout(tiles_of(wall))
   panels = panel_states(wall, layout)
   strongest = wall.panels.map(panel => panel.largest_pulse()).max() else panic("a wall has panels")
-  var blocks = List.filled(layout.places.size, Block {})
-  load_targets(edit blocks, layout.places, picture)
-  for edit block in blocks { block.sent = block.target }
+  blocks = record.showing(picture, layout)
   packed_wirings = if layout.has_block_panels() { some(Wirings(wall.panels)) } else { none }
   Driver {
     pulse: wall.pulse,
@@ -155,18 +140,10 @@ fn panel_states(wall: Wall, layout: Layout) -> List<PanelState> {
   states
 }
 
-simd fn load_targets(edit blocks: [Block], places: [Place], frame: Bitmap) {
-  require blocks.size == places.size
-
-  for index, place in places {
-    frame.copy_rows(place.x, place.y, place.width, place.height, edit blocks[index].target)
-  }
-}
-
 // Makes `frame` the picture to work toward. Whatever was unsent of the last one is dropped.
 pub simd fn Driver.aim(edit self, frame: Bitmap) {
   simd512.enable()
-  load_targets(edit @blocks, @layout.places, frame)
+  record.load_targets(edit @blocks, @layout, frame)
   @is_idle.fill(false)
   for edit panel in @panels { panel.current_tile = panel.first_tile }
   for edit backlog in @backlogs { backlog.unsent = 0 }
@@ -186,11 +163,12 @@ pub simd fn Driver.aim(edit self, frame: Bitmap) {
 // Fires as many pulses as the supply can feed, puts them in `volley`, and waits for them to end.
 // If every unsent dot is still turning, the volley is empty, no time passes and the result is none.
 pub simd fn Driver.fire(edit self, edit volley: List<Pulse>) -> ignorable Volley? {
-  claim rules.fits_supply(volley, @wall)
-  claim every pulse in volley { rules.fits_wiring(pulse, @wall, @layout.tiles) }
-  claim rules.is_one_per_panel(volley, @layout.tiles)
   claim record.are_harmless(volley, old @blocks, @layout)
-  claim if result is some(fired) { fired.pulses == volley }
+  claim if result is some(fired) {
+    fired.pulses == volley and fired.start == old @now and @history == old @history + [fired]
+  } else {
+    volley.is_empty() and @history == old @history
+  }
 
   simd512.enable()
   volley.clear()
@@ -260,9 +238,12 @@ pub simd fn Driver.fire(edit self, edit volley: List<Pulse>) -> ignorable Volley
   @queue.push_all(picked[..unfinished], panel => backlogs[panel].work())
   @unsent -= @limit / @coil - spare
   fired = Frozen.of(Firing { start: @now, pulses: volley })
+  proof firing_is_safe(old self, fired, @blocks)
   @turning.push_back(fired)
+  @history = proof_only(@history + [fired])
   @still_from = @now + @turn
-  @wait_until(@now + @pulse)
+  @now += @pulse
+  @settle()
   fired
 }
 
@@ -271,41 +252,47 @@ pub fn Driver.next_rest(self) -> Duration? { (try @turning.first()).start + @tur
 
 // A time that has passed means no wait.
 pub fn Driver.wait_until(edit self, time: Duration) {
+  claim @now == max(old @now, time)
+
   @now = max(@now, time)
-  while @next_rest() is some(rest) and rest <= @now and @turning.pop_front() is some(volley) {
-    @settle(volley.pulses)
-  }
+  @settle()
 }
 
-// Notes that the discs of a volley have come to rest, which may give their panels work.
-simd fn Driver.settle(edit self, pulses: [Pulse]) {
-  proved require rules.is_one_per_panel(pulses, @layout.tiles)
+// Notes which discs have come to rest by now, which may give their panels work.
+fn Driver.settle(edit self) {
+  while @next_rest() is some(rest) and rest <= @now { @settle_oldest() }
+}
+
+simd fn Driver.settle_oldest(edit self) {
+  proved require @next_rest() is some(rest) and rest <= @now
 
   simd512.enable()
-  edit blocks = @blocks[..]
+  volley = @turning.pop_front() else panic("a volley is due to come to rest")
+  pulses = volley.pulses[..]
+  proof oldest_is_turning(old self)
   if @packed_wirings is not none {
-    for pulse in pulses {
-      matrix.rest(edit blocks.chunk(pulse.tile, 1), one_block, pulse.lines())
-    }
-
+    record.rest_all(edit @blocks, pulses, proof_only(@layout), tile => (tile, one_block))
     enqueue(edit @queue, @backlogs, edit @picked, pulses.size, index => pulses[index].tile)
-    return
+  } else {
+    grids = @layout.grids[..]
+    record.rest_all(
+      edit @blocks,
+      pulses,
+      proof_only(@layout),
+      tile => (grids[tile].first_block, grids[tile].shape),
+    )
+    for pulse in pulses { @is_idle[pulse.tile] = false }
+    enqueue(
+      edit @queue,
+      @backlogs,
+      edit @picked,
+      pulses.size,
+      index => grids[pulses[index].tile].panel,
+    )
   }
 
-  grids = @layout.grids[..]
-  for pulse in pulses {
-    grid = grids[pulse.tile]
-    matrix.rest(edit blocks[grid.first_block..][..grid.size()], grid.shape, pulse.lines())
-    @is_idle[pulse.tile] = false
-  }
-
-  enqueue(
-    edit @queue,
-    @backlogs,
-    edit @picked,
-    pulses.size,
-    index => grids[pulses[index].tile].panel,
-  )
+  proof rest_clears_flags(old self, @blocks)
+  prove @turning.items() == (old @turning).items()[1..]
 }
 
 // Queues each panel that `pick` returns, unless it's finished or queued already. `pick` is called
@@ -336,16 +323,6 @@ inline fn enqueue(
   }
 
   queue.push_all(picked[..kept], panel => backlogs[panel].work())
-}
-
-spec fn can_join(panels: [u32], queue: Queue) -> Bool {
-  are_distinct(panels) and every panel in panels { not queue.holds(panel) }
-}
-
-// No panel has two pulses in the volley, and none that has one is in the queue.
-spec fn have_had_turns(volley: [Pulse], tiles: [Tile], queue: Queue) -> Bool {
-  rules.is_one_per_panel(volley, tiles)
-    and every pulse in volley { not queue.holds(tiles[pulse.tile].panel) }
 }
 
 // Sends a panel's next pulse, if it has a dot that's ready.

@@ -1,11 +1,39 @@
 // The planner's record of the whole wall, which is a list of blocks and their layout. Every change
 // to it is made here, with a claim about what that does to each dot.
+import ./bitmap { Bitmap }
 import ./layout { Layout }
 import ./matrix { Block, DotState, Event, Shape, wrong_dots }
+import ./rules
 import ./tile { Dot }
 import ./volley { Pulse, coils_on, reaches }
 
 part proofs/record
+
+// Returns the record of a wall that's at rest, and has nothing to change.
+pub fn showing(picture: Bitmap, layout: Layout) -> List<Block> {
+  claim result.size == layout.places.size and wrong_dots(result) == 0
+  claim every dot: Dot { not state_of(dot, result, layout).turning }
+
+  var blocks = List.filled(layout.places.size, Block {})
+  load_targets(edit blocks, layout, picture)
+  for edit block in blocks { block.sent = block.target }
+  blocks
+}
+
+pub simd fn load_targets(edit blocks: [Block], layout: Layout, frame: Bitmap) {
+  require blocks.size == layout.places.size
+  claim every i, block in blocks {
+    block.sent == (old blocks)[i].sent and block.turning == (old blocks)[i].turning
+  }
+
+  claim every dot: Dot {
+    state_of(dot, blocks, layout).turning == state_of(dot, old blocks, layout).turning
+  }
+
+  for index, place in layout.places {
+    frame.copy_rows(place.x, place.y, place.width, place.height, edit blocks[index].target)
+  }
+}
 
 // Notes a pulse. The caller says where its tile is, since a shape that's a constant is much
 // quicker.
@@ -23,6 +51,57 @@ pub inline fn send(
   matrix.send(edit blocks[first..][..shape.across * shape.down], shape, pulse.lines())
   proof only_part_is_recounted(old blocks, blocks, first, first + shape.across * shape.down)
   proof one_is_sent(pulse, old blocks, blocks, layout)
+}
+
+// Notes that the discs of a volley have come to rest. `locate` returns a tile's first block and its
+// shape.
+pub inline fn rest_all(
+  edit blocks: [Block],
+  volley: [Pulse],
+  layout: ProofOnly<Layout>,
+  locate: fn(u32) -> (u32, Shape),
+) {
+  proved require blocks.size == layout.places.size, rules.is_one_per_panel(volley, layout.tiles)
+  proved require every pulse in volley {
+    layout.puts(pulse.tile, locate(pulse.tile).0, locate(pulse.tile).1)
+  }
+
+  proved require every dot: Dot {
+    if reaches(volley, dot) { state_of(dot, blocks, layout).turning }
+  }
+
+  claim is_noted(:rest, volley, old blocks, blocks, layout)
+  claim wrong_dots(blocks) == wrong_dots(old blocks)
+
+  for done, pulse in volley {
+    invariant is_noted(:rest, volley[..done], old blocks, blocks, layout)
+    invariant wrong_dots(blocks) == wrong_dots(old blocks)
+
+    (first, shape) = locate(pulse.tile)
+    proof next_reaches_new_dots(volley, done, layout)
+    rest(edit blocks, first, shape, pulse, layout)
+  }
+}
+
+inline fn rest(
+  edit blocks: [Block],
+  first: u32,
+  shape: Shape,
+  pulse: Pulse,
+  layout: ProofOnly<Layout>,
+) {
+  proved require blocks.size == layout.places.size, layout.puts(pulse.tile, first, shape)
+  proved require every dot: Dot {
+    if pulse.crosses(dot) { state_of(dot, blocks, layout).turning }
+  }
+
+  claim is_noted(:rest, [pulse], old blocks, blocks, layout)
+  claim wrong_dots(blocks) == wrong_dots(old blocks)
+
+  proof turning_is_inside(pulse, blocks, layout)
+  matrix.rest(edit blocks[first..][..shape.across * shape.down], shape, pulse.lines())
+  proof only_part_is_recounted(old blocks, blocks, first, first + shape.across * shape.down)
+  proof one_is_noted(:rest, pulse, old blocks, blocks, layout)
 }
 
 pub spec fn matrix_of(tile: Int, blocks: [Block], layout: Layout) -> [Block] {

@@ -1,9 +1,29 @@
 // The wall's rules, in terms of its pulses alone. The claims on the driver and the player say that
 // they're kept. None of this is compiled.
 import ./matrix
-import ./tile { Tile }
-import ./volley { Pulse, coils_on }
+import ./tile { Dot, Tile }
+import ./volley { Pulse, Volley, coils_on, reaches }
 import ./wall { Wall }
+
+// All the volleys that a wall has fired, in order, keep the rules on current, wiring and time.
+pub spec fn is_safe(history: [Volley], wall: Wall, tiles: [Tile]) -> Bool {
+  opaque
+  every j, volley in history {
+    fits_supply(volley.pulses, wall)
+      and (every pulse in volley.pulses { fits_wiring(pulse, wall, tiles) })
+      and is_one_per_panel(volley.pulses, tiles)
+      and every i in 0..j { may_follow(history[i], volley, wall) }
+  }
+}
+
+// The earlier volley is over, and each of its discs that the later one pulses has come to rest.
+pub spec fn may_follow(earlier: Volley, later: Volley, wall: Wall) -> Bool {
+  earlier.start + wall.pulse <= later.start and every dot: Dot {
+    if reaches(earlier.pulses, dot) and reaches(later.pulses, dot) {
+      earlier.start + wall.turn <= later.start
+    }
+  }
+}
 
 pub spec fn fits_supply(volley: [Pulse], wall: Wall) -> Bool {
   volley.sum(coils_on) * wall.coil <= wall.limit

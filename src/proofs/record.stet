@@ -55,6 +55,36 @@ proof fn one_is_sent(pulse: Pulse, before: [Block], after: [Block], layout: Layo
   unfold are_sent([pulse], before, after, layout)
 }
 
+proof fn turning_is_inside(pulse: Pulse, blocks: [Block], layout: Layout) {
+  require pulse.tile < layout.grids.size
+  require every dot: Dot {
+    if pulse.crosses(dot) { state_of(dot, blocks, layout).turning }
+  }
+
+  claim pulse.lines().are_inside(layout.grids[pulse.tile].shape)
+
+  shape = layout.grids[pulse.tile].shape
+  prove every y in 0..64 {
+    every x in 0..64 {
+      dot = Dot { tile: pulse.tile, x, y }
+      if matrix.has(pulse.rows, y) and matrix.has(pulse.columns, x) {
+        state_of(dot, blocks, layout).turning and x < 32 * shape.across and y < 16 * shape.down
+      }
+    }
+  }
+}
+
+proof fn next_reaches_new_dots(volley: [Pulse], done: Size, layout: Layout) {
+  require done < volley.size, rules.is_one_per_panel(volley, layout.tiles)
+  claim every dot: Dot {
+    if volley[done].crosses(dot) { reaches(volley, dot) and not reaches(volley[..done], dot) }
+  }
+
+  claim every dot: Dot {
+    reaches(volley[..done + 1], dot) == (reaches(volley[..done], dot) or volley[done].crosses(dot))
+  }
+}
+
 pub proof fn none_is_sent(blocks: [Block], layout: Layout) {
   claim are_sent([], blocks, blocks, layout)
 }

@@ -1,0 +1,119 @@
+// What the driver's own bookkeeping has to satisfy, and why that keeps the wall's rules.
+part of driver
+
+// It has the wiring and the tiles of the panel with this index.
+spec fn PanelState.is_for(self, index: Int, wall: Wall, layout: Layout) -> Bool {
+  0 <= index < wall.panels.size
+    and @wiring == wall.panels[index].wiring
+    and @is_valid(layout)
+    and every tile in @first_tile..@end_tile { layout.grids[tile].panel == index }
+}
+
+spec fn PanelState.can_fire(self, pulse: Pulse) -> Bool {
+  @first_tile <= pulse.tile < @end_tile and matrix.is_within(pulse.lines(), @wiring)
+}
+
+spec fn PanelState.is_valid(self, layout: Layout) -> Bool {
+  @first_tile <= @current_tile
+    and (@current_tile < @end_tile or @first_tile == @end_tile)
+    and @end_tile <= layout.grids.size
+    and if @only_block is some(block) {
+      @first_tile < @end_tile
+        and layout.grids[@first_tile].first_block == block
+        and layout.grids[@first_tile].shape == one_block
+    }
+}
+
+spec fn can_join(panels: [u32], queue: Queue) -> Bool {
+  are_distinct(panels) and every panel in panels { not queue.holds(panel) }
+}
+
+// No panel has two pulses in the volley, and none that has one is in the queue.
+spec fn have_had_turns(volley: [Pulse], tiles: [Tile], queue: Queue) -> Bool {
+  rules.is_one_per_panel(volley, tiles)
+    and every pulse in volley { not queue.holds(tiles[pulse.tile].panel) }
+}
+
+// They're the latest volleys of the history, and all the others have come to rest by `now`.
+spec fn are_all_turning(
+  turning: [Volley],
+  history: [Volley],
+  turn: Duration,
+  now: Duration,
+) -> Bool {
+  rested = history.size - turning.size
+  rested >= 0
+    and turning == history[rested..]
+    and every i in 0..rested { history[i].start + turn <= now }
+}
+
+// The record has a dot as turning if one of the volleys reaches it, and no two of them do.
+spec fn are_flagged(turning: [Volley], blocks: [Block], layout: Layout) -> Bool {
+  every dot: Dot {
+    times_reached(turning, dot) == Int(state_of(dot, blocks, layout).turning)
+  }
+}
+
+spec fn times_reached(volleys: [Volley], dot: Dot) -> Int {
+  volleys.count(volley => reaches(volley.pulses, dot))
+}
+
+proof fn firing_is_safe(driver: Driver, fired: Volley, blocks: [Block]) {
+  spec tiles = driver.layout.tiles
+
+  require fired.start == driver.now,
+    record.are_sent(fired.pulses, driver.blocks, blocks, driver.layout)
+  require rules.fits_supply(fired.pulses, driver.wall),
+    rules.is_one_per_panel(fired.pulses, driver.layout.tiles)
+  require every pulse in fired.pulses { rules.fits_wiring(pulse, driver.wall, driver.layout.tiles) }
+
+  claim rules.is_safe(driver.history + [fired], driver.wall, tiles)
+  claim are_flagged(driver.turning.items() + [fired], blocks, driver.layout)
+
+  turning = driver.turning.items()
+  unfold record.are_sent(fired.pulses, driver.blocks, blocks, driver.layout)
+  prove every dot: Dot {
+    if reaches(fired.pulses, dot) { times_reached(turning, dot) == 0 }
+  }
+
+  prove every dot: Dot {
+    if reaches(fired.pulses, dot) {
+      every volley in turning { not reaches(volley.pulses, dot) }
+    }
+  }
+
+  prove every i, earlier in driver.history { rules.may_follow(earlier, fired, driver.wall) } by {
+    rested = driver.history.size - turning.size
+    prove if i >= rested { earlier == turning[i - rested] }
+  }
+
+  unfold rules.is_safe(driver.history, driver.wall, tiles)
+  unfold rules.is_safe(driver.history + [fired], driver.wall, tiles)
+}
+
+proof fn oldest_is_turning(driver: Driver) {
+  require driver.turning.size > 0
+  claim every dot: Dot {
+    if reaches(driver.turning.items()[0].pulses, dot) {
+      state_of(dot, driver.blocks, driver.layout).turning
+    }
+  }
+}
+
+proof fn rest_clears_flags(driver: Driver, blocks: [Block]) {
+  require driver.turning.size > 0
+  require record.is_noted(
+    :rest,
+    driver.turning.items()[0].pulses,
+    driver.blocks,
+    blocks,
+    driver.layout,
+  )
+  claim are_flagged(driver.turning.items()[1..], blocks, driver.layout)
+
+  turning = driver.turning.items()
+  prove every dot: Dot {
+    times_reached(turning, dot)
+      == Int(reaches(turning[0].pulses, dot)) + times_reached(turning[1..], dot)
+  }
+}
