@@ -50,6 +50,8 @@ pub type Driver {
   limit: Microamps,
   coil: Microamps,
   pub readonly wall: ProofOnly<Wall>,
+  pub readonly start: ProofOnly<Bitmap>,  // What the wall showed at first.
+  pub readonly frame: ProofOnly<Bitmap>,  // What it's working toward.
   pub readonly layout: Layout,
   blocks: List<Block>,
   is_idle: List<Bool>,  // For each tile, true if it's known to have no dot that's ready.
@@ -68,6 +70,8 @@ pub type Driver {
   claim every volley in @history {
     volley.start + @wall.pulse <= @now and volley.start + @wall.turn <= @still_from
   }
+  claim if @unsent == 0 { rules.shows(@frame, @history, @start, @layout.tiles) }
+  claim has_true_faces(@blocks, @layout, @frame, @history, @start)
   claim are_all_turning(@turning.items(), @history, @wall.turn, @now)
   claim are_flagged(@turning.items(), @blocks, @layout)
   claim @limit == @wall.limit and @coil == @wall.coil
@@ -80,11 +84,14 @@ pub type Driver {
     wirings.panels == @wall.panels and @layout.has_block_panels()
   }
   claim every volley in @turning { rules.is_one_per_panel(volley.pulses, @layout.tiles) }
-  claim every method { @wall == old @wall and @layout == old @layout }
+  claim every method {
+    @wall == old @wall and @layout == old @layout and @start == old @start
+  }
 
 // The wall starts at rest, showing `picture`.
 pub fn Driver.new(wall: Wall, picture: Bitmap) -> Driver {
   claim result.wall == wall and result.layout.tiles == tiles_of(wall)
+  claim result.start == picture and result.history.is_empty()
 
   layout = Layout(tiles_of(wall))
   panels = panel_states(wall, layout)
@@ -97,6 +104,8 @@ pub fn Driver.new(wall: Wall, picture: Bitmap) -> Driver {
     limit: wall.limit,
     coil: wall.coil,
     wall: proof_only(wall),
+    start: proof_only(picture),
+    frame: proof_only(picture),
     is_idle: List.filled(layout.grids.size, false),
     layout,
     blocks,
@@ -142,8 +151,12 @@ fn panel_states(wall: Wall, layout: Layout) -> List<PanelState> {
 
 // Makes `frame` the picture to work toward. Whatever was unsent of the last one is dropped.
 pub simd fn Driver.aim(edit self, frame: Bitmap) {
+  claim @frame == frame
+
   simd512.enable()
   record.load_targets(edit @blocks, @layout, frame)
+  @frame = proof_only(frame)
+  proof none_wrong_shows_frame(@blocks, @layout, @frame, @history, @start)
   @is_idle.fill(false)
   for edit panel in @panels { panel.current_tile = panel.first_tile }
   for edit backlog in @backlogs { backlog.unsent = 0 }
@@ -163,7 +176,7 @@ pub simd fn Driver.aim(edit self, frame: Bitmap) {
 // Fires as many pulses as the supply can feed, puts them in `volley`, and waits for them to end.
 // If every unsent dot is still turning, the volley is empty, no time passes and the result is none.
 pub simd fn Driver.fire(edit self, edit volley: List<Pulse>) -> ignorable Volley? {
-  claim record.are_harmless(volley, old @blocks, @layout)
+  claim rules.only_corrects(volley, @frame, old @history, @start, @layout.tiles)
   claim if result is some(fired) {
     fired.pulses == volley and fired.start == old @now and @history == old @history + [fired]
   } else {
@@ -239,6 +252,7 @@ pub simd fn Driver.fire(edit self, edit volley: List<Pulse>) -> ignorable Volley
   @unsent -= @limit / @coil - spare
   fired = Frozen.of(Firing { start: @now, pulses: volley })
   proof firing_is_safe(old self, fired, @blocks)
+  proof firing_corrects(old self, fired, @blocks)
   @turning.push_back(fired)
   @history = proof_only(@history + [fired])
   @still_from = @now + @turn

@@ -19,6 +19,25 @@ pub type Layout {
 }
   claim @grids.size == @tiles.size and every i, grid in @grids { grid.panel == @tiles[i].panel }
   claim are_in_order(@grids, @places.size)
+  claim every i, grid in @grids { grid.covers(@tiles[i], @places) }
+
+// The grid's blocks cut up the tile, across and then down.
+pub spec fn Grid.covers(self, tile: Tile, places: [Place]) -> Bool {
+  tile.width <= 32 * @shape.across
+    and tile.height <= 16 * @shape.down
+    and @end_block() <= places.size
+    and every block in @first_block..@end_block() {
+      places[block].is_part_of(tile, @shape, block - @first_block)
+    }
+}
+
+pub spec fn Place.is_part_of(self, tile: Tile, shape: Shape, block: Int) -> Bool {
+  (x, y) = if shape.across == 2 { (block % 2 * 32, block / 2 * 16) } else { (0, block * 16) }
+  @x == tile.x + x
+    and @y == tile.y + y
+    and @width == min(tile.width - x, 32)
+    and @height == min(tile.height - y, 16)
+}
 
 // No two tiles share a block.
 spec fn are_in_order(grids: [Grid], block_count: Int) -> Bool {
@@ -37,6 +56,7 @@ pub fn Layout.new(tiles: [Tile]) -> Layout {
   var grids = List<Grid>(), places = List<Place>()
   for index, tile in tiles {
     invariant grids.size == index and are_in_order(grids, places.size)
+    invariant every i, grid in grids { grid.covers(tiles[i], places) }
 
     grids.push(lay_out(tile, edit places))
   }
@@ -47,6 +67,7 @@ pub fn Layout.new(tiles: [Tile]) -> Layout {
 // Adds the places of a tile's blocks.
 fn lay_out(tile: Tile, edit places: List<Place>) -> Grid {
   claim result.first_block == (old places).size and result.end_block() == places.size
+  claim (old places).is_prefix_of(places) and result.covers(tile, places)
 
   first_block = u32(places.size)
   shape = Shape {
@@ -55,6 +76,11 @@ fn lay_out(tile: Tile, edit places: List<Place>) -> Grid {
   }
 
   for block in 0..shape.across * shape.down {
+    invariant places.size == first_block + block and (old places).is_prefix_of(places)
+    invariant every i in first_block..places.size {
+      places[i].is_part_of(tile, shape, i - first_block)
+    }
+
     (x, y) = (block % shape.across * block_width, block / shape.across * block_height)
     (width, height) = (u8(min(tile.width - x, block_width)), u8(min(tile.height - y, block_height)))
     places.push(Place { panel: tile.panel, x: tile.x + x, y: tile.y + y, width, height })

@@ -1,7 +1,7 @@
 // The planner's record of the whole wall, which is a list of blocks and their layout. Every change
 // to it is made here, with a claim about what that does to each dot.
 import ./bitmap { Bitmap }
-import ./layout { Layout }
+import ./layout { Layout, Place }
 import ./matrix { Block, DotState, Event, Shape, wrong_dots }
 import ./rules
 import ./tile { Dot }
@@ -12,11 +12,20 @@ part proofs/record
 // Returns the record of a wall that's at rest, and has nothing to change.
 pub fn showing(picture: Bitmap, layout: Layout) -> List<Block> {
   claim result.size == layout.places.size and wrong_dots(result) == 0
-  claim every dot: Dot { not state_of(dot, result, layout).turning }
+  claim every dot: Dot {
+    is_bright = rules.is_bright_in(picture, dot, layout.tiles)
+    state_of(dot, result, layout) == DotState { target: is_bright, sent: is_bright }
+  }
 
   var blocks = List.filled(layout.places.size, Block {})
   load_targets(edit blocks, layout, picture)
+  spec loaded = blocks
   for edit block in blocks { block.sent = block.target }
+  prove every dot: Dot {
+    is_bright = state_of(dot, loaded, layout).target
+    state_of(dot, blocks, layout) == DotState { target: is_bright, sent: is_bright }
+  }
+
   blocks
 }
 
@@ -27,11 +36,20 @@ pub simd fn load_targets(edit blocks: [Block], layout: Layout, frame: Bitmap) {
   }
 
   claim every dot: Dot {
-    state_of(dot, blocks, layout).turning == state_of(dot, old blocks, layout).turning
+    target = rules.is_bright_in(frame, dot, layout.tiles)
+    state_of(dot, blocks, layout) == DotState { ..state_of(dot, old blocks, layout), target }
   }
 
   for index, place in layout.places {
+    invariant every i in 0..index { is_loaded(blocks[i], layout.places[i], frame) }
+
     frame.copy_rows(place.x, place.y, place.width, place.height, edit blocks[index].target)
+  }
+
+  prove every dot: Dot {
+    state_of(dot, blocks, layout).target == rules.is_bright_in(frame, dot, layout.tiles)
+  } by {
+    dot_is_loaded(dot, blocks, layout, frame)
   }
 }
 

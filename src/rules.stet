@@ -1,5 +1,6 @@
 // The wall's rules, in terms of its pulses alone. The claims on the driver and the player say that
 // they're kept. None of this is compiled.
+import ./bitmap { Bitmap }
 import ./matrix
 import ./tile { Dot, Tile }
 import ./volley { Pulse, Volley, coils_on, reaches }
@@ -40,4 +41,46 @@ pub spec fn is_one_per_panel(volley: [Pulse], tiles: [Tile]) -> Bool {
   (every pulse in volley { pulse.tile < tiles.size }) and every j in 0..volley.size {
     every i in 0..j { tiles[volley[i].tile].panel != tiles[volley[j].tile].panel }
   }
+}
+
+// Each dot that the volley crosses was wrong for the frame after the history, and is made right.
+pub spec fn only_corrects(
+  volley: [Pulse],
+  frame: Bitmap,
+  history: [Volley],
+  start: Bitmap,
+  tiles: [Tile],
+) -> Bool {
+  every pulse in volley {
+    every dot: Dot {
+      wanted = is_bright_in(frame, dot, tiles)
+      if pulse.crosses(dot) {
+        dot.is_on(tiles)
+          and is_bright_after(history, start, dot, tiles) != wanted
+          and (pulse.face is :bright) == wanted
+      }
+    }
+  }
+}
+
+// Once its discs have come to rest, the wall shows every dot of the frame.
+pub spec fn shows(frame: Bitmap, history: [Volley], start: Bitmap, tiles: [Tile]) -> Bool {
+  opaque
+  every dot: Dot {
+    is_bright_after(history, start, dot, tiles) == is_bright_in(frame, dot, tiles)
+  }
+}
+
+// A disc has the face of the last pulse that crossed it, or else the one that it had at the start.
+pub spec fn is_bright_after(history: [Volley], start: Bitmap, dot: Dot, tiles: [Tile]) -> Bool {
+  last = history.last() else return is_bright_in(start, dot, tiles)
+  if reaches(last.pulses, dot) {
+    any pulse in last.pulses { pulse.crosses(dot) and pulse.face is :bright }
+  } else {
+    is_bright_after(history[..history.size - 1], start, dot, tiles)
+  }
+}
+
+pub spec fn is_bright_in(picture: Bitmap, dot: Dot, tiles: [Tile]) -> Bool {
+  dot.is_on(tiles) and picture.is_bright(tiles[dot.tile].x + dot.x, tiles[dot.tile].y + dot.y)
 }

@@ -7,6 +7,10 @@ pub data Tile { panel: Size, x: Size, y: Size, width: Span, height: Span }
 // A dot, by the index of its tile and its column and row there.
 pub spec data Dot { tile: Int, x: Int, y: Int }
 
+pub spec fn Dot.is_on(self, tiles: [Tile]) -> Bool {
+  tiles.get(@tile) is some(tile) and 0 <= @x < tile.width and 0 <= @y < tile.height
+}
+
 // Returns each panel's tiles in turn, across and then down.
 pub fn tiles_of(wall: Wall) -> List<Tile> {
   var tiles = List<Tile>()

@@ -58,6 +58,55 @@ spec fn times_reached(volleys: [Volley], dot: Dot) -> Int {
   volleys.count(volley => reaches(volley.pulses, dot))
 }
 
+// The record has each dot's face in the frame, and its face after the history.
+spec fn has_true_faces(
+  blocks: [Block],
+  layout: Layout,
+  frame: Bitmap,
+  history: [Volley],
+  start: Bitmap,
+) -> Bool {
+  every dot: Dot {
+    state = state_of(dot, blocks, layout)
+    state.target == rules.is_bright_in(frame, dot, layout.tiles)
+      and state.sent == rules.is_bright_after(history, start, dot, layout.tiles)
+      and (dot.is_on(layout.tiles) or not state.sent)
+  }
+}
+
+proof fn none_wrong_shows_frame(
+  blocks: [Block],
+  layout: Layout,
+  frame: Bitmap,
+  history: [Volley],
+  start: Bitmap,
+) {
+  require has_true_faces(blocks, layout, frame, history, start)
+  claim if wrong_dots(blocks) == 0 { rules.shows(frame, history, start, layout.tiles) }
+
+  record.none_wrong_is_complete(blocks, layout)
+}
+
+proof fn firing_corrects(driver: Driver, fired: Volley, blocks: [Block]) {
+  spec tiles = driver.layout.tiles
+  spec history = driver.history + [fired]
+
+  require record.are_sent(fired.pulses, driver.blocks, blocks, driver.layout)
+
+  claim rules.only_corrects(fired.pulses, driver.frame, driver.history, driver.start, tiles)
+  claim has_true_faces(blocks, driver.layout, driver.frame, history, driver.start)
+  claim if wrong_dots(blocks) == 0 { rules.shows(driver.frame, history, driver.start, tiles) }
+
+  unfold record.are_sent(fired.pulses, driver.blocks, blocks, driver.layout)
+  prove history[..history.size - 1] == driver.history
+  prove every dot: Dot {
+    state_of(dot, blocks, driver.layout).sent
+      == rules.is_bright_after(history, driver.start, dot, tiles)
+  }
+
+  none_wrong_shows_frame(blocks, driver.layout, driver.frame, history, driver.start)
+}
+
 proof fn firing_is_safe(driver: Driver, fired: Volley, blocks: [Block]) {
   spec tiles = driver.layout.tiles
 

@@ -134,3 +134,35 @@ pub proof fn none_wrong_is_complete(blocks: [Block], layout: Layout) {
     }
   }
 }
+
+spec fn is_loaded(block: Block, place: Place, frame: Bitmap) -> Bool {
+  every y in 0..16 {
+    if y < place.height {
+      frame.has_row(place.x, place.y + y, place.width, block.target[y])
+    } else {
+      block.target[y] == 0
+    }
+  }
+}
+
+proof fn dot_is_loaded(dot: Dot, blocks: [Block], layout: Layout, frame: Bitmap) {
+  require blocks.size == layout.places.size
+  require every i in 0..blocks.size { is_loaded(blocks[i], layout.places[i], frame) }
+  claim state_of(dot, blocks, layout).target == rules.is_bright_in(frame, dot, layout.tiles)
+
+  unfold state_of(dot, blocks, layout)
+  if layout.grids.get(dot.tile) is some(grid) {
+    tile = layout.tiles[dot.tile]
+    prove grid.covers(tile, layout.places)
+    if 0 <= dot.x < 32 * grid.shape.across and 0 <= dot.y < 16 * grid.shape.down {
+      index = grid.first_block + grid.shape.block_at(dot.x, dot.y)
+      prove index < grid.end_block()
+      (block, place) = (blocks[index], layout.places[index])
+      prove place.is_part_of(tile, grid.shape, index - grid.first_block)
+      prove place.x + dot.x % 32 == tile.x + dot.x and place.y + dot.y % 16 == tile.y + dot.y
+      prove dot.is_on(layout.tiles) == (dot.x % 32 < place.width and dot.y % 16 < place.height)
+      prove state_of(dot, blocks, layout).target == matrix.has(block.target[dot.y % 16], dot.x % 32)
+      prove is_loaded(block, place, frame)
+    }
+  }
+}
