@@ -75,7 +75,7 @@ pub type Driver {
   claim are_all_turning(@turning.items(), @history, @wall.turn, @now)
   claim are_flagged(@turning.items(), @blocks, @layout)
   claim @limit == @wall.limit and @coil == @wall.coil
-  claim @pulse == @wall.pulse and @turn == @wall.turn
+  claim @pulse == @wall.pulse and @turn == @wall.turn and @still_from <= @now + @turn
   claim @blocks.size == @layout.places.size
   claim @unsent == wrong_dots(@blocks)
   claim every panel in @wall.panels { panel.largest_pulse() <= @strongest }
@@ -87,6 +87,9 @@ pub type Driver {
   claim every method {
     @wall == old @wall and @layout == old @layout and @start == old @start
   }
+  claim every method { @now >= old @now and @still_from >= old @still_from }
+  claim every method except [fire] { @history == old @history }
+  claim every method except [aim] { @frame == old @frame }
 
 // The wall starts at rest, showing `picture`.
 pub fn Driver.new(wall: Wall, picture: Bitmap) -> Driver {

@@ -84,3 +84,17 @@ pub spec fn is_bright_after(history: [Volley], start: Bitmap, dot: Dot, tiles: [
 pub spec fn is_bright_in(picture: Bitmap, dot: Dot, tiles: [Tile]) -> Bool {
   dot.is_on(tiles) and picture.is_bright(tiles[dot.tile].x + dot.x, tiles[dot.tile].y + dot.y)
 }
+
+// The volleys that made a frame begin the history. All their discs are at rest by `from`, and no
+// other volley starts before `to`.
+pub spec fn is_held(
+  making: [Volley],
+  history: [Volley],
+  from: Duration,
+  to: Duration,
+  wall: Wall,
+) -> Bool {
+  making.is_prefix_of(history) and every i, volley in history {
+    if i < making.size { volley.start + wall.turn <= from } else { to <= volley.start }
+  }
+}

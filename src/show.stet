@@ -5,6 +5,7 @@
 // one that's due, but never past a marked one.
 import ./bitmap { Bitmap }
 import ./driver { Driver }
+import ./rules
 import ./volley { Pulse, Volley }
 import ./wall { Wall }
 
@@ -49,6 +50,13 @@ pub fn Show.longest(self) -> Duration {
 // An ordinary frame gives way at its cutoff, which is when a marked one is due.
 type Sending { cutoff: Duration? }
 
+// How things stood when the player was done with a frame.
+spec data Ending {
+  picture: Bitmap,  // The last that it had loaded.
+  history: List<Volley>,
+  still_from: Duration,
+}
+
 // Plays a show a volley at a time. A show always plays the same way, so nothing keeps its pulses.
 pub type Player {
   pub readonly show: Show,
@@ -59,13 +67,44 @@ pub type Player {
   sending: Sending? = none,
   next_mark: Size,
   held_until: Duration = 0s,
+  endings: ProofOnly<List<Ending>> = proof_only([]),  // One for each outcome.
 }
+  claim @endings.size == @summary.outcomes.size
+  claim @driver.wall == @show.wall and @driver.start == @show.start
   claim @frame() <= @next_mark <= @show.frame_count()
   claim every i in @frame()..@next_mark { not @show.is_marked[i] }
   claim if @sending is some(sending) and sending.cutoff is not none { @show.may_skip(@frame()) }
+  // A marked frame, or the last, is never skipped.
   claim every i, outcome in @summary.outcomes {
     if outcome is :skipped { @show.may_skip(i) }
   }
+  // A frame that counts as sent is complete. By then it was due, and its pulses were over.
+  claim every i, ending in @endings {
+    if @summary.outcomes.get(i) is some(:sent(time)) {
+      rules.shows(ending.picture, ending.history, @show.start, @driver.layout.tiles)
+        and ending.history.is_prefix_of(@driver.history)
+        and @show.due(i) <= time <= ending.still_from
+        and every volley in ending.history { volley.start + @show.wall.pulse <= time }
+    }
+  }
+  // A marked frame, or the last, comes to rest and is held.
+  claim every i, ending in @endings { @show.may_skip(i) or ending.is_held(@driver.history, @show) }
+  // That's because no pulse is sent until the holds so far are over.
+  claim every i, ending in @endings {
+    ending.still_from <= max(@driver.now, @driver.still_from)
+      and if @show.is_marked.get(i) == true { ending.still_from + @show.hold <= @held_until }
+  }
+  claim if @sending is not none {
+    @frame() < @show.frame_count()
+      and @driver.frame == @picture
+      and @show.due(@frame()) <= @driver.now
+      and (@driver.unsent == 0 or @held_until <= @driver.now)
+  }
+  claim every method { @show == old @show }
+
+spec fn Ending.is_held(self, history: [Volley], show: Show) -> Bool {
+  rules.is_held(@history, history, @still_from, @still_from + show.hold, show.wall)
+}
 
 pub fn Player.new(show: Show) -> Player {
   driver = Driver(show.wall, show.start)
@@ -79,6 +118,23 @@ pub fn Player.frame(self) -> Size { @summary.outcomes.size }
 // frame, and replaces a picture with it.
 pub fn Player.advance<E>(edit self, load: fn(Size, edit Bitmap) fails E) -> Volley? {
   claim if succeeds and result is none { @summary.outcomes.size == @show.frame_count() }
+  claim if succeeds and result is none {
+    every ending in @endings { ending.still_from + @show.hold <= @summary.length }
+  }
+
+  // It gives out each volley that's fired, and that one only corrects dots for the latest picture.
+  claim if succeeds and result is some(volley) {
+    @driver.history == old @driver.history + [volley]
+      and rules.only_corrects(
+        volley.pulses,
+        @picture,
+        old @driver.history,
+        @show.start,
+        @driver.layout.tiles,
+      )
+  } else {
+    @driver.history == old @driver.history
+  }
 
   while @frame() < @show.frame_count() {
     sending = @sending else {
@@ -105,6 +161,9 @@ pub fn Player.advance<E>(edit self, load: fn(Size, edit Bitmap) fails E) -> Voll
 
 // Waits for the next frame, skips any that it has to, and aims the driver.
 fn Player.begin_frame<E>(edit self, load: fn(Size, edit Bitmap) fails E) {
+  proved require @sending is none, @frame() < @show.frame_count()
+  claim @driver.history == old @driver.history
+
   @driver.wait_until(@show.due(@frame()))
   while @frame() < @next_mark and @show.is_overtaken(@frame(), @driver.now) { @end_frame(:skipped) }
   is_marked = @frame() == @next_mark
@@ -128,14 +187,24 @@ fn Player.begin_frame<E>(edit self, load: fn(Size, edit Bitmap) fails E) {
 fn Player.end_frame(edit self, outcome: Outcome) {
   proved require @frame() < @show.frame_count()
   proved require if outcome is :skipped { @show.may_skip(@frame()) } else { @driver.unsent == 0 }
+  proved require if outcome is :sent(time) {
+    @sending is not none
+      and time == @driver.now
+      and (not @show.is_marked[@frame()] or @end_of_hold() <= @held_until)
+  }
 
   if @frame() == @next_mark { @next_mark = @show.find_mark(@next_mark + 1) }
   @summary.outcomes.push(outcome)
+  spec still_from = max(@driver.now, @driver.still_from)
+  @endings =
+    proof_only(@endings + [Ending { picture: @picture, history: @driver.history, still_from }])
   @sending = none
 }
 
 // Returns none if every unsent dot is still turning.
 fn Player.fire(edit self) -> Volley? {
+  proved require @sending is not none, @driver.unsent > 0
+
   unsent = @driver.unsent
   volley = try @driver.fire(edit @pulses)
   @summary.count(volley.pulses.size, unsent - @driver.unsent)
