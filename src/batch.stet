@@ -55,6 +55,11 @@ pub type Batch {
 
 pub fn Batch.new() -> Batch { Batch {} }
 
+// This has to be called with the block of each panel that's about to be offered.
+pub inline fn Batch.look_at(edit self, index: Size, block: Block) {
+  @ready_rows[index] = block.ready_rows()
+}
+
 // Chooses a pulse for each of the offered panels that has a dot ready, and returns how many it
 // chose. `blocks` has an item for each of the wall's panels.
 pub inline fn Batch.choose(edit self, offered: [u32], blocks: [Block], wirings: Wirings) -> Size {
@@ -160,7 +165,6 @@ inline fn Batch.find_first_rows(
     @panels[j] < blocks.size and @wirings[j] == wirings[@panels[j]]
   }
 
-  for index, panel in offered { @ready_rows[index] = blocks[panel].ready_rows() }
   var count = 0
   for index, panel in offered {
     invariant 0 <= count <= index and is_drawn_from(@panels[..count], offered[..index])

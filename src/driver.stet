@@ -204,33 +204,37 @@ pub simd fn Driver.fire(edit self, edit volley: List<Pulse>) -> ignorable Volley
     invariant every pulse in volley { rules.fits_wiring(pulse, @wall, @layout.tiles) }
     invariant every index, panel in @panels { panel.is_for(index, @wall, @layout) }
 
-    // However large their pulses turn out to be, there's power for this many panels.
-    sure = min(min(spare / @strongest, @queue.size), batch.capacity)
-    if sure >= smallest_batch and @packed_wirings is some(wirings) {
+    is_worth_a_batch = spare >= smallest_batch * @strongest and @queue.size >= smallest_batch
+    if is_worth_a_batch and @packed_wirings is some(wirings) {
+      // However large their pulses turn out to be, there's power for this many panels.
+      sure = min(min(spare / @strongest, @queue.size), batch.capacity)
       spec queue_before = @queue
-      @queue.pop_into(edit @offered[..sure])
+      edit blocks = @blocks[..]
+      edit together = @batch
+      @queue.pop_into(edit @offered[..sure], (turn, panel) => together.look_at(turn, blocks[panel]))
       spec before = volley
-      count = @batch.choose(@offered[..sure], @blocks, wirings)
-      proof sum_bounds(@batch.dot_counts[..count], dots => Int(dots), 0, @strongest)
-      spare -= @batch.send(
+      count = together.choose(@offered[..sure], blocks, wirings)
+      proof sum_bounds(together.dot_counts[..count], dots => Int(dots), 0, @strongest)
+      spare -= together.send(
         count,
-        edit @blocks,
+        edit blocks,
         edit volley,
         proof_only(@layout),
         proof_only(old @blocks),
       )
       prove every i in 0..count {
-        queue_before.holds(@batch.panels[i]) and not @queue.holds(@batch.panels[i])
+        queue_before.holds(together.panels[i]) and not @queue.holds(together.panels[i])
       }
 
       for i in 0..count {
         invariant 0 <= unfinished <= picked.size and can_join(picked[..unfinished], @queue)
         invariant every j in i..count {
-          every k in 0..unfinished { picked[k] != @batch.panels[j] }
+          every k in 0..unfinished { picked[k] != together.panels[j] }
         }
 
-        picked[unfinished] = @batch.panels[i]
-        unfinished += Int(backlogs[@batch.panels[i]].lessen(@batch.dot_counts[i]))
+        panel = together.panels[i]
+        picked[unfinished] = panel
+        unfinished += Int(backlogs[panel].lessen(together.dot_counts[i]))
       }
 
       prove every i in 0..before.size { volley[i] == before[i] }
@@ -276,7 +280,7 @@ pub fn Driver.wait_until(edit self, time: Duration) {
 }
 
 // Notes which discs have come to rest by now, which may give their panels work.
-fn Driver.settle(edit self) {
+inline fn Driver.settle(edit self) {
   while @next_rest() is some(rest) and rest <= @now { @settle_oldest() }
 }
 
@@ -321,7 +325,7 @@ inline fn enqueue(
   count: Size,
   pick: fn(Size) -> u32,
 ) {
-  require count <= picked.size
+  require count <= picked.size, backlogs.size == queue.is_waiting.size
   proved require every j in 0..count {
     every i in 0..j { pick(i) != pick(j) }
   }

@@ -20,8 +20,7 @@ pub type Queue {
   shift: Int where 0 <= it < 64 = 0,
   // The panels on each level, in order.
   lines: ProofOnly<List<List<u32>>> = proof_only(empty_lines()),
-}
-  claim @next.size == level_count + @is_waiting.size
+} where next.size == level_count + is_waiting.size <= u32.max_value()
   claim are_linked(@lines, @next, @tails, @occupied)
   claim wait_once(@lines, @is_waiting)
   claim @size == @lines.sum(line => line.size)
@@ -66,10 +65,11 @@ pub inline fn Queue.push_all(edit self, panels: [u32], work_of: fn(u32) -> Int) 
     invariant @lines.sum(line => line.size) == @size + done
     invariant every i in done..panels.size { not is_set(is_waiting, panels[i]) }
 
+    spec flags = is_waiting
+    is_waiting[panel] = true
     (level, node) = (work_of(panel) >> shift, level_count + panel)
     tail = @tails[level]
-    proof push_keeps_lines(@lines, next, @tails, occupied, is_waiting, level, panel)
-    is_waiting[panel] = true
+    proof push_keeps_lines(@lines, next, @tails, occupied, flags, level, panel)
     next[tail] = node
     @tails[level] = node
     occupied |= u64(1) << level
@@ -103,8 +103,9 @@ pub inline fn Queue.pop(edit self) -> u32? {
   node - level_count
 }
 
-// Pops as many panels as fill `popped`.
-pub inline fn Queue.pop_into(edit self, edit popped: [u32]) {
+// Pops as many panels as fill `popped`, and calls `visit` with each one's turn and number.
+// Following the links is mostly waiting, so a little work there is free.
+pub inline fn Queue.pop_into(edit self, edit popped: [u32], visit: fn(Size, u32)) {
   require popped.size <= @size
   claim are_distinct(popped)
   claim every panel in popped { (old self).holds(panel) and not @holds(panel) }
@@ -120,7 +121,9 @@ pub inline fn Queue.pop_into(edit self, edit popped: [u32]) {
         if @holds(panel) { (old self).holds(panel) }
       }
 
-      popped[turn] = @pop() else panic("more panels are waiting")
+      panel = @pop() else panic("more panels are waiting")
+      popped[turn] = panel
+      visit(turn, panel)
     }
 
     return
@@ -137,8 +140,10 @@ pub inline fn Queue.pop_into(edit self, edit popped: [u32]) {
       if is_set(is_waiting, panel) { (old self).holds(panel) }
     }
 
-    popped[turn] = node - level_count
-    is_waiting[node - level_count] = false
+    panel = node - level_count
+    popped[turn] = panel
+    is_waiting[panel] = false
+    visit(turn, panel)
     node = next[node]
   }
 

@@ -17,7 +17,9 @@ test "with little work, it agrees with a plain list" (steps: List<Step>) {
       :pop_into(room) => {
         expect queue.size == model.size
         var popped = List.filled(min(room, model.size), u32(0))
-        queue.pop_into(edit popped)
+        var visited = List<u32>()
+        queue.pop_into(edit popped, (turn, first) => visited.insert(turn, first))
+        expect visited == popped
         model.sort_by(entry => -entry.1)
         for first in popped { expect first == model.remove(0).0 }
       }
