@@ -1,5 +1,5 @@
 import ./gif_reader
-import ./referee { Fired, Staged, is_bright, is_on, random_show, row_show }
+import ./referee { Fired, Staged, WallKind, is_bright, is_on, random_show, row_show }
 
 fn filmed(staged: Staged, dot_size: Size) -> List<gif_reader.Picture> {
   gif_reader.read(staged.file([:gif], dot_size))
@@ -59,8 +59,8 @@ test "every picture shows each disc where its latest pulse has turned it" (
   expect time == summary.length.round_up(20ms)
 }
 
-test "the marked frames are in the GIF in order, and it ends on the last" (seed: u64) {
-  var staged = random_show(seed)
+fn expect_marked_frames_filmed(seed: u64, kind: WallKind) {
+  var staged = random_show(seed, kind)
   staged.show.hold = picture_time
   show = staged.show
   pictures = filmed(staged, 1)
@@ -75,6 +75,14 @@ test "the marked frames are in the GIF in order, and it ends on the last" (seed:
 
     if index == staged.frames.size - 1 { expect pictures[pictures.size - 1].rows == complete }
   }
+}
+
+test "the marked frames are in the GIF in order, and it ends on the last" (seed: u64) {
+  expect_marked_frames_filmed(seed, :small)
+}
+
+test "so are they on large panels, and on panels that are batched" {
+  expect_marked_frames_filmed(u64(each(0..3)), each(WallKind.large, :batched))
 }
 
 test "a pause that's too long for one picture takes two" {

@@ -1,5 +1,6 @@
+import ./bitmap { Bitmap }
 import ./referee { Staged, random_show, row_show }
-import ./show { Player }
+import ./show { Player, Show }
 
 fn recorded(staged: Staged) -> List<u8> { staged.file([:wav]) }
 
@@ -115,6 +116,20 @@ fn plain_sound(staged: Staged) -> List<u8> {
 
 test "the sound is the plain version's, to the bit" (seed: u64) {
   staged = random_show(seed)
+  expect recorded(staged) == plain_sound(staged)
+}
+
+test "it's the same when more discs land together than are tapped at a time" {
+  var lit = Bitmap.dark(70, 20)
+  for y in 0..20 {
+    for x in 0..70 { lit.light(x, y, 1) }
+  }
+
+  panels = each("70x20", "7x10 repeat 10x2")
+  wall = Wall.parse("limit 2000A\ncoil 1A\npulse 1ms\nturn 40ms\npanel {panels} dots 2000", 70, 20)
+  show = Show { wall, start: Bitmap.dark(70, 20), is_marked: [false], rate: 10_000, hold: 20ms }
+  staged = Staged { show, frames: [lit] }
+  expect staged.summary().peak_dots > 2 * room
   expect recorded(staged) == plain_sound(staged)
 }
 

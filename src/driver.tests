@@ -1,6 +1,6 @@
-import random
+import random { Rng }
 import ./plain_driver { PlainDriver }
-import ./referee { Referee, random_batched_wall, random_large_wall, random_picture, random_wall }
+import ./referee { Referee, WallKind, random_picture, random_wall, random_wall_of }
 
 // Each coil draws 1A for 1ms, and each disc turns for 50ms.
 fn wall_of(panels: Str, amps: Int, width: Size, height: Size) -> Wall {
@@ -108,16 +108,8 @@ test "every pulse is legal, and the picture is reached, even if the aim keeps ch
   expect driver.unsent == 0
 }
 
-type WallKind = small | large | batched
-
-test "it fires the very pulses that the plain driver does" (seed: u64, kind: WallKind) {
-  var rng = random.new(seed), volley = List<Pulse>()
-  wall = match kind {
-    :small => random_wall(edit rng)
-    :large => random_large_wall(edit rng)
-    :batched => random_batched_wall(edit rng)
-  }
-
+fn expect_plain_pulses(wall: Wall, edit rng: Rng) {
+  var volley = List<Pulse>()
   start = random_picture(edit rng, wall)
   var driver = Driver(wall, start), plain = PlainDriver(wall, start)
   for _ in 0..4 {
@@ -135,4 +127,33 @@ test "it fires the very pulses that the plain driver does" (seed: u64, kind: Wal
       }
     }
   }
+}
+
+test "it fires the very pulses that the plain driver does" (seed: u64, kind: WallKind) {
+  var rng = random.new(seed)
+  wall = random_wall_of(kind, edit rng)
+  expect_plain_pulses(wall, edit rng)
+}
+
+test "it does so too when a volley takes several batches, and the supply runs out in one" {
+  var rng = random.new(1)
+  amps = each(511, 512, 513, 531, 2000)
+  expect_plain_pulses(wall_of("panel 3x1 repeat 30x10 dots 2", amps, 90, 10), edit rng)
+}
+
+test "a volley of several batches uses all of the supply, and no more" {
+  amps = each(511, 512, 513, 531, 1024, 1199, 1200)
+  var full = Bitmap.dark(60, 20)
+  for y in 0..20 { full.light(0, y, (1 << 60) - 1) }
+  var driver = Driver(wall_of("panel 2x1 repeat 30x20 dots 2", amps, 60, 20), Bitmap.dark(60, 20))
+  driver.aim(full)
+  expect driver.fired().sum(pulse => pulse.1) == amps
+}
+
+// Batches give the same pulses, so no other test would notice if they were never used.
+test "a wall is batched if each of its panels is one block" {
+  (width, height) = (each(1, 32, 33, 65), each(1, 16, 17))
+  wall = wall_of("panel {width}x{height} repeat 3x1 dots 1", 9, 3 * width, height)
+  driver = Driver(wall, Bitmap.dark(3 * width, height))
+  expect (driver.packed_wirings is not none) == (width <= 32 and height <= 16)
 }

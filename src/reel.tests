@@ -52,6 +52,11 @@ test "a mistake anywhere in a file is found when it's opened" {
   }
 }
 
+test "a raw picture keeps its own size, even if it has as many bytes as the one before" {
+  source = source_of("a", concat([noise(1), noise(2, "P4 66 60\n")]))
+  expect source.size_of(0) == (67, 60) and source.size_of(1) == (66, 60)
+}
+
 test "a long input is decoded a part at a time" {
   bytes = "P1 2 2 01 10 # {"a long comment ".repeat(40)}\n".repeat(300)
   expect source_of("a", bytes) is :held(pictures) and pictures == decode(bytes)

@@ -169,7 +169,7 @@ pub fn random_wall(edit rng: Rng) -> Wall {
 }
 
 // Its panels have sides at the edges of blocks and tiles, and wiring from weak to unlimited.
-pub fn random_large_wall(edit rng: Rng) -> Wall {
+fn random_large_wall(edit rng: Rng) -> Wall {
   (widths, heights) = ([3, 28, 32, 33, 64, 99], [1, 7, 16, 17, 49, 66])
   var panels = List<Panel>(), right = 0, bottom = 0
   for _ in 0..1 + rng.below(3) {
@@ -191,7 +191,7 @@ pub fn random_large_wall(edit rng: Rng) -> Wall {
 }
 
 // Its panels are each one block, and it has power for enough of them at once to make a batch.
-pub fn random_batched_wall(edit rng: Rng) -> Wall {
+fn random_batched_wall(edit rng: Rng) -> Wall {
   var panels = List<Panel>(), right = 0, bottom = 0
   strongest = 1 << rng.below(10)
   for _ in 0..8 + rng.below(16) {
@@ -213,6 +213,16 @@ pub fn random_batched_wall(edit rng: Rng) -> Wall {
   Wall { width: right, height: bottom, panels, limit, coil: 1, pulse: 700us, turn }
 }
 
+pub type WallKind = small | large | batched
+
+pub fn random_wall_of(kind: WallKind, edit rng: Rng) -> Wall {
+  match kind {
+    :small => random_wall(edit rng)
+    :large => random_large_wall(edit rng)
+    :batched => random_batched_wall(edit rng)
+  }
+}
+
 // It may be blank, full or anything between.
 pub fn random_picture(edit rng: Rng, wall: Wall) -> Bitmap {
   var picture = Bitmap.dark(wall.width, wall.height)
@@ -227,9 +237,9 @@ pub fn random_picture(edit rng: Rng, wall: Wall) -> Bitmap {
 }
 
 // Some frames repeat the one before, and the rate ranges from easy to hopeless.
-pub fn random_show(seed: u64) -> Staged {
+pub fn random_show(seed: u64, kind: WallKind = :small) -> Staged {
   var rng = random.new(seed), frames = List<Bitmap>(), is_marked = List<Bool>()
-  wall = random_wall(edit rng)
+  wall = random_wall_of(kind, edit rng)
   start = random_picture(edit rng, wall)
   for _ in 0..1 + rng.below(8) {
     picture = if frames.last() is some(last) and rng.below(4) == 0 {

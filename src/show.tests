@@ -1,4 +1,4 @@
-import ./referee { Referee, Staged, random_show, row_show }
+import ./referee { Referee, Staged, WallKind, random_show, row_show }
 
 fn outcomes(show: Staged) -> List<Outcome> { show.summary().outcomes }
 
@@ -48,8 +48,7 @@ test "a fractional rate doesn't drift" {
   expect show.due(1) == 33_366us and show.due(2_997_000) == 100_000s
 }
 
-test "any show keeps the rules" (seed: u64) {
-  staged = random_show(seed)
+fn expect_rules_kept(staged: Staged) {
   show = staged.show
   (volleys, summary) = staged.play()
   expect volleys.is_sorted_by(volley => volley.0)
@@ -84,6 +83,19 @@ test "any show keeps the rules" (seed: u64) {
   expect summary.length <= show.longest()
   expect summary.flip_count == flips and summary.pulse_count == pulses
   expect summary.peak_dots * show.wall.coil == peak
+}
+
+test "any show keeps the rules" (seed: u64) { expect_rules_kept(random_show(seed)) }
+
+test "so does one on large panels, or on panels that are batched" {
+  expect_rules_kept(random_show(u64(each(0..6)), each(WallKind.large, :batched)))
+}
+
+test "the longest that a show can be allows for a frame that's begun, and then the last" {
+  var staged = row_show("######## ........", 1s, 1ms)
+  staged.show.wall =
+    Wall.parse("limit 1A\ncoil 1A\npulse 1s\nturn 1ms\npanel 1x1 repeat 8x1 dots 1", 8, 1)
+  expect staged.summary().length == 16_050ms and staged.show.longest() >= 16_050ms
 }
 
 test "a show with time to spare skips nothing" (seed: u64) {
