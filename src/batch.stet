@@ -8,7 +8,7 @@ import ./matrix { Block, Face, block_height, block_width, one_block }
 import ./queue { are_distinct, is_drawn_from }
 import ./record
 import ./volley { Pulse, coils_on }
-import ./wall { Panel, Wiring }
+import ./wall { Panel }
 
 pub const capacity = 256
 

@@ -45,14 +45,11 @@ pub type Driver {
   pub readonly now: Duration = 0s,
   pub readonly still_from: Duration = 0s,  // When every disc that was pulsed will be at rest.
   pub readonly unsent: Size = 0,           // How many dots still need a pulse.
+  pub readonly layout: Layout,
   pulse: Duration,
   turn: Duration,
   limit: Microamps,
   coil: Microamps,
-  pub readonly wall: ProofOnly<Wall>,
-  pub readonly start: ProofOnly<Bitmap>,  // What the wall showed at first.
-  pub readonly frame: ProofOnly<Bitmap>,  // What it's working toward.
-  pub readonly layout: Layout,
   blocks: List<Block>,
   is_idle: List<Bool>,  // For each tile, true if it's known to have no dot that's ready.
   panels: List<PanelState>,
@@ -64,32 +61,43 @@ pub type Driver {
   offered: [u32; batch.capacity] = [0; batch.capacity],  // The same, for those of a batch.
   queue: Queue,
   turning: Deque<Volley> = Deque(),  // Oldest first, which is the order that they come to rest in.
+
+  pub readonly wall: ProofOnly<Wall>,
+  pub readonly start: ProofOnly<Bitmap>,                           // What the wall showed at first.
+  pub readonly frame: ProofOnly<Bitmap>,                           // What it's working toward.
   pub readonly history: ProofOnly<List<Volley>> = proof_only([]),  // All that it has fired.
 }
+  // The volleys keep to the supply and the wiring, and pulse no dot while it's turning.
   claim rules.is_safe(@history, @wall, @layout.tiles)
   claim every volley in @history {
     volley.start + @wall.pulse <= @now and volley.start + @wall.turn <= @still_from
   }
+  // The count of unsent dots is exact, so when it's 0 the volleys have made the whole frame.
+  claim @unsent == wrong_dots(@blocks)
   claim if @unsent == 0 { rules.shows(@frame, @history, @start, @layout.tiles) }
+  // The record agrees with the frame and the history.
+  claim @blocks.size == @layout.places.size
   claim has_true_faces(@blocks, @layout, @frame, @history, @start)
   claim are_all_turning(@turning.items(), @history, @wall.turn, @now)
   claim are_flagged(@turning.items(), @blocks, @layout)
+  claim every volley in @turning { rules.is_one_per_panel(volley.pulses, @layout.tiles) }
+  claim @still_from <= @now + @turn
+  // What was worked out from the wall's description agrees with it.
   claim @limit == @wall.limit and @coil == @wall.coil
-  claim @pulse == @wall.pulse and @turn == @wall.turn and @still_from <= @now + @turn
-  claim @blocks.size == @layout.places.size
-  claim @unsent == wrong_dots(@blocks)
+  claim @pulse == @wall.pulse and @turn == @wall.turn
   claim every panel in @wall.panels { panel.largest_pulse() <= @strongest }
   claim every index, panel in @panels { panel.is_for(index, @wall, @layout) }
   claim if @packed_wirings is some(wirings) {
     wirings.panels == @wall.panels and @layout.has_block_panels()
   }
-  claim every volley in @turning { rules.is_one_per_panel(volley.pulses, @layout.tiles) }
+  // What the methods leave alone.
   claim every method {
     @wall == old @wall and @layout == old @layout and @start == old @start
   }
-  claim every method { @now >= old @now and @still_from >= old @still_from }
   claim every method except [fire] { @history == old @history }
   claim every method except [aim] { @frame == old @frame }
+  // Time never goes back.
+  claim every method { @now >= old @now and @still_from >= old @still_from }
 
 // The wall starts at rest, showing `picture`.
 pub fn Driver.new(wall: Wall, picture: Bitmap) -> Driver {
@@ -210,12 +218,15 @@ pub simd fn Driver.fire(edit self, edit volley: List<Pulse>) -> ignorable Volley
       sure = min(min(spare / @strongest, @queue.size), batch.capacity)
       spec queue_before = @queue
       edit blocks = @blocks[..]
-      edit together = @batch
-      @queue.pop_into(edit @offered[..sure], (turn, panel) => together.look_at(turn, blocks[panel]))
+      edit batch_of_panels = @batch
+      @queue.pop_into(
+        edit @offered[..sure],
+        (turn, panel) => batch_of_panels.look_at(turn, blocks[panel]),
+      )
       spec before = volley
-      count = together.choose(@offered[..sure], blocks, wirings)
-      proof sum_bounds(together.dot_counts[..count], dots => Int(dots), 0, @strongest)
-      spare -= together.send(
+      count = batch_of_panels.choose(@offered[..sure], blocks, wirings)
+      proof sum_bounds(batch_of_panels.dot_counts[..count], dots => Int(dots), 0, @strongest)
+      spare -= batch_of_panels.send(
         count,
         edit blocks,
         edit volley,
@@ -223,18 +234,19 @@ pub simd fn Driver.fire(edit self, edit volley: List<Pulse>) -> ignorable Volley
         proof_only(old @blocks),
       )
       prove every i in 0..count {
-        queue_before.holds(together.panels[i]) and not @queue.holds(together.panels[i])
+        queue_before.holds(batch_of_panels.panels[i])
+          and not @queue.holds(batch_of_panels.panels[i])
       }
 
       for i in 0..count {
         invariant 0 <= unfinished <= picked.size and can_join(picked[..unfinished], @queue)
         invariant every j in i..count {
-          every k in 0..unfinished { picked[k] != together.panels[j] }
+          every k in 0..unfinished { picked[k] != batch_of_panels.panels[j] }
         }
 
-        panel = together.panels[i]
+        panel = batch_of_panels.panels[i]
         picked[unfinished] = panel
-        unfinished += Int(backlogs[panel].lessen(together.dot_counts[i]))
+        unfinished += Int(backlogs[panel].lessen(batch_of_panels.dot_counts[i]))
       }
 
       prove every i in 0..before.size { volley[i] == before[i] }
