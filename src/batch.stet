@@ -78,7 +78,6 @@ pub inline fn Batch.choose(edit self, offered: [u32], blocks: [Block], wirings: 
     is_legal(@pulse(i), blocks, wirings) and @dot_counts[i] == coils_on(@pulse(i))
   } by {
     pulse = @pulse(i)
-    prove @rows[i] <= 0xffff
     fewer_rows_are_harmless(
       blocks.chunk(pulse.tile, 1),
       waiting[i],
@@ -86,8 +85,6 @@ pub inline fn Batch.choose(edit self, offered: [u32], blocks: [Block], wirings: 
       @columns[i],
       pulse.face,
     )
-    prove pulse.rows.count_ones() == @rows[i].count_ones()
-      and pulse.columns.count_ones() == @columns[i].count_ones()
   }
 
   count
@@ -124,10 +121,6 @@ pub inline fn Batch.send(
 
   var total = 0
   for i in 0..count {
-    invariant total == @dot_counts[..i].sum(dots => Int(dots))
-    invariant volley.sum(coils_on) == (old volley).sum(coils_on) + total
-    invariant @is_added(i, old volley, volley)
-    invariant record.are_sent(volley, start, blocks, layout)
     invariant every j in i..count {
       @panels[j] < blocks.size and blocks[@panels[j]] == (old blocks)[@panels[j]]
     }
@@ -217,13 +210,6 @@ inline fn Batch.trim_rows(edit self, count: Size) {
   }
 
   for i in 0..count.round_up(16) {
-    invariant every j in 0..i {
-      @rows[j] & ~(old @rows)[j] == 0
-        and @rows[j].count_ones() <= (@wirings[j] >> 8) & 0xff
-        and @dot_counts[j] == @rows[j].count_ones() * @columns[j].count_ones()
-        and @dot_counts[j] <= @wirings[j] >> 16
-    }
-
     (dots, most) = (@wirings[i] >> 16, (@wirings[i] >> 8) & 0xff)
     width = u32(@columns[i].count_ones())
     @rows[i] = first_rows(@rows[i], most, width, dots)

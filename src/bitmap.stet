@@ -123,19 +123,11 @@ proof fn row_is_copied(picture: Bitmap, x: Size, y: Size, down: Size, width: Spa
     has(row, across) == (across < width and picture.is_bright(x + across, y + down))
   } by {
     bit = x % 8 + across
-    bits_are_shifted(word, x % 8, width, across)
     word_has_bytes(bytes, at, bit)
-    prove (y + down) * picture.stride() + (x + across) / 8 == first + at + bit / 8
   }
-}
-
-proof fn bits_are_shifted(word: u64, offset: Int, width: Span, at: Int) {
-  require 0 <= offset < 8, 0 <= at < 32
-  claim has(u32.wrap((word >> offset) & low_bits(width)), at)
-    == (at < width and has(word, offset + at)) by bits
 }
 
 proof fn word_has_bytes(bytes: [u8], at: Size, bit: Int) {
   require at + 8 <= bytes.size, 0 <= bit < 64
-  claim has(bytes.load_le64(at), bit) == has(bytes[at + bit / 8], bit % 8) by { cases bit / 8 }
+  claim has(bytes.load_le64(at), bit) == has(bytes[at + bit / 8], bit % 8)
 }

@@ -137,15 +137,9 @@ fn panel_states(wall: Wall, layout: Layout) -> List<PanelState> {
   var states = List<PanelState>(), end_tile = u32(0)
   for index, panel in wall.panels {
     invariant states.size == index and end_tile <= layout.grids.size
-    invariant every i, state in states { state.is_for(i, wall, layout) }
 
     (first_tile, first) = (end_tile, layout.grids[end_tile])
-    while layout.grids.get(end_tile) is some(grid) and grid.panel == index {
-      invariant first_tile <= end_tile <= layout.grids.size
-      invariant every tile in first_tile..end_tile { layout.grids[tile].panel == index }
-
-      end_tile += 1
-    }
+    while layout.grids.get(end_tile) is some(grid) and grid.panel == index { end_tile += 1 }
 
     is_one_block = end_tile == first_tile + 1 and first.shape == one_block
     states.push(PanelState {
@@ -323,9 +317,6 @@ simd fn Driver.settle_oldest(edit self) {
       index => grids[pulses[index].tile].panel,
     )
   }
-
-  proof rest_clears_flags(old self, @blocks)
-  prove @turning.items() == (old @turning).items()[1..]
 }
 
 // Queues each panel that `pick` returns, unless it's finished or queued already. `pick` is called
@@ -345,7 +336,6 @@ inline fn enqueue(
   is_waiting = queue.is_waiting[..]
   var kept = 0
   for index in 0..count {
-    invariant 0 <= kept <= index and can_join(picked[..kept], queue)
     invariant every later in index..count {
       every k in 0..kept { picked[k] != pick(later) }
     }
@@ -410,8 +400,6 @@ simd fn pulse_large_panel(
 
   simd512.enable()
   for _ in panel.first_tile..panel.end_tile {
-    invariant panel.is_valid(layout) and blocks == old blocks
-
     if not is_idle[panel.current_tile] {
       grid = layout.grids[panel.current_tile]
       pulse = pulse_tile(
@@ -455,7 +443,6 @@ inline fn pulse_tile(
   }
 
   own = blocks[first..][..shape.across * shape.down]
-  prove own == record.matrix_of(tile, blocks, layout)
   pulse = Pulse(tile, try matrix.choose(own, shape, wiring, spare))
   record.send(edit blocks, first, shape, pulse, layout)
   pulse

@@ -54,12 +54,7 @@ pub fn Layout.new(tiles: [Tile]) -> Layout {
   claim result.tiles == tiles
 
   var grids = List<Grid>(), places = List<Place>()
-  for index, tile in tiles {
-    invariant grids.size == index and are_in_order(grids, places.size)
-    invariant every i, grid in grids { grid.covers(tiles[i], places) }
-
-    grids.push(lay_out(tile, edit places))
-  }
+  for tile in tiles { grids.push(lay_out(tile, edit places)) }
 
   Layout { tiles: proof_only(tiles), grids, places }
 }
@@ -76,11 +71,6 @@ fn lay_out(tile: Tile, edit places: List<Place>) -> Grid {
   }
 
   for block in 0..shape.across * shape.down {
-    invariant places.size == first_block + block and (old places).is_prefix_of(places)
-    invariant every i in first_block..places.size {
-      places[i].is_part_of(tile, shape, i - first_block)
-    }
-
     (x, y) = (block % shape.across * block_width, block / shape.across * block_height)
     (width, height) = (u8(min(tile.width - x, block_width)), u8(min(tile.height - y, block_height)))
     places.push(Place { panel: tile.panel, x: tile.x + x, y: tile.y + y, width, height })

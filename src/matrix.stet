@@ -43,11 +43,7 @@ pub inline fn Block.change_count(self) -> Size {
   claim result == @wrong_dots()
 
   var count = u32(0)
-  for y in 0..block_height {
-    invariant count == @wrong_above(y)
-
-    count += u32((@target[y] ^ @sent[y]).count_ones())
-  }
+  for y in 0..block_height { count += u32((@target[y] ^ @sent[y]).count_ones()) }
 
   count
 }
@@ -189,11 +185,6 @@ pub inline fn rest(edit blocks: [Block], shape: Shape, lines: Lines) {
   claim if lines.are_inside(shape) { is_noted(:rest, lines, old blocks, blocks, shape) }
 
   for index in 0..blocks.size {
-    invariant every i in index..blocks.size { blocks[i] == (old blocks)[i] }
-    invariant every i in 0..index {
-      blocks[i].follows((old blocks)[i], lines.rows_in(shape, i), lines.columns_in(shape, i), :rest)
-    }
-
     blocks[index].rest(lines.rows_in(shape, index), lines.columns_in(shape, index))
   }
 

@@ -61,7 +61,6 @@ pub inline fn Queue.push_all(edit self, panels: [u32], work_of: fn(u32) -> Int) 
   shift = @shift
   var occupied = @occupied
   for done, panel in panels {
-    invariant are_linked(@lines, next, @tails, occupied) and wait_once(@lines, is_waiting)
     invariant @lines.sum(line => line.size) == @size + done
     invariant every i in done..panels.size { not is_set(is_waiting, panels[i]) }
 
@@ -88,7 +87,6 @@ pub inline fn Queue.pop(edit self) -> u32? {
 
   if @is_empty() { return none }
   level = @occupied.bit_width() - 1
-  prove has(@occupied, level)
   proof pop_keeps_lines(@lines, @next, @tails, @occupied, @is_waiting, level)
   node = @next[level]
   @next[level] = @next[node]
@@ -170,6 +168,7 @@ inline fn join_lines(
   spec var order: List<u32> = []
   spec var left = lines
   while levels != 0 {
+    // The links lead from `node` through the lower levels, and those of the rest are untouched.
     invariant is_half_joined(order, node, left, levels, next, tails, is_waiting)
     invariant order.size + left.sum(line => line.size) == lines.sum(line => line.size)
 

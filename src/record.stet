@@ -41,8 +41,6 @@ pub simd fn load_targets(edit blocks: [Block], layout: Layout, frame: Bitmap) {
   }
 
   for index, place in layout.places {
-    invariant every i in 0..index { is_loaded(blocks[i], layout.places[i], frame) }
-
     frame.copy_rows(place.x, place.y, place.width, place.height, edit blocks[index].target)
   }
 
@@ -93,10 +91,8 @@ pub inline fn rest_all(
 
   for done, pulse in volley {
     invariant is_noted(:rest, volley[..done], old blocks, blocks, layout)
-    invariant wrong_dots(blocks) == wrong_dots(old blocks)
 
     (first, shape) = locate(pulse.tile)
-    proof next_reaches_new_dots(volley, done, layout)
     rest(edit blocks, first, shape, pulse, layout)
   }
 }
@@ -118,7 +114,6 @@ inline fn rest(
 
   proof turning_is_inside(pulse, blocks, layout)
   matrix.rest(edit blocks[first..][..shape.across * shape.down], shape, pulse.lines())
-  proof only_part_is_recounted(old blocks, blocks, first, first + shape.across * shape.down)
   proof one_is_noted(:rest, pulse, old blocks, blocks, layout)
 }
 

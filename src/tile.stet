@@ -17,15 +17,7 @@ pub fn tiles_of(wall: Wall) -> List<Tile> {
   claim every index, panel in wall.panels { cover(result, index, panel, panel.height) }
 
   var tiles = List<Tile>()
-  for index, panel in wall.panels {
-    invariant are_parts_of(tiles, wall.panels[..index]) and are_apart(tiles)
-    invariant every i in 0..index { cover(tiles, i, wall.panels[i], wall.panels[i].height) }
-
-    more = cut_panel(index, panel)
-    proof joining_loses_none(tiles, more)
-    tiles.extend(more)
-  }
-
+  for index, panel in wall.panels { tiles.extend(cut_panel(index, panel)) }
   tiles
 }
 
@@ -37,16 +29,12 @@ fn cut_panel(index: Size, panel: Panel) -> List<Tile> {
   (right, bottom) = (panel.x + panel.width, panel.y + panel.height)
   for row in 0..panel.height.ceil_div(64) {
     invariant are_apart(tiles) and cover(tiles, index, panel, min(64 * row, panel.height))
-    invariant every tile in tiles {
-      tile.panel == index and tile.is_part_of(panel) and tile.y + tile.height <= panel.y + 64 * row
-    }
 
     y = panel.y + 64 * row
     height = min(bottom - y, 64)
     for column in 0..panel.width.ceil_div(64) {
       spec left = min(panel.x + 64 * column, right)
 
-      invariant are_apart(tiles) and cover(tiles, index, panel, 64 * row)
       invariant every across in panel.x..left {
         every down in y..y + height { reach(tiles, index, across, down) }
       }
@@ -59,7 +47,6 @@ fn cut_panel(index: Size, panel: Panel) -> List<Tile> {
 
       x = panel.x + 64 * column
       tile = Tile { panel: index, x, y, width: min(right - x, 64), height }
-      proof joining_loses_none(tiles, [tile])
       tiles.push(tile)
     }
   }
@@ -102,15 +89,5 @@ spec fn cover(tiles: [Tile], index: Int, panel: Panel, rows: Int) -> Bool {
 spec fn reach(tiles: [Tile], panel: Int, x: Int, y: Int) -> Bool {
   any tile in tiles {
     tile.panel == panel and tile.x <= x < tile.x + tile.width and tile.y <= y < tile.y + tile.height
-  }
-}
-
-proof fn joining_loses_none(tiles: [Tile], more: [Tile]) {
-  claim every panel: Int {
-    every x: Int {
-      every y: Int {
-        reach(tiles + more, panel, x, y) == (reach(tiles, panel, x, y) or reach(more, panel, x, y))
-      }
-    }
   }
 }

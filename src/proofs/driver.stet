@@ -98,11 +98,6 @@ proof fn firing_corrects(driver: Driver, fired: Volley, blocks: [Block]) {
   claim if wrong_dots(blocks) == 0 { rules.shows(driver.frame, history, driver.start, tiles) }
 
   unfold record.are_sent(fired.pulses, driver.blocks, blocks, driver.layout)
-  prove history[..history.size - 1] == driver.history
-  prove every dot: Dot {
-    state_of(dot, blocks, driver.layout).sent
-      == rules.is_bright_after(history, driver.start, dot, tiles)
-  }
 
   none_wrong_shows_frame(blocks, driver.layout, driver.frame, history, driver.start)
 }
@@ -125,19 +120,8 @@ proof fn firing_is_safe(driver: Driver, fired: Volley, blocks: [Block]) {
     if reaches(fired.pulses, dot) { times_reached(turning, dot) == 0 }
   }
 
-  prove every dot: Dot {
-    if reaches(fired.pulses, dot) {
-      every volley in turning { not reaches(volley.pulses, dot) }
-    }
-  }
-
-  prove every i, earlier in driver.history { rules.may_follow(earlier, fired, driver.wall) } by {
-    rested = driver.history.size - turning.size
-    prove if i >= rested { earlier == turning[i - rested] }
-  }
-
-  unfold rules.is_safe(driver.history, driver.wall, tiles)
-  unfold rules.is_safe(driver.history + [fired], driver.wall, tiles)
+  // So an earlier volley either shares no dot with this one, or has come to rest.
+  prove every earlier in driver.history { rules.may_follow(earlier, fired, driver.wall) }
 }
 
 proof fn oldest_is_turning(driver: Driver) {
@@ -146,23 +130,5 @@ proof fn oldest_is_turning(driver: Driver) {
     if reaches(driver.turning.items()[0].pulses, dot) {
       state_of(dot, driver.blocks, driver.layout).turning
     }
-  }
-}
-
-proof fn rest_clears_flags(driver: Driver, blocks: [Block]) {
-  require driver.turning.size > 0
-  require record.is_noted(
-    :rest,
-    driver.turning.items()[0].pulses,
-    driver.blocks,
-    blocks,
-    driver.layout,
-  )
-  claim are_flagged(driver.turning.items()[1..], blocks, driver.layout)
-
-  turning = driver.turning.items()
-  prove every dot: Dot {
-    times_reached(turning, dot)
-      == Int(reaches(turning[0].pulses, dot)) + times_reached(turning[1..], dot)
   }
 }

@@ -48,7 +48,7 @@ proof fn flips_are_counted(before: Block, after: Block, rows: u16, columns: u32,
 
   if y > 0 {
     flips_are_counted(before, after, rows, columns, y - 1)
-    prove ones_below(rows, y) == ones_below(rows, y - 1) + Int(has(rows, y - 1)) by { cases y }
+    prove ones_below(rows, y) == ones_below(rows, y - 1) + Int(has(rows, y - 1))
     if has(rows, y - 1) {
       row_is_counted(before.target[y - 1], before.sent[y - 1], columns)
     }
@@ -67,27 +67,9 @@ proof fn part_is_wrong(lines: Lines, blocks: [Block], shape: Shape, index: Size)
 
   (block, rows, columns) =
     (blocks[index], lines.rows_in(shape, index), lines.columns_in(shape, index))
-  (left, top) = if shape.across == 2 { (index % 2 * 32, index / 2 * 16) } else { (0, index * 16) }
   prove every y in 0..16 {
     if has(rows, y) { columns & ~(block.target[y] ^ block.sent[y]) == 0 }
-  } by {
-    prove every x in 0..32 {
-      if has(columns, x) { has(block.target[y], x) != has(block.sent[y], x) }
-    } by {
-      prove has(lines.rows, top + y) and has(lines.columns, left + x)
-      prove state_at(blocks, shape, left + x, top + y).waits_for(lines.face)
-    }
-
-    differ_in_columns(block.target[y], block.sent[y], columns)
   }
-}
-
-proof fn differ_in_columns(a: u32, b: u32, columns: u32) {
-  require every x in 0..32 {
-    if has(columns, x) { has(a, x) != has(b, x) }
-  }
-
-  claim columns & ~(a ^ b) == 0 by bits
 }
 
 // How many of the lines' crossings are in the blocks before this one.
@@ -106,17 +88,13 @@ proof fn parts_add_up(lines: Lines, shape: Shape) {
   (rows, columns) = (lines.rows, lines.columns)
   if rows != 0 and columns != 0 {
     prove has(rows, rows.bit_width() - 1) and has(columns, columns.bit_width() - 1)
-    prove rows.bit_width() <= 16 * shape.down and columns.bit_width() <= 32 * shape.across
   }
 
   prove columns.count_ones()
     == u32.wrap(columns).count_ones() + u32.wrap(columns >> 32).count_ones()
-  prove rows.count_ones() == lines.rows_above(4) by { unfold lines.rows_above(4) 5 }
+  prove rows.count_ones() == lines.rows_above(4)
   bands_add_up(lines, shape, shape.down)
-  prove if columns != 0 { lines.rows_above(shape.down) == rows.count_ones() } by {
-    unfold lines.rows_above(4) 5
-    cases shape.down
-  }
+  prove if columns != 0 { lines.rows_above(shape.down) == rows.count_ones() }
 
   prove if rows != 0 { lines.columns_within(shape) == columns.count_ones() }
 }
@@ -141,10 +119,5 @@ proof fn bands_add_up(lines: Lines, shape: Shape, bands: Int) {
   claim lines.dots_before(shape, shape.across * bands)
     == lines.rows_above(bands) * lines.columns_within(shape)
 
-  if bands > 0 {
-    bands_add_up(lines, shape, bands - 1)
-    unfold lines.dots_before(shape, shape.across * bands) 2
-  }
-
-  cases shape.across
+  if bands > 0 { bands_add_up(lines, shape, bands - 1) }
 }

@@ -73,14 +73,6 @@ proof fn push_keeps_lines(
       occupied | (u64(1) << level),
     )
   }
-
-  prove every other in 0..64 {
-    has(occupied | (u64(1) << level), other) == (other == level or has(occupied, other))
-  } by bits
-
-  linked = next.with_item_at(tails[level], node)
-  prove every other, line in lines { other == level or is_chain(line, linked[other], linked) }
-  prove if panel < is_waiting.size { is_chain(longer[level], linked[level], linked) }
 }
 
 proof fn pop_keeps_lines(
@@ -106,14 +98,6 @@ proof fn pop_keeps_lines(
   } else {
     are_linked(shorter, linked, tails, occupied)
   }
-
-  prove every other in 0..64 {
-    has(occupied ^ (u64(1) << level), other) == ((other == level) != has(occupied, other))
-  } by bits
-
-  prove (next[level] == tails[level]) == (lines[level].size == 1)
-  prove every other, line in lines { other == level or is_chain(line, linked[other], linked) }
-  prove is_chain(shorter[level], linked[level], linked)
 }
 
 // The lines that have been joined make up `order`, which starts at `node`. The rest are `left`.
@@ -165,17 +149,4 @@ proof fn join_one_more(
     tails,
     is_waiting,
   )
-
-  prove has(levels, level) by bits
-  prove every other in 0..64 {
-    has(levels & (levels - 1), other) == (other != level and has(levels, other))
-  } by bits
-
-  prove left[level].size > 0
-  prove is_chain(order, node, linked)
-  prove every other, line in left { is_chain(line, linked[other], linked) }
-  prove is_chain(left[level] + order, next[level], linked)
-  prove are_distinct(left[level] + order)
-  prove wait_once(left.with_item_at(level, []), is_waiting)
-  prove every other, line in left { other == level or are_apart(line, left[level] + order) }
 }

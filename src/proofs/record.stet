@@ -22,17 +22,6 @@ spec fn is_noted_in_tile(
 proof fn one_is_noted(event: Event, pulse: Pulse, before: [Block], after: [Block], layout: Layout) {
   require is_noted_in_tile(event, pulse, before, after, layout)
   claim is_noted(event, [pulse], before, after, layout)
-
-  prove every dot: Dot {
-    was = state_of(dot, before, layout)
-    state_of(dot, after, layout) == if pulse.crosses(dot) { was.after(event) } else { was }
-  } by {
-    unfold state_of(dot, before, layout)
-    unfold state_of(dot, after, layout)
-    prove if dot.tile != pulse.tile {
-      matrix_of(dot.tile, before, layout) == matrix_of(dot.tile, after, layout)
-    }
-  }
 }
 
 proof fn one_is_sent(pulse: Pulse, before: [Block], after: [Block], layout: Layout) {
@@ -48,11 +37,7 @@ proof fn one_is_sent(pulse: Pulse, before: [Block], after: [Block], layout: Layo
   one_is_noted(:pulse, pulse, before, after, layout)
   prove every dot: Dot {
     if pulse.crosses(dot) { state_of(dot, before, layout).waits_for(pulse.face) }
-  } by {
-    unfold state_of(dot, before, layout)
   }
-
-  unfold are_sent([pulse], before, after, layout)
 }
 
 proof fn turning_is_inside(pulse: Pulse, blocks: [Block], layout: Layout) {
@@ -74,17 +59,6 @@ proof fn turning_is_inside(pulse: Pulse, blocks: [Block], layout: Layout) {
   }
 }
 
-proof fn next_reaches_new_dots(volley: [Pulse], done: Size, layout: Layout) {
-  require done < volley.size, rules.is_one_per_panel(volley, layout.tiles)
-  claim every dot: Dot {
-    if volley[done].crosses(dot) { reaches(volley, dot) and not reaches(volley[..done], dot) }
-  }
-
-  claim every dot: Dot {
-    reaches(volley[..done + 1], dot) == (reaches(volley[..done], dot) or volley[done].crosses(dot))
-  }
-}
-
 pub proof fn none_is_sent(blocks: [Block], layout: Layout) {
   claim are_sent([], blocks, blocks, layout)
 }
@@ -101,8 +75,6 @@ pub proof fn one_more_is_sent(
   require are_sent(earlier, before, between, layout), are_sent([next], between, after, layout)
   claim are_sent(earlier + [next], before, after, layout)
 
-  unfold are_sent(earlier, before, between, layout)
-  unfold are_sent([next], between, after, layout)
   unfold are_sent(earlier + [next], before, after, layout)
   prove every dot: Dot {
     if next.crosses(dot) { not reaches(earlier, dot) }
@@ -118,21 +90,10 @@ proof fn only_part_is_recounted(before: [Block], after: [Block], from: Int, to: 
   require every i in 0..after.size { from <= i < to or after[i] == before[i] }
   claim wrong_dots(after) - wrong_dots(before)
     == wrong_dots(after[from..to]) - wrong_dots(before[from..to])
-
-  prove after[..from] == before[..from] and after[to..] == before[to..]
 }
 
 pub proof fn none_wrong_is_complete(blocks: [Block], layout: Layout) {
   claim if wrong_dots(blocks) == 0 { is_complete(blocks, layout) }
-
-  if wrong_dots(blocks) == 0 {
-    prove every i in 0..blocks.size { blocks[i].wrong_dots() == 0 }
-    prove every dot: Dot {
-      state_of(dot, blocks, layout).sent == state_of(dot, blocks, layout).target
-    } by {
-      unfold state_of(dot, blocks, layout)
-    }
-  }
 }
 
 spec fn is_loaded(block: Block, place: Place, frame: Bitmap) -> Bool {
@@ -149,20 +110,4 @@ proof fn dot_is_loaded(dot: Dot, blocks: [Block], layout: Layout, frame: Bitmap)
   require blocks.size == layout.places.size
   require every i in 0..blocks.size { is_loaded(blocks[i], layout.places[i], frame) }
   claim state_of(dot, blocks, layout).target == rules.is_bright_in(frame, dot, layout.tiles)
-
-  unfold state_of(dot, blocks, layout)
-  if layout.grids.get(dot.tile) is some(grid) {
-    tile = layout.tiles[dot.tile]
-    prove grid.covers(tile, layout.places)
-    if 0 <= dot.x < 32 * grid.shape.across and 0 <= dot.y < 16 * grid.shape.down {
-      index = grid.first_block + grid.shape.block_at(dot.x, dot.y)
-      prove index < grid.end_block()
-      (block, place) = (blocks[index], layout.places[index])
-      prove place.is_part_of(tile, grid.shape, index - grid.first_block)
-      prove place.x + dot.x % 32 == tile.x + dot.x and place.y + dot.y % 16 == tile.y + dot.y
-      prove dot.is_on(layout.tiles) == (dot.x % 32 < place.width and dot.y % 16 < place.height)
-      prove state_of(dot, blocks, layout).target == matrix.has(block.target[dot.y % 16], dot.x % 32)
-      prove is_loaded(block, place, frame)
-    }
-  }
 }
