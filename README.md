@@ -73,20 +73,34 @@ files as they're played. Plain or tiny ones, and those from a pipe, are held at 
 
 ## What's proved
 
-- A pulse crosses only dots that are wrong, at rest and meant to get its face, going by the
-  planner's record of the wall. Keeping that record is only tested: which part of it is which
-  panel's, loading each frame, noting each flip, and noting when a disc comes to rest.
-- Each pulse fits the wiring that the planner has on record for its panel.
-- The pulses that are fired together draw no more than the limit. Where many panels' pulses are
-  chosen at once, that's because their total is checked on every call. It's only tested that they
-  end before the next begin, and that a panel fires one at a time.
-- A marked frame, or the last, is never skipped. It's only tested that it then comes to rest
-  complete, is held, and is in the GIF.
+These hold of all the pulses that the player gives out, on any wall. src/rules.stet states them in
+terms of the wall's description, the frames and the pulses. None rests on a check at run time.
+
+- A pulse crosses only dots that are wrong for the frame that's being sent, going by the starting
+  picture and the earlier pulses, and gives them that frame's face.
+- No dot is pulsed again until `turn` has passed since the start of its last pulse.
+- The pulses that are fired together draw no more than the limit, and end before the next begin.
+- A panel fires one pulse at a time, within its own `dots`, `rows` and `columns`.
+- A frame that isn't skipped gets every dot of every panel right. The time at which it counts as
+  sent is never before it's due, or before its pulses end.
+- A marked frame, or the last, is never skipped. All its discs come to rest, and then for `--hold`
+  no pulse is fired and the show doesn't end.
 
 ## What's only tested
 
-A plain wall that works a dot at a time referees random shows, pulse by pulse. Every picture of
-their GIFs is decoded and compared with a plain drawing, and their sound is checked for clicks at
-the landings and silence between. The planner, the GIF's compression, the sound and the lines of CSV
-each have to agree exactly with a plain version. Reading the inputs and the report are tested by
-examples, and scripts run the demo and a wall of two million dots.
+The proofs stop at the player, so these are left to tests:
+
+- Reading the wall, the frames and the marks, loading the right picture for each frame, and working
+  out when it's due.
+- That a show gets to its end, and promptly. A planner that overlooked a dot would stop with a
+  panic, and not give a wrong picture. Nothing proves that it uses the power well, or skips no more
+  frames than it has to.
+- That the GIF, the WAV, the list of pulses and the report show what the player did. That includes
+  a marked frame's being in the GIF.
+
+A plain wall that works a dot at a time referees random shows pulse by pulse, on small panels, large
+ones and many at once, and their marked frames are looked for in their GIFs. On the small walls,
+every picture is compared with a plain drawing, and the sound is checked for clicks at the landings
+and silence between. The planner, the GIF's compression, the sound and the lines of CSV each have to
+agree exactly with a plain version. Reading the inputs and the report are tested by examples, and
+scripts run the demo and a wall of two million dots.
