@@ -92,9 +92,9 @@ The proofs stop at the player, so these are left to tests:
 
 - Reading the wall, the frames and the marks, loading the right picture for each frame, and working
   out when it's due.
-- That a show gets to its end, and promptly. A planner that overlooked a dot would stop with a
-  panic, and not give a wrong picture. Nothing proves that it uses the power well, or skips no more
-  frames than it has to.
+- That a show gets to its end, and promptly. A planner that overlooked a dot would panic or hang,
+  and not give a wrong picture. Nothing proves that it uses the power well, or skips no more frames
+  than it has to.
 - That the GIF, the WAV, the list of pulses and the report show what the player did. That includes
   a marked frame's being in the GIF.
 
