@@ -18,3 +18,9 @@ code=0
 "$PROGRAM" wall frames --gif link 2> err || code=$?
 [ "$code" = 2 ]
 grep -q 'writing link would replace frames' err
+
+code=0
+"$PROGRAM" wall - --gif frames < frames 2> err || code=$?
+[ "$(cat frames)" = 'P1 2 1 00 P1 2 1 11' ]
+[ "$code" = 2 ]
+grep -q 'writing frames would replace standard input' err
