@@ -1,0 +1,64 @@
+#!/usr/bin/env python3
+"""Gives the built program every pair of paths as outputs, and looks at what becomes of each file."""
+import itertools
+import os
+import pathlib
+import shutil
+import subprocess
+
+INPUTS = {
+    "wall": b"limit 1A\ncoil 1A\npulse 1ms\nturn 40ms\npanel 2x1 dots 2\n",
+    "frames": b"P1 2 1 00",
+    "redirected": b"P1 2 1 01",
+    "start": b"P1 2 1 10",
+}
+FILES = {**INPUTS, "old": b"an earlier output"}
+OPTIONS = ["--gif", "--wav", "--pulses"]
+
+# Each path that's tried, and the file that it leads to.
+PATHS = {"new": "new", "alias/../new": "new", "other": "other"}
+LINKS = {"alias": "folder"}
+for name in FILES:
+    LINKS[f"folder/{name}"] = f"../{name}"
+    PATHS |= {name: name, f"alias/{name}": name}
+
+
+def set_up():
+    shutil.rmtree("scene", ignore_errors=True)
+    os.makedirs("scene/folder")
+    for name, contents in FILES.items():
+        pathlib.Path("scene", name).write_bytes(contents)
+    for name, target in LINKS.items():
+        os.symlink(target, f"scene/{name}")
+
+
+def play(outputs):
+    """Returns the exit code, and the files that are there afterward."""
+    set_up()
+    command = [os.environ["PROGRAM"], "wall", "frames", "-", "--from", "start"]
+    with open("scene/redirected", "rb") as stdin:
+        run = subprocess.run(
+            [*command, *itertools.chain(*outputs)], cwd="scene", stdin=stdin, capture_output=True
+        )
+    files = [path for path in pathlib.Path("scene").rglob("*") if not path.is_symlink()]
+    return run.returncode, {path.name: path.read_bytes() for path in files if path.is_file()}
+
+
+made = {option: play([(option, "new")])[1]["new"] for option in OPTIONS}
+
+
+def expected(outputs):
+    """No file is lost: either each output gets one to itself, or nothing is written."""
+    written = {PATHS[path]: made[option] for option, path in outputs}
+    if len(written) < len(outputs) or written.keys() & INPUTS.keys():
+        return 2, FILES
+    return 0, FILES | written
+
+
+wrong = []
+for options in itertools.combinations(OPTIONS, 2):
+    for paths in itertools.product(PATHS, repeat=2):
+        outputs = list(zip(options, paths))
+        if play(outputs) != expected(outputs):
+            wrong.append(outputs)
+assert not wrong, f"{len(wrong)} runs went wrong, such as {wrong[0]}"
