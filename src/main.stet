@@ -122,20 +122,45 @@ fn read_show(options: Options) -> (Show, Reel) {
   (Show { wall, start, is_marked, rate: options.fps.rate, hold: options.hold }, frames)
 }
 
+// A file that the run uses, and what a message calls it.
+type UsedFile { name: Text, path: Path }
+
+fn UsedFile.new(file: cli.File) -> UsedFile { UsedFile { name: file.text(), path: file.path() } }
+
+fn input_files(options: Options) -> List<UsedFile> {
+  var files = options.frames.filter_map(frames => {
+    if frames.file() is some(file) { UsedFile(file) } else { redirected_input() }
+  })
+
+  files.push(UsedFile(options.wall))
+  if options.from is some(from) { files.push(UsedFile(from)) }
+  files
+}
+
+// Returns none for a pipe, a socket or a terminal, which may carry an output too, and for a file
+// that this user can't get to, and so can't replace.
+fn redirected_input() -> UsedFile? {
+  input = UsedFile { name: "standard input", path: "/dev/stdin" }
+  stat = io.stat(input.path) catch e {
+    if e.reason is :denied { return none }
+    fail Failure.bad_input(e.unquoted())
+  }
+
+  if stat?.kind == :file { input } else { none }
+}
+
 // Refuses an output that would replace an input, or another output.
 fn check_outputs(options: Options) {
-  var files = options.frames.filter_map(frames => frames.file())
-  files.push(options.wall)
-  if options.from is some(from) { files.push(from) }
+  var files = input_files(options)
   for output in [options.gif, options.wav, options.pulses] {
-    file = output else continue
+    file = UsedFile(output else continue)
     for other in files {
-      is_same = is_same_place(file.path(), other.path()) catch e {
+      is_same = is_same_place(file.path, other.path) catch e {
         fail Failure.write_failed(e.unquoted())
       }
 
       if is_same {
-        fail Failure.bad_input("writing {file.text()} would replace {other.text()}")
+        fail Failure.bad_input("writing {file.name} would replace {other.name}")
       }
     }
 

@@ -4,6 +4,7 @@ import itertools
 import os
 import pathlib
 import shutil
+import socket
 import subprocess
 
 INPUTS = {
@@ -62,3 +63,11 @@ for options in itertools.combinations(OPTIONS, 2):
         if play(outputs) != expected(outputs):
             wrong.append(outputs)
 assert not wrong, f"{len(wrong)} runs went wrong, such as {wrong[0]}"
+
+# Standard input is in no danger if it isn't a file, even when an output goes to the same place.
+ours, theirs = socket.socketpair()
+ours.sendall(INPUTS["frames"])
+ours.shutdown(socket.SHUT_WR)
+command = [os.environ["PROGRAM"], "scene/wall", "-", "--pulses", "/dev/stdout"]
+subprocess.run(command, stdin=theirs, stdout=theirs, check=True)
+assert ours.recv(9) == b"start_us,"
