@@ -1,4 +1,5 @@
 // These tests run the real main on a simulated machine.
+import file_details
 import server/scenarios { CommandResult, read_file, read_file_bytes, run_command, write_file }
 import ./gif_reader
 
@@ -97,6 +98,16 @@ test "an output never replaces an input" with scenarios {
     expect run_command("wall blink.pbm --gif out --pulses out")
       == refusal("writing out would replace out")
     expect read_file("wall") == wall_text
+  })
+}
+
+test "an output doesn't replace another through a link to a file that isn't there yet"
+    with scenarios {
+  with_tool(() => {
+    file_details.make_symlink("out", "link")
+    expect run_command("wall blink.pbm --gif link --wav out")
+      == refusal("writing out would replace link")
+    expect read_file_bytes("out") is none
   })
 }
 
