@@ -16,10 +16,10 @@ INPUTS = {
 FILES = {**INPUTS, "old": b"an earlier output"}
 OPTIONS = ["--gif", "--wav", "--pulses"]
 
-# Each path that's tried, and the file that it leads to.
-PATHS = {"new": "new", "alias/../new": "new", "other": "other"}
-LINKS = {"alias": "folder"}
-for name in FILES:
+# Each path that's tried, and the file that it leads to, which needn't be there yet.
+PATHS = {"alias/../new": "new", "chain": "new"}
+LINKS = {"alias": "folder", "chain": "alias/new"}
+for name in [*FILES, "new", "other"]:
     LINKS[f"folder/{name}"] = f"../{name}"
     PATHS |= {name: name, f"alias/{name}": name}
 
