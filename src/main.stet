@@ -1,5 +1,6 @@
 // The flipdot command.
 import cli
+import file_details
 import io
 import system
 import ./animation
@@ -170,7 +171,8 @@ fn check_outputs(options: Options) {
 
 // Names are only compared if there's no file yet, since that of a pipe can't be resolved.
 fn is_same_place(a: Path, b: Path) -> Bool {
-  if io.exists(a) or io.exists(b) { io.is_same_file(a, b) } else { io.is_within(a, b) }
+  if io.stat(a) is not none or io.stat(b) is not none { return io.is_same_file(a, b) }
+  io.is_within(file_details.resolve_link(a), file_details.resolve_link(b))
 }
 
 fn run(options: Options) {
