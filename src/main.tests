@@ -161,3 +161,18 @@ test "the outputs before one that can't be written are saved, and those after ar
     expect read_file_bytes("out.gif") is not none and read_file_bytes("out.csv") is none
   })
 }
+
+test "they're saved too if its path can't even be looked up" with scenarios {
+  with_tool(() => {
+    expect run_command("wall blink.pbm --gif out.gif --wav wall/out.wav")
+      == CommandResult { exit_code: 3, stderr: "flipdot: wall/out.wav: it isn't a folder\n" }
+    expect read_file_bytes("out.gif") is not none
+  })
+}
+
+test "several outputs can be thrown away" with scenarios {
+  with_tool(() => {
+    expect run_command("wall blink.pbm --gif /dev/null --wav /dev/null")
+      == run_command("wall blink.pbm")
+  })
+}
