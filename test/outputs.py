@@ -17,11 +17,12 @@ FILES = {**INPUTS, "old": b"an earlier output"}
 OPTIONS = ["--gif", "--wav", "--pulses"]
 
 # Each path that's tried, and the file that it leads to, which needn't be there yet.
-PATHS = {"alias/../new": "new", "chain": "new"}
-LINKS = {"alias": "folder", "chain": "alias/new"}
+PATHS = {"alias/../new": "new", "chain": "new", "/dev/null": None}
+LINKS = {"alias": "folder", "chain": "alias/new", "loop": "loop", "stray": "lost/file"}
 for name in [*FILES, "new", "other"]:
     LINKS[f"folder/{name}"] = f"../{name}"
     PATHS |= {name: name, f"alias/{name}": name}
+UNWRITABLE = ["lost/out", "wall/out", "new/out", "folder", "loop", "stray", "x" * 300]
 
 
 def set_up():
@@ -49,16 +50,23 @@ made = {option: play([(option, "new")])[1]["new"] for option in OPTIONS}
 
 
 def expected(outputs):
-    """No file is lost: either each output gets one to itself, or nothing is written."""
-    written = {PATHS[path]: made[option] for option, path in outputs}
-    if len(written) < len(outputs) or written.keys() & INPUTS.keys():
+    """A run that would lose a file writes nothing. Any other saves its outputs until one fails."""
+    taken = [*INPUTS, *(PATHS[path] for _, path in outputs if PATHS.get(path))]
+    if len(set(taken)) < len(taken):
         return 2, FILES
-    return 0, FILES | written
+
+    files = dict(FILES)
+    for option, path in outputs:
+        if path in UNWRITABLE:
+            return 3, files
+        if PATHS[path]:
+            files[PATHS[path]] = made[option]
+    return 0, files
 
 
 wrong = []
 for options in itertools.combinations(OPTIONS, 2):
-    for paths in itertools.product(PATHS, repeat=2):
+    for paths in [*itertools.permutations([*PATHS, *UNWRITABLE], 2), *zip(PATHS, PATHS)]:
         outputs = list(zip(options, paths))
         if play(outputs) != expected(outputs):
             wrong.append(outputs)
