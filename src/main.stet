@@ -156,11 +156,13 @@ fn check_outputs(options: Options) {
   for output in [options.gif, options.wav, options.pulses] {
     file = UsedFile(output else continue)
     for other in files {
-      is_same = is_same_place(file.path, other.path) catch e {
+      is_clash = would_replace(file.path, other.path) catch e {
+        // A path that leads nowhere replaces nothing, and fails when its turn comes to be written.
+        if e.reason is :missing | :not_folder | :invalid | :denied { continue }
         fail Failure.write_failed(e.unquoted())
       }
 
-      if is_same {
+      if is_clash {
         fail Failure.bad_input("writing {file.name} would replace {other.name}")
       }
     }
@@ -169,10 +171,16 @@ fn check_outputs(options: Options) {
   }
 }
 
-// Names are only compared if there's no file yet, since that of a pipe can't be resolved.
-fn is_same_place(a: Path, b: Path) -> Bool {
-  if io.stat(a) is not none or io.stat(b) is not none { return io.is_same_file(a, b) }
-  io.is_within(file_details.resolve_link(a), file_details.resolve_link(b))
+fn would_replace(output: Path, other: Path) -> Bool {
+  match (io.stat(output), io.stat(other)) {
+    // A terminal or /dev/null keeps nothing that could be replaced.
+    (some(a), some(b)) => a.is_same_file(b) and a.kind is not :char_device
+    (none, none) => {
+      (a, b) = (file_details.resolve_link(output), file_details.resolve_link(other))
+      io.is_within(a, b) and io.is_within(b, a)
+    }
+    else => false
+  }
 }
 
 fn run(options: Options) {

@@ -22,12 +22,13 @@ LINKS = {"alias": "folder", "chain": "alias/new", "loop": "loop", "stray": "lost
 for name in [*FILES, "new", "other"]:
     LINKS[f"folder/{name}"] = f"../{name}"
     PATHS |= {name: name, f"alias/{name}": name}
-UNWRITABLE = ["lost/out", "wall/out", "new/out", "folder", "loop", "stray", "x" * 300]
+UNWRITABLE = ["lost/out", "wall/out", "new/out", "empty", "loop", "stray", "x" * 300]
 
 
 def set_up():
     shutil.rmtree("scene", ignore_errors=True)
     os.makedirs("scene/folder")
+    os.mkdir("scene/empty")
     for name, contents in FILES.items():
         pathlib.Path("scene", name).write_bytes(contents)
     for name, target in LINKS.items():
