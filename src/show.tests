@@ -98,6 +98,11 @@ test "the longest that a show can be allows for a frame that's begun, and then t
   expect staged.summary().length == 16_050ms and staged.show.longest() >= 16_050ms
 }
 
+test "it allows for both of those to wait for a disc, which then has to come to rest" {
+  staged = row_show("# . #", 1ms, 1h)
+  expect staged.summary().length == 3h + 50ms and staged.show.longest() >= 3h + 50ms
+}
+
 test "a show with time to spare skips nothing" (seed: u64) {
   var staged = random_show(seed)
   staged.show.rate = 100
