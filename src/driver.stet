@@ -83,6 +83,7 @@ pub type Driver {
   claim every volley in @turning { rules.is_one_per_panel(volley.pulses, @layout.tiles) }
   claim @still_from <= @now + @turn
   // What was worked out from the wall's description agrees with it.
+  claim @layout.tiles == tiles_of(@wall)
   claim @limit == @wall.limit and @coil == @wall.coil
   claim @pulse == @wall.pulse and @turn == @wall.turn
   claim every panel in @wall.panels { panel.largest_pulse() <= @strongest }
@@ -101,8 +102,7 @@ pub type Driver {
 
 // The wall starts at rest, showing `picture`.
 pub fn Driver.new(wall: Wall, picture: Bitmap) -> Driver {
-  claim result.wall == wall and result.layout.tiles == tiles_of(wall)
-  claim result.start == picture and result.history.is_empty()
+  claim result.wall == wall and result.start == picture and result.history.is_empty()
 
   layout = Layout(tiles_of(wall))
   panels = panel_states(wall, layout)

@@ -107,6 +107,8 @@ spec fn Ending.is_held(self, history: [Volley], show: Show) -> Bool {
 }
 
 pub fn Player.new(show: Show) -> Player {
+  claim result.show == show and result.driver.history.is_empty()
+
   driver = Driver(show.wall, show.start)
   Player { show, driver, picture: show.start, next_mark: show.find_mark(0) }
 }
