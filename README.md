@@ -97,10 +97,11 @@ The proofs stop at the player, so these are left to tests:
   than it has to.
 - That the GIF, the WAV, the list of pulses and the report show what the player did. That includes
   a marked frame's being in the GIF.
+- That no output replaces an input or another output.
 
 A plain wall that works a dot at a time referees random shows pulse by pulse, on small panels, large
 ones and many at once, and their marked frames are looked for in their GIFs. On the small walls,
 every picture is compared with a plain drawing, and the sound is checked for clicks at the landings
 and silence between. The planner, the GIF's compression, the sound and the lines of CSV each have to
 agree exactly with a plain version. Reading the inputs and the report are tested by examples, and
-scripts run the demo and a wall of two million dots.
+scripts run the demo, a wall of two million dots, and pairs of outputs named through links.
