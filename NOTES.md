@@ -2,22 +2,10 @@
 
 ## Open questions about the spec
 
-- **May a pulse cross a dot that already shows the pulse's face?** On real panels that only wastes
-  current. "Disturb no other dots" is read strictly here, so it may not.
-- **When is a frame late?** Every disc takes the same time to turn, so that delay isn't counted. A
-  frame is late if its last pulse ends after the next frame is due.
-- **What can a panel do only a few of at once?** Pulse dots, since a disc draws no current once its
-  pulse is over. To limit how many are turning, give the wall a `pulse` as long as its `turn`.
-- **For how long does a marked frame have to appear?** For `--hold`, with every disc at rest.
-- **Where should the report go if an output shares standard output?** It's always printed there. So
-  `--pulses /dev/stdout` ends with lines that aren't CSV, and `--pulses out > out` loses the report.
-  It could go to standard error, or such a run could be refused.
-- **May a pulse span a whole large panel?** It stays within one block of 64 by 64 dots, so a row of
-  128 takes two pulses even if the wiring allows one, and that can make a frame late.
-- **How loud should a sparse show be?** The sound is scaled as if the largest set of pulses were
-  fired without a break. With short pulses that's too cautious: one dot that keeps blinking is 5 dB
-  quieter at 200us than at 1ms, and 17 dB at 10us. Measuring the busiest moment would mean playing
-  every show twice.
+- **How hard should a cue try, while earlier discs still turn?** The number of pulses then depends on
+  when they start, and trying every start would be too slow. Two are tried: the one that would do
+  from rest, and the earliest. If neither lands in time, the cue is taken to be unable to. That can
+  skip an ordinary frame that some third start had room for, but never makes a cue late.
 
 ## Rules that must always hold
 
@@ -27,21 +15,43 @@
 4. Every marked frame appears complete, in order, and stays long enough to be in the animation.
 5. The wall ends on the last frame, and every frame that was late or skipped is reported.
 6. The animation and the sound show what the pulses did, at the time that they did it.
+7. A cue that's reported on time is complete, with every disc at rest, at its time.
+8. The ordinary frames since the last marked one never make a cue late, or later.
+9. No hold is cut short, by a cue, by a shorter hold or by the end of the show.
 
 ## Other rules that a user would notice
 
+- A pulse never crosses a dot that already shows its face, though that would only waste current.
+- The time that discs take to turn doesn't count toward a frame's lateness, unless it's a cue.
+- A panel's limits are on the dots that it pulses at once, since a disc draws no current after its
+  pulse. To limit how many are turning, give the wall a `pulse` as long as its `turn`.
+- A cue's pulses never come before 0s, before an earlier marked frame has appeared, or during a
+  hold. One that can't land in time begins as soon as it can.
+- A cue that needs no pulse lands at its time, or as soon afterward as the wall is at rest. It
+  doesn't wait for a hold to end.
+- A cue that begins while discs still turn may pause for them, or before its last pulses so as not
+  to land early. Otherwise its pulses run without a pause.
+- A cue's own hold replaces `--hold`, even if it's shorter, and the frame is in `--mark` or is last.
+- The ordinary frames before a cue are judged in order, so a later one may fit after one is skipped.
+  Only cues go early, so one that's due after the cue's first pulse is skipped, even if it changes
+  nothing.
+- A cue sheet is refused, with the line's number, for a malformed line, a frame that doesn't exist
+  or isn't after the previous cue's, a time outside 0s to 24h or not later than when the frame
+  before is due, or a hold outside 20ms to 1h.
+- The report is always on standard output, even if an output goes there too.
 - When power is short, the panels with the most left to do get it first, and those that are close
   take turns. The last to be served gets a smaller pulse, from what's left.
 - Grouping doesn't always find the fewest pulses.
 - A frame that changes nothing doesn't wait for a hold to end. An ordinary frame that would disturb
   a hold is skipped if the next is due by the time that it ends.
-- The show lasts until the last frame's time is up and its hold is over. The GIF rounds that up to
+- The show lasts until the last frame's time is up and every hold is over. The GIF rounds that up to
   20ms, and loops.
 - A frame's dots that fall in a gap between panels are ignored.
 - In the list of pulses, panels are numbered from 1 in the order of the wall's file, and a `repeat`
   goes across and then down. Rows and columns are numbered from 0 within their panel.
 - A dot is drawn 1 to 16 pixels wide by default, as large as fits in 1,024 pixels.
-- The sound is scaled for each show, so loudness can't be compared between shows.
+- The sound is scaled for each show, as if its largest set of pulses were fired without a break. So
+  loudness can't be compared between shows, and a sparse one with short pulses is quiet.
 - Before anything is written, a show is refused if its GIF would be over 65,535 pixels either way,
   its WAV over 4 GB, or an output would replace an input or another output. That includes a file
   that's redirected to `-`. A device such as /dev/null can take several outputs.

@@ -48,7 +48,8 @@ It exits with 0 even if frames were late, with 2 for bad input, and with 3 if it
 A `panel` line gives a width and height. `at` is its top left corner, and `repeat` lays out copies
 across and down. A panel fires one pulse at a time, which reaches every crossing of the rows and
 columns that it switches on. `dots`, and optionally `rows` and `columns`, say how many of each its
-driver can take. Panels can't overlap, but may leave gaps.
+driver can take. Whatever they allow, a pulse stays within one block of 64 by 64 dots, counted from
+the panel's corner, so a row of 128 takes two. Panels can't overlap, but may leave gaps.
 
 ## When the wall falls behind
 
