@@ -14,6 +14,8 @@ import ./wall { Wall }
 pub const picture_time = 20ms
 const picture_centiseconds: u16 = 2
 
+pub type Hold = Duration where picture_time <= it <= 1h, "has to be from 20ms to 1h"
+
 // A dot in a patch is a Pose, or one of these.
 type Cell = u8 where it < 16
 const no_disc: Cell = 14

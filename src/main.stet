@@ -3,7 +3,7 @@ import cli
 import file_details
 import io
 import system
-import ./animation
+import ./animation { Hold }
 import ./bitmap { Bitmap }
 import ./clatter
 import ./marks
@@ -34,8 +34,6 @@ Options is cli.Cli {
 }
 
 type FrameFiles = List<cli.FileOrDash> where it.size > 0
-
-type Hold = Duration where animation.picture_time <= it <= 1h, "has to be from 20ms to 1h"
 
 type DotSize = Int where 1 <= it <= 256
 

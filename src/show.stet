@@ -12,6 +12,9 @@ import ./wall { Wall }
 // Frames in 1,000 seconds, so that a rate such as 29.97 is exact.
 pub type Rate = Int where 1 <= it <= 1_000_000_000
 
+// A frame that's to land at a set time. `frame` is its index, and `hold` replaces the show's.
+pub data Cue { frame: Size, time: Duration, hold: Duration? = none }
+
 // The frames themselves are loaded as they're played.
 pub data Show {
   wall: Wall,
@@ -34,7 +37,13 @@ pub data Summary {
 
 pub fn Show.frame_count(self) -> Size { @is_marked.size }
 
-pub fn Show.due(self, index: Size) -> Duration { (index * 1_000_000_000 / @rate) * 1us }
+pub fn Show.due(self, index: Size) -> Duration { due_after(none, index, @rate) }
+
+// Returns when a frame is due, given the latest cue up to it.
+pub fn due_after(cue: Cue?, index: Size, rate: Rate) -> Duration {
+  (first, time) = if cue is some(latest) { (latest.frame, latest.time) } else { (0, 0s) }
+  time + ((index - first) * 1_000_000_000 / rate) * 1us
+}
 
 // Returns a time that the show can't outlast, without playing it.
 pub fn Show.longest(self) -> Duration {
