@@ -277,6 +277,9 @@ pub simd fn Driver.fire(edit self, edit volley: List<Pulse>) -> ignorable Volley
 // Returns when the next disc comes to rest, if any is turning.
 pub fn Driver.next_rest(self) -> Duration? { (try @turning.first()).start + @turn }
 
+// Returns the first time from now on when the pulses so far are over, and every disc is at rest.
+pub fn Driver.landing(self) -> Duration { max(@now, @still_from) }
+
 // A time that has passed means no wait.
 pub fn Driver.wait_until(edit self, time: Duration) {
   claim @now == max(old @now, time)
