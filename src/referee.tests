@@ -3,6 +3,7 @@
 import random { Rng }
 import ./bitmap { Bitmap }
 import ./clip { Clip, Cuts, Cutter }
+import ./cue_sheet
 import ./matrix { Lines }
 import ./show { Player, Show, Summary }
 import ./units { Interval }
@@ -275,4 +276,10 @@ pub fn row_show(drawing: Str, pulse: Interval, turn: Interval) -> Staged {
   is_marked = drawing.words().map(word => word.ends_with("!"))
   show = Show { wall, start: Bitmap.dark(width, 1), is_marked, rate: 10_000, hold: 50ms }
   Staged { show, frames }
+}
+
+// Gives the show a cue sheet.
+pub fn Staged.cued(self, sheet: Str) -> Staged {
+  cues = cue_sheet.parse(sheet, @frames.size, @show.rate)
+  Staged { show: @show.with_cues(cues), frames: @frames }
 }

@@ -1,24 +1,36 @@
-// Tells the artist what a show took, and which frames were late or skipped.
-import ./show { Outcome, Show, Summary }
+// Tells the artist what a show took, which frames were late or skipped, and how each cue went.
+import ./show { Landing, Outcome, Show, Summary }
 import ./units
 
 type Verdict = on_time | late(Duration) | skipped
 
-// A frame has until the next one is due.
-fn verdict(outcome: Outcome, deadline: Duration) -> Verdict {
-  match outcome {
-    :sent(time) => if time <= deadline { :on_time } else { :late(time - deadline) }
-    :skipped => :skipped
+// A cue has until it's due, and any other frame until the next one is.
+fn deadline(show: Show, index: Size, outcome: Outcome) -> Duration {
+  show.due(if outcome is :landed(_) { index } else { index + 1 })
+}
+
+fn verdict(outcome: Outcome, limit: Duration) -> Verdict {
+  done = match outcome {
+    :sent(time) => time
+    :landed(landing) => landing.time
+    :skipped => return :skipped
   }
+
+  if done <= limit { :on_time } else { :late(done - limit) }
 }
 
 // Frames are numbered from 1.
 pub fn text(show: Show, summary: Summary) -> Text {
-  verdicts = List.filled_by(show.frame_count(), i => verdict(summary.outcomes[i], show.due(i + 1)))
+  verdicts = List.filled_by(show.frame_count(), i => {
+    verdict(summary.outcomes[i], deadline(show, i, summary.outcomes[i]))
+  })
+
   var out = totals(show, summary, verdicts), first = 0
   while first < verdicts.size {
     var end = first + 1
     match verdicts[first] {
+      _ if summary.outcomes[first] is :landed(landing) =>
+        out.add(cue_line(end, verdicts[first], landing))
       :on_time => {}
       :late(delay) => {
         note = if show.is_marked[first] { " (marked)" } else { "" }
@@ -35,6 +47,12 @@ pub fn text(show: Show, summary: Summary) -> Text {
   }
 
   out
+}
+
+fn cue_line(number: Size, judged: Verdict, landing: Landing) -> Text {
+  timing = if judged is :late(delay) { "{delay} late" } else { "on time" }
+  pulses = if landing.first_pulse is some(time) { "first pulse at {time}" } else { "no pulses" }
+  "frame {number} (cue): {timing}, {pulses}\n"
 }
 
 fn totals(show: Show, summary: Summary, verdicts: [Verdict]) -> Text {

@@ -17,3 +17,16 @@ test "a frame that ends just as the next is due is on time" {
   expect verdict(:sent(100ms), 100ms) == :on_time
   expect verdict(:sent(100_001us), 100ms) == :late(1us)
 }
+
+test "each cue has a line, in order among the others" {
+  staged = row_show("## .. #. .. .. .# .# ##", 10ms, 50ms)
+  expect report_of(staged.cued("1 at 48ms hold 1s\n4 at 2.5s\n5 at 3s")) == """
+    8 frames on 1 panel in 3.4s: 6 on time, 1 late, 1 skipped
+    6 flips in 6 pulses, drawing at most 0.000001A of 0.000001A
+    frame 1 (cue): 12ms late, first pulse at 0s
+    frame 2: skipped
+    frame 4 (cue): on time, first pulse at 2.45s
+    frame 5 (cue): on time, no pulses
+
+    """
+}

@@ -3,8 +3,11 @@
 // A frame's pulses start when it's due, and the next frame's may follow while its discs still turn.
 // A wall that has fallen behind finishes the frame that it has begun, and then jumps to the newest
 // one that's due, but never past a marked one.
+//
+// A cue is a marked frame whose pulses go early, so that it lands when it's due.
 import ./bitmap { Bitmap }
 import ./driver { Driver }
+import ./rehearsal { Pause }
 import ./rules
 import ./volley { Pulse, Volley }
 import ./wall { Wall }
@@ -21,11 +24,15 @@ pub data Show {
   start: Bitmap,          // What the wall holds beforehand.
   is_marked: List<Bool>,  // One for each frame.
   rate: Rate,
-  hold: Duration,  // How long a marked frame, or the last, has to stay at rest.
-}
+  hold: Duration,        // How long a marked frame, or the last, has to stay at rest.
+  cues: List<Cue> = [],  // In order.
+} where every cue in cues { is_marked.get(cue.frame) == true }
 
 // `sent` holds the time from which the frame needed no more current.
-pub type Outcome = sent(Duration) | skipped
+pub type Outcome = sent(Duration) | landed(Landing) | skipped
+
+// A cue's pulses were over, and every disc was at rest, from `time`.
+pub data Landing { time: Duration, first_pulse: Duration? }
 
 pub data Summary {
   outcomes: List<Outcome> = [],  // One for each frame.
@@ -37,7 +44,14 @@ pub data Summary {
 
 pub fn Show.frame_count(self) -> Size { @is_marked.size }
 
-pub fn Show.due(self, index: Size) -> Duration { due_after(none, index, @rate) }
+// Returns the show with these cues, and their frames marked.
+pub fn Show.with_cues(take self, take cues: List<Cue>) -> Show {
+  var is_marked = take @is_marked
+  for cue in cues { is_marked[cue.frame] = true }
+  Show { wall: take @wall, start: take @start, is_marked, rate: @rate, hold: @hold, cues }
+}
+
+pub fn Show.due(self, index: Size) -> Duration { due_after(@latest_cue(index), index, @rate) }
 
 // Returns when a frame is due, given the latest cue up to it.
 pub fn due_after(cue: Cue?, index: Size, rate: Rate) -> Duration {
@@ -53,11 +67,12 @@ pub fn Show.longest(self) -> Duration {
 
   // Once every frame is due, there's at most the one that's begun, the marked ones and the last.
   frames_left = @is_marked.count(is_marked => is_marked) + 2
-  @due(@frame_count()) + frames_left * ((volleys + 1) * @wall.pulse + 2 * @wall.turn + @hold)
+  hold = max(@hold, @cues.filter_map(cue => cue.hold).max() else @hold)
+  @due(@frame_count()) + frames_left * ((volleys + 1) * @wall.pulse + 2 * @wall.turn + hold)
 }
 
 // An ordinary frame gives way at its cutoff, which is when a marked one is due.
-type Sending { cutoff: Duration? }
+type Sending = frame(cutoff: Duration?) | cue(pause: Pause?, first_pulse: Duration?)
 
 // How things stood when the player was done with a frame.
 spec data Ending {
@@ -82,7 +97,8 @@ pub type Player {
   claim @driver.wall == @show.wall and @driver.start == @show.start
   claim @frame() <= @next_mark <= @show.frame_count()
   claim every i in @frame()..@next_mark { not @show.is_marked[i] }
-  claim if @sending is some(sending) and sending.cutoff is not none { @show.may_skip(@frame()) }
+  claim if @sending is some(:frame(some(_))) { @show.may_skip(@frame()) }
+  claim if @sending is some(sending) { (sending is :cue(_, _)) == @show.is_cue(@frame()) }
   // A marked frame, or the last, is never skipped.
   claim every i, outcome in @summary.outcomes {
     if outcome is :skipped { @show.may_skip(i) }
@@ -96,23 +112,35 @@ pub type Player {
         and every volley in ending.history { volley.start + @show.wall.pulse <= time }
     }
   }
+  // A cue lands, and is then complete. That's never before it's due, and it's when its hold begins.
+  claim every i, outcome in @summary.outcomes { (outcome is :landed(_)) == @show.is_cue(i) }
+  claim every i, ending in @endings {
+    if @summary.outcomes.get(i) is some(:landed(landing)) {
+      rules.shows(ending.picture, ending.history, @show.start, @driver.layout.tiles)
+        and @show.due(i) <= landing.time
+        and landing.time == ending.still_from
+        and every volley in ending.history { volley.start + @show.wall.pulse <= landing.time }
+    }
+  }
   // A marked frame, or the last, comes to rest and is held.
-  claim every i, ending in @endings { @show.may_skip(i) or ending.is_held(@driver.history, @show) }
+  claim every i, ending in @endings {
+    @show.may_skip(i) or ending.is_held(@show.hold_of(i), @driver.history, @show.wall)
+  }
   // That's because no pulse is sent until the holds so far are over.
   claim every i, ending in @endings {
     ending.still_from <= max(@driver.now, @driver.still_from)
-      and if @show.is_marked.get(i) == true { ending.still_from + @show.hold <= @held_until }
+      and (@show.may_skip(i) or ending.still_from + @show.hold_of(i) <= @held_until)
   }
   claim if @sending is not none {
     @frame() < @show.frame_count()
       and @driver.frame == @picture
-      and @show.due(@frame()) <= @driver.now
+      and (@show.is_cue(@frame()) or @show.due(@frame()) <= @driver.now)
       and (@driver.unsent == 0 or @held_until <= @driver.now)
   }
   claim every method { @show == old @show }
 
-spec fn Ending.is_held(self, history: [Volley], show: Show) -> Bool {
-  rules.is_held(@history, history, @still_from, @still_from + show.hold, show.wall)
+spec fn Ending.is_held(self, hold: Duration, history: [Volley], wall: Wall) -> Bool {
+  rules.is_held(@history, history, @still_from, @still_from + hold, wall)
 }
 
 pub fn Player.new(show: Show) -> Player {
@@ -130,7 +158,14 @@ pub fn Player.frame(self) -> Size { @summary.outcomes.size }
 pub fn Player.advance<E>(edit self, load: fn(Size, edit Bitmap) fails E) -> Volley? {
   claim if succeeds and result is none { @summary.outcomes.size == @show.frame_count() }
   claim if succeeds and result is none {
-    every ending in @endings { ending.still_from + @show.hold <= @summary.length }
+    every i, ending in @endings {
+      @show.may_skip(i) or ending.still_from + @show.hold_of(i) <= @summary.length
+    }
+  }
+
+  // Only cues go early.
+  claim if succeeds and result is some(volley) {
+    @show.is_cue(@frame()) or @show.due(@frame()) <= volley.start
   }
 
   // It gives out each volley that's fired, and that one only corrects dots for the latest picture.
@@ -153,20 +188,20 @@ pub fn Player.advance<E>(edit self, load: fn(Size, edit Bitmap) fails E) -> Voll
       continue
     }
 
+    cutoff = if sending is :frame(time) { time } else { none }
     if @driver.unsent == 0 {
-      if @show.is_marked[@frame()] { @held_until = @end_of_hold() }
-      @end_frame(:sent(@driver.now))
-    } else if sending.cutoff is some(time) and time <= @driver.now {
+      @complete_frame(sending)
+    } else if cutoff is some(time) and time <= @driver.now {
       @end_frame(:skipped)
     } else if @fire() is some(volley) {
       return volley
     } else {
       rest = @driver.next_rest() else panic("only a turning disc can hold up an unsent dot")
-      @driver.wait_until(min(rest, sending.cutoff else rest))
+      @driver.wait_until(min(rest, cutoff else rest))
     }
   }
 
-  @summary.length = max(@show.due(@show.frame_count()), @end_of_hold())
+  @summary.length = max(@show.due(@show.frame_count()), @held_until)
   none
 }
 
@@ -175,33 +210,62 @@ fn Player.begin_frame<E>(edit self, load: fn(Size, edit Bitmap) fails E) {
   proved require @sending is none, @frame() < @show.frame_count()
   claim @driver.history == old @driver.history
 
-  @driver.wait_until(@show.due(@frame()))
   while @frame() < @next_mark and @show.is_overtaken(@frame(), @driver.now) { @end_frame(:skipped) }
   is_marked = @frame() == @next_mark
   load(@frame(), edit @picture)
   @driver.aim(@picture)
 
-  // A frame that changes nothing doesn't have to wait for the hold to end.
-  if @driver.unsent > 0 {
-    if not is_marked and @show.is_overtaken(@frame(), @held_until) {
-      @end_frame(:skipped)
-      return
-    }
-
-    @driver.wait_until(@held_until)
+  due = @show.due(@frame())
+  if @show.is_cue(@frame()) {
+    plan = rehearsal.plan(@driver, @held_until, due)
+    @start_sending(plan.start, :cue(plan.pause, none))
+  } else if is_marked {
+    @start_sending(due, :frame(none))
+  } else if @driver.unsent > 0 and @show.is_overtaken(@frame(), @held_until) {
+    @end_frame(:skipped)
+  } else {
+    has_cutoff = @next_mark < @show.frame_count()
+    @start_sending(due, :frame(if has_cutoff { @show.due(@next_mark) } else { none }))
   }
+}
 
-  has_cutoff = not is_marked and @next_mark < @show.frame_count()
-  @sending = Sending { cutoff: if has_cutoff { @show.due(@next_mark) } else { none } }
+fn Player.start_sending(edit self, time: Duration, sending: Sending) {
+  proved require @frame() < @show.frame_count(), @driver.frame == @picture
+  proved require (sending is :cue(_, _)) == @show.is_cue(@frame())
+  proved require @show.is_cue(@frame()) or @show.due(@frame()) <= time
+  proved require if sending is :frame(some(_)) { @show.may_skip(@frame()) }
+
+  // A frame that changes nothing doesn't have to wait for the hold to end.
+  @driver.wait_until(if @driver.unsent > 0 { max(time, @held_until) } else { time })
+  @sending = sending
+}
+
+fn Player.complete_frame(edit self, sending: Sending) {
+  proved require @sending == sending, @driver.unsent == 0
+
+  // A cue's pulses end before it's due, but no later frame is due until after that.
+  @driver.wait_until(@show.due(@frame()))
+  has_to_appear = @show.is_marked[@frame()] or @frame() == @show.frame_count() - 1
+  if has_to_appear { @held_until = max(@held_until, @end_of_hold()) }
+  @end_frame(match sending {
+    :frame(_) => :sent(@driver.now)
+    :cue(_, first_pulse) => :landed(Landing { time: @driver.landing(), first_pulse })
+  })
 }
 
 fn Player.end_frame(edit self, outcome: Outcome) {
   proved require @frame() < @show.frame_count()
-  proved require if outcome is :skipped { @show.may_skip(@frame()) } else { @driver.unsent == 0 }
-  proved require if outcome is :sent(time) {
+  proved require match outcome {
+    :sent(time) => time == @driver.now and not @show.is_cue(@frame())
+    :landed(landing) => landing.time == @driver.landing() and @show.is_cue(@frame())
+    :skipped => @show.may_skip(@frame())
+  }
+
+  proved require if outcome is not :skipped {
     @sending is not none
-      and time == @driver.now
-      and (not @show.is_marked[@frame()] or @end_of_hold() <= @held_until)
+      and @driver.unsent == 0
+      and @show.due(@frame()) <= @driver.now
+      and (@show.may_skip(@frame()) or @end_of_hold() <= @held_until)
   }
 
   if @frame() == @next_mark { @next_mark = @show.find_mark(@next_mark + 1) }
@@ -216,16 +280,32 @@ fn Player.end_frame(edit self, outcome: Outcome) {
 fn Player.fire(edit self) -> Volley? {
   proved require @sending is not none, @driver.unsent > 0
 
+  if @sending is some(:cue(some(pause), _)) and pause.from <= @driver.now {
+    @driver.wait_until(pause.to)
+  }
+
   unsent = @driver.unsent
   volley = try @driver.fire(edit @pulses)
+  if @sending is some(:cue(pause, none)) { @sending = :cue(pause, volley.start) }
   @summary.count(volley.pulses.size, unsent - @driver.unsent)
   volley
 }
 
-fn Player.end_of_hold(self) -> Duration { max(@driver.now, @driver.still_from) + @show.hold }
+fn Player.end_of_hold(self) -> Duration { @driver.landing() + @show.hold_of(@frame()) }
 
 spec fn Show.may_skip(self, index: Int) -> Bool {
   0 <= index < @frame_count() - 1 and not @is_marked[index]
+}
+
+// Returns the last cue that's for this frame or an earlier one.
+fn Show.latest_cue(self, index: Int) -> Cue? {
+  @cues[..@cues.partition_point(cue => cue.frame <= index)].last()
+}
+
+fn Show.is_cue(self, index: Int) -> Bool { @latest_cue(index)?.frame == index }
+
+fn Show.hold_of(self, index: Int) -> Duration {
+  if @latest_cue(index) is some(cue) and cue.frame == index { cue.hold else @hold } else { @hold }
 }
 
 // Returns the index of the first marked frame from `from` on, or the number of frames.

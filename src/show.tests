@@ -1,4 +1,5 @@
 import ./referee { Referee, Staged, WallKind, random_show, row_show }
+import ./wall { Wiring }
 
 fn outcomes(show: Staged) -> List<Outcome> { show.summary().outcomes }
 
@@ -46,6 +47,51 @@ test "a hold delays only the frames that would disturb it" {
 test "a fractional rate doesn't drift" {
   show = Show { ..row_show("#", 1ms, 1ms).show, rate: 29_970 }
   expect show.due(1) == 33_366us and show.due(2_997_000) == 100_000s
+}
+
+fn landed(time: Duration, first_pulse: Duration?) -> Outcome {
+  :landed(Landing { time, first_pulse })
+}
+
+test "a cue lands at its time, and later frames follow from there" {
+  summary = row_show("#... ###. #### ####", 10ms, 50ms).cued("2 at 5s").summary()
+  expect summary.outcomes == [:sent(10ms), landed(5s, 4940ms), :sent(5110ms), :sent(5200ms)]
+  expect summary.length == 5300ms
+}
+
+test "a cue waits for an earlier marked frame and its hold, and moves no due time by being late" {
+  expect outcomes(row_show(".. #.! ## ## .#", 10ms, 50ms).cued("3 at 110ms"))
+    == [:sent(0s), :sent(110ms), landed(250ms, 200ms), :sent(210ms), :sent(320ms)]
+}
+
+test "a cue makes the pause that was planned" {
+  var staged = row_show("### .## ..# ##.", 10ms, 50ms)
+  staged.show.wall.panels[0].wiring = Wiring { dots: 3, rows: 1, columns: 3 }
+  (staged.show.wall.limit, staged.show.rate) = (3, 25_000)
+  (volleys, summary) = staged.cued("4 at 185ms").play()
+  expect volleys.filter(volley => volley.0 == 3).map(volley => volley.1[0].start)
+    == [90ms, 100ms, 135ms]
+  expect summary.outcomes[3] == landed(185ms, 90ms)
+}
+
+test "no hold is cut short by a shorter one, by a cue or by the end of the show" {
+  held = "1 at 1s hold 1h\n2 at 2s hold 20ms"
+  expect row_show("# #", 10ms, 50ms).cued(held).summary().length == 1h + 1s
+  expect row_show("# #!", 10ms, 50ms).cued("1 at 1s hold 1h").summary().length == 1h + 1s
+  expect outcomes(row_show("# # .", 10ms, 50ms).cued("{held}\n3 at 3s"))
+    == [landed(1s, 950ms), landed(2s, none), landed(1h + 1050ms, 1h + 1s)]
+}
+
+test "a cue's own hold replaces the show's, even on a marked frame that's the last" {
+  var staged = row_show("#!", 10ms, 50ms)
+  staged.show.hold = 1h
+  expect staged.cued("1 at 1s hold 200ms").summary().length == 1200ms
+  expect staged.cued("1 at 1s").summary().length == 1h + 1s
+}
+
+test "the longest that a show can be allows for its cues' times and holds" {
+  staged = row_show("# . #", 1ms, 1ms).cued("1 at 23h59m hold 1h\n2 at 24h hold 1h")
+  expect staged.summary().length > 25h + 59m and staged.show.longest() >= staged.summary().length
 }
 
 fn expect_rules_kept(staged: Staged) {
