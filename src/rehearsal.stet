@@ -1,6 +1,8 @@
-// Works out when a cue's pulses have to go, by trying them on copies of the driver.
+// Works out when a cue's pulses have to go, and which frames fit before it, by trying them on
+// copies of the driver.
 //
 // A driver always does the same from the same state, so the real one then keeps to the plan.
+import ./bitmap { Bitmap }
 import ./driver { Driver }
 import ./volley { Pulse }
 
@@ -32,6 +34,33 @@ pub fn plan(driver: Driver, held_until: Duration, due: Duration) -> Plan {
 
   soonest = if earliest == from_rest.start { from_rest } else { rehearse(driver, earliest) }
   soonest.plan(due)
+}
+
+// A cue that's coming up. It lands at `landing` if the wall skips straight to it from here.
+pub type Approach { picture: Bitmap, held_until: Duration, due: Duration, landing: Duration }
+
+pub fn Approach.new(
+  driver: Driver,
+  take picture: Bitmap,
+  held_until: Duration,
+  due: Duration,
+) -> Approach {
+  var trial = copy driver
+  trial.aim(picture)
+  Approach { picture, held_until, due, landing: plan(trial, held_until, due).landing }
+}
+
+// Returns true if the frame that the driver is aimed at can be sent whole from `start`, and leave
+// the cue no later. It then has to be sent.
+pub fn Approach.admit(edit self, driver: Driver, start: Duration) -> Bool {
+  var trial = copy driver
+  trial.wait_until(start)
+  _ = send_all(edit trial)
+  trial.aim(@picture)
+  landing = plan(trial, @held_until, @due).landing
+  if landing > @landing { return false }
+  @landing = landing
+  true
 }
 
 // How a frame went, with each volley fired as soon as it could be.

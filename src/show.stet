@@ -4,10 +4,11 @@
 // A wall that has fallen behind finishes the frame that it has begun, and then jumps to the newest
 // one that's due, but never past a marked one.
 //
-// A cue is a marked frame whose pulses go early, so that it lands when it's due.
+// A cue is a marked frame whose pulses go early, so that it lands when it's due. An ordinary frame
+// before it is sent whole if that leaves the cue no later, and otherwise not at all.
 import ./bitmap { Bitmap }
 import ./driver { Driver }
-import ./rehearsal { Pause }
+import ./rehearsal { Approach, Pause }
 import ./rules
 import ./volley { Pulse, Volley }
 import ./wall { Wall }
@@ -61,17 +62,22 @@ pub fn due_after(cue: Cue?, index: Size, rate: Rate) -> Duration {
 
 // Returns a time that the show can't outlast, without playing it.
 pub fn Show.longest(self) -> Duration {
-  // A volley either draws all the power, or takes a dot from every panel that has one ready.
-  areas = @wall.panels.map(panel => panel.width * panel.height)
-  volleys = areas.sum() / (@wall.limit / @wall.coil) + (areas.max() else panic("a wall has panels"))
-
   // Once every frame is due, there's at most the one that's begun, the marked ones and the last.
   frames_left = @is_marked.count(is_marked => is_marked) + 2
   hold = max(@hold, @cues.filter_map(cue => cue.hold).max() else @hold)
-  @due(@frame_count()) + frames_left * ((volleys + 1) * @wall.pulse + 2 * @wall.turn + hold)
+  @due(@frame_count()) + frames_left * (@longest_frame() + hold)
 }
 
-// An ordinary frame gives way at its cutoff, which is when a marked one is due.
+// Returns the most that any frame can take from when it begins until it lands.
+fn Show.longest_frame(self) -> Duration {
+  // A volley either draws all the power, or takes a dot from every panel that has one ready.
+  areas = @wall.panels.map(panel => panel.width * panel.height)
+  volleys = areas.sum() / (@wall.limit / @wall.coil) + (areas.max() else panic("a wall has panels"))
+  (volleys + 1) * @wall.pulse + 2 * @wall.turn
+}
+
+// An ordinary frame gives way at its cutoff, which is when a marked one is due, unless that's a
+// cue.
 type Sending = frame(cutoff: Duration?) | cue(pause: Pause?, first_pulse: Duration?)
 
 // How things stood when the player was done with a frame.
@@ -90,6 +96,7 @@ pub type Player {
   picture: Bitmap,
   sending: Sending? = none,
   next_mark: Size,
+  approach: Approach? = none,  // For the next mark, once that's a cue and is near.
   held_until: Duration = 0s,
   endings: ProofOnly<List<Ending>> = proof_only([]),  // One for each outcome.
 }
@@ -223,10 +230,40 @@ fn Player.begin_frame<E>(edit self, load: fn(Size, edit Bitmap) fails E) {
     @start_sending(due, :frame(none))
   } else if @driver.unsent > 0 and @show.is_overtaken(@frame(), @held_until) {
     @end_frame(:skipped)
-  } else {
+  } else if not @show.is_cue(@next_mark) {
     has_cutoff = @next_mark < @show.frame_count()
     @start_sending(due, :frame(if has_cutoff { @show.due(@next_mark) } else { none }))
+  } else if @fits_before_cue(@start_after(due), load) {
+    @start_sending(due, :frame(none))
+  } else {
+    @end_frame(:skipped)
   }
+}
+
+// Returns true if the frame that the driver is aimed at is to be sent, from `start`.
+fn Player.fits_before_cue<E>(
+  edit self,
+  start: Duration,
+  load: fn(Size, edit Bitmap) fails E,
+) -> Bool {
+  // Far from the cue, there's time for any two pictures, and nothing needs rehearsing.
+  due = @show.due(@next_mark)
+  if max(start, @held_until) + 2 * @show.longest_frame() <= due { return true }
+
+  if @approach is none {
+    var picture = Bitmap.dark(@picture.width, @picture.height)
+    load(@next_mark, edit picture)
+    @approach = Approach(@driver, picture, @held_until, due)
+  }
+
+  edit approach = @approach else panic("it was just made")
+  approach.admit(@driver, start)
+}
+
+// Returns when the frame that the driver is aimed at can begin, from `time` on. One that changes
+// nothing doesn't have to wait for the hold to end.
+fn Player.start_after(self, time: Duration) -> Duration {
+  max(time, if @driver.unsent > 0 { max(@driver.now, @held_until) } else { @driver.now })
 }
 
 fn Player.start_sending(edit self, time: Duration, sending: Sending) {
@@ -235,8 +272,7 @@ fn Player.start_sending(edit self, time: Duration, sending: Sending) {
   proved require @show.is_cue(@frame()) or @show.due(@frame()) <= time
   proved require if sending is :frame(some(_)) { @show.may_skip(@frame()) }
 
-  // A frame that changes nothing doesn't have to wait for the hold to end.
-  @driver.wait_until(if @driver.unsent > 0 { max(time, @held_until) } else { time })
+  @driver.wait_until(@start_after(time))
   @sending = sending
 }
 
@@ -268,7 +304,10 @@ fn Player.end_frame(edit self, outcome: Outcome) {
       and (@show.may_skip(@frame()) or @end_of_hold() <= @held_until)
   }
 
-  if @frame() == @next_mark { @next_mark = @show.find_mark(@next_mark + 1) }
+  if @frame() == @next_mark {
+    (@next_mark, @approach) = (@show.find_mark(@next_mark + 1), none)
+  }
+
   @summary.outcomes.push(outcome)
   spec still_from = max(@driver.now, @driver.still_from)
   @endings =

@@ -74,6 +74,38 @@ test "a cue makes the pause that was planned" {
   expect summary.outcomes[3] == landed(185ms, 90ms)
 }
 
+// At 50 frames a second, with pulses of 10ms and a turn of 50ms.
+fn quick_outcomes(drawing: Str, sheet: Str) -> List<Outcome> {
+  var staged = row_show(drawing, 10ms, 50ms)
+  staged.show.rate = 50_000
+  outcomes(staged.cued(sheet))
+}
+
+test "a frame that would make a cue late is skipped, and a later one may still fit" {
+  expect quick_outcomes(".... .### #... ##..", "4 at 100ms")
+    == [:sent(0s), :skipped, :sent(50ms), landed(100ms, 50ms)]
+}
+
+test "a frame fits if there's just time for it, and for its discs to turn back" {
+  expect quick_outcomes("#. .#", "2 at 100ms") == [:sent(10ms), landed(100ms, 40ms)]
+  expect quick_outcomes("#. .#", "2 at 99999us") == [:skipped, landed(99_999us, 49_999us)]
+}
+
+test "a frame that's due after a cue's first pulse is skipped, even if it changes nothing" {
+  expect quick_outcomes(".. .. .. .. ##", "5 at 100ms")
+    == [:sent(0s), :sent(20ms), :sent(40ms), :skipped, landed(100ms, 40ms)]
+}
+
+test "a frame that doesn't delay a late cue is sent whole, though the cue falls due" {
+  expect quick_outcomes("###. ####", "2 at 1ms") == [:sent(30ms), landed(80ms, 30ms)]
+  expect quick_outcomes("###. .###", "2 at 1ms") == [:skipped, landed(70ms, 0s)]
+}
+
+test "a frame may leave a cue with no pulses, but not with a disc still turning" {
+  expect quick_outcomes("# #", "2 at 50ms") == [:sent(10ms), landed(50ms, none)]
+  expect quick_outcomes(". # #", "3 at 50ms") == [:sent(0s), :skipped, landed(50ms, 0s)]
+}
+
 test "no hold is cut short by a shorter one, by a cue or by the end of the show" {
   held = "1 at 1s hold 1h\n2 at 2s hold 20ms"
   expect row_show("# #", 10ms, 50ms).cued(held).summary().length == 1h + 1s
