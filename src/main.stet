@@ -6,12 +6,13 @@ import system
 import ./animation { Hold }
 import ./bitmap { Bitmap }
 import ./clatter
+import ./cue_sheet
 import ./marks
 import ./pbm
 import ./production { Production, Target, UnreadableFrame }
 import ./reel { Reel, Source }
 import ./report
-import ./show { Rate, Show }
+import ./show { Cue, Rate, Show }
 import ./units
 import ./wall { Wall }
 
@@ -22,6 +23,7 @@ data Options {
   fps: Fps = Fps { rate: 10_000 },  // frames a second
   mark: List<Text>,  // frames that have to appear complete, such as 1,12,30-35
   hold: Hold = 100ms,  // how long a marked frame, or the last, stays at rest
+  cues: cli.File?,  // frames that have to land at set times, in lines such as: 31 at 2.5s hold 1s
   from: cli.File?,  // a PBM file whose last picture the wall holds at first
   gif: cli.File?,  // where to write the animation
   dot: DotSize?,  // how wide a dot is in the animation (enough for about 1,000 pixels by default)
@@ -103,6 +105,14 @@ fn read_start(from: cli.File?, width: Size, height: Size) -> Bitmap {
   picture
 }
 
+fn read_cues(sheet: cli.File?, frame_count: Size, rate: Rate) -> List<Cue> {
+  file = sheet else return []
+  text = io.read_text(file.path()) catch e { fail Failure.bad_input(e.unquoted()) }
+  cue_sheet.parse(text, frame_count, rate) catch e {
+    fail Failure.bad_input("{file.text()}: line {e.line}: {e.problem.message()}")
+  }
+}
+
 fn read_show(options: Options) -> (Show, Reel) {
   (frames, (width, height)) = open_frames(options.frames)
   var is_marked = List.filled(frames.count, false)
@@ -118,7 +128,8 @@ fn read_show(options: Options) -> (Show, Reel) {
 
   wall = read_wall(options.wall, width, height)
   start = read_start(options.from, width, height)
-  (Show { wall, start, is_marked, rate: options.fps.rate, hold: options.hold }, frames)
+  show = Show { wall, start, is_marked, rate: options.fps.rate, hold: options.hold }
+  (show.with_cues(read_cues(options.cues, frames.count, show.rate)), frames)
 }
 
 // A file that the run uses, and what a message calls it.
@@ -133,6 +144,7 @@ fn input_files(options: Options) -> List<UsedFile> {
 
   files.push(UsedFile(options.wall))
   if options.from is some(from) { files.push(UsedFile(from)) }
+  if options.cues is some(sheet) { files.push(UsedFile(sheet)) }
   files
 }
 

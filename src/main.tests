@@ -176,3 +176,126 @@ test "several outputs can be thrown away" with scenarios {
       == run_command("wall blink.pbm")
   })
 }
+
+// Plays frames of four dots, given as PBM's digits, on a wall that pulses one at a time.
+fn run_cued(frames: Str, sheet: Str, options: Str = "") -> CommandResult {
+  write_file("row", "limit 1A\ncoil 250mA\npulse 10ms\nturn 50ms\npanel 4x1 dots 1\n")
+  write_file("row.pbm", frames.words().map(dots => "P1 4 1 {dots}\n").join(""))
+  write_file("cues", sheet)
+  run_command("row row.pbm --cues cues {options}")
+}
+
+fn printed(lines: [Str]) -> CommandResult { CommandResult { stdout: lines.join("\n") + "\n" } }
+
+test "a cue lands on its beat, and its own hold follows" with scenarios {
+  with_tool(() => {
+    sheet = "# The first chord.\n\n2 at 2468.75ms hold 250ms  # then it fades\n"
+    expect run_cued("0111 0000 1000 1100 1110", sheet, "--fps 10") == printed([
+      "5 frames on 1 panel in 2.91875s: 4 on time, 0 late, 1 skipped",
+      "7 flips in 7 pulses, drawing at most 0.25A of 1A",
+      "frame 2 (cue): on time, first pulse at 2.39875s",
+      "frame 3: skipped",
+    ])
+  })
+}
+
+test "still frames give way to a cue's early pulses" with scenarios {
+  with_tool(() => {
+    sheet = "7 at 120ms\n"
+    expect run_cued("1111 1111 1111 1111 1111 1111 0000", sheet, "--fps 50") == printed([
+      "7 frames on 1 panel in 220ms: 4 on time, 0 late, 3 skipped",
+      "4 flips in 4 pulses, drawing at most 0.25A of 1A",
+      "frames 4-6: skipped",
+      "frame 7 (cue): on time, first pulse at 40ms",
+    ])
+  })
+}
+
+test "a frame that fits before a cue is sent, after one that doesn't" with scenarios {
+  with_tool(() => {
+    sheet = "4 at 100ms\n"
+    expect run_cued("1111 1000 0111 0011", sheet, "--fps 50") == printed([
+      "4 frames on 1 panel in 200ms: 3 on time, 0 late, 1 skipped",
+      "2 flips in 2 pulses, drawing at most 0.25A of 1A",
+      "frame 2: skipped",
+      "frame 4 (cue): on time, first pulse at 50ms",
+    ])
+  })
+}
+
+test "a cue is late if an earlier frame's hold is in its way" with scenarios {
+  with_tool(() => {
+    sheet = "3 at 200ms\n"
+    expect run_cued("0000 0000 1111 1111 0111", sheet, "--fps 10 --mark 1") == printed([
+      "5 frames on 1 panel in 550ms: 4 on time, 1 late, 0 skipped",
+      "9 flips in 9 pulses, drawing at most 0.25A of 1A",
+      "frame 3 (cue): 60ms late, first pulse at 180ms",
+    ])
+  })
+}
+
+test "a cue with no pulses lands during a hold, and doesn't shorten it" with scenarios {
+  with_tool(() => {
+    sheet = "1 at 0s hold 2s\n2 at 1s hold 20ms\n3 at 2s hold 1s\n4 at 2.5s hold 20ms\n"
+    expect run_cued("0011 0011 1111 1111", sheet, "--fps 10") == printed([
+      "4 frames on 1 panel in 3.12s: 2 on time, 2 late, 0 skipped",
+      "4 flips in 4 pulses, drawing at most 0.25A of 1A",
+      "frame 1 (cue): 60ms late, first pulse at 0s",
+      "frame 2 (cue): on time, no pulses",
+      "frame 3 (cue): 120ms late, first pulse at 2.06s",
+      "frame 4 (cue): on time, no pulses",
+    ])
+  })
+}
+
+test "a cue may be marked too, and begin before the frame before it is due" with scenarios {
+  with_tool(() => {
+    sheet = "3 at 210ms hold 20ms\n4 at 1s\n"
+    expect run_cued("0111 0011 0011 1100", sheet, "--fps 5 --mark 3") == printed([
+      "4 frames on 1 panel in 1.2s: 3 on time, 0 late, 1 skipped",
+      "6 flips in 6 pulses, drawing at most 0.25A of 1A",
+      "frame 2: skipped",
+      "frame 3 (cue): on time, first pulse at 160ms",
+      "frame 4 (cue): on time, first pulse at 920ms",
+    ])
+  })
+}
+
+test "a bad cue sheet is refused with its line, before anything is written" with scenarios {
+  with_tool(() => {
+    expect run_cued("0111 0011 0001 0000", "2 at 1s\n4 at 1.1s\n", "--fps 10 --gif out.gif")
+      == refusal("cues: line 2: the time has to be later than 1.1s, when frame 3 is due")
+    expect read_file_bytes("out.gif") is none
+    expect run_command("wall blink.pbm --cues lost") == refusal("lost: no such file or folder")
+  })
+}
+
+test "an output never replaces the cue sheet" with scenarios {
+  with_tool(() => {
+    expect run_cued("0111 0011", "2 at 1s\n", "--fps 10 --pulses cues")
+      == refusal("writing cues would replace cues")
+    expect read_file("cues") == "2 at 1s\n"
+  })
+}
+
+test "an empty cue sheet changes nothing" with scenarios {
+  with_tool(() => {
+    result = run_cued("0000 1111 0101 0000", "# To do.\n", "--fps 100 --mark 3")
+    expect result == run_command("row row.pbm --fps 100 --mark 3") and result.exit_code == 0
+  })
+}
+
+test "early pulses are listed when they happen, with the cued frame's number" with scenarios {
+  with_tool(() => {
+    expect run_cued("0111 0001", "2 at 1s", "--pulses out.csv").exit_code == 0
+    expect (read_file("out.csv") else panic("there's no list")).lines()[1..]
+      == ["0,1,1,bright,0,0", "940000,2,1,bright,0,1", "950000,2,1,bright,0,2"]
+  })
+}
+
+test "a cue's time or hold can make a show too long for a WAV file" with scenarios {
+  with_tool(() => {
+    expect run_cued("0000", "1 at 6h hold 1h", "--wav out.wav")
+      == refusal("the show lasts 25200s, which is too long for a WAV file")
+  })
+}

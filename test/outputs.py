@@ -12,6 +12,7 @@ INPUTS = {
     "frames": b"P1 2 1 00",
     "redirected": b"P1 2 1 01",
     "start": b"P1 2 1 10",
+    "cues": b"2 at 150ms\n",
 }
 FILES = {**INPUTS, "old": b"an earlier output"}
 OPTIONS = ["--gif", "--wav", "--pulses"]
@@ -38,7 +39,7 @@ def set_up():
 def play(outputs):
     """Returns the exit code, and the files that are there afterward."""
     set_up()
-    command = [os.environ["PROGRAM"], "wall", "frames", "-", "--from", "start"]
+    command = [os.environ["PROGRAM"], "wall", "frames", "-", "--from", "start", "--cues", "cues"]
     with open("scene/redirected", "rb") as stdin:
         run = subprocess.run(
             [*command, *itertools.chain(*outputs)], cwd="scene", stdin=stdin, capture_output=True
