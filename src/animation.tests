@@ -1,5 +1,7 @@
 import ./gif_reader
-import ./referee { Fired, Staged, WallKind, is_bright, is_on, random_show, row_show }
+import ./referee {
+  Fired, Staged, WallKind, is_bright, is_on, random_cued_show, random_show, row_show,
+}
 
 fn filmed(staged: Staged, dot_size: Size) -> List<gif_reader.Picture> {
   gif_reader.read(staged.file([:gif], dot_size))
@@ -28,7 +30,7 @@ test "every picture shows each disc where its latest pulse has turned it" (
   seed: u64,
   wanted: DotSize,
 ) {
-  staged = random_show(seed)
+  staged = if each(false, true) { random_cued_show(seed) } else { random_show(seed) }
   show = staged.show
   size = if show.wall.width * show.wall.height * wanted < 800 { wanted } else { 1 }
   looks = looks_at(size)
@@ -60,7 +62,12 @@ test "every picture shows each disc where its latest pulse has turned it" (
 }
 
 fn expect_marked_frames_filmed(seed: u64, kind: WallKind) {
-  var staged = random_show(seed, kind)
+  var staged = if each(false, true) {
+    random_cued_show(seed, kind)
+  } else {
+    random_show(seed, kind)
+  }
+
   staged.show.hold = picture_time
   show = staged.show
   pictures = filmed(staged, 1)

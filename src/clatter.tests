@@ -1,5 +1,5 @@
 import ./bitmap { Bitmap }
-import ./referee { Staged, random_show, row_show }
+import ./referee { Staged, random_cued_show, random_show, row_show }
 import ./show { Player, Show }
 
 fn recorded(staged: Staged) -> List<u8> { staged.file([:wav]) }
@@ -47,7 +47,7 @@ test "a click comes from its side of the wall" {
 }
 
 test "there's sound at every landing, none long after one, and no clipping" (seed: u64) {
-  staged = random_show(seed)
+  staged = if each(false, true) { random_cued_show(seed) } else { random_show(seed) }
   (volleys, summary) = staged.play()
   landings = volleys.map(volley => volley.1[0].start + staged.show.wall.turn)
   file = recorded(staged)

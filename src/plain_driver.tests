@@ -46,7 +46,7 @@ pub type PlainDriver {
   panels: List<PanelState>,
   queue: List<Waiting> = [],
   work_per_level: Int = 1,
-  turning: Deque<(Duration, Pulse)> = Deque(),
+  pub readonly turning: Deque<(Duration, Pulse)> = Deque(),
 }
 
 pub fn PlainDriver.new(wall: Wall, picture: Bitmap) -> PlainDriver {

@@ -5,7 +5,7 @@ import ./bitmap { Bitmap }
 import ./clip { Clip, Cuts, Cutter }
 import ./cue_sheet
 import ./matrix { Lines }
-import ./show { Player, Show, Summary }
+import ./show { Cue, Player, Show, Summary, due_after }
 import ./units { Interval }
 import ./studio { Output, Studio }
 import ./tile { Tile, tiles_of }
@@ -255,6 +255,23 @@ pub fn random_show(seed: u64, kind: WallKind = :small) -> Staged {
 
   rate = (5_000 + rng.below(5_000)) << rng.below(6)
   Staged { show: Show { wall, start, is_marked, rate, hold: 20ms + rng.below(3) * 35ms }, frames }
+}
+
+// The same show, with cues that range from hopeless to far off. Many are on the wall's own beat of
+// pulses and turns, so that there are ties.
+pub fn random_cued_show(seed: u64, kind: WallKind = :small) -> Staged {
+  Staged { show, frames } = random_show(seed, kind)
+  var rng = random.new(~seed), cues = List<Cue>()
+  for frame in 0..frames.size {
+    if rng.below(3) > 0 and (frame < frames.size - 1 or not cues.is_empty()) { continue }
+    before = if frame == 0 { 0s } else { due_after(cues.last(), frame - 1, show.rate) }
+    gap = rng.below(3) * show.wall.turn + rng.below(4 << rng.below(5)) * show.wall.pulse
+    time = before + if frame == 0 { gap } else { max(gap, 1us) }
+    hold = if rng.below(2) == 0 { some(20ms + rng.below(4) * 60ms) } else { none }
+    cues.push(Cue { frame, time, hold })
+  }
+
+  Staged { show: show.with_cues(cues), frames }
 }
 
 // A show of 10 frames a second on one row of dots, drawn as in "#... ##..! ....", where # is bright

@@ -1,4 +1,5 @@
-import ./referee { Referee, Staged, WallKind, random_show, row_show }
+import ./plain_player
+import ./referee { Referee, Staged, WallKind, random_cued_show, random_show, row_show }
 import ./wall { Wiring }
 
 fn outcomes(show: Staged) -> List<Outcome> { show.summary().outcomes }
@@ -133,11 +134,16 @@ fn expect_rules_kept(staged: Staged) {
   expect summary.outcomes.size == staged.frames.size
 
   var judge = Referee(show.wall, show.start), flips = 0, pulses = 0, peak = 0
-  var busy_until = 0s, held_until = 0s
+  var busy_until = 0s, held_until = 0s, sent_at = 0s, still_from = 0s
+  due = plain_player.due_times(show)
   for index, frame in staged.frames {
-    for (_, volley) in volleys.filter(volley => volley.0 == index) {
+    cue = show.cues.first_where(cue => cue.frame == index)
+    own = volleys.filter(volley => volley.0 == index).map(volley => volley.1)
+    starts = own.map(volley => volley[0].start)
+    earliest = max(max(sent_at, busy_until), held_until)
+    for volley in own {
       for pulse in volley {
-        expect pulse.start >= show.due(index) and pulse.start >= held_until
+        expect (cue is not none or pulse.start >= due[index]) and pulse.start >= held_until
         judge.receive(pulse, frame)
         busy_until = pulse.start + show.wall.pulse
         flips += referee.crossings(pulse).size
@@ -146,18 +152,38 @@ fn expect_rules_kept(staged: Staged) {
       }
     }
 
+    was_still_from = still_from
+    if starts.last() is some(last) { still_from = last + show.wall.turn }
     has_to_appear = show.is_marked[index] or index == staged.frames.size - 1
-    :sent(time) = summary.outcomes[index] else {
+    if summary.outcomes[index] is :skipped {
+      next_mark = show.is_marked[index..].find(true).map(distance => index + distance)
       expect not has_to_appear
+      expect starts.is_empty() or show.cues.all(later => next_mark != later.frame)
       continue
     }
 
     complete = judge.shows_from(frame) else panic("a frame that was sent is incomplete")
-    expect time == max(busy_until, show.due(index))
-    if has_to_appear { held_until = max(complete, time) + show.hold }
+    sent_at = max(busy_until, due[index])
+    landing = max(complete, sent_at)
+    if has_to_appear {
+      held_until = max(held_until, landing + (cue?.hold else show.hold))
+    }
+
+    if cue is none {
+      expect summary.outcomes[index] == :sent(sent_at)
+      continue
+    }
+
+    expect summary.outcomes[index] == landed(landing, starts.first())
+    first = starts.first() else continue
+
+    // It's never early. From rest it makes no pause, and if it's late it waits only for discs.
+    expect max(complete, busy_until) >= due[index] and first >= earliest
+    if first >= was_still_from { expect busy_until == first + starts.size * show.wall.pulse }
+    if landing > due[index] { expect first <= max(earliest, was_still_from) }
   }
 
-  expect summary.length == max(held_until, show.due(staged.frames.size))
+  expect summary.length == max(held_until, due[staged.frames.size])
   expect summary.length <= show.longest()
   expect summary.flip_count == flips and summary.pulse_count == pulses
   expect summary.peak_dots * show.wall.coil == peak
@@ -167,6 +193,50 @@ test "any show keeps the rules" (seed: u64) { expect_rules_kept(random_show(seed
 
 test "so does one on large panels, or on panels that are batched" {
   expect_rules_kept(random_show(u64(each(0..6)), each(WallKind.large, :batched)))
+}
+
+test "so does one with cues" (seed: u64) { expect_rules_kept(random_cued_show(seed)) }
+
+test "so does one with cues, on large panels or on panels that are batched" {
+  expect_rules_kept(random_cued_show(u64(each(0..4)), each(WallKind.large, :batched)))
+}
+
+fn time_done(outcome: Outcome) -> Duration? {
+  match outcome {
+    :sent(time) => time
+    :landed(landing) => landing.time
+    :skipped => none
+  }
+}
+
+test "it sends the frames that the plain player does, and at the same times" (
+  seed: u64,
+  has_cues: Bool,
+) {
+  staged = if has_cues { random_cued_show(seed) } else { random_show(seed) }
+  expect outcomes(staged).map(time_done) == plain_player.times_done(staged)
+}
+
+test "a cue lands no sooner if the ordinary frames before it are taken out" (
+  seed: u64,
+  kind: WallKind,
+) {
+  staged = random_cued_show(seed, kind)
+  (show, played) = (staged.show, outcomes(staged))
+  for count, cue in show.cues {
+    kept = show.is_marked[..cue.frame].find_last_where(is_marked => is_marked).map(mark => mark + 1)
+      else 0
+    shorter = Show {
+      ..show,
+      is_marked: show.is_marked[..kept] + [true],
+      cues: show.cues[..count] + [Cue { ..cue, frame: kept }],
+    }
+
+    direct =
+      outcomes(Staged { show: shorter, frames: staged.frames[..kept] + [staged.frames[cue.frame]] })
+    expect (played[cue.frame], direct[kept]) is (:landed(actual), :landed(best))
+      and actual.time <= best.time
+  }
 }
 
 test "the longest that a show can be allows for a frame that's begun, and then the last" {
