@@ -1,5 +1,5 @@
 // Tells the artist what a show took, which frames were late or skipped, and how each cue went.
-import ./show { Landing, Outcome, Show, Summary }
+import ./show { Outcome, Show, Summary }
 import ./units
 
 type Verdict = on_time | late(Duration) | skipped
@@ -10,13 +10,10 @@ fn deadline(show: Show, index: Size, outcome: Outcome) -> Duration {
 }
 
 fn verdict(outcome: Outcome, limit: Duration) -> Verdict {
-  done = match outcome {
-    :sent(time) => time
-    :landed(landing) => landing.time
-    :skipped => return :skipped
+  match outcome {
+    :sent(time) | :landed(time) => if time <= limit { :on_time } else { :late(time - limit) }
+    :skipped => :skipped
   }
-
-  if done <= limit { :on_time } else { :late(done - limit) }
 }
 
 // Frames are numbered from 1.
@@ -29,8 +26,8 @@ pub fn text(show: Show, summary: Summary) -> Text {
   while first < verdicts.size {
     var end = first + 1
     match verdicts[first] {
-      _ if summary.outcomes[first] is :landed(landing) =>
-        out.add(cue_line(end, verdicts[first], landing))
+      _ if summary.outcomes[first] is :landed(_) =>
+        out.add(cue_line(end, verdicts[first], summary.first_pulses.get(first)))
       :on_time => {}
       :late(delay) => {
         note = if show.is_marked[first] { " (marked)" } else { "" }
@@ -49,9 +46,9 @@ pub fn text(show: Show, summary: Summary) -> Text {
   out
 }
 
-fn cue_line(number: Size, judged: Verdict, landing: Landing) -> Text {
+fn cue_line(number: Size, judged: Verdict, first_pulse: Duration?) -> Text {
   timing = if judged is :late(delay) { "{delay} late" } else { "on time" }
-  pulses = if landing.first_pulse is some(time) { "first pulse at {time}" } else { "no pulses" }
+  pulses = if first_pulse is some(time) { "first pulse at {time}" } else { "no pulses" }
   "frame {number} (cue): {timing}, {pulses}\n"
 }
 

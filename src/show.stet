@@ -29,14 +29,13 @@ pub data Show {
   cues: List<Cue> = [],  // In order.
 } where every cue in cues { is_marked.get(cue.frame) == true }
 
-// `sent` holds the time from which the frame needed no more current.
-pub type Outcome = sent(Duration) | landed(Landing) | skipped
-
-// A cue's pulses were over, and every disc was at rest, from `time`.
-pub data Landing { time: Duration, first_pulse: Duration? }
+// `sent` holds the time from which the frame needed no more current. `landed` is for a cue, and
+// holds the time from which every disc was at rest too.
+pub type Outcome = sent(Duration) | landed(Duration) | skipped
 
 pub data Summary {
-  outcomes: List<Outcome> = [],  // One for each frame.
+  outcomes: List<Outcome> = [],               // One for each frame.
+  first_pulses: Map<Size, Duration> = Map(),  // By frame, for each cue that had any.
   length: Duration = 0s,
   pulse_count: Size = 0,
   flip_count: Size = 0,
@@ -78,7 +77,7 @@ fn Show.longest_frame(self) -> Duration {
 
 // An ordinary frame gives way at its cutoff, which is when a marked one is due, unless that's a
 // cue.
-type Sending = frame(cutoff: Duration?) | cue(pause: Pause?, first_pulse: Duration?)
+type Sending = frame(cutoff: Duration?) | cue(pause: Pause?)
 
 // How things stood when the player was done with a frame.
 spec data Ending {
@@ -105,7 +104,7 @@ pub type Player {
   claim @frame() <= @next_mark <= @show.frame_count()
   claim every i in @frame()..@next_mark { not @show.is_marked[i] }
   claim if @sending is some(:frame(some(_))) { @show.may_skip(@frame()) }
-  claim if @sending is some(sending) { (sending is :cue(_, _)) == @show.is_cue(@frame()) }
+  claim if @sending is some(sending) { (sending is :cue(_)) == @show.is_cue(@frame()) }
   // A marked frame, or the last, is never skipped.
   claim every i, outcome in @summary.outcomes {
     if outcome is :skipped { @show.may_skip(i) }
@@ -122,11 +121,11 @@ pub type Player {
   // A cue lands, and is then complete. That's never before it's due, and it's when its hold begins.
   claim every i, outcome in @summary.outcomes { (outcome is :landed(_)) == @show.is_cue(i) }
   claim every i, ending in @endings {
-    if @summary.outcomes.get(i) is some(:landed(landing)) {
+    if @summary.outcomes.get(i) is some(:landed(time)) {
       rules.shows(ending.picture, ending.history, @show.start, @driver.layout.tiles)
-        and @show.due(i) <= landing.time
-        and landing.time == ending.still_from
-        and every volley in ending.history { volley.start + @show.wall.pulse <= landing.time }
+        and @show.due(i) <= time
+        and time == ending.still_from
+        and every volley in ending.history { volley.start + @show.wall.pulse <= time }
     }
   }
   // A marked frame, or the last, comes to rest and is held.
@@ -212,7 +211,9 @@ pub fn Player.advance<E>(edit self, load: fn(Size, edit Bitmap) fails E) -> Voll
   none
 }
 
-// Waits for the next frame, skips any that it has to, and aims the driver.
+// Skips any frames that it has to, aims the driver at the next, and either waits for that one's
+// start or skips it too. No time passes for a frame that's skipped, since a cue may go before it's
+// due.
 fn Player.begin_frame<E>(edit self, load: fn(Size, edit Bitmap) fails E) {
   proved require @sending is none, @frame() < @show.frame_count()
   claim @driver.history == old @driver.history
@@ -225,7 +226,7 @@ fn Player.begin_frame<E>(edit self, load: fn(Size, edit Bitmap) fails E) {
   due = @show.due(@frame())
   if @show.is_cue(@frame()) {
     plan = rehearsal.plan(@driver, @held_until, due)
-    @start_sending(plan.start, :cue(plan.pause, none))
+    @start_sending(plan.start, :cue(plan.pause))
   } else if is_marked {
     @start_sending(due, :frame(none))
   } else if @driver.unsent > 0 and @show.is_overtaken(@frame(), @held_until) {
@@ -268,7 +269,7 @@ fn Player.start_after(self, time: Duration) -> Duration {
 
 fn Player.start_sending(edit self, time: Duration, sending: Sending) {
   proved require @frame() < @show.frame_count(), @driver.frame == @picture
-  proved require (sending is :cue(_, _)) == @show.is_cue(@frame())
+  proved require (sending is :cue(_)) == @show.is_cue(@frame())
   proved require @show.is_cue(@frame()) or @show.due(@frame()) <= time
   proved require if sending is :frame(some(_)) { @show.may_skip(@frame()) }
 
@@ -279,21 +280,18 @@ fn Player.start_sending(edit self, time: Duration, sending: Sending) {
 fn Player.complete_frame(edit self, sending: Sending) {
   proved require @sending == sending, @driver.unsent == 0
 
-  // A cue's pulses end before it's due, but no later frame is due until after that.
-  @driver.wait_until(@show.due(@frame()))
+  // A cue's pulses may end before it's due, but nothing else can happen until then.
+  if sending is :cue(_) { @driver.wait_until(@show.due(@frame())) }
   has_to_appear = @show.is_marked[@frame()] or @frame() == @show.frame_count() - 1
   if has_to_appear { @held_until = max(@held_until, @end_of_hold()) }
-  @end_frame(match sending {
-    :frame(_) => :sent(@driver.now)
-    :cue(_, first_pulse) => :landed(Landing { time: @driver.landing(), first_pulse })
-  })
+  @end_frame(if sending is :cue(_) { :landed(@driver.landing()) } else { :sent(@driver.now) })
 }
 
 fn Player.end_frame(edit self, outcome: Outcome) {
   proved require @frame() < @show.frame_count()
   proved require match outcome {
     :sent(time) => time == @driver.now and not @show.is_cue(@frame())
-    :landed(landing) => landing.time == @driver.landing() and @show.is_cue(@frame())
+    :landed(time) => time == @driver.landing() and @show.is_cue(@frame())
     :skipped => @show.may_skip(@frame())
   }
 
@@ -319,13 +317,16 @@ fn Player.end_frame(edit self, outcome: Outcome) {
 fn Player.fire(edit self) -> Volley? {
   proved require @sending is not none, @driver.unsent > 0
 
-  if @sending is some(:cue(some(pause), _)) and pause.from <= @driver.now {
+  if @sending is some(:cue(some(pause))) and pause.from <= @driver.now {
     @driver.wait_until(pause.to)
   }
 
   unsent = @driver.unsent
   volley = try @driver.fire(edit @pulses)
-  if @sending is some(:cue(pause, none)) { @sending = :cue(pause, volley.start) }
+  if @sending is some(:cue(_)) and not @summary.first_pulses.has(@frame()) {
+    @summary.first_pulses[@frame()] = volley.start
+  }
+
   @summary.count(volley.pulses.size, unsent - @driver.unsent)
   volley
 }

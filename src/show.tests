@@ -50,19 +50,28 @@ test "a fractional rate doesn't drift" {
   expect show.due(1) == 33_366us and show.due(2_997_000) == 100_000s
 }
 
-fn landed(time: Duration, first_pulse: Duration?) -> Outcome {
-  :landed(Landing { time, first_pulse })
+// An outcome, with a cue's first pulse.
+type Timing = sent(Duration) | landed(Duration, Duration?) | skipped
+
+fn timings(summary: Summary) -> List<Timing> {
+  List.filled_by(summary.outcomes.size, index => match summary.outcomes[index] {
+    :sent(time) => :sent(time)
+    :landed(time) => :landed(time, summary.first_pulses.get(index))
+    :skipped => :skipped
+  })
 }
+
+fn timed(show: Staged) -> List<Timing> { timings(show.summary()) }
 
 test "a cue lands at its time, and later frames follow from there" {
   summary = row_show("#... ###. #### ####", 10ms, 50ms).cued("2 at 5s").summary()
-  expect summary.outcomes == [:sent(10ms), landed(5s, 4940ms), :sent(5110ms), :sent(5200ms)]
+  expect timings(summary) == [:sent(10ms), :landed(5s, 4940ms), :sent(5110ms), :sent(5200ms)]
   expect summary.length == 5300ms
 }
 
 test "a cue waits for an earlier marked frame and its hold, and moves no due time by being late" {
-  expect outcomes(row_show(".. #.! ## ## .#", 10ms, 50ms).cued("3 at 110ms"))
-    == [:sent(0s), :sent(110ms), landed(250ms, 200ms), :sent(210ms), :sent(320ms)]
+  expect timed(row_show(".. #.! ## ## .#", 10ms, 50ms).cued("3 at 110ms"))
+    == [:sent(0s), :sent(110ms), :landed(250ms, 200ms), :sent(210ms), :sent(320ms)]
 }
 
 test "a cue makes the pause that was planned" {
@@ -72,47 +81,47 @@ test "a cue makes the pause that was planned" {
   (volleys, summary) = staged.cued("4 at 185ms").play()
   expect volleys.filter(volley => volley.0 == 3).map(volley => volley.1[0].start)
     == [90ms, 100ms, 135ms]
-  expect summary.outcomes[3] == landed(185ms, 90ms)
+  expect timings(summary)[3] == :landed(185ms, 90ms)
 }
 
 // At 50 frames a second, with pulses of 10ms and a turn of 50ms.
-fn quick_outcomes(drawing: Str, sheet: Str) -> List<Outcome> {
+fn quickly_timed(drawing: Str, sheet: Str) -> List<Timing> {
   var staged = row_show(drawing, 10ms, 50ms)
   staged.show.rate = 50_000
-  outcomes(staged.cued(sheet))
+  timed(staged.cued(sheet))
 }
 
 test "a frame that would make a cue late is skipped, and a later one may still fit" {
-  expect quick_outcomes(".... .### #... ##..", "4 at 100ms")
-    == [:sent(0s), :skipped, :sent(50ms), landed(100ms, 50ms)]
+  expect quickly_timed(".... .### #... ##..", "4 at 100ms")
+    == [:sent(0s), :skipped, :sent(50ms), :landed(100ms, 50ms)]
 }
 
 test "a frame fits if there's just time for it, and for its discs to turn back" {
-  expect quick_outcomes("#. .#", "2 at 100ms") == [:sent(10ms), landed(100ms, 40ms)]
-  expect quick_outcomes("#. .#", "2 at 99999us") == [:skipped, landed(99_999us, 49_999us)]
+  expect quickly_timed("#. .#", "2 at 100ms") == [:sent(10ms), :landed(100ms, 40ms)]
+  expect quickly_timed("#. .#", "2 at 99999us") == [:skipped, :landed(99_999us, 49_999us)]
 }
 
 test "a frame that's due after a cue's first pulse is skipped, even if it changes nothing" {
-  expect quick_outcomes(".. .. .. .. ##", "5 at 100ms")
-    == [:sent(0s), :sent(20ms), :sent(40ms), :skipped, landed(100ms, 40ms)]
+  expect quickly_timed(".. .. .. .. ##", "5 at 100ms")
+    == [:sent(0s), :sent(20ms), :sent(40ms), :skipped, :landed(100ms, 40ms)]
 }
 
 test "a frame that doesn't delay a late cue is sent whole, though the cue falls due" {
-  expect quick_outcomes("###. ####", "2 at 1ms") == [:sent(30ms), landed(80ms, 30ms)]
-  expect quick_outcomes("###. .###", "2 at 1ms") == [:skipped, landed(70ms, 0s)]
+  expect quickly_timed("###. ####", "2 at 1ms") == [:sent(30ms), :landed(80ms, 30ms)]
+  expect quickly_timed("###. .###", "2 at 1ms") == [:skipped, :landed(70ms, 0s)]
 }
 
 test "a frame may leave a cue with no pulses, but not with a disc still turning" {
-  expect quick_outcomes("# #", "2 at 50ms") == [:sent(10ms), landed(50ms, none)]
-  expect quick_outcomes(". # #", "3 at 50ms") == [:sent(0s), :skipped, landed(50ms, 0s)]
+  expect quickly_timed("# #", "2 at 50ms") == [:sent(10ms), :landed(50ms, none)]
+  expect quickly_timed(". # #", "3 at 50ms") == [:sent(0s), :skipped, :landed(50ms, 0s)]
 }
 
 test "no hold is cut short by a shorter one, by a cue or by the end of the show" {
   held = "1 at 1s hold 1h\n2 at 2s hold 20ms"
   expect row_show("# #", 10ms, 50ms).cued(held).summary().length == 1h + 1s
   expect row_show("# #!", 10ms, 50ms).cued("1 at 1s hold 1h").summary().length == 1h + 1s
-  expect outcomes(row_show("# # .", 10ms, 50ms).cued("{held}\n3 at 3s"))
-    == [landed(1s, 950ms), landed(2s, none), landed(1h + 1050ms, 1h + 1s)]
+  expect timed(row_show("# # .", 10ms, 50ms).cued("{held}\n3 at 3s"))
+    == [:landed(1s, 950ms), :landed(2s, none), :landed(1h + 1050ms, 1h + 1s)]
 }
 
 test "a cue's own hold replaces the show's, even on a marked frame that's the last" {
@@ -174,7 +183,7 @@ fn expect_rules_kept(staged: Staged) {
       continue
     }
 
-    expect summary.outcomes[index] == landed(landing, starts.first())
+    expect timings(summary)[index] == :landed(landing, starts.first())
     first = starts.first() else continue
 
     // It's never early. From rest it makes no pause, and if it's late it waits only for discs.
@@ -203,8 +212,7 @@ test "so does one with cues, on large panels or on panels that are batched" {
 
 fn time_done(outcome: Outcome) -> Duration? {
   match outcome {
-    :sent(time) => time
-    :landed(landing) => landing.time
+    :sent(time) | :landed(time) => time
     :skipped => none
   }
 }
@@ -234,8 +242,7 @@ test "a cue lands no sooner if the ordinary frames before it are taken out" (
 
     direct =
       outcomes(Staged { show: shorter, frames: staged.frames[..kept] + [staged.frames[cue.frame]] })
-    expect (played[cue.frame], direct[kept]) is (:landed(actual), :landed(best))
-      and actual.time <= best.time
+    expect (played[cue.frame], direct[kept]) is (:landed(actual), :landed(best)) and actual <= best
   }
 }
 
