@@ -1,7 +1,7 @@
 // Reads a cue sheet, whose lines are like `31 at 2.5s hold 1s`. Frames are numbered from 1.
 import cli
 import ./animation { Hold }
-import ./show { Cue, Rate, due_after }
+import ./show { Cue, Rate, are_in_order, due_after }
 
 pub type Problem =
   | malformed
@@ -26,6 +26,8 @@ pub fn Problem.message(self) -> Text {
 
 // The cues are in order, and leave every frame due later than the one before it.
 pub fn parse(text: Str, frame_count: Size, rate: Rate) -> List<Cue> {
+  claim if succeeds { are_in_order(result) }
+
   var cues = List<Cue>()
   for index, line in text.lines() {
     words = line.cut('#').0.words().list()

@@ -348,6 +348,24 @@ fn Show.hold_of(self, index: Int) -> Duration {
   if @latest_cue(index) is some(cue) and cue.frame == index { cue.hold else @hold } else { @hold }
 }
 
+pub spec fn are_in_order(cues: [Cue]) -> Bool {
+  every j, later in cues {
+    every i in 0..j { cues[i].frame < later.frame }
+  }
+}
+
+// The player and its claims share the helpers above, so this ties them to the list of cues.
+pub proof fn cues_are_found(show: Show, index: Size) {
+  require are_in_order(show.cues)
+  claim show.is_cue(index) == any cue in show.cues { cue.frame == index }
+  claim if not show.is_cue(index) { show.hold_of(index) == show.hold }
+  claim every cue in show.cues {
+    if cue.frame == index {
+      show.due(index) == cue.time and show.hold_of(index) == (cue.hold else show.hold)
+    }
+  }
+}
+
 // Returns the index of the first marked frame from `from` on, or the number of frames.
 fn Show.find_mark(self, from: Size) -> Size {
   from + (@is_marked[from..].find(true) else @frame_count() - from)
