@@ -36,8 +36,8 @@ pub fn plan(driver: Driver, held_until: Duration, due: Duration) -> Plan {
   soonest.plan(due)
 }
 
-// A cue that's coming up. It lands at `landing` if the wall skips straight to it from here.
-pub type Approach { picture: Bitmap, held_until: Duration, due: Duration, landing: Duration }
+// A cue that's coming up. `straight` is its plan if the wall skips straight to it from here.
+pub type Approach { picture: Bitmap, held_until: Duration, due: Duration, straight: Plan }
 
 pub fn Approach.new(
   driver: Driver,
@@ -47,19 +47,22 @@ pub fn Approach.new(
 ) -> Approach {
   var trial = copy driver
   trial.aim(picture)
-  Approach { picture, held_until, due, landing: plan(trial, held_until, due).landing }
+  Approach { picture, held_until, due, straight: plan(trial, held_until, due) }
 }
 
 // Returns true if the frame that the driver is aimed at can be sent whole from `start`, and leave
 // the cue no later. It then has to be sent.
 pub fn Approach.admit(edit self, driver: Driver, start: Duration) -> Bool {
+  // A still leaves a cue that starts from rest with the same pulses, which have no time to spare.
+  if driver.unsent == 0 and driver.still_from <= @straight.start { return start <= @straight.start }
+
   var trial = copy driver
   trial.wait_until(start)
   _ = send_all(edit trial)
   trial.aim(@picture)
-  landing = plan(trial, @held_until, @due).landing
-  if landing > @landing { return false }
-  @landing = landing
+  afterward = plan(trial, @held_until, @due)
+  if afterward.landing > @straight.landing { return false }
+  @straight = afterward
   true
 }
 
