@@ -24,6 +24,13 @@ for panels in ["28x16 repeat 68x68 dots 8", "1904x1088 dots 64"]:
     assert totals.endswith(" 0 skipped") and power.startswith(f"{changes:,} flips"), report
     assert float(power.split()[-3].rstrip("A")) <= 4000, report
 
+    # The cues are near enough for the frames before them to be rehearsed, and the last is the latest.
+    with open("cues", "w") as file:
+        file.write(f"4 at 1s\n{FRAMES} at 24h hold 1h\n")
+    command = [os.environ["PROGRAM"], "wall", "noise.pbm", "--cues", "cues"]
+    report = subprocess.check_output(command, text=True, timeout=120)
+    assert " in 90000s: " in report and report.count("(cue): on time, first pulse") == 2, report
+
 # Frames are left in a file but held from a pipe, and a stream is written unlike a file. Neither
 # that nor the number of cores may change a byte.
 with open("wall", "w") as file:
