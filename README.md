@@ -28,6 +28,7 @@ disc's bright face. They're numbered from 1, and have to be the size of the wall
 | `--fps N` | Frames a second, such as 29.97. The default is 10. |
 | `--mark 1,12,30-35` | Frames that have to appear complete. The last frame always does. |
 | `--hold TIME` | How long those stay with every disc at rest, from 20ms to 1h. The default is 100ms. |
+| `--cues PATH` | A cue sheet, of frames that have to land at set times. |
 | `--from PATH` | The wall starts with the last picture of this PBM file, and not dark. |
 | `--gif PATH` | Writes the animation, at 50 pictures a second. |
 | `--dot PIXELS` | How wide a dot is in the GIF, up to 256. |
@@ -56,7 +57,36 @@ the panel's corner, so a row of 128 takes two. Panels can't overlap, but may lea
 A frame's pulses start when it's due, and it's late if they end after the next is due. The next
 frame goes ahead while discs still turn, except on those discs. A wall that's behind finishes the
 frame that it has begun, and then jumps to the newest that's due, but never past a marked one. An
-ordinary frame is dropped half done if a marked one falls due, and counts as skipped.
+ordinary frame is dropped half done if a marked one falls due, and counts as skipped. Cues have their
+own rules, below.
+
+## Landing on the beat
+
+A cue sheet says when pictures have to be there. This is demo/cues.txt:
+
+    # The music has two beats a second.
+    10 at 1s hold 400ms  # FLIP
+    75 at 7s hold 1s     # DOTS
+    100 at 9.5s          # The curtain is shut.
+
+Each line is `FRAME at TIME`, and optionally `hold TIME` in place of `--hold`. Times are written as
+for `--hold`, and a cue's is from 0s to 24h. The cues go in frame order, and each has to be later
+than when the frame before it is due.
+
+    python3 demo/frames.py | tmp/main demo/wall.txt - --fps 12 --cues demo/cues.txt --gif tmp/demo.gif
+
+A cued frame is marked, and is due at its time. Later frames follow from there at `--fps`. Its pulses
+go early, so that it lands exactly then, with its pulses over and every disc at rest, and its hold
+runs from its landing. If an earlier marked frame, a hold or the start of the show is in the way, it
+lands late. The report has a line for every cue:
+
+    frame 10 (cue): on time, no pulses
+    ...
+    frame 75 (cue): on time, first pulse at 6.827s
+    frame 100 (cue): on time, no pulses
+
+The ordinary frames before a cue give way to it. One is sent whole if the cue can then land on time,
+or no later than it would have. Otherwise it's skipped without a pulse.
 
 ## Speed
 
@@ -71,6 +101,8 @@ dots, which takes 16.5 million pulses. On four cores with AVX-512:
 
 Planning is quickest if no panel is over 32 dots wide or 16 high. Raw frames are read from their
 files as they're played. Plain or tiny ones, and those from a pipe, are held at a bit for each dot.
+Cues, and the frames shortly before them, are rehearsed first. With a cue every second, the report
+alone takes about four times as long.
 
 ## What's proved
 
@@ -84,15 +116,19 @@ terms of the wall's description, the frames and the pulses. None rests on a chec
 - A panel fires one pulse at a time, within its own `dots`, `rows` and `columns`.
 - A frame that isn't skipped gets every dot of every panel right. The time at which it counts as
   sent is never before it's due, or before its pulses end.
-- A marked frame, or the last, is never skipped. All its discs come to rest, and then for `--hold`
-  no pulse is fired and the show doesn't end.
+- Only a cue is pulsed before it's due. When it counts as landed, it's complete, its pulses are over
+  and every disc is at rest. That's never before its time, so one that's on time is there on the beat.
+- A marked frame, a cue or the last frame is never skipped. All its discs come to rest, and then for
+  its own hold, or else `--hold`, no pulse is fired and the show doesn't end.
 
 ## What's only tested
 
 The proofs stop at the player, so these are left to tests:
 
-- Reading the wall, the frames and the marks, loading the right picture for each frame, and working
-  out when it's due.
+- Reading the wall, the frames, the marks and the cue sheet, loading the right picture for each
+  frame, and working out when one that isn't a cue is due.
+- That a cue is on time when it can be, and its last disc doesn't come to rest early. That the
+  ordinary frames before it never make it late or later, and are sent whole or not at all.
 - That a show gets to its end, and promptly. A planner that overlooked a dot would panic or hang,
   and not give a wrong picture. Nothing proves that it uses the power well, or skips no more frames
   than it has to.
@@ -103,6 +139,8 @@ The proofs stop at the player, so these are left to tests:
 A plain wall that works a dot at a time referees random shows pulse by pulse, on small panels, large
 ones and many at once, and their marked frames are looked for in their GIFs. On the small walls,
 every picture is compared with a plain drawing, and the sound is checked for clicks at the landings
-and silence between. The planner, the GIF's compression, the sound and the lines of CSV each have to
-agree exactly with a plain version. Reading the inputs and the report are tested by examples, and
-scripts run the demo, a wall of two million dots, and pairs of outputs named through links.
+and silence between. Those shows are played with cues and without, and each cue is compared with
+skipping straight to it. The player, the planner, the GIF's compression, the sound and the lines of
+CSV each have to agree exactly with a plain version. Reading the inputs and the report are tested by
+examples, and scripts run the demo, a wall of two million dots, and pairs of outputs named through
+links.
