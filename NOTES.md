@@ -2,8 +2,8 @@
 
 ## Open questions about the spec
 
-- **How hard should a cue try, while earlier discs still turn?** The number of pulses then depends on
-  when they start, and trying every start would be too slow. Two are tried: the one that would do
+- **How hard should a cue try, while earlier discs still turn?** The number of pulses then depends
+  on when they start, and trying every start would be too slow. Two are tried: the one that would do
   from rest, and the earliest. If neither lands in time, the cue is taken to be unable to. That can
   skip an ordinary frame that some third start had room for, but never makes a cue late.
 

@@ -57,8 +57,8 @@ the panel's corner, so a row of 128 takes two. Panels can't overlap, but may lea
 A frame's pulses start when it's due, and it's late if they end after the next is due. The next
 frame goes ahead while discs still turn, except on those discs. A wall that's behind finishes the
 frame that it has begun, and then jumps to the newest that's due, but never past a marked one. An
-ordinary frame is dropped half done if a marked one falls due, and counts as skipped. Cues have their
-own rules, below.
+ordinary frame is dropped half done if a marked one falls due, and counts as skipped. Cues have
+their own rules, below.
 
 ## Landing on the beat
 
@@ -75,10 +75,10 @@ than when the frame before it is due.
 
     python3 demo/frames.py | tmp/main demo/wall.txt - --fps 12 --cues demo/cues.txt --gif tmp/demo.gif
 
-A cued frame is marked, and is due at its time. Later frames follow from there at `--fps`. Its pulses
-go early, so that it lands exactly then, with its pulses over and every disc at rest, and its hold
-runs from its landing. If an earlier marked frame, a hold or the start of the show is in the way, it
-lands late. The report has a line for every cue:
+A cued frame is marked, and is due at its time. Later frames follow from there at `--fps`. Its
+pulses go early, so that it lands exactly then, with its pulses over and every disc at rest, and its
+hold runs from its landing. If an earlier marked frame, a hold or the start of the show is in the
+way, it lands late. The report has a line for every cue:
 
     frame 10 (cue): on time, no pulses
     ...
@@ -117,7 +117,8 @@ terms of the wall's description, the frames and the pulses. None rests on a chec
 - A frame that isn't skipped gets every dot of every panel right. The time at which it counts as
   sent is never before it's due, or before its pulses end.
 - Only a cue is pulsed before it's due. When it counts as landed, it's complete, its pulses are over
-  and every disc is at rest. That's never before its time, so one that's on time is there on the beat.
+  and every disc is at rest. That's never before its time, so one that's on time is there on the
+  beat.
 - A marked frame, a cue or the last frame is never skipped. All its discs come to rest, and then for
   its own hold, or else `--hold`, no pulse is fired and the show doesn't end.
 

@@ -14,7 +14,7 @@ frames = [picture.split()[2:] for picture in pbm.decode().split("P1")[1:]]
 
 
 def play(options, holds, beats):
-    """Returns the report. `holds` and `beats` give frames' holds and cue times, in microseconds."""
+    """Returns the report. `holds` and `beats` have frames' holds and cues, in microseconds."""
     outputs = "--gif demo.gif --wav demo.wav --pulses demo.csv".split()
     command = [os.environ["PROGRAM"], demo / "wall.txt", "-", "--fps", "12", *options, *outputs]
     report = subprocess.run(command, input=pbm, check=True, stdout=subprocess.PIPE).stdout

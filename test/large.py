@@ -24,7 +24,7 @@ for panels in ["28x16 repeat 68x68 dots 8", "1904x1088 dots 64"]:
     assert totals.endswith(" 0 skipped") and power.startswith(f"{changes:,} flips"), report
     assert float(power.split()[-3].rstrip("A")) <= 4000, report
 
-    # The cues are near enough for the frames before them to be rehearsed, and the last is the latest.
+    # The frames before the first cue are rehearsed, and the second is as late as a cue can be.
     with open("cues", "w") as file:
         file.write(f"4 at 1s\n{FRAMES} at 24h hold 1h\n")
     command = [os.environ["PROGRAM"], "wall", "noise.pbm", "--cues", "cues"]
