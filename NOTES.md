@@ -6,18 +6,27 @@
   on when they start, and trying every start would be too slow. Two are tried: the one that would do
   from rest, and the earliest. If neither lands in time, the cue is taken to be unable to. That can
   skip an ordinary frame that some third start had room for, but never makes a cue late.
+- **May a lighter GIF leave out a marked frame?** A hold that's shorter than 1/N of a second can
+  fall between two of the pictures that `--gif-fps N` asks for, or after the last. Rule 4 is taken
+  to come first, so that frame gets an extra picture, and the one before it ends early. A show with
+  many marked frames can then have more than N pictures a second.
 
 ## Rules that must always hold
 
 1. A dot that is already correct never flips, and a pulse reaches no dot but those it is meant for.
 2. No dot is pulsed again while it is turning.
 3. The wall never draws more current than its limit, and no panel drives more than it is wired for.
-4. Every marked frame appears complete, in order, and stays long enough to be in the animation.
+4. Every marked frame appears complete, in order, and stays long enough to be in the animation, at
+   any `--gif-fps`.
 5. The wall ends on the last frame, and every frame that was late or skipped is reported.
-6. The animation and the sound show what the pulses did, at the time that they did it.
+6. The animation and the sound show what the pulses did, at the time that they did it. For the
+   animation, that's as of each picture.
 7. A cue that's reported on time is complete, with every disc at rest, at its time.
 8. The ordinary frames since the last marked one never make a cue late, or later.
 9. No hold is cut short, by a cue, by a shorter hold or by the end of the show.
+10. At 0s and every 1/N of a second until it ends, the GIF at `--gif-fps N` shows what the full one
+    shows, and both last equally long.
+11. `--gif-fps` never changes what the wall does, nor the report, the sound or the list of pulses.
 
 ## Other rules that a user would notice
 
@@ -45,7 +54,10 @@
 - A frame that changes nothing doesn't wait for a hold to end. An ordinary frame that would disturb
   a hold is skipped if the next is due by the time that it ends.
 - The show lasts until the last frame's time is up and every hold is over. The GIF rounds that up to
-  20ms, and loops.
+  20ms at any `--gif-fps`, and loops.
+- A marked frame, a cue or the last frame gets an extra picture only if no regular one is taken
+  while the wall rests on it, which may be for longer than its hold. The extra one is the full GIF's
+  first picture of that rest, and stays until the next picture.
 - A frame's dots that fall in a gap between panels are ignored.
 - In the list of pulses, panels are numbered from 1 in the order of the wall's file, and a `repeat`
   goes across and then down. Rows and columns are numbered from 0 within their panel.
