@@ -2,10 +2,6 @@
 
 ## Open questions about the spec
 
-- **How hard should a cue try, while earlier discs still turn?** The number of pulses then depends
-  on when they start, and trying every start would be too slow. Two are tried: the one that would do
-  from rest, and the earliest. If neither lands in time, the cue is taken to be unable to. That can
-  skip an ordinary frame that some third start had room for, but never makes a cue late.
 - **May a lighter GIF leave out a marked frame?** A hold that's shorter than 1/N of a second can
   fall between two of the pictures that `--gif-fps N` asks for, or after the last. Rule 4 is taken
   to come first, so that frame gets an extra picture, and the one before it ends early. A show with

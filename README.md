@@ -88,6 +88,10 @@ way, it lands late. The report has a line for every cue:
 The ordinary frames before a cue give way to it. One is sent whole if the cue can then land on time,
 or no later than it would have. Otherwise it's skipped without a pulse.
 
+While earlier discs still turn, a cue tries only two starts: the one that would do from rest, and
+the earliest. If neither lands in time, the cue is taken to be unable to. That limit can skip an
+ordinary frame that some third start had room for, but never makes a cue late.
+
 ## Speed
 
 `bench/run.sh tmp/main` plays five minutes of lettering, shapes, dithered video and wipes on 448x256
