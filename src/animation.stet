@@ -5,16 +5,18 @@ import ./disc { Pose, bright_pose, dark_pose }
 import ./gif { Area, Color }
 import ./matrix
 import ./show { Show }
+import ./shutter { PictureRate, picture_time }
 import ./tile { Tile, tiles_of }
 import ./volley { Volley }
 import ./wall { Wall }
 
-// Browsers slow down a GIF that's any quicker. A hold is at least this long, so that a picture is
-// always taken during it.
-pub const picture_time = 20ms
-const picture_centiseconds: u16 = 2
-
+// A picture can always be taken during a hold.
 pub type Hold = Duration where picture_time <= it <= 1h, "has to be from 20ms to 1h"
+
+pub data Format { dot_size: Size, rate: PictureRate = shutter.full_rate }
+
+// A GIF counts how long an image is shown for in 16 bits of these.
+const centisecond = 10ms
 
 // A dot in a patch is a Pose, or one of these.
 type Cell = u8 where it < 16
@@ -50,16 +52,17 @@ type Drawing { start: Duration, strokes: List<Stroke>, dark_count: Size, bounds:
 pub type Camera {
   turn: Duration,
   dot_size: Size,
+  rate: PictureRate,
   sprites: List<Color>,  // A square of pixels for each kind of Cell, and then one vector more.
   by_pixel: List<[Color; 16]>,  // For each pixel of a small square, its color in each kind of Cell.
   tiles: List<Tile>,
 }
 
-// A picture's image, or none if nothing has moved since the one before.
-pub type Picture = List<u8>?
+// It has no image if nothing has moved since the one before.
+pub type Picture { time: Duration, image: List<u8>? }
 
 // Joins the pictures up. An image isn't written until the next one says how long it's shown for.
-pub type Splicer { latest: List<u8>, centiseconds: u16 = picture_centiseconds }
+pub type Splicer { latest: List<u8>, shown_from: Duration = 0s }
 
 pub fn default_dot_size(wall: Wall) -> Size { (1024 / max(wall.width, wall.height)).clamp(1, 16) }
 
@@ -69,9 +72,10 @@ pub fn fits(wall: Wall, dot_size: Size) -> Bool {
 }
 
 // Pictures are compressed three at a time, and each shows what has moved since the one before.
-pub fn cuts(wall: Wall) -> Cuts {
-  step = 3 * picture_time
-  Cuts { lookback: picture_time + wall.turn, step, longest: 4 * step, enough_pulses: 1 << 18 }
+// A lower rate doesn't get longer clips, since their sound and pulses would fill the memory.
+pub fn cuts(wall: Wall, rate: PictureRate) -> Cuts {
+  (lookback, step) = (shutter.interval(rate) + wall.turn, 3 * picture_time)
+  Cuts { lookback, step, longest: 4 * step, enough_pulses: 1 << 18 }
 }
 
 pub fn Splicer.begin<E>(show: Show, camera: Camera, add: fn([u8]) fails E) -> Splicer {
@@ -87,37 +91,37 @@ pub fn Splicer.splice<E>(
   add: fn([u8]) fails E,
 ) {
   for picture in take pictures {
-    if picture is none and @centiseconds <= 65_535 - picture_centiseconds {
-      @centiseconds += picture_centiseconds
-      continue
-    }
+    Picture { time, image } = take picture
+    can_stay = time + shutter.interval(camera.rate) - @shown_from <= 65_535 * centisecond
+    if image is none and can_stay { continue }
 
-    @write_latest(add)
+    @write_latest(time, add)
     nothing = Patch(Bounds { left: 0, top: 0, right: 1, bottom: 1 }, unchanged)
-    self = Splicer { latest: picture else camera.image_of(nothing) }
+    self = Splicer { latest: image else camera.image_of(nothing), shown_from: time }
   }
 }
 
-pub fn Splicer.finish<E>(self, add: fn([u8]) fails E) {
-  @write_latest(add)
+pub fn Splicer.finish<E>(self, length: Duration, add: fn([u8]) fails E) {
+  @write_latest(length.round_up(picture_time), add)
   add(gif.trailer)
 }
 
-fn Splicer.write_latest<E>(self, add: fn([u8]) fails E) {
-  add(gif.control(@centiseconds))
+fn Splicer.write_latest<E>(self, until: Duration, add: fn([u8]) fails E) {
+  add(gif.control(u16((until - @shown_from) / centisecond)))
   add(@latest)
 }
 
-pub fn Camera.new(wall: Wall, dot_size: Size) -> Camera {
-  require dot_size > 0, fits(wall, dot_size)
+pub fn Camera.new(wall: Wall, format: Format) -> Camera {
+  require format.dot_size > 0, fits(wall, format.dot_size)
 
+  Format { dot_size, rate } = format
   sprites = draw_sprites(dot_size)
   var by_pixel = List.filled(min(dot_size * dot_size, 4), [gif.clear; 16])
   for pixel, edit colors in by_pixel {
     for cell in 0..16 { colors[cell] = sprites[cell * dot_size * dot_size + pixel] }
   }
 
-  Camera { turn: wall.turn, dot_size, sprites, by_pixel, tiles: tiles_of(wall) }
+  Camera { turn: wall.turn, dot_size, rate, sprites, by_pixel, tiles: tiles_of(wall) }
 }
 
 fn draw_sprites(dot_size: Size) -> List<Color> {
@@ -158,16 +162,20 @@ fn opening(show: Show) -> Patch {
 
 // The picture at time 0 is left out, since that's the opening.
 pub fn Camera.film(self, clip: Clip) -> List<Picture> {
-  first = max(clip.from.round_up(picture_time), picture_time)
+  times = shutter.times(@rate, max(clip.from, 1us), clip.to)
+  if times.size == 1 { return [] }
+
   drawings = clip.volleys.map(volley => @draw(volley))
-  gif.images(
-    (clip.to.round_up(picture_time) - first) / picture_time,
+  var images = gif.images(
+    times.size - 1,
     index => {
-      patch = try @movement(drawings, first + index * picture_time)
+      patch = try @movement(drawings, times[index], times[index + 1])
       (@area(patch), patch)
     },
     (patch, y, edit row) => @paint(patch, y, edit row),
   )
+
+  List.filled_by(images.size, i => Picture { time: times[i + 1], image: images[i].take() })
 }
 
 simd fn Camera.draw(self, volley: Volley) -> Drawing {
@@ -222,13 +230,13 @@ inline fn Bounds.joined(self, other: Bounds) -> Bounds {
   }
 }
 
-// Returns the discs whose pose has changed since the picture before, if there are any.
-fn Camera.movement(self, drawings: [Drawing], time: Duration) -> Patch? {
+// Returns the discs whose pose has changed since the picture at `before`, if there are any.
+fn Camera.movement(self, drawings: [Drawing], before: Duration, time: Duration) -> Patch? {
   var bounds = Bounds {}
-  @each_move(drawings, time, (drawing, _) => { bounds = bounds.joined(drawing.bounds) })
+  @each_move(drawings, before, time, (drawing, _) => { bounds = bounds.joined(drawing.bounds) })
   if bounds.right == 0 { return none }
   var patch = Patch(bounds, unchanged)
-  @each_move(drawings, time, (drawing, steps) => {
+  @each_move(drawings, before, time, (drawing, steps) => {
     patch.pose(drawing.strokes[..drawing.dark_count], bright_pose - steps)
     patch.pose(drawing.strokes[drawing.dark_count..], steps)
   })
@@ -251,13 +259,19 @@ simd fn Patch.pose(edit self, strokes: [Stroke], pose: Pose) {
 }
 
 // The oldest volley comes first, so a disc that has been pulsed again ends in its newer pose.
-inline fn Camera.each_move(self, drawings: [Drawing], time: Duration, visit: fn(Drawing, Pose)) {
-  at_rest = drawings.partition_point(drawing => drawing.start + @turn <= time - picture_time)
+inline fn Camera.each_move(
+  self,
+  drawings: [Drawing],
+  before: Duration,
+  time: Duration,
+  visit: fn(Drawing, Pose),
+) {
+  at_rest = drawings.partition_point(drawing => drawing.start + @turn <= before)
   for drawing in drawings[at_rest..] {
     elapsed = time - drawing.start
     if elapsed <= 0s { break }
     steps = steps_turned(elapsed, @turn)
-    if steps != steps_turned(elapsed - picture_time, @turn) { visit(drawing, u8(steps)) }
+    if steps != steps_turned(before - drawing.start, @turn) { visit(drawing, u8(steps)) }
   }
 }
 

@@ -2,9 +2,10 @@ import ./gif_reader
 import ./referee {
   Fired, Staged, WallKind, is_bright, is_on, random_cued_show, random_show, row_show,
 }
+import ./studio { Output }
 
-fn filmed(staged: Staged, dot_size: Size) -> List<gif_reader.Picture> {
-  gif_reader.read(staged.file([:gif], dot_size))
+fn filmed(staged: Staged, dot_size: Size, rate: PictureRate = 50) -> List<gif_reader.Picture> {
+  gif_reader.read(staged.file([:gif], Format { dot_size, rate }))
 }
 
 // Draws the wall from nothing, a pixel at a time, given the pose of the disc at each (x, y).
@@ -107,7 +108,7 @@ test "a GIF can be up to 65,535 pixels each way" {
 
 test "a row of any length is painted with its cells' sprites, at any size" {
   (size, width) = (each(1, 2, 3, 17), each(1, 31, 32, 77))
-  camera = Camera(row_show("#", 1ms, 1ms).show.wall, size)
+  camera = Camera(row_show("#", 1ms, 1ms).show.wall, Format { dot_size: size })
   var patch = Patch(Bounds { left: 0, top: 0, right: width, bottom: 1 }, unchanged)
   for x, edit cell in patch.row(0) { cell = Cell(x * 7 % 15) }
   var row = List.filled(width * size, gif.clear)
@@ -117,4 +118,55 @@ test "a row of any length is painted with its cells' sprites, at any size" {
       expect color == camera.sprites[(Int(patch.row(0)[x / size]) * size + y) * size + x % size]
     }
   }
+}
+
+const lighter_rates: [PictureRate; 5] = [1, 2, 5, 10, 25]
+
+fn delays(staged: Staged, rate: PictureRate) -> List<Int> {
+  filmed(staged, 1, rate).map(picture => picture.centiseconds)
+}
+
+// Returns the index of the picture that's on the screen in each hundredth of a second.
+fn screenings(pictures: [gif_reader.Picture]) -> List<Int> {
+  var indexes = List<Int>()
+  for index, picture in pictures { indexes.grow_by(picture.centiseconds, index) }
+  indexes
+}
+
+test "a lighter GIF shows what the full one does every 1/N of a second, for as long" (seed: u64) {
+  staged = if each(false, true) { random_cued_show(seed) } else { random_show(seed) }
+  full = filmed(staged, 1)
+  in_full = screenings(full)
+  for rate in lighter_rates {
+    light = filmed(staged, 1, rate)
+    in_light = screenings(light)
+    expect in_light.size == in_full.size and light.all(picture => picture.centiseconds >= 2)
+    for time, index in in_light {
+      if time % (100 / rate) == 0 {
+        expect light[index].rows == full[in_full[time]].rows
+      } else {
+        expect index == in_light[time - 1]
+      }
+    }
+  }
+}
+
+test "a lighter GIF's last picture may be a short one" {
+  var staged = row_show("#... ##.. ###. ####", 10ms, 50ms)
+  staged.show.hold = 100ms
+  expect staged.summary().length == 450ms
+  expect delays(staged, 10) == [10, 10, 10, 10, 6]
+}
+
+test "a lighter GIF splits a long pause at one of its own pictures" {
+  var staged = row_show("#", 1ms, 20ms)
+  staged.show.rate = 1
+  expect delays(staged, 1) == [100, 65_500, 34_400]
+  expect delays(staged, 25) == [4, 65_532, 34_464]
+}
+
+test "the sound and the pulses are the same beside a lighter GIF" (seed: u64) {
+  (staged, output) = (random_cued_show(seed), each(Output.wav, :pulses))
+  format = Format { dot_size: 1, rate: lighter_rates[seed % 5] }
+  expect staged.file([output, :gif], format) == staged.file([output])
 }

@@ -3,7 +3,7 @@ import cli
 import file_details
 import io
 import system
-import ./animation { Hold }
+import ./animation { Format, Hold }
 import ./bitmap { Bitmap }
 import ./clatter
 import ./cue_sheet
@@ -203,7 +203,7 @@ fn run(options: Options) {
     )
   }
 
-  produce(options, show, frames, dot_size) catch failure {
+  produce(options, show, frames, Format { dot_size }) catch failure {
     fail match failure {
       Failure(refusal) => refusal
       UnreadableFrame(frame) => Failure.bad_input(frame.error.unquoted())
@@ -212,8 +212,8 @@ fn run(options: Options) {
   }
 }
 
-fn produce(options: Options, show: Show, take frames: Reel, dot_size: Size) {
-  var production = Production(show, frames, dot_size), targets = List<Target>()
+fn produce(options: Options, show: Show, take frames: Reel, format: Format) {
+  var production = Production(show, frames, format), targets = List<Target>()
   if options.wav is not none and not clatter.fits(show.longest()) {
     length = production.whole_summary().length
     if not clatter.fits(length) {

@@ -3,6 +3,7 @@ import cores
 import file_changes { Writer }
 import io
 import parallel
+import ./animation { Format }
 import ./bitmap { Bitmap }
 import ./clatter
 import ./clip { Clip, Cutter }
@@ -18,12 +19,12 @@ pub data Target { output: Output, path: Path }
 pub type Production {
   show: Show,
   frames: Reel,
-  dot_size: Size,
+  format: Format,
   summary: Summary? = none,  // Once the show has been played to its end.
 }
 
-pub fn Production.new(show: Show, take frames: Reel, dot_size: Size) -> Production {
-  Production { show, frames, dot_size }
+pub fn Production.new(show: Show, take frames: Reel, format: Format) -> Production {
+  Production { show, frames, format }
 }
 
 pub fn Production.whole_summary(edit self) -> Summary { @rehearse_until(_ => false) }
@@ -83,7 +84,7 @@ fn Production.save_together(edit self, targets: [Target]) {
     Summary {}
   }
 
-  studio = Studio(@show, outputs, @dot_size, rehearsal)
+  studio = Studio(@show, outputs, @format, rehearsal)
 
   var opened = List<OpenFile>()
   with_files(targets, edit opened, (edit files) => {
@@ -135,7 +136,7 @@ fn writer_of(edit files: [OpenFile], output: Output) -> edit Writer {
 // Only this core can write to a stream, so it takes a few clips at a time.
 fn Production.stream(edit self, target: Target) {
   rehearsal = if target.output is :wav { @whole_summary() } else { Summary {} }
-  studio = Studio(@show, [target.output], @dot_size, rehearsal)
+  studio = Studio(@show, [target.output], @format, rehearsal)
   var source = Source { cutter: Cutter(@show, studio.cuts) }
   io.save_or_print(target.path, add => {
     var editor = studio.begin(@show, rehearsal.length, (_, bytes) => add(bytes))

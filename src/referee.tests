@@ -1,6 +1,7 @@
 // A plain wall, a dot at a time, that takes the planner's pulses and expects each to be legal. It
 // also makes the walls and pictures that tests play.
 import random { Rng }
+import ./animation { Format }
 import ./bitmap { Bitmap }
 import ./clip { Clip, Cuts, Cutter }
 import ./cue_sheet
@@ -47,9 +48,9 @@ pub fn Staged.clips(self, cuts: Cuts) -> List<Clip> {
 }
 
 // Returns the first of the outputs, from a playing that makes them all.
-pub fn Staged.file(self, outputs: [Output], dot_size: Size = 1) -> List<u8> {
+pub fn Staged.file(self, outputs: [Output], format: Format = Format { dot_size: 1 }) -> List<u8> {
   summary = @summary()
-  studio = Studio(@show, outputs, dot_size, summary)
+  studio = Studio(@show, outputs, format, summary)
   var files = List.filled(3, List<u8>())
   var editor =
     studio.begin(@show, summary.length, (output, bytes) => files[Int(output)].extend(bytes))

@@ -1,6 +1,6 @@
 // Makes any of a show's outputs from one playing of it. Its clips can be rendered in any order, and
 // an Editor then takes them in turn.
-import ./animation { Camera, Picture, Splicer }
+import ./animation { Camera, Format, Picture, Splicer }
 import ./clatter { Microphone, Recorder, Taps }
 import ./clip { Clip, Cuts }
 import ./pulse_list { Lister }
@@ -21,18 +21,18 @@ pub type Take { pictures: List<Picture>, taps: Taps?, lines: List<u8>? }
 pub type Editor { splicer: Splicer?, recorder: Recorder? }
 
 // For a WAV, `rehearsal` comes from playing the show at least until clatter.is_loudness_known.
-pub fn Studio.new(show: Show, outputs: [Output], dot_size: Size, rehearsal: Summary) -> Studio {
+pub fn Studio.new(show: Show, outputs: [Output], format: Format, rehearsal: Summary) -> Studio {
   (has_gif, has_wav) = (outputs.has(:gif), outputs.has(:wav))
   Studio {
     // The earlier of these look further back, so they suit the later ones too.
     cuts: if has_gif {
-      animation.cuts(show.wall)
+      animation.cuts(show.wall, format.rate)
     } else if has_wav {
       clatter.cuts
     } else {
       pulse_list.cuts
     },
-    camera: if has_gif { Camera(show.wall, dot_size) } else { none },
+    camera: if has_gif { Camera(show.wall, format) } else { none },
     microphone: if has_wav { Microphone(show.wall, rehearsal) } else { none },
     lister: if outputs.has(:pulses) { Lister(show.wall) } else { none },
   }
@@ -80,6 +80,6 @@ pub fn Editor.add<E>(
 }
 
 pub fn Editor.finish<E>(edit self, length: Duration, add: fn(Output, [u8]) fails E) {
-  if @splicer is some(splicer) { splicer.finish(bytes => add(:gif, bytes)) }
+  if @splicer is some(splicer) { splicer.finish(length, bytes => add(:gif, bytes)) }
   if edit @recorder is some(recorder) { recorder.finish(length, bytes => add(:wav, bytes)) }
 }
