@@ -1,6 +1,8 @@
-import ./referee { random_show }
+import ./referee { random_show, row_show }
 
 type Few = Int where 1 <= it <= 20
+
+const uncut = Cuts { lookback: 0s, step: 1h, longest: 1h, enough_pulses: 1 }
 
 test "clips follow each other, and each has the volleys of its time" (
   seed: u64,
@@ -16,6 +18,7 @@ test "clips follow each other, and each has the volleys of its time" (
     enough_pulses: sizes.3,
   }
 
+  all_rests = staged.clips(uncut)[0].rests
   var time = 0s
   for clip in staged.clips(cuts) {
     expect clip.from == time and time < clip.to <= time + cuts.longest
@@ -30,8 +33,19 @@ test "clips follow each other, and each has the volleys of its time" (
       expect referee.fired(staged.show.wall, volley.start, volley.pulses) == seen[index].1
     }
 
+    starts = clip.volleys.map(volley => volley.start)
+    expect clip.rests == all_rests.filter(rest => starts.has(rest.from - staged.show.wall.turn))
     time = clip.to
   }
 
   expect time == summary.length
+}
+
+test "the wall rests on a marked frame or the last, from its landing until the next pulse" {
+  // The fourth frame's rest begins with the third, which is the same picture.
+  expect row_show("#..! ##. ### ###! ...", 10ms, 30ms).clips(uncut)[0].rests == [
+    Rest { from: 30ms, to: 100_001us },
+    Rest { from: 230ms, to: 400_001us },
+    Rest { from: 450ms, to: 500ms },
+  ]
 }
