@@ -162,7 +162,7 @@ fn opening(show: Show) -> Patch {
 
 // The picture at time 0 is left out, since that's the opening.
 pub fn Camera.film(self, clip: Clip) -> List<Picture> {
-  times = shutter.times(@rate, max(clip.from, 1us), clip.to)
+  times = shutter.times(@rate, clip.rests, max(clip.from, 1us), clip.to)
   if times.size == 1 { return [] }
 
   drawings = clip.volleys.map(volley => @draw(volley))

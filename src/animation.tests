@@ -62,7 +62,7 @@ test "every picture shows each disc where its latest pulse has turned it" (
   expect time == summary.length.round_up(20ms)
 }
 
-fn expect_marked_frames_filmed(seed: u64, kind: WallKind) {
+fn expect_marked_frames_filmed(seed: u64, kind: WallKind, rate: PictureRate = 50) {
   var staged = if each(false, true) {
     random_cued_show(seed, kind)
   } else {
@@ -71,7 +71,7 @@ fn expect_marked_frames_filmed(seed: u64, kind: WallKind) {
 
   staged.show.hold = picture_time
   show = staged.show
-  pictures = filmed(staged, 1)
+  pictures = filmed(staged, 1, rate)
   looks = looks_at(1)
   var at = 0
   for index, frame in staged.frames {
@@ -133,6 +133,35 @@ fn screenings(pictures: [gif_reader.Picture]) -> List<Int> {
   indexes
 }
 
+// Returns the times of the full GIF's pictures that show a frame at rest, going by the pulses.
+fn times_at_rest(
+  volleys: [(Int, List<Fired>)],
+  frame: Int,
+  turn: Duration,
+  length: Duration,
+) -> List<Duration> {
+  List.filled_by(length.round_up(20ms) / 20ms, index => index * 20ms).filter(time => {
+    volleys.all(((index, pulses)) => if index <= frame {
+      pulses[0].start + turn <= time
+    } else {
+      time <= pulses[0].start
+    })
+  })
+}
+
+// Returns the times of the pictures that marked frames need, besides one every 1/N of a second.
+fn extra_times(staged: Staged, rate: Int) -> List<Duration> {
+  (volleys, summary) = staged.play()
+  var extras = List<Duration>()
+  for frame, is_marked in staged.show.is_marked {
+    if not is_marked and frame < staged.frames.size - 1 { continue }
+    times = times_at_rest(volleys, frame, staged.show.wall.turn, summary.length)
+    if times.all(time => time.ms() * rate % 1000 != 0) { extras.push(times[0]) }
+  }
+
+  extras
+}
+
 test "a lighter GIF shows what the full one does every 1/N of a second, for as long" (seed: u64) {
   staged = if each(false, true) { random_cued_show(seed) } else { random_show(seed) }
   full = filmed(staged, 1)
@@ -141,8 +170,9 @@ test "a lighter GIF shows what the full one does every 1/N of a second, for as l
     light = filmed(staged, 1, rate)
     in_light = screenings(light)
     expect in_light.size == in_full.size and light.all(picture => picture.centiseconds >= 2)
+    extras = extra_times(staged, rate)
     for time, index in in_light {
-      if time % (100 / rate) == 0 {
+      if time % (100 / rate) == 0 or extras.has(time * 10ms) {
         expect light[index].rows == full[in_full[time]].rows
       } else {
         expect index == in_light[time - 1]
@@ -156,6 +186,21 @@ test "a lighter GIF's last picture may be a short one" {
   staged.show.hold = 100ms
   expect staged.summary().length == 450ms
   expect delays(staged, 10) == [10, 10, 10, 10, 6]
+}
+
+test "a lighter GIF has the marked frames in order too, and ends on the last" (seed: u64) {
+  expect_marked_frames_filmed(seed, :small, lighter_rates[seed % 5])
+}
+
+test "so does it on large panels, and on panels that are batched" {
+  expect_marked_frames_filmed(3, each(WallKind.large, :batched), 2)
+}
+
+test "a marked frame between two pictures gets its own, and so does a last frame after them" {
+  pictures = filmed(row_show("#.. ##.! ... ..#", 10ms, 50ms), 1, 1)
+  expect pictures.map(picture => picture.centiseconds) == [16, 20, 4]
+  expect pictures.map(picture => picture.rows[0].count(color => color == disc.bright_face))
+    == [0, 2, 1]
 }
 
 test "a lighter GIF splits a long pause at one of its own pictures" {
