@@ -13,6 +13,7 @@ import ./production { Production, Target, UnreadableFrame }
 import ./reel { Reel, Source }
 import ./report
 import ./show { Cue, Rate, Show }
+import ./shutter { PictureRate }
 import ./units
 import ./wall { Wall }
 
@@ -27,12 +28,14 @@ data Options {
   from: cli.File?,  // a PBM file whose last picture the wall holds at first
   gif: cli.File?,  // where to write the animation
   dot: DotSize?,  // how wide a dot is in the animation (enough for about 1,000 pixels by default)
+  gif_fps: GifFps = GifFps {},  // pictures a second in the animation: 1, 2, 5, 10, 25 or 50
   wav: cli.File?,  // where to write the sound
   pulses: cli.File?,  // where to list every pulse, as CSV
 }
 
 Options is cli.Cli {
   wall as "WALL", frames as "FRAMES", fps as "--fps N", mark as "--mark LIST", dot as "--dot PIXELS"
+  gif_fps as "--gif-fps N"
 }
 
 type FrameFiles = List<cli.FileOrDash> where it.size > 0
@@ -49,6 +52,18 @@ Fps is FromText {
   misfit = "has to be from 0.001 to 1000000, with at most three decimal places"
 
   fn read(text: Str) -> Fps? { Fps { rate: try Rate.of(try units.parse_decimal(text, 3)) } }
+}
+
+type GifFps { rate: PictureRate = shutter.full_rate }
+
+GifFps is Shown {
+  fn text(self) -> Text { "{@rate}" }
+}
+
+GifFps is FromText {
+  misfit = "has to be 1, 2, 5, 10, 25 or 50"
+
+  fn read(text: Str) -> GifFps? { GifFps { rate: try PictureRate.of(try text.to_int()) } }
 }
 
 // Each case holds the message for the user.
@@ -203,7 +218,8 @@ fn run(options: Options) {
     )
   }
 
-  produce(options, show, frames, Format { dot_size }) catch failure {
+  format = Format { dot_size, rate: options.gif_fps.rate }
+  produce(options, show, frames, format) catch failure {
     fail match failure {
       Failure(refusal) => refusal
       UnreadableFrame(frame) => Failure.bad_input(frame.error.unquoted())

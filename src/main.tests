@@ -178,11 +178,15 @@ test "several outputs can be thrown away" with scenarios {
 }
 
 // Plays frames of four dots, given as PBM's digits, on a wall that pulses one at a time.
-fn run_cued(frames: Str, sheet: Str, options: Str = "") -> CommandResult {
+fn run_row(frames: Str, options: Str) -> CommandResult {
   write_file("row", "limit 1A\ncoil 250mA\npulse 10ms\nturn 50ms\npanel 4x1 dots 1\n")
   write_file("row.pbm", frames.words().map(dots => "P1 4 1 {dots}\n").join(""))
+  run_command("row row.pbm {options}")
+}
+
+fn run_cued(frames: Str, sheet: Str, options: Str = "") -> CommandResult {
   write_file("cues", sheet)
-  run_command("row row.pbm --cues cues {options}")
+  run_row(frames, "--cues cues {options}")
 }
 
 fn printed(lines: [Str]) -> CommandResult { CommandResult { stdout: lines.join("\n") + "\n" } }
@@ -297,5 +301,104 @@ test "a cue's time or hold can make a show too long for a WAV file" with scenari
   with_tool(() => {
     expect run_cued("0000", "1 at 6h hold 1h", "--wav out.wav")
       == refusal("the show lasts 25200s, which is too long for a WAV file")
+  })
+}
+
+// Returns how long each of out.gif's pictures stays, in hundredths of a second.
+fn gif_delays() -> List<Int> {
+  file = read_file_bytes("out.gif") else panic("there's no GIF")
+  gif_reader.read(file).map(picture => picture.centiseconds)
+}
+
+test "a lighter GIF lasts as long as the full one" with scenarios {
+  with_tool(() => {
+    expect run_row("0111 0011 0001 0000", "--fps 10 --gif out.gif --gif-fps 10") == printed([
+      "4 frames on 1 panel in 450ms: 4 on time, 0 late, 0 skipped",
+      "4 flips in 4 pulses, drawing at most 0.25A of 1A",
+    ])
+    expect gif_delays() == [10, 10, 10, 10, 6]
+  })
+}
+
+test "a lighter GIF leaves the report, the sound and the pulses as they were" with scenarios {
+  with_tool(() => {
+    frames = "0000 1111 0000 1111 0111 0011"
+    options = "--fps 50 --hold 40ms --mark 4 --gif out.gif"
+    result = run_row(frames, "{options} --wav out.wav --pulses out.csv --gif-fps 25")
+    expect result == printed([
+      "6 frames on 1 panel in 280ms: 1 on time, 3 late, 2 skipped",
+      "10 flips in 10 pulses, drawing at most 0.25A of 1A",
+      "frame 1: 20ms late",
+      "frame 2: skipped",
+      "frame 4 (marked): 20ms late",
+      "frame 5: skipped",
+      "frame 6: 80ms late",
+    ])
+    expect gif_delays() == [4, 4, 4, 4, 4, 4, 4]
+    expect run_row(frames, "{options} --wav full.wav --pulses full.csv") == result
+    for kind in ["wav", "csv"] {
+      expect read_file_bytes("out.{kind}") == read_file_bytes("full.{kind}")
+    }
+  })
+}
+
+test "a show with cues can have a lighter GIF" with scenarios {
+  with_tool(() => {
+    options = "--fps 10 --hold 200ms --gif out.gif --dot 3 --gif-fps 5"
+    expect run_cued("0111 0000 1000 1110", "2 at 1s hold 400ms\n", options) == printed([
+      "4 frames on 1 panel in 1.67s: 2 on time, 1 late, 1 skipped",
+      "7 flips in 7 pulses, drawing at most 0.25A of 1A",
+      "frame 2 (cue): on time, first pulse at 930ms",
+      "frame 3: skipped",
+      "frame 4: 130ms late",
+    ])
+    expect gif_delays() == [20, 80, 60, 8]
+  })
+}
+
+test "a lighter GIF keeps time through a pause of twenty minutes" with scenarios {
+  with_tool(() => {
+    options = "--fps 10 --hold 1s --gif out.gif --gif-fps 1"
+    expect run_cued("0011 1100", "2 at 1200s\n", options) == printed([
+      "2 frames on 1 panel in 1201s: 2 on time, 0 late, 0 skipped",
+      "6 flips in 6 pulses, drawing at most 0.25A of 1A",
+      "frame 2 (cue): on time, first pulse at 1199.92s",
+    ])
+    expect gif_delays() == [100, 65_500, 54_400, 100]
+  })
+}
+
+test "the GIF has 50 pictures a second by default" with scenarios {
+  with_tool(() => {
+    result = run_row("0101 1010", "--fps 10 --hold 20ms --gif out.gif --gif-fps 50")
+    expect result == printed([
+      "2 frames on 1 panel in 200ms: 2 on time, 0 late, 0 skipped",
+      "6 flips in 6 pulses, drawing at most 0.25A of 1A",
+    ])
+    expect run_row("0101 1010", "--fps 10 --hold 20ms --gif default.gif") == result
+    expect read_file_bytes("out.gif") == read_file_bytes("default.gif")
+  })
+}
+
+test "without a GIF, a good --gif-fps does nothing" with scenarios {
+  with_tool(() => {
+    expect run_row("0111 0011", "--fps 10 --hold 500ms --gif-fps 2") == printed([
+      "2 frames on 1 panel in 650ms: 2 on time, 0 late, 0 skipped",
+      "2 flips in 2 pulses, drawing at most 0.25A of 1A",
+    ])
+  })
+}
+
+test "any other --gif-fps is refused, before anything is written" with scenarios {
+  with_tool(() => {
+    for rate in ["30", "0", "4", "20", "100", "-5", "2.5", "ten", "99999999999999999999"] {
+      for gif in ["--gif out.gif ", ""] {
+        result = run_row("0111 0011", "--fps 10 {gif}--gif-fps {rate}")
+        expect result.exit_code == 2 and result.stdout == ""
+        expect result.stderr.contains("has to be 1, 2, 5, 10, 25 or 50")
+      }
+    }
+
+    expect read_file_bytes("out.gif") is none
   })
 }
