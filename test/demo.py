@@ -60,8 +60,16 @@ def play(options, holds, beats):
     return report
 
 
-report = play(["--mark", "10,75"], holds={10: 100_000, 75: 100_000, 100: 100_000}, beats={})
+holds = {10: 100_000, 75: 100_000, 100: 100_000}
+report = play(["--mark", "10,75"], holds, beats={})
 assert b"frame 74: skipped\nframe 75 (marked): " in report, report
+
+# A lighter GIF changes nothing else. README.md gives both sizes.
+full = {kind: open(f"demo.{kind}", "rb").read() for kind in ["gif", "wav", "csv"]}
+assert play(["--mark", "10,75", "--gif-fps", "10"], holds, beats={}) == report
+assert all(open(f"demo.{kind}", "rb").read() == full[kind] for kind in ["wav", "csv"])
+sizes = [f"{size / 1e6:.2f} MB" for size in [len(full["gif"]), os.path.getsize("demo.gif")]]
+assert sizes == ["3.75 MB", "1.11 MB"], sizes
 
 report = play(
     ["--cues", demo / "cues.txt"],

@@ -45,3 +45,9 @@ for kind in ["gif", "wav", "pulses"]:
     command, one_core = [*play, f"--{kind}", "/dev/stdout"], {**os.environ, "STET_CORES": "1"}
     streamed = subprocess.check_output(command, input=noise, env=one_core, timeout=120)
     assert streamed == open(f"out.{kind}", "rb").read() + report, kind
+
+# The lightest GIF looks back over the most pulses.
+lightest = [*play, "--gif-fps", "1", "--gif"]
+subprocess.check_output([*lightest, "out.gif"], input=noise, timeout=120)
+streamed = subprocess.check_output([*lightest, "/dev/stdout"], input=noise, env=one_core, timeout=120)
+assert streamed == open("out.gif", "rb").read() + report
