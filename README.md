@@ -30,7 +30,8 @@ disc's bright face. They're numbered from 1, and have to be the size of the wall
 | `--hold TIME` | How long those stay with every disc at rest, from 20ms to 1h. The default is 100ms. |
 | `--cues PATH` | A cue sheet, of frames that have to land at set times. |
 | `--from PATH` | The wall starts with the last picture of this PBM file, and not dark. |
-| `--gif PATH` | Writes the animation, at 50 pictures a second. |
+| `--gif PATH` | Writes the animation. |
+| `--gif-fps N` | Pictures a second in the GIF: 1, 2, 5, 10, 25 or 50. The default is 50. |
 | `--dot PIXELS` | How wide a dot is in the GIF, up to 256. |
 | `--wav PATH` | Writes the clatter, in stereo. |
 | `--pulses PATH` | Lists every pulse as CSV: its time, frame, panel, face, rows and columns. |
@@ -92,6 +93,21 @@ While earlier discs still turn, a cue tries only two starts: the one that would 
 the earliest. If neither lands in time, the cue is taken to be unable to. That limit can skip an
 ordinary frame that some third start had room for, but never makes a cue late.
 
+## A lighter GIF
+
+The demo's GIF takes 3.75 MB. At `--gif-fps 10` it takes 1.11 MB:
+
+    python3 demo/frames.py | tmp/main demo/wall.txt - --fps 12 --mark 10,75 --gif tmp/draft.gif --gif-fps 10
+
+A picture is taken at 0s and every 1/N of a second. Each shows what the full GIF does at that
+moment, turning discs included, and stays until the next. Both GIFs play at the show's true speed
+and last equally long, so the last picture may be a short one. The report, the sound and the pulses
+don't change.
+
+Marked frames, cues and the last frame still appear complete. If those pictures would miss one, it
+gets an extra picture, within 20ms of the wall's coming to rest on it. That never happens if every
+hold is at least 1/N of a second.
+
 ## Speed
 
 `bench/run.sh tmp/main` plays five minutes of lettering, shapes, dithered video and wipes on 448x256
@@ -126,9 +142,13 @@ terms of the wall's description, the frames and the pulses. None rests on a chec
 - A marked frame, a cue or the last frame is never skipped. All its discs come to rest, and then for
   its own hold, or else `--hold`, no pulse is fired and the show doesn't end.
 
+The choice of times for the GIF's pictures is proved too, in src/shutter.stet. It's given the
+stretches in which the wall rests on a marked frame or the last. It chooses every 1/N of a second,
+a time in each such stretch of 20ms or more that those miss, and no others.
+
 ## What's only tested
 
-The proofs stop at the player, so these are left to tests:
+The proofs stop there, so these are left to tests:
 
 - Reading the wall, the frames, the marks and the cue sheet, loading the right picture for each
   frame, and working out when one that isn't a cue is due.
@@ -138,14 +158,15 @@ The proofs stop at the player, so these are left to tests:
   and not give a wrong picture. Nothing proves that it uses the power well, or skips no more frames
   than it has to.
 - That the GIF, the WAV, the list of pulses and the report show what the player did. That includes
-  a marked frame's being in the GIF.
+  a marked frame's being in the GIF, since finding its rest and drawing it aren't proved.
+- That a lighter GIF shows what the full one does, lasts as long, and changes no other output.
 - That no output replaces an input or another output.
 
 A plain wall that works a dot at a time referees random shows pulse by pulse, on small panels, large
 ones and many at once, and their marked frames are looked for in their GIFs. On the small walls,
 every picture is compared with a plain drawing, and the sound is checked for clicks at the landings
 and silence between. Those shows are played with cues and without, and each cue is compared with
-skipping straight to it. The player, the planner, the GIF's compression, the sound and the lines of
-CSV each have to agree exactly with a plain version. Reading the inputs and the report are tested by
-examples, and scripts run the demo, a wall of two million dots, and pairs of outputs named through
-links.
+skipping straight to it. Their lighter GIFs are compared with the full one, at every rate. The
+player, the planner, the GIF's compression, the sound and the lines of CSV each have to agree
+exactly with a plain version. Reading the inputs and the report are tested by examples, and scripts
+run the demo, a wall of two million dots, and pairs of outputs named through links.
