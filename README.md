@@ -126,41 +126,49 @@ alone takes about four times as long.
 
 ## What's proved
 
-These hold of all the pulses that the player gives out, on any wall. src/rules.stet states them in
-terms of the wall's description, the frames and the pulses. None rests on a check at run time.
+These hold of all the pulses that are planned, on any wall. None rests on a check at run time.
+Reading the inputs and writing the outputs, including the list of pulses, are only tested.
 
-- A pulse crosses only dots that are wrong for the frame that's being sent, going by the starting
-  picture and the earlier pulses, and gives them that frame's face.
+- A pulse crosses only dots that are wrong for the frame that's being sent, and gives them that
+  frame's face.
 - No dot is pulsed again until `turn` has passed since the start of its last pulse.
 - The pulses that are fired together draw no more than the limit, and end before the next begin.
 - A panel fires one pulse at a time, within its own `dots`, `rows` and `columns`.
-- A frame that isn't skipped gets every dot of every panel right. The time at which it counts as
-  sent is never before it's due, or before its pulses end.
-- Only a cue is pulsed before it's due. When it counts as landed, it's complete, its pulses are over
-  and every disc is at rest. That's never before its time, so one that's on time is there on the
-  beat.
+- A frame that isn't skipped gets every pulse that it needs. It doesn't count as sent until it's due
+  and those are over. An ordinary frame may still never be seen whole, since the next can begin
+  while its discs turn.
+- Only a cue is pulsed before it's due.
+- A cue doesn't count as landed until its time has come, it's complete, its pulses are over and
+  every disc is at rest.
 - A marked frame, a cue or the last frame is never skipped. All its discs come to rest, and then for
   its own hold, or else `--hold`, no pulse is fired and the show doesn't end.
 
-The choice of times for the GIF's pictures is proved too, in src/shutter.stet. It's given the
-stretches in which the wall rests on a marked frame or the last. It chooses every 1/N of a second,
-a time in each such stretch of 20ms or more that those miss, and no others.
+Of the GIF, only the rule for when to take a picture is proved:
+
+- After the opening picture, there's one every 1/N of a second. If those miss a stretch of 20ms or
+  more in which the wall rests on a marked frame or the last, it gets an extra one. There are no
+  others.
+
+The rules for pulses are in src/rules.stet and src/show.stet, and the GIF's is in src/shutter.stet.
 
 ## What's only tested
 
 The proofs stop there, so these are left to tests:
 
-- Reading the wall, the frames, the marks and the cue sheet, loading the right picture for each
-  frame, and working out when one that isn't a cue is due.
+- Reading the options, the wall, the frames and the cue sheet, and refusing panels that overlap.
+- Loading the right picture for each frame, and working out when one that isn't a cue is due.
 - That a cue is on time when it can be, and its last disc doesn't come to rest early. That the
-  ordinary frames before it never make it late or later, and are sent whole or not at all.
+  ordinary frames since the last marked one never make it late or later, and are sent whole or not
+  at all.
 - That a show gets to its end, and promptly. A planner that overlooked a dot would panic or hang,
-  and not give a wrong picture. Nothing proves that it uses the power well, or skips no more frames
-  than it has to.
-- That the GIF, the WAV, the list of pulses and the report show what the player did. That includes
-  a marked frame's being in the GIF, since finding its rest and drawing it aren't proved.
+  and not give a wrong picture. Nothing proves that it uses the power well, or that a frame is late
+  or skipped only when it has to be.
+- That the GIF, the WAV, the list of pulses and the report show what was planned.
+- That every marked frame is in the GIF. That takes finding when the wall rests on it, and drawing
+  and joining the pictures.
 - That a lighter GIF shows what the full one does, lasts as long, and changes no other output.
-- That no output replaces an input or another output.
+- That no output replaces an input or another output. Frames that come through a pipe aren't
+  protected, since their file isn't known.
 
 A plain wall that works a dot at a time referees random shows pulse by pulse, on small panels, large
 ones and many at once, and their marked frames are looked for in their GIFs. On the small walls,
