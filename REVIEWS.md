@@ -72,3 +72,64 @@ I saw each of these, with exit 0 and no warning. I don't count them as bugs.
 - Outputs through links, descriptors and a full device, with very long names, and over inputs.
 - Frames cut, overwritten, replaced or removed during a run, a run that's killed, and two at once.
 - A wall 65,535 dots wide, two million dots, 9,000 files, a 25-hour show, and README.md's demo.
+
+## 2027-01-08, a second review, at ad43647
+
+I looked where the review above didn't, and found one small bug, in how bad frames are refused. No
+pulse, picture, sound or report broke a rule. The code hasn't changed, so the bug above is still open.
+
+### Bug: frames in the wrong format are all read into memory before they're refused
+
+The artist exports the bench's five minutes in color by mistake, which makes 3.1 GB. The `ulimit`
+stands in for a machine with 2 GB.
+
+    cat > color.py <<'END'
+    import sys
+    for _ in range(9000):
+        sys.stdout.buffer.write(b"P6 448 256 255\n" + bytes(448 * 256 * 3))
+    END
+    (ulimit -d 2000000; python3 color.py | tmp/main bench/wall.txt - --fps 30)
+
+**Right answer:** "picture 1: it isn't a PBM picture", at once, since the first two bytes show that.
+README.md says that bad input exits with 2. The bench's real frames, piped in under the same limit,
+play in 0.6 s and 146 MB.
+
+**What it did:** it stopped with "The program ran out of memory", a stack trace and exit 102, and
+said nothing of the format. With no limit it gives the right message, but only once the input has
+ended, and after taking 2,956 MB. A file that's named by mistake, such as the video itself, does the
+same: 5 GB of zeros took 5,122 MB and 7 s, or exit 102 under the limit.
+
+### For the owner to decide
+
+I saw each of these, with no warning. I don't count them as bugs.
+
+1. **Forgetting an output's name destroys a frame.** `tmp/main wall.txt --gif frames/*.pbm` replaces
+   the first frame's file with a GIF of the others, and exits with 0. That file isn't an input of
+   the run, so it isn't protected. An output that would replace a PBM file could be refused.
+2. **Grouping can make a plain rectangle late,** which NOTES.md allows. On `panel 28x16 dots 16`
+   with a 10ms pulse and ample power, lighting the left nine columns takes 16 pulses, and is 60ms
+   late at 10 frames a second. On a weaker panel, with `columns 1` added, it takes 9 and is on time.
+   Likewise, a random picture took 15 pulses on `7x28 dots 28`, and 7 when both lay on their side.
+3. **A raw picture whose header ends in CRLF can be played a byte out of step.** It isn't valid PBM,
+   and is refused unless the byte left over looks like a blank or a comment. But the 8x2 picture
+   `P4\r\n8 2\r\n\xff\x20` exits with 0, and lights six dots of the top row for seven of the bottom.
+4. **Outputs to named pipes are written one after another.** With `--gif pipe1 --wav pipe2`, a reader
+   that opens the second before it has drained the first, as it would to join them, waits for good.
+
+### What I tried
+
+- About 36,000 random shows against my own scheduler, on rows of panels that pulse one dot at a
+  time, with marks, cues, holds and `--from`. The skipped frames, each frame's lateness and the
+  show's length all agreed exactly.
+- About 2,300 GIFs read by Go's decoder, and compared pixel by pixel with a drawing of the list of
+  pulses, turning discs included. They had `--dot` from 1 to 256, up to 65,535 pixels either way, and
+  up to 20 million in all.
+- 1,400 shows as mixed P1 and P4, with long comments and dots that look like headers or blanks. Each
+  gave the same pulses from a file, a pipe, a redirection and several files.
+- The sound's left and right, its peaks, and a streamed WAV against a saved one. A WAV just under
+  4 GB was written, and one a second longer refused.
+- The demo on one to four cores, and under valgrind, which has no AVX-512. The bytes were the same.
+- Time and memory for each output on twelve walls without cues, including 114,688 panels of one dot,
+  a 1us pulse and a 70s turn. A minute's frames took at most 12 s and 307 MB.
+- 54,000 files, byte-order marks, names that aren't UTF-8, inputs from `<(...)`, a standard input
+  that's partly read, closed streams, a limit on file size, and an interrupt while writing by a link.
