@@ -2,10 +2,7 @@
 
 ## Open questions about the spec
 
-- **May a lighter GIF leave out a marked frame?** A hold that's shorter than 1/N of a second can
-  fall between two of the pictures that `--gif-fps N` asks for, or after the last. Rule 4 is taken
-  to come first, so that frame gets an extra picture, and the one before it ends early. A show with
-  many marked frames can then have more than N pictures a second.
+None.
 
 ## Rules that must always hold
 
@@ -53,7 +50,8 @@
   20ms at any `--gif-fps`, and loops.
 - A marked frame, a cue or the last frame gets an extra picture only if no regular one is taken
   while the wall rests on it, which may be for longer than its hold. The extra one is the full GIF's
-  first picture of that rest, and stays until the next picture.
+  first picture of that rest, and stays until the next picture. So a show with many marked frames
+  can have more than N pictures a second.
 - A frame's dots that fall in a gap between panels are ignored.
 - In the list of pulses, panels are numbered from 1 in the order of the wall's file, and a `repeat`
   goes across and then down. Rows and columns are numbered from 0 within their panel.
