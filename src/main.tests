@@ -177,9 +177,11 @@ test "several outputs can be thrown away" with scenarios {
   })
 }
 
+const row_wall = "limit 1A\ncoil 250mA\npulse 10ms\nturn 50ms\npanel 4x1 dots 1\n"
+
 // Plays frames of four dots, given as PBM's digits, on a wall that pulses one at a time.
 fn run_row(frames: Str, options: Str) -> CommandResult {
-  write_file("row", "limit 1A\ncoil 250mA\npulse 10ms\nturn 50ms\npanel 4x1 dots 1\n")
+  write_file("row", row_wall)
   write_file("row.pbm", frames.words().map(dots => "P1 4 1 {dots}\n").join(""))
   run_command("row row.pbm {options}")
 }
@@ -400,5 +402,42 @@ test "any other --gif-fps is refused, before anything is written" with scenarios
     }
 
     expect read_file_bytes("out.gif") is none
+  })
+}
+
+const artwork = "P1 4 1 0111\nP1 4 1 0011\nP1 4 1 0001\n"
+
+fn artwork_report() -> CommandResult {
+  printed([
+    "3 frames on 1 panel in 350ms: 3 on time, 0 late, 0 skipped",
+    "3 flips in 3 pulses, drawing at most 0.25A of 1A",
+  ])
+}
+
+test "forgetting the GIF's name doesn't cost the first frame" with scenarios {
+  with_tool(() => {
+    write_file("row", row_wall)
+    for index, frame in artwork.lines() { write_file("{index + 1}.pbm", frame) }
+    expect run_command("row --gif 1.pbm 2.pbm 3.pbm")
+      == refusal("writing 1.pbm would replace a file of frames")
+    expect run_command("row 1.pbm 2.pbm 3.pbm") == artwork_report()
+  })
+}
+
+test "frames that are piped in aren't replaced" with scenarios {
+  with_tool(() => {
+    write_file("row", row_wall)
+    write_file("artwork", artwork)
+    expect run_command("row - --gif new.gif --wav artwork", input: artwork)
+      == refusal("writing artwork would replace a file of frames")
+    expect read_file("artwork") == artwork and read_file_bytes("new.gif") is none
+  })
+}
+
+test "an old output is replaced, even if it's named like frames" with scenarios {
+  with_tool(() => {
+    write_file("old.pbm", "start_us,frame,panel,face,rows,columns\n")
+    expect run_row("0111 0011 0001", "--pulses old.pbm") == artwork_report()
+    expect read_file("old.pbm") is some(list) and list.lines().size == 4
   })
 }
