@@ -441,3 +441,29 @@ test "an old output is replaced, even if it's named like frames" with scenarios 
     expect read_file("old.pbm") is some(list) and list.lines().size == 4
   })
 }
+
+const frame_files: List<Text> = ["P1", "P4", artwork, "P4 8 1\n\u{0}", "P1 damaged", "P44"]
+const other_files: List<Text> = ["", "P", "P6 1 1 255\nabc", "p1 1 1 0", " P1 1 1 0", "1P4"]
+
+test "what a file begins with decides whether it's replaced, however it's reached" with scenarios {
+  (option, path) = (each("gif", "wav", "pulses"), each("old", "link", "chain", "twin"))
+  others = ["gif", "wav", "pulses"].filter(kind => kind != option)
+  command = "wall blink.pbm --dot 1 {others.map(kind => "--{kind} new.{kind}").join(" ")}"
+  with_tool(() => {
+    file_details.make_symlink("old", "link")
+    file_details.make_symlink("link", "chain")
+    for contents in frame_files + other_files {
+      write_file("old", contents)
+      io.remove("twin")
+      file_details.make_hard_link("old", "twin")
+      result = run_command("{command} --{option} {path}")
+      is_kept = io.read("./{path}") == contents.bytes
+      if frame_files.has(contents) {
+        expect result == refusal("writing {path} would replace a file of frames") and is_kept
+        expect others.all(kind => read_file_bytes("new.{kind}") is none)
+      } else {
+        expect result.exit_code == 0 and not is_kept
+      }
+    }
+  })
+}

@@ -14,7 +14,8 @@ INPUTS = {
     "start": b"P1 2 1 10",
     "cues": b"2 at 150ms\n",
 }
-FILES = {**INPUTS, "old": b"an earlier output"}
+PROTECTED = {**INPUTS, "artwork": b"P4 2 1\n\x40"}
+FILES = {**PROTECTED, "old": b"an earlier output"}
 OPTIONS = ["--gif", "--wav", "--pulses"]
 
 # Each path that's tried, and the file that it leads to, which needn't be there yet.
@@ -53,7 +54,7 @@ made = {option: play([(option, "new")])[1]["new"] for option in OPTIONS}
 
 def expected(outputs):
     """A run that would lose a file writes nothing. Any other saves its outputs until one fails."""
-    taken = [*INPUTS, *(PATHS[path] for _, path in outputs if PATHS.get(path))]
+    taken = [*PROTECTED, *(PATHS[path] for _, path in outputs if PATHS.get(path))]
     if len(set(taken)) < len(taken):
         return 2, FILES
 
@@ -81,3 +82,20 @@ ours.shutdown(socket.SHUT_WR)
 command = [os.environ["PROGRAM"], "scene/wall", "-", "--pulses", "/dev/stdout"]
 subprocess.run(command, stdin=theirs, stdout=theirs, check=True)
 assert ours.recv(9) == b"start_us,"
+
+# Reading a pipe to see whether it has frames would wait for good, or take what's in it.
+os.mkfifo("pipe")
+pipe = os.open("pipe", os.O_RDWR)
+command = [os.environ["PROGRAM"], "scene/wall", "scene/frames", "--pulses"]
+for waiting in [b"", b"P1"]:
+    os.write(pipe, waiting)
+    subprocess.run([*command, "pipe"], stdout=subprocess.DEVNULL, check=True, timeout=60)
+    assert os.read(pipe, 1000).startswith(waiting + b"start_us,")
+
+# A stream that's added to a log is written, though it can't be read back.
+for stream in ["stdout", "stderr"]:
+    pathlib.Path("log").write_bytes(b"earlier\n")
+    with open("log", "ab") as log:
+        streams = {"stdout": subprocess.DEVNULL, stream: log}
+        subprocess.run([*command, f"/dev/{stream}"], **streams, check=True)
+    assert pathlib.Path("log").read_bytes().startswith(b"earlier\nstart_us,")
