@@ -2,7 +2,8 @@
 
 ## Open questions about the spec
 
-None.
+- **May an output replace an old file that the user isn't allowed to read?** It might hold frames.
+  Rule 12 is taken to come first, so the run exits with 3, before anything is written.
 
 ## Rules that must always hold
 
@@ -20,6 +21,8 @@ None.
 10. At 0s and every 1/N of a second until it ends, the GIF at `--gif-fps N` shows what the full one
     shows, and both last equally long.
 11. `--gif-fps` never changes what the wall does, nor the report, the sound or the list of pulses.
+12. No output replaces a file of frames.
+13. A run that's refused before it's played leaves every file as it was.
 
 ## Other rules that a user would notice
 

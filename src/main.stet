@@ -175,25 +175,48 @@ fn redirected_input() -> UsedFile? {
   if stat?.kind == :file { input } else { none }
 }
 
-// Refuses an output that would replace an input, or another output.
+// Refuses an output that would replace an input, another output or a file of frames.
 fn check_outputs(options: Options) {
   var files = input_files(options)
   for output in [options.gif, options.wav, options.pulses] {
     file = UsedFile(output else continue)
-    for other in files {
-      is_clash = would_replace(file.path, other.path) catch e {
-        // A path that leads nowhere replaces nothing, and fails when its turn comes to be written.
-        if e.reason is :missing | :not_folder | :invalid | :denied { continue }
-        fail Failure.write_failed(e.unquoted())
-      }
-
-      if is_clash {
-        fail Failure.bad_input("writing {file.name} would replace {other.name}")
-      }
+    loss = loss_from_writing(file.path, files) catch e { fail Failure.write_failed(e.unquoted()) }
+    if loss is some(name) {
+      fail Failure.bad_input("writing {file.name} would replace {name}")
     }
 
     files.push(file)
   }
+}
+
+// Returns what a message calls the file that an output would replace, if that has to be kept.
+fn loss_from_writing(output: Path, used: [UsedFile]) -> Text? {
+  for other in used {
+    is_clash = would_replace(output, other.path) catch e {
+      if leads_nowhere(e) { continue }
+      fail e
+    }
+
+    if is_clash { return other.name }
+  }
+
+  stat = io.stat(output) catch e {
+    if leads_nowhere(e) { return none }
+    fail e
+  }
+
+  // Reading a pipe or a device could wait for good, or take what's meant for another program.
+  if stat?.kind != :file or stat?.size == 0 { return none }
+  if has_frames(output) { "a file of frames" } else { none }
+}
+
+// Such a path replaces nothing, and fails when its turn comes to be written.
+fn leads_nowhere(error: io.Error) -> Bool {
+  error.reason is :missing | :not_folder | :invalid | :denied
+}
+
+fn has_frames(file: Path) -> Bool {
+  io.open(file).read_exact(0, 2) is some(start) and pbm.starts_like_picture(start)
 }
 
 fn would_replace(output: Path, other: Path) -> Bool {

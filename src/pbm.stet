@@ -46,6 +46,10 @@ pub fn decode_part(part: [u8], is_last: Bool, edit pictures: List<Bitmap>) -> Si
   }
 }
 
+pub fn starts_like_picture(bytes: [u8]) -> Bool {
+  bytes.starts_with("P1") or bytes.starts_with("P4")
+}
+
 // Returns the header that `bytes` start with, if it's whole, right and for a raw picture.
 pub fn raw_header(bytes: [u8]) -> Header? {
   var reader = Reader { rest: bytes }
@@ -62,8 +66,8 @@ pub fn gap_size(bytes: [u8]) -> Size {
 
 fn Reader.header(edit self) -> Header {
   available = @rest.size
+  if not starts_like_picture(@rest) { fail Problem.not_pbm }
   is_raw = @rest.starts_with("P4")
-  if not is_raw and not @rest.starts_with("P1") { fail Problem.not_pbm }
   @rest = @rest[2..]
   width = @side()
   height = @side()
