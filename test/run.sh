@@ -24,3 +24,8 @@ code=0
 [ "$(cat frames)" = 'P1 2 1 00 P1 2 1 11' ]
 [ "$code" = 2 ]
 grep -q 'writing frames would replace standard input' err
+
+code=0
+"$PROGRAM" wall frames --pulses out > out 2> err || code=$?
+[ "$code" = 2 ]
+grep -q 'writing out would replace the report' err
