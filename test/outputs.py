@@ -99,3 +99,24 @@ for stream in ["stdout", "stderr"]:
         streams = {"stdout": subprocess.DEVNULL, stream: log}
         subprocess.run([*command, f"/dev/{stream}"], **streams, check=True)
     assert pathlib.Path("log").read_bytes().startswith(b"earlier\nstart_us,")
+
+# However an output leads to the report's file, the report isn't lost. A name of that file would be
+# replaced, so it's refused. A link to it is standard output by another name, and is added to.
+NAMES = ["old", "./old", "alias/../old", os.path.abspath("scene/old"), "twin"]
+STREAMS = ["/dev/stdout", "/dev/fd/1", "/proc/self/fd/1", "stream", "alias/old"]
+set_up()
+command = [os.environ["PROGRAM"], "wall", "frames", "redirected", "--from", "start", "--cues", "cues"]
+report = subprocess.check_output(command, cwd="scene")
+for option, path, earlier in itertools.product(OPTIONS, NAMES + STREAMS, [b"", b"a log", b"P1"]):
+    set_up()
+    pathlib.Path("scene/old").write_bytes(earlier)
+    os.link("scene/old", "scene/twin")
+    os.symlink("/dev/stdout", "scene/stream")
+    outputs = [option, path, OPTIONS[OPTIONS.index(option) - 1], "new"]
+    with open("scene/old", "ab" if earlier else "wb") as stdout:
+        run = subprocess.run(command + outputs, cwd="scene", stdout=stdout, stderr=subprocess.PIPE)
+    result = run.returncode, pathlib.Path("scene/old").read_bytes(), os.path.exists("scene/new")
+    if path in NAMES:
+        assert result == (2, earlier, False) and b"would replace" in run.stderr, outputs
+    else:
+        assert result == (0, earlier + made[option] + report, True), outputs
