@@ -21,7 +21,7 @@
 10. At 0s and every 1/N of a second until it ends, the GIF at `--gif-fps N` shows what the full one
     shows, and both last equally long.
 11. `--gif-fps` never changes what the wall does, nor the report, the sound or the list of pulses.
-12. No output replaces a file of frames.
+12. No output replaces a file of frames, or the report.
 13. A run that's refused before it's played leaves every file as it was.
 
 ## Other rules that a user would notice
@@ -43,7 +43,8 @@
 - A cue sheet is refused, with the line's number, for a malformed line, a frame that doesn't exist
   or isn't after the previous cue's, a time outside 0s to 24h or not later than when the frame
   before is due, or a hold outside 20ms to 1h.
-- The report is always on standard output, even if an output goes there too.
+- The report is always on standard output, even if an output goes there too. An output that's a
+  symbolic link to the report's file is treated as `/dev/stdout`, but a hard link is refused.
 - When power is short, the panels with the most left to do get it first, and those that are close
   take turns. The last to be served gets a smaller pulse, from what's left.
 - Grouping doesn't always find the fewest pulses.

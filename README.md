@@ -38,10 +38,11 @@ disc's bright face. They're numbered from 1, and have to be the size of the wall
 
 It exits with 0 even if frames were late, with 2 for bad input, and with 3 if it can't write.
 
-An output is refused, before anything is written, if it would replace an input, another output or a
-file of frames. That's any file that begins with `P1` or `P4`, whatever its name, and through links
-too. Any other old file is replaced without a warning, even artwork in another format. A pipe or a
-device is never read to find out, so it isn't protected.
+An output is refused, before anything is written, if it would replace an input, another output, the
+file that the report is going to, or a file of frames. That's any file that begins with `P1` or
+`P4`, whatever its name, and through links too. Any other old file is replaced without a warning,
+even artwork in another format. A pipe or a device is never read to find out, so it isn't protected.
+An output to `/dev/stdout` is followed by the report, even if that's redirected to a file.
 
 ## The wall
 
@@ -172,7 +173,7 @@ The proofs stop there, so these are left to tests:
 - That every marked frame is in the GIF. That takes finding when the wall rests on it, and drawing
   and joining the pictures.
 - That a lighter GIF shows what the full one does, lasts as long, and changes no other output.
-- That no output replaces an input, another output or a file of frames.
+- That no output replaces an input, another output, the report or a file of frames.
 
 A plain wall that works a dot at a time referees random shows pulse by pulse, on small panels, large
 ones and many at once, and their marked frames are looked for in their GIFs. On the small walls,

@@ -175,7 +175,7 @@ fn redirected_input() -> UsedFile? {
   if stat?.kind == :file { input } else { none }
 }
 
-// Refuses an output that would replace an input, another output or a file of frames.
+// Refuses an output that would replace an input, another output, the report or a file of frames.
 fn check_outputs(options: Options) {
   var files = input_files(options)
   for output in [options.gif, options.wav, options.pulses] {
@@ -200,14 +200,23 @@ fn loss_from_writing(output: Path, used: [UsedFile]) -> Text? {
     if is_clash { return other.name }
   }
 
-  stat = io.stat(output) catch e {
+  // Reading a pipe or a device could wait for good, or take what's meant for another program.
+  file = regular_file(output) else return none
+  if regular_file("/dev/stdout") is some(printed) and printed.is_same_file(file) {
+    // A link to that file, such as /dev/stdout, is written as standard output and replaces nothing.
+    return if io.stat_no_follow(output)?.kind == :link { none } else { "the report" }
+  }
+
+  if file.size > 0 and has_frames(output) { "a file of frames" } else { none }
+}
+
+fn regular_file(path: Path) -> io.Stat? {
+  stat = io.stat(path) catch e {
     if leads_nowhere(e) { return none }
     fail e
   }
 
-  // Reading a pipe or a device could wait for good, or take what's meant for another program.
-  if stat?.kind != :file or stat?.size == 0 { return none }
-  if has_frames(output) { "a file of frames" } else { none }
+  if stat?.kind == :file { stat } else { none }
 }
 
 // Such a path replaces nothing, and fails when its turn comes to be written.
