@@ -467,3 +467,12 @@ test "what a file begins with decides whether it's replaced, however it's reache
     }
   })
 }
+
+test "a second cue sheet is refused" with scenarios {
+  with_tool(() => {
+    write_file("a.txt", "2 at 1s\n")
+    write_file("b.txt", "3 at 2s\n")
+    result = run_row("0111 0011 0001", "--cues a.txt --cues b.txt")
+    expect result.exit_code == 2 and result.stdout == "" and result.stderr.contains("--cues")
+  })
+}
