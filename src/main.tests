@@ -476,3 +476,32 @@ test "a second cue sheet is refused" with scenarios {
     expect result.exit_code == 2 and result.stdout == "" and result.stderr.contains("--cues")
   })
 }
+
+test "every cue sheet that's named is played, or else nothing is" with scenarios {
+  uses = ["", "--cues a ", "--cues=a ", "--cues empty "]
+  (first, second, third) = (each(uses), each(uses), each("", "--cues a "))
+  given = [first, second, third].filter(use => use != "")
+  with_tool(() => {
+    write_file("a", "2 at 1s\n")
+    write_file("empty", "")
+    result = run_command("{first}wall {second}blink.pbm {third}--pulses out")
+    if given.size > 1 {
+      expect result.exit_code == 2 and result.stderr.contains("--cues") and read_file("out") is none
+    } else {
+      expect result.exit_code == 0
+      expect result.stdout.contains("frame 2 (cue)") == given.any(use => use.ends_with("a "))
+    }
+  })
+}
+
+test "any other option but --mark has the last value that it's given" with scenarios {
+  with_tool(() => {
+    last = "--fps 5 --hold 1s --from blink.pbm --dot 2 --gif-fps 5 --gif g --wav w --pulses p"
+    earlier = "--fps 1 --hold 2s --from lost --dot 3 --gif-fps 1 --gif x --wav x --pulses x"
+    result = run_command("wall blink.pbm {earlier} {last}")
+    files = ["g", "w", "p"].map(name => read_file_bytes(name))
+    expect result.exit_code == 0 and read_file_bytes("x") is none
+    expect run_command("wall blink.pbm {last}") == result
+    expect ["g", "w", "p"].map(name => read_file_bytes(name)) == files
+  })
+}
