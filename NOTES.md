@@ -43,6 +43,8 @@
 - A cue sheet is refused, with the line's number, for a malformed line, a frame that doesn't exist
   or isn't after the previous cue's, a time outside 0s to 24h or not later than when the frame
   before is due, or a hold outside 20ms to 1h.
+- A second `--mark` adds to the first, and a second `--cues` is refused, even of the same sheet. Any
+  other option has the last value that it's given.
 - The report is always on standard output, even if an output goes there too. An output that's a
   symbolic link to the report's file is treated as `/dev/stdout`, but a hard link is refused.
 - When power is short, the panels with the most left to do get it first, and those that are close

@@ -28,7 +28,7 @@ disc's bright face. They're numbered from 1, and have to be the size of the wall
 | `--fps N` | Frames a second, such as 29.97. The default is 10. |
 | `--mark 1,12,30-35` | Frames that have to appear complete. The last frame always does. |
 | `--hold TIME` | How long those stay with every disc at rest, from 20ms to 1h. The default is 100ms. |
-| `--cues PATH` | A cue sheet, of frames that have to land at set times. |
+| `--cues PATH` | A cue sheet, of frames that have to land at set times. A second one is refused. |
 | `--from PATH` | The wall starts with the last picture of this PBM file, and not dark. |
 | `--gif PATH` | Writes the animation. |
 | `--gif-fps N` | Pictures a second in the GIF: 1, 2, 5, 10, 25 or 50. The default is 50. |

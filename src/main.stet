@@ -240,7 +240,18 @@ fn would_replace(output: Path, other: Path) -> Bool {
   }
 }
 
+// Options keeps just the last sheet. As a List it would have them all, but --help would then say
+// that --cues can be repeated.
+fn check_one_cue_sheet() {
+  args = Env.args()
+  options = args[..args.find_where(arg => arg == "--") else args.size]
+  if options.count(arg => arg == "--cues" or arg.starts_with("--cues=")) > 1 {
+    fail Failure.bad_input("--cues can be given only once, so put all the cues in one sheet")
+  }
+}
+
 fn run(options: Options) {
+  check_one_cue_sheet()
   (show, frames) = read_show(options)
   check_outputs(options)
   dot_size = options.dot else animation.default_dot_size(show.wall)

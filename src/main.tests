@@ -494,6 +494,13 @@ test "every cue sheet that's named is played, or else nothing is" with scenarios
   })
 }
 
+test "a file that's named --cues isn't a second sheet" with scenarios {
+  with_tool(() => {
+    write_file("--cues", "P1 4 1 0000")
+    expect run_cued("0111", "2 at 1s", "--from=--cues -- --cues").exit_code == 0
+  })
+}
+
 test "any other option but --mark has the last value that it's given" with scenarios {
   with_tool(() => {
     last = "--fps 5 --hold 1s --from blink.pbm --dot 2 --gif-fps 5 --gif g --wav w --pulses p"
