@@ -512,3 +512,11 @@ test "any other option but --mark has the last value that it's given" with scena
     expect ["g", "w", "p"].map(name => read_file_bytes(name)) == files
   })
 }
+
+test "a color picture among the frames is refused by its number" with scenarios {
+  with_tool(() => {
+    write_file("row", row_wall)
+    expect run_command("row -", input: "P1 4 1 0111\nP6 4 1 255\nAAABBBCCCDDD")
+      == refusal("-: picture 2: it isn't a PBM picture, which starts with P1 or P4")
+  })
+}
