@@ -68,3 +68,21 @@ test "a file may be cut into parts anywhere" {
   _ = decode_part(file[used..], true, edit pictures)
   expect pictures.size == 3 and pictures == decode(file)
 }
+
+fn mistake_in(part: [u8], is_last: Bool) -> Error? {
+  var pictures = List<Bitmap>()
+  _ = decode_part(part, is_last, edit pictures) catch e { return e }
+  none
+}
+
+test "a part is refused for any mistake that the rest can't mend, and for no other" (
+  picks: List<u8>,
+) {
+  pieces = ["P1 1 1 0", "P4 01 001\n", "P1 2 ", "P1", "P", "6", "0", "1 ", " ", "#", "\n", "x"]
+  file = (picks.map(pick => pieces[pick % 12]).join("") + "??").into_bytes()
+  whole = mistake_in(file, true)
+  expect mistake_in(file, false) == if whole?.problem == :cut_short { none } else { whole }
+  for size in 0..file.size {
+    if mistake_in(file[..size], false) is some(early) { expect early == whole }
+  }
+}
