@@ -21,7 +21,9 @@ The demo's ripples ask for more than its supply can give:
 `tmp/main [options] WALL FRAMES...`
 
 Frames are PBM pictures (P1 or P4), any number to a file, and `-` is standard input. White is a
-disc's bright face. They're numbered from 1, and have to be the size of the wall.
+disc's bright face. They're numbered from 1, and have to be the size of the wall. A picture in any
+other format is refused at once, without reading the rest. The wall's file and the cue sheet may
+each have up to 100,000,000 bytes, and a larger one is refused as too large.
 
 | Option | Meaning |
 |-|-|

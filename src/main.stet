@@ -99,8 +99,16 @@ fn check_size(source: Source, name: Str, index: Size, first: (Size, Size)) {
   }
 }
 
+const largest_text = 100_000_000  // The most bytes that a wall or a cue sheet may have.
+
+fn read_text(file: cli.File) -> Text {
+  io.read_text(file.path(), max_bytes: largest_text) catch e {
+    fail Failure.bad_input(e.unquoted())
+  }
+}
+
 fn read_wall(file: cli.File, width: Size, height: Size) -> Wall {
-  text = io.read_text(file.path()) catch e { fail Failure.bad_input(e.unquoted()) }
+  text = read_text(file)
   Wall.parse(text, width, height) catch e {
     place = if e.line is some(line) { "{file.text()}: line {line}" } else { "{file.text()}" }
     fail Failure.bad_input("{place}: {e.problem.message()}")
@@ -122,7 +130,7 @@ fn read_start(from: cli.File?, width: Size, height: Size) -> Bitmap {
 
 fn read_cues(sheet: cli.File?, frame_count: Size, rate: Rate) -> List<Cue> {
   file = sheet else return []
-  text = io.read_text(file.path()) catch e { fail Failure.bad_input(e.unquoted()) }
+  text = read_text(file)
   cue_sheet.parse(text, frame_count, rate) catch e {
     fail Failure.bad_input("{file.text()}: line {e.line}: {e.problem.message()}")
   }

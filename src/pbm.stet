@@ -27,7 +27,8 @@ pub fn Header.raster_size(self) -> i128 {
 }
 
 // Adds the pictures in the next part of a file, and returns how many bytes they took. What's left
-// has to begin the next part. A whole file has at least one picture.
+// has to begin the next part. A whole file has at least one picture. A mistake is refused as soon
+// as the rest of the file can't mend it.
 pub fn decode_part(part: [u8], is_last: Bool, edit pictures: List<Bitmap>) -> Size {
   var reader = Reader { rest: part }
   loop {
@@ -38,8 +39,8 @@ pub fn decode_part(part: [u8], is_last: Bool, edit pictures: List<Bitmap>) -> Si
     }
 
     picture = reader.picture() catch problem {
-      if is_last { fail Error { picture: pictures.size + 1, problem } }
-      return used
+      if not is_last and reader.may_be_cut_off(problem) { return used }
+      fail Error { picture: pictures.size + 1, problem }
     }
 
     pictures.push(picture)
@@ -62,6 +63,16 @@ pub fn gap_size(bytes: [u8]) -> Size {
   var reader = Reader { rest: bytes }
   reader.skip_blanks()
   bytes.size - reader.rest.size
+}
+
+// Returns true if the problem that the reader stopped at might only be the end of a part.
+fn Reader.may_be_cut_off(self, problem: Problem) -> Bool {
+  match problem {
+    :not_pbm => @rest.is_empty() or @rest == "P"
+    :bad_size => @rest.all(digit => digit == '0')
+    :bad_dot => false
+    :cut_short => true
+  }
 }
 
 fn Reader.header(edit self) -> Header {

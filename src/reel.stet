@@ -1,6 +1,7 @@
 // The show's frames. Raw ones are left in their files and read as they're played, so a long show
 // takes no more memory than a short one, and a frame that's skipped is never read.
 import io
+import tasks
 import ./bitmap { Bitmap }
 import ./pbm
 
@@ -22,6 +23,7 @@ type Layout {
 
 const smallest_stored = 512  // A picture of fewer bytes isn't worth a read of its own.
 const longest_header = 256   // A file with a longer one is held.
+const longest_wait = 250ms   // After this, what a slow pipe has sent so far is checked.
 
 // Checks all of an input, which is standard input if there's no path. It has at least one picture.
 pub fn Source.open(path: Path?) -> Source {
@@ -35,7 +37,8 @@ fn regular_file(path: Path?) -> io.File? {
   if io.stat(name) is some(stat) and stat.kind is :file { io.open(name) } else { none }
 }
 
-// Returns none unless the whole file is fit to be Stored. Decoding it then finds any mistake.
+// Returns none unless the whole file is fit to be Stored. Decoding it then finds any mistake, but
+// holds all that comes first, so a picture that isn't PBM is refused here.
 fn find_rasters(file: io.File) -> Layout? {
   stat = file.stat()
   var window = [u8(0); longest_header]
@@ -51,7 +54,12 @@ fn find_rasters(file: io.File) -> Layout? {
     filled = file.read_at(end, edit window)
     gap = pbm.gap_size(window[..filled])
     if end + gap == stat.size { break }
-    header = try pbm.raw_header(window[gap..filled])
+    next = window[gap..filled]
+    if next.size >= 2 and not pbm.starts_like_picture(next) {
+      fail pbm.Error { picture: rasters.size + 1, problem: :not_pbm }
+    }
+
+    header = try pbm.raw_header(next)
     if header.width != first.width or header.height != first.height { return none }
     rasters.push(end + gap + header.size)
   }
@@ -63,15 +71,25 @@ fn find_rasters(file: io.File) -> Layout? {
 fn read_pictures(take reader: io.Reader) -> List<Bitmap> {
   var input = reader, pictures = List<Bitmap>(), wanted = 1 << 16
   loop {
-    is_last = input.fill(wanted) < wanted
+    filled = fill_briefly(edit input, wanted)
+    is_last = filled is some(size) and size < wanted
     had = pictures.size
     used = pbm.decode_part(input.buffered(), is_last, edit pictures)
     if is_last { return pictures }
     input.skip(used)
 
     // A picture that's cut off is decoded again, so a part should hold several.
-    if pictures.size < had + 4 { wanted *= 2 }
+    if filled is not none and pictures.size < had + 4 { wanted *= 2 }
   }
+}
+
+// Returns how many bytes are buffered, or none if it gave up waiting for more.
+fn fill_briefly(edit input: io.Reader, wanted: Int) -> Int? {
+  tasks.limit_waits(longest_wait, () => {
+    some(input.fill(wanted)) catch e {
+      if tasks.is_canceled() { none } else { fail e }
+    }
+  })
 }
 
 pub fn Source.count(self) -> Size {
