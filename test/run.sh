@@ -29,3 +29,8 @@ code=0
 "$PROGRAM" wall frames --pulses out > out 2> err || code=$?
 [ "$code" = 2 ]
 grep -q 'writing out would replace the report' err
+
+# A pipe may pause anywhere.
+for piece in P '1 0' '2 1 0' '0 #' $'x\nP1 2 1 11'; do printf %s "$piece"; sleep 0.4; done |
+  "$PROGRAM" wall - > out
+"$PROGRAM" wall frames | cmp - out
