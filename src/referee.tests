@@ -275,6 +275,31 @@ pub fn random_cued_show(seed: u64, kind: WallKind = :small) -> Staged {
   Staged { show: show.with_cues(cues), frames }
 }
 
+// Most frames change a few dots or none, and they run right up to a cue, so that many of them only
+// just fit or only just don't.
+pub fn random_run_up(seed: u64) -> Staged {
+  var rng = random.new(seed), frames = List<Bitmap>()
+  wall = random_wall(edit rng)
+  start = random_picture(edit rng, wall)
+  var ground = start
+  for _ in 0..1 + rng.below(30) {
+    if rng.below(12) == 0 { ground = random_picture(edit rng, wall) }
+    var picture = ground
+    for _ in 0..rng.below(3) {
+      picture.light(rng.below(wall.width), rng.below(wall.height), 1)
+    }
+
+    frames.push(if frames.last() is some(last) and rng.below(3) == 0 { last } else { picture })
+  }
+
+  rate = 1000s / ((1 + rng.below(8)) * wall.pulse)
+  cue = Cue { frame: frames.size, time: due_after(none, frames.size, rate) }
+  frames.push(if rng.below(6) == 0 { ground } else { random_picture(edit rng, wall) })
+  is_marked = List.filled_by(frames.size, index => index == 0 and rng.below(3) == 0)
+  show = Show { wall, start, is_marked, rate, hold: 20ms + rng.below(4) * 60ms }
+  Staged { show: show.with_cues([cue]), frames }
+}
+
 // A show of 10 frames a second on one row of dots, drawn as in "#... ##..! ....", where # is bright
 // and ! marks a frame. The wall starts dark, and pulses one dot at a time. A hold lasts 50ms.
 pub fn row_show(drawing: Str, pulse: Interval, turn: Interval) -> Staged {

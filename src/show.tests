@@ -225,6 +225,11 @@ test "it sends the frames that the plain player does, and at the same times" (
   expect outcomes(staged).map(time_done) == plain_player.times_done(staged)
 }
 
+test "it does so too in a long run of small changes up to a cue" (seed: u64) {
+  staged = referee.random_run_up(seed)
+  expect outcomes(staged).map(time_done) == plain_player.times_done(staged)
+}
+
 test "a cue lands no sooner if the ordinary frames before it are taken out" (
   seed: u64,
   kind: WallKind,

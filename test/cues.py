@@ -1,7 +1,9 @@
 #!/usr/bin/env python3
 """Times long shows with cues on large, slow walls."""
+import itertools
 import os
 import pathlib
+import random
 import subprocess
 import zlib
 
@@ -50,3 +52,26 @@ for size, panels, limit, count, sheet, expected in [
     if seconds >= 5:
         slow.append(f"{panels}: {seconds:.0f} s")
 assert not slow, slow
+
+# A cue is planned as quickly if it's hopeless, just late or on time, whatever comes before it.
+random.seed(1)
+AREA = 448 * 256 // 8
+noise = [random.randbytes(AREA) for _ in range(7)]
+WALLS = [
+    ("448x256 dots 1", "400A"),
+    ("448x256 dots 2", "500mA"),
+    ("224x128 repeat 2x2 dots 8", "250mA"),
+    ("28x16 repeat 16x16 dots 8", "500mA"),
+]
+SCENES = {
+    "dot": lambda count: moving_dot(DARK * AREA, count),
+    "dot on twos": lambda count: (twin for dot in moving_dot(noise[0], count) for twin in [dot] * 2),
+    "noise": lambda count: itertools.cycle(noise[1:]),
+    "wipe": lambda count: ((BRIGHT * (AREA * i // count)).ljust(AREA, DARK) for i in range(count)),
+}
+for wall, scene, time in itertools.product(WALLS, SCENES, [20, 55, 110, 150]):
+    count = 30 * time
+    cue = random.choice([BRIGHT * AREA, noise[1]])
+    frames = itertools.chain(itertools.islice(SCENES[scene](count), count - 1), [cue])
+    _, seconds = play((448, 256), *wall, frames, f"{count} at {time}s")
+    assert seconds < 5, (wall, scene, time, seconds)
