@@ -129,8 +129,21 @@ dots, which takes 16.5 million pulses. On four cores with AVX-512:
 
 Planning is quickest if no panel is over 32 dots wide or 16 high. Raw frames are read from their
 files as they're played. Plain or tiny ones, and those from a pipe, are held at a bit for each dot.
-Cues, and the frames shortly before them, are rehearsed first. With a cue every second, the report
-alone takes about four times as long.
+
+Each cue is rehearsed first. Counting dots shows whether most of the frames before it fit, and it's
+rehearsed again for each frame that's left in doubt. With a cue every second, the bench's report
+takes about twice as long. Ten minutes of a moving dot on `448x256 dots 1`, with two cues that turn
+the whole wall over, take 0.4 s.
+
+Three kinds of show leave many frames in doubt, and are still slow if a cue's pulses last a minute
+or so. Each time here is for one cue that turns the wall over, with 1ms pulses of 250mA and 30
+frames a second. Longer pulses or more frames a second make it slower still.
+
+| Slow with cues | For example | Time |
+|-|-|-|
+| Very large panels that pulse several dots at once | `1904x1088 dots 8` | 38 s |
+| Large panels that have to take turns for power | `476x272 repeat 4x4 dots 8` on 6A | 10 s |
+| Frames that build up the cue's picture at just the wall's top speed, with no time to spare | A wipe on `448x256 dots 1` | 31 s |
 
 ## What's proved
 
@@ -167,7 +180,7 @@ The proofs stop there, so these are left to tests:
 - Loading the right picture for each frame, and working out when one that isn't a cue is due.
 - That a cue is on time when it can be, and its last disc doesn't come to rest early. That the
   ordinary frames since the last marked one never make it late or later, and are sent whole or not
-  at all.
+  at all. That counting dots judges such a frame as rehearsing it would.
 - That a show gets to its end, and promptly. A planner that overlooked a dot would panic or hang,
   and not give a wrong picture. Nothing proves that it uses the power well, or that a frame is late
   or skipped only when it has to be.
@@ -184,4 +197,5 @@ and silence between. Those shows are played with cues and without, and each cue 
 skipping straight to it. Their lighter GIFs are compared with the full one, at every rate. The
 player, the planner, the GIF's compression, the sound and the lines of CSV each have to agree
 exactly with a plain version. Reading the inputs and the report are tested by examples, and scripts
-run the demo, a wall of two million dots, and pairs of outputs named through links.
+run the demo, a wall of two million dots, long shows with cues on slow walls, huge inputs of the
+wrong kind, and outputs named through links.

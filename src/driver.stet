@@ -178,6 +178,21 @@ pub simd fn Driver.aim(edit self, frame: Bitmap) {
   enqueue(edit @queue, @backlogs, edit @picked, @panels.size, index => u32(index))
 }
 
+pub fn Driver.unsent_by_panel(self) -> List<Int> { @backlogs.map(backlog => backlog.unsent) }
+
+// Returns how many of each panel's dots would have to change, from this frame to `next`.
+pub simd fn Driver.changes_to(self, next: Bitmap) -> List<Int> {
+  simd512.enable()
+  var changes = List.filled(@panels.size, 0)
+  for index, place in @layout.places {
+    var block = Block { sent: @blocks[index].target }
+    next.copy_rows(place.x, place.y, place.width, place.height, edit block.target)
+    changes[place.panel] += block.change_count()
+  }
+
+  changes
+}
+
 // Fires as many pulses as the supply can feed, puts them in `volley`, and waits for them to end.
 // If every unsent dot is still turning, the volley is empty, no time passes and the result is none.
 pub simd fn Driver.fire(edit self, edit volley: List<Pulse>) -> ignorable Volley? {

@@ -1,10 +1,12 @@
 // Works out when a cue's pulses have to go, and which frames fit before it, by trying them on
-// copies of the driver.
+// copies of the driver. A frame is only tried if an estimate leaves it in doubt.
 //
 // A driver always does the same from the same state, so the real one then keeps to the plan.
 import ./bitmap { Bitmap }
 import ./driver { Driver }
+import ./estimate { Estimate, time_for }
 import ./volley { Pulse }
+import ./wall { Wall }
 
 // The cue lands at `landing`, if the driver waits until `start` and makes the pause.
 pub data Plan { start: Duration, landing: Duration, pause: Pause? = none }
@@ -36,8 +38,14 @@ pub fn plan(driver: Driver, held_until: Duration, due: Duration) -> Plan {
   soonest.plan(due)
 }
 
-// A cue that's coming up. `straight` is its plan if the wall skips straight to it from here.
-pub type Approach { picture: Bitmap, held_until: Duration, due: Duration, straight: Plan }
+// A cue that's coming up.
+pub type Approach {
+  picture: Bitmap,
+  held_until: Duration,
+  due: Duration,
+  straight: Plan,              // If the wall skips straight to it from here.
+  is_estimated: Bool = false,  // If so, that plan is on time, but a later start might be too.
+}
 
 pub fn Approach.new(
   driver: Driver,
@@ -45,25 +53,47 @@ pub fn Approach.new(
   held_until: Duration,
   due: Duration,
 ) -> Approach {
-  var trial = copy driver
-  trial.aim(picture)
-  Approach { picture, held_until, due, straight: plan(trial, held_until, due) }
+  straight = plan_for(picture, driver, held_until, due)
+  Approach { picture, held_until, due, straight }
 }
 
 // Returns true if the frame that the driver is aimed at can be sent whole from `start`, and leave
 // the cue no later. It then has to be sent.
-pub fn Approach.admit(edit self, driver: Driver, start: Duration) -> Bool {
-  // A still leaves a cue that starts from rest with the same pulses, which have no time to spare.
-  if driver.unsent == 0 and driver.still_from <= @straight.start { return start <= @straight.start }
+pub fn Approach.admit(edit self, driver: Driver, wall: Wall, start: Duration) -> Bool {
+  at_rest = max(start, driver.still_from)
+  if driver.unsent == 0 {
+    if @is_estimated and at_rest > @straight.start {
+      (@straight, @is_estimated) = (plan_for(@picture, driver, @held_until, @due), false)
+    }
+
+    // A still leaves a cue that starts from rest with the same pulses, and so the same start.
+    if driver.still_from <= @straight.start { return start <= @straight.start }
+  }
+
+  frame = Estimate(wall, driver.unsent_by_panel())
+  cue = Estimate(wall, driver.changes_to(@picture))
+  if start + time_for(frame.fewest + cue.fewest, wall) > @straight.landing { return false }
+
+  // One of the frame's volleys may be under way when the earlier discs come to rest.
+  safe_start = @due - time_for(cue.most, wall)
+  if max(at_rest + wall.pulse + time_for(frame.most, wall), @held_until) <= safe_start {
+    (@straight, @is_estimated) = (Plan { start: safe_start, landing: @due }, true)
+    return true
+  }
 
   var trial = copy driver
   trial.wait_until(start)
   _ = send_all(edit trial)
-  trial.aim(@picture)
-  afterward = plan(trial, @held_until, @due)
+  afterward = plan_for(@picture, trial, @held_until, @due)
   if afterward.landing > @straight.landing { return false }
-  @straight = afterward
+  (@straight, @is_estimated) = (afterward, false)
   true
+}
+
+fn plan_for(picture: Bitmap, take driver: Driver, held_until: Duration, due: Duration) -> Plan {
+  var trial = driver
+  trial.aim(picture)
+  plan(trial, held_until, due)
 }
 
 // How a frame went, with each volley fired as soon as it could be.

@@ -258,7 +258,7 @@ fn Player.fits_before_cue<E>(
   }
 
   edit approach = @approach else panic("it was just made")
-  approach.admit(@driver, start)
+  approach.admit(@driver, @show.wall, start)
 }
 
 // Returns when the frame that the driver is aimed at can begin, from `time` on. One that changes

@@ -101,6 +101,11 @@ test "a frame fits if there's just time for it, and for its discs to turn back" 
   expect quickly_timed("#. .#", "2 at 99999us") == [:skipped, :landed(99_999us, 49_999us)]
 }
 
+test "that includes the time that it waits for an earlier frame's disc" {
+  expect quickly_timed("# . #", "3 at 150ms") == [:sent(10ms), :sent(60ms), :landed(150ms, 100ms)]
+  expect quickly_timed("# . #", "3 at 149ms") == [:sent(10ms), :skipped, :landed(149ms, none)]
+}
+
 test "a frame that's due after a cue's first pulse is skipped, even if it changes nothing" {
   expect quickly_timed(".. .. .. .. ##", "5 at 100ms")
     == [:sent(0s), :sent(20ms), :sent(40ms), :skipped, :landed(100ms, 40ms)]
