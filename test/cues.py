@@ -25,7 +25,7 @@ def turning_over(size, count, cue_count):
 
 
 def play(size, panels, limit, frames, sheet):
-    """Returns a checksum of the pulses and the report, and the seconds of computing that it took."""
+    """Returns a checksum of the pulses and the report, and the seconds of computing."""
     wall = f"limit {limit}\ncoil 250mA\npulse 1ms\nturn 70ms\npanel {panels}\n"
     pathlib.Path("wall").write_text(wall)
     pathlib.Path("cues").write_text(sheet)
@@ -65,7 +65,7 @@ WALLS = [
 ]
 SCENES = {
     "dot": lambda count: moving_dot(DARK * AREA, count),
-    "dot on twos": lambda count: (twin for dot in moving_dot(noise[0], count) for twin in [dot] * 2),
+    "dot on twos": lambda count: (dot for dot in moving_dot(noise[0], count) for _ in range(2)),
     "noise": lambda count: itertools.cycle(noise[1:]),
     "wipe": lambda count: ((BRIGHT * (AREA * i // count)).ljust(AREA, DARK) for i in range(count)),
 }

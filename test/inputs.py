@@ -13,7 +13,9 @@ pathlib.Path("frames").write_text("P1 2 1 00")
 def run(args, stdin=None):
     """Returns the exit code, the messages and the most memory that the run took."""
     command = ["timeout", "120", os.environ["PROGRAM"], *args.split()]
-    child = subprocess.Popen(command, stdin=stdin, stdout=subprocess.DEVNULL, stderr=subprocess.PIPE)
+    child = subprocess.Popen(
+        command, stdin=stdin, stdout=subprocess.DEVNULL, stderr=subprocess.PIPE
+    )
     messages = child.stderr.read().decode()
     _, status, usage = os.wait4(child.pid, 0)
     return os.waitstatus_to_exitcode(status), messages, usage.ru_maxrss * 1024
@@ -21,7 +23,8 @@ def run(args, stdin=None):
 
 def expect_refusal(args, words, most_memory, stdin=None):
     code, messages, memory = run(args, stdin)
-    assert code == 2 and words in messages and memory < most_memory, (args, code, messages[:200], memory)
+    assert code == 2 and words in messages, (args, code, messages[:200])
+    assert memory < most_memory, (args, memory)
 
 
 with open("huge", "wb") as file:
@@ -60,7 +63,8 @@ for picture, count in [(b"", 0), (b"P1 2 1 00\n", 1), (b"P1 2 1 00", 50_000), (r
             expect_refusal(args, message, 100 * MB + size, reading)
 
 # A wall or a cue sheet may have 100,000,000 bytes, and no more.
-for args, text in [("huge frames", pathlib.Path("wall").read_text()), ("wall frames --cues huge", "")]:
+wall = pathlib.Path("wall").read_text()
+for args, text in [("huge frames", wall), ("wall frames --cues huge", "")]:
     pathlib.Path("huge").write_text(text + "#")
     os.truncate("huge", 100 * MB)
     assert run(args)[0] == 0, args

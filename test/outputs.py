@@ -105,7 +105,7 @@ for stream in ["stdout", "stderr"]:
 NAMES = ["old", "./old", "alias/../old", os.path.abspath("scene/old"), "twin"]
 STREAMS = ["/dev/stdout", "/dev/fd/1", "/proc/self/fd/1", "stream", "alias/old"]
 set_up()
-command = [os.environ["PROGRAM"], "wall", "frames", "redirected", "--from", "start", "--cues", "cues"]
+command = [os.environ["PROGRAM"], *"wall frames redirected --from start --cues cues".split()]
 report = subprocess.check_output(command, cwd="scene")
 for option, path, earlier in itertools.product(OPTIONS, NAMES + STREAMS, [b"", b"a log", b"P1"]):
     set_up()
