@@ -116,6 +116,17 @@ Marked frames, cues and the last frame still appear complete. If those pictures 
 gets an extra picture, within 20ms of the wall's coming to rest on it. That never happens if every
 hold is at least 1/N of a second.
 
+## Known limits
+
+- An ordinary frame before the last marked one can still make a cue late, since it can delay that
+  marked frame and its hold.
+- A bare CR doesn't end a line, though LF and CRLF do. So in a cue sheet whose lines end in CR, a
+  comment hides the cues after it.
+- A P4 header has to end in just one blank. One that ends in CRLF is usually refused, but is
+  sometimes played a byte out of step.
+- Outputs to named pipes are written one after another, so they have to be read in that order: the
+  GIF, the WAV and then the pulses.
+
 ## Speed
 
 `bench/run.sh tmp/main` plays five minutes of lettering, shapes, dithered video and wipes on 448x256
