@@ -1,4 +1,5 @@
-// These tests run the real main on a simulated machine.
+// These tests run the real main on a simulated machine. The helpers come first, and then the tests
+// of each subject. What needs real pipes, streams or sizes is tested by the scripts in test/.
 import file_details
 import server/scenarios { CommandResult, read_file, read_file_bytes, run_command, write_file }
 import ./gif_reader
@@ -16,9 +17,42 @@ fn with_tool(scene: fn()) {
   )
 }
 
+const row_wall = "limit 1A\ncoil 250mA\npulse 10ms\nturn 50ms\npanel 4x1 dots 1\n"
+
+// Plays frames of four dots, given as PBM's digits, on a wall that pulses one at a time.
+fn run_row(frames: Str, options: Str) -> CommandResult {
+  write_file("row", row_wall)
+  write_file("row.pbm", frames.words().map(dots => "P1 4 1 {dots}\n").join(""))
+  run_command("row row.pbm {options}")
+}
+
+fn run_cued(frames: Str, sheet: Str, options: Str = "") -> CommandResult {
+  write_file("cues", sheet)
+  run_row(frames, "--cues cues {options}")
+}
+
+fn printed(lines: [Str]) -> CommandResult { CommandResult { stdout: lines.join("\n") + "\n" } }
+
 fn refusal(message: Str) -> CommandResult {
   CommandResult { exit_code: 2, stderr: "flipdot: {message}\n" }
 }
+
+const artwork = "P1 4 1 0111\nP1 4 1 0011\nP1 4 1 0001\n"
+
+fn artwork_report() -> CommandResult {
+  printed([
+    "3 frames on 1 panel in 350ms: 3 on time, 0 late, 0 skipped",
+    "3 flips in 3 pulses, drawing at most 0.25A of 1A",
+  ])
+}
+
+// Returns how long each of out.gif's pictures stays, in hundredths of a second.
+fn gif_delays() -> List<Int> {
+  file = read_file_bytes("out.gif") else panic("there's no GIF")
+  gif_reader.read(file).map(picture => picture.centiseconds)
+}
+
+// --- Frames and walls ---
 
 test "frames come from files and from standard input" with scenarios {
   with_tool(() => {
@@ -39,22 +73,11 @@ test "frames that can't be read are refused" with scenarios {
   })
 }
 
-test "a mistake in the wall is refused, with its line if it has one" with scenarios {
+test "a color picture among the frames is refused by its number" with scenarios {
   with_tool(() => {
-    write_file("typo", "limit 1A\ncoils 1A")
-    expect run_command("typo blink.pbm") == refusal("typo: line 2: unknown word 'coils'")
-    expect run_command("wall -", input: "P1 3 1 000")
-      == refusal("wall: the panels span 2x1, less than the frames")
-  })
-}
-
-test "at a rate that's too high, a frame is skipped unless it's marked" with scenarios {
-  with_tool(() => {
-    expect run_command("wall blink.pbm blink.pbm --fps 200").stdout.lines()[2..]
-      == ["frame 2: 15ms late", "frame 3: skipped", "frame 4: 5ms late"]
-    expect run_command("wall blink.pbm blink.pbm --fps 200 --mark 3 --mark 1 --hold 1s").stdout
-        .lines()[2..]
-      == ["frame 2: skipped", "frame 4: 1.01s late"]
+    write_file("row", row_wall)
+    expect run_command("row -", input: "P1 4 1 0111\nP6 4 1 255\nAAABBBCCCDDD")
+      == refusal("-: picture 2: it isn't a PBM picture, which starts with P1 or P4")
   })
 }
 
@@ -67,6 +90,17 @@ test "a wall that already holds the picture flips nothing" with scenarios {
       == refusal("small.pbm: picture 1 is 1x1, but the first frame is 2x1")
   })
 }
+
+test "a mistake in the wall is refused, with its line if it has one" with scenarios {
+  with_tool(() => {
+    write_file("typo", "limit 1A\ncoils 1A")
+    expect run_command("typo blink.pbm") == refusal("typo: line 2: unknown word 'coils'")
+    expect run_command("wall -", input: "P1 3 1 000")
+      == refusal("wall: the panels span 2x1, less than the frames")
+  })
+}
+
+// --- Options ---
 
 test "a bad option is refused" with scenarios {
   with_tool(() => {
@@ -81,117 +115,31 @@ test "a bad option is refused" with scenarios {
   })
 }
 
-test "the pulses can be listed" with scenarios {
+test "any other option but --mark has the last value that it's given" with scenarios {
   with_tool(() => {
-    expect run_command("wall blink.pbm --pulses out.csv").exit_code == 0
-    expect read_file("out.csv")
-      == "start_us,frame,panel,face,rows,columns\n100000,2,1,bright,0,0\n110000,2,2,bright,0,0\n"
-    expect run_command("wall blink.pbm --pulses lost/out.csv").exit_code == 3
+    last = "--fps 5 --hold 1s --from blink.pbm --dot 2 --gif-fps 5 --gif g --wav w --pulses p"
+    earlier = "--fps 1 --hold 2s --from lost --dot 3 --gif-fps 1 --gif x --wav x --pulses x"
+    result = run_command("wall blink.pbm {earlier} {last}")
+    files = ["g", "w", "p"].map(name => read_file_bytes(name))
+    expect result.exit_code == 0 and read_file_bytes("x") is none
+    expect run_command("wall blink.pbm {last}") == result
+    expect ["g", "w", "p"].map(name => read_file_bytes(name)) == files
   })
 }
 
-test "an output never replaces an input" with scenarios {
+// --- Late, skipped and marked frames ---
+
+test "at a rate that's too high, a frame is skipped unless it's marked" with scenarios {
   with_tool(() => {
-    expect run_command("wall blink.pbm --pulses ./wall")
-      == refusal("writing ./wall would replace wall")
-    expect run_command("wall blink.pbm --pulses blink.pbm").exit_code == 2
-    expect run_command("wall blink.pbm --gif out --pulses out")
-      == refusal("writing out would replace out")
-    expect read_file("wall") == wall_text
+    expect run_command("wall blink.pbm blink.pbm --fps 200").stdout.lines()[2..]
+      == ["frame 2: 15ms late", "frame 3: skipped", "frame 4: 5ms late"]
+    expect run_command("wall blink.pbm blink.pbm --fps 200 --mark 3 --mark 1 --hold 1s").stdout
+        .lines()[2..]
+      == ["frame 2: skipped", "frame 4: 1.01s late"]
   })
 }
 
-test "an output doesn't replace another through a link to a file that isn't there yet"
-    with scenarios {
-  with_tool(() => {
-    file_details.make_symlink("out", "link")
-    expect run_command("wall blink.pbm --gif link --wav out")
-      == refusal("writing out would replace link")
-    expect read_file_bytes("out") is none
-  })
-}
-
-test "the animation is written at the size that's asked for" with scenarios {
-  with_tool(() => {
-    for (option, size) in [("", 16), ("--dot 3", 3)] {
-      expect run_command("wall blink.pbm --gif out.gif {option}").exit_code == 0
-      pictures = gif_reader.read(read_file_bytes("out.gif") else panic("there's no GIF"))
-      expect pictures[0].rows.size == size and pictures[0].rows[0].size == 2 * size
-      expect pictures.sum(picture => picture.centiseconds) == 26
-    }
-  })
-}
-
-test "a wall that's too wide for a GIF can still be planned" with scenarios {
-  with_tool(() => {
-    write_file("wide", wall_text.replace("2x1", "256x1"))
-    write_file("wide.pbm", "P1 256 1 " + "1".repeat(256))
-    expect run_command("wide wide.pbm --dot 256").exit_code == 0
-    expect run_command("wide wide.pbm --dot 256 --gif out.gif")
-      == refusal("the animation would be over 65,535 pixels wide or high, which a GIF can't be")
-  })
-}
-
-test "the sound is written, unless the show is too long for a WAV file" with scenarios {
-  with_tool(() => {
-    expect run_command("wall blink.pbm --wav out.wav").exit_code == 0
-    expect read_file_bytes("out.wav")?.size == 44 + 4 * 11_025
-    expect run_command("wall {"blink.pbm ".repeat(13)}--fps 0.001 --wav long.wav")
-      == refusal("the show lasts 26000s, which is too long for a WAV file")
-    expect read_file_bytes("long.wav") is none
-  })
-}
-
-test "outputs that are made together are the same as those made alone" with scenarios {
-  with_tool(() => {
-    show = "wall {"blink.pbm ".repeat(3)}"
-    together = run_command("{show}--gif all.gif --wav all.wav --pulses all.pulses")
-    for kind in ["gif", "wav", "pulses"] {
-      expect run_command("{show}--{kind} alone") == together and together.exit_code == 0
-      expect read_file_bytes("alone") == read_file_bytes("all.{kind}")
-    }
-  })
-}
-
-test "the outputs before one that can't be written are saved, and those after aren't"
-    with scenarios {
-  with_tool(() => {
-    expect run_command("wall blink.pbm --gif out.gif --wav lost/out.wav --pulses out.csv")
-      == CommandResult { exit_code: 3, stderr: "flipdot: lost/out.wav: no such file or folder\n" }
-    expect read_file_bytes("out.gif") is not none and read_file_bytes("out.csv") is none
-  })
-}
-
-test "they're saved too if its path can't even be looked up" with scenarios {
-  with_tool(() => {
-    expect run_command("wall blink.pbm --gif out.gif --wav wall/out.wav")
-      == CommandResult { exit_code: 3, stderr: "flipdot: wall/out.wav: it isn't a folder\n" }
-    expect read_file_bytes("out.gif") is not none
-  })
-}
-
-test "several outputs can be thrown away" with scenarios {
-  with_tool(() => {
-    expect run_command("wall blink.pbm --gif /dev/null --wav /dev/null")
-      == run_command("wall blink.pbm")
-  })
-}
-
-const row_wall = "limit 1A\ncoil 250mA\npulse 10ms\nturn 50ms\npanel 4x1 dots 1\n"
-
-// Plays frames of four dots, given as PBM's digits, on a wall that pulses one at a time.
-fn run_row(frames: Str, options: Str) -> CommandResult {
-  write_file("row", row_wall)
-  write_file("row.pbm", frames.words().map(dots => "P1 4 1 {dots}\n").join(""))
-  run_command("row row.pbm {options}")
-}
-
-fn run_cued(frames: Str, sheet: Str, options: Str = "") -> CommandResult {
-  write_file("cues", sheet)
-  run_row(frames, "--cues cues {options}")
-}
-
-fn printed(lines: [Str]) -> CommandResult { CommandResult { stdout: lines.join("\n") + "\n" } }
+// --- Cues ---
 
 test "a cue lands on its beat, and its own hold follows" with scenarios {
   with_tool(() => {
@@ -267,6 +215,15 @@ test "a cue may be marked too, and begin before the frame before it is due" with
   })
 }
 
+// --- Cue sheets ---
+
+test "an empty cue sheet changes nothing" with scenarios {
+  with_tool(() => {
+    result = run_cued("0000 1111 0101 0000", "# To do.\n", "--fps 100 --mark 3")
+    expect result == run_command("row row.pbm --fps 100 --mark 3") and result.exit_code == 0
+  })
+}
+
 test "a bad cue sheet is refused with its line, before anything is written" with scenarios {
   with_tool(() => {
     expect run_cued("0111 0011 0001 0000", "2 at 1s\n4 at 1.1s\n", "--fps 10 --gif out.gif")
@@ -276,18 +233,47 @@ test "a bad cue sheet is refused with its line, before anything is written" with
   })
 }
 
-test "an output never replaces the cue sheet" with scenarios {
+test "a second cue sheet is refused" with scenarios {
   with_tool(() => {
-    expect run_cued("0111 0011", "2 at 1s\n", "--fps 10 --pulses cues")
-      == refusal("writing cues would replace cues")
-    expect read_file("cues") == "2 at 1s\n"
+    write_file("a.txt", "2 at 1s\n")
+    write_file("b.txt", "3 at 2s\n")
+    result = run_row("0111 0011 0001", "--cues a.txt --cues b.txt")
+    expect result.exit_code == 2 and result.stdout == "" and result.stderr.contains("--cues")
   })
 }
 
-test "an empty cue sheet changes nothing" with scenarios {
+test "every cue sheet that's named is played, or else nothing is" with scenarios {
+  uses = ["", "--cues a ", "--cues=a ", "--cues empty "]
+  (first, second, third) = (each(uses), each(uses), each("", "--cues a "))
+  given = [first, second, third].filter(use => use != "")
   with_tool(() => {
-    result = run_cued("0000 1111 0101 0000", "# To do.\n", "--fps 100 --mark 3")
-    expect result == run_command("row row.pbm --fps 100 --mark 3") and result.exit_code == 0
+    write_file("a", "2 at 1s\n")
+    write_file("empty", "")
+    result = run_command("{first}wall {second}blink.pbm {third}--pulses out")
+    if given.size > 1 {
+      expect result.exit_code == 2 and result.stderr.contains("--cues") and read_file("out") is none
+    } else {
+      expect result.exit_code == 0
+      expect result.stdout.contains("frame 2 (cue)") == given.any(use => use.ends_with("a "))
+    }
+  })
+}
+
+test "a file that's named --cues isn't a second sheet" with scenarios {
+  with_tool(() => {
+    write_file("--cues", "P1 4 1 0000")
+    expect run_cued("0111", "2 at 1s", "--from=--cues -- --cues").exit_code == 0
+  })
+}
+
+// --- The list of pulses ---
+
+test "the pulses can be listed" with scenarios {
+  with_tool(() => {
+    expect run_command("wall blink.pbm --pulses out.csv").exit_code == 0
+    expect read_file("out.csv")
+      == "start_us,frame,panel,face,rows,columns\n100000,2,1,bright,0,0\n110000,2,2,bright,0,0\n"
+    expect run_command("wall blink.pbm --pulses lost/out.csv").exit_code == 3
   })
 }
 
@@ -299,17 +285,39 @@ test "early pulses are listed when they happen, with the cued frame's number" wi
   })
 }
 
-test "a cue's time or hold can make a show too long for a WAV file" with scenarios {
+// --- The GIF ---
+
+test "the animation is written at the size that's asked for" with scenarios {
   with_tool(() => {
-    expect run_cued("0000", "1 at 6h hold 1h", "--wav out.wav")
-      == refusal("the show lasts 25200s, which is too long for a WAV file")
+    for (option, size) in [("", 16), ("--dot 3", 3)] {
+      expect run_command("wall blink.pbm --gif out.gif {option}").exit_code == 0
+      pictures = gif_reader.read(read_file_bytes("out.gif") else panic("there's no GIF"))
+      expect pictures[0].rows.size == size and pictures[0].rows[0].size == 2 * size
+      expect pictures.sum(picture => picture.centiseconds) == 26
+    }
   })
 }
 
-// Returns how long each of out.gif's pictures stays, in hundredths of a second.
-fn gif_delays() -> List<Int> {
-  file = read_file_bytes("out.gif") else panic("there's no GIF")
-  gif_reader.read(file).map(picture => picture.centiseconds)
+test "a wall that's too wide for a GIF can still be planned" with scenarios {
+  with_tool(() => {
+    write_file("wide", wall_text.replace("2x1", "256x1"))
+    write_file("wide.pbm", "P1 256 1 " + "1".repeat(256))
+    expect run_command("wide wide.pbm --dot 256").exit_code == 0
+    expect run_command("wide wide.pbm --dot 256 --gif out.gif")
+      == refusal("the animation would be over 65,535 pixels wide or high, which a GIF can't be")
+  })
+}
+
+test "the GIF has 50 pictures a second by default" with scenarios {
+  with_tool(() => {
+    result = run_row("0101 1010", "--fps 10 --hold 20ms --gif out.gif --gif-fps 50")
+    expect result == printed([
+      "2 frames on 1 panel in 200ms: 2 on time, 0 late, 0 skipped",
+      "6 flips in 6 pulses, drawing at most 0.25A of 1A",
+    ])
+    expect run_row("0101 1010", "--fps 10 --hold 20ms --gif default.gif") == result
+    expect read_file_bytes("out.gif") == read_file_bytes("default.gif")
+  })
 }
 
 test "a lighter GIF lasts as long as the full one" with scenarios {
@@ -370,18 +378,6 @@ test "a lighter GIF keeps time through a pause of twenty minutes" with scenarios
   })
 }
 
-test "the GIF has 50 pictures a second by default" with scenarios {
-  with_tool(() => {
-    result = run_row("0101 1010", "--fps 10 --hold 20ms --gif out.gif --gif-fps 50")
-    expect result == printed([
-      "2 frames on 1 panel in 200ms: 2 on time, 0 late, 0 skipped",
-      "6 flips in 6 pulses, drawing at most 0.25A of 1A",
-    ])
-    expect run_row("0101 1010", "--fps 10 --hold 20ms --gif default.gif") == result
-    expect read_file_bytes("out.gif") == read_file_bytes("default.gif")
-  })
-}
-
 test "without a GIF, a good --gif-fps does nothing" with scenarios {
   with_tool(() => {
     expect run_row("0111 0011", "--fps 10 --hold 500ms --gif-fps 2") == printed([
@@ -405,13 +401,91 @@ test "any other --gif-fps is refused, before anything is written" with scenarios
   })
 }
 
-const artwork = "P1 4 1 0111\nP1 4 1 0011\nP1 4 1 0001\n"
+// --- The sound ---
 
-fn artwork_report() -> CommandResult {
-  printed([
-    "3 frames on 1 panel in 350ms: 3 on time, 0 late, 0 skipped",
-    "3 flips in 3 pulses, drawing at most 0.25A of 1A",
-  ])
+test "the sound is written, unless the show is too long for a WAV file" with scenarios {
+  with_tool(() => {
+    expect run_command("wall blink.pbm --wav out.wav").exit_code == 0
+    expect read_file_bytes("out.wav")?.size == 44 + 4 * 11_025
+    expect run_command("wall {"blink.pbm ".repeat(13)}--fps 0.001 --wav long.wav")
+      == refusal("the show lasts 26000s, which is too long for a WAV file")
+    expect read_file_bytes("long.wav") is none
+  })
+}
+
+test "a cue's time or hold can make a show too long for a WAV file" with scenarios {
+  with_tool(() => {
+    expect run_cued("0000", "1 at 6h hold 1h", "--wav out.wav")
+      == refusal("the show lasts 25200s, which is too long for a WAV file")
+  })
+}
+
+// --- Writing several outputs ---
+
+test "outputs that are made together are the same as those made alone" with scenarios {
+  with_tool(() => {
+    show = "wall {"blink.pbm ".repeat(3)}"
+    together = run_command("{show}--gif all.gif --wav all.wav --pulses all.pulses")
+    for kind in ["gif", "wav", "pulses"] {
+      expect run_command("{show}--{kind} alone") == together and together.exit_code == 0
+      expect read_file_bytes("alone") == read_file_bytes("all.{kind}")
+    }
+  })
+}
+
+test "several outputs can be thrown away" with scenarios {
+  with_tool(() => {
+    expect run_command("wall blink.pbm --gif /dev/null --wav /dev/null")
+      == run_command("wall blink.pbm")
+  })
+}
+
+test "the outputs before one that can't be written are saved, and those after aren't"
+    with scenarios {
+  with_tool(() => {
+    expect run_command("wall blink.pbm --gif out.gif --wav lost/out.wav --pulses out.csv")
+      == CommandResult { exit_code: 3, stderr: "flipdot: lost/out.wav: no such file or folder\n" }
+    expect read_file_bytes("out.gif") is not none and read_file_bytes("out.csv") is none
+  })
+}
+
+test "they're saved too if its path can't even be looked up" with scenarios {
+  with_tool(() => {
+    expect run_command("wall blink.pbm --gif out.gif --wav wall/out.wav")
+      == CommandResult { exit_code: 3, stderr: "flipdot: wall/out.wav: it isn't a folder\n" }
+    expect read_file_bytes("out.gif") is not none
+  })
+}
+
+// --- Files that an output must not replace ---
+
+test "an output never replaces an input" with scenarios {
+  with_tool(() => {
+    expect run_command("wall blink.pbm --pulses ./wall")
+      == refusal("writing ./wall would replace wall")
+    expect run_command("wall blink.pbm --pulses blink.pbm").exit_code == 2
+    expect run_command("wall blink.pbm --gif out --pulses out")
+      == refusal("writing out would replace out")
+    expect read_file("wall") == wall_text
+  })
+}
+
+test "an output never replaces the cue sheet" with scenarios {
+  with_tool(() => {
+    expect run_cued("0111 0011", "2 at 1s\n", "--fps 10 --pulses cues")
+      == refusal("writing cues would replace cues")
+    expect read_file("cues") == "2 at 1s\n"
+  })
+}
+
+test "an output doesn't replace another through a link to a file that isn't there yet"
+    with scenarios {
+  with_tool(() => {
+    file_details.make_symlink("out", "link")
+    expect run_command("wall blink.pbm --gif link --wav out")
+      == refusal("writing out would replace link")
+    expect read_file_bytes("out") is none
+  })
 }
 
 test "forgetting the GIF's name doesn't cost the first frame" with scenarios {
@@ -465,58 +539,5 @@ test "what a file begins with decides whether it's replaced, however it's reache
         expect result.exit_code == 0 and not is_kept
       }
     }
-  })
-}
-
-test "a second cue sheet is refused" with scenarios {
-  with_tool(() => {
-    write_file("a.txt", "2 at 1s\n")
-    write_file("b.txt", "3 at 2s\n")
-    result = run_row("0111 0011 0001", "--cues a.txt --cues b.txt")
-    expect result.exit_code == 2 and result.stdout == "" and result.stderr.contains("--cues")
-  })
-}
-
-test "every cue sheet that's named is played, or else nothing is" with scenarios {
-  uses = ["", "--cues a ", "--cues=a ", "--cues empty "]
-  (first, second, third) = (each(uses), each(uses), each("", "--cues a "))
-  given = [first, second, third].filter(use => use != "")
-  with_tool(() => {
-    write_file("a", "2 at 1s\n")
-    write_file("empty", "")
-    result = run_command("{first}wall {second}blink.pbm {third}--pulses out")
-    if given.size > 1 {
-      expect result.exit_code == 2 and result.stderr.contains("--cues") and read_file("out") is none
-    } else {
-      expect result.exit_code == 0
-      expect result.stdout.contains("frame 2 (cue)") == given.any(use => use.ends_with("a "))
-    }
-  })
-}
-
-test "a file that's named --cues isn't a second sheet" with scenarios {
-  with_tool(() => {
-    write_file("--cues", "P1 4 1 0000")
-    expect run_cued("0111", "2 at 1s", "--from=--cues -- --cues").exit_code == 0
-  })
-}
-
-test "any other option but --mark has the last value that it's given" with scenarios {
-  with_tool(() => {
-    last = "--fps 5 --hold 1s --from blink.pbm --dot 2 --gif-fps 5 --gif g --wav w --pulses p"
-    earlier = "--fps 1 --hold 2s --from lost --dot 3 --gif-fps 1 --gif x --wav x --pulses x"
-    result = run_command("wall blink.pbm {earlier} {last}")
-    files = ["g", "w", "p"].map(name => read_file_bytes(name))
-    expect result.exit_code == 0 and read_file_bytes("x") is none
-    expect run_command("wall blink.pbm {last}") == result
-    expect ["g", "w", "p"].map(name => read_file_bytes(name)) == files
-  })
-}
-
-test "a color picture among the frames is refused by its number" with scenarios {
-  with_tool(() => {
-    write_file("row", row_wall)
-    expect run_command("row -", input: "P1 4 1 0111\nP6 4 1 255\nAAABBBCCCDDD")
-      == refusal("-: picture 2: it isn't a PBM picture, which starts with P1 or P4")
   })
 }
