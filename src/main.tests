@@ -31,6 +31,13 @@ fn run_cued(frames: Str, sheet: Str, options: Str = "") -> CommandResult {
   run_row(frames, "--cues cues {options}")
 }
 
+// Plays a PBM file's text on other panels, whose coils and discs are those of `row_wall`.
+fn run_panels(limit: Str, panels: Str, frames: Str, options: Str = "") -> CommandResult {
+  write_file("panels", "limit {limit}\ncoil 250mA\npulse 10ms\nturn 50ms\n{panels}\n")
+  write_file("panels.pbm", frames)
+  run_command("panels panels.pbm {options}")
+}
+
 fn printed(lines: [Str]) -> CommandResult { CommandResult { stdout: lines.join("\n") + "\n" } }
 
 fn refusal(message: Str) -> CommandResult {
@@ -44,6 +51,12 @@ fn artwork_report() -> CommandResult {
     "3 frames on 1 panel in 350ms: 3 on time, 0 late, 0 skipped",
     "3 flips in 3 pulses, drawing at most 0.25A of 1A",
   ])
+}
+
+// Returns the lines of out.csv, after its header.
+fn listed_pulses() -> List<Text> {
+  list = read_file("out.csv") else panic("there's no list")
+  list.lines()[1..].map(line => "{line}")
 }
 
 // Returns how long each of out.gif's pictures stays, in hundredths of a second.
@@ -91,12 +104,29 @@ test "a wall that already holds the picture flips nothing" with scenarios {
   })
 }
 
+test "the wall starts with the last picture that --from has" with scenarios {
+  with_tool(() => {
+    write_file("start.pbm", "P1 4 1 1100\nP1 4 1 0011\n")
+    expect run_row("0011 0001", "--from start.pbm") == printed([
+      "2 frames on 1 panel in 250ms: 2 on time, 0 late, 0 skipped",
+      "1 flip in 1 pulse, drawing at most 0.25A of 1A",
+    ])
+  })
+}
+
 test "a mistake in the wall is refused, with its line if it has one" with scenarios {
   with_tool(() => {
     write_file("typo", "limit 1A\ncoils 1A")
     expect run_command("typo blink.pbm") == refusal("typo: line 2: unknown word 'coils'")
     expect run_command("wall -", input: "P1 3 1 000")
       == refusal("wall: the panels span 2x1, less than the frames")
+  })
+}
+
+test "panels that overlap are refused" with scenarios {
+  with_tool(() => {
+    expect run_panels("1A", "panel 3x1 dots 1\npanel 2x1 at 2,0 dots 1", "P1 4 1 0000\n")
+      == refusal("panels: line 6: this panel overlaps another")
   })
 }
 
@@ -136,6 +166,20 @@ test "at a rate that's too high, a frame is skipped unless it's marked" with sce
     expect run_command("wall blink.pbm blink.pbm --fps 200 --mark 3 --mark 1 --hold 1s").stdout
         .lines()[2..]
       == ["frame 2: skipped", "frame 4: 1.01s late"]
+  })
+}
+
+test "late frames are reported to the microsecond, with their marks" with scenarios {
+  with_tool(() => {
+    options = "--fps 29.97 --hold 20ms --mark 1-2 --mark 4"
+    expect run_row("0111 0011 0001 0000 1000", options) == printed([
+      "5 frames on 1 panel in 290ms: 1 on time, 3 late, 1 skipped",
+      "5 flips in 5 pulses, drawing at most 0.25A of 1A",
+      "frame 2 (marked): 13.267ms late",
+      "frame 3: skipped",
+      "frame 4 (marked): 26.534ms late",
+      "frame 5: 63.167ms late",
+    ])
   })
 }
 
@@ -215,6 +259,18 @@ test "a cue may be marked too, and begin before the frame before it is due" with
   })
 }
 
+test "a cue at a time of several words lands on panels that fire together" with scenarios {
+  with_tool(() => {
+    write_file("cues", "2 at 1m 30s\n")
+    frames = "P1 8 1 11111111\nP1 8 1 00000000\n"
+    expect run_panels("1A", "panel 4x1 repeat 2x1 dots 2", frames, "--cues cues") == printed([
+      "2 frames on 2 panels in 90.1s: 2 on time, 0 late, 0 skipped",
+      "8 flips in 4 pulses, drawing at most 1A of 1A",
+      "frame 2 (cue): on time, first pulse at 89.94s",
+    ])
+  })
+}
+
 // --- Cue sheets ---
 
 test "an empty cue sheet changes nothing" with scenarios {
@@ -277,15 +333,69 @@ test "the pulses can be listed" with scenarios {
   })
 }
 
+test "a checkerboard is listed as two pulses each way" with scenarios {
+  with_tool(() => {
+    frames = "P1 4 4 0101 1010 0101 1010\nP1 4 4 1111 1111 1111 1111\n"
+    expect run_panels("4A", "panel 4x4 dots 16", frames, "--pulses out.csv") == printed([
+      "2 frames on 1 panel in 260ms: 2 on time, 0 late, 0 skipped",
+      "16 flips in 4 pulses, drawing at most 1A of 4A",
+    ])
+    expect listed_pulses() == [
+      "0,1,1,bright,0 2,0 2",
+      "10000,1,1,bright,1 3,1 3",
+      "100000,2,1,dark,0 2,0 2",
+      "110000,2,1,dark,1 3,1 3",
+    ]
+  })
+}
+
+test "the last panel to get power has a smaller pulse in the list" with scenarios {
+  with_tool(() => {
+    panels = "panel 4x1 repeat 3x1 dots 4"
+    expect run_panels("2.5A", panels, "P1 12 1 000000000000\n", "--pulses out.csv") == printed([
+      "1 frame on 3 panels in 160ms: 1 on time, 0 late, 0 skipped",
+      "12 flips in 4 pulses, drawing at most 2.5A of 2.5A",
+    ])
+    expect listed_pulses() == [
+      "0,1,1,bright,0,0 1 2 3",
+      "0,1,2,bright,0,0 1 2 3",
+      "0,1,3,bright,0,0 1",
+      "10000,1,3,bright,0,2 3",
+    ]
+  })
+}
+
+test "each panel's pulses keep to its own rows and columns, and a gap gets none" with scenarios {
+  with_tool(() => {
+    panels = "panel 2x2 dots 4 rows 1\npanel 2x2 at 3,0 dots 4 columns 1"
+    expect run_panels("2A", panels, "P1 5 2 00000 00000\n", "--pulses out.csv") == printed([
+      "1 frame on 2 panels in 160ms: 1 on time, 0 late, 0 skipped",
+      "8 flips in 4 pulses, drawing at most 1A of 2A",
+    ])
+    expect listed_pulses() == [
+      "0,1,1,bright,0,0 1",
+      "0,1,2,bright,0 1,0",
+      "10000,1,1,bright,1,0 1",
+      "10000,1,2,bright,0 1,1",
+    ]
+  })
+}
+
 test "early pulses are listed when they happen, with the cued frame's number" with scenarios {
   with_tool(() => {
     expect run_cued("0111 0001", "2 at 1s", "--pulses out.csv").exit_code == 0
-    expect (read_file("out.csv") else panic("there's no list")).lines()[1..]
-      == ["0,1,1,bright,0,0", "940000,2,1,bright,0,1", "950000,2,1,bright,0,2"]
+    expect listed_pulses() == ["0,1,1,bright,0,0", "940000,2,1,bright,0,1", "950000,2,1,bright,0,2"]
   })
 }
 
 // --- The GIF ---
+
+test "a GIF that can't be written ends the run with 3, and no report" with scenarios {
+  with_tool(() => {
+    expect run_row("0000", "--gif lost/out.gif")
+      == CommandResult { exit_code: 3, stderr: "flipdot: lost/out.gif: no such file or folder\n" }
+  })
+}
 
 test "the animation is written at the size that's asked for" with scenarios {
   with_tool(() => {
@@ -513,6 +623,17 @@ test "an old output is replaced, even if it's named like frames" with scenarios 
     write_file("old.pbm", "start_us,frame,panel,face,rows,columns\n")
     expect run_row("0111 0011 0001", "--pulses old.pbm") == artwork_report()
     expect read_file("old.pbm") is some(list) and list.lines().size == 4
+  })
+}
+
+test "an old output that can't be read is kept, and nothing is written" with scenarios {
+  with_tool(() => {
+    write_file("old", "an earlier output")
+    file_details.chmod("old", 0o200)
+    expect run_command("wall blink.pbm --gif new.gif --wav old")
+      == CommandResult { exit_code: 3, stderr: "flipdot: old: access is denied\n" }
+    file_details.chmod("old", 0o600)
+    expect read_file("old") == "an earlier output" and read_file_bytes("new.gif") is none
   })
 }
 
