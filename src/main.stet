@@ -1,6 +1,5 @@
 // The flipdot command.
 import cli
-import file_details
 import io
 import system
 import ./animation { Format, Hold }
@@ -12,8 +11,10 @@ import ./pbm
 import ./production { Production, Target, UnreadableFrame }
 import ./reel { Reel, Source }
 import ./report
+import ./safeguard { UsedFile }
 import ./show { Cue, Rate, Show }
 import ./shutter { PictureRate }
+import ./studio { Output }
 import ./units
 import ./wall { Wall }
 
@@ -155,96 +156,29 @@ fn read_show(options: Options) -> (Show, Reel) {
   (show.with_cues(read_cues(options.cues, frames.count, show.rate)), frames)
 }
 
-// A file that the run uses, and what a message calls it.
-type UsedFile { name: Text, path: Path }
+// Returns the outputs that are asked for, in the order that they're saved in.
+fn Options.outputs(self) -> List<(Output, cli.File)> {
+  choices = [(Output.gif, @gif), (Output.wav, @wav), (Output.pulses, @pulses)]
+  choices.filter_map(((output, file)) => (output, try file))
+}
 
-fn UsedFile.new(file: cli.File) -> UsedFile { UsedFile { name: file.text(), path: file.path() } }
+fn used(file: cli.File) -> UsedFile { UsedFile { name: file.text(), path: file.path() } }
 
 fn input_files(options: Options) -> List<UsedFile> {
-  var files = options.frames.filter_map(frames => {
-    if frames.file() is some(file) { UsedFile(file) } else { redirected_input() }
+  frames = options.frames.filter_map(input => {
+    if input.file() is some(file) { used(file) } else { safeguard.redirected_input() }
   })
 
-  files.push(UsedFile(options.wall))
-  if options.from is some(from) { files.push(UsedFile(from)) }
-  if options.cues is some(sheet) { files.push(UsedFile(sheet)) }
-  files
+  frames + [some(options.wall), options.from, options.cues].filter_map(file => file.map(used))
 }
 
-// Returns none for a pipe, a socket or a terminal, which may carry an output too, and for a file
-// that this user can't get to, and so can't replace.
-fn redirected_input() -> UsedFile? {
-  input = UsedFile { name: "standard input", path: "/dev/stdin" }
-  stat = io.stat(input.path) catch e {
-    if e.reason is :denied { return none }
-    fail Failure.bad_input(e.unquoted())
-  }
-
-  if stat?.kind == :file { input } else { none }
-}
-
-// Refuses an output that would replace an input, another output, the report or a file of frames.
 fn check_outputs(options: Options) {
-  var files = input_files(options)
-  for output in [options.gif, options.wav, options.pulses] {
-    file = UsedFile(output else continue)
-    loss = loss_from_writing(file.path, files) catch e { fail Failure.write_failed(e.unquoted()) }
-    if loss is some(name) {
-      fail Failure.bad_input("writing {file.name} would replace {name}")
+  inputs = input_files(options) catch e { fail Failure.bad_input(e.unquoted()) }
+  safeguard.check(options.outputs().map(((_, file)) => used(file)), inputs) catch failure {
+    fail match failure {
+      safeguard.Refusal(refusal) => Failure.bad_input(refusal.message())
+      io.Error(e) => Failure.write_failed(e.unquoted())
     }
-
-    files.push(file)
-  }
-}
-
-// Returns what a message calls the file that an output would replace, if that has to be kept.
-fn loss_from_writing(output: Path, used: [UsedFile]) -> Text? {
-  for other in used {
-    is_clash = would_replace(output, other.path) catch e {
-      if leads_nowhere(e) { continue }
-      fail e
-    }
-
-    if is_clash { return other.name }
-  }
-
-  // Reading a pipe or a device could wait for good, or take what's meant for another program.
-  file = regular_file(output) else return none
-  if regular_file("/dev/stdout") is some(printed) and printed.is_same_file(file) {
-    // A link to that file, such as /dev/stdout, is written as standard output and replaces nothing.
-    return if io.stat_no_follow(output)?.kind == :link { none } else { "the report" }
-  }
-
-  if file.size > 0 and has_frames(output) { "a file of frames" } else { none }
-}
-
-fn regular_file(path: Path) -> io.Stat? {
-  stat = io.stat(path) catch e {
-    if leads_nowhere(e) { return none }
-    fail e
-  }
-
-  if stat?.kind == :file { stat } else { none }
-}
-
-// Such a path replaces nothing, and fails when its turn comes to be written.
-fn leads_nowhere(error: io.Error) -> Bool {
-  error.reason is :missing | :not_folder | :invalid | :denied
-}
-
-fn has_frames(file: Path) -> Bool {
-  io.open(file).read_exact(0, 2) is some(start) and pbm.starts_like_picture(start)
-}
-
-fn would_replace(output: Path, other: Path) -> Bool {
-  match (io.stat(output), io.stat(other)) {
-    // A terminal or /dev/null keeps nothing that could be replaced.
-    (some(a), some(b)) => a.is_same_file(b) and a.kind is not :char_device
-    (none, none) => {
-      (a, b) = (file_details.resolve_link(output), file_details.resolve_link(other))
-      io.is_within(a, b) and io.is_within(b, a)
-    }
-    else => false
   }
 }
 
@@ -280,7 +214,7 @@ fn run(options: Options) {
 }
 
 fn produce(options: Options, show: Show, take frames: Reel, format: Format) {
-  var production = Production(show, frames, format), targets = List<Target>()
+  var production = Production(show, frames, format)
   if options.wav is not none and not clatter.fits(show.longest()) {
     length = production.whole_summary().length
     if not clatter.fits(length) {
@@ -288,10 +222,7 @@ fn produce(options: Options, show: Show, take frames: Reel, format: Format) {
     }
   }
 
-  if options.gif is some(file) { targets.push(Target { output: :gif, path: file.path() }) }
-  if options.wav is some(file) { targets.push(Target { output: :wav, path: file.path() }) }
-  if options.pulses is some(file) { targets.push(Target { output: :pulses, path: file.path() }) }
-  production.write(targets)
+  production.write(options.outputs().map(((output, file)) => Target { output, path: file.path() }))
   text = report.text(show, production.whole_summary())
   io.with_stdout(add => add(text))
 }

@@ -27,12 +27,13 @@ const longest_wait = 250ms   // After this, what a slow pipe has sent so far is 
 
 // Checks all of an input, which is standard input if there's no path. It has at least one picture.
 pub fn Source.open(path: Path?) -> Source {
-  file = regular_file(path) else return :held(read_pictures(io.reader_or_stdin(path)))
+  file = open_if_regular(path) else return :held(read_pictures(io.reader_or_stdin(path)))
   layout = find_rasters(file) else return :held(read_pictures(file.into_reader()))
   :stored(Stored { origin: if path is some(name) { :path(name) } else { :stdin(file) }, layout })
 }
 
-fn regular_file(path: Path?) -> io.File? {
+// Returns none for a pipe or a device, which can be read only once.
+fn open_if_regular(path: Path?) -> io.File? {
   name = path else return io.open_stdin()
   if io.stat(name) is some(stat) and stat.kind is :file { io.open(name) } else { none }
 }
