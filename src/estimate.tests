@@ -18,7 +18,7 @@ test estimate_for {
   "64x10 repeat 2x1 dots 4", 6, [40, 40]   => Estimate { fewest: 14, most: 38 }
 }
 
-test "the driver keeps within the estimate, whether or not discs are turning" (
+test "the driver keeps within both bounds, whether or not discs are turning" (
   seed: u64,
   kind: WallKind,
 ) {
@@ -32,7 +32,7 @@ test "the driver keeps within the estimate, whether or not discs are turning" (
     driver.aim(frame)
     expect driver.unsent_by_panel() == changes
 
-    at_rest = driver.still_from
+    (begun, at_rest) = (driver.now, driver.still_from)
     var starts = List<Duration>()
     while driver.unsent > 0 {
       if driver.fire(edit pulses) is some(volley) {
@@ -45,5 +45,6 @@ test "the driver keeps within the estimate, whether or not discs are turning" (
     estimate = Estimate(wall, changes)
     expect starts.size >= estimate.fewest
     expect starts.count(start => start >= at_rest) <= estimate.most
+    expect driver.landing() <= begun + longest_frame(wall)
   }
 }

@@ -1,12 +1,9 @@
-// Works out when a cue's pulses have to go, and which frames fit before it, by trying them on
-// copies of the driver. A frame is only tried if an estimate leaves it in doubt.
+// Works out when a cue's pulses have to go, by trying them on copies of the driver.
 //
 // A driver always does the same from the same state, so the real one then keeps to the plan.
 import ./bitmap { Bitmap }
 import ./driver { Driver }
-import ./estimate { Estimate, time_for }
 import ./volley { Pulse }
-import ./wall { Wall }
 
 // The cue lands at `landing`, if the driver waits until `start` and makes the pause.
 pub data Plan { start: Duration, landing: Duration, pause: Pause? = none }
@@ -38,62 +35,19 @@ pub fn plan(driver: Driver, held_until: Duration, due: Duration) -> Plan {
   soonest.plan(due)
 }
 
-// A cue that's coming up.
-pub type Approach {
-  picture: Bitmap,
-  held_until: Duration,
-  due: Duration,
-  straight: Plan,              // If the wall skips straight to it from here.
-  is_estimated: Bool = false,  // If so, that plan is on time, but a later start might be too.
-}
-
-pub fn Approach.new(
-  driver: Driver,
-  take picture: Bitmap,
-  held_until: Duration,
-  due: Duration,
-) -> Approach {
-  straight = plan_for(picture, driver, held_until, due)
-  Approach { picture, held_until, due, straight }
-}
-
-// Returns true if the frame that the driver is aimed at can be sent whole from `start`, and leave
-// the cue no later. It then has to be sent.
-pub fn Approach.admit(edit self, driver: Driver, wall: Wall, start: Duration) -> Bool {
-  at_rest = max(start, driver.still_from)
-  if driver.unsent == 0 {
-    if @is_estimated and at_rest > @straight.start {
-      (@straight, @is_estimated) = (plan_for(@picture, driver, @held_until, @due), false)
-    }
-
-    // A still leaves a cue that starts from rest with the same pulses, and so the same start.
-    if driver.still_from <= @straight.start { return start <= @straight.start }
-  }
-
-  frame = Estimate(wall, driver.unsent_by_panel())
-  cue = Estimate(wall, driver.changes_to(@picture))
-  if start + time_for(frame.fewest + cue.fewest, wall) > @straight.landing { return false }
-
-  // One of the frame's volleys may be under way when the earlier discs come to rest.
-  safe_start = @due - time_for(cue.most, wall)
-  if max(at_rest + wall.pulse + time_for(frame.most, wall), @held_until) <= safe_start {
-    (@straight, @is_estimated) = (Plan { start: safe_start, landing: @due }, true)
-    return true
-  }
-
-  var trial = copy driver
-  trial.wait_until(start)
-  _ = send_all(edit trial)
-  afterward = plan_for(@picture, trial, @held_until, @due)
-  if afterward.landing > @straight.landing { return false }
-  (@straight, @is_estimated) = (afterward, false)
-  true
-}
-
-fn plan_for(picture: Bitmap, take driver: Driver, held_until: Duration, due: Duration) -> Plan {
+// The same, for a driver that's aimed at some other picture, which is dropped.
+pub fn plan_for(picture: Bitmap, take driver: Driver, held_until: Duration, due: Duration) -> Plan {
   var trial = driver
   trial.aim(picture)
   plan(trial, held_until, due)
+}
+
+// Returns a copy of the driver that has sent its whole frame, from `start`.
+pub fn after_sending(driver: Driver, start: Duration) -> Driver {
+  var trial = copy driver
+  trial.wait_until(start)
+  _ = send_all(edit trial)
+  trial
 }
 
 // How a frame went, with each volley fired as soon as it could be.

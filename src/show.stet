@@ -6,9 +6,11 @@
 //
 // A cue is a marked frame whose pulses go early, so that it lands when it's due. An ordinary frame
 // before it is sent whole if that leaves the cue no later, and otherwise not at all.
+import ./approach { Approach }
 import ./bitmap { Bitmap }
 import ./driver { Driver }
-import ./rehearsal { Approach, Pause }
+import ./estimate
+import ./rehearsal { Pause }
 import ./rules
 import ./volley { Pulse, Volley }
 import ./wall { Wall }
@@ -64,15 +66,7 @@ pub fn Show.longest(self) -> Duration {
   // Once every frame is due, there's at most the one that's begun, the marked ones and the last.
   frames_left = @is_marked.count(is_marked => is_marked) + 2
   hold = max(@hold, @cues.filter_map(cue => cue.hold).max() else @hold)
-  @due(@frame_count()) + frames_left * (@longest_frame() + hold)
-}
-
-// Returns the most that any frame can take from when it begins until it lands.
-fn Show.longest_frame(self) -> Duration {
-  // A volley either draws all the power, or takes a dot from every panel that has one ready.
-  areas = @wall.panels.map(panel => panel.width * panel.height)
-  volleys = areas.sum() / (@wall.limit / @wall.coil) + (areas.max() else panic("a wall has panels"))
-  (volleys + 1) * @wall.pulse + 2 * @wall.turn
+  @due(@frame_count()) + frames_left * (estimate.longest_frame(@wall) + hold)
 }
 
 // An ordinary frame gives way at its cutoff, which is when a marked one is due, unless that's a
@@ -247,9 +241,8 @@ fn Player.fits_before_cue<E>(
   start: Duration,
   load: fn(Size, edit Bitmap) fails E,
 ) -> Bool {
-  // Far from the cue, there's time for any two pictures, and nothing needs rehearsing.
   due = @show.due(@next_mark)
-  if max(start, @held_until) + 2 * @show.longest_frame() <= due { return true }
+  if approach.is_far(@show.wall, start, @held_until, due) { return true }
 
   if @approach is none {
     var picture = Bitmap.dark(@picture.width, @picture.height)
@@ -257,8 +250,8 @@ fn Player.fits_before_cue<E>(
     @approach = Approach(@driver, picture, @held_until, due)
   }
 
-  edit approach = @approach else panic("it was just made")
-  approach.admit(@driver, @show.wall, start)
+  edit near = @approach else panic("it was just made")
+  near.admit(@driver, @show.wall, start)
 }
 
 // Returns when the frame that the driver is aimed at can begin, from `time` on. One that changes
