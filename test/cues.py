@@ -1,11 +1,13 @@
 #!/usr/bin/env python3
-"""Times long shows with cues on large, slow walls."""
+"""Plays cues on large walls, and times long shows with cues on slow ones."""
 import itertools
 import os
 import pathlib
 import random
 import subprocess
 import zlib
+
+import noise
 
 DARK, BRIGHT = b"\xff", b"\0"
 
@@ -39,6 +41,15 @@ def play(size, panels, limit, frames, sheet):
     return zlib.crc32(pathlib.Path("out").read_bytes()), usage.ru_utime
 
 
+# The frames before the first cue are rehearsed, and the second is as late as a cue can be.
+noise.write_frames()
+pathlib.Path("cues").write_text(f"4 at 1s\n{noise.FRAMES} at 24h hold 1h\n")
+for panels in [noise.SMALL_PANELS, noise.ONE_PANEL]:
+    noise.write_wall(panels, pulse="10us")
+    command = [os.environ["PROGRAM"], "wall", "noise.pbm", "--cues", "cues"]
+    report = subprocess.check_output(command, text=True, timeout=120)
+    assert " in 90000s: " in report and report.count("(cue): on time, first pulse") == 2, report
+
 # The checksums come from rehearsing the cue in full after every frame that's near it.
 slow = []
 for size, panels, limit, count, sheet, expected in [
@@ -56,7 +67,7 @@ assert not slow, slow
 # A cue is planned as quickly if it's hopeless, just late or on time, whatever comes before it.
 random.seed(1)
 AREA = 448 * 256 // 8
-noise = [random.randbytes(AREA) for _ in range(7)]
+speckles = [random.randbytes(AREA) for _ in range(7)]
 WALLS = [
     ("448x256 dots 1", "400A"),
     ("448x256 dots 2", "500mA"),
@@ -65,13 +76,13 @@ WALLS = [
 ]
 SCENES = {
     "dot": lambda count: moving_dot(DARK * AREA, count),
-    "dot on twos": lambda count: (dot for dot in moving_dot(noise[0], count) for _ in range(2)),
-    "noise": lambda count: itertools.cycle(noise[1:]),
+    "dot on twos": lambda count: (dot for dot in moving_dot(speckles[0], count) for _ in range(2)),
+    "noise": lambda count: itertools.cycle(speckles[1:]),
     "wipe": lambda count: ((BRIGHT * (AREA * i // count)).ljust(AREA, DARK) for i in range(count)),
 }
 for wall, scene, time in itertools.product(WALLS, SCENES, [20, 55, 110, 150]):
     count = 30 * time
-    cue = random.choice([BRIGHT * AREA, noise[1]])
+    cue = random.choice([BRIGHT * AREA, speckles[1]])
     frames = itertools.chain(itertools.islice(SCENES[scene](count), count - 1), [cue])
     _, seconds = play((448, 256), *wall, frames, f"{count} at {time}s")
     assert seconds < 5, (wall, scene, time, seconds)

@@ -1,5 +1,5 @@
 #!/usr/bin/env python3
-"""Gives the built program every pair of paths as outputs, and looks at what becomes of each file."""
+"""Checks that no output replaces a file that has to be kept, through real links and streams."""
 import itertools
 import os
 import pathlib
@@ -67,6 +67,7 @@ def expected(outputs):
     return 0, files
 
 
+# Every pair of paths is given as outputs, to see what becomes of each file.
 wrong = []
 for options in itertools.combinations(OPTIONS, 2):
     for paths in [*itertools.permutations([*PATHS, *UNWRITABLE], 2), *zip(PATHS, PATHS)]:
@@ -74,6 +75,17 @@ for options in itertools.combinations(OPTIONS, 2):
         if play(outputs) != expected(outputs):
             wrong.append(outputs)
 assert not wrong, f"{len(wrong)} runs went wrong, such as {wrong[0]}"
+
+# A refusal says what would have been lost.
+for args, message in [
+    ("frames --gif alias/frames", "writing alias/frames would replace frames"),
+    ("- --gif frames < frames", "writing frames would replace standard input"),
+    ("frames --pulses out > out", "writing out would replace the report"),
+]:
+    set_up()
+    run = subprocess.run(f'"$PROGRAM" wall {args}', shell=True, cwd="scene", capture_output=True)
+    assert (run.returncode, run.stderr.decode()) == (2, f"flipdot: {message}\n"), args
+    assert pathlib.Path("scene/frames").read_bytes() == INPUTS["frames"], args
 
 # Standard input is in no danger if it isn't a file, even when an output goes to the same place.
 ours, theirs = socket.socketpair()
