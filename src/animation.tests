@@ -1,7 +1,7 @@
 import ./gif_reader
-import ./referee {
-  Fired, Staged, WallKind, is_bright, is_on, random_cued_show, random_show, row_show,
-}
+import ./referee { Fired, is_bright, is_on }
+import ./samples { WallKind, random_cued_show, random_show, row_show }
+import ./stage { Staged }
 import ./studio { Output }
 
 fn filmed(staged: Staged, dot_size: Size, rate: PictureRate = 50) -> List<gif_reader.Picture> {

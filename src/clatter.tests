@@ -1,6 +1,8 @@
 import ./bitmap { Bitmap }
-import ./referee { Staged, random_cued_show, random_show, row_show }
+import ./referee
+import ./samples { random_cued_show, random_show, row_show }
 import ./show { Player, Show }
+import ./stage { Staged }
 
 fn recorded(staged: Staged) -> List<u8> { staged.file([:wav]) }
 

@@ -1,4 +1,5 @@
-import ./referee { random_show, row_show }
+import ./referee
+import ./samples { random_show, row_show }
 
 type Few = Int where 1 <= it <= 20
 

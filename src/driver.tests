@@ -1,6 +1,7 @@
 import random { Rng }
 import ./plain_driver { PlainDriver }
-import ./referee { Referee, WallKind, random_picture, random_wall, random_wall_of }
+import ./referee { Referee }
+import ./samples { WallKind, random_picture, random_wall, random_wall_of }
 
 // Each coil draws 1A for 1ms, and each disc turns for 50ms.
 fn wall_of(panels: Str, amps: Int, width: Size, height: Size) -> Wall {

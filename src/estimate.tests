@@ -1,6 +1,6 @@
 import random
 import ./driver { Driver }
-import ./referee { WallKind, random_picture, random_wall_of }
+import ./samples { WallKind, random_picture, random_wall_of }
 import ./volley { Pulse }
 
 fn estimate_for(panels: Str, amps: Int, changes: [Int]) -> Estimate {

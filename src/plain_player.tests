@@ -2,8 +2,8 @@
 // to the next, and tries every frame, however far it is from a cue.
 import ./bitmap { Bitmap }
 import ./plain_driver { PlainDriver }
-import ./referee { Staged }
 import ./show { Cue, Show }
+import ./stage { Staged }
 
 // Returns when each frame is due, and then when the last one's time is up.
 pub fn due_times(show: Show) -> List<Duration> {

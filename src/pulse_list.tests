@@ -1,6 +1,6 @@
 import ./bitmap { Bitmap }
-import ./referee { Staged }
 import ./show { Show }
+import ./stage { Staged }
 import ./wall { Wall }
 
 test "lines are numbered within their panel, past its first word too" {

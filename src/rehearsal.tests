@@ -1,4 +1,4 @@
-import ./referee { row_show }
+import ./samples { row_show }
 import ./wall { Wall }
 
 // Sends all but the last frame of the drawing without a break, and aims at that one. A pulse lasts

@@ -1,4 +1,5 @@
-import ./referee { Staged, row_show }
+import ./samples { row_show }
+import ./stage { Staged }
 
 fn report_of(staged: Staged) -> Text { text(staged.show, staged.summary()) }
 

@@ -1,5 +1,7 @@
 import ./plain_player
-import ./referee { Referee, Staged, WallKind, random_cued_show, random_show, row_show }
+import ./referee { Referee }
+import ./samples { WallKind, random_cued_show, random_show, row_show }
+import ./stage { Staged }
 import ./wall { Wiring }
 
 fn outcomes(show: Staged) -> List<Outcome> { show.summary().outcomes }
@@ -231,7 +233,7 @@ test "it sends the frames that the plain player does, and at the same times" (
 }
 
 test "it does so too in a long run of small changes up to a cue" (seed: u64) {
-  staged = referee.random_run_up(seed)
+  staged = samples.random_run_up(seed)
   expect outcomes(staged).map(time_done) == plain_player.times_done(staged)
 }
 
