@@ -1,7 +1,7 @@
 import ./gif_reader
 import ./referee { Fired, is_bright, is_on }
 import ./samples { WallKind, random_cued_show, random_show, row_show }
-import ./stage { Staged }
+import ./stage { Performance, PlayedVolley, Staged }
 import ./studio { Output }
 
 fn filmed(staged: Staged, dot_size: Size, rate: PictureRate = 50) -> List<gif_reader.Picture> {
@@ -36,9 +36,9 @@ test "every picture shows each disc where its latest pulse has turned it" (
   size = if show.wall.width * show.wall.height * wanted < 800 { wanted } else { 1 }
   looks = looks_at(size)
   var pulses = Deque<Fired>(), latest = Map<(Int, Int), Fired>(), time = 0s
-  (volleys, summary) = staged.play()
-  for (_, volley) in volleys {
-    for pulse in volley { pulses.push_back(pulse) }
+  Performance { volleys, summary } = staged.play()
+  for volley in volleys {
+    for pulse in volley.pulses { pulses.push_back(pulse) }
   }
 
   for picture in filmed(staged, size) {
@@ -135,23 +135,23 @@ fn screenings(pictures: [gif_reader.Picture]) -> List<Int> {
 
 // Returns the times of the full GIF's pictures that show a frame at rest, going by the pulses.
 fn times_at_rest(
-  volleys: [(Int, List<Fired>)],
+  volleys: [PlayedVolley],
   frame: Int,
   turn: Duration,
   length: Duration,
 ) -> List<Duration> {
   List.filled_by(length.round_up(20ms) / 20ms, index => index * 20ms).filter(time => {
-    volleys.all(((index, pulses)) => if index <= frame {
-      pulses[0].start + turn <= time
+    volleys.all(volley => if volley.frame <= frame {
+      volley.start + turn <= time
     } else {
-      time <= pulses[0].start
+      time <= volley.start
     })
   })
 }
 
 // Returns the times of the pictures that marked frames need, besides one every 1/N of a second.
 fn extra_times(staged: Staged, rate: Int) -> List<Duration> {
-  (volleys, summary) = staged.play()
+  Performance { volleys, summary } = staged.play()
   var extras = List<Duration>()
   for frame, is_marked in staged.show.is_marked {
     if not is_marked and frame < staged.frames.size - 1 { continue }

@@ -2,7 +2,7 @@ import ./bitmap { Bitmap }
 import ./referee
 import ./samples { random_cued_show, random_show, row_show }
 import ./show { Player, Show }
-import ./stage { Staged }
+import ./stage { Performance, Staged }
 
 fn recorded(staged: Staged) -> List<u8> { staged.file([:wav]) }
 
@@ -50,8 +50,8 @@ test "a click comes from its side of the wall" {
 
 test "there's sound at every landing, none long after one, and no clipping" (seed: u64) {
   staged = if each(false, true) { random_cued_show(seed) } else { random_show(seed) }
-  (volleys, summary) = staged.play()
-  landings = volleys.map(volley => volley.1[0].start + staged.show.wall.turn)
+  Performance { volleys, summary } = staged.play()
+  landings = volleys.map(volley => volley.start + staged.show.wall.turn)
   file = recorded(staged)
   expect file.size == 44 + 4 * (summary.length.micros() * 441 / 10_000)
   expect Int(file.load_le32(40)) == file.size - 44
@@ -70,14 +70,14 @@ test "a WAV file's size has to fit in 32 bits" { expect fits(24_347s) and not fi
 
 // The sound as it's most simply made: every tap of the show, and then every sample.
 fn plain_sound(staged: Staged) -> List<u8> {
-  (volleys, summary) = staged.play()
+  Performance { volleys, summary } = staged.play()
   microphone = Microphone(staged.show.wall, summary)
   spread = Int(microphone.spread)
   var taps = Map<Int, Lanes>(), checks = Set<Int>()
-  for (_, volley) in volleys {
-    landing = sample_at(volley[0].start + microphone.turn)
+  for volley in volleys {
+    landing = sample_at(volley.start + microphone.turn)
     checks.add(landing - spread)
-    for pulse in volley {
+    for pulse in volley.pulses {
       for (x, y) in referee.crossings(pulse) {
         voice = voice_of(u64(x + ((2 * y + Int(pulse.lines.face) + 1) << 32)))
         early = Int(voice & 0xffff) * (spread + 1) / 0x10000

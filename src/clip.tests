@@ -1,5 +1,6 @@
 import ./referee
 import ./samples { random_show, row_show }
+import ./stage { Performance }
 
 type Few = Int where 1 <= it <= 20
 
@@ -10,7 +11,7 @@ test "clips follow each other, and each has the volleys of its time" (
   sizes: (Few, Few, Few, Few),
 ) {
   staged = random_show(seed)
-  (volleys, summary) = staged.play()
+  Performance { volleys, summary } = staged.play()
   step = sizes.0 * 7ms
   cuts = Cuts {
     lookback: (sizes.1 - 1) * 700us,
@@ -24,14 +25,14 @@ test "clips follow each other, and each has the volleys of its time" (
   for clip in staged.clips(cuts) {
     expect clip.from == time and time < clip.to <= time + cuts.longest
     expect clip.to == clip.to.round_up(step) or clip.to == summary.length
-    is_over = volleys.all(volley => volley.1[0].start < clip.to)
+    is_over = volleys.all(volley => volley.start < clip.to)
     expect clip.length == if is_over { summary.length } else { none }
 
-    seen = volleys.filter(volley => time - cuts.lookback <= volley.1[0].start < clip.to)
-    expect clip.frames == seen.filter(volley => volley.1[0].start >= time).map(volley => volley.0)
+    seen = volleys.filter(volley => time - cuts.lookback <= volley.start < clip.to)
+    expect clip.frames == seen.filter(volley => volley.start >= time).map(volley => volley.frame)
     expect clip.volleys.size == seen.size
     for index, volley in clip.volleys {
-      expect referee.fired(staged.show.wall, volley.start, volley.pulses) == seen[index].1
+      expect referee.fired(staged.show.wall, volley.start, volley.pulses) == seen[index].pulses
     }
 
     starts = clip.volleys.map(volley => volley.start)

@@ -1,7 +1,7 @@
 import ./plain_player
 import ./referee { Referee }
 import ./samples { WallKind, random_cued_show, random_show, row_show }
-import ./stage { Staged }
+import ./stage { Performance, Staged }
 import ./wall { Wiring }
 
 fn outcomes(show: Staged) -> List<Outcome> { show.summary().outcomes }
@@ -80,8 +80,8 @@ test "a cue makes the pause that was planned" {
   var staged = row_show("### .## ..# ##.", 10ms, 50ms)
   staged.show.wall.panels[0].wiring = Wiring { dots: 3, rows: 1, columns: 3 }
   (staged.show.wall.limit, staged.show.rate) = (3, 25_000)
-  (volleys, summary) = staged.cued("4 at 185ms").play()
-  expect volleys.filter(volley => volley.0 == 3).map(volley => volley.1[0].start)
+  Performance { volleys, summary } = staged.cued("4 at 185ms").play()
+  expect volleys.filter(volley => volley.frame == 3).map(volley => volley.start)
     == [90ms, 100ms, 135ms]
   expect timings(summary)[3] == :landed(185ms, 90ms)
 }
@@ -145,8 +145,8 @@ test "the longest that a show can be allows for its cues' times and holds" {
 
 fn expect_rules_kept(staged: Staged) {
   show = staged.show
-  (volleys, summary) = staged.play()
-  expect volleys.is_sorted_by(volley => volley.0)
+  Performance { volleys, summary } = staged.play()
+  expect volleys.is_sorted_by(volley => volley.frame)
   expect summary.outcomes.size == staged.frames.size
 
   var judge = Referee(show.wall, show.start), flips = 0, pulses = 0, peak = 0
@@ -154,11 +154,11 @@ fn expect_rules_kept(staged: Staged) {
   due = plain_player.due_times(show)
   for index, frame in staged.frames {
     cue = show.cues.first_where(cue => cue.frame == index)
-    own = volleys.filter(volley => volley.0 == index).map(volley => volley.1)
-    starts = own.map(volley => volley[0].start)
+    own = volleys.filter(volley => volley.frame == index)
+    starts = own.map(volley => volley.start)
     earliest = max(max(sent_at, busy_until), held_until)
     for volley in own {
-      for pulse in volley {
+      for pulse in volley.pulses {
         expect (cue is not none or pulse.start >= due[index]) and pulse.start >= held_until
         judge.receive(pulse, frame)
         busy_until = pulse.start + show.wall.pulse

@@ -18,17 +18,23 @@ pub fn Staged.cued(self, sheet: Str) -> Staged {
 
 pub fn Staged.load(self, index: Size, edit picture: Bitmap) { picture = copy @frames[index] }
 
-// Returns each volley with the index of its frame, and the show's summary.
-pub fn Staged.play(self) -> (List<(Int, List<Fired>)>, Summary) {
-  var player = Player(@show), volleys = List<(Int, List<Fired>)>()
+// All that the wall did in one playing of a show.
+pub data Performance { volleys: List<PlayedVolley>, summary: Summary }
+
+// `frame` is the index of the frame that the volley was for.
+pub data PlayedVolley { frame: Size, start: Duration, pulses: List<Fired> }
+
+pub fn Staged.play(self) -> Performance {
+  var player = Player(@show), volleys = List<PlayedVolley>()
   while player.advance((index, edit picture) => @load(index, edit picture)) is some(volley) {
-    volleys.push((player.frame(), fired(@show.wall, volley.start, volley.pulses)))
+    pulses = fired(@show.wall, volley.start, volley.pulses)
+    volleys.push(PlayedVolley { frame: player.frame(), start: volley.start, pulses })
   }
 
-  (volleys, player.summary)
+  Performance { volleys, summary: player.summary }
 }
 
-pub fn Staged.summary(self) -> Summary { @play().1 }
+pub fn Staged.summary(self) -> Summary { @play().summary }
 
 pub fn Staged.clips(self, cuts: Cuts) -> List<Clip> {
   var cutter = Cutter(@show, cuts), clips = List<Clip>()
