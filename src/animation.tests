@@ -1,6 +1,6 @@
 import ./gif_reader
 import ./referee { Fired, is_bright, is_on }
-import ./samples { WallKind, random_cued_show, random_show, row_show }
+import ./samples { WallKind, each_random_show, random_cued_show, row_show }
 import ./stage { Performance, PlayedVolley, Staged }
 import ./studio { Output }
 
@@ -31,7 +31,7 @@ test "every picture shows each disc where its latest pulse has turned it" (
   seed: u64,
   wanted: DotSize,
 ) {
-  staged = if each(false, true) { random_cued_show(seed) } else { random_show(seed) }
+  staged = each_random_show(seed)
   show = staged.show
   size = if show.wall.width * show.wall.height * wanted < 800 { wanted } else { 1 }
   looks = looks_at(size)
@@ -63,12 +63,7 @@ test "every picture shows each disc where its latest pulse has turned it" (
 }
 
 fn expect_marked_frames_filmed(seed: u64, kind: WallKind, rate: PictureRate = 50) {
-  var staged = if each(false, true) {
-    random_cued_show(seed, kind)
-  } else {
-    random_show(seed, kind)
-  }
-
+  var staged = each_random_show(seed, kind)
   staged.show.hold = picture_time
   show = staged.show
   pictures = filmed(staged, 1, rate)
@@ -89,7 +84,7 @@ test "the marked frames are in the GIF in order, and it ends on the last" (seed:
   expect_marked_frames_filmed(seed, :small)
 }
 
-test "so are they on large panels, and on panels that are batched" {
+test "the marked frames are in the GIF on large panels, and on panels that are batched" {
   expect_marked_frames_filmed(u64(each(0..3)), each(WallKind.large, :batched))
 }
 
@@ -163,7 +158,7 @@ fn extra_times(staged: Staged, rate: Int) -> List<Duration> {
 }
 
 test "a lighter GIF shows what the full one does every 1/N of a second, for as long" (seed: u64) {
-  staged = if each(false, true) { random_cued_show(seed) } else { random_show(seed) }
+  staged = each_random_show(seed)
   full = filmed(staged, 1)
   in_full = screenings(full)
   for rate in lighter_rates {
@@ -188,11 +183,11 @@ test "a lighter GIF's last picture may be a short one" {
   expect delays(staged, 10) == [10, 10, 10, 10, 6]
 }
 
-test "a lighter GIF has the marked frames in order too, and ends on the last" (seed: u64) {
+test "a lighter GIF has the marked frames in order, and ends on the last" (seed: u64) {
   expect_marked_frames_filmed(seed, :small, lighter_rates[seed % 5])
 }
 
-test "so does it on large panels, and on panels that are batched" {
+test "a lighter GIF has the marked frames on large panels, and on panels that are batched" {
   expect_marked_frames_filmed(3, each(WallKind.large, :batched), 2)
 }
 

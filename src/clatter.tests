@@ -1,6 +1,6 @@
 import ./bitmap { Bitmap }
 import ./referee
-import ./samples { random_cued_show, random_show, row_show }
+import ./samples { each_random_show, random_show, row_show }
 import ./show { Player, Show }
 import ./stage { Performance, Staged }
 
@@ -49,7 +49,7 @@ test "a click comes from its side of the wall" {
 }
 
 test "there's sound at every landing, none long after one, and no clipping" (seed: u64) {
-  staged = if each(false, true) { random_cued_show(seed) } else { random_show(seed) }
+  staged = each_random_show(seed)
   Performance { volleys, summary } = staged.play()
   landings = volleys.map(volley => volley.start + staged.show.wall.turn)
   file = recorded(staged)
@@ -121,7 +121,7 @@ test "the sound is the plain version's, to the bit" (seed: u64) {
   expect recorded(staged) == plain_sound(staged)
 }
 
-test "it's the same when more discs land together than are tapped at a time" {
+test "the sound is the plain version's when more discs land together than are tapped at a time" {
   var lit = Bitmap.dark(70, 20)
   for y in 0..20 {
     for x in 0..70 { lit.light(x, y, 1) }

@@ -50,7 +50,7 @@ test problem_of {
   "4 at 2s hold 1h"         => none
 }
 
-test "the first cue has to be later than the frame before it, too" {
+test "the first cue has to be later than the frame before it" {
   expect cues_of("2 at 0s") fails Error { line: 1, problem: :too_early(1, 0s) }
   expect cues_of("5 at 300ms") fails Error { line: 1, problem: :too_early(4, 300ms) }
 }

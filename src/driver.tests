@@ -130,13 +130,13 @@ fn expect_plain_pulses(wall: Wall, edit rng: Rng) {
   }
 }
 
-test "it fires the very pulses that the plain driver does" (seed: u64, kind: WallKind) {
+test "the driver fires the very pulses that the plain one does" (seed: u64, kind: WallKind) {
   var rng = random.new(seed)
   wall = random_wall_of(kind, edit rng)
   expect_plain_pulses(wall, edit rng)
 }
 
-test "it does so too when a volley takes several batches, and the supply runs out in one" {
+test "the driver agrees with the plain one when the supply runs out in one of several batches" {
   var rng = random.new(1)
   amps = each(511, 512, 513, 531, 2000)
   expect_plain_pulses(wall_of("panel 3x1 repeat 30x10 dots 2", amps, 90, 10), edit rng)

@@ -145,7 +145,8 @@ test "a bad option is refused" with scenarios {
   })
 }
 
-test "any other option but --mark has the last value that it's given" with scenarios {
+test "a repeated option other than --mark or --cues has the last value that it's given"
+    with scenarios {
   with_tool(() => {
     last = "--fps 5 --hold 1s --from blink.pbm --dot 2 --gif-fps 5 --gif g --wav w --pulses p"
     earlier = "--fps 1 --hold 2s --from lost --dot 3 --gif-fps 1 --gif x --wav x --pulses x"
@@ -497,7 +498,7 @@ test "without a GIF, a good --gif-fps does nothing" with scenarios {
   })
 }
 
-test "any other --gif-fps is refused, before anything is written" with scenarios {
+test "a --gif-fps that isn't offered is refused, before anything is written" with scenarios {
   with_tool(() => {
     for rate in ["30", "0", "4", "20", "100", "-5", "2.5", "ten", "99999999999999999999"] {
       for gif in ["--gif out.gif ", ""] {
@@ -559,7 +560,7 @@ test "the outputs before one that can't be written are saved, and those after ar
   })
 }
 
-test "they're saved too if its path can't even be looked up" with scenarios {
+test "the outputs before one whose path can't even be looked up are saved" with scenarios {
   with_tool(() => {
     expect run_command("wall blink.pbm --gif out.gif --wav wall/out.wav")
       == CommandResult { exit_code: 3, stderr: "flipdot: wall/out.wav: it isn't a folder\n" }

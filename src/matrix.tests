@@ -108,7 +108,7 @@ test "grouping never takes more pulses than a row at a time" (words: SmallRows, 
   expect pulses_for(rows, Wiring { ..strong, dots }).size <= row_by_row
 }
 
-test "it chooses what the plain version does, on a matrix of any size" (seed: u64) {
+test "the pulse that's chosen is the plain version's, on a matrix of any size" (seed: u64) {
   var rng = random.new(seed)
   pattern = u64(rng.below(1 << 32)) << rng.below(33)
   rows = List.filled_by(1 + rng.below(64), _ => {

@@ -2,7 +2,7 @@ type Work = Int where 0 <= it < 64
 type Few = Int where 0 <= it <= 4
 type Step = push(Work) | pop | pop_into(Few) | reset
 
-test "with little work, it agrees with a plain list" (steps: List<Step>) {
+test "with little work, the queue agrees with a plain list" (steps: List<Step>) {
   var queue = Queue(steps.size), model = List<(Int, Int)>()
   for panel, step in steps {
     match step {
@@ -35,7 +35,7 @@ test "with little work, it agrees with a plain list" (steps: List<Step>) {
   }
 }
 
-test "with more work, panels that are close take turns" {
+test "with much work, panels that are close take turns in the queue" {
   var queue = Queue(4)
   queue.reset(1023)
   for panel, work in [1, 1008, 1023, 1007] { queue.push_all([u32(panel)], _ => work) }

@@ -16,7 +16,7 @@ fn driver_for(drawing: Str, dots: Int = 1) -> Driver {
   driver
 }
 
-test "from rest, the pulses start just early enough" {
+test "from rest, a cue's pulses start just early enough" {
   expect plan(driver_for("###"), 0s, 1s) == Plan { start: 930ms, landing: 1s }
   expect plan(driver_for("###"), 930ms, 1s) == Plan { start: 930ms, landing: 1s }
 }
@@ -32,18 +32,18 @@ test "a cue with no pulses waits for the wall to come to rest, but not for a hol
   expect plan(driver_for("## ##"), 0s, 30ms).landing == 60ms
 }
 
-test "discs that are turning don't make it start sooner, if they needn't" {
+test "discs that are turning don't make a cue start sooner, if they needn't" {
   expect plan(driver_for("#. .#"), 0s, 105ms) == Plan { start: 45ms, landing: 105ms }
 }
 
-test "if they split up a pulse, it starts at once, and its last volley waits" {
+test "if turning discs split up a pulse, a cue starts at once, and its last volley waits" {
   // From rest, the first two dots would share a pulse, and the cue would take 60ms. But they turn
   // until 100ms and 110ms, so a start at 105ms would need a pulse for each, and land at 175ms.
   expect plan(driver_for("### .## ..# ##.", dots: 3), 0s, 165ms)
     == Plan { start: 70ms, landing: 165ms, pause: Pause { from: 110ms, to: 115ms } }
 }
 
-test "a pulse that outlasts the turn has to end too" {
+test "a cue doesn't land until a pulse that outlasts the turn has ended" {
   staged = row_show("##", 80ms, 1ms)
   var driver = Driver(staged.show.wall, staged.show.start)
   driver.aim(staged.frames[0])

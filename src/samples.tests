@@ -136,6 +136,11 @@ pub fn random_cued_show(seed: u64, kind: WallKind = :small) -> Staged {
   Staged { show: show.with_cues(cues), frames }
 }
 
+// The test that calls this is run twice: on the show without cues, and with them.
+pub fn each_random_show(seed: u64, kind: WallKind = :small) -> Staged {
+  if each(false, true) { random_cued_show(seed, kind) } else { random_show(seed, kind) }
+}
+
 // Most frames change a few dots or none, and they run right up to a cue, so that many of them only
 // just fit or only just don't.
 pub fn random_run_up(seed: u64) -> Staged {

@@ -1,6 +1,6 @@
 import ./plain_player
 import ./referee { Referee }
-import ./samples { WallKind, random_cued_show, random_show, row_show }
+import ./samples { WallKind, each_random_show, random_cued_show, random_show, row_show }
 import ./stage { Performance, Staged }
 import ./wall { Wiring }
 
@@ -103,7 +103,7 @@ test "a frame fits if there's just time for it, and for its discs to turn back" 
   expect quickly_timed("#. .#", "2 at 99999us") == [:skipped, :landed(99_999us, 49_999us)]
 }
 
-test "that includes the time that it waits for an earlier frame's disc" {
+test "a frame fits before a cue only if there's time to wait for an earlier frame's disc" {
   expect quickly_timed("# . #", "3 at 150ms") == [:sent(10ms), :sent(60ms), :landed(150ms, 100ms)]
   expect quickly_timed("# . #", "3 at 149ms") == [:sent(10ms), :skipped, :landed(149ms, none)]
 }
@@ -205,15 +205,15 @@ fn expect_rules_kept(staged: Staged) {
   expect summary.peak_dots * show.wall.coil == peak
 }
 
-test "any show keeps the rules" (seed: u64) { expect_rules_kept(random_show(seed)) }
+test "a show without cues keeps the rules" (seed: u64) { expect_rules_kept(random_show(seed)) }
 
-test "so does one on large panels, or on panels that are batched" {
+test "a show without cues keeps the rules on large panels, and on panels that are batched" {
   expect_rules_kept(random_show(u64(each(0..6)), each(WallKind.large, :batched)))
 }
 
-test "so does one with cues" (seed: u64) { expect_rules_kept(random_cued_show(seed)) }
+test "a show with cues keeps the rules" (seed: u64) { expect_rules_kept(random_cued_show(seed)) }
 
-test "so does one with cues, on large panels or on panels that are batched" {
+test "a show with cues keeps the rules on large panels, and on panels that are batched" {
   expect_rules_kept(random_cued_show(u64(each(0..4)), each(WallKind.large, :batched)))
 }
 
@@ -224,15 +224,12 @@ fn time_done(outcome: Outcome) -> Duration? {
   }
 }
 
-test "it sends the frames that the plain player does, and at the same times" (
-  seed: u64,
-  has_cues: Bool,
-) {
-  staged = if has_cues { random_cued_show(seed) } else { random_show(seed) }
+test "the player sends the frames that the plain one does, at the same times" (seed: u64) {
+  staged = each_random_show(seed)
   expect outcomes(staged).map(time_done) == plain_player.times_done(staged)
 }
 
-test "it does so too in a long run of small changes up to a cue" (seed: u64) {
+test "the player agrees with the plain one in a long run of small changes up to a cue" (seed: u64) {
   staged = samples.random_run_up(seed)
   expect outcomes(staged).map(time_done) == plain_player.times_done(staged)
 }
@@ -265,7 +262,7 @@ test "the longest that a show can be allows for a frame that's begun, and then t
   expect staged.summary().length == 16_050ms and staged.show.longest() >= 16_050ms
 }
 
-test "it allows for both of those to wait for a disc, which then has to come to rest" {
+test "the longest that a show can be allows for each frame to wait for a disc, and come to rest" {
   staged = row_show("# . #", 1ms, 1h)
   expect staged.summary().length == 3h + 50ms and staged.show.longest() >= 3h + 50ms
 }
