@@ -27,9 +27,10 @@ pub fn Production.new(show: Show, take frames: Reel, format: Format) -> Producti
   Production { show, frames, format }
 }
 
-pub fn Production.whole_summary(edit self) -> Summary { @rehearse_until(_ => false) }
+pub fn Production.whole_summary(edit self) -> Summary { @play_until(_ => false) }
 
-fn Production.rehearse_until(edit self, is_enough: fn(Summary) -> Bool) -> Summary {
+// Plays the show for its summary alone, and may stop early.
+fn Production.play_until(edit self, is_enough: fn(Summary) -> Bool) -> Summary {
   if @summary is some(summary) { return summary }
   var player = Player(@show), cursor = Cursor()
   while player.advance((index, edit picture) => load(@frames, edit cursor, index, edit picture))
@@ -64,13 +65,13 @@ fn Production.try_saving_together(edit self, targets: [Target]) -> Bool {
   true
 }
 
-// These two move from core to core.
-type Source { cutter: Cutter, cursor: Cursor = Cursor() }
+// A show that's being played, and what takes its clips. These two move from core to core.
+type Playback { cutter: Cutter, cursor: Cursor = Cursor() }
 type Sink { editor: Editor, files: List<OpenFile> }
 
 type OpenFile { output: Output, writer: Writer }
 
-fn Source.next(edit self, frames: Reel) -> Clip? {
+fn Playback.next(edit self, frames: Reel) -> Clip? {
   @cutter.next((index, edit picture) => load(frames, edit @cursor, index, edit picture))
 }
 
@@ -78,19 +79,19 @@ fn Source.next(edit self, frames: Reel) -> Clip? {
 fn Production.save_together(edit self, targets: [Target]) {
   outputs = targets.map(target => target.output)
   wall = @show.wall
-  rehearsal = if outputs.has(:wav) {
-    @rehearse_until(so_far => clatter.is_loudness_known(wall, so_far))
+  sound_check = if outputs.has(:wav) {
+    some(@play_until(so_far => clatter.is_loudness_known(wall, so_far)))
   } else {
-    Summary {}
+    none
   }
 
-  studio = Studio(@show, outputs, @format, rehearsal)
+  studio = Studio(@show, outputs, @format, sound_check)
 
   var opened = List<OpenFile>()
   with_files(targets, edit opened, (edit files) => {
-    editor = studio.begin(@show, 0s, (output, bytes) => writer_of(edit files, output).add(bytes))
-    (sink, source) = cores.fold_stream(
-      Source { cutter: Cutter(@show, studio.cuts) },
+    editor = studio.begin(@show, (output, bytes) => writer_of(edit files, output).add(bytes))
+    (sink, playback) = cores.fold_stream(
+      Playback { cutter: Cutter(@show, studio.cuts) },
       (edit playing) => playing.next(@frames),
       :in_order,
       Sink { editor, files: files.take() },
@@ -104,7 +105,7 @@ fn Production.save_together(edit self, targets: [Target]) {
       },
     )
 
-    summary = source.cutter.summary()
+    summary = playback.cutter.summary()
     (@summary, files) = (summary, take sink.files)
     var ending = take sink.editor
     ending.finish(summary.length, (output, bytes) => writer_of(edit files, output).add(bytes))
@@ -135,14 +136,15 @@ fn writer_of(edit files: [OpenFile], output: Output) -> edit Writer {
 
 // Only this core can write to a stream, so it takes a few clips at a time.
 fn Production.stream(edit self, target: Target) {
-  rehearsal = if target.output is :wav { @whole_summary() } else { Summary {} }
-  studio = Studio(@show, [target.output], @format, rehearsal)
-  var source = Source { cutter: Cutter(@show, studio.cuts) }
+  // A stream's header can't be rewritten, so its sound check plays the whole show.
+  sound_check = if target.output is :wav { some(@whole_summary()) } else { none }
+  studio = Studio(@show, [target.output], @format, sound_check)
+  var playback = Playback { cutter: Cutter(@show, studio.cuts) }
   io.save_or_print(target.path, add => {
-    var editor = studio.begin(@show, rehearsal.length, (_, bytes) => add(bytes))
+    var editor = studio.begin(@show, (_, bytes) => add(bytes))
     loop {
       var clips = List<Clip>()
-      while clips.size < 2 * cores.count() and source.next(@frames) is some(clip) {
+      while clips.size < 2 * cores.count() and playback.next(@frames) is some(clip) {
         clips.push(clip)
       }
 
@@ -152,8 +154,8 @@ fn Production.stream(edit self, target: Target) {
       }
     }
 
-    editor.finish(source.cutter.summary().length, (_, bytes) => add(bytes))
+    editor.finish(playback.cutter.summary().length, (_, bytes) => add(bytes))
   })
 
-  @summary = source.cutter.summary()
+  @summary = playback.cutter.summary()
 }

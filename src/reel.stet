@@ -9,12 +9,13 @@ import ./pbm
 pub type Source = held(List<Bitmap>) | stored(Stored)
 
 // A file of raw pictures that are all one size.
-pub type Stored { origin: Origin, layout: Layout }
+pub type Stored { origin: Origin, contents: Contents }
 
 // A file is closed until it's needed, since a show may have more than can be open at once.
 type Origin = path(Path) | stdin(io.File)
 
-type Layout {
+// What a file held when it was checked.
+type Contents {
   stat: io.Stat,
   width: Size,
   height: Size,
@@ -28,8 +29,8 @@ const longest_wait = 250ms   // After this, what a slow pipe has sent so far is 
 // Checks all of an input, which is standard input if there's no path. It has at least one picture.
 pub fn Source.open(path: Path?) -> Source {
   file = open_if_regular(path) else return :held(read_pictures(io.reader_or_stdin(path)))
-  layout = find_rasters(file) else return :held(read_pictures(file.into_reader()))
-  :stored(Stored { origin: if path is some(name) { :path(name) } else { :stdin(file) }, layout })
+  contents = find_rasters(file) else return :held(read_pictures(file.into_reader()))
+  :stored(Stored { origin: if path is some(name) { :path(name) } else { :stdin(file) }, contents })
 }
 
 // Returns none for a pipe or a device, which can be read only once.
@@ -40,7 +41,7 @@ fn open_if_regular(path: Path?) -> io.File? {
 
 // Returns none unless the whole file is fit to be Stored. Decoding it then finds any mistake, but
 // holds all that comes first, so a picture that isn't PBM is refused here.
-fn find_rasters(file: io.File) -> Layout? {
+fn find_rasters(file: io.File) -> Contents? {
   stat = file.stat()
   var window = [u8(0); longest_header]
   var filled = file.read_at(0, edit window)
@@ -65,7 +66,7 @@ fn find_rasters(file: io.File) -> Layout? {
     rasters.push(end + gap + header.size)
   }
 
-  Layout { stat, width: first.width, height: first.height, rasters }
+  Contents { stat, width: first.width, height: first.height, rasters }
 }
 
 // Decodes the input as it comes, so that only its pictures are kept.
@@ -96,7 +97,7 @@ fn fill_briefly(edit input: io.Reader, wanted: Int) -> Int? {
 pub fn Source.count(self) -> Size {
   match self {
     :held(pictures) => pictures.size
-    :stored(stored) => stored.layout.rasters.size
+    :stored(stored) => stored.contents.rasters.size
   }
 }
 
@@ -104,7 +105,7 @@ pub fn Source.count(self) -> Size {
 pub fn Source.size_of(self, index: Size) -> (Size, Size) {
   match self {
     :held(pictures) => (pictures[index].width, pictures[index].height)
-    :stored(stored) => (stored.layout.width, stored.layout.height)
+    :stored(stored) => (stored.contents.width, stored.contents.height)
   }
 }
 
@@ -143,7 +144,7 @@ pub fn Reel.load(self, edit cursor: Cursor, index: Size, edit picture: Bitmap) {
     :stored(stored) => {
       if stored.origin is :path(path) and cursor.file is none { cursor.file = io.open(path) }
       stored.with_file(cursor, file => picture.load_raster((edit raster) => {
-        if file.read_at(stored.layout.rasters[number], edit raster) < raster.size {
+        if file.read_at(stored.contents.rasters[number], edit raster) < raster.size {
           fail file.error(:changed)
         }
       }))
@@ -156,7 +157,7 @@ pub fn Reel.load(self, edit cursor: Cursor, index: Size, edit picture: Bitmap) {
 fn Reel.check_unchanged(self, cursor: Cursor) {
   :stored(stored) = @sources[cursor.source] else return
   stored.with_file(cursor, file => {
-    if file.stat() != stored.layout.stat { fail file.error(:changed) }
+    if file.stat() != stored.contents.stat { fail file.error(:changed) }
   })
 }
 

@@ -48,10 +48,9 @@ pub fn Staged.clips(self, cuts: Cuts) -> List<Clip> {
 // Returns the first of the outputs, from a playing that makes them all.
 pub fn Staged.file(self, outputs: [Output], format: Format = Format { dot_size: 1 }) -> List<u8> {
   summary = @summary()
-  studio = Studio(@show, outputs, format, summary)
+  studio = Studio(@show, outputs, format, if outputs.has(:wav) { some(summary) } else { none })
   var files = List.filled(3, List<u8>())
-  var editor =
-    studio.begin(@show, summary.length, (output, bytes) => files[Int(output)].extend(bytes))
+  var editor = studio.begin(@show, (output, bytes) => files[Int(output)].extend(bytes))
   for clip in @clips(studio.cuts) {
     editor.add(studio.render(clip), studio, (output, bytes) => files[Int(output)].extend(bytes))
   }

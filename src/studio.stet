@@ -12,6 +12,7 @@ pub type Studio {
   pub readonly cuts: Cuts,
   camera: Camera?,
   microphone: Microphone?,
+  wav_header: List<u8>?,
   lister: Lister?,
 }
 
@@ -20,8 +21,12 @@ pub type Take { pictures: List<Picture>, taps: Taps?, lines: List<u8>? }
 
 pub type Editor { splicer: Splicer?, recorder: Recorder? }
 
-// For a WAV, `rehearsal` comes from playing the show at least until clatter.is_loudness_known.
-pub fn Studio.new(show: Show, outputs: [Output], format: Format, rehearsal: Summary) -> Studio {
+// A WAV needs a sound check, which is the summary of an earlier playing that went on at least until
+// clatter.is_loudness_known. If that stopped early, the WAV's header has to be rewritten with the
+// show's length.
+pub fn Studio.new(show: Show, outputs: [Output], format: Format, sound_check: Summary?) -> Studio {
+  require outputs.has(:wav) == (sound_check is not none)
+
   (has_gif, has_wav) = (outputs.has(:gif), outputs.has(:wav))
   Studio {
     // The earlier of these look further back, so they suit the later ones too.
@@ -33,19 +38,14 @@ pub fn Studio.new(show: Show, outputs: [Output], format: Format, rehearsal: Summ
       pulse_list.cuts
     },
     camera: if has_gif { Camera(show.wall, format) } else { none },
-    microphone: if has_wav { Microphone(show.wall, rehearsal) } else { none },
+    microphone: sound_check.map(summary => Microphone(show.wall, summary)),
+    wav_header: sound_check.map(summary => clatter.header(summary.length)),
     lister: if outputs.has(:pulses) { Lister(show.wall) } else { none },
   }
 }
 
-// `length` goes in the WAV's header.
-pub fn Studio.begin<E>(
-  self,
-  show: Show,
-  length: Duration,
-  add: fn(Output, [u8]) fails E,
-) -> Editor {
-  if @microphone is not none { add(:wav, clatter.header(length)) }
+pub fn Studio.begin<E>(self, show: Show, add: fn(Output, [u8]) fails E) -> Editor {
+  if @wav_header is some(header) { add(:wav, header) }
   if @lister is not none { add(:pulses, pulse_list.header) }
   Editor {
     splicer: @camera.map(camera => Splicer.begin(show, camera, bytes => add(:gif, bytes))),
