@@ -97,26 +97,26 @@ pub inline fn Batch.pulse(self, index: Size) -> Pulse {
   Pulse { rows: @rows[index], columns: @columns[index], tile: @panels[index], face }
 }
 
-// Sends the `count` pulses that were chosen, adds them to `volley`, and returns their total of
+// Sends the `count` pulses that were chosen, adds them to `pulses`, and returns their total of
 // dots.
 pub inline fn Batch.send(
   self,
   count: Size,
   edit blocks: [Block],
-  edit volley: List<Pulse>,
+  edit pulses: List<Pulse>,
   layout: ProofOnly<Layout>,
   start: ProofOnly<List<Block>>,
 ) -> Int {
   require count <= capacity
   proved require blocks.size == layout.places.size, layout.has_block_panels()
-  proved require are_distinct(@panels[..count]), record.are_sent(volley, start, blocks, layout)
+  proved require are_distinct(@panels[..count]), record.are_sent(pulses, start, blocks, layout)
   proved require every i in 0..count {
     is_harmless(@pulse(i), blocks) and @dot_counts[i] == coils_on(@pulse(i))
   }
 
-  claim record.are_sent(volley, start, blocks, layout)
-  claim @is_added(count, old volley, volley)
-  claim volley.sum(coils_on) == (old volley).sum(coils_on) + result
+  claim record.are_sent(pulses, start, blocks, layout)
+  claim @is_added(count, old pulses, pulses)
+  claim pulses.sum(coils_on) == (old pulses).sum(coils_on) + result
   claim result == @dot_counts[..count].sum(dots => Int(dots))
 
   var total = 0
@@ -129,8 +129,8 @@ pub inline fn Batch.send(
     spec between = blocks
     prove record.matrix_of(pulse.tile, blocks, layout) == (old blocks).chunk(pulse.tile, 1)
     record.send(edit blocks, pulse.tile, one_block, pulse, layout)
-    proof record.one_more_is_sent(volley, pulse, start, between, blocks, layout)
-    volley.push(pulse)
+    proof record.one_more_is_sent(pulses, pulse, start, between, blocks, layout)
+    pulses.push(pulse)
     total += @dot_counts[i]
   }
 

@@ -193,18 +193,18 @@ pub simd fn Driver.changes_to(self, next: Bitmap) -> List<Int> {
   changes
 }
 
-// Fires as many pulses as the supply can feed, puts them in `volley`, and waits for them to end.
-// If every unsent dot is still turning, the volley is empty, no time passes and the result is none.
-pub simd fn Driver.fire(edit self, edit volley: List<Pulse>) -> ignorable Volley? {
-  claim rules.only_corrects(volley, @frame, old @history, @start, @layout.tiles)
-  claim if result is some(fired) {
-    fired.pulses == volley and fired.start == old @now and @history == old @history + [fired]
+// Fires as many pulses as the supply can feed, puts them in `pulses`, and waits for them to end.
+// If every unsent dot is still turning, there are no pulses, no time passes and the result is none.
+pub simd fn Driver.fire(edit self, edit pulses: List<Pulse>) -> ignorable Volley? {
+  claim rules.only_corrects(pulses, @frame, old @history, @start, @layout.tiles)
+  claim if result is some(volley) {
+    volley.pulses == pulses and volley.start == old @now and @history == old @history + [volley]
   } else {
-    volley.is_empty() and @history == old @history
+    pulses.is_empty() and @history == old @history
   }
 
   simd512.enable()
-  volley.clear()
+  pulses.clear()
 
   // As a Size, this would be guarded, and the claim on the limit could rest on that guard.
   var spare: Int = @limit / @coil
@@ -213,12 +213,12 @@ pub simd fn Driver.fire(edit self, edit volley: List<Pulse>) -> ignorable Volley
   edit picked = @picked[..]
   proof record.none_is_sent(@blocks, @layout)
   while spare > 0 and not @queue.is_empty() {
-    invariant spare >= 0 and volley.sum(coils_on) + spare == @limit / @coil
-    invariant have_had_turns(volley, @layout.tiles, @queue)
+    invariant spare >= 0 and pulses.sum(coils_on) + spare == @limit / @coil
+    invariant have_had_turns(pulses, @layout.tiles, @queue)
     invariant 0 <= unfinished <= picked.size and can_join(picked[..unfinished], @queue)
-    invariant record.are_sent(volley, old @blocks, @blocks, @layout)
+    invariant record.are_sent(pulses, old @blocks, @blocks, @layout)
     invariant @blocks.size == @layout.places.size
-    invariant every pulse in volley { rules.fits_wiring(pulse, @wall, @layout.tiles) }
+    invariant every pulse in pulses { rules.fits_wiring(pulse, @wall, @layout.tiles) }
     invariant every index, panel in @panels { panel.is_for(index, @wall, @layout) }
 
     is_worth_a_batch = spare >= smallest_batch * @strongest and @queue.size >= smallest_batch
@@ -232,13 +232,13 @@ pub simd fn Driver.fire(edit self, edit volley: List<Pulse>) -> ignorable Volley
         edit @offered[..sure],
         (turn, panel) => batch_of_panels.look_at(turn, blocks[panel]),
       )
-      spec before = volley
+      spec before = pulses
       count = batch_of_panels.choose(@offered[..sure], blocks, wirings)
       proof sum_bounds(batch_of_panels.dot_counts[..count], dots => Int(dots), 0, @strongest)
       spare -= batch_of_panels.send(
         count,
         edit blocks,
-        edit volley,
+        edit pulses,
         proof_only(@layout),
         proof_only(old @blocks),
       )
@@ -258,35 +258,35 @@ pub simd fn Driver.fire(edit self, edit volley: List<Pulse>) -> ignorable Volley
         unfinished += Int(backlogs[panel].lessen(batch_of_panels.dot_counts[i]))
       }
 
-      prove every i in 0..before.size { volley[i] == before[i] }
-      prove every i in before.size..volley.size { volley[i].tile < @layout.grids.size }
-      prove every i in 0..volley.size { rules.fits_wiring(volley[i], @wall, @layout.tiles) }
+      prove every i in 0..before.size { pulses[i] == before[i] }
+      prove every i in before.size..pulses.size { pulses[i].tile < @layout.grids.size }
+      prove every i in 0..pulses.size { rules.fits_wiring(pulses[i], @wall, @layout.tiles) }
     } else if @queue.pop() is some(panel) {
       spec between = @blocks
       pulse =
         pulse_panel(edit @panels[panel], edit @is_idle, edit @blocks, @layout, spare) else continue
-      proof record.one_more_is_sent(volley, pulse, old @blocks, between, @blocks, @layout)
-      volley.push(pulse)
+      proof record.one_more_is_sent(pulses, pulse, old @blocks, between, @blocks, @layout)
+      pulses.push(pulse)
       spare -= pulse.lines().dot_count()
       picked[unfinished] = panel
       unfinished += Int(backlogs[panel].lessen(pulse.lines().dot_count()))
     }
   }
 
-  if volley.is_empty() { return none }
+  if pulses.is_empty() { return none }
 
   // These go back only now, so that no panel fires twice at once.
   @queue.push_all(picked[..unfinished], panel => backlogs[panel].work())
   @unsent -= @limit / @coil - spare
-  fired = Frozen.of(Firing { start: @now, pulses: volley })
-  proof firing_is_safe(old self, fired, @blocks)
-  proof firing_corrects(old self, fired, @blocks)
-  @turning.push_back(fired)
-  @history = proof_only(@history + [fired])
+  volley = Frozen.of(Firing { start: @now, pulses })
+  proof firing_is_safe(old self, volley, @blocks)
+  proof firing_corrects(old self, volley, @blocks)
+  @turning.push_back(volley)
+  @history = proof_only(@history + [volley])
   @still_from = @now + @turn
   @now += @pulse
   @settle()
-  fired
+  volley
 }
 
 // Returns when the next disc comes to rest, if any is turning.

@@ -16,9 +16,9 @@ fn one_row(width: Size, dots: u64) -> Bitmap {
 
 // Fires one volley, and returns each pulse's panel and number of dots.
 fn Driver.fired(edit self) -> List<(Int, Int)> {
-  var volley = List<Pulse>()
-  @fire(edit volley)
-  volley.map(pulse => (Int(@layout.grids[pulse.tile].panel), pulse.lines().dot_count()))
+  var pulses = List<Pulse>()
+  @fire(edit pulses)
+  pulses.map(pulse => (Int(@layout.grids[pulse.tile].panel), pulse.lines().dot_count()))
 }
 
 test "panels fire together, and the last gets what's left of the supply" {
@@ -86,7 +86,7 @@ test "a panel of several tiles still fires one pulse at a time" {
 test "every pulse is legal, and the picture is reached, even if the aim keeps changing" (
   seed: u64,
 ) {
-  var rng = random.new(seed), volley = List<Pulse>()
+  var rng = random.new(seed), pulses = List<Pulse>()
   wall = random_wall(edit rng)
   start = random_picture(edit rng, wall)
   var driver = Driver(wall, start), judge = Referee(wall, start)
@@ -96,9 +96,9 @@ test "every pulse is legal, and the picture is reached, even if the aim keeps ch
     gives_up_at = if round < 4 { driver.now + rng.below(80) * 1ms } else { 1h }
     while driver.unsent > 0 and driver.now < gives_up_at {
       now = driver.now
-      driver.fire(edit volley)
-      for pulse in referee.fired(wall, now, volley) { judge.receive(pulse, frame) }
-      if volley.is_empty() {
+      driver.fire(edit pulses)
+      for pulse in referee.fired(wall, now, pulses) { judge.receive(pulse, frame) }
+      if pulses.is_empty() {
         driver.wait_until(driver.next_rest() else panic("it's stuck"))
       }
     }
@@ -110,7 +110,7 @@ test "every pulse is legal, and the picture is reached, even if the aim keeps ch
 }
 
 fn expect_plain_pulses(wall: Wall, edit rng: Rng) {
-  var volley = List<Pulse>()
+  var pulses = List<Pulse>()
   start = random_picture(edit rng, wall)
   var driver = Driver(wall, start), plain = PlainDriver(wall, start)
   for _ in 0..4 {
@@ -118,10 +118,10 @@ fn expect_plain_pulses(wall: Wall, edit rng: Rng) {
     driver.aim(frame)
     plain.aim(frame)
     for _ in 0..rng.below(150) {
-      driver.fire(edit volley)
-      expect volley == plain.fire()
+      driver.fire(edit pulses)
+      expect pulses == plain.fire()
       expect driver.now == plain.now and driver.unsent == plain.unsent()
-      if volley.is_empty() {
+      if pulses.is_empty() {
         time = driver.now + rng.below(9) * 1ms
         driver.wait_until(time)
         plain.wait_until(time)

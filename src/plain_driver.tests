@@ -87,7 +87,7 @@ pub fn PlainDriver.aim(edit self, frame: Bitmap) {
 }
 
 pub fn PlainDriver.fire(edit self) -> List<Pulse> {
-  var volley = List<Pulse>(), spare = @wall.limit / @wall.coil
+  var pulses = List<Pulse>(), spare = @wall.limit / @wall.coil
   @queue.sort_by(waiting => -waiting.level)
   while spare > 0 and not @queue.is_empty() {
     panel = @queue.remove(0).panel
@@ -100,12 +100,12 @@ pub fn PlainDriver.fire(edit self) -> List<Pulse> {
     })
 
     @turning.push_back((@now + @wall.turn, pulse))
-    volley.push(pulse)
+    pulses.push(pulse)
   }
 
-  for pulse in volley { @enqueue(@tiles[pulse.tile].panel) }
-  if not volley.is_empty() { @wait_until(@now + @wall.pulse) }
-  volley
+  for pulse in pulses { @enqueue(@tiles[pulse.tile].panel) }
+  if not pulses.is_empty() { @wait_until(@now + @wall.pulse) }
+  pulses
 }
 
 pub fn PlainDriver.wait_until(edit self, time: Duration) {

@@ -73,24 +73,24 @@ pub inline fn send(
 // shape.
 pub inline fn rest_all(
   edit blocks: [Block],
-  volley: [Pulse],
+  pulses: [Pulse],
   layout: ProofOnly<Layout>,
   locate: fn(u32) -> (u32, Shape),
 ) {
-  proved require blocks.size == layout.places.size, rules.is_one_per_panel(volley, layout.tiles)
-  proved require every pulse in volley {
+  proved require blocks.size == layout.places.size, rules.is_one_per_panel(pulses, layout.tiles)
+  proved require every pulse in pulses {
     layout.puts(pulse.tile, locate(pulse.tile).0, locate(pulse.tile).1)
   }
 
   proved require every dot: Dot {
-    if reaches(volley, dot) { state_of(dot, blocks, layout).turning }
+    if reaches(pulses, dot) { state_of(dot, blocks, layout).turning }
   }
 
-  claim is_noted(:rest, volley, old blocks, blocks, layout)
+  claim is_noted(:rest, pulses, old blocks, blocks, layout)
   claim wrong_dots(blocks) == wrong_dots(old blocks)
 
-  for done, pulse in volley {
-    invariant is_noted(:rest, volley[..done], old blocks, blocks, layout)
+  for done, pulse in pulses {
+    invariant is_noted(:rest, pulses[..done], old blocks, blocks, layout)
 
     (first, shape) = locate(pulse.tile)
     rest(edit blocks, first, shape, pulse, layout)

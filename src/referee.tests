@@ -8,9 +8,9 @@ import ./wall { Panel, Wall }
 // A pulse, with when and where it was fired.
 pub data Fired { start: Duration, tile: Tile, lines: Lines }
 
-pub fn fired(wall: Wall, start: Duration, volley: [Pulse]) -> List<Fired> {
+pub fn fired(wall: Wall, start: Duration, pulses: [Pulse]) -> List<Fired> {
   tiles = tiles_of(wall)
-  volley.map(pulse => Fired { start, tile: tiles[pulse.tile], lines: pulse.lines() })
+  pulses.map(pulse => Fired { start, tile: tiles[pulse.tile], lines: pulse.lines() })
 }
 
 pub data Disc { is_bright: Bool, still_from: Duration = 0s }

@@ -26,8 +26,8 @@ pub spec fn may_follow(earlier: Volley, later: Volley, wall: Wall) -> Bool {
   }
 }
 
-pub spec fn fits_supply(volley: [Pulse], wall: Wall) -> Bool {
-  volley.sum(coils_on) * wall.coil <= wall.limit
+pub spec fn fits_supply(pulses: [Pulse], wall: Wall) -> Bool {
+  pulses.sum(coils_on) * wall.coil <= wall.limit
 }
 
 pub spec fn fits_wiring(pulse: Pulse, wall: Wall, tiles: [Tile]) -> Bool {
@@ -37,21 +37,21 @@ pub spec fn fits_wiring(pulse: Pulse, wall: Wall, tiles: [Tile]) -> Bool {
 }
 
 // No panel has two pulses in the volley.
-pub spec fn is_one_per_panel(volley: [Pulse], tiles: [Tile]) -> Bool {
-  (every pulse in volley { pulse.tile < tiles.size }) and every j in 0..volley.size {
-    every i in 0..j { tiles[volley[i].tile].panel != tiles[volley[j].tile].panel }
+pub spec fn is_one_per_panel(pulses: [Pulse], tiles: [Tile]) -> Bool {
+  (every pulse in pulses { pulse.tile < tiles.size }) and every j in 0..pulses.size {
+    every i in 0..j { tiles[pulses[i].tile].panel != tiles[pulses[j].tile].panel }
   }
 }
 
 // Each dot that the volley crosses was wrong for the frame after the history, and is made right.
 pub spec fn only_corrects(
-  volley: [Pulse],
+  pulses: [Pulse],
   frame: Bitmap,
   history: [Volley],
   start: Bitmap,
   tiles: [Tile],
 ) -> Bool {
-  every pulse in volley {
+  every pulse in pulses {
     every dot: Dot {
       wanted = is_bright_in(frame, dot, tiles)
       if pulse.crosses(dot) {

@@ -29,9 +29,9 @@ spec fn can_join(panels: [u32], queue: Queue) -> Bool {
 }
 
 // No panel has two pulses in the volley, and none that has one is in the queue.
-spec fn have_had_turns(volley: [Pulse], tiles: [Tile], queue: Queue) -> Bool {
-  rules.is_one_per_panel(volley, tiles)
-    and every pulse in volley { not queue.holds(tiles[pulse.tile].panel) }
+spec fn have_had_turns(pulses: [Pulse], tiles: [Tile], queue: Queue) -> Bool {
+  rules.is_one_per_panel(pulses, tiles)
+    and every pulse in pulses { not queue.holds(tiles[pulse.tile].panel) }
 }
 
 // They're the latest volleys of the history, and all the others have come to rest by `now`.
@@ -87,41 +87,43 @@ proof fn none_wrong_shows_frame(
   record.none_wrong_is_complete(blocks, layout)
 }
 
-proof fn firing_corrects(driver: Driver, fired: Volley, blocks: [Block]) {
+proof fn firing_corrects(driver: Driver, volley: Volley, blocks: [Block]) {
   spec tiles = driver.layout.tiles
-  spec history = driver.history + [fired]
+  spec history = driver.history + [volley]
 
-  require record.are_sent(fired.pulses, driver.blocks, blocks, driver.layout)
+  require record.are_sent(volley.pulses, driver.blocks, blocks, driver.layout)
 
-  claim rules.only_corrects(fired.pulses, driver.frame, driver.history, driver.start, tiles)
+  claim rules.only_corrects(volley.pulses, driver.frame, driver.history, driver.start, tiles)
   claim has_true_faces(blocks, driver.layout, driver.frame, history, driver.start)
   claim if wrong_dots(blocks) == 0 { rules.shows(driver.frame, history, driver.start, tiles) }
 
-  unfold record.are_sent(fired.pulses, driver.blocks, blocks, driver.layout)
+  unfold record.are_sent(volley.pulses, driver.blocks, blocks, driver.layout)
 
   none_wrong_shows_frame(blocks, driver.layout, driver.frame, history, driver.start)
 }
 
-proof fn firing_is_safe(driver: Driver, fired: Volley, blocks: [Block]) {
+proof fn firing_is_safe(driver: Driver, volley: Volley, blocks: [Block]) {
   spec tiles = driver.layout.tiles
 
-  require fired.start == driver.now,
-    record.are_sent(fired.pulses, driver.blocks, blocks, driver.layout)
-  require rules.fits_supply(fired.pulses, driver.wall),
-    rules.is_one_per_panel(fired.pulses, driver.layout.tiles)
-  require every pulse in fired.pulses { rules.fits_wiring(pulse, driver.wall, driver.layout.tiles) }
+  require volley.start == driver.now,
+    record.are_sent(volley.pulses, driver.blocks, blocks, driver.layout)
+  require rules.fits_supply(volley.pulses, driver.wall),
+    rules.is_one_per_panel(volley.pulses, driver.layout.tiles)
+  require every pulse in volley.pulses {
+    rules.fits_wiring(pulse, driver.wall, driver.layout.tiles)
+  }
 
-  claim rules.is_safe(driver.history + [fired], driver.wall, tiles)
-  claim are_flagged(driver.turning.items() + [fired], blocks, driver.layout)
+  claim rules.is_safe(driver.history + [volley], driver.wall, tiles)
+  claim are_flagged(driver.turning.items() + [volley], blocks, driver.layout)
 
   turning = driver.turning.items()
-  unfold record.are_sent(fired.pulses, driver.blocks, blocks, driver.layout)
+  unfold record.are_sent(volley.pulses, driver.blocks, blocks, driver.layout)
   prove every dot: Dot {
-    if reaches(fired.pulses, dot) { times_reached(turning, dot) == 0 }
+    if reaches(volley.pulses, dot) { times_reached(turning, dot) == 0 }
   }
 
   // So an earlier volley either shares no dot with this one, or has come to rest.
-  prove every earlier in driver.history { rules.may_follow(earlier, fired, driver.wall) }
+  prove every earlier in driver.history { rules.may_follow(earlier, volley, driver.wall) }
 }
 
 proof fn oldest_is_turning(driver: Driver) {
