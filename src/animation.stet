@@ -1,9 +1,9 @@
 // Films a show as a GIF. After the first picture, each holds only the discs that have moved.
 import cpu/simd512
+import ./bits { each_one }
 import ./clip { Clip, Cuts }
 import ./disc { Pose, bright_pose, dark_pose }
 import ./gif { Area, Color }
-import ./matrix
 import ./show { Show }
 import ./shutter { PictureRate, picture_time }
 import ./tile { Tile, tiles_of }
@@ -195,7 +195,7 @@ simd fn Camera.draw(self, volley: Volley) -> Drawing {
         bright_from -= height * is_bright
         var at = dark_count + (bright_from - dark_count) * is_bright
         dark_count += height * (1 - is_bright)
-        matrix.each_one(pulse.rows, down => {
+        each_one(pulse.rows, down => {
           strokes[at] = (corner + (u64(down) << 48)) | u32.wrap(discs)
           at += 1
         })

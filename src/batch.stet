@@ -3,6 +3,7 @@
 //
 // Choosing one pulse is a long chain of steps that each wait for the last. Here a step is done for
 // every panel before the next begins, which lets them overlap, and the arithmetic use vectors.
+import ./bits { has }
 import ./layout { Layout }
 import ./matrix { Block, Face, block_height, block_width, one_block }
 import ./queue { are_distinct, is_drawn_from }
@@ -257,7 +258,7 @@ spec fn is_harmless(pulse: Pulse, blocks: [Block]) -> Bool {
 
 spec fn rows_wait(block: Block, rows: u32, columns: u32, other_face: u32) -> Bool {
   rows <= 0xffff and every y in 0..16 {
-    if matrix.has(rows, y) { block.all_wait(columns, y, other_face) }
+    if has(rows, y) { block.all_wait(columns, y, other_face) }
   }
 }
 

@@ -1,6 +1,6 @@
 // A black-and-white picture, with a bit for each dot.
 import cpu/simd512
-import ./matrix { has }
+import ./bits { has }
 
 // How many dots of one row are taken together. They have to fit in a word.
 pub type Span = Int where 1 <= it <= 64

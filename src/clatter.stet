@@ -5,8 +5,8 @@
 import masks
 import math { tau }
 import cpu/simd512
+import ./bits { each_one }
 import ./clip { Clip, Cuts }
-import ./matrix
 import ./show { Summary }
 import ./units { million }
 import ./tile { Tile, tiles_of }
@@ -190,7 +190,7 @@ simd fn Microphone.tap(self, pulses: [Pulse], edit landings: Landings, edit samp
     tile = @tiles[pulse.tile]
     corner = (u64(2 * tile.y + Int(pulse.face) + 1) << 32) | u32(tile.x)
     width = pulse.columns.count_ones()
-    matrix.each_one(pulse.rows, down => {
+    each_one(pulse.rows, down => {
       list_discs(
         corner + (u64(2 * down) << 32),
         pulse.columns,

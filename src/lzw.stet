@@ -6,7 +6,7 @@
 // to pass over a long run of clear pixels, to start its codes afresh or to get more pixels.
 import masks { bitmask_x64 }
 import cpu/simd512
-import ./matrix { each_one }
+import ./bits { each_one }
 
 pub type Color = u8 where it < 16
 

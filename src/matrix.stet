@@ -7,6 +7,7 @@
 // A matrix is kept as blocks of 32 columns and 16 rows, across and then down. A block's rows fill
 // one vector, so they're all tested or changed at once, with no branch on what they hold.
 import masks { Lane16, bitmask_x16 }
+import ./bits { has }
 import ./wall { Wiring }
 
 part proofs/matrix
@@ -282,15 +283,6 @@ inline fn lowest_ones(bits: u64, count: Int) -> u64 {
   bits ^ rest
 }
 
-// Calls `visit` with the position of each bit that's set, from the lowest.
-pub inline fn each_one(bits: u64, visit: fn(Int)) {
-  var rest = bits
-  while rest != 0 {
-    visit(rest.trailing_zeros())
-    rest &= rest - 1
-  }
-}
-
 // The rules, a dot at a time. The claims above say that the words agree with them.
 
 // One dot's bit from each of a block's arrays.
@@ -399,8 +391,6 @@ pub spec fn is_within(lines: Lines, wiring: Wiring) -> Bool {
     and lines.columns.count_ones() <= wiring.columns
     and lines.rows.count_ones() * lines.columns.count_ones() <= wiring.dots
 }
-
-pub spec fn has(bits: u64, at: Int) -> Bool { 0 <= at < 64 and (bits >> at) & 1 == 1 }
 
 // The code asks whether several columns are waiting at once. The rest ties that to the rules.
 pub spec fn Block.all_wait(self, columns: u32, y: Lane16, other_face: u32) -> Bool {

@@ -1,4 +1,5 @@
 import random
+import ./bits { each_one }
 import ./plain_driver { Row }
 
 // Chooses from a matrix that's just large enough for the rows.

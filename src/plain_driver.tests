@@ -1,7 +1,8 @@
 // The planner as it's most simply written, a row at a time. The real one has to fire exactly the
 // same pulses, in the same order.
 import ./bitmap { Bitmap }
-import ./matrix { Face, Lines, each_one }
+import ./bits { each_one }
+import ./matrix { Face, Lines }
 import ./tile { Tile, tiles_of }
 import ./volley { Pulse }
 import ./wall { Wall, Wiring }

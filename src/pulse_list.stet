@@ -2,8 +2,8 @@
 //
 // A line is put together from pieces of text that were made beforehand. Each is copied as one
 // vector, whatever its length, and the next piece overwrites the excess.
+import ./bits { each_one }
 import ./clip { Clip, Cuts }
-import ./matrix
 import ./tile { tiles_of }
 import ./volley { Pulse }
 import ./wall { Wall }
@@ -34,7 +34,7 @@ fn number_every_byte() -> [[Piece; 256]; 8] {
   for i in 0..8 {
     for byte in 0..256 {
       var text = ""
-      matrix.each_one(u64(byte), bit => text.add(" {8 * i + bit}"))
+      each_one(u64(byte), bit => text.add(" {8 * i + bit}"))
       pieces[i][byte] = piece_of(text)
     }
   }
@@ -123,7 +123,7 @@ fn put_any_lines(edit line: [u8], at: Int, lines: u64, first: Size) -> Int {
     return end
   }
 
-  matrix.each_one(lines, bit => {
+  each_one(lines, bit => {
     var number = u64(first + bit)
     digit_count = number.ilog10() + 1
     line[end] = ' '

@@ -1,4 +1,5 @@
 import ./bitmap { Bitmap }
+import ./matrix { Face }
 import ./show { Show }
 import ./stage { Staged }
 import ./wall { Wall }
@@ -34,7 +35,7 @@ fn plain_field(lines: u64, first: Int) -> Text {
 type SomeLines = u64 where it != 0
 
 test "any pulses are listed as they would be plainly" (
-  drawn: List<(SomeLines, SomeLines, u8, matrix.Face)>,
+  drawn: List<(SomeLines, SomeLines, u8, Face)>,
   frame: Size,
   micros: Size,
 ) {

@@ -3,7 +3,7 @@
 //
 // Work is rounded to one of 64 levels, so that one word says which levels have anyone waiting, and
 // one instruction finds the highest. Panels on the same level take turns.
-import ./matrix { has }
+import ./bits { has }
 
 part proofs/queue
 

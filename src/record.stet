@@ -1,6 +1,7 @@
 // The planner's record of the whole wall, which is a list of blocks and their layout. Every change
 // to it is made here, with a claim about what that does to each dot.
 import ./bitmap { Bitmap }
+import ./bits { has }
 import ./layout { Layout, Place }
 import ./matrix { Block, DotState, Event, Shape, wrong_dots }
 import ./rules

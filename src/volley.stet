@@ -1,5 +1,6 @@
 // Pulses, and the volleys that they're fired in.
-import ./matrix { Face, Lines, has }
+import ./bits { has }
+import ./matrix { Face, Lines }
 import ./tile { Dot }
 
 // `tile` is an index into the wall's tiles. Bit 0 of the lines is its top row, or its left column.

@@ -52,7 +52,7 @@ proof fn turning_is_inside(pulse: Pulse, blocks: [Block], layout: Layout) {
   prove every y in 0..64 {
     every x in 0..64 {
       dot = Dot { tile: pulse.tile, x, y }
-      if matrix.has(pulse.rows, y) and matrix.has(pulse.columns, x) {
+      if has(pulse.rows, y) and has(pulse.columns, x) {
         state_of(dot, blocks, layout).turning and x < 32 * shape.across and y < 16 * shape.down
       }
     }
