@@ -10,9 +10,6 @@ import ./tile { Tile, tiles_of }
 import ./volley { Volley }
 import ./wall { Wall }
 
-// A picture can always be taken during a hold.
-pub type Hold = Duration where picture_time <= it <= 1h, "has to be from 20ms to 1h"
-
 pub data Format { dot_size: Size, rate: PictureRate = shutter.full_rate }
 
 // A GIF counts how long an image is shown for in 16 bits of these.

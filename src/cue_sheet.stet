@@ -1,7 +1,6 @@
 // Reads a cue sheet, whose lines are like `31 at 2.5s hold 1s`. Frames are numbered from 1.
 import cli
-import ./animation { Hold }
-import ./show { Cue, Rate, are_in_order, due_after }
+import ./show { Cue, Hold, Rate, are_in_order, due_after }
 
 pub type Problem =
   | malformed

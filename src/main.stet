@@ -2,7 +2,7 @@
 import cli
 import io
 import system
-import ./animation { Format, Hold }
+import ./animation { Format }
 import ./bitmap { Bitmap }
 import ./clatter
 import ./cue_sheet
@@ -12,7 +12,7 @@ import ./production { Production, Target, UnreadableFrame }
 import ./reel { Reel, Source }
 import ./report
 import ./safeguard { UsedFile }
-import ./show { Cue, Rate, Show }
+import ./show { Cue, Hold, Rate, Show }
 import ./shutter { PictureRate }
 import ./studio { Output }
 import ./units

@@ -18,6 +18,9 @@ import ./wall { Wall }
 // Frames in 1,000 seconds, so that a rate such as 29.97 is exact.
 pub type Rate = Int where 1 <= it <= 1_000_000_000
 
+// How long a user may have a frame stay at rest. The shortest is one picture of the GIF.
+pub type Hold = Duration where 20ms <= it <= 1h, "has to be from 20ms to 1h"
+
 // A frame that's to land at a set time. `frame` is its index, and `hold` replaces the show's.
 pub data Cue { frame: Size, time: Duration, hold: Duration? = none }
 

@@ -1,10 +1,14 @@
 // Decides when the GIF's pictures are taken. A lighter GIF has some of the full one's pictures:
 // the regular ones, and an extra one for each marked frame that those would miss.
 import ./clip { Rest }
+import ./show { Hold }
 
 // The full GIF's pictures are this far apart. Browsers slow down one that's any quicker.
 pub const picture_time = 20ms
 pub const full_rate = 50
+
+// A picture can always be taken during a hold.
+claim every hold: Hold { hold >= picture_time }
 
 // Regular pictures a second.
 pub type PictureRate = Int where it is 1 | 2 | 5 | 10 | 25 | 50
