@@ -228,14 +228,11 @@ simd fn Landings.land(edit self, count: Size, sides: [(F32, F32)], edit samples:
   spread = u32(samples.size - 1)
   for i in 0..count.round_up(16) { @voices[i] = voice_of(@discs[i]) }
   for i in 0..count.round_up(16) {
-    voice = @voices[i]
-    (low, high) = (u32.wrap(voice), u32(voice >> 32))
-    (board, body, rim) = ((low >> 25) & 1, (high & 0xff) * 3 / 256, ((high >> 8) & 0xff) * 3 / 256)
+    voice = Voice(@voices[i])
     @columns[i] = u32.wrap(@discs[i])
-    @samples[i] = spread - (low & 0xffff) * (spread + 1) / 0x10000
-    @chords[i] = 9 * board + 3 * body + rim
-    force = 0.6 + F32(i32((low >> 16) & 0xff)) / 640.0
-    @forces[i] = if low & (1 << 24) == 0 { force } else { -force }
+    @samples[i] = spread - voice.earliness(spread)
+    @chords[i] = voice.chord()
+    @forces[i] = voice.force()
   }
 
   for i in 0..count {
@@ -246,6 +243,41 @@ simd fn Landings.land(edit self, count: Size, sides: [(F32, F32)], edit samples:
       taps[k] += force * (if k < 8 { left } else { right }) * chord[k]
     }
   }
+}
+
+// What makes one disc's click unlike another's. Each field is cut from its own bits of voice_of.
+type Voice {
+  timing: u32,        // Bits 0 to 15 say how early it lands.
+  loudness: u32,      // Bits 16 to 23 say how hard it taps,
+  is_inverted: Bool,  // and bit 24 says in which direction.
+  board: u32,         // Bit 25 picks one of the first two resonances,
+  body: u32,          // bits 32 to 39 one of the next three,
+  rim: u32,           // and bits 40 to 47 one of the last three.
+}
+
+// It works on halves of the word, since a vector holds twice as many of those.
+inline fn Voice.new(bits: u64) -> Voice {
+  (low, high) = (u32.wrap(bits), u32(bits >> 32))
+  Voice {
+    timing: low & 0xffff,
+    loudness: (low >> 16) & 0xff,
+    is_inverted: low & (1 << 24) != 0,
+    board: (low >> 25) & 1,
+    body: high & 0xff,
+    rim: (high >> 8) & 0xff,
+  }
+}
+
+// Returns how many samples early the disc lands, from 0 to `spread`.
+inline fn Voice.earliness(self, spread: u32) -> u32 { @timing * (spread + 1) / 0x10000 }
+
+// Returns an index into `chords`. A byte is scaled down to one of three choices.
+inline fn Voice.chord(self) -> u32 { 9 * @board + 3 * (@body * 3 / 256) + @rim * 3 / 256 }
+
+// Its size is from 0.6 to nearly 1.
+inline fn Voice.force(self) -> F32 {
+  size = 0.6 + F32(i32(@loudness)) / 640.0
+  if @is_inverted { -size } else { size }
 }
 
 // Returns bits that look random, but are the same whenever this disc lands on this face.
