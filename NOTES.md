@@ -34,7 +34,7 @@
 
 - A frame that changes nothing doesn't wait for a hold to end. If it's a cue, it lands at its time,
   or as soon afterward as the wall is at rest.
-- An ordinary frame that would disturb a hold is skipped if the next is due by the time that it ends.
+- An ordinary frame that would disturb a hold is skipped if the next is due when the hold ends.
 - A cue's own hold replaces `--hold`, even if it's shorter, and the frame is in `--mark` or is last.
 - A cue's pulses never come before 0s, before an earlier marked frame has appeared, or during a
   hold. One that can't land in time begins as soon as it can.
@@ -46,8 +46,6 @@
 
 ### Inputs
 
-- A second `--mark` adds to the first, and a second `--cues` is refused, even of the same sheet. Any
-  other option has the last value that it's given.
 - A cue sheet is refused, with the line's number, for a malformed line, a frame that doesn't exist,
   or a cue whose order, time or hold README.md rules out.
 - Files of raw frames are checked first, and read again as they're played. If one changes in

@@ -1,5 +1,5 @@
 #!/usr/bin/env python3
-"""Checks that real pipes and streams work as files do, and that no number of cores changes a byte."""
+"""Checks that real pipes and streams work as files do, on any number of cores."""
 import os
 import pathlib
 import subprocess
