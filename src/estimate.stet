@@ -51,12 +51,12 @@ fn most_pulses(panel: Panel, changes: Int, reach: Int) -> Int {
 
 // Returns the most volleys in which a panel starves, which means that too little power is left for
 // a pulse that most_pulses counts. The panel has `own` of the frame's `total` changes.
-fn most_starved(own: Int, total: Int, reach: Int, supply: Int) -> Int {
+inline fn most_starved(own: Int, total: Int, reach: Int, supply: Int) -> Int {
   // It takes any power that is left, so each such volley pulses `supply` of the frame's dots.
   full_volleys = total / supply
 
   // It's left `reach - 1` at most, so each also pulses the rest of the supply on other panels.
-  taken_by_others = (total - own) / (supply - (reach - 1))
+  taken_by_others = (total - own) / (supply - reach + 1)
   min(full_volleys, taken_by_others)
 }
 
